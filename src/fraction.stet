@@ -1,0 +1,28 @@
+import ./problem { Problem }
+import ./ratio { Denominator, Numerator, Ratio }
+
+// An exact number. It's always in lowest terms, so == compares values.
+pub type Fraction { pub readonly numerator: Numerator, pub readonly denominator: Denominator }
+
+pub Fraction is Equal
+
+pub Fraction is Shown {
+  fn text(self) -> Text {
+    if @denominator == 1 { "{@numerator}" } else { "{@numerator}/{@denominator}" }
+  }
+}
+
+pub fn Fraction.new(numerator: Int, denominator: Int = 1) -> Fraction fails Problem {
+  if denominator == 0 { fail Problem.division_by_zero }
+  reduce(ratio.fit(i128(numerator) * denominator.sign(), i128(denominator).abs()))
+}
+
+// Returns -1, 0 or 1, as self is less than, equal to or greater than the other.
+pub fn Fraction.compare(self, other: Fraction) -> Int { @ratio().compare(other.ratio()) }
+
+internal fn Fraction.ratio(self) -> Ratio { Ratio { top: @numerator, bottom: @denominator } }
+
+internal fn reduce(number: Ratio) -> Fraction {
+  divisor = number.top.gcd(number.bottom)
+  Fraction { numerator: number.top / divisor, denominator: number.bottom / divisor }
+}

@@ -1,0 +1,81 @@
+// The machine's working numbers: exact fractions that needn't be in lowest terms.
+//
+// Finding a common divisor costs many times what the arithmetic does, so it's put off until a
+// result wouldn't fit otherwise. That never shows, since an operation overflows only if its result
+// doesn't fit in lowest terms either.
+import hint
+import ./problem { Problem }
+
+const largest = 0x7fff_ffff_ffff_ffff
+
+// The lowest Int is left out, so that every number can be negated and inverted.
+pub type Numerator = Int where -largest <= it
+pub type Denominator = Int where 1 <= it
+
+pub data Ratio { top: Numerator, bottom: Denominator }
+
+pub inline fn Ratio.plus(self, other: Ratio) -> Ratio {
+  // A running total soon has a denominator that those of all its terms divide. Keeping that one
+  // stops it from growing with each term.
+  (wide, narrow) = if @bottom >= other.bottom { (self, other) } else { (other, self) }
+  multiple = wide.bottom / narrow.bottom
+  if multiple * narrow.bottom == wide.bottom {
+    return fit(i128(wide.top) + i128(narrow.top) * multiple, wide.bottom)
+  }
+
+  fit(i128(@top) * other.bottom + i128(other.top) * @bottom, i128(@bottom) * other.bottom)
+}
+
+pub inline fn Ratio.minus(self, other: Ratio) -> Ratio { @plus(other.negated()) }
+
+pub inline fn Ratio.times(self, other: Ratio) -> Ratio {
+  fit(i128(@top) * other.top, i128(@bottom) * other.bottom)
+}
+
+pub inline fn Ratio.over(self, other: Ratio) -> Ratio { @times(other.inverse()) }
+
+pub fn Ratio.negated(self) -> Ratio { Ratio { top: -@top, bottom: @bottom } }
+
+pub fn Ratio.inverse(self) -> Ratio {
+  if @top == 0 { fail Problem.division_by_zero }
+  Ratio { top: if @top < 0 { -@bottom } else { @bottom }, bottom: @top.abs() }
+}
+
+// Returns -1, 0 or 1, as self is less than, equal to or greater than the other.
+pub fn Ratio.compare(self, other: Ratio) -> Int {
+  left = i128(@top) * other.bottom
+  right = i128(other.top) * @bottom
+  Int(left > right) - Int(left < right)
+}
+
+// Returns top / bottom, which is only reduced if it has to be.
+pub inline fn fit(top: i128, bottom: i128) -> Ratio {
+  require top > i128.min_value(), bottom > 0
+
+  if fits(top, bottom) { Ratio { top: Int(top), bottom: Int(bottom) } } else { shrink(top, bottom) }
+}
+
+fn fits(top: i128, bottom: i128) -> Bool { -largest <= top <= largest and bottom <= largest }
+
+fn shrink(top: i128, bottom: i128) -> Ratio {
+  require top > i128.min_value(), bottom > 0
+
+  hint.no_inline()
+  divisor = wide_gcd(top.abs(), bottom)
+  (small_top, small_bottom) = (top / divisor, bottom / divisor)
+  if not fits(small_top, small_bottom) { fail Problem.overflow }
+  Ratio { top: Int(small_top), bottom: Int(small_bottom) }
+}
+
+// Takes Euclid's steps in 128 bits only until both numbers fit in 64.
+fn wide_gcd(first: i128, second: i128) -> i128 {
+  require first >= 0, second > 0
+
+  var a = first, b = second
+  while a > largest or b > largest {
+    if b == 0 { return a }
+    (a, b) = (b, a % b)
+  }
+
+  Int(a).gcd(Int(b))
+}

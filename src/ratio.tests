@@ -1,0 +1,78 @@
+import random
+import ../tests/exact { Exact }
+
+type Operation = plus | minus | times | over
+
+fn Ratio.exact(self) -> Exact { exact.of(@top, @bottom) }
+
+fn apply(operation: Operation, a: Ratio, b: Ratio) -> Ratio {
+  match operation {
+    :plus => a.plus(b)
+    :minus => a.minus(b)
+    :times => a.times(b)
+    :over => a.over(b)
+  }
+}
+
+fn expect_exact(operation: Operation, a: Ratio, b: Ratio) {
+  if operation == :over and b.top == 0 {
+    expect apply(operation, a, b) fails :division_by_zero
+    return
+  }
+
+  truth = match operation {
+    :plus => a.exact().plus(b.exact())
+    :minus => a.exact().minus(b.exact())
+    :times => a.exact().times(b.exact())
+    :over => a.exact().over(b.exact())
+  }
+
+  if truth.fits() {
+    expect apply(operation, a, b).exact() == truth
+  } else {
+    expect apply(operation, a, b) fails :overflow
+  }
+}
+
+test "arithmetic is exact, or overflows if the lowest terms don't fit" (a: Ratio, b: Ratio) {
+  for operation in Operation.all { expect_exact(operation, a, b) }
+  expect a.compare(b) == a.exact().minus(b.exact()).sign()
+}
+
+test "the same holds at the ends of the range" {
+  edges = [1, 2, 1 << 62, largest - 1, largest]
+  a = Ratio { top: each(-largest, -1, 0, 1 << 62, largest), bottom: each(1, 1 << 62, largest) }
+  for top in edges {
+    for bottom in edges {
+      for operation in Operation.all { expect_exact(operation, a, Ratio { top, bottom }) }
+    }
+  }
+}
+
+// Generated numbers seldom share large factors, as measurements in related units do.
+fn smooth_number(edit rng: random.Rng) -> Int {
+  var product = 1
+  for _ in 0..rng.below(40) {
+    product = product.checked_mul([2, 2, 3, 5, 10, 127, 65_537][rng.below(7)]) else break
+  }
+
+  product
+}
+
+test "the same holds where large factors cancel" (seed: u32) {
+  var rng = random.new(seed)
+  for _ in 0..10 {
+    a = Ratio { top: -smooth_number(edit rng), bottom: smooth_number(edit rng) }
+    b = Ratio { top: smooth_number(edit rng), bottom: smooth_number(edit rng) }
+    for operation in Operation.all { expect_exact(operation, a, b) }
+  }
+}
+
+test "a running total's denominator stops growing" {
+  var total = Ratio { top: 0, bottom: 1 }
+  for i in 0..1000 {
+    total = total.plus(Ratio { top: 1, bottom: [1000, 250, 8, 10][i % 4] })
+  }
+
+  expect total == Ratio { top: 57_500, bottom: 1000 }
+}
