@@ -1,3 +1,4 @@
+import ./numerals
 import ./problem { Problem }
 import ./ratio { Denominator, Numerator, Ratio }
 
@@ -16,6 +17,9 @@ pub fn Fraction.new(numerator: Int, denominator: Int = 1) -> Fraction fails Prob
   if denominator == 0 { fail Problem.division_by_zero }
   reduce(ratio.fit(i128(numerator) * denominator.sign(), i128(denominator).abs()))
 }
+
+// Reads "12", "-25.4", "+1.15E-05" or "5/9" exactly.
+pub fn Fraction.parse(text: Str) -> Fraction fails Problem { reduce(numerals.parse(text)) }
 
 // Returns -1, 0 or 1, as self is less than, equal to or greater than the other.
 pub fn Fraction.compare(self, other: Fraction) -> Int { @ratio().compare(other.ratio()) }

@@ -17,3 +17,41 @@ test "fractions compare by value" {
   expect Fraction(2, 6).compare(Fraction(1, 3)) == 0
   expect Fraction(Int.max_value()).compare(Fraction(1, Int.max_value())) == 1
 }
+
+fn parsed(text: Str) -> Text { "{Fraction.parse(text)}" }
+
+test parsed {
+  "12"                     => "12"
+  "-25.4"                  => "-127/5"
+  "+1.15E-05"              => "23/2000000"
+  "2.5e+3"                 => "2500"
+  ".5"                     => "1/2"
+  "5."                     => "5"
+  "-10/18"                 => "-5/9"
+  "-0"                     => "0"
+  "0e99999999999999999999" => "0"
+  "1.500000000000000000000000000000000000000000000000" => "3/2"
+  "9223372036854775807"    => "9223372036854775807"
+  "5e-19"                  => "1/2000000000000000000"
+}
+
+test "what isn't a number is refused" {
+  text = each("", "-", ".", "e5", "1e", "1.2.3", "--1", "+-1", " 1", "1/", "1/-2", "1.5/2", "½")
+  expect Fraction.parse(text) fails :not_a_number
+}
+
+test "a number that can't be held isn't rounded" {
+  text = each("9223372036854775808", "1e19", "1e-19", "0.3333333333333333333", "1e-99999999999")
+  expect Fraction.parse(text) fails :overflow
+  expect Fraction.parse("1/0") fails :division_by_zero
+}
+
+test "a fraction reads back as it's printed" (number: Ratio) {
+  expect Fraction.parse("{reduce(number)}") == reduce(number)
+}
+
+test "a decimal is its digits over a power of ten" (whole: u32, places: u16) {
+  expected = Fraction(Int(whole) * 100_000 + places, 100_000)
+  expect Fraction.parse("{whole}.{Int(places).zero_pad(5)}") == expected
+  expect Fraction.parse("{whole}{Int(places).zero_pad(5)}e-5") == expected
+}
