@@ -2,6 +2,7 @@
 
 pub module
 
+import ./src/dimension
 import ./src/fraction
 import ./src/problem
 import ./src/ratio
@@ -9,4 +10,7 @@ import ./src/ratio
 pub type Fraction = fraction.Fraction
 pub type Numerator = ratio.Numerator
 pub type Denominator = ratio.Denominator
+pub type Base = dimension.Base
+pub type Exponent = dimension.Exponent
+pub type Dimension = dimension.Dimension
 pub type Problem = problem.Problem

@@ -1,10 +1,25 @@
+import ./dimension { Dimension }
+
 // Why a calculation has no answer.
-pub type Problem = overflow | division_by_zero | not_a_number
+pub type Problem =
+  | different_dimensions(Dimension, Dimension)
+  | two_readings_added
+  | reading_mixed_with_difference
+  | reading_scaled
+  | overflow
+  | exponent_overflow
+  | division_by_zero
+  | not_a_number
 
 pub Problem is Shown {
   fn text(self) -> Text {
     match self {
+      :different_dimensions(left, right) => "the dimensions differ: {left} and {right}"
+      :two_readings_added => "two readings can't be added"
+      :reading_mixed_with_difference => "a reading can't stand for a difference, or the reverse"
+      :reading_scaled => "a reading can't be multiplied, divided or negated"
       :overflow => "overflow: a numerator or a denominator needs more than 63 bits"
+      :exponent_overflow => "overflow: a dimension's exponent is outside -64 to 63"
       :division_by_zero => "division by zero"
       :not_a_number => "expected a number such as 25.4, 1.15e-5 or 5/9"
     }

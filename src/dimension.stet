@@ -1,0 +1,94 @@
+// What a quantity measures, packed into one word.
+//
+// Bits 0 to 55 are eight exponents of seven bits each, in two's complement. Bit 56 marks a reading:
+// a point on a scale whose zero is a convention, such as 20 °C, and not a difference, such as 20 K.
+import ./problem { Problem }
+
+pub type Base = length | mass | time | current | temperature | amount | luminosity | angle
+pub type Exponent = Int where -64 <= it <= 63
+
+const lane_width = 7
+const reading_bit: u64 = 1 << 56
+const exponent_bits: u64 = reading_bit - 1
+const sign_bits: u64 = exponent_bits / 0x7f * 0x40
+const low_bits: u64 = exponent_bits ^ sign_bits
+
+type Word = u64 where it < 2 * reading_bit
+
+pub type Dimension { word: Word }
+
+pub Dimension is Equal
+
+pub Dimension is Shown {
+  fn text(self) -> Text {
+    factors = Base.all.filter(base => @exponent(base) != 0).map(base => @factor_text(base))
+    name: Text = if factors.is_empty() { "number" } else { factors.join(" ") }
+    if @is_reading() { "{name} reading" } else { name }
+  }
+}
+
+fn Dimension.factor_text(self, base: Base) -> Text {
+  if @exponent(base) == 1 { base.name } else { "{base.name}^{@exponent(base)}" }
+}
+
+internal fn Dimension.number() -> Dimension { Dimension { word: 0 } }
+
+internal fn Dimension.of(base: Base) -> Dimension {
+  Dimension { word: u64(1) << (lane_width * Int(base)) }
+}
+
+pub fn Dimension.exponent(self, base: Base) -> Exponent {
+  lane = Int((@word >> (lane_width * Int(base))) & 0x7f)
+  if lane < 64 { lane } else { lane - 128 }
+}
+
+pub fn Dimension.is_reading(self) -> Bool { (@word & reading_bit) != 0 }
+
+internal fn Dimension.as_reading(self) -> Dimension { Dimension { word: @word | reading_bit } }
+internal fn Dimension.as_difference(self) -> Dimension { Dimension { word: @word & exponent_bits } }
+
+// The dimension of a sum. One comparison finds both a different exponent and two readings.
+internal inline fn Dimension.plus(self, other: Dimension) -> Dimension {
+  if (((@word ^ other.word) & exponent_bits) | (@word & other.word & reading_bit)) != 0 {
+    fail @mismatch(other, :two_readings_added)
+  }
+
+  Dimension { word: @word | other.word }
+}
+
+// The dimension of a difference. A reading can only be subtracted from a reading.
+internal inline fn Dimension.minus(self, other: Dimension) -> Dimension {
+  if (((@word ^ other.word) & exponent_bits) | (~@word & other.word & reading_bit)) != 0 {
+    fail @mismatch(other, :reading_mixed_with_difference)
+  }
+
+  Dimension { word: @word ^ (other.word & reading_bit) }
+}
+
+// Fails unless the two can be compared, or converted into each other.
+internal inline fn Dimension.check_same(self, other: Dimension) {
+  if @word != other.word { fail @mismatch(other, :reading_mixed_with_difference) }
+}
+
+fn Dimension.mismatch(self, other: Dimension, otherwise: Problem) -> Problem {
+  if @as_difference() == other.as_difference() { return otherwise }
+  :different_dimensions(self, other)
+}
+
+// Adds all the exponents at once. The sign bits are added apart, so that no carry leaves its lane.
+internal inline fn Dimension.times(self, other: Dimension) -> Dimension {
+  (a, b) = (@word, other.word)
+  if ((a | b) & reading_bit) != 0 { fail Problem.reading_scaled }
+  sum = ((a & low_bits) + (b & low_bits)) ^ ((a ^ b) & sign_bits)
+  if (~(a ^ b) & (a ^ sum) & sign_bits) != 0 { fail Problem.exponent_overflow }
+  Dimension { word: sum }
+}
+
+// Subtracts all the exponents at once. Each lane is given a sign bit to borrow from.
+internal inline fn Dimension.over(self, other: Dimension) -> Dimension {
+  (a, b) = (@word, other.word)
+  if ((a | b) & reading_bit) != 0 { fail Problem.reading_scaled }
+  difference = ((a | sign_bits) - (b & low_bits)) ^ (~(a ^ b) & sign_bits)
+  if ((a ^ b) & (a ^ difference) & sign_bits) != 0 { fail Problem.exponent_overflow }
+  Dimension { word: difference }
+}
