@@ -6,6 +6,7 @@ import ./src/dimension
 import ./src/fraction
 import ./src/problem
 import ./src/ratio
+import ./src/unit
 
 pub type Fraction = fraction.Fraction
 pub type Numerator = ratio.Numerator
@@ -13,4 +14,5 @@ pub type Denominator = ratio.Denominator
 pub type Base = dimension.Base
 pub type Exponent = dimension.Exponent
 pub type Dimension = dimension.Dimension
+pub type Unit = unit.Unit
 pub type Problem = problem.Problem

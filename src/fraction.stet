@@ -5,6 +5,9 @@ import ./ratio { Denominator, Numerator, Ratio }
 // An exact number. It's always in lowest terms, so == compares values.
 pub type Fraction { pub readonly numerator: Numerator, pub readonly denominator: Denominator }
 
+internal const zero = Fraction { numerator: 0, denominator: 1 }
+internal const one = Fraction { numerator: 1, denominator: 1 }
+
 pub Fraction is Equal
 
 pub Fraction is Shown {

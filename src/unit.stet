@@ -1,0 +1,49 @@
+import ./dimension { Base, Dimension }
+import ./fraction { Fraction }
+import ./problem { Problem }
+
+// An amount of this unit is (amount + offset) * scale of the base units: meters, kilograms,
+// seconds, amperes, kelvins, moles, candelas and turns. Only a unit for readings has an offset.
+pub type Unit {
+  pub readonly dimension: Dimension,
+  pub readonly scale: Fraction,
+  pub readonly offset: Fraction,
+} where scale.numerator > 0, dimension.is_reading() or offset == fraction.zero
+
+pub Unit is Equal
+
+// The unit of a plain number, such as a count or a ratio.
+pub fn Unit.number() -> Unit { coherent(Dimension.number()) }
+
+pub fn Unit.base(base: Base) -> Unit { coherent(Dimension.of(base)) }
+
+fn coherent(dimension: Dimension) -> Unit { difference_unit(dimension, fraction.one) }
+
+internal inline fn difference_unit(dimension: Dimension, scale: Fraction) -> Unit {
+  Unit { dimension, scale, offset: fraction.zero }
+}
+
+// A unit that's `size` times as large as this one. An inch is a millimeter scaled by 25.4.
+pub fn Unit.scaled(self, size: Fraction) -> Unit fails Problem {
+  if size.numerator <= 0 { fail :scale_not_positive }
+  @times(difference_unit(Dimension.number(), size))
+}
+
+pub fn Unit.times(self, other: Unit) -> Unit fails Problem {
+  dimension = @dimension.times(other.dimension)
+  difference_unit(dimension, fraction.reduce(@scale.ratio().times(other.scale.ratio())))
+}
+
+pub fn Unit.per(self, other: Unit) -> Unit fails Problem {
+  dimension = @dimension.over(other.dimension)
+  difference_unit(dimension, fraction.reduce(@scale.ratio().over(other.scale.ratio())))
+}
+
+// A unit for readings, with steps of this unit's size, whose zero is `offset` steps above the true
+// zero. For Celsius that's 273.15. Any offset that this unit has is replaced.
+pub fn Unit.readings(self, offset: Fraction) -> Unit {
+  Unit { dimension: @dimension.as_reading(), scale: @scale, offset }
+}
+
+// The unit of the difference between two amounts of this one.
+pub fn Unit.difference(self) -> Unit { difference_unit(@dimension.as_difference(), @scale) }
