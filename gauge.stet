@@ -5,6 +5,7 @@ pub module
 import ./src/dimension
 import ./src/fraction
 import ./src/problem
+import ./src/quantity
 import ./src/ratio
 import ./src/unit
 
@@ -15,4 +16,5 @@ pub type Base = dimension.Base
 pub type Exponent = dimension.Exponent
 pub type Dimension = dimension.Dimension
 pub type Unit = unit.Unit
+pub type Quantity = quantity.Quantity
 pub type Problem = problem.Problem

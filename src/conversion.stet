@@ -1,0 +1,41 @@
+import hint
+import ./fraction { Fraction }
+import ./ratio { Ratio }
+import ./unit { Unit }
+
+// The conversion factor that was last needed, and the two scales that it's between.
+pub type Memo {
+  from: Fraction = fraction.one,
+  to: Fraction = fraction.one,
+  factor: Fraction = fraction.one,
+  pub readonly misses: Int = 0,
+}
+
+pub fn Memo.new() -> Memo { Memo {} }
+
+// Returns from / to.
+pub inline fn Memo.quotient(edit self, from: Fraction, to: Fraction) -> Fraction {
+  if from != @from or to != @to { @refill(from, to) }
+  @factor
+}
+
+fn Memo.refill(edit self, from: Fraction, to: Fraction) {
+  hint.no_inline()
+
+  // This may overflow, so it comes before any field is changed.
+  factor = fraction.reduce(from.ratio().over(to.ratio()))
+  self = Memo { from, to, factor, misses: @misses + 1 }
+}
+
+// Converts a difference from one scale to another.
+pub inline fn Memo.rescale(edit self, amount: Ratio, from: Fraction, to: Fraction) -> Ratio {
+  if from == to { amount } else { amount.times(@quotient(from, to).ratio()) }
+}
+
+// Converts an amount between two units of one dimension. The way back passes through the same
+// numbers in the opposite order, so it can't overflow unless the way there did.
+pub inline fn Memo.convert(edit self, amount: Ratio, from: Unit, to: Unit) -> Ratio {
+  if not from.dimension.is_reading() { return @rescale(amount, from.scale, to.scale) }
+  if from.scale == to.scale and from.offset == to.offset { return amount }
+  @rescale(amount.plus(from.offset.ratio()), from.scale, to.scale).minus(to.offset.ratio())
+}
