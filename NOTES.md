@@ -2,7 +2,7 @@
 
 ## Open questions about the spec
 - **How large may a fraction be?** The spec only says that overflow is reported. Here a numerator and a denominator each have at most 63 bits, in lowest terms.
-- **What else may be done with a temperature reading?** The spec covers adding and subtracting two. Here anything whose answer would depend on where a scale puts its zero is refused: multiplying, dividing or negating a reading, subtracting one from a difference, and comparing or converting between a reading and a difference. That goes for kelvin readings too.
+- **What else may be done with a temperature reading?** The spec covers adding and subtracting two. Here anything whose answer would depend on where a scale puts its zero is refused: multiplying or dividing a reading, taking its absolute value, subtracting one from a difference, and comparing or converting between a reading and a difference. That goes for kelvin readings too.
 - **May a function call itself?** The spec asks for loops and reusable functions. Here a procedure calls only those that were defined before it.
 
 ## Rules that must always hold

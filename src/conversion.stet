@@ -32,8 +32,9 @@ pub inline fn Memo.rescale(edit self, amount: Ratio, from: Fraction, to: Fractio
   if from == to { amount } else { amount.times(@quotient(from, to).ratio()) }
 }
 
-// Converts an amount between two units of one dimension. The way back passes through the same
-// numbers in the opposite order, so it can't overflow unless the way there did.
+// Converts an amount between two units of one dimension. Offsets only apply if it's a reading.
+// The way back passes through the same numbers in the opposite order, so it can't overflow unless
+// the way there did.
 pub inline fn Memo.convert(edit self, amount: Ratio, from: Unit, to: Unit) -> Ratio {
   if not from.dimension.is_reading() { return @rescale(amount, from.scale, to.scale) }
   if from.scale == to.scale and from.offset == to.offset { return amount }

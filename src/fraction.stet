@@ -29,6 +29,12 @@ pub fn Fraction.compare(self, other: Fraction) -> Int { @ratio().compare(other.r
 
 internal fn Fraction.ratio(self) -> Ratio { Ratio { top: @numerator, bottom: @denominator } }
 
+internal fn Fraction.inverse(self) -> Fraction {
+  require @numerator > 0
+
+  Fraction { numerator: @denominator, denominator: @numerator }
+}
+
 internal fn reduce(number: Ratio) -> Fraction {
   divisor = number.top.gcd(number.bottom)
   Fraction { numerator: number.top / divisor, denominator: number.bottom / divisor }

@@ -18,7 +18,7 @@ pub Problem is Shown {
       :different_dimensions(left, right) => "the dimensions differ: {left} and {right}"
       :two_readings_added => "two readings can't be added"
       :reading_mixed_with_difference => "a reading can't stand for a difference, or the reverse"
-      :reading_scaled => "a reading can't be multiplied, divided or negated"
+      :reading_scaled => "a reading can't be multiplied, divided or stripped of its sign"
       :overflow => "overflow: a numerator or a denominator needs more than 63 bits"
       :exponent_overflow => "overflow: a dimension's exponent is outside -64 to 63"
       :division_by_zero => "division by zero"
