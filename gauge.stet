@@ -2,8 +2,10 @@
 
 pub module
 
+import ./src/builder
 import ./src/dimension
 import ./src/fraction
+import ./src/machine
 import ./src/problem
 import ./src/quantity
 import ./src/ratio
@@ -17,4 +19,10 @@ pub type Exponent = dimension.Exponent
 pub type Dimension = dimension.Dimension
 pub type Unit = unit.Unit
 pub type Quantity = quantity.Quantity
+
+pub type Machine = machine.Machine
+pub type Builder = builder.Builder
+pub type Operand = builder.Operand
+
 pub type Problem = problem.Problem
+pub type Fault = problem.Fault

@@ -1,6 +1,6 @@
 import ./dimension { Dimension }
 
-// Why a calculation has no answer.
+// Why a calculation has no answer, or a procedure can't be defined.
 pub type Problem =
   | different_dimensions(Dimension, Dimension)
   | two_readings_added
@@ -11,6 +11,11 @@ pub type Problem =
   | division_by_zero
   | scale_not_positive
   | not_a_number
+  | not_defined
+  | already_defined
+  // Holds the count that the procedure takes.
+  | wrong_argument_count(Size)
+  | out_of_scope
 
 pub Problem is Shown {
   fn text(self) -> Text {
@@ -24,6 +29,17 @@ pub Problem is Shown {
       :division_by_zero => "division by zero"
       :scale_not_positive => "a unit's size has to be above zero"
       :not_a_number => "expected a number such as 25.4, 1.15e-5 or 5/9"
+      :not_defined => "no procedure has that name"
+      :already_defined => "a procedure already has that name"
+      :wrong_argument_count(count) => "the procedure takes {count.with_noun("argument")}"
+      :out_of_scope => "an operand is used outside the closure that made it"
     }
   }
+}
+
+// A problem, and the procedure that it was in.
+pub data Fault { problem: Problem, procedure: Text }
+
+pub Fault is Shown {
+  fn text(self) -> Text { "in \"{@procedure}\": {@problem}" }
 }

@@ -1,0 +1,80 @@
+import ./builder { Builder, Operand }
+import ./bytecode { Address, Instruction, Procedure }
+import ./conversion { Memo }
+import ./fraction { Fraction }
+import ./problem { Fault, Problem }
+import ./quantity { Quantity }
+import ./unit { Unit }
+import ./value { Value }
+
+// Holds procedures and runs them. A run changes what the instructions remember, so give each thread
+// its own copy.
+pub type Machine {
+  procedures: Map<Text, Procedure> = Map(),
+  code: List<Instruction> = [],
+  registers: List<Value> = [],
+
+  // For converting results to the unit that was asked for.
+  output_memo: Memo = Memo(),
+}
+
+pub fn Machine.new() -> Machine { Machine {} }
+
+// Adds a procedure. `body` describes it by calls on the Builder, and returns its result. If this
+// fails, the machine is unchanged.
+pub fn Machine.define<E>(edit self, name: Str, body: fn(edit Builder) -> Operand fails E)
+    fails E | Fault {
+  if @procedures.has(name) { fail Fault { problem: :already_defined, procedure: name } }
+
+  var builder = Builder(name, @registers.size)
+  result = body(edit builder)
+  compiled = builder.finish(result)
+  @procedures[name] = Procedure {
+    entry: Address(@code.size),
+    inputs: compiled.inputs,
+    output: compiled.output,
+  }
+
+  @registers.extend(compiled.registers)
+  for op in compiled.code { @code.push(Instruction { op, memo: Memo() }) }
+}
+
+// Runs a procedure, and returns its result as an amount of `unit`.
+pub fn Machine.run(edit self, name: Str, arguments: [Quantity], unit: Unit) -> Fraction
+    fails Fault {
+  procedure = @procedures.get(name) else fail Fault { problem: :not_defined, procedure: name }
+  if arguments.size != procedure.inputs.size {
+    fail Fault { problem: :wrong_argument_count(procedure.inputs.size), procedure: name }
+  }
+
+  for i, register in procedure.inputs { @registers[register] = Value.of(arguments[i]) }
+  {
+    execute(edit @code, edit @registers, procedure.entry)
+    fraction.reduce(value.convert(@registers[procedure.output], unit, edit @output_memo).amount)
+  } catch problem {
+    fail Fault { problem, procedure: name }
+  }
+}
+
+// How many times a conversion factor has been worked out, because it wasn't the one remembered.
+pub fn Machine.factors_computed(self) -> Int {
+  @output_memo.misses + @code.sum(instruction => instruction.memo.misses)
+}
+
+fn execute(edit code: [Instruction], edit registers: [Value], entry: Address) {
+  var next: Int = entry
+  loop {
+    op = code[next].op
+    edit memo = code[next].memo
+    next += 1
+    match op {
+      :add(to, a, b) => registers[to] = value.add(registers[a], registers[b], edit memo)
+      :subtract(to, a, b) => registers[to] = value.subtract(registers[a], registers[b], edit memo)
+      :multiply(to, a, b) => registers[to] = value.multiply(registers[a], registers[b], edit memo)
+      :divide(to, a, b) => registers[to] = value.divide(registers[a], registers[b], edit memo)
+      :absolute(to, a) => registers[to] = value.absolute(registers[a])
+      :convert(to, a) => registers[to] = value.convert(registers[a], registers[to].unit, edit memo)
+      :leave => return
+    }
+  }
+}
