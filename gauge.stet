@@ -3,6 +3,7 @@
 pub module
 
 import ./src/builder
+import ./src/bytecode
 import ./src/dimension
 import ./src/fraction
 import ./src/machine
@@ -23,6 +24,7 @@ pub type Quantity = quantity.Quantity
 pub type Machine = machine.Machine
 pub type Builder = builder.Builder
 pub type Operand = builder.Operand
+pub type Comparison = bytecode.Comparison
 
 pub type Problem = problem.Problem
 pub type Fault = problem.Fault

@@ -1,4 +1,4 @@
-import ./bytecode { Op, Register }
+import ./bytecode { Address, Comparison, Op, Register }
 import ./fraction
 import ./problem { Fault, Problem }
 import ./quantity { Quantity }
@@ -9,14 +9,20 @@ import ./value { Value }
 // in which it was made.
 pub type Operand { register: Register }
 
+// A register ends with its block. If the block didn't run, it would hold an earlier run's value.
+type Role = fixed | variable | ended
+
 // Records a procedure's instructions, one call at a time. Units are checked when it runs, since
 // they come with its inputs.
 pub type Builder {
   name: Str,
   first_register: Size,
+  first_address: Size,
   registers: List<Value> = [],
+  roles: List<Role> = [],
   inputs: List<Register> = [],
   code: List<Op> = [],
+  open_blocks: Int = 0,
 }
 
 // What Machine.define adds to the machine.
@@ -27,11 +33,14 @@ internal data Compiled {
   output: Register,
 }
 
-internal fn Builder.new(name: Str, first_register: Size) -> Builder {
-  Builder { name, first_register }
+internal fn Builder.new(name: Str, first_register: Size, first_address: Size) -> Builder {
+  Builder { name, first_register, first_address }
 }
 
 internal fn Builder.finish(take self, result: Operand) -> Compiled {
+  // A block's closure failed, and the caller carried on, so a jump has no target.
+  if @open_blocks != 0 { fail @fault(:unfinished_block) }
+
   output = @register(result)
   Compiled { registers: @registers, code: @code + [:leave], inputs: @inputs, output }
 }
@@ -46,6 +55,7 @@ pub fn Builder.input(edit self) -> Operand {
 pub fn Builder.constant(edit self, quantity: Quantity) -> Operand {
   register = Register(@first_register + @registers.size)
   @registers.push(Value.of(quantity))
+  @roles.push(:fixed)
   Operand { register }
 }
 
@@ -87,12 +97,96 @@ pub fn Builder.convert(edit self, operand: Operand, unit: Unit) -> Operand fails
   result
 }
 
+// An operand that `set` can change. Each instruction that uses it sees what it holds at the time.
+pub fn Builder.variable(edit self, initial: Operand) -> Operand fails Fault {
+  result = @temporary()
+  @code.push(:move(result.register, @register(initial)))
+  @roles[result.register - @first_register] = :variable
+  result
+}
+
+// The variable takes on the operand's unit as well as its amount.
+pub fn Builder.set(edit self, variable: Operand, operand: Operand) fails Fault {
+  if @role(variable) != :variable { fail @fault(:not_a_variable) }
+  @code.push(:move(variable.register, @register(operand)))
+}
+
+// Runs `body` if the comparison holds.
+pub fn Builder.when<E>(
+  edit self,
+  left: Operand,
+  comparison: Comparison,
+  right: Operand,
+  body: fn(edit Builder) fails E,
+) fails E | Fault {
+  (a, b) = (@register(left), @register(right))
+  branch = @reserve()
+  @block(body)
+  @code[branch] = :jump_unless(a, comparison, b, @here())
+}
+
+// Runs `body` if the comparison holds, and `otherwise` if it doesn't.
+pub fn Builder.when_else<E>(
+  edit self,
+  left: Operand,
+  comparison: Comparison,
+  right: Operand,
+  body: fn(edit Builder) fails E,
+  otherwise: fn(edit Builder) fails E,
+) fails E | Fault {
+  (a, b) = (@register(left), @register(right))
+  branch = @reserve()
+  @block(body)
+  skip = @reserve()
+  @code[branch] = :jump_unless(a, comparison, b, @here())
+  @block(otherwise)
+  @code[skip] = :jump(@here())
+}
+
+// Runs `body` for as long as the comparison holds, so one side should be a variable that it sets.
+pub fn Builder.repeat_while<E>(
+  edit self,
+  left: Operand,
+  comparison: Comparison,
+  right: Operand,
+  body: fn(edit Builder) fails E,
+) fails E | Fault {
+  (a, b) = (@register(left), @register(right))
+  start = @here()
+  branch = @reserve()
+  @block(body)
+  @code.push(:repeat(start))
+  @code[branch] = :jump_unless(a, comparison, b, @here())
+}
+
+fn Builder.block<E>(edit self, body: fn(edit Builder) fails E) fails E {
+  first = @roles.size
+  @open_blocks += 1
+  body(edit self)
+  @open_blocks -= 1
+  @roles[first..].fill(:ended)
+}
+
+fn Builder.here(self) -> Address { Address(@first_address + @code.size) }
+
+// Holds a place in the code for a jump whose target isn't known yet.
+fn Builder.reserve(edit self) -> Size {
+  @code.push(:leave)
+  @code.size - 1
+}
+
 // A register that's always written before it's read, so what it starts with doesn't matter.
 fn Builder.temporary(edit self) -> Operand { @constant(Quantity(fraction.zero, Unit.number())) }
 
 fn Builder.register(self, operand: Operand) -> Register {
-  if not 0 <= operand.register - @first_register < @registers.size { fail @fault(:out_of_scope) }
+  _ = @role(operand)
   operand.register
+}
+
+fn Builder.role(self, operand: Operand) -> Role {
+  role = @roles.get(operand.register - @first_register) else fail @fault(:out_of_scope)
+  if role == :ended { fail @fault(:out_of_scope) }
+  role
 }
 
 fn Builder.fault(self, problem: Problem) -> Fault { Fault { problem, procedure: @name } }

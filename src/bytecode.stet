@@ -7,6 +7,20 @@ import ./conversion { Memo }
 pub type Register = u32
 pub type Address = u32
 
+pub type Comparison = less | at_most | equal | not_equal | at_least | greater
+
+// `order` is -1, 0 or 1, as the left side is less than, equal to or greater than the right.
+pub inline fn holds(comparison: Comparison, order: Int) -> Bool {
+  match comparison {
+    :less => order < 0
+    :at_most => order <= 0
+    :equal => order == 0
+    :not_equal => order != 0
+    :at_least => order >= 0
+    :greater => order > 0
+  }
+}
+
 // The register that's written comes first.
 pub type Op =
   | add(Register, Register, Register)
@@ -16,6 +30,11 @@ pub type Op =
   | absolute(Register, Register)
   // Converts to the unit that the first register already has.
   | convert(Register, Register)
+  | move(Register, Register)
+  | jump(Address)
+  | jump_unless(Register, Comparison, Register, Address)
+  // A jump back to a loop's test, which counts as a pass.
+  | repeat(Address)
   | leave
 
 pub data Instruction { op: Op, memo: Memo }

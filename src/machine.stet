@@ -10,6 +10,7 @@ import ./value { Value }
 // Holds procedures and runs them. A run changes what the instructions remember, so give each thread
 // its own copy.
 pub type Machine {
+  max_passes: Int,
   procedures: Map<Text, Procedure> = Map(),
   code: List<Instruction> = [],
   registers: List<Value> = [],
@@ -18,7 +19,9 @@ pub type Machine {
   output_memo: Memo = Memo(),
 }
 
-pub fn Machine.new() -> Machine { Machine {} }
+// A run fails once its `repeat_while` loops have made more than `max_passes` passes between them.
+// By default, a loop that never ends runs forever.
+pub fn Machine.new(max_passes: Int = Int.max_value()) -> Machine { Machine { max_passes } }
 
 // Adds a procedure. `body` describes it by calls on the Builder, and returns its result. If this
 // fails, the machine is unchanged.
@@ -26,7 +29,7 @@ pub fn Machine.define<E>(edit self, name: Str, body: fn(edit Builder) -> Operand
     fails E | Fault {
   if @procedures.has(name) { fail Fault { problem: :already_defined, procedure: name } }
 
-  var builder = Builder(name, @registers.size)
+  var builder = Builder(name, @registers.size, @code.size)
   result = body(edit builder)
   compiled = builder.finish(result)
   @procedures[name] = Procedure {
@@ -49,7 +52,7 @@ pub fn Machine.run(edit self, name: Str, arguments: [Quantity], unit: Unit) -> F
 
   for i, register in procedure.inputs { @registers[register] = Value.of(arguments[i]) }
   {
-    execute(edit @code, edit @registers, procedure.entry)
+    execute(edit @code, edit @registers, procedure.entry, @max_passes)
     fraction.reduce(value.convert(@registers[procedure.output], unit, edit @output_memo).amount)
   } catch problem {
     fail Fault { problem, procedure: name }
@@ -61,8 +64,8 @@ pub fn Machine.factors_computed(self) -> Int {
   @output_memo.misses + @code.sum(instruction => instruction.memo.misses)
 }
 
-fn execute(edit code: [Instruction], edit registers: [Value], entry: Address) {
-  var next: Int = entry
+fn execute(edit code: [Instruction], edit registers: [Value], entry: Address, max_passes: Int) {
+  var next: Int = entry, passes = 0
   loop {
     op = code[next].op
     edit memo = code[next].memo
@@ -74,6 +77,17 @@ fn execute(edit code: [Instruction], edit registers: [Value], entry: Address) {
       :divide(to, a, b) => registers[to] = value.divide(registers[a], registers[b], edit memo)
       :absolute(to, a) => registers[to] = value.absolute(registers[a])
       :convert(to, a) => registers[to] = value.convert(registers[a], registers[to].unit, edit memo)
+      :move(to, a) => registers[to] = registers[a]
+      :jump(target) => next = target
+      :jump_unless(a, comparison, b, target) => {
+        order = value.compare(registers[a], registers[b], edit memo)
+        if not bytecode.holds(comparison, order) { next = target }
+      }
+      :repeat(target) => {
+        if passes >= max_passes { fail Problem.too_many_passes }
+        passes += 1
+        next = target
+      }
       :leave => return
     }
   }

@@ -16,6 +16,9 @@ pub type Problem =
   // Holds the count that the procedure takes.
   | wrong_argument_count(Size)
   | out_of_scope
+  | not_a_variable
+  | unfinished_block
+  | too_many_passes
 
 pub Problem is Shown {
   fn text(self) -> Text {
@@ -33,6 +36,9 @@ pub Problem is Shown {
       :already_defined => "a procedure already has that name"
       :wrong_argument_count(count) => "the procedure takes {count.with_noun("argument")}"
       :out_of_scope => "an operand is used outside the closure that made it"
+      :not_a_variable => "only a variable can be set"
+      :unfinished_block => "the body of a branch or a loop failed while it was being defined"
+      :too_many_passes => "the loops made more passes than the machine's max_passes"
     }
   }
 }
