@@ -1,4 +1,4 @@
-import ./bytecode { Address, Comparison, Op, Register }
+import ./bytecode { Address, Comparison, Op, Procedure, Register }
 import ./fraction
 import ./problem { Fault, Problem }
 import ./quantity { Quantity }
@@ -16,6 +16,7 @@ type Role = fixed | variable | ended
 // they come with its inputs.
 pub type Builder {
   name: Str,
+  procedures: read Map<Text, Procedure>,
   first_register: Size,
   first_address: Size,
   registers: List<Value> = [],
@@ -33,8 +34,13 @@ internal data Compiled {
   output: Register,
 }
 
-internal fn Builder.new(name: Str, first_register: Size, first_address: Size) -> Builder {
-  Builder { name, first_register, first_address }
+internal fn Builder.new(
+  name: Str,
+  procedures: Map<Text, Procedure>,
+  first_register: Size,
+  first_address: Size,
+) -> Builder {
+  Builder { name, procedures, first_register, first_address }
 }
 
 internal fn Builder.finish(take self, result: Operand) -> Compiled {
@@ -94,6 +100,19 @@ pub fn Builder.absolute(edit self, operand: Operand) -> Operand fails Fault {
 pub fn Builder.convert(edit self, operand: Operand, unit: Unit) -> Operand fails Fault {
   result = @constant(Quantity(fraction.zero, unit))
   @code.push(:convert(result.register, @register(operand)))
+  result
+}
+
+// Calls a procedure that's already defined.
+pub fn Builder.call(edit self, name: Str, arguments: [Operand]) -> Operand fails Fault {
+  callee = bytecode.find(@procedures, name, arguments.size)
+  sources = arguments.map(argument => @register(argument))
+  for i, input in callee.inputs { @code.push(:move(input, sources[i])) }
+  @code.push(:call(callee.entry))
+
+  // The next call would overwrite the callee's own register.
+  result = @temporary()
+  @code.push(:move(result.register, callee.output))
   result
 }
 

@@ -1,8 +1,10 @@
 // The machine's instructions, and how procedures are laid out.
 //
 // All of a machine's procedures share one list of instructions and one of registers. Each has
-// registers of its own, so its constants are loaded once, when it's defined.
+// registers of its own, so its constants are loaded once, when it's defined. A procedure can only
+// call earlier ones, so it's never running twice at once, and a call has no registers to save.
 import ./conversion { Memo }
+import ./problem { Fault }
 
 pub type Register = u32
 pub type Address = u32
@@ -35,8 +37,18 @@ pub type Op =
   | jump_unless(Register, Comparison, Register, Address)
   // A jump back to a loop's test, which counts as a pass.
   | repeat(Address)
+  | call(Address)
   | leave
 
 pub data Instruction { op: Op, memo: Memo }
 
 pub data Procedure { entry: Address, inputs: List<Register>, output: Register }
+
+pub fn find(procedures: Map<Text, Procedure>, name: Str, argument_count: Int) -> read Procedure {
+  procedure = procedures.get(name) else fail Fault { problem: :not_defined, procedure: name }
+  if argument_count != procedure.inputs.size {
+    fail Fault { problem: :wrong_argument_count(procedure.inputs.size), procedure: name }
+  }
+
+  procedure
+}

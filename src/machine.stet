@@ -7,6 +7,9 @@ import ./quantity { Quantity }
 import ./unit { Unit }
 import ./value { Value }
 
+// A call that hasn't returned yet.
+type Call { entry: Address, resume: Address }
+
 // Holds procedures and runs them. A run changes what the instructions remember, so give each thread
 // its own copy.
 pub type Machine {
@@ -14,6 +17,7 @@ pub type Machine {
   procedures: Map<Text, Procedure> = Map(),
   code: List<Instruction> = [],
   registers: List<Value> = [],
+  calls: List<Call> = [],
 
   // For converting results to the unit that was asked for.
   output_memo: Memo = Memo(),
@@ -29,7 +33,7 @@ pub fn Machine.define<E>(edit self, name: Str, body: fn(edit Builder) -> Operand
     fails E | Fault {
   if @procedures.has(name) { fail Fault { problem: :already_defined, procedure: name } }
 
-  var builder = Builder(name, @registers.size, @code.size)
+  var builder = Builder(name, @procedures, @registers.size, @code.size)
   result = body(edit builder)
   compiled = builder.finish(result)
   @procedures[name] = Procedure {
@@ -45,18 +49,25 @@ pub fn Machine.define<E>(edit self, name: Str, body: fn(edit Builder) -> Operand
 // Runs a procedure, and returns its result as an amount of `unit`.
 pub fn Machine.run(edit self, name: Str, arguments: [Quantity], unit: Unit) -> Fraction
     fails Fault {
-  procedure = @procedures.get(name) else fail Fault { problem: :not_defined, procedure: name }
-  if arguments.size != procedure.inputs.size {
-    fail Fault { problem: :wrong_argument_count(procedure.inputs.size), procedure: name }
-  }
-
+  procedure = bytecode.find(@procedures, name, arguments.size)
+  @calls.clear()
   for i, register in procedure.inputs { @registers[register] = Value.of(arguments[i]) }
   {
-    execute(edit @code, edit @registers, procedure.entry, @max_passes)
+    execute(edit @code, edit @registers, edit @calls, procedure.entry, @max_passes)
     fraction.reduce(value.convert(@registers[procedure.output], unit, edit @output_memo).amount)
   } catch problem {
-    fail Fault { problem, procedure: name }
+    fail @fault(problem, name)
   }
+}
+
+// Describes a run of the named procedure that has just stopped.
+fn Machine.fault(self, problem: Problem, name: Str) -> Fault {
+  innermost = @calls.last() else return Fault { problem, procedure: name }
+  for callee, procedure in @procedures {
+    if procedure.entry == innermost.entry { return Fault { problem, procedure: callee } }
+  }
+
+  panic("only a procedure's entry is called")
 }
 
 // How many times a conversion factor has been worked out, because it wasn't the one remembered.
@@ -64,7 +75,13 @@ pub fn Machine.factors_computed(self) -> Int {
   @output_memo.misses + @code.sum(instruction => instruction.memo.misses)
 }
 
-fn execute(edit code: [Instruction], edit registers: [Value], entry: Address, max_passes: Int) {
+fn execute(
+  edit code: [Instruction],
+  edit registers: [Value],
+  edit calls: List<Call>,
+  entry: Address,
+  max_passes: Int,
+) {
   var next: Int = entry, passes = 0
   loop {
     op = code[next].op
@@ -88,7 +105,14 @@ fn execute(edit code: [Instruction], edit registers: [Value], entry: Address, ma
         passes += 1
         next = target
       }
-      :leave => return
+      :call(target) => {
+        calls.push(Call { entry: target, resume: Address(next) })
+        next = target
+      }
+      :leave => {
+        call = calls.pop() else return
+        next = call.resume
+      }
     }
   }
 }
