@@ -25,6 +25,7 @@ pub type Machine = machine.Machine
 pub type Builder = builder.Builder
 pub type Operand = builder.Operand
 pub type Comparison = bytecode.Comparison
+pub type Width = bytecode.Width
 
 pub type Problem = problem.Problem
 pub type Fault = problem.Fault

@@ -1,4 +1,4 @@
-import ./bytecode { Address, Comparison, Op, Procedure, Register }
+import ./bytecode { Address, Comparison, Op, Procedure, Register, Width }
 import ./fraction
 import ./problem { Fault, Problem }
 import ./quantity { Quantity }
@@ -176,6 +176,22 @@ pub fn Builder.repeat_while<E>(
   @block(body)
   @code.push(:repeat(start))
   @code[branch] = :jump_unless(a, comparison, b, @here())
+}
+
+// Runs `body` on each row of the batch that was given to Machine.run. A row is `width` quantities.
+pub fn Builder.for_each_row<E>(edit self, width: Width, body: fn(edit Builder, [Operand]) fails E)
+    fails E {
+  @code.push(:open_batch(width))
+  start = @here()
+  load = @reserve()
+  first = Register(@first_register + @registers.size)
+  @block((edit pass) => {
+    row = List.filled_by(width, _ => pass.temporary())
+    body(edit pass, row)
+  })
+
+  @code.push(:jump(start))
+  @code[load] = :next_row(first, width, @here())
 }
 
 fn Builder.block<E>(edit self, body: fn(edit Builder) fails E) fails E {

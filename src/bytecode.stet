@@ -9,6 +9,9 @@ import ./problem { Fault }
 pub type Register = u32
 pub type Address = u32
 
+// How many quantities make a row of a batch.
+pub type Width = u32 where it >= 1
+
 pub type Comparison = less | at_most | equal | not_equal | at_least | greater
 
 // `order` is -1, 0 or 1, as the left side is less than, equal to or greater than the right.
@@ -37,6 +40,9 @@ pub type Op =
   | jump_unless(Register, Comparison, Register, Address)
   // A jump back to a loop's test, which counts as a pass.
   | repeat(Address)
+  | open_batch(Width)
+  // Loads the next row into registers from this one on, or jumps if there are no more.
+  | next_row(Register, Width, Address)
   | call(Address)
   | leave
 

@@ -15,6 +15,8 @@ pub type Problem =
   | already_defined
   // Holds the count that the procedure takes.
   | wrong_argument_count(Size)
+  // Holds the width of a row.
+  | ragged_batch(Size)
   | out_of_scope
   | not_a_variable
   | unfinished_block
@@ -35,6 +37,7 @@ pub Problem is Shown {
       :not_defined => "no procedure has that name"
       :already_defined => "a procedure already has that name"
       :wrong_argument_count(count) => "the procedure takes {count.with_noun("argument")}"
+      :ragged_batch(width) => "the batch doesn't divide into rows of {width}"
       :out_of_scope => "an operand is used outside the closure that made it"
       :not_a_variable => "only a variable can be set"
       :unfinished_block => "the body of a branch or a loop failed while it was being defined"
@@ -43,9 +46,13 @@ pub Problem is Shown {
   }
 }
 
-// A problem, and the procedure that it was in.
-pub data Fault { problem: Problem, procedure: Text }
+// A problem, and the procedure that it was in. If that was working on a row of a batch, `row` says
+// which, counting from 0.
+pub data Fault { problem: Problem, procedure: Text, row: Size? = none }
 
 pub Fault is Shown {
-  fn text(self) -> Text { "in \"{@procedure}\": {@problem}" }
+  fn text(self) -> Text {
+    place: Text = if @row is some(row) { ", row {row}" } else { "" }
+    "in \"{@procedure}\"{place}: {@problem}"
+  }
 }
