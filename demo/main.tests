@@ -1,0 +1,14 @@
+import system { FakeLog, FakeStdout }
+
+test "the demo prints exact results and both refusals" {
+  var stdout = FakeStdout.new()
+  code = with Console = edit stdout, Log = FakeLog.new() { main() }
+  expect code == 0
+  expect stdout.out.utf8_lossy().lines() == [
+    "length at 20 °C: 127000078931/5000000 µm",
+    "length at 20 °C: 12699892047079/500000000 µm",
+    "worst error: 107952921/500000 nm",
+    `refused in "sum": the dimensions differ: length and temperature reading`,
+    `refused in "sum": two readings can't be added`,
+  ]
+}
