@@ -36,6 +36,6 @@ internal fn Fraction.inverse(self) -> Fraction {
 }
 
 internal fn reduce(number: Ratio) -> Fraction {
-  divisor = number.top.gcd(number.bottom)
-  Fraction { numerator: number.top / divisor, denominator: number.bottom / divisor }
+  lowest = number.reduced()
+  Fraction { numerator: lowest.top, denominator: lowest.bottom }
 }

@@ -23,7 +23,22 @@ pub inline fn Ratio.plus(self, other: Ratio) -> Ratio {
     return fit(i128(wide.top) + i128(narrow.top) * multiple, wide.bottom)
   }
 
-  fit(i128(@top) * other.bottom + i128(other.top) * @bottom, i128(@bottom) * other.bottom)
+  top = i128(@top) * other.bottom + i128(other.top) * @bottom
+  bottom = i128(@bottom) * other.bottom
+  if fits(top, bottom) {
+    Ratio { top: Int(top), bottom: Int(bottom) }
+  } else {
+    large_sum(self, other)
+  }
+}
+
+// Adds over the least common denominator. Reducing a running total any further would lose factors
+// that its next term is likely to bring back.
+fn large_sum(a: Ratio, b: Ratio) -> Ratio {
+  hint.no_inline()
+  shared = a.bottom.gcd(b.bottom)
+  (a_multiple, b_multiple) = (b.bottom / shared, a.bottom / shared)
+  fit(i128(a.top) * a_multiple + i128(b.top) * b_multiple, i128(a.bottom) * a_multiple)
 }
 
 pub inline fn Ratio.minus(self, other: Ratio) -> Ratio { @plus(other.negated()) }
@@ -48,6 +63,28 @@ pub fn Ratio.compare(self, other: Ratio) -> Int {
   Int(left > right) - Int(left < right)
 }
 
+// The same number in lowest terms. Measurements are decimals, so a denominator is mostly twos and
+// fives. Those are dealt with by shifts and multiplications, which leaves Euclid little to do.
+pub fn Ratio.reduced(self) -> Ratio {
+  twos = (@top | @bottom).trailing_zeros()
+  var top = @top >> twos, bottom = @bottom >> twos
+  while top % 5 == 0 and bottom % 5 == 0 { (top, bottom) = (top / 5, bottom / 5) }
+
+  rest = without_twos_and_fives(bottom)
+  if rest == 1 { return Ratio { top, bottom } }
+  divisor = top.gcd(rest)
+  Ratio { top: top / divisor, bottom: bottom / divisor }
+}
+
+fn without_twos_and_fives(number: Denominator) -> Denominator {
+  var rest = u64(number >> number.trailing_zeros())
+  while rest % 390_625 == 0 { rest /= 390_625 }
+  if rest % 625 == 0 { rest /= 625 }
+  if rest % 25 == 0 { rest /= 25 }
+  if rest % 5 == 0 { rest /= 5 }
+  Int(rest)
+}
+
 // Returns top / bottom, which is only reduced if it has to be.
 pub inline fn fit(top: i128, bottom: i128) -> Ratio {
   require top > i128.min_value(), bottom > 0
@@ -61,6 +98,13 @@ fn shrink(top: i128, bottom: i128) -> Ratio {
   require top > i128.min_value(), bottom > 0
 
   hint.no_inline()
+
+  // Dropping the twos that they share is usually enough, and takes no division.
+  twos = (u64.wrap(top) | u64.wrap(bottom)).trailing_zeros()
+  if fits(top >> twos, bottom >> twos) {
+    return Ratio { top: Int(top >> twos), bottom: Int(bottom >> twos) }.reduced()
+  }
+
   divisor = wide_gcd(top.abs(), bottom)
   (small_top, small_bottom) = (top / divisor, bottom / divisor)
   if not fits(small_top, small_bottom) { fail Problem.overflow }

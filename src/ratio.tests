@@ -14,6 +14,11 @@ fn apply(operation: Operation, a: Ratio, b: Ratio) -> Ratio {
   }
 }
 
+fn expect_lowest(number: Ratio) {
+  (lowest, truth) = (number.reduced(), number.exact())
+  expect lowest.top == truth.top.to_int() and lowest.bottom == truth.bottom.to_int()
+}
+
 fn expect_exact(operation: Operation, a: Ratio, b: Ratio) {
   if operation == :over and b.top == 0 {
     expect apply(operation, a, b) fails :division_by_zero
@@ -29,6 +34,7 @@ fn expect_exact(operation: Operation, a: Ratio, b: Ratio) {
 
   if truth.fits() {
     expect apply(operation, a, b).exact() == truth
+    expect_lowest(apply(operation, a, b))
   } else {
     expect apply(operation, a, b) fails :overflow
   }
@@ -75,4 +81,22 @@ test "a running total's denominator stops growing" {
   }
 
   expect total == Ratio { top: 57_500, bottom: 1000 }
+}
+
+test "a number is reduced whatever powers of two and five it has" {
+  for fives in 0..=27 {
+    for twos in [0, 1, 17, 62] {
+      for other in [1, 3, 127] {
+        bottom = 5.pow(fives).checked_mul(1 << twos)?.checked_mul(other) else continue
+        for top in [0, -1, 381, -24 * 5.pow(13), 5.pow(27), -(1 << 62), bottom] {
+          expect_lowest(Ratio { top, bottom })
+        }
+      }
+    }
+  }
+}
+
+test "a running total keeps the factors that its terms need" {
+  (a, b) = (Ratio { top: 1, bottom: 3 << 40 }, Ratio { top: 1, bottom: 5 << 40 })
+  expect a.plus(b) == Ratio { top: 8, bottom: 15 << 40 }
 }
