@@ -44,11 +44,24 @@ pub fn Dimension.exponent(self, base: Base) -> Exponent {
 
 pub fn Dimension.is_reading(self) -> Bool { (@word & reading_bit) != 0 }
 
+pub spec fn Dimension.has_exponents_of(self, other: Dimension) -> Bool {
+  Base.all.all(base => @exponent(base) == other.exponent(base))
+}
+
+pub spec fn Dimension.is_same_kind(self, other: Dimension) -> Bool {
+  @has_exponents_of(other) and @is_reading() == other.is_reading()
+}
+
 internal fn Dimension.as_reading(self) -> Dimension { Dimension { word: @word | reading_bit } }
 internal fn Dimension.as_difference(self) -> Dimension { Dimension { word: @word & exponent_bits } }
 
 // The dimension of a sum. One comparison finds both a different exponent and two readings.
 internal inline fn Dimension.plus(self, other: Dimension) -> Dimension {
+  claim succeeds == (@has_exponents_of(other) and not (@is_reading() and other.is_reading()))
+  claim if succeeds {
+    result.has_exponents_of(self) and result.is_reading() == (@is_reading() or other.is_reading())
+  }
+
   if (((@word ^ other.word) & exponent_bits) | (@word & other.word & reading_bit)) != 0 {
     fail @mismatch(other, :two_readings_added)
   }
@@ -58,6 +71,12 @@ internal inline fn Dimension.plus(self, other: Dimension) -> Dimension {
 
 // The dimension of a difference. A reading can only be subtracted from a reading.
 internal inline fn Dimension.minus(self, other: Dimension) -> Dimension {
+  claim succeeds == (@has_exponents_of(other) and (@is_reading() or not other.is_reading()))
+  claim if succeeds {
+    result.has_exponents_of(self)
+      and result.is_reading() == (@is_reading() and not other.is_reading())
+  }
+
   if (((@word ^ other.word) & exponent_bits) | (~@word & other.word & reading_bit)) != 0 {
     fail @mismatch(other, :reading_mixed_with_difference)
   }
@@ -67,6 +86,8 @@ internal inline fn Dimension.minus(self, other: Dimension) -> Dimension {
 
 // Fails unless the two can be compared, or converted into each other.
 internal inline fn Dimension.check_same(self, other: Dimension) {
+  claim succeeds == @is_same_kind(other)
+
   if @word != other.word { fail @mismatch(other, :reading_mixed_with_difference) }
 }
 
@@ -77,6 +98,15 @@ fn Dimension.mismatch(self, other: Dimension, otherwise: Problem) -> Problem {
 
 // Adds all the exponents at once. The sign bits are added apart, so that no carry leaves its lane.
 internal inline fn Dimension.times(self, other: Dimension) -> Dimension {
+  claim succeeds
+    == (not @is_reading()
+      and not other.is_reading()
+      and Base.all.all(base => -64 <= @exponent(base) + other.exponent(base) <= 63))
+  claim if succeeds {
+    not result.is_reading()
+      and Base.all.all(base => result.exponent(base) == @exponent(base) + other.exponent(base))
+  }
+
   (a, b) = (@word, other.word)
   if ((a | b) & reading_bit) != 0 { fail Problem.reading_scaled }
   sum = ((a & low_bits) + (b & low_bits)) ^ ((a ^ b) & sign_bits)
@@ -86,6 +116,15 @@ internal inline fn Dimension.times(self, other: Dimension) -> Dimension {
 
 // Subtracts all the exponents at once. Each lane is given a sign bit to borrow from.
 internal inline fn Dimension.over(self, other: Dimension) -> Dimension {
+  claim succeeds
+    == (not @is_reading()
+      and not other.is_reading()
+      and Base.all.all(base => -64 <= @exponent(base) - other.exponent(base) <= 63))
+  claim if succeeds {
+    not result.is_reading()
+      and Base.all.all(base => result.exponent(base) == @exponent(base) - other.exponent(base))
+  }
+
   (a, b) = (@word, other.word)
   if ((a | b) & reading_bit) != 0 { fail Problem.reading_scaled }
   difference = ((a | sign_bits) - (b & low_bits)) ^ (~(a ^ b) & sign_bits)

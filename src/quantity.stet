@@ -15,6 +15,12 @@ pub fn Quantity.parse(amount: Str, unit: Unit) -> Quantity fails Problem {
 
 // The same quantity in another unit.
 pub fn Quantity.to(self, unit: Unit) -> Quantity fails Problem {
+  claim if @unit.dimension.is_same_kind(unit.dimension) {
+    succeeds or fails :overflow
+  } else {
+    fails
+  }
+
   @unit.dimension.check_same(unit.dimension)
   var memo = Memo()
   Quantity(fraction.reduce(memo.convert(@amount.ratio(), @unit, unit)), unit)
