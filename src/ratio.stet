@@ -14,7 +14,16 @@ pub type Denominator = Int where 1 <= it
 
 pub data Ratio { top: Numerator, bottom: Denominator }
 
+// Whether this is exactly top / bottom. A claim's arithmetic has no limit.
+pub spec fn Ratio.equals(self, top: Int, bottom: Int) -> Bool { @top * bottom == top * @bottom }
+
+pub spec fn Ratio.is_sum_of(self, a: Ratio, b: Ratio) -> Bool {
+  @equals(a.top * b.bottom + b.top * a.bottom, a.bottom * b.bottom)
+}
+
 pub inline fn Ratio.plus(self, other: Ratio) -> Ratio {
+  claim if succeeds { result.is_sum_of(self, other) }
+
   // A running total soon has a denominator that those of all its terms divide. Keeping that one
   // stops it from growing with each term.
   (wide, narrow) = if @bottom >= other.bottom { (self, other) } else { (other, self) }
@@ -35,19 +44,33 @@ pub inline fn Ratio.plus(self, other: Ratio) -> Ratio {
 // Adds over the least common denominator. Reducing a running total any further would lose factors
 // that its next term is likely to bring back.
 fn large_sum(a: Ratio, b: Ratio) -> Ratio {
+  claim if succeeds { result.is_sum_of(a, b) }
+
   hint.no_inline()
   shared = a.bottom.gcd(b.bottom)
   (a_multiple, b_multiple) = (b.bottom / shared, a.bottom / shared)
   fit(i128(a.top) * a_multiple + i128(b.top) * b_multiple, i128(a.bottom) * a_multiple)
 }
 
-pub inline fn Ratio.minus(self, other: Ratio) -> Ratio { @plus(other.negated()) }
+pub inline fn Ratio.minus(self, other: Ratio) -> Ratio {
+  claim if succeeds { @is_sum_of(result, other) }
+
+  @plus(other.negated())
+}
 
 pub inline fn Ratio.times(self, other: Ratio) -> Ratio {
+  claim if succeeds { result.equals(@top * other.top, @bottom * other.bottom) }
+
   fit(i128(@top) * other.top, i128(@bottom) * other.bottom)
 }
 
-pub inline fn Ratio.over(self, other: Ratio) -> Ratio { @times(other.inverse()) }
+pub inline fn Ratio.over(self, other: Ratio) -> Ratio {
+  claim if succeeds {
+    other.top != 0 and result.equals(@top * other.bottom, @bottom * other.top)
+  }
+
+  @times(other.inverse())
+}
 
 pub fn Ratio.negated(self) -> Ratio { Ratio { top: -@top, bottom: @bottom } }
 
@@ -66,17 +89,28 @@ pub fn Ratio.compare(self, other: Ratio) -> Int {
 // The same number in lowest terms. Measurements are decimals, so a denominator is mostly twos and
 // fives. Those are dealt with by shifts and multiplications, which leaves Euclid little to do.
 pub fn Ratio.reduced(self) -> Ratio {
+  claim result.equals(@top, @bottom)
+
   twos = (@top | @bottom).trailing_zeros()
   var top = @top >> twos, bottom = @bottom >> twos
-  while top % 5 == 0 and bottom % 5 == 0 { (top, bottom) = (top / 5, bottom / 5) }
+  prove (top << twos) == @top and (bottom << twos) == @bottom
+  while top % 5 == 0 and bottom % 5 == 0 {
+    invariant bottom > 0 and @equals(top, bottom)
+
+    (top, bottom) = (top / 5, bottom / 5)
+  }
 
   rest = without_twos_and_fives(bottom)
   if rest == 1 { return Ratio { top, bottom } }
   divisor = top.gcd(rest)
+  proof divides_combination(divisor, rest, bottom / rest, 0, 0)
+  proof cancel(self, top, bottom, divisor)
   Ratio { top: top / divisor, bottom: bottom / divisor }
 }
 
 fn without_twos_and_fives(number: Denominator) -> Denominator {
+  claim number % result == 0
+
   var rest = u64(number >> number.trailing_zeros())
   while rest % 390_625 == 0 { rest /= 390_625 }
   if rest % 625 == 0 { rest /= 625 }
@@ -89,6 +123,8 @@ fn without_twos_and_fives(number: Denominator) -> Denominator {
 pub inline fn fit(top: i128, bottom: i128) -> Ratio {
   require top > i128.min_value(), bottom > 0
 
+  claim if succeeds { result.equals(top, bottom) }
+
   if fits(top, bottom) { Ratio { top: Int(top), bottom: Int(bottom) } } else { shrink(top, bottom) }
 }
 
@@ -97,12 +133,19 @@ fn fits(top: i128, bottom: i128) -> Bool { -largest <= top <= largest and bottom
 fn shrink(top: i128, bottom: i128) -> Ratio {
   require top > i128.min_value(), bottom > 0
 
+  claim if succeeds { result.equals(top, bottom) }
+
   hint.no_inline()
 
   // Dropping the twos that they share is usually enough, and takes no division.
   twos = (u64.wrap(top) | u64.wrap(bottom)).trailing_zeros()
+  proof low_word_has_zeros(u64.wrap(top), u64.wrap(bottom), twos)
+  proof shift_is_exact(top, twos)
+  proof shift_is_exact(bottom, twos)
   if fits(top >> twos, bottom >> twos) {
-    return Ratio { top: Int(top >> twos), bottom: Int(bottom >> twos) }.reduced()
+    halved = Ratio { top: Int(top >> twos), bottom: Int(bottom >> twos) }
+    prove halved.equals(top, bottom)
+    return halved.reduced()
   }
 
   divisor = wide_gcd(top.abs(), bottom)
@@ -115,11 +158,47 @@ fn shrink(top: i128, bottom: i128) -> Ratio {
 fn wide_gcd(first: i128, second: i128) -> i128 {
   require first >= 0, second > 0
 
+  claim result > 0 and first % result == 0 and second % result == 0
+
   var a = first, b = second
   while a > largest or b > largest {
+    invariant a >= 0 and b >= 0 and (a > 0 or b > 0)
+    invariant every d: i128 {
+      if d > 0 and a % d == 0 and b % d == 0 { first % d == 0 and second % d == 0 }
+    }
+
     if b == 0 { return a }
+    prove every d: i128 {
+      if d > 0 and b % d == 0 and a % b % d == 0 { a % d == 0 }
+    } by {
+      divides_combination(d, b, a / b, a % b, 1)
+    }
+
     (a, b) = (b, a % b)
   }
 
   Int(a).gcd(Int(b))
+}
+
+proof fn divides_combination(divisor: Int, a: Int, m: Int, b: Int, n: Int) {
+  claim if divisor > 0 and a % divisor == 0 and b % divisor == 0 { (a * m + b * n) % divisor == 0 }
+
+  if divisor > 0 and a % divisor == 0 and b % divisor == 0 {
+    prove a * m + b * n == (a / divisor * m + b / divisor * n) * divisor
+  }
+}
+
+proof fn cancel(number: Ratio, top: Int, bottom: Int, divisor: Int) {
+  require divisor > 0, top % divisor == 0, bottom % divisor == 0, number.equals(top, bottom)
+  claim number.equals(top / divisor, bottom / divisor)
+}
+
+proof fn low_word_has_zeros(a: u64, b: u64, twos: Int) {
+  require twos == (a | b).trailing_zeros()
+  claim a % (1 << twos) == 0 and b % (1 << twos) == 0 by { cases twos }
+}
+
+proof fn shift_is_exact(number: i128, twos: Int) {
+  require 0 <= twos <= 64, u64.wrap(number) % (1 << twos) == 0
+  claim ((number >> twos) << twos) == number by { cases twos }
 }
