@@ -1,6 +1,7 @@
 import hint
 import ./fraction { Fraction }
 import ./ratio { Ratio }
+import ./rational
 import ./unit { Unit }
 
 // The conversion factor that was last needed, and the two scales that it's between.
@@ -10,11 +11,14 @@ pub type Memo {
   factor: Fraction = fraction.one,
   pub readonly misses: Int = 0,
 }
+  claim @factor.exact().times(@to.exact()).equals(@from.exact())
 
 pub fn Memo.new() -> Memo { Memo {} }
 
 // Returns from / to.
 pub inline fn Memo.quotient(edit self, from: Fraction, to: Fraction) -> Fraction {
+  claim if succeeds { result.exact().times(to.exact()).equals(from.exact()) }
+
   if from != @from or to != @to { @refill(from, to) }
   @factor
 }
@@ -29,6 +33,10 @@ fn Memo.refill(edit self, from: Fraction, to: Fraction) {
 
 // Converts a difference from one scale to another.
 pub inline fn Memo.rescale(edit self, amount: Ratio, from: Fraction, to: Fraction) -> Ratio {
+  claim if succeeds {
+    result.exact().times(to.exact()).equals(amount.exact().times(from.exact()))
+  }
+
   if from == to { amount } else { amount.times(@quotient(from, to).ratio()) }
 }
 
@@ -36,7 +44,26 @@ pub inline fn Memo.rescale(edit self, amount: Ratio, from: Fraction, to: Fractio
 // The way back passes through the same numbers in the opposite order, so it can't overflow unless
 // the way there did.
 pub inline fn Memo.convert(edit self, amount: Ratio, from: Unit, to: Unit) -> Ratio {
+  claim if succeeds and from.dimension.is_reading() {
+    to.in_base_units(result.exact()).equals(from.in_base_units(amount.exact()))
+  }
+
+  claim if succeeds and not from.dimension.is_reading() {
+    result.exact().times(to.scale.exact()).equals(amount.exact().times(from.scale.exact()))
+  }
+
   if not from.dimension.is_reading() { return @rescale(amount, from.scale, to.scale) }
   if from.scale == to.scale and from.offset == to.offset { return amount }
-  @rescale(amount.plus(from.offset.ratio()), from.scale, to.scale).minus(to.offset.ratio())
+  absolute = amount.plus(from.offset.ratio())
+  rescaled = @rescale(absolute, from.scale, to.scale)
+  converted = rescaled.minus(to.offset.ratio())
+  proof rational.replace_factors(
+    rescaled.exact(),
+    to.scale.exact(),
+    absolute.exact(),
+    from.scale.exact(),
+    converted.exact().plus(to.offset.exact()),
+    amount.exact().plus(from.offset.exact()),
+  )
+  converted
 }

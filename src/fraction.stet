@@ -1,6 +1,7 @@
 import ./numerals
 import ./problem { Problem }
 import ./ratio { Denominator, Numerator, Ratio }
+import ./rational { Rational }
 
 // An exact number. It's always in lowest terms, so == compares values.
 pub type Fraction { pub readonly numerator: Numerator, pub readonly denominator: Denominator }
@@ -27,6 +28,10 @@ pub fn Fraction.parse(text: Str) -> Fraction fails Problem { reduce(numerals.par
 // Returns -1, 0 or 1, as self is less than, equal to or greater than the other.
 pub fn Fraction.compare(self, other: Fraction) -> Int { @ratio().compare(other.ratio()) }
 
+internal spec fn Fraction.exact(self) -> Rational {
+  Rational { top: @numerator, bottom: @denominator }
+}
+
 internal fn Fraction.ratio(self) -> Ratio { Ratio { top: @numerator, bottom: @denominator } }
 
 internal fn Fraction.inverse(self) -> Fraction {
@@ -36,6 +41,9 @@ internal fn Fraction.inverse(self) -> Fraction {
 }
 
 internal fn reduce(number: Ratio) -> Fraction {
+  tested claim result.numerator.gcd(result.denominator) == 1
+  claim result.exact().equals(number.exact())
+
   lowest = number.reduced()
   Fraction { numerator: lowest.top, denominator: lowest.bottom }
 }

@@ -1,7 +1,8 @@
 import ./conversion { Memo }
 import ./fraction { Fraction }
 import ./problem { Problem }
-import ./unit { Unit }
+import ./rational { Rational }
+import ./unit { Unit, keeps_order }
 
 // An exact amount of some unit, such as an instrument reports.
 pub type Quantity { pub readonly amount: Fraction, pub readonly unit: Unit }
@@ -13,8 +14,11 @@ pub fn Quantity.parse(amount: Str, unit: Unit) -> Quantity fails Problem {
   Quantity(Fraction.parse(amount), unit)
 }
 
+internal spec fn Quantity.size(self) -> Rational { @unit.in_base_units(@amount.exact()) }
+
 // The same quantity in another unit.
 pub fn Quantity.to(self, unit: Unit) -> Quantity fails Problem {
+  claim if succeeds { result.unit == unit and result.size().equals(@size()) }
   claim if @unit.dimension.is_same_kind(unit.dimension) {
     succeeds or fails :overflow
   } else {
@@ -23,5 +27,32 @@ pub fn Quantity.to(self, unit: Unit) -> Quantity fails Problem {
 
   @unit.dimension.check_same(unit.dimension)
   var memo = Memo()
-  Quantity(fraction.reduce(memo.convert(@amount.ratio(), @unit, unit)), unit)
+  converted = memo.convert(@amount.ratio(), @unit, unit)
+  amount = fraction.reduce(converted)
+  proof same_size(amount.exact(), converted.exact(), unit, @size())
+  Quantity(amount, unit)
+}
+
+proof fn same_size(a: Rational, b: Rational, unit: Unit, size: Rational) {
+  require b.is_valid(), a.equals(b), unit.in_base_units(b).equals(size)
+  claim unit.in_base_units(a).equals(size)
+
+  spec offset = unit.offset.exact()
+  rational.add_to_equals(a, b, offset)
+  rational.multiply_equals(a.plus(offset), b.plus(offset), unit.scale.exact())
+  rational.equals_is_transitive(unit.in_base_units(a), unit.in_base_units(b), size)
+}
+
+// Converting to another unit and back gives the original amount, if neither step fails.
+pub proof fn there_and_back(start: Quantity, unit: Unit) {
+  claim if start.to(unit) returns there {
+    if there.to(start.unit) returns back { back.amount.compare(start.amount) == 0 }
+  }
+
+  if start.to(unit) returns there {
+    if there.to(start.unit) returns back {
+      rational.equals_is_transitive(back.size(), there.size(), start.size())
+      keeps_order(start.unit, back.amount.exact(), start.amount.exact(), start.size())
+    }
+  }
 }

@@ -5,6 +5,7 @@
 // doesn't fit in lowest terms either.
 import hint
 import ./problem { Problem }
+import ./rational { Rational }
 
 const largest = 0x7fff_ffff_ffff_ffff
 
@@ -13,6 +14,8 @@ pub type Numerator = Int where -largest <= it
 pub type Denominator = Int where 1 <= it
 
 pub data Ratio { top: Numerator, bottom: Denominator }
+
+pub spec fn Ratio.exact(self) -> Rational { Rational { top: @top, bottom: @bottom } }
 
 // Whether this is exactly top / bottom. A claim's arithmetic has no limit.
 pub spec fn Ratio.equals(self, top: Int, bottom: Int) -> Bool { @top * bottom == top * @bottom }

@@ -3,7 +3,7 @@ import ../tests/exact { Exact }
 
 type Operation = plus | minus | times | over
 
-fn Ratio.exact(self) -> Exact { exact.of(@top, @bottom) }
+fn Ratio.truth(self) -> Exact { exact.of(@top, @bottom) }
 
 fn apply(operation: Operation, a: Ratio, b: Ratio) -> Ratio {
   match operation {
@@ -15,7 +15,7 @@ fn apply(operation: Operation, a: Ratio, b: Ratio) -> Ratio {
 }
 
 fn expect_lowest(number: Ratio) {
-  (lowest, truth) = (number.reduced(), number.exact())
+  (lowest, truth) = (number.reduced(), number.truth())
   expect lowest.top == truth.top.to_int() and lowest.bottom == truth.bottom.to_int()
 }
 
@@ -26,14 +26,14 @@ fn expect_exact(operation: Operation, a: Ratio, b: Ratio) {
   }
 
   truth = match operation {
-    :plus => a.exact().plus(b.exact())
-    :minus => a.exact().minus(b.exact())
-    :times => a.exact().times(b.exact())
-    :over => a.exact().over(b.exact())
+    :plus => a.truth().plus(b.truth())
+    :minus => a.truth().minus(b.truth())
+    :times => a.truth().times(b.truth())
+    :over => a.truth().over(b.truth())
   }
 
   if truth.fits() {
-    expect apply(operation, a, b).exact() == truth
+    expect apply(operation, a, b).truth() == truth
     expect_lowest(apply(operation, a, b))
   } else {
     expect apply(operation, a, b) fails :overflow
@@ -42,7 +42,7 @@ fn expect_exact(operation: Operation, a: Ratio, b: Ratio) {
 
 test "arithmetic is exact, or overflows if the lowest terms don't fit" (a: Ratio, b: Ratio) {
   for operation in Operation.all { expect_exact(operation, a, b) }
-  expect a.compare(b) == a.exact().minus(b.exact()).sign()
+  expect a.compare(b) == a.truth().minus(b.truth()).sign()
 }
 
 test "the same holds at the ends of the range" {

@@ -1,6 +1,7 @@
 import ./dimension { Base, Dimension }
 import ./fraction { Fraction }
 import ./problem { Problem }
+import ./rational { Rational }
 
 // An amount of this unit is (amount + offset) * scale of the base units: meters, kilograms,
 // seconds, amperes, kelvins, moles, candelas and turns. Only a unit for readings has an offset.
@@ -11,6 +12,10 @@ pub type Unit {
 } where scale.numerator > 0, dimension.is_reading() or offset == fraction.zero
 
 pub Unit is Equal
+
+internal spec fn Unit.in_base_units(self, amount: Rational) -> Rational {
+  amount.plus(@offset.exact()).times(@scale.exact())
+}
 
 // The unit of a plain number, such as a count or a ratio.
 pub fn Unit.number() -> Unit { coherent(Dimension.number()) }
@@ -47,3 +52,14 @@ pub fn Unit.readings(self, offset: Fraction) -> Unit {
 
 // The unit of the difference between two amounts of this one.
 pub fn Unit.difference(self) -> Unit { difference_unit(@dimension.as_difference(), @scale) }
+
+// Two amounts of one unit are in the same order as their sizes.
+internal proof fn keeps_order(unit: Unit, a: Rational, b: Rational, b_size: Rational) {
+  require a.is_valid(), b.is_valid(), b_size.is_valid(), unit.in_base_units(b).equals(b_size)
+  claim unit.in_base_units(a).order(b_size) == a.order(b)
+
+  spec offset = unit.offset.exact()
+  rational.order_of_sums(a, b, offset)
+  rational.order_of_products(a.plus(offset), b.plus(offset), unit.scale.exact())
+  rational.order_of_equals(unit.in_base_units(a), unit.in_base_units(b), b_size)
+}

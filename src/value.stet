@@ -4,7 +4,8 @@ import ./dimension { Base }
 import ./problem { Problem }
 import ./quantity { Quantity }
 import ./ratio { Ratio }
-import ./unit { Unit, difference_unit }
+import ./rational { Rational }
+import ./unit { Unit, difference_unit, keeps_order }
 
 // A Quantity whose amount needn't be in lowest terms. It stays in the unit that it came in until
 // an instruction needs it in another.
@@ -14,12 +15,16 @@ pub fn Value.of(quantity: Quantity) -> Value {
   Value { amount: quantity.amount.ratio(), unit: quantity.unit }
 }
 
+// The value in base units.
+spec fn Value.size(self) -> Rational { @unit.in_base_units(@amount.exact()) }
+
 spec fn Value.is_reading(self) -> Bool { @unit.dimension.is_reading() }
 spec fn Value.exponent(self, base: Base) -> Int { @unit.dimension.exponent(base) }
 spec fn alike(a: Value, b: Value) -> Bool { a.unit.dimension.has_exponents_of(b.unit.dimension) }
 
 // The sum is in the reading's unit if there is a reading, and otherwise in the left one's.
 pub inline fn add(left: Value, right: Value, edit memo: Memo) -> Value {
+  claim if succeeds { result.size().equals(left.size().plus(right.size())) }
   claim if alike(left, right) and not (left.is_reading() and right.is_reading()) {
     succeeds or fails :overflow
   } else {
@@ -31,20 +36,19 @@ pub inline fn add(left: Value, right: Value, edit memo: Memo) -> Value {
   }
 
   dimension = left.unit.dimension.plus(right.unit.dimension)
-  if left.unit.dimension == dimension {
-    shifted(left, right, edit memo)
-  } else {
-    shifted(right, left, edit memo)
-  }
-}
-
-inline fn shifted(start: Value, step: Value, edit memo: Memo) -> Value {
-  amount = start.amount.plus(memo.rescale(step.amount, step.unit.scale, start.unit.scale))
-  Value { amount, unit: start.unit }
+  (start, step) = if left.unit.dimension == dimension { (left, right) } else { (right, left) }
+  prove not step.is_reading()
+  rescaled = memo.rescale(step.amount, step.unit.scale, start.unit.scale)
+  sum = Value { amount: start.amount.plus(rescaled), unit: start.unit }
+  proof sum_in_unit(sum.amount, start.amount, rescaled, start.unit, step.size())
+  prove sum.size().equals(start.size().plus(step.size()))
+  proof rational.swap_terms(sum.size(), start.size(), step.size())
+  sum
 }
 
 // The result has the left one's scale.
 pub inline fn subtract(left: Value, right: Value, edit memo: Memo) -> Value {
+  claim if succeeds { result.size().plus(right.size()).equals(left.size()) }
   claim if alike(left, right) and (left.is_reading() or not right.is_reading()) {
     succeeds or fails :overflow
   } else {
@@ -56,7 +60,9 @@ pub inline fn subtract(left: Value, right: Value, edit memo: Memo) -> Value {
   }
 
   dimension = left.unit.dimension.minus(right.unit.dimension)
-  amount = left.amount.minus(memo.convert(right.amount, right.unit, left.unit))
+  converted = memo.convert(right.amount, right.unit, left.unit)
+  amount = left.amount.minus(converted)
+  proof sum_in_unit(left.amount, amount, converted, left.unit, right.size())
   unit = if dimension.is_reading() {
     left.unit
   } else {
@@ -67,6 +73,7 @@ pub inline fn subtract(left: Value, right: Value, edit memo: Memo) -> Value {
 }
 
 pub inline fn multiply(left: Value, right: Value, edit memo: Memo) -> Value {
+  claim if succeeds { result.size().equals(left.size().times(right.size())) }
   claim if succeeds {
     not (left.is_reading() or right.is_reading() or result.is_reading())
       and Base.all.all(base => result.exponent(base) == left.exponent(base) + right.exponent(base))
@@ -79,6 +86,10 @@ pub inline fn multiply(left: Value, right: Value, edit memo: Memo) -> Value {
 
 pub inline fn divide(left: Value, right: Value, edit memo: Memo) -> Value {
   claim if succeeds {
+    right.size().top != 0 and result.size().times(right.size()).equals(left.size())
+  }
+
+  claim if succeeds {
     not (left.is_reading() or right.is_reading() or result.is_reading())
       and Base.all.all(base => result.exponent(base) == left.exponent(base) - right.exponent(base))
   }
@@ -90,11 +101,17 @@ pub inline fn divide(left: Value, right: Value, edit memo: Memo) -> Value {
 }
 
 pub inline fn absolute(value: Value) -> Value {
+  claim fails == value.is_reading()
+  claim if succeeds {
+    result.unit == value.unit and result.amount.equals(value.amount.top.abs(), value.amount.bottom)
+  }
+
   if value.unit.dimension.is_reading() { fail Problem.reading_scaled }
   if value.amount.top < 0 { Value { ..value, amount: value.amount.negated() } } else { value }
 }
 
 pub inline fn convert(value: Value, unit: Unit, edit memo: Memo) -> Value {
+  claim if succeeds { result.size().equals(value.size()) }
   claim if value.unit.dimension.is_same_kind(unit.dimension) {
     succeeds or fails :overflow
   } else {
@@ -109,6 +126,7 @@ pub inline fn convert(value: Value, unit: Unit, edit memo: Memo) -> Value {
 
 // Returns -1, 0 or 1, as the left is less than, equal to or greater than the right.
 pub inline fn compare(left: Value, right: Value, edit memo: Memo) -> Int {
+  claim if succeeds { result == left.size().order(right.size()) }
   claim if left.unit.dimension.is_same_kind(right.unit.dimension) {
     succeeds or fails :overflow
   } else {
@@ -116,5 +134,31 @@ pub inline fn compare(left: Value, right: Value, edit memo: Memo) -> Int {
   }
 
   left.unit.dimension.check_same(right.unit.dimension)
-  left.amount.compare(memo.convert(right.amount, right.unit, left.unit))
+  converted = memo.convert(right.amount, right.unit, left.unit)
+  proof keeps_order(left.unit, left.amount.exact(), converted.exact(), right.size())
+  left.amount.compare(converted)
+}
+
+// Adding two amounts of one scale adds their sizes, whichever of them is the reading.
+proof fn sum_in_unit(sum: Ratio, a: Ratio, b: Ratio, unit: Unit, b_size: Rational) {
+  require sum.is_sum_of(a, b)
+
+  spec scale = unit.scale.exact()
+  spec offset = unit.offset.exact()
+  claim if b.exact().times(scale).equals(b_size) {
+    unit.in_base_units(sum.exact()).equals(unit.in_base_units(a.exact()).plus(b_size))
+  }
+
+  claim if unit.in_base_units(b.exact()).equals(b_size) {
+    unit.in_base_units(sum.exact()).equals(a.exact().times(scale).plus(b_size))
+  }
+
+  rational.offset_sum(sum.exact(), a.exact(), b.exact(), offset)
+  if b.exact().times(scale).equals(b_size) {
+    rational.scale_sum(sum.exact().plus(offset), a.exact().plus(offset), b.exact(), scale, b_size)
+  }
+
+  if unit.in_base_units(b.exact()).equals(b_size) {
+    rational.scale_sum(sum.exact().plus(offset), a.exact(), b.exact().plus(offset), scale, b_size)
+  }
 }

@@ -1,0 +1,112 @@
+// Fractions of any size, for claims to be stated in. None of this is compiled.
+
+pub spec data Rational { top: Int, bottom: Int }
+
+pub spec fn Rational.equals(self, other: Rational) -> Bool {
+  @top * other.bottom == other.top * @bottom
+}
+
+pub spec fn Rational.plus(self, other: Rational) -> Rational {
+  Rational { top: @top * other.bottom + other.top * @bottom, bottom: @bottom * other.bottom }
+}
+
+pub spec fn Rational.times(self, other: Rational) -> Rational {
+  Rational { top: @top * other.top, bottom: @bottom * other.bottom }
+}
+
+// Is -1, 0 or 1, as self is less than, equal to or greater than the other.
+pub spec fn Rational.order(self, other: Rational) -> Int {
+  (left, right) = (@top * other.bottom, other.top * @bottom)
+  if left < right { -1 } else if left > right { 1 } else { 0 }
+}
+
+pub spec fn Rational.is_valid(self) -> Bool { @bottom > 0 }
+
+pub proof fn equals_is_transitive(a: Rational, b: Rational, c: Rational) {
+  require b.is_valid(), a.equals(b), b.equals(c)
+  claim a.equals(c)
+}
+
+pub proof fn add_to_equals(a: Rational, b: Rational, term: Rational) {
+  require a.equals(b)
+  claim a.plus(term).equals(b.plus(term)) and term.plus(a).equals(term.plus(b))
+}
+
+pub proof fn multiply_equals(a: Rational, b: Rational, factor: Rational) {
+  require a.equals(b)
+  claim a.times(factor).equals(b.times(factor))
+}
+
+// If a * p == b * q, then that still holds with equals in place of a and b.
+pub proof fn replace_factors(
+  a: Rational,
+  p: Rational,
+  b: Rational,
+  q: Rational,
+  new_a: Rational,
+  new_b: Rational,
+) {
+  require a.is_valid(), p.is_valid(), b.is_valid(), q.is_valid()
+  require a.times(p).equals(b.times(q)), new_a.equals(a), b.equals(new_b)
+  claim new_a.times(p).equals(new_b.times(q))
+
+  multiply_equals(new_a, a, p)
+  multiply_equals(b, new_b, q)
+  equals_is_transitive(new_a.times(p), a.times(p), b.times(q))
+  equals_is_transitive(new_a.times(p), b.times(q), new_b.times(q))
+}
+
+// If sum == a + b, and b * scale == size, then sum * scale == a * scale + size.
+pub proof fn scale_sum(sum: Rational, a: Rational, b: Rational, scale: Rational, size: Rational) {
+  require a.is_valid(), b.is_valid(), scale.is_valid()
+  require sum.equals(a.plus(b)), b.times(scale).equals(size)
+  claim sum.times(scale).equals(a.times(scale).plus(size))
+
+  multiply_equals(sum, a.plus(b), scale)
+  add_to_equals(b.times(scale), size, a.times(scale))
+  spec spread = a.times(scale).plus(b.times(scale))
+  equals_is_transitive(sum.times(scale), a.plus(b).times(scale), spread)
+  equals_is_transitive(sum.times(scale), spread, a.times(scale).plus(size))
+}
+
+// If sum == a + b, then an offset that's added to the sum may be added to either term.
+pub proof fn offset_sum(sum: Rational, a: Rational, b: Rational, offset: Rational) {
+  require sum.equals(a.plus(b))
+  claim sum.plus(offset).equals(a.plus(offset).plus(b))
+  claim sum.plus(offset).equals(a.plus(b.plus(offset)))
+
+  add_to_equals(sum, a.plus(b), offset)
+}
+
+pub proof fn swap_terms(sum: Rational, a: Rational, b: Rational) {
+  require sum.equals(a.plus(b))
+  claim sum.equals(b.plus(a))
+}
+
+pub proof fn order_of_equals(a: Rational, b: Rational, c: Rational) {
+  require a.is_valid(), b.is_valid(), c.is_valid(), b.equals(c)
+  claim a.order(b) == a.order(c)
+
+  prove (a.top * b.bottom - b.top * a.bottom) * c.bottom
+    == (a.top * c.bottom - c.top * a.bottom) * b.bottom
+}
+
+pub proof fn order_of_sums(a: Rational, b: Rational, term: Rational) {
+  require term.is_valid()
+  claim a.plus(term).order(b.plus(term)) == a.order(b)
+
+  spec x = a.plus(term)
+  spec y = b.plus(term)
+  prove x.top * y.bottom - y.top * x.bottom
+    == (a.top * b.bottom - b.top * a.bottom) * (term.bottom * term.bottom)
+}
+
+pub proof fn order_of_products(a: Rational, b: Rational, factor: Rational) {
+  require factor.top > 0, factor.is_valid()
+  claim a.times(factor).order(b.times(factor)) == a.order(b)
+
+  spec x = a.times(factor)
+  spec y = b.times(factor)
+  prove x.top * y.bottom - y.top * x.bottom
+    == (a.top * b.bottom - b.top * a.bottom) * (factor.top * factor.bottom)
+}
