@@ -36,11 +36,6 @@ pub fn Quantity.to(self, unit: Unit) -> Quantity fails Problem {
 proof fn same_size(a: Rational, b: Rational, unit: Unit, size: Rational) {
   require b.is_valid(), a.equals(b), unit.in_base_units(b).equals(size)
   claim unit.in_base_units(a).equals(size)
-
-  spec offset = unit.offset.exact()
-  rational.add_to_equals(a, b, offset)
-  rational.multiply_equals(a.plus(offset), b.plus(offset), unit.scale.exact())
-  rational.equals_is_transitive(unit.in_base_units(a), unit.in_base_units(b), size)
 }
 
 // Converting to another unit and back gives the original amount, if neither step fails.

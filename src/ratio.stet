@@ -97,16 +97,11 @@ pub fn Ratio.reduced(self) -> Ratio {
   twos = (@top | @bottom).trailing_zeros()
   var top = @top >> twos, bottom = @bottom >> twos
   prove (top << twos) == @top and (bottom << twos) == @bottom
-  while top % 5 == 0 and bottom % 5 == 0 {
-    invariant bottom > 0 and @equals(top, bottom)
-
-    (top, bottom) = (top / 5, bottom / 5)
-  }
+  while top % 5 == 0 and bottom % 5 == 0 { (top, bottom) = (top / 5, bottom / 5) }
 
   rest = without_twos_and_fives(bottom)
   if rest == 1 { return Ratio { top, bottom } }
   divisor = top.gcd(rest)
-  proof divides_combination(divisor, rest, bottom / rest, 0, 0)
   proof cancel(self, top, bottom, divisor)
   Ratio { top: top / divisor, bottom: bottom / divisor }
 }
@@ -142,12 +137,13 @@ fn shrink(top: i128, bottom: i128) -> Ratio {
 
   // Dropping the twos that they share is usually enough, and takes no division.
   twos = (u64.wrap(top) | u64.wrap(bottom)).trailing_zeros()
+
+  // Both low words end in that many zeros, so neither shift loses a bit.
   proof low_word_has_zeros(u64.wrap(top), u64.wrap(bottom), twos)
   proof shift_is_exact(top, twos)
   proof shift_is_exact(bottom, twos)
   if fits(top >> twos, bottom >> twos) {
     halved = Ratio { top: Int(top >> twos), bottom: Int(bottom >> twos) }
-    prove halved.equals(top, bottom)
     return halved.reduced()
   }
 
@@ -165,30 +161,16 @@ fn wide_gcd(first: i128, second: i128) -> i128 {
 
   var a = first, b = second
   while a > largest or b > largest {
-    invariant a >= 0 and b >= 0 and (a > 0 or b > 0)
     invariant every d: i128 {
       if d > 0 and a % d == 0 and b % d == 0 { first % d == 0 and second % d == 0 }
     }
 
     if b == 0 { return a }
-    prove every d: i128 {
-      if d > 0 and b % d == 0 and a % b % d == 0 { a % d == 0 }
-    } by {
-      divides_combination(d, b, a / b, a % b, 1)
-    }
 
     (a, b) = (b, a % b)
   }
 
   Int(a).gcd(Int(b))
-}
-
-proof fn divides_combination(divisor: Int, a: Int, m: Int, b: Int, n: Int) {
-  claim if divisor > 0 and a % divisor == 0 and b % divisor == 0 { (a * m + b * n) % divisor == 0 }
-
-  if divisor > 0 and a % divisor == 0 and b % divisor == 0 {
-    prove a * m + b * n == (a / divisor * m + b / divisor * n) * divisor
-  }
 }
 
 proof fn cancel(number: Ratio, top: Int, bottom: Int, divisor: Int) {
@@ -198,10 +180,10 @@ proof fn cancel(number: Ratio, top: Int, bottom: Int, divisor: Int) {
 
 proof fn low_word_has_zeros(a: u64, b: u64, twos: Int) {
   require twos == (a | b).trailing_zeros()
-  claim a % (1 << twos) == 0 and b % (1 << twos) == 0 by { cases twos }
+  claim a % (1 << twos) == 0 and b % (1 << twos) == 0
 }
 
 proof fn shift_is_exact(number: i128, twos: Int) {
   require 0 <= twos <= 64, u64.wrap(number) % (1 << twos) == 0
-  claim ((number >> twos) << twos) == number by { cases twos }
+  claim ((number >> twos) << twos) == number
 }

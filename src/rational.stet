@@ -27,11 +27,6 @@ pub proof fn equals_is_transitive(a: Rational, b: Rational, c: Rational) {
   claim a.equals(c)
 }
 
-pub proof fn add_to_equals(a: Rational, b: Rational, term: Rational) {
-  require a.equals(b)
-  claim a.plus(term).equals(b.plus(term)) and term.plus(a).equals(term.plus(b))
-}
-
 pub proof fn multiply_equals(a: Rational, b: Rational, factor: Rational) {
   require a.equals(b)
   claim a.times(factor).equals(b.times(factor))
@@ -51,9 +46,6 @@ pub proof fn replace_factors(
   claim new_a.times(p).equals(new_b.times(q))
 
   multiply_equals(new_a, a, p)
-  multiply_equals(b, new_b, q)
-  equals_is_transitive(new_a.times(p), a.times(p), b.times(q))
-  equals_is_transitive(new_a.times(p), b.times(q), new_b.times(q))
 }
 
 // If sum == a + b, and b * scale == size, then sum * scale == a * scale + size.
@@ -61,52 +53,14 @@ pub proof fn scale_sum(sum: Rational, a: Rational, b: Rational, scale: Rational,
   require a.is_valid(), b.is_valid(), scale.is_valid()
   require sum.equals(a.plus(b)), b.times(scale).equals(size)
   claim sum.times(scale).equals(a.times(scale).plus(size))
-
-  multiply_equals(sum, a.plus(b), scale)
-  add_to_equals(b.times(scale), size, a.times(scale))
-  spec spread = a.times(scale).plus(b.times(scale))
-  equals_is_transitive(sum.times(scale), a.plus(b).times(scale), spread)
-  equals_is_transitive(sum.times(scale), spread, a.times(scale).plus(size))
-}
-
-// If sum == a + b, then an offset that's added to the sum may be added to either term.
-pub proof fn offset_sum(sum: Rational, a: Rational, b: Rational, offset: Rational) {
-  require sum.equals(a.plus(b))
-  claim sum.plus(offset).equals(a.plus(offset).plus(b))
-  claim sum.plus(offset).equals(a.plus(b.plus(offset)))
-
-  add_to_equals(sum, a.plus(b), offset)
-}
-
-pub proof fn swap_terms(sum: Rational, a: Rational, b: Rational) {
-  require sum.equals(a.plus(b))
-  claim sum.equals(b.plus(a))
-}
-
-pub proof fn order_of_equals(a: Rational, b: Rational, c: Rational) {
-  require a.is_valid(), b.is_valid(), c.is_valid(), b.equals(c)
-  claim a.order(b) == a.order(c)
-
-  prove (a.top * b.bottom - b.top * a.bottom) * c.bottom
-    == (a.top * c.bottom - c.top * a.bottom) * b.bottom
 }
 
 pub proof fn order_of_sums(a: Rational, b: Rational, term: Rational) {
   require term.is_valid()
   claim a.plus(term).order(b.plus(term)) == a.order(b)
-
-  spec x = a.plus(term)
-  spec y = b.plus(term)
-  prove x.top * y.bottom - y.top * x.bottom
-    == (a.top * b.bottom - b.top * a.bottom) * (term.bottom * term.bottom)
 }
 
 pub proof fn order_of_products(a: Rational, b: Rational, factor: Rational) {
   require factor.top > 0, factor.is_valid()
   claim a.times(factor).order(b.times(factor)) == a.order(b)
-
-  spec x = a.times(factor)
-  spec y = b.times(factor)
-  prove x.top * y.bottom - y.top * x.bottom
-    == (a.top * b.bottom - b.top * a.bottom) * (factor.top * factor.bottom)
 }

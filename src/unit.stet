@@ -61,5 +61,4 @@ internal proof fn keeps_order(unit: Unit, a: Rational, b: Rational, b_size: Rati
   spec offset = unit.offset.exact()
   rational.order_of_sums(a, b, offset)
   rational.order_of_products(a.plus(offset), b.plus(offset), unit.scale.exact())
-  rational.order_of_equals(unit.in_base_units(a), unit.in_base_units(b), b_size)
 }

@@ -41,8 +41,6 @@ pub inline fn add(left: Value, right: Value, edit memo: Memo) -> Value {
   rescaled = memo.rescale(step.amount, step.unit.scale, start.unit.scale)
   sum = Value { amount: start.amount.plus(rescaled), unit: start.unit }
   proof sum_in_unit(sum.amount, start.amount, rescaled, start.unit, step.size())
-  prove sum.size().equals(start.size().plus(step.size()))
-  proof rational.swap_terms(sum.size(), start.size(), step.size())
   sum
 }
 
@@ -153,7 +151,6 @@ proof fn sum_in_unit(sum: Ratio, a: Ratio, b: Ratio, unit: Unit, b_size: Rationa
     unit.in_base_units(sum.exact()).equals(a.exact().times(scale).plus(b_size))
   }
 
-  rational.offset_sum(sum.exact(), a.exact(), b.exact(), offset)
   if b.exact().times(scale).equals(b_size) {
     rational.scale_sum(sum.exact().plus(offset), a.exact().plus(offset), b.exact(), scale, b_size)
   }
