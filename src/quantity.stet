@@ -4,10 +4,15 @@ import ./problem { Problem }
 import ./rational { Rational }
 import ./unit { Unit, keeps_order }
 
-// An exact amount of some unit, such as an instrument reports.
-pub type Quantity { pub readonly amount: Fraction, pub readonly unit: Unit }
+// An exact amount of some unit, such as an instrument reports. The fields are private so that
+// other packages can't use ==, which would compare any two dimensions, and would find that an inch
+// isn't 25.4 mm. Convert one with `to`, and compare the amounts.
+pub type Quantity { amount: Fraction, unit: Unit }
 
 pub fn Quantity.new(amount: Fraction, unit: Unit) -> Quantity { Quantity { amount, unit } }
+
+pub fn Quantity.amount(self) -> Fraction { @amount }
+pub fn Quantity.unit(self) -> Unit { @unit }
 
 // Reads the amount as Fraction.parse does.
 pub fn Quantity.parse(amount: Str, unit: Unit) -> Quantity fails Problem {

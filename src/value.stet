@@ -12,7 +12,7 @@ import ./unit { Unit, difference_unit, keeps_order }
 pub data Value { amount: Ratio, unit: Unit }
 
 pub fn Value.of(quantity: Quantity) -> Value {
-  Value { amount: quantity.amount.ratio(), unit: quantity.unit }
+  Value { amount: quantity.amount().ratio(), unit: quantity.unit() }
 }
 
 // The value in base units.

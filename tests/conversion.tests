@@ -6,7 +6,7 @@ import gauge/units {
 import ./exact { Exact }
 
 fn converted(amount: Str, from: Unit, to: Unit) -> Text {
-  "{Quantity.parse(amount, from).to(to).amount}"
+  "{Quantity.parse(amount, from).to(to).amount()}"
 }
 
 test converted {
@@ -52,7 +52,9 @@ fn any_unit(is_reading: Bool, is_small: Bool) -> Unit {
 fn exactly(number: Fraction) -> Exact { exact.of(number.numerator, number.denominator) }
 
 fn in_base_units(quantity: Quantity) -> Exact {
-  exactly(quantity.amount).plus(exactly(quantity.unit.offset)).times(exactly(quantity.unit.scale))
+  exactly(quantity.amount())
+    .plus(exactly(quantity.unit().offset))
+    .times(exactly(quantity.unit().scale))
 }
 
 test "there and back is the original, or overflows on the way there" (is_reading: Bool) {
@@ -60,12 +62,12 @@ test "there and back is the original, or overflows on the way there" (is_reading
     start = Quantity(any_signed(Sim.below(2) == 0), any_unit(is_reading, Sim.below(4) > 0))
     there = start.to(any_unit(is_reading, Sim.below(4) > 0)) catch :overflow { continue }
     expect in_base_units(there) == in_base_units(start)
-    expect there.to(start.unit).amount == start.amount
+    expect there.to(start.unit()).amount() == start.amount()
   }
 }
 
 test "small numbers never overflow" (is_reading: Bool) {
   start = Quantity(Fraction(Sim.below(1000) - 500, 8), any_unit(is_reading, true))
   target = if is_reading { fahrenheit } else { delta_fahrenheit }
-  expect start.to(target).to(start.unit).amount == start.amount
+  expect start.to(target).to(start.unit()).amount() == start.amount()
 }

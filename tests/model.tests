@@ -77,7 +77,7 @@ fn plain_run(statements: [Statement], edit variables: [Plain], batch: [Quantity]
       }
       :twice(body) => for _ in 0..2 { plain_run(body, edit variables, batch) }
       :each_row(to, body) => for reading in batch {
-        variables[to] = plain(reading.amount, reading.unit)
+        variables[to] = plain(reading.amount(), reading.unit())
         plain_run(body, edit variables, batch)
       }
     }
@@ -219,7 +219,7 @@ fn model_outcome(
   unit: Unit,
   batch: [Quantity],
 ) -> Outcome {
-  var variables = inputs.map(input => plain(input.amount, input.unit))
+  var variables = inputs.map(input => plain(input.amount(), input.unit()))
   {
     plain_run(statements, edit variables, batch)
     check_alike(variables[output], plain(Fraction(0), unit))
@@ -239,7 +239,7 @@ fn compare_runs(seed: Int) -> List<Outcome> {
   List.filled_by(5, _ => {
     inputs = choices.map(among => any_quantity(edit rng, among))
     batch = List.filled_by(rng.below(4), _row => any_quantity(edit rng, lengths))
-    unit = any_quantity(edit rng, choices[output]).unit
+    unit = any_quantity(edit rng, choices[output]).unit()
     outcome = machine_outcome(edit machine, inputs, unit, batch)
 
     var fresh = copy unused
