@@ -13,8 +13,8 @@ pub type Operand { register: Register }
 type Role = fixed | variable | ended
 
 // Records a procedure's instructions, one call at a time. Units are checked when it runs, since
-// they come with its inputs.
-pub type Builder {
+// they come with its inputs. It's unique because whatever was added to a copy would be lost.
+pub unique type Builder {
   name: Str,
   procedures: read Map<Text, Procedure>,
   first_register: Size,
