@@ -46,6 +46,11 @@ test "a number that can't be held isn't rounded" {
   expect Fraction.parse("1/0") fails :division_by_zero
 }
 
+test "digits and exponents past 127 bits overflow too" {
+  expect Fraction.parse("7".repeat(40)) fails :overflow
+  expect Fraction.parse("0.11e-{i128.max_value()}") fails :overflow
+}
+
 test "a fraction reads back as it's printed" (number: Ratio) {
   expect Fraction.parse("{reduce(number)}") == reduce(number)
 }

@@ -46,7 +46,7 @@ proof fn same_size(a: Rational, b: Rational, unit: Unit, size: Rational) {
 // Converting to another unit and back gives the original amount, if neither step fails.
 pub proof fn there_and_back(start: Quantity, unit: Unit) {
   claim if start.to(unit) returns there {
-    if there.to(start.unit) returns back { back.amount.compare(start.amount) == 0 }
+    if there.to(start.unit) returns back { back.amount.exact().equals(start.amount.exact()) }
   }
 
   if start.to(unit) returns there {

@@ -89,6 +89,7 @@ test "a fault says what went wrong, and where" {
 test "names and argument counts are checked" {
   var machine = laboratory()
   expect machine.run("mean", [], inch) fails Fault { problem: :not_defined, .. }
+  expect machine.run_rows("mean", [], inch) fails Fault { problem: :not_defined, .. }
   expect machine.run("sum", [q("1", inch)], inch) fails Fault {
     problem: :wrong_argument_count(2),
     ..,
