@@ -11,3 +11,14 @@
 3. Converting to another unit and back returns exactly the original fraction, or reports overflow.
 4. A result is exact, or there is no result. Nothing is rounded, and no number or exponent wraps around.
 5. What an instruction remembers never changes an answer. Nor does an earlier run, even one that failed.
+
+## Other rules that a user would notice
+- The base dimensions are the seven of the SI and angle, whose base unit is a turn.
+- Units are checked when a procedure runs, and only in the branches that it takes.
+- A sum, a difference or a comparison is worked out in the left operand's unit, or in the reading's if just one is a reading. So near the limits, swapping the operands can change whether it overflows.
+- A reading below absolute zero isn't refused.
+- `Fraction.parse` accepts no spaces. It reports overflow if the number as written needs more than 127 bits above or below the line, even if it would reduce to less. Trailing zeros after the point don't count.
+- A name can be defined only once, and a definition that fails changes nothing.
+- An operand that's made inside a branch or a loop can't be used after it. A variable that was made before it carries a value out.
+- `run_rows` returns nothing if any row fails. It gives each run an empty batch, and its own count of `max_passes`.
+- A batch that doesn't divide into whole rows is refused.
