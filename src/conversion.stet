@@ -1,4 +1,3 @@
-import hint
 import ./fraction { Fraction }
 import ./ratio { Ratio }
 import ./rational
@@ -24,8 +23,6 @@ pub inline fn Memo.quotient(edit self, from: Fraction, to: Fraction) -> Fraction
 }
 
 fn Memo.refill(edit self, from: Fraction, to: Fraction) {
-  hint.no_inline()
-
   // This may overflow, so it comes before any field is changed.
   factor = fraction.reduce(from.ratio().over(to.ratio()))
   self = Memo { from, to, factor, misses: @misses + 1 }

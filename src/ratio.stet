@@ -3,7 +3,6 @@
 // Finding a common divisor costs many times what the arithmetic does, so it's put off until a
 // result wouldn't fit otherwise. That never shows, since an operation overflows only if its result
 // doesn't fit in lowest terms either.
-import hint
 import ./problem { Problem }
 import ./rational { Rational }
 
@@ -49,7 +48,6 @@ pub inline fn Ratio.plus(self, other: Ratio) -> Ratio {
 fn large_sum(a: Ratio, b: Ratio) -> Ratio {
   claim if succeeds { result.is_sum_of(a, b) }
 
-  hint.no_inline()
   shared = a.bottom.gcd(b.bottom)
   (a_multiple, b_multiple) = (b.bottom / shared, a.bottom / shared)
   fit(i128(a.top) * a_multiple + i128(b.top) * b_multiple, i128(a.bottom) * a_multiple)
@@ -132,8 +130,6 @@ fn shrink(top: i128, bottom: i128) -> Ratio {
   require top > i128.min_value(), bottom > 0
 
   claim if succeeds { result.equals(top, bottom) }
-
-  hint.no_inline()
 
   // Dropping the twos that they share is usually enough, and takes no division.
   twos = (u64.wrap(top) | u64.wrap(bottom)).trailing_zeros()
