@@ -1,0 +1,140 @@
+// Times the load in TICKET.md: a laboratory's archive, worked through again. The arguments are the
+// number of rows and of rounds. The answers go to standard output, and the times to standard error.
+import gauge { Fraction, Quantity, Unit }
+import gauge/units {
+  celsius, fahrenheit, inch, kelvin, micrometer, millimeter, number, ppm_per_fahrenheit,
+  ppm_per_kelvin,
+}
+import random { Rng }
+import ./laboratory
+
+const length_units: List<Unit> = [millimeter, micrometer, inch]
+const temperature_units: List<Unit> = [celsius, fahrenheit, kelvin]
+const rate_units: List<Unit> = [ppm_per_kelvin, ppm_per_fahrenheit]
+
+// Says which of those units an instrument reports in.
+data Instrument { length: u8, temperature: u8, rate: u8 }
+
+// Each row is three numbers, with a space after each.
+type Archive { text: Text = "", instruments: List<Instrument> = [] }
+
+fn any_instrument(edit rng: Rng) -> Instrument {
+  Instrument { length: u8(rng.below(3)), temperature: u8(rng.below(3)), rate: u8(rng.below(2)) }
+}
+
+fn Archive.new(rows: Int) -> Archive {
+  var archive = Archive {}, rng = random.new(20)
+  while archive.instruments.size < rows {
+    (stretch, instrument) = (50 + rng.below(4951), any_instrument(edit rng))
+    for i in 0..min(stretch + stretch / 9, rows - archive.instruments.size) {
+      archive.measure(if i < stretch { instrument } else { any_instrument(edit rng) }, edit rng)
+    }
+  }
+
+  archive
+}
+
+// Adds a part that's within 2 µm of 100 mm, and within a degree of 20 °C.
+fn Archive.measure(edit self, instrument: Instrument, edit rng: Rng) {
+  (centikelvins, tenths_of_ppm) = (rng.below(201) - 100, 105 + rng.below(21))
+  nanometers = 100_000_000 + centikelvins * tenths_of_ppm / 10 + rng.below(4001) - 2000
+  match instrument.length {
+    0 => @write((nanometers + 5) / 10, 5)
+    1 => @write((nanometers + 5) / 10, 2)
+    else => @write((nanometers * 10 + 127) / 254, 6)
+  }
+
+  @write(
+    [
+      2000 + centikelvins,
+      6800 + centikelvins * 9 / 5,
+      29_315 + centikelvins,
+    ][instrument.temperature],
+    2,
+  )
+  @write([tenths_of_ppm, (tenths_of_ppm * 5 + 4) / 9][instrument.rate], 1)
+  @instruments.push(instrument)
+}
+
+fn Archive.write(edit self, digits: Int, places: Int) {
+  @text.add("{digits / 10.pow(places)}.{(digits % 10.pow(places)).zero_pad(places)} ")
+}
+
+fn Archive.quantities(self) -> List<Quantity> {
+  var batch = List<Quantity>(), fields = @text.split(' ')
+  batch.reserve(3 * @instruments.size)
+  for instrument in @instruments {
+    batch.push(Quantity.parse(fields.next() else "", length_units[instrument.length]))
+    batch.push(Quantity.parse(fields.next() else "", temperature_units[instrument.temperature]))
+    batch.push(Quantity.parse(fields.next() else "", rate_units[instrument.rate]))
+  }
+
+  batch
+}
+
+// A checksum, so that every result is checked without being printed.
+fn mix(sum: Int, result: Fraction) -> Int {
+  sum *% 31 +% result.numerator *% 7 +% result.denominator
+}
+
+fn checksum(results: [Fraction]) -> Int {
+  var sum = 0
+  for result in results { sum = mix(sum, result) }
+  sum
+}
+
+// Keeps each part's answer and its best time.
+type Report { answers: Map<Text, Text> = Map(), times: Map<Text, Duration> = Map() }
+
+fn Report.part<E>(edit self, label: Str, work: fn() -> Text fails E) fails E {
+  start = Clock.monotonic()
+  @answers[label] = work()
+  elapsed = Clock.monotonic() - start
+  @times[label] = min(elapsed, @times.get(label) else elapsed)
+}
+
+fn work_through(archive: Archive, edit report: Report) {
+  var machine = laboratory.machine(), batch = List<Quantity>()
+  report.part("quantities", () => {
+    batch = archive.quantities()
+    "{batch.size}"
+  })
+
+  for name in ["at 20 by product", "at 20 by quotient"] {
+    report.part(name, () => "{checksum(machine.run_rows(name, batch, micrometer))}")
+  }
+
+  nominal = [Quantity.parse("100", millimeter)]
+  for (name, unit) in [
+    ("total error", micrometer),
+    ("worst error", micrometer),
+    ("out of tolerance", number),
+  ] {
+    report.part(name, () => "{machine.run(name, nominal, unit, batch)}")
+  }
+
+  report.part("one at a time", () => {
+    var sum = 0
+    for row in 0..archive.instruments.size by 10 {
+      length = machine.run("at 20 by product", batch[3 * row..3 * row + 3], micrometer)
+      sum = mix(sum, Quantity(length, micrometer).to(inch).to(micrometer).amount())
+    }
+
+    "{sum}"
+  })
+}
+
+fn argument(at: Int, otherwise: Int) -> Int {
+  text = Env.args().get(at) else return otherwise
+  text.to_int() else panic("the arguments are counts of rows and of rounds")
+}
+
+fn main() {
+  (archive, rounds) = (Archive(argument(0, 2_000_000)), argument(1, 10))
+  var report = Report {}
+  start = Clock.monotonic()
+  for _ in 0..rounds { work_through(archive, edit report) }
+  Log.line("a round, on average: {(Clock.monotonic() - start).micros() / rounds} µs")
+  for label, time in report.times { Log.line("{label}, at best: {time.micros()} µs") }
+  for label, answer in report.answers { Console.print("{label}: {answer}") }
+}
