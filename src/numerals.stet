@@ -1,8 +1,43 @@
 // Reads numbers as instruments and data sheets write them.
 import ./problem { Problem }
-import ./ratio { Ratio }
+import ./ratio { Denominator, Ratio }
 
-pub fn parse(text: Str) -> Ratio {
+// A number with this many digits always fits.
+const most_digits = 18
+const powers_of_ten: List<Denominator> = List.filled_by(most_digits + 1, n => 10.pow(n))
+
+pub inline fn parse(text: Str) -> Ratio { short_decimal(text) else parse_any(text) }
+
+// Reads the usual kind of number, such as "-25.40", in one pass. It isn't reduced, so all that an
+// instrument reports has the same denominator.
+inline fn short_decimal(text: [u8]) -> Ratio? {
+  if not (1 <= text.size <= most_digits) { return none }
+  is_negative = text[0] == '-'
+  first = Int(is_negative | (text[0] == '+'))
+  (whole, point) = leading_digits(0, text, first)
+  var digits = whole, places = 0
+  if point < text.size {
+    (all, end) = leading_digits(whole, text, point + 1)
+    if text[point] != '.' or end < text.size { return none }
+    (digits, places) = (all, end - point - 1)
+  }
+
+  if point == first and places == 0 { return none }
+  Ratio { top: if is_negative { -digits } else { digits }, bottom: powers_of_ten[places] }
+}
+
+// Appends the digits from `from` on to `start`, and says where they end.
+inline fn leading_digits(start: Int, text: [u8], from: Size) -> (Int, Size) {
+  var number = start, at = from
+  while at < text.size and text[at].is_digit() {
+    number = number * 10 + (text[at] - '0')
+    at += 1
+  }
+
+  (number, at)
+}
+
+fn parse_any(text: Str) -> Ratio {
   (is_negative, rest) = split_sign(text)
   (above, below) = rest.cut('/')
   size = if below is some(bottom) { parse_quotient(above, bottom) } else { parse_decimal(above) }

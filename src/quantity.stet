@@ -1,22 +1,29 @@
 import ./conversion { Memo }
 import ./fraction { Fraction }
+import ./numerals
 import ./problem { Problem }
+import ./ratio { Ratio }
 import ./rational { Rational }
 import ./unit { Unit, keeps_order }
 
 // An exact amount of some unit, such as an instrument reports. The fields are private so that
 // other packages can't use ==, which would compare any two dimensions, and would find that an inch
 // isn't 25.4 mm. Convert one with `to`, and compare the amounts.
-pub type Quantity { amount: Fraction, unit: Unit }
+//
+// The amount is only put in lowest terms when it's asked for.
+pub type Quantity { amount: Ratio, unit: Unit }
 
-pub fn Quantity.new(amount: Fraction, unit: Unit) -> Quantity { Quantity { amount, unit } }
+pub fn Quantity.new(amount: Fraction, unit: Unit) -> Quantity {
+  Quantity { amount: amount.ratio(), unit }
+}
 
-pub fn Quantity.amount(self) -> Fraction { @amount }
+pub fn Quantity.amount(self) -> Fraction { fraction.reduce(@amount) }
+internal fn Quantity.ratio(self) -> Ratio { @amount }
 pub fn Quantity.unit(self) -> Unit { @unit }
 
 // Reads the amount as Fraction.parse does.
-pub fn Quantity.parse(amount: Str, unit: Unit) -> Quantity fails Problem {
-  Quantity(Fraction.parse(amount), unit)
+pub inline fn Quantity.parse(amount: Str, unit: Unit) -> Quantity fails Problem {
+  Quantity { amount: numerals.parse(amount), unit }
 }
 
 internal spec fn Quantity.size(self) -> Rational { @unit.in_base_units(@amount.exact()) }
@@ -32,15 +39,7 @@ pub fn Quantity.to(self, unit: Unit) -> Quantity fails Problem {
 
   @unit.dimension.check_same(unit.dimension)
   var memo = Memo()
-  converted = memo.convert(@amount.ratio(), @unit, unit)
-  amount = fraction.reduce(converted)
-  proof same_size(amount.exact(), converted.exact(), unit, @size())
-  Quantity(amount, unit)
-}
-
-proof fn same_size(a: Rational, b: Rational, unit: Unit, size: Rational) {
-  require b.is_valid(), a.equals(b), unit.in_base_units(b).equals(size)
-  claim unit.in_base_units(a).equals(size)
+  Quantity { amount: memo.convert(@amount, @unit, unit), unit }
 }
 
 // Converting to another unit and back gives the original amount, if neither step fails.

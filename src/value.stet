@@ -7,12 +7,12 @@ import ./ratio { Ratio }
 import ./rational { Rational }
 import ./unit { Unit, difference_unit, keeps_order }
 
-// A Quantity whose amount needn't be in lowest terms. It stays in the unit that it came in until
-// an instruction needs it in another.
+// A Quantity that the machine can take apart. It stays in the unit that it came in until an
+// instruction needs it in another.
 pub data Value { amount: Ratio, unit: Unit }
 
 pub fn Value.of(quantity: Quantity) -> Value {
-  Value { amount: quantity.amount().ratio(), unit: quantity.unit() }
+  Value { amount: quantity.ratio(), unit: quantity.unit() }
 }
 
 // The value in base units.
