@@ -7,6 +7,7 @@ import ./src/bytecode
 import ./src/dimension
 import ./src/fraction
 import ./src/machine
+import ./src/packed
 import ./src/problem
 import ./src/quantity
 import ./src/ratio
@@ -20,6 +21,7 @@ pub type Exponent = dimension.Exponent
 pub type Dimension = dimension.Dimension
 pub type Unit = unit.Unit
 pub type Quantity = quantity.Quantity
+pub type PackedBatch = packed.PackedBatch
 
 pub type Machine = machine.Machine
 pub type Builder = builder.Builder

@@ -1,6 +1,7 @@
 // Times the load in TICKET.md: a laboratory's archive, worked through again. The arguments are the
-// number of rows and of rounds. The answers go to standard output, and the times to standard error.
-import gauge { Fraction, Quantity, Unit }
+// number of rows, the number of rounds, and "list" to hold the batch in a List and not packed. The
+// answers go to standard output, and the times to standard error.
+import gauge { Fraction, Machine, PackedBatch, Quantity, Unit }
 import gauge/units {
   celsius, fahrenheit, inch, kelvin, micrometer, millimeter, number, ppm_per_fahrenheit,
   ppm_per_kelvin,
@@ -60,16 +61,52 @@ fn Archive.write(edit self, digits: Int, places: Int) {
   @text.add("{digits / 10.pow(places)}.{(digits % 10.pow(places)).zero_pad(places)} ")
 }
 
-fn Archive.quantities(self) -> List<Quantity> {
-  var batch = List<Quantity>(), fields = @text.split(' ')
-  batch.reserve(3 * @instruments.size)
+inline fn Archive.read(self, keep: fn(Quantity)) {
+  var fields = @text.split(' ')
   for instrument in @instruments {
-    batch.push(Quantity.parse(fields.next() else "", length_units[instrument.length]))
-    batch.push(Quantity.parse(fields.next() else "", temperature_units[instrument.temperature]))
-    batch.push(Quantity.parse(fields.next() else "", rate_units[instrument.rate]))
+    keep(Quantity.parse(fields.next() else "", length_units[instrument.length]))
+    keep(Quantity.parse(fields.next() else "", temperature_units[instrument.temperature]))
+    keep(Quantity.parse(fields.next() else "", rate_units[instrument.rate]))
   }
+}
 
-  batch
+// A caller would choose one of these. The benchmark can time either.
+type Batch = list(List<Quantity>) | packed(PackedBatch)
+
+fn Archive.as_list(self) -> Batch {
+  var batch = List<Quantity>()
+  batch.reserve(3 * @instruments.size)
+  @read(quantity => batch.push(quantity))
+  :list(batch)
+}
+
+fn Archive.as_packed(self) -> Batch {
+  var batch = PackedBatch()
+  batch.reserve(3 * @instruments.size)
+  @read(quantity => batch.push(quantity))
+  :packed(batch)
+}
+
+fn Batch.row(self, row: Int) -> [Quantity; 3] {
+  match self {
+    :list(batch) => [batch[3 * row], batch[3 * row + 1], batch[3 * row + 2]]
+    :packed(batch) => [batch.at(3 * row), batch.at(3 * row + 1), batch.at(3 * row + 2)]
+  }
+}
+
+fn Batch.correct(self, edit machine: Machine, name: Str) -> List<Fraction> {
+  match self {
+    :list(batch) => machine.run_rows(name, batch, micrometer)
+    :packed(batch) => machine.run_packed_rows(name, batch, micrometer)
+  }
+}
+
+fn Batch.summarize(self, edit machine: Machine, name: Str, unit: Unit) -> Fraction {
+  nominal = [Quantity.parse("100", millimeter)]
+  match self {
+    :list(batch) => machine.run(name, nominal, unit, batch)
+    :packed(batch) => machine.run_packed(name, nominal, unit, batch)
+  }
 }
 
 // A checksum, so that every result is checked without being printed.
@@ -93,30 +130,29 @@ fn Report.part<E>(edit self, label: Str, work: fn() -> Text fails E) fails E {
   @times[label] = min(elapsed, @times.get(label) else elapsed)
 }
 
-fn work_through(archive: Archive, edit report: Report) {
-  var machine = laboratory.machine(), batch = List<Quantity>()
+fn work_through(archive: Archive, is_list: Bool, edit report: Report) {
+  var machine = laboratory.machine(), batch = Batch.list([])
   report.part("quantities", () => {
-    batch = archive.quantities()
-    "{batch.size}"
+    batch = if is_list { archive.as_list() } else { archive.as_packed() }
+    "{3 * archive.instruments.size}"
   })
 
   for name in ["at 20 by product", "at 20 by quotient"] {
-    report.part(name, () => "{checksum(machine.run_rows(name, batch, micrometer))}")
+    report.part(name, () => "{checksum(batch.correct(edit machine, name))}")
   }
 
-  nominal = [Quantity.parse("100", millimeter)]
   for (name, unit) in [
     ("total error", micrometer),
     ("worst error", micrometer),
     ("out of tolerance", number),
   ] {
-    report.part(name, () => "{machine.run(name, nominal, unit, batch)}")
+    report.part(name, () => "{batch.summarize(edit machine, name, unit)}")
   }
 
   report.part("one at a time", () => {
     var sum = 0
     for row in 0..archive.instruments.size by 10 {
-      length = machine.run("at 20 by product", batch[3 * row..3 * row + 3], micrometer)
+      length = machine.run("at 20 by product", batch.row(row), micrometer)
       sum = mix(sum, Quantity(length, micrometer).to(inch).to(micrometer).amount())
     }
 
@@ -133,7 +169,7 @@ fn main() {
   (archive, rounds) = (Archive(argument(0, 2_000_000)), argument(1, 10))
   var report = Report {}
   start = Clock.monotonic()
-  for _ in 0..rounds { work_through(archive, edit report) }
+  for _ in 0..rounds { work_through(archive, Env.args().has("list"), edit report) }
   Log.line("a round, on average: {(Clock.monotonic() - start).micros() / rounds} µs")
   for label, time in report.times { Log.line("{label}, at best: {time.micros()} µs") }
   for label, answer in report.answers { Console.print("{label}: {answer}") }

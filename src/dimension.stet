@@ -42,6 +42,8 @@ pub fn Dimension.exponent(self, base: Base) -> Exponent {
   if lane < 64 { lane } else { lane - 128 }
 }
 
+internal fn Dimension.bits(self) -> u64 { @word }
+
 pub fn Dimension.is_reading(self) -> Bool { (@word & reading_bit) != 0 }
 
 pub spec fn Dimension.has_exponents_of(self, other: Dimension) -> Bool {

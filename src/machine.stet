@@ -1,6 +1,7 @@
 import ./builder { Builder, Operand }
 import ./bytecode { Address, Procedure }
 import ./fraction { Fraction }
+import ./packed { PackedBatch, Rows }
 import ./problem { Fault, Problem }
 import ./processor { Processor }
 import ./quantity { Quantity }
@@ -39,32 +40,63 @@ pub fn Machine.run(
   unit: Unit,
   batch: [Quantity] = [],
 ) -> Fraction fails Fault {
+  @run_once(name, arguments, unit, :listed(batch))
+}
+
+// Like `run`, on a packed batch.
+pub fn Machine.run_packed(
+  edit self,
+  name: Str,
+  arguments: [Quantity],
+  unit: Unit,
+  batch: PackedBatch,
+) -> Fraction fails Fault {
+  @run_once(name, arguments, unit, :packed(batch))
+}
+
+fn Machine.run_once(
+  edit self,
+  name: Str,
+  arguments: [Quantity],
+  unit: Unit,
+  batch: Rows,
+) -> Fraction {
   procedure = bytecode.find(@procedures, name, arguments.size)
-  @processor.run(procedure, arguments, batch, unit) catch problem { fail @fault(problem, name) }
+  @processor.run(procedure, :listed(arguments), 0, batch, unit) catch problem {
+    fail @fault(problem, name)
+  }
 }
 
 // Runs a procedure once for each row of its arguments, and returns a result for each. The rows come
 // one after another in `rows`. It stops at the first row that fails.
 pub fn Machine.run_rows(edit self, name: Str, rows: [Quantity], unit: Unit) -> List<Fraction>
     fails Fault {
+  @run_each(name, :listed(rows), unit)
+}
+
+// Like `run_rows`, on a packed batch.
+pub fn Machine.run_packed_rows(
+  edit self,
+  name: Str,
+  rows: PackedBatch,
+  unit: Unit,
+) -> List<Fraction> fails Fault {
+  @run_each(name, :packed(rows), unit)
+}
+
+fn Machine.run_each(edit self, name: Str, rows: Rows, unit: Unit) -> List<Fraction> {
   procedure = @procedures.get(name) else fail Fault { problem: :not_defined, procedure: name }
-  if rows.is_empty() { return [] }
+  if rows.size() == 0 { return [] }
   width = procedure.inputs.size
-  if width == 0 or rows.size % width != 0 {
+  if width == 0 or rows.size() % width != 0 {
     fail Fault { problem: :ragged_batch(width), procedure: name }
   }
 
-  var results = List<Fraction>()
-  results.reserve(rows.size / width)
-  for arguments in rows.chunks(width) {
-    result = @processor.run(procedure, arguments, [], unit) catch problem {
-      fail Fault { ..@fault(problem, name), row: results.size }
+  List.filled_by(rows.size() / width, row => {
+    @processor.run(procedure, rows, row * width, :listed([]), unit) catch problem {
+      fail Fault { ..@fault(problem, name), row }
     }
-
-    results.push(result)
-  }
-
-  results
+  })
 }
 
 // How many times a conversion factor has been worked out, because it wasn't the one remembered.

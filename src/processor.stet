@@ -2,8 +2,8 @@
 import ./bytecode { Address, Instruction, Op, Procedure }
 import ./conversion { Memo }
 import ./fraction { Fraction }
+import ./packed { Rows }
 import ./problem { Problem }
-import ./quantity { Quantity }
 import ./unit { Unit }
 import ./value { Value }
 
@@ -35,23 +35,23 @@ pub fn Processor.factors_computed(self) -> Int {
   @output_memo.misses + @code.sum(instruction => instruction.memo.misses)
 }
 
+// Runs the procedure on the arguments from `first` on.
 pub fn Processor.run(
   edit self,
   procedure: Procedure,
-  arguments: [Quantity],
-  batch: [Quantity],
+  arguments: Rows,
+  first: Size,
+  batch: Rows,
   unit: Unit,
 ) -> Fraction {
-  require arguments.size == procedure.inputs.size
-
   @calls.clear()
   @rows.clear()
-  for i, register in procedure.inputs { @registers[register] = Value.of(arguments[i]) }
+  for i, register in procedure.inputs { @registers[register] = Value.of(arguments.at(first + i)) }
   @execute(procedure.entry, batch)
   fraction.reduce(value.convert(@registers[procedure.output], unit, edit @output_memo).amount)
 }
 
-fn Processor.execute(edit self, entry: Address, batch: [Quantity]) {
+fn Processor.execute(edit self, entry: Address, batch: Rows) {
   edit code = @code[..]
   edit registers = @registers[..]
   var next: Int = entry, passes = 0
@@ -78,15 +78,15 @@ fn Processor.execute(edit self, entry: Address, batch: [Quantity]) {
         next = target
       }
       :open_batch(width) => {
-        if batch.size % width != 0 { fail Problem.ragged_batch(width) }
+        if batch.size() % width != 0 { fail Problem.ragged_batch(width) }
         @rows.push(-1)
       }
       :next_row(first, width, end) => {
         edit row = @rows[@rows.size - 1]
         row += 1
         start = row * width
-        if start < batch.size {
-          for i in 0..Int(width) { registers[first + i] = Value.of(batch[start + i]) }
+        if start < batch.size() {
+          for i in 0..Int(width) { registers[first + i] = Value.of(batch.at(start + i)) }
         } else {
           _ = @rows.pop()
           next = end

@@ -17,6 +17,8 @@ pub fn Quantity.new(amount: Fraction, unit: Unit) -> Quantity {
   Quantity { amount: amount.ratio(), unit }
 }
 
+internal fn Quantity.of_ratio(amount: Ratio, unit: Unit) -> Quantity { Quantity { amount, unit } }
+
 pub fn Quantity.amount(self) -> Fraction { fraction.reduce(@amount) }
 internal fn Quantity.ratio(self) -> Ratio { @amount }
 pub fn Quantity.unit(self) -> Unit { @unit }

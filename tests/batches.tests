@@ -1,4 +1,4 @@
-import gauge { Fault, Fraction, Machine, Quantity, Unit }
+import gauge { Fault, Fraction, Machine, PackedBatch, Quantity, Unit }
 import gauge/units { celsius, fahrenheit, inch, micrometer, millimeter, number }
 
 fn q(amount: Str, unit: Unit) -> Quantity { Quantity.parse(amount, unit) }
@@ -62,6 +62,19 @@ test "run_rows gives a result for each row" {
   rows = [q("1", inch), q("25", millimeter), q("1", micrometer), q("1", millimeter)]
   expect machine.run_rows("gap", rows, micrometer) == [Fraction(400), Fraction(999)]
   expect machine.run_rows("gap", [], micrometer).is_empty()
+}
+
+test "a packed batch gives what a list gives" {
+  var machine = statistics()
+  var rows = PackedBatch.of([q("1", inch), q("25", millimeter), q("1/3", inch), q("1e15", inch)])
+  expect machine.run_packed_rows("gap", rows, inch)
+    == [Fraction(2, 127), Fraction(2_999_999_999_999_999, 3)]
+  rows.push(q("1", inch))
+  expect machine.run_packed_rows("gap", rows, inch) fails Fault { problem: :ragged_batch(2), .. }
+  expect machine.run_packed("total gap", [], millimeter, PackedBatch.of([
+    q("1", inch),
+    q("25", millimeter),
+  ])) == Fraction(2, 5)
 }
 
 test "a fault says which row it was" {

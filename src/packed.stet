@@ -1,0 +1,156 @@
+// Long batches, in eight bytes a quantity.
+//
+// An instrument reports whole numbers of its last digit, so a batch has many numerators but few
+// units and denominators. Each of those pairs is kept once, as a Format.
+import ./quantity { Quantity }
+import ./ratio { Denominator, Numerator, Ratio }
+import ./unit { Unit }
+
+internal data Format { unit: Unit, bottom: Denominator }
+
+// A numerator in the upper 48 bits, and the number of its format in the lower 16.
+internal type Cell = Int
+
+const format_bits = 16
+const largest_top = (1 << 47) - 1
+
+// A cell with this format has an index into `unpacked` in place of a numerator.
+internal const no_format = 0xffff
+
+// Past this many, the amounts can't be an instrument's, and looking for their formats isn't worth
+// it.
+const most_formats = 4096
+
+internal fn top_of(cell: Cell) -> Int { cell >> format_bits }
+internal fn format_of(cell: Cell) -> u16 { u16(cell & no_format) }
+fn cell_of(top: Int, format: u16) -> Cell { top * (1 << format_bits) + format }
+
+// An amount that comes in this format is stored in the one numbered `stored_as`, whose denominator
+// is `multiple` times as large. That's how 20.5 and 20.1 share a format, though one came as 41/2.
+data Entry { format: Format, stored_as: u16, multiple: Denominator }
+
+// A list of quantities that takes a seventh of the memory, and that the machine reads faster.
+pub type PackedBatch {
+  cells: List<Cell> = [],
+  entries: List<Entry> = [],
+  unpacked: List<Quantity> = [],
+
+  // A hash table of the entries' numbers, with `no_format` in each free slot.
+  slots: List<u16> = List.filled(64, u16(no_format)),
+}
+
+pub fn PackedBatch.new() -> PackedBatch { PackedBatch {} }
+
+pub fn PackedBatch.of(quantities: [Quantity]) -> PackedBatch {
+  var batch = PackedBatch()
+  batch.reserve(quantities.size)
+  for quantity in quantities { batch.push(quantity) }
+  batch
+}
+
+// Makes room for that many more quantities.
+pub fn PackedBatch.reserve(edit self, more: Size) { @cells.reserve(more) }
+
+pub fn PackedBatch.size(self) -> Size { @cells.size }
+
+pub inline fn PackedBatch.at(self, index: Int) -> Quantity {
+  require 0 <= index < @size()
+
+  cell = @cells[index]
+  if format_of(cell) == no_format { return @unpacked[top_of(cell)] }
+  format = @format(format_of(cell))
+  Quantity.of_ratio(Ratio { top: top_of(cell), bottom: format.bottom }, format.unit)
+}
+
+pub inline fn PackedBatch.push(edit self, quantity: Quantity) {
+  number = @slots[@slot_for(Format { unit: quantity.unit(), bottom: quantity.ratio().bottom })]
+  if @entries.get(number) is some(entry) and entry.cell(quantity.ratio().top) is some(cell) {
+    @cells.push(cell)
+  } else {
+    @push_unusual(quantity)
+  }
+}
+
+fn PackedBatch.push_unusual(edit self, quantity: Quantity) {
+  number = @enter(Format { unit: quantity.unit(), bottom: quantity.ratio().bottom })
+  if @entries.get(number) is some(entry) and entry.cell(quantity.ratio().top) is some(cell) {
+    @cells.push(cell)
+  } else {
+    @cells.push(cell_of(@unpacked.size, no_format))
+    @unpacked.push(quantity)
+  }
+}
+
+inline fn Entry.cell(self, top: Numerator) -> Cell? {
+  scaled = try top.checked_mul(@multiple)
+  if -largest_top <= scaled <= largest_top { cell_of(scaled, @stored_as) } else { none }
+}
+
+internal fn PackedBatch.cells(self) -> [Cell] { @cells }
+internal fn PackedBatch.format(self, number: u16) -> Format { @entries[number].format }
+
+// The slot that has this format's number, or else the free one where it belongs.
+inline fn PackedBatch.slot_for(self, format: Format) -> Size {
+  mask = @slots.size - 1
+  var slot = format.hash() & mask
+  while @entries.get(@slots[slot]) is some(entry) and entry.format != format {
+    slot = (slot + 1) & mask
+  }
+
+  slot
+}
+
+inline fn Format.hash(self) -> Size {
+  (scale, offset) = (@unit.scale, @unit.offset)
+  parts = @bottom *% 5 +% scale.denominator *% 3 +% scale.numerator +% offset.numerator *% 9
+  Size(((u64.wrap(parts) ^ @unit.dimension.bits()) *% 0x9e37_79b9_7f4a_7c15) >> 48)
+}
+
+// Returns the format's number, and adds it if it's new. It's `no_format` if there's no room.
+fn PackedBatch.enter(edit self, format: Format) -> u16 {
+  known = @slots[@slot_for(format)]
+  if known != no_format or @entries.size >= most_formats { return known }
+
+  decimal = power_of_ten_over(format.bottom) else format.bottom
+  stored_as = if decimal == format.bottom {
+    u16(@entries.size)
+  } else {
+    @enter(Format { ..format, bottom: decimal })
+  }
+
+  @entries.push(Entry { format, stored_as, multiple: decimal / format.bottom })
+  @slots[@slot_for(format)] = u16(@entries.size - 1)
+  if @entries.size * 8 > @slots.size { @grow_slots() }
+  u16(@entries.size - 1)
+}
+
+fn PackedBatch.grow_slots(edit self) {
+  @slots = List.filled(@slots.size * 2, u16(no_format))
+  for number in 0..@entries.size { @slots[@slot_for(@entries[number].format)] = u16(number) }
+}
+
+// The least power of ten that the denominator divides, up to as many places as instruments report.
+fn power_of_ten_over(bottom: Denominator) -> Denominator? {
+  for places in 0..=9 {
+    if 10.pow(places) % bottom == 0 { return 10.pow(places) }
+  }
+
+  none
+}
+
+// The quantities that a run was given, in either form.
+internal type Rows = listed([Quantity]) | packed(read PackedBatch)
+
+internal fn Rows.size(self) -> Size {
+  match self {
+    :listed(quantities) => quantities.size
+    :packed(batch) => batch.size()
+  }
+}
+
+internal inline fn Rows.at(self, index: Int) -> Quantity {
+  match self {
+    :listed(quantities) => quantities[index]
+    :packed(batch) => batch.at(index)
+  }
+}
