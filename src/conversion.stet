@@ -14,6 +14,9 @@ pub type Memo {
 
 pub fn Memo.new() -> Memo { Memo {} }
 
+// A copy for another thread, which counts its own misses.
+pub fn Memo.borrowed(self) -> Memo { Memo { ..self, misses: 0 } }
+
 // Returns from / to.
 pub inline fn Memo.quotient(edit self, from: Fraction, to: Fraction) -> Fraction {
   claim if succeeds { result.exact().times(to.exact()).equals(from.exact()) }

@@ -1,5 +1,6 @@
 import ./builder { Builder, Operand }
 import ./bytecode { Address, Procedure }
+import ./chunk { Sizes }
 import ./fraction { Fraction }
 import ./packed { PackedBatch, Rows }
 import ./problem { Fault, Problem }
@@ -14,7 +15,11 @@ pub type Machine { procedures: Map<Text, Procedure> = Map(), processor: Processo
 // A run fails once its `repeat_while` loops have made more than `max_passes` passes between them.
 // By default, a loop that never ends runs forever.
 pub fn Machine.new(max_passes: Int = Int.max_value()) -> Machine {
-  Machine { processor: Processor(max_passes) }
+  Machine.with_sizes(max_passes, Sizes {})
+}
+
+internal fn Machine.with_sizes(max_passes: Int, sizes: Sizes) -> Machine {
+  Machine { processor: Processor(max_passes, sizes) }
 }
 
 // Adds a procedure. `body` describes it by calls on the Builder, and returns its result. If this
@@ -92,11 +97,31 @@ fn Machine.run_each(edit self, name: Str, rows: Rows, unit: Unit) -> List<Fracti
     fail Fault { problem: :ragged_batch(width), procedure: name }
   }
 
-  List.filled_by(rows.size() / width, row => {
-    @processor.run(procedure, rows, row * width, :listed([]), unit) catch problem {
-      fail Fault { ..@fault(problem, name), row }
-    }
-  })
+  (count, sizes) = (rows.size() / width, @processor.sizes)
+  first = if count < sizes.warm_up + sizes.least_batch { count } else { sizes.warm_up }
+  var results = List.filled(count, fraction.zero)
+  for row in 0..first { results[row] = @run_row(name, procedure, rows, row, unit) }
+  if first == count { return results }
+
+  // No row that was run in a group fails, so the first of these that does is the first of all.
+  for row in @processor.run_groups(procedure, rows, first, unit, edit results) {
+    results[row] = @run_row(name, procedure, rows, row, unit)
+  }
+
+  results
+}
+
+inline fn Machine.run_row(
+  edit self,
+  name: Str,
+  procedure: Procedure,
+  rows: Rows,
+  row: Size,
+  unit: Unit,
+) -> Fraction {
+  @processor.run(procedure, rows, row * procedure.inputs.size, :listed([]), unit) catch problem {
+    fail Fault { ..@fault(problem, name), row }
+  }
 }
 
 // How many times a conversion factor has been worked out, because it wasn't the one remembered.

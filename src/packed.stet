@@ -111,17 +111,22 @@ fn PackedBatch.enter(edit self, format: Format) -> u16 {
   known = @slots[@slot_for(format)]
   if known != no_format or @entries.size >= most_formats { return known }
 
-  decimal = power_of_ten_over(format.bottom) else format.bottom
-  stored_as = if decimal == format.bottom {
-    u16(@entries.size)
-  } else {
-    @enter(Format { ..format, bottom: decimal })
+  decimal = Format { ..format, bottom: power_of_ten_over(format.bottom) else format.bottom }
+  var stored_as = @slots[@slot_for(decimal)]
+  if stored_as == no_format {
+    stored_as = @add(Entry { format: decimal, stored_as: u16(@entries.size), multiple: 1 })
   }
 
-  @entries.push(Entry { format, stored_as, multiple: decimal / format.bottom })
-  @slots[@slot_for(format)] = u16(@entries.size - 1)
+  if decimal == format { return stored_as }
+  @add(Entry { format, stored_as, multiple: decimal.bottom / format.bottom })
+}
+
+fn PackedBatch.add(edit self, entry: Entry) -> u16 {
+  number = u16(@entries.size)
+  @slots[@slot_for(entry.format)] = number
+  @entries.push(entry)
   if @entries.size * 8 > @slots.size { @grow_slots() }
-  u16(@entries.size - 1)
+  number
 }
 
 fn PackedBatch.grow_slots(edit self) {

@@ -1,9 +1,12 @@
 // Runs bytecode.
 import ./bytecode { Address, Instruction, Op, Procedure }
+import ./chunk { Sizes }
 import ./conversion { Memo }
 import ./fraction { Fraction }
+import ./group_runner { Job }
 import ./packed { Rows }
 import ./problem { Problem }
+import ./row_results { Output }
 import ./unit { Unit }
 import ./value { Value }
 
@@ -12,6 +15,7 @@ pub data Call { entry: Address, resume: Address }
 
 pub type Processor {
   max_passes: Int,
+  pub readonly sizes: Sizes,
   pub readonly code: List<Instruction> = [],
   pub readonly registers: List<Value> = [],
 
@@ -22,9 +26,10 @@ pub type Processor {
 
   // For converting results to the unit that was asked for.
   output_memo: Memo = Memo(),
+  factors_for_groups: Int = 0,
 }
 
-pub fn Processor.new(max_passes: Int) -> Processor { Processor { max_passes } }
+pub fn Processor.new(max_passes: Int, sizes: Sizes) -> Processor { Processor { max_passes, sizes } }
 
 pub fn Processor.load(edit self, code: [Op], registers: [Value]) {
   for op in code { @code.push(Instruction { op, memo: Memo() }) }
@@ -32,7 +37,7 @@ pub fn Processor.load(edit self, code: [Op], registers: [Value]) {
 }
 
 pub fn Processor.factors_computed(self) -> Int {
-  @output_memo.misses + @code.sum(instruction => instruction.memo.misses)
+  @output_memo.misses + @factors_for_groups + @code.sum(instruction => instruction.memo.misses)
 }
 
 // Runs the procedure on the arguments from `first` on.
@@ -49,6 +54,31 @@ pub fn Processor.run(
   for i, register in procedure.inputs { @registers[register] = Value.of(arguments.at(first + i)) }
   @execute(procedure.entry, batch)
   fraction.reduce(value.convert(@registers[procedure.output], unit, edit @output_memo).amount)
+}
+
+// Runs the procedure on groups of the rows from `first` on. Returns the rows that it has no result
+// for, in order.
+pub fn Processor.run_groups(
+  edit self,
+  procedure: Procedure,
+  rows: Rows,
+  first: Size,
+  unit: Unit,
+  edit results: [Fraction],
+) -> List<Size> {
+  job = Job {
+    code: @code,
+    registers: @registers,
+    entry: procedure.entry,
+    inputs: procedure.inputs,
+    max_passes: @max_passes,
+    sizes: @sizes,
+  }
+
+  output = Output { register: procedure.output, unit, memo: @output_memo }
+  remainder = row_results.fill(edit results, first, rows, job, output)
+  @factors_for_groups += remainder.factors_computed
+  remainder.rows
 }
 
 fn Processor.execute(edit self, entry: Address, batch: Rows) {

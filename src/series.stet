@@ -52,6 +52,8 @@ pub fn Sheet.start(edit self, height: Size) {
   @numbers.grow_to(height, 0)
 }
 
+pub fn Sheet.column_count(self) -> Size { @used / @height }
+
 // The x of each row. A constant may use any column, since it has no gain.
 pub fn Sheet.column(self, series: Series) -> [Int] { @numbers[series.start..][..@height] }
 

@@ -1,0 +1,259 @@
+// Runs bytecode on a group of rows at once, so that each instruction is decoded, checks its
+// dimensions and looks up its factor once for all of them.
+//
+// It never reports a fault. A row that it can't finish, for whatever reason, is left over for the
+// Processor to run by itself.
+import ./bytecode { Address, Comparison, Instruction, Register }
+import ./chunk { Chunk, Row, Sizes }
+import ./column { Amounts, Column }
+import ./conversion { Memo }
+import ./packed { format_of, no_format, top_of }
+import ./problem { Problem }
+import ./ratio { Ratio }
+import ./series { Series, Sheet }
+import ./unit { Unit }
+import ./value { Value }
+
+// What to run on each row. The registers are the Processor's, which supply the constants.
+pub data Job {
+  code: [Instruction],
+  registers: [Value],
+  entry: Address,
+  inputs: [Register],
+  max_passes: Int,
+  sizes: Sizes,
+}
+
+// These rows need the Processor.
+pub data Declined {}
+
+// A group is declined past either of these, so that it neither hangs nor fills the memory.
+const most_steps = 20_000
+const most_columns = 256
+
+// If a path is taken by fewer than one row in this many, the rows have too many paths to follow.
+const most_paths = 16
+
+// Holds something for each of the few registers or instructions that a job uses.
+type Sparse<T: Owned> { places: List<u32>, items: List<T> = [] }
+
+inline fn Sparse.get_or_add(edit self, key: Int, make: fn() -> T) -> edit T {
+  if @places[key] == 0 {
+    @items.push(make())
+    @places[key] = u32(@items.size)
+  }
+
+  @items[@places[key] - 1]
+}
+
+pub type GroupRunner {
+  job: Job,
+  pub sheet: Sheet = Sheet(),
+  columns: Sparse<Column>,
+  memos: Sparse<Memo>,
+  resumes: List<Address> = [],
+
+  // Where rows part at a branch, the run follows most of them. The rest stay in the columns, but
+  // are no longer active, and are run again as a smaller group.
+  is_active: List<Bool> = [],
+  active_count: Size = 0,
+  outcomes: List<Bool> = [],
+}
+
+pub fn GroupRunner.new(take job: Job) -> GroupRunner {
+  GroupRunner {
+    job,
+    columns: Sparse { places: List.filled(job.registers.size, u32(0)) },
+    memos: Sparse { places: List.filled(job.code.size, u32(0)) },
+  }
+}
+
+pub fn GroupRunner.factors_computed(self) -> Int { @memos.items.sum(memo => memo.misses) }
+
+// Runs the job on a chunk, and returns the rows that are left over, in order. `finish` is called
+// with a group's rows when the active ones have got to the end, and may still decline them.
+pub fn GroupRunner.run(
+  edit self,
+  chunk: Chunk,
+  finish: fn(edit GroupRunner, [Row]) fails Problem | Declined,
+) -> List<Row> {
+  found = chunk.groups()
+  var left_over = copy found.strays, rows = List<Row>()
+  for group in found.groups {
+    for piece in group.chunks(group.size.ceil_div(group.size.ceil_div(@job.sizes.most_group))) {
+      rows.extend(piece)
+      while rows.size >= @job.sizes.least_group {
+        {
+          @load(chunk, rows)
+          @execute()
+          finish(edit self, rows)
+        } catch _ {
+          for i, row in rows {
+            if @is_active[i] { left_over.push(row) }
+          }
+        }
+
+        @drop_active(edit rows)
+        if @active_count * most_paths < @is_active.size { break }
+      }
+
+      left_over.extend(rows)
+      rows.clear()
+    }
+  }
+
+  left_over.sort()
+  left_over
+}
+
+fn GroupRunner.drop_active(self, edit rows: List<Row>) {
+  var kept = 0
+  if @active_count < rows.size {
+    for i, is_active in @is_active {
+      rows[kept] = rows[i]
+      kept += Int(not is_active)
+    }
+  }
+
+  rows.truncate(kept)
+}
+
+fn GroupRunner.load(edit self, chunk: Chunk, rows: [Row]) {
+  @sheet.start(rows.size)
+  @is_active.clear()
+  @is_active.grow_to(rows.size, true)
+  @active_count = rows.size
+  for i, cell in chunk.row(rows[0]) {
+    if format_of(cell) == no_format { fail Declined {} }
+    (format, cells, width) = (chunk.batch.format(format_of(cell)), chunk.cells[i..], chunk.width)
+    tops = @sheet.load(k => top_of(cells[rows[k] * width]))
+    amounts = Amounts(Ratio { top: 1, bottom: format.bottom }, tops)
+    @write(@job.inputs[i], Column { amounts, unit: format.unit })
+  }
+}
+
+// A register that the job hasn't written has the same value in every row.
+fn GroupRunner.read(edit self, register: Register) -> Column {
+  @columns.get_or_add(register, () => Column.of(@job.registers[register]))
+}
+
+fn GroupRunner.write(edit self, register: Register, column: Column) {
+  @columns.get_or_add(register, () => column) = column
+}
+
+// What the register holds, as amounts of the unit.
+pub fn GroupRunner.result(edit self, register: Register, unit: Unit, edit memo: Memo) -> Amounts {
+  column.convert(@read(register), unit, edit memo, edit @sheet).amounts
+}
+
+fn GroupRunner.execute(edit self) {
+  var next: Int = @job.entry, passes = 0
+  @resumes.clear()
+  for _ in 0..most_steps {
+    if @sheet.column_count() > most_columns { break }
+    at = next
+    next += 1
+    match @job.code[at].op {
+      :add(to, a, b) => @calculate(at, to, a, b, column.add)
+      :subtract(to, a, b) => @calculate(at, to, a, b, column.subtract)
+      :multiply(to, a, b) => @calculate(at, to, a, b, column.multiply)
+      :divide(to, a, b) => @calculate(at, to, a, b, column.divide)
+      :absolute(to, a) => @write(to, column.absolute(@read(a), edit @sheet))
+      :convert(to, a) => @calculate(at, to, a, to, (x, target, edit memo, edit sheet) => {
+        column.convert(x, target.unit, edit memo, edit sheet)
+      })
+      :move(to, a) => @write(to, @read(a))
+      :jump(target) => next = target
+      :jump_unless(a, comparison, b, target) => if not @branch(at, a, comparison, b) {
+        next = target
+      }
+      :repeat(target) => {
+        if passes >= @job.max_passes { break }
+        passes += 1
+        next = target
+      }
+      :open_batch(_) | :next_row(_, _, _) => break
+      :call(target) => {
+        @resumes.push(Address(next))
+        next = target
+      }
+      :leave => next = @resumes.pop() else return
+    }
+  }
+
+  fail Declined {}
+}
+
+// Gives f the two registers, with the instruction's memo.
+inline fn GroupRunner.apply<R: Owned>(
+  edit self,
+  at: Size,
+  a: Register,
+  b: Register,
+  f: fn(Column, Column, edit Memo, edit Sheet) -> R fails Problem,
+) -> R {
+  (left, right) = (@read(a), @read(b))
+  edit memo = @memos.get_or_add(at, () => @job.code[at].memo.borrowed())
+  f(left, right, edit memo, edit @sheet)
+}
+
+inline fn GroupRunner.calculate(
+  edit self,
+  at: Size,
+  to: Register,
+  a: Register,
+  b: Register,
+  f: fn(Column, Column, edit Memo, edit Sheet) -> Column fails Problem,
+) {
+  @write(to, @apply(at, a, b, f))
+}
+
+// Whether the comparison holds for the rows that stay active.
+fn GroupRunner.branch(
+  edit self,
+  at: Size,
+  a: Register,
+  comparison: Comparison,
+  b: Register,
+) -> Bool {
+  signs = @apply(at, a, b, column.compare)
+  if signs.low().sign() == signs.high().sign() {
+    return bytecode.holds(comparison, signs.low().sign())
+  }
+
+  @outcomes.grow_to(@is_active.size, false)
+  edit outcomes = @outcomes[..@is_active.size]
+  holding = find_outcomes(edit outcomes, @is_active, @sheet.column(signs), signs, comparison)
+  holds = 2 * holding >= @active_count
+  keep_where(edit @is_active, outcomes, holds)
+  @active_count = if holds { holding } else { @active_count - holding }
+  holds
+}
+
+// Returns how many active rows the comparison holds for.
+simd fn find_outcomes(
+  edit outcomes: [Bool],
+  is_active: [Bool],
+  xs: [Int],
+  signs: Series,
+  comparison: Comparison,
+) -> Size {
+  require xs.size == outcomes.size, is_active.size == outcomes.size
+
+  [if_less, if_equal, if_greater] =
+    [-1, 0, 1].map(order => bytecode.holds(comparison, order)) else never
+  var count: Size = 0
+  for i in 0..xs.size {
+    sign = signs.of(xs[i])
+    outcomes[i] = ((sign < 0) & if_less) | ((sign == 0) & if_equal) | ((sign > 0) & if_greater)
+    count += Int(outcomes[i] & is_active[i])
+  }
+
+  count
+}
+
+simd fn keep_where(edit is_active: [Bool], outcomes: [Bool], wanted: Bool) {
+  require outcomes.size == is_active.size
+
+  for i in 0..is_active.size { is_active[i] = is_active[i] & (outcomes[i] == wanted) }
+}

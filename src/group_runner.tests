@@ -1,0 +1,240 @@
+// Runs random procedures on random batches, both in groups and plainly, a row at a time. The two
+// have to give the same results, and the same fault in the same row.
+import random { Rng }
+import ../units
+import ./builder { Builder, Operand }
+import ./fraction { Fraction }
+import ./machine { Machine }
+import ./packed { PackedBatch }
+import ./problem { Fault }
+import ./quantity { Quantity }
+
+const plainly = Sizes { least_batch: 1 << 40 }
+
+fn any_sizes(edit rng: Rng) -> Sizes {
+  Sizes {
+    warm_up: rng.below(3),
+    least_batch: 1 + rng.below(3),
+    least_chunk: 1 + rng.below(30),
+    most_chunk: 1 + rng.below(60),
+    least_group: 1 + rng.below(3),
+    most_group: 1 + rng.below(40),
+  }
+}
+
+fn pick<T: Copy + Owned>(edit rng: Rng, choices: [T]) -> T { choices[rng.below(choices.size)] }
+
+// Random batches. A row has one quantity of each kind.
+
+const length = 0
+const reading = 1
+const warming = 2
+const number = 3
+
+const kinds: List<List<Unit>> = [
+  [units.millimeter, units.inch, units.micrometer],
+  [units.celsius, units.fahrenheit, units.kelvin],
+  [units.delta_kelvin, units.delta_fahrenheit],
+  [units.number, units.percent],
+]
+
+data Instrument { unit: Unit, bottom: Int, least: Int, spread: Int }
+
+fn any_instrument(edit rng: Rng, kind: Int) -> Instrument {
+  bits = if rng.below(12) == 0 { 20 + rng.below(41) } else { rng.below(9) }
+  Instrument {
+    unit: pick(edit rng, kinds[kind]),
+    bottom: pick(edit rng, [1, 1, 10, 100, 3, 64]),
+    least: pick(edit rng, [1, 1, 1 << bits, -(1 << bits) / 2, -(2 << bits)]),
+    spread: 1 << bits,
+  }
+}
+
+fn Instrument.measure(self, edit rng: Rng) -> Quantity {
+  Quantity.of_ratio(Ratio { top: @least + rng.below(@spread), bottom: @bottom }, @unit)
+}
+
+fn any_quantity(edit rng: Rng, kind: Int) -> Quantity {
+  any_instrument(edit rng, kind).measure(edit rng)
+}
+
+// Stretches of rows from a few benches, with now and then a quantity that doesn't belong.
+fn any_batch(edit rng: Rng) -> List<Quantity> {
+  benches =
+    List.filled_by(1 + rng.below(3), _ => List.filled_by(4, kind => any_instrument(edit rng, kind)))
+  var batch = List<Quantity>(), bench = 0
+  for _ in 0..rng.below(90) {
+    if rng.below(6) == 0 { bench = rng.below(benches.size) }
+    for kind, instrument in benches[bench] {
+      batch.push(match rng.below(1000) {
+        0 => any_quantity(edit rng, rng.below(4))
+        1..=20 => any_quantity(edit rng, kind)
+        else => instrument.measure(edit rng)
+      })
+    }
+  }
+
+  batch
+}
+
+// Random procedures.
+
+// The operands of each kind that are in scope, and a variable of each.
+data Scope { operands: List<List<Operand>>, variables: List<Operand> }
+
+fn Scope.new(edit f: Builder, row: [Operand]) -> Scope {
+  variables = row.map(operand => f.variable(operand))
+  Scope { operands: List.filled_by(4, kind => [row[kind], variables[kind]]), variables }
+}
+
+fn Scope.any(self, edit f: Builder, edit rng: Rng, kind: Int) -> Operand {
+  match rng.below(200) {
+    0 => pick(edit rng, @operands[rng.below(4)])
+    1..=40 => f.constant(any_quantity(edit rng, kind))
+    else => pick(edit rng, @operands[kind].last_items(3))
+  }
+}
+
+// The kinds of a result and of its two operands.
+const sums = [
+  (length, length, length),
+  (reading, reading, warming),
+  (reading, warming, reading),
+  (number, number, number),
+]
+
+const differences = [
+  (length, length, length),
+  (warming, reading, reading),
+  (reading, reading, warming),
+]
+
+const products = [(length, number, length), (warming, warming, number)]
+const quotients = [(number, length, length), (length, length, number)]
+
+fn Scope.calculate(edit self, edit f: Builder, edit rng: Rng) {
+  operation = rng.below(7)
+  (kind, left, right) = match operation {
+    0 | 5 => pick(edit rng, sums)
+    1 | 6 => pick(edit rng, differences)
+    2 | 4 => pick(edit rng, products)
+    else => pick(edit rng, quotients)
+  }
+
+  (a, b) = (@any(edit f, edit rng, left), @any(edit f, edit rng, right))
+  @operands[kind].push(match operation {
+    0 => f.add(a, b)
+    1 => f.subtract(a, b)
+    2 => f.multiply(a, b)
+    3 => f.divide(a, b)
+    4 => f.absolute(f.multiply(a, b))
+    5 => f.convert(f.add(a, b), pick(edit rng, kinds[kind]))
+    else => f.call("minus", [a, b])
+  })
+}
+
+fn Scope.add_steps(edit self, edit f: Builder, edit rng: Rng, depth: Int) {
+  for _ in 0..1 + rng.below(3) {
+    kind = rng.below(4)
+    match rng.below(if depth == 0 { 6 } else { 10 }) {
+      0..=3 => @calculate(edit f, edit rng)
+      4 | 5 => f.set(@variables[kind], @any(edit f, edit rng, kind))
+      6..=8 => {
+        (a, b) = (@any(edit f, edit rng, kind), @any(edit f, edit rng, kind))
+        var other_rng = random.new(rng.below(1 << 30))
+        f.when_else(
+          a,
+          pick(edit rng, Comparison.all),
+          b,
+          (edit then) => @add_block(edit then, edit rng, depth - 1),
+          (edit other) => @add_block(edit other, edit other_rng, depth - 1),
+        )
+      }
+      else => {
+        // How many passes this makes depends on the row.
+        left = f.variable(@any(edit f, edit rng, number))
+        step = f.constant(Quantity(Fraction(100), units.number))
+        f.repeat_while(left, :greater, step, (edit pass) => {
+          pass.set(left, pass.subtract(left, step))
+          @add_block(edit pass, edit rng, 0)
+        })
+      }
+    }
+  }
+}
+
+fn Scope.add_block(self, edit f: Builder, edit rng: Rng, depth: Int) {
+  var inner = copy self
+  inner.add_steps(edit f, edit rng, depth)
+}
+
+// The comparison.
+
+type Outcome = results(List<Fraction>) | fault(Fault)
+
+fn outcome(run: fn() -> List<Fraction> fails Fault) -> Outcome {
+  :results(run() catch fault { return :fault(fault) })
+}
+
+fn machine_for(
+  seed: Int,
+  sizes: Sizes,
+  body: fn(edit Builder, edit Rng) -> Operand fails Fault | Problem,
+) -> Machine {
+  var machine = Machine.with_sizes(seed % 7 * 30, sizes), rng = random.new(seed)
+  machine.define("minus", (edit f) => f.subtract(f.input(), f.input()))
+  machine.define("main", (edit f) => body(edit f, edit rng))
+  machine
+}
+
+fn formula(edit f: Builder, edit rng: Rng, kind: Int) -> Operand {
+  var scope = Scope(edit f, List.filled_by(4, _ => f.input()))
+  for _ in 0..2 { scope.add_steps(edit f, edit rng, 2) }
+  scope.any(edit f, edit rng, kind)
+}
+
+fn compare_row_results(seed: Int) -> Outcome {
+  var rng = random.new(seed + 1)
+  (kind, batch, sizes) = (rng.below(4), any_batch(edit rng), any_sizes(edit rng))
+  unit = pick(edit rng, kinds[kind])
+  var plain =
+    machine_for(seed, plainly, (edit f, edit choices) => formula(edit f, edit choices, kind))
+  var fast = machine_for(seed, sizes, (edit f, edit choices) => formula(edit f, edit choices, kind))
+  expected = outcome(() => plain.run_rows("main", batch, unit))
+  expect outcome(() => fast.run_rows("main", batch, unit)) == expected
+  expect outcome(() => fast.run_packed_rows("main", PackedBatch.of(batch), unit)) == expected
+  expected
+}
+
+test "each row's result is the same in a group as by itself" (seed: u32) {
+  _ = compare_row_results(seed)
+}
+
+test "most of those runs have results, and many of the rest fail well into their batch" {
+  outcomes = List.filled_by(150, seed => compare_row_results(seed))
+  expect outcomes.count(found => found is :results(_)) > 150 / 3
+  expect outcomes.count(found => found is :fault(fault) and (fault.row else 0) > 5) > 150 / 10
+}
+
+test "a row that would never end isn't waited for, if an earlier one fails" {
+  var machine = Machine()
+  machine.define("main", (edit f) => {
+    (x, zero) = (f.input(), f.constant(Quantity(Fraction(0), units.number)))
+    f.repeat_while(x, :less, zero, (edit _) => {})
+    f.divide(x, x)
+  })
+
+  rows = List.filled_by(200, row => Quantity(Fraction(100 - row), units.number))
+  expect machine.run_rows("main", rows, units.number) fails Fault {
+    problem: :division_by_zero,
+    row: 100,
+    ..,
+  }
+}
+
+test "a chunk with more formats than groups is still worked out" {
+  var machine = Machine()
+  machine.define("main", (edit f) => f.absolute(f.input()))
+  amounts = List.filled_by(1500, row => Fraction(1, 1 + row / 5))
+  expect machine.run_rows("main", amounts.map(x => Quantity(x, units.inch)), units.inch) == amounts
+}

@@ -1,0 +1,65 @@
+// Works out a result for each row of a long batch, by groups and on several threads.
+import parallel
+import ./bytecode { Register }
+import ./chunk { Row }
+import ./conversion { Memo }
+import ./fraction { Fraction }
+import ./group_runner { GroupRunner, Job }
+import ./packed { Rows }
+import ./ratio { Ratio }
+import ./unit { Unit }
+
+// The rows that still need a result, in order.
+pub data Remainder { rows: List<Size> = [], factors_computed: Int = 0 }
+
+// Where a row's result is, and the unit that it's wanted in.
+pub data Output { register: Register, unit: Unit, memo: Memo }
+
+// Fills in what results it can, from the row `first` on.
+pub fn fill(
+  edit results: [Fraction],
+  first: Size,
+  rows: Rows,
+  job: Job,
+  output: Output,
+) -> Remainder {
+  edit rest = results[first..]
+  size = job.sizes.chunk_for(rest.size)
+  var remainders = List.filled(rest.size.ceil_div(size), Remainder {})
+  parallel.each_index(remainders.size, k => {
+    remainders[k] = fill_chunk(edit rest.chunk_up_to(k, size), first + k * size, rows, job, output)
+  })
+
+  Remainder {
+    rows: remainders.flat_map(remainder => remainder.rows),
+    factors_computed: remainders.sum(remainder => remainder.factors_computed),
+  }
+}
+
+fn fill_chunk(
+  edit results: [Fraction],
+  start: Size,
+  rows: Rows,
+  job: Job,
+  output: Output,
+) -> Remainder {
+  var runner = GroupRunner(job), memo = output.memo.borrowed()
+  left_over = chunk.with_chunk(rows, job.inputs.size, start, start + results.size, part => {
+    // A row that isn't active gets a wrong result here, which is replaced when it's run again.
+    runner.run(part, (edit done, group) => {
+      amounts = done.result(output.register, output.unit, edit memo)
+      (tops, bottoms) = (done.sheet.column(amounts.top), done.sheet.column(amounts.bottom))
+      for i, row in group {
+        results[row] = fraction.reduce(Ratio {
+          top: amounts.factor.top * amounts.top.of(tops[i]),
+          bottom: amounts.factor.bottom * amounts.bottom.of(bottoms[i]),
+        })
+      }
+    })
+  })
+
+  Remainder {
+    rows: left_over.map(row => Size(start + row)),
+    factors_computed: runner.factors_computed() + memo.misses,
+  }
+}
