@@ -127,7 +127,7 @@ pub fn Builder.variable(edit self, initial: Operand) -> Operand fails Fault {
 // The variable takes on the operand's unit as well as its amount.
 pub fn Builder.set(edit self, variable: Operand, operand: Operand) fails Fault {
   if @role(variable) != :variable { fail @fault(:not_a_variable) }
-  @code.push(:move(variable.register, @register(operand)))
+  @code.push(:set(variable.register, @register(operand)))
 }
 
 // Runs `body` if the comparison holds.

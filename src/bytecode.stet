@@ -36,6 +36,8 @@ pub type Op =
   // Converts to the unit that the first register already has.
   | convert(Register, Register)
   | move(Register, Register)
+  // A move to a variable.
+  | set(Register, Register)
   | jump(Address)
   | jump_unless(Register, Comparison, Register, Address)
   // A jump back to a loop's test, which counts as a pass.

@@ -15,7 +15,11 @@ pub data Sizes {
   // How many rows an instruction runs on at once.
   least_group: Size where it >= 1 = 4,
   most_group: Size where it >= 1 = 1024,
+  // A loop only skips this many rows or more.
+  least_stretch: Size where it >= 1 = 8,
 }
+
+pub fn Sizes.is_long(self, rows: Size) -> Bool { rows >= @warm_up + @least_batch }
 
 // Large chunks have fewer small groups, but each thread should get several.
 pub fn Sizes.chunk_for(self, rows: Size) -> Size { min(max(rows / 8, @least_chunk), @most_chunk) }

@@ -40,7 +40,7 @@ pub fn Column.of(value: Value) -> Column {
   Column { amounts: uniform(value.amount), unit: value.unit }
 }
 
-fn Amounts.negated(self) -> Amounts { Amounts { ..self, factor: @factor.negated() } }
+pub fn Amounts.negated(self) -> Amounts { Amounts { ..self, factor: @factor.negated() } }
 
 fn Amounts.inverse(self) -> Amounts {
   if @top.low() <= 0 <= @top.high() { fail Problem.division_by_zero }
@@ -75,7 +75,7 @@ fn product(a: Amounts, b: Amounts, edit sheet: Sheet) -> Amounts {
   Amounts(factor, sheet.product(a.top, b.top), sheet.product(a.bottom, b.bottom))
 }
 
-pub fn rescaled(amounts: Amounts, from: Fraction, to: Fraction, edit memo: Memo) -> Amounts {
+fn rescaled(amounts: Amounts, from: Fraction, to: Fraction, edit memo: Memo) -> Amounts {
   if from == to { return amounts }
   Amounts(memo.rescale(amounts.factor, from, to).reduced(), amounts.top, amounts.bottom)
 }

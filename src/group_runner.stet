@@ -3,7 +3,9 @@
 //
 // It never reports a fault. A row that it can't finish, for whatever reason, is left over for the
 // Processor to run by itself.
+import ./assumption { Assumption }
 import ./bytecode { Address, Comparison, Instruction, Register }
+import ./carried { Carried }
 import ./chunk { Chunk, Row, Sizes }
 import ./column { Amounts, Column }
 import ./conversion { Memo }
@@ -14,15 +16,18 @@ import ./series { Series, Sheet }
 import ./unit { Unit }
 import ./value { Value }
 
-// What to run on each row. The registers are the Processor's, which supply the constants.
+// What to run on each row: a procedure, or the body of a loop over the batch.
 pub data Job {
   code: [Instruction],
-  registers: [Value],
   entry: Address,
   inputs: [Register],
+  carried: read Carried,
   max_passes: Int,
   sizes: Sizes,
 }
+
+// What the active rows add to the job's total with that index, in the total's unit.
+pub data Addition { total: Size, amounts: Amounts }
 
 // These rows need the Processor.
 pub data Declined {}
@@ -48,6 +53,9 @@ inline fn Sparse.get_or_add(edit self, key: Int, make: fn() -> T) -> edit T {
 
 pub type GroupRunner {
   job: Job,
+
+  // The Processor's registers, which supply the constants.
+  registers: [Value],
   pub sheet: Sheet = Sheet(),
   columns: Sparse<Column>,
   memos: Sparse<Memo>,
@@ -55,15 +63,20 @@ pub type GroupRunner {
 
   // Where rows part at a branch, the run follows most of them. The rest stay in the columns, but
   // are no longer active, and are run again as a smaller group.
-  is_active: List<Bool> = [],
+  pub readonly is_active: List<Bool> = [],
   active_count: Size = 0,
   outcomes: List<Bool> = [],
+
+  // The additions of the latest run, and the assumptions of all of them.
+  pub readonly additions: List<Addition> = [],
+  pub readonly assumptions: List<Assumption> = [],
 }
 
-pub fn GroupRunner.new(take job: Job) -> GroupRunner {
+pub fn GroupRunner.new(take job: Job, registers: [Value]) -> GroupRunner {
   GroupRunner {
     job,
-    columns: Sparse { places: List.filled(job.registers.size, u32(0)) },
+    registers,
+    columns: Sparse { places: List.filled(registers.size, u32(0)) },
     memos: Sparse { places: List.filled(job.code.size, u32(0)) },
   }
 }
@@ -83,11 +96,13 @@ pub fn GroupRunner.run(
     for piece in group.chunks(group.size.ceil_div(group.size.ceil_div(@job.sizes.most_group))) {
       rows.extend(piece)
       while rows.size >= @job.sizes.least_group {
+        assumed = @assumptions.size
         {
           @load(chunk, rows)
           @execute()
           finish(edit self, rows)
         } catch _ {
+          @assumptions.truncate(assumed)
           for i, row in rows {
             if @is_active[i] { left_over.push(row) }
           }
@@ -134,7 +149,7 @@ fn GroupRunner.load(edit self, chunk: Chunk, rows: [Row]) {
 
 // A register that the job hasn't written has the same value in every row.
 fn GroupRunner.read(edit self, register: Register) -> Column {
-  @columns.get_or_add(register, () => Column.of(@job.registers[register]))
+  @columns.get_or_add(register, () => Column.of(@registers[register]))
 }
 
 fn GroupRunner.write(edit self, register: Register, column: Column) {
@@ -149,11 +164,18 @@ pub fn GroupRunner.result(edit self, register: Register, unit: Unit, edit memo: 
 fn GroupRunner.execute(edit self) {
   var next: Int = @job.entry, passes = 0
   @resumes.clear()
+  @additions.clear()
+  Carried { totals, limits } = @job.carried
   for _ in 0..most_steps {
     if @sheet.column_count() > most_columns { break }
     at = next
     next += 1
     match @job.code[at].op {
+      // An addition to a total is followed by the `set` that stores it.
+      :add(_, a, b) | :subtract(_, a, b) if totals.has(a) or totals.has(b) => {
+        @add_to_total(at, a, b)
+        next += 1
+      }
       :add(to, a, b) => @calculate(at, to, a, b, column.add)
       :subtract(to, a, b) => @calculate(at, to, a, b, column.subtract)
       :multiply(to, a, b) => @calculate(at, to, a, b, column.multiply)
@@ -162,17 +184,21 @@ fn GroupRunner.execute(edit self) {
       :convert(to, a) => @calculate(at, to, a, to, (x, target, edit memo, edit sheet) => {
         column.convert(x, target.unit, edit memo, edit sheet)
       })
-      :move(to, a) => @write(to, @read(a))
+      :set(to, _) if limits.has(to) => break
+      :move(to, a) | :set(to, a) => @write(to, @read(a))
       :jump(target) => next = target
-      :jump_unless(a, comparison, b, target) => if not @branch(at, a, comparison, b) {
-        next = target
+      :jump_unless(a, comparison, b, target) => {
+        outcome = @branch(at, a, comparison, b)
+        if limits.has(a) or limits.has(b) { @assume(a, comparison, b, outcome) }
+        if not outcome { next = target }
       }
       :repeat(target) => {
         if passes >= @job.max_passes { break }
         passes += 1
         next = target
       }
-      :open_batch(_) | :next_row(_, _, _) => break
+      :open_batch(_) => break
+      :next_row(_, _, _) => return
       :call(target) => {
         @resumes.push(Address(next))
         next = target
@@ -206,6 +232,30 @@ inline fn GroupRunner.calculate(
   f: fn(Column, Column, edit Memo, edit Sheet) -> Column fails Problem,
 ) {
   @write(to, @apply(at, a, b, f))
+}
+
+fn GroupRunner.add_to_total(edit self, at: Size, a: Register, b: Register) {
+  totals = @job.carried.totals
+  total = totals.find(a) else totals.find(b) else never
+  (unit, term) = (@registers[totals[total]].unit, if totals[total] == a { b } else { a })
+
+  // The sum has to be in the total's unit, and a tally has room for one term from each row.
+  is_in_unit = term == b or @read(term).unit == unit
+  if not is_in_unit or @additions.any(addition => addition.total == total) { fail Declined {} }
+  steps = @apply(at, term, term, (terms, _, edit memo, edit sheet) => {
+    column.convert(terms, unit.difference(), edit memo, edit sheet).amounts
+  })
+
+  amounts = if @job.code[at].op is :subtract(_, _, _) { steps.negated() } else { steps }
+  @additions.push(Addition { total, amounts })
+}
+
+fn GroupRunner.assume(edit self, a: Register, comparison: Comparison, b: Register, outcome: Bool) {
+  is_limit_left = @job.carried.limits.has(a)
+  (limit, other) = if is_limit_left { (a, b) } else { (b, a) }
+  if @job.carried.limits.has(other) { fail Declined {} }
+  (was, rows) = (@registers[limit], @read(other))
+  @assumptions.push(Assumption { limit, was, is_limit_left, comparison, rows, outcome })
 }
 
 // Whether the comparison holds for the rows that stay active.

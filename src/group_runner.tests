@@ -19,6 +19,7 @@ fn any_sizes(edit rng: Rng) -> Sizes {
     most_chunk: 1 + rng.below(60),
     least_group: 1 + rng.below(3),
     most_group: 1 + rng.below(40),
+    least_stretch: 1 + rng.below(3),
   }
 }
 
@@ -212,6 +213,75 @@ test "each row's result is the same in a group as by itself" (seed: u32) {
 
 test "most of those runs have results, and many of the rest fail well into their batch" {
   outcomes = List.filled_by(150, seed => compare_row_results(seed))
+  expect outcomes.count(found => found is :results(_)) > 150 / 3
+  expect outcomes.count(found => found is :fault(fault) and (fault.row else 0) > 5) > 150 / 10
+}
+
+// A loop that carries a few variables, most of which are totals or limits. `shown` says which of
+// them is the result.
+fn summary(edit f: Builder, edit rng: Rng, carried_kinds: [Int], shown: Int) -> Operand {
+  variables = carried_kinds.map(kind => f.variable(f.constant(any_quantity(edit rng, kind))))
+  f.for_each_row(4, (edit pass, row) => {
+    var scope = Scope(edit pass, row)
+    scope.add_steps(edit pass, edit rng, rng.below(2))
+    for i, kind in carried_kinds {
+      if rng.below(3) == 0 {
+        (a, b) = (scope.any(edit pass, edit rng, kind), scope.any(edit pass, edit rng, kind))
+        pass.when(a, :less, b, (edit then) => scope.update(edit then, edit rng, variables[i], kind))
+      } else {
+        scope.update(edit pass, edit rng, variables[i], kind)
+      }
+    }
+  })
+
+  variables[shown]
+}
+
+fn Scope.update(self, edit f: Builder, edit rng: Rng, variable: Operand, kind: Int) {
+  x = @any(edit f, edit rng, kind)
+  step = @any(edit f, edit rng, if kind == reading { warming } else { kind })
+  comparison = pick(edit rng, Comparison.all)
+  match rng.below(15) {
+    0..=3 => f.set(variable, f.add(variable, step))
+    4 => f.set(variable, f.add(step, variable))
+    5 => f.set(variable, f.subtract(variable, step))
+    6 => for _ in 0..2 { f.set(variable, f.add(variable, step)) }
+    7..=9 => f.when(x, comparison, variable, (edit then) => then.set(variable, x))
+    10..=12 => f.when(variable, comparison, x, (edit then) => then.set(variable, x))
+
+    // This limit can move either way.
+    13 => f.when(x, comparison, variable, (edit then) => {
+      then.set(variable, @any(edit then, edit rng, kind))
+    })
+    else => f.set(variable, f.call("minus", [variable, step]))
+  }
+}
+
+fn compare_summaries(seed: Int) -> Outcome {
+  var rng = random.new(seed + 1)
+  (batch, sizes) = (any_batch(edit rng), any_sizes(edit rng))
+  carried_kinds = List.filled_by(1 + rng.below(3), _ => rng.below(4))
+  shown = rng.below(carried_kinds.size)
+  unit = pick(edit rng, kinds[carried_kinds[shown]])
+  var machines = [plainly, sizes].map(its_sizes => {
+    machine_for(seed, its_sizes, (edit f, edit choices) => {
+      summary(edit f, edit choices, carried_kinds, shown)
+    })
+  })
+
+  expected = outcome(() => [machines[0].run("main", [], unit, batch)])
+  edit machine = machines[1]
+  expect outcome(() => [machine.run("main", [], unit, batch)]) == expected
+  expect outcome(() => [machine.run_packed("main", [], unit, PackedBatch.of(batch))]) == expected
+  expected
+}
+
+test "a loop's result is the same whether or not it skips rows" (seed: u32) {
+  _ = compare_summaries(seed)
+}
+
+test "most of those loops have results, and many of the rest fail well into their batch" {
+  outcomes = List.filled_by(150, seed => compare_summaries(seed))
   expect outcomes.count(found => found is :results(_)) > 150 / 3
   expect outcomes.count(found => found is :fault(fault) and (fault.row else 0) > 5) > 150 / 10
 }

@@ -98,7 +98,7 @@ fn Machine.run_each(edit self, name: Str, rows: Rows, unit: Unit) -> List<Fracti
   }
 
   (count, sizes) = (rows.size() / width, @processor.sizes)
-  first = if count < sizes.warm_up + sizes.least_batch { count } else { sizes.warm_up }
+  first = if sizes.is_long(count) { sizes.warm_up } else { count }
   var results = List.filled(count, fraction.zero)
   for row in 0..first { results[row] = @run_row(name, procedure, rows, row, unit) }
   if first == count { return results }
@@ -130,7 +130,7 @@ pub fn Machine.factors_computed(self) -> Int { @processor.factors_computed() }
 // Describes a run of the named procedure that has just stopped.
 fn Machine.fault(self, problem: Problem, name: Str) -> Fault {
   procedure = if @processor.calls.last() is some(call) { @name_at(call.entry) } else { name }
-  Fault { problem, procedure, row: @processor.rows.last().map(row => Size(row)) }
+  Fault { problem, procedure, row: @processor.loops.last().map(current => Size(current.row)) }
 }
 
 fn Machine.name_at(self, entry: Address) -> Str {

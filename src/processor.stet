@@ -1,5 +1,6 @@
 // Runs bytecode.
-import ./bytecode { Address, Instruction, Op, Procedure }
+import ./bytecode { Address, Instruction, Op, Procedure, Register }
+import ./carried { Carried }
 import ./chunk { Sizes }
 import ./conversion { Memo }
 import ./fraction { Fraction }
@@ -7,11 +8,20 @@ import ./group_runner { Job }
 import ./packed { Rows }
 import ./problem { Problem }
 import ./row_results { Output }
+import ./sweep { Sweep }
 import ./unit { Unit }
 import ./value { Value }
 
+const nothing_carried = Carried {}
+
 // A call that hasn't returned yet.
 pub data Call { entry: Address, resume: Address }
+
+// A loop over the batch that hasn't ended yet.
+pub data Loop { row: Int = -1, shortcut: Box<Shortcut>? }
+
+// What it takes for a long loop to skip rows. `entry` is where its body starts.
+data Shortcut { sweep: Sweep, entry: Address, inputs: List<Register>, carried: Carried }
 
 pub type Processor {
   max_passes: Int,
@@ -19,10 +29,9 @@ pub type Processor {
   pub readonly code: List<Instruction> = [],
   pub readonly registers: List<Value> = [],
 
-  // The calls under way, and the row that each loop over the batch is at. After a failure, these
-  // say where it was.
+  // The calls and the loops under way. After a failure, these say where it was.
   pub readonly calls: List<Call> = [],
-  pub readonly rows: List<Int> = [],
+  pub readonly loops: List<Loop> = [],
 
   // For converting results to the unit that was asked for.
   output_memo: Memo = Memo(),
@@ -50,7 +59,7 @@ pub fn Processor.run(
   unit: Unit,
 ) -> Fraction {
   @calls.clear()
-  @rows.clear()
+  @loops.clear()
   for i, register in procedure.inputs { @registers[register] = Value.of(arguments.at(first + i)) }
   @execute(procedure.entry, batch)
   fraction.reduce(value.convert(@registers[procedure.output], unit, edit @output_memo).amount)
@@ -68,15 +77,15 @@ pub fn Processor.run_groups(
 ) -> List<Size> {
   job = Job {
     code: @code,
-    registers: @registers,
     entry: procedure.entry,
     inputs: procedure.inputs,
+    carried: nothing_carried,
     max_passes: @max_passes,
     sizes: @sizes,
   }
 
   output = Output { register: procedure.output, unit, memo: @output_memo }
-  remainder = row_results.fill(edit results, first, rows, job, output)
+  remainder = row_results.fill(edit results, first, rows, job, @registers, output)
   @factors_for_groups += remainder.factors_computed
   remainder.rows
 }
@@ -96,7 +105,7 @@ fn Processor.execute(edit self, entry: Address, batch: Rows) {
       :divide(to, a, b) => registers[to] = value.divide(registers[a], registers[b], edit memo)
       :absolute(to, a) => registers[to] = value.absolute(registers[a])
       :convert(to, a) => registers[to] = value.convert(registers[a], registers[to].unit, edit memo)
-      :move(to, a) => registers[to] = registers[a]
+      :move(to, a) | :set(to, a) => registers[to] = registers[a]
       :jump(target) => next = target
       :jump_unless(a, comparison, b, target) => {
         order = value.compare(registers[a], registers[b], edit memo)
@@ -109,16 +118,21 @@ fn Processor.execute(edit self, entry: Address, batch: Rows) {
       }
       :open_batch(width) => {
         if batch.size() % width != 0 { fail Problem.ragged_batch(width) }
-        @rows.push(-1)
+        is_long = @sizes.is_long(batch.size() / width)
+        @loops.push(Loop { shortcut: if is_long { shortcut_at(code, next, @sizes) } else { none } })
       }
       :next_row(first, width, end) => {
-        edit row = @rows[@rows.size - 1]
-        row += 1
-        start = row * width
+        edit current = @loops[@loops.size - 1]
+        current.row += 1
+        if edit current.shortcut is some(shortcut) and shortcut.sweep.due == current.row {
+          current.row = shortcut.skip(code, @sizes, batch, edit registers, edit @factors_for_groups)
+        }
+
+        start = current.row * width
         if start < batch.size() {
           for i in 0..Int(width) { registers[first + i] = Value.of(batch.at(start + i)) }
         } else {
-          _ = @rows.pop()
+          _ = @loops.pop()
           next = end
         }
       }
@@ -132,4 +146,29 @@ fn Processor.execute(edit self, entry: Address, batch: Rows) {
       }
     }
   }
+}
+
+// Returns none if the loop whose `next_row` is at this address can't skip rows.
+fn shortcut_at(code: [Instruction], at: Size, sizes: Sizes) -> Box<Shortcut>? {
+  :next_row(first, width, end) = code[at].op else panic("next_row follows open_batch")
+  found = try carried.of(code[at + 1..end], first)
+  Box.of(Shortcut {
+    sweep: Sweep(sizes.warm_up, found.totals.size),
+    entry: Address(at + 1),
+    inputs: List.filled_by(width, i => Register(first + i)),
+    carried: found,
+  })
+}
+
+fn Shortcut.skip(
+  edit self,
+  code: [Instruction],
+  sizes: Sizes,
+  batch: Rows,
+  edit registers: [Value],
+  edit factors: Int,
+) -> Size {
+  // The whole run shares one count of passes, so a row that makes any has to run in its turn.
+  job = Job { code, entry: @entry, inputs: @inputs, carried: @carried, max_passes: 0, sizes }
+  @sweep.skip(job, batch, edit registers, edit factors)
 }

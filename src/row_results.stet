@@ -8,6 +8,7 @@ import ./group_runner { GroupRunner, Job }
 import ./packed { Rows }
 import ./ratio { Ratio }
 import ./unit { Unit }
+import ./value { Value }
 
 // The rows that still need a result, in order.
 pub data Remainder { rows: List<Size> = [], factors_computed: Int = 0 }
@@ -21,13 +22,15 @@ pub fn fill(
   first: Size,
   rows: Rows,
   job: Job,
+  registers: [Value],
   output: Output,
 ) -> Remainder {
   edit rest = results[first..]
   size = job.sizes.chunk_for(rest.size)
   var remainders = List.filled(rest.size.ceil_div(size), Remainder {})
   parallel.each_index(remainders.size, k => {
-    remainders[k] = fill_chunk(edit rest.chunk_up_to(k, size), first + k * size, rows, job, output)
+    remainders[k] =
+      fill_chunk(edit rest.chunk_up_to(k, size), first + k * size, rows, job, registers, output)
   })
 
   Remainder {
@@ -41,9 +44,10 @@ fn fill_chunk(
   start: Size,
   rows: Rows,
   job: Job,
+  registers: [Value],
   output: Output,
 ) -> Remainder {
-  var runner = GroupRunner(job), memo = output.memo.borrowed()
+  var runner = GroupRunner(job, registers), memo = output.memo.borrowed()
   left_over = chunk.with_chunk(rows, job.inputs.size, start, start + results.size, part => {
     // A row that isn't active gets a wrong result here, which is replaced when it's run again.
     runner.run(part, (edit done, group) => {

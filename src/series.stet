@@ -6,7 +6,8 @@
 import ./problem { Problem }
 import ./ratio { Numerator }
 
-// Holds a group's columns, one after another. A column never changes once it's written.
+// Holds a group's columns, one after another. A column never changes once it's written. A sheet
+// with no rows works out only the bounds, of series from any sheet.
 pub type Sheet { pub readonly height: Size = 0, numbers: List<Int> = [], used: Size = 0 }
 
 // Row i's number is gain * x + offset, where x is the sheet's number at start + i, and is between
@@ -88,6 +89,7 @@ inline fn Sheet.combine(
   f: fn(Int, Int) -> Int,
 ) -> Series {
   series = @add_column(checked(low), checked(high))
+  if @height == 0 { return series }
   (start, end) = (series.start, @used)
   edit numbers = @numbers[..end]
   write_column(edit numbers[start..], numbers[..start], a, b, f)

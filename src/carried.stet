@@ -1,0 +1,60 @@
+// Finds how a loop over the batch uses the variables that it carries from one row to the next.
+import ./bytecode { Instruction, Op, Register }
+
+// A total is only ever added to or subtracted from, as a sum or a count is. A limit is only ever
+// compared or set, as the worst error so far is. Neither affects what's calculated for a row.
+pub data Carried { totals: List<Register> = [], limits: List<Register> = [] }
+
+// Returns none if some variable is neither. The loop's own registers are those from `first` on.
+pub fn of(body: [Instruction], first: Register) -> Carried? {
+  var uses = Map<Register, Int>(), limit_uses = Map<Register, Int>(), variables = Set<Register>()
+  for instruction in body {
+    for register in registers_of(instruction.op) { uses.increment(register) }
+    match instruction.op {
+      :set(variable, _) if variable < first => {
+        variables.add(variable)
+        limit_uses.increment(variable)
+      }
+      :jump_unless(a, _, b, _) => for register in [a, b] { limit_uses.increment(register) }
+      else => {}
+    }
+  }
+
+  var additions = Map<Register, Int>()
+  for i in 1..body.size {
+    if body[i].op is :set(variable, sum)
+        and uses[sum] == 2
+        and adds_to(body[i - 1].op, variable, sum) {
+      additions.increment(variable)
+    }
+  }
+
+  var carried = Carried {}
+  for variable in variables {
+    if uses[variable] == limit_uses[variable] {
+      carried.limits.push(variable)
+    } else if uses[variable] == 2 * (additions.get(variable) else 0) {
+      carried.totals.push(variable)
+    } else {
+      return none
+    }
+  }
+
+  carried
+}
+
+fn adds_to(op: Op, variable: Register, sum: Register) -> Bool {
+  match op {
+    :add(to, a, b) => to == sum and (a == variable or b == variable)
+    :subtract(to, a, _) => to == sum and a == variable
+    else => false
+  }
+}
+
+fn registers_of(op: Op) -> List<Register> {
+  match op {
+    :add(to, a, b) | :subtract(to, a, b) | :multiply(to, a, b) | :divide(to, a, b) => [to, a, b]
+    :absolute(a, b) | :convert(a, b) | :move(a, b) | :set(a, b) | :jump_unless(a, _, b, _) => [a, b]
+    :jump(_) | :repeat(_) | :open_batch(_) | :next_row(_, _, _) | :call(_) | :leave => []
+  }
+}
