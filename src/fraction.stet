@@ -47,3 +47,7 @@ internal fn reduce(number: Ratio) -> Fraction {
   lowest = number.reduced()
   Fraction { numerator: lowest.top, denominator: lowest.bottom }
 }
+
+internal inline fn already_reduced(numerator: Numerator, denominator: Denominator) -> Fraction {
+  Fraction { numerator, denominator }
+}

@@ -5,8 +5,8 @@ import ./chunk { Row }
 import ./conversion { Memo }
 import ./fraction { Fraction }
 import ./group_runner { GroupRunner, Job }
+import ./lowest_terms
 import ./packed { Rows }
-import ./ratio { Ratio }
 import ./unit { Unit }
 import ./value { Value }
 
@@ -52,13 +52,7 @@ fn fill_chunk(
     // A row that isn't active gets a wrong result here, which is replaced when it's run again.
     runner.run(part, (edit done, group) => {
       amounts = done.result(output.register, output.unit, edit memo)
-      (tops, bottoms) = (done.sheet.column(amounts.top), done.sheet.column(amounts.bottom))
-      for i, row in group {
-        results[row] = fraction.reduce(Ratio {
-          top: amounts.factor.top * amounts.top.of(tops[i]),
-          bottom: amounts.factor.bottom * amounts.bottom.of(bottoms[i]),
-        })
-      }
+      lowest_terms.for_each(amounts, done.sheet, (i, result) => results[group[i]] = result)
     })
   })
 
