@@ -37,7 +37,7 @@ pub inline fn Memo.rescale(edit self, amount: Ratio, from: Fraction, to: Fractio
     result.exact().times(to.exact()).equals(amount.exact().times(from.exact()))
   }
 
-  if from == to { amount } else { amount.times(@quotient(from, to).ratio()) }
+  if from == to { amount } else { amount.scaled(@quotient(from, to).ratio()) }
 }
 
 // Converts an amount between two units of one dimension. Offsets only apply if it's a reading.

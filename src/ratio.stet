@@ -26,21 +26,36 @@ pub spec fn Ratio.is_sum_of(self, a: Ratio, b: Ratio) -> Bool {
 pub inline fn Ratio.plus(self, other: Ratio) -> Ratio {
   claim if succeeds { result.is_sum_of(self, other) }
 
+  // These two cover most constants and most amounts from one instrument, with no division.
+  if @bottom == other.bottom and small_sum(@top, other.top) is some(top) {
+    return Ratio { top, bottom: @bottom }
+  }
+
+  if other.bottom == 1 and plus_whole(self, other.top) is some(sum) { return sum }
+  if @bottom == 1 and plus_whole(other, @top) is some(sum) { return sum }
+  any_sum(self, other)
+}
+
+inline fn plus_whole(number: Ratio, whole: Numerator) -> Ratio? {
+  Ratio { ..number, top: try small_sum(number.top, try whole.checked_mul(number.bottom)) }
+}
+
+inline fn small_sum(a: Int, b: Int) -> Numerator? { Numerator.of(try a.checked_add(b)) }
+
+fn any_sum(a: Ratio, b: Ratio) -> Ratio {
+  claim if succeeds { result.is_sum_of(a, b) }
+
   // A running total soon has a denominator that those of all its terms divide. Keeping that one
   // stops it from growing with each term.
-  (wide, narrow) = if @bottom >= other.bottom { (self, other) } else { (other, self) }
+  (wide, narrow) = if a.bottom >= b.bottom { (a, b) } else { (b, a) }
   multiple = wide.bottom / narrow.bottom
   if multiple * narrow.bottom == wide.bottom {
     return fit(i128(wide.top) + i128(narrow.top) * multiple, wide.bottom)
   }
 
-  top = i128(@top) * other.bottom + i128(other.top) * @bottom
-  bottom = i128(@bottom) * other.bottom
-  if fits(top, bottom) {
-    Ratio { top: Int(top), bottom: Int(bottom) }
-  } else {
-    large_sum(self, other)
-  }
+  top = i128(a.top) * b.bottom + i128(b.top) * a.bottom
+  bottom = i128(a.bottom) * b.bottom
+  if fits(top, bottom) { Ratio { top: Int(top), bottom: Int(bottom) } } else { large_sum(a, b) }
 }
 
 // Adds over the least common denominator. Reducing a running total any further would lose factors
@@ -62,7 +77,25 @@ pub inline fn Ratio.minus(self, other: Ratio) -> Ratio {
 pub inline fn Ratio.times(self, other: Ratio) -> Ratio {
   claim if succeeds { result.equals(@top * other.top, @bottom * other.bottom) }
 
-  fit(i128(@top) * other.top, i128(@bottom) * other.bottom)
+  if @top.checked_mul(other.top) is some(top)
+      and top >= -largest
+      and @bottom.checked_mul(other.bottom) is some(bottom) {
+    return Ratio { top, bottom }
+  }
+
+  shrink(i128(@top) * other.top, i128(@bottom) * other.bottom)
+}
+
+// Like `times`. A conversion factor often undoes the denominator, or an earlier conversion, and
+// cancelling that here leaves less to reduce.
+pub inline fn Ratio.scaled(self, factor: Ratio) -> Ratio {
+  claim if succeeds { result.equals(@top * factor.top, @bottom * factor.bottom) }
+
+  if factor.top > 1 and @bottom % factor.top == 0 {
+    return Ratio { top: @top, bottom: @bottom / factor.top }.times(Ratio { ..factor, top: 1 })
+  }
+
+  @times(factor)
 }
 
 pub inline fn Ratio.over(self, other: Ratio) -> Ratio {
@@ -97,12 +130,21 @@ pub fn Ratio.reduced(self) -> Ratio {
   prove (top << twos) == @top and (bottom << twos) == @bottom
   while top % 5 == 0 and bottom % 5 == 0 { (top, bottom) = (top / 5, bottom / 5) }
 
+  odd = @bottom >> @bottom.trailing_zeros()
+  if odd == power_of_five_by_width[odd.bit_width()] { return Ratio { top, bottom } }
   rest = without_twos_and_fives(bottom)
   if rest == 1 { return Ratio { top, bottom } }
   divisor = top.gcd(rest)
   proof cancel(self, top, bottom, divisor)
   Ratio { top: top / divisor, bottom: bottom / divisor }
 }
+
+// No two powers of five have the same number of bits. A width that none has gets a smaller one.
+const power_of_five_by_width: List<Int> = List.filled_by(64, width => {
+  var power = 1
+  while power.checked_mul(5) is some(next) and next.bit_width() <= width { power = next }
+  power
+})
 
 fn without_twos_and_fives(number: Denominator) -> Denominator {
   claim number % result == 0
