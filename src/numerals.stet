@@ -6,35 +6,32 @@ import ./ratio { Denominator, Ratio }
 const most_digits = 18
 const powers_of_ten: List<Denominator> = List.filled_by(most_digits + 1, n => 10.pow(n))
 
-pub inline fn parse(text: Str) -> Ratio { short_decimal(text) else parse_any(text) }
+// The usual kind of number, such as "-25.40", isn't reduced, so all that an instrument reports has
+// the same denominator.
+pub fn parse(text: Str) -> Ratio { unsigned_decimal(text) else parse_signed(text) }
 
-// Reads the usual kind of number, such as "-25.40", in one pass. It isn't reduced, so all that an
-// instrument reports has the same denominator.
-inline fn short_decimal(text: [u8]) -> Ratio? {
-  if not (1 <= text.size <= most_digits) { return none }
-  is_negative = text[0] == '-'
-  first = Int(is_negative | (text[0] == '+'))
-  (whole, point) = leading_digits(0, text, first)
-  var digits = whole, places = 0
-  if point < text.size {
-    (all, end) = leading_digits(whole, text, point + 1)
-    if text[point] != '.' or end < text.size { return none }
-    (digits, places) = (all, end - point - 1)
-  }
-
-  if point == first and places == 0 { return none }
-  Ratio { top: if is_negative { -digits } else { digits }, bottom: powers_of_ten[places] }
+fn parse_signed(text: Str) -> Ratio {
+  (is_negative, rest) = split_sign(text)
+  size = unsigned_decimal(rest) else return parse_any(text)
+  if is_negative { size.negated() } else { size }
 }
 
-// Appends the digits from `from` on to `start`, and says where they end.
-inline fn leading_digits(start: Int, text: [u8], from: Size) -> (Int, Size) {
-  var number = start, at = from
-  while at < text.size and text[at].is_digit() {
-    number = number * 10 + (text[at] - '0')
-    at += 1
+inline fn unsigned_decimal(text: [u8]) -> Ratio? {
+  if text.size > most_digits { return none }
+  var digits = 0, after_point = 0
+  for i, byte in text {
+    if byte.is_digit() {
+      digits = digits * 10 + (byte - '0')
+    } else if byte == '.' and after_point == 0 {
+      after_point = i + 1
+    } else {
+      return none
+    }
   }
 
-  (number, at)
+  if text.size == Int(after_point > 0) { return none }
+  places = if after_point == 0 { 0 } else { text.size - after_point }
+  Ratio { top: digits, bottom: powers_of_ten[places] }
 }
 
 fn parse_any(text: Str) -> Ratio {

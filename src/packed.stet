@@ -36,7 +36,7 @@ pub type PackedBatch {
   unpacked: List<Quantity> = [],
 
   // A hash table of the entries' numbers, with `no_format` in each free slot.
-  slots: List<u16> = List.filled(64, u16(no_format)),
+  slots: List<u16> = List.filled(256, u16(no_format)),
 }
 
 pub fn PackedBatch.new() -> PackedBatch { PackedBatch {} }
@@ -63,8 +63,12 @@ pub inline fn PackedBatch.at(self, index: Int) -> Quantity {
 }
 
 pub inline fn PackedBatch.push(edit self, quantity: Quantity) {
-  number = @slots[@slot_for(Format { unit: quantity.unit(), bottom: quantity.ratio().bottom })]
-  if @entries.get(number) is some(entry) and entry.cell(quantity.ratio().top) is some(cell) {
+  // The table is so empty that a format is nearly always in the first slot that's tried.
+  format = Format { unit: quantity.unit(), bottom: quantity.ratio().bottom }
+  number = @slots[format.hash() & (@slots.size - 1)]
+  if @entries.get(number) is some(entry)
+      and entry.format.is_same(format)
+      and entry.cell(quantity.ratio().top) is some(cell) {
     @cells.push(cell)
   } else {
     @push_unusual(quantity)
@@ -98,6 +102,17 @@ inline fn PackedBatch.slot_for(self, format: Format) -> Size {
   }
 
   slot
+}
+
+// This is ==, but it's never a call.
+inline fn Format.is_same(self, other: Format) -> Bool {
+  claim result == (self == other)
+
+  (a, b) = (@unit, other.unit)
+  @bottom == other.bottom
+    and a.dimension == b.dimension
+    and a.scale == b.scale
+    and a.offset == b.offset
 }
 
 inline fn Format.hash(self) -> Size {
