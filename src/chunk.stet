@@ -14,7 +14,7 @@ pub data Sizes {
   most_chunk: Size where 1 <= it <= 1 << 16 = 1 << 15,
   // How many rows an instruction runs on at once.
   least_group: Size where it >= 1 = 4,
-  most_group: Size where it >= 1 = 1024,
+  most_group: Size where it >= 1 = 2048,
   // A loop only skips this many rows or more.
   least_stretch: Size where it >= 1 = 8,
 }

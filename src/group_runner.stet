@@ -12,7 +12,7 @@ import ./conversion { Memo }
 import ./packed { format_of, no_format, top_of }
 import ./problem { Problem }
 import ./ratio { Ratio }
-import ./series { Series, Sheet }
+import ./series { Sheet, Signs }
 import ./unit { Unit }
 import ./value { Value }
 
@@ -124,8 +124,9 @@ pub fn GroupRunner.run(
 fn GroupRunner.drop_active(self, edit rows: List<Row>) {
   var kept = 0
   if @active_count < rows.size {
+    edit all = rows[..@is_active.size]
     for i, is_active in @is_active {
-      rows[kept] = rows[i]
+      all[kept] = all[i]
       kept += Int(not is_active)
     }
   }
@@ -271,35 +272,19 @@ fn GroupRunner.branch(
     return bytecode.holds(comparison, signs.low().sign())
   }
 
+  wanted = Signs {
+    below: bytecode.holds(comparison, -1),
+    zero: bytecode.holds(comparison, 0),
+    above: bytecode.holds(comparison, 1),
+  }
+
   @outcomes.grow_to(@is_active.size, false)
   edit outcomes = @outcomes[..@is_active.size]
-  holding = find_outcomes(edit outcomes, @is_active, @sheet.column(signs), signs, comparison)
+  holding = @sheet.mark(signs, wanted, @is_active, edit outcomes)
   holds = 2 * holding >= @active_count
   keep_where(edit @is_active, outcomes, holds)
   @active_count = if holds { holding } else { @active_count - holding }
   holds
-}
-
-// Returns how many active rows the comparison holds for.
-simd fn find_outcomes(
-  edit outcomes: [Bool],
-  is_active: [Bool],
-  xs: [Int],
-  signs: Series,
-  comparison: Comparison,
-) -> Size {
-  require xs.size == outcomes.size, is_active.size == outcomes.size
-
-  [if_less, if_equal, if_greater] =
-    [-1, 0, 1].map(order => bytecode.holds(comparison, order)) else never
-  var count: Size = 0
-  for i in 0..xs.size {
-    sign = signs.of(xs[i])
-    outcomes[i] = ((sign < 0) & if_less) | ((sign == 0) & if_equal) | ((sign > 0) & if_greater)
-    count += Int(outcomes[i] & is_active[i])
-  }
-
-  count
 }
 
 simd fn keep_where(edit is_active: [Bool], outcomes: [Bool], wanted: Bool) {

@@ -70,13 +70,16 @@ pub inline fn Sheet.load(edit self, number_at: fn(Size) -> Numerator) -> Series 
   require @height > 0
 
   series = @add_column(0, 0)
-  var least = Int.max_value(), most = Int.min_value()
-  for i, edit x in @numbers[series.start..@used] {
-    number = number_at(i)
-    (x, least, most) = (number, min(least, number), max(most, number))
-  }
-
+  edit xs = @numbers[series.start..@used]
+  for i, edit x in xs { x = number_at(i) }
+  (least, most) = bounds(xs)
   if least == most { constant(least) } else { Series { ..series, least, most } }
+}
+
+simd fn bounds(xs: [Int]) -> (Int, Int) {
+  var least = Int.max_value(), most = Int.min_value()
+  for x in xs { (least, most) = (min(least, x), max(most, x)) }
+  (least, most)
 }
 
 // Makes a series of f(a, b), which is known to be between `low` and `high`.
@@ -104,7 +107,13 @@ inline fn write_column(
   f: fn(Int, Int) -> Int,
 ) {
   (xs, ys) = (earlier[a.start..][..out.size], earlier[b.start..][..out.size])
-  for i in 0..out.size { out[i] = f(a.of(xs[i]), b.of(ys[i])) }
+
+  // An input is often used just as it was loaded.
+  if a.gain == 1 and a.offset == 0 {
+    for i in 0..out.size { out[i] = f(xs[i], b.of(ys[i])) }
+  } else {
+    for i in 0..out.size { out[i] = f(a.of(xs[i]), b.of(ys[i])) }
+  }
 }
 
 // Returns series * multiple + term.
@@ -135,4 +144,50 @@ pub fn Sheet.absolute(edit self, series: Series) -> Series {
   if series.low() >= 0 { return series }
   if series.high() <= 0 { return series.negated() }
   @combine(series, series, 0, series.magnitude(), (x, _) => max(x, -x))
+}
+
+// Whether a number below, at or above zero is wanted.
+pub data Signs { below: Bool, zero: Bool, above: Bool }
+
+// Marks the rows that are marked in `among` and have a wanted sign, and returns how many there are.
+pub fn Sheet.mark(self, series: Series, wanted: Signs, among: [Bool], edit marks: [Bool]) -> Size {
+  require not series.is_constant()
+
+  // Comparing each x with where the series crosses zero takes no multiplying.
+  (rising, signs) = if series.gain > 0 {
+    (series, wanted)
+  } else {
+    (series.negated(), Signs { ..wanted, below: wanted.above, above: wanted.below })
+  }
+
+  (floor, ceiling) =
+    ((-rising.offset).floor_div(rising.gain), (-rising.offset).ceil_div(rising.gain))
+  mark_rows(@column(series), floor, ceiling, signs, among, edit marks)
+}
+
+simd fn mark_rows(
+  xs: [Int],
+  floor: Int,
+  ceiling: Int,
+  wanted: Signs,
+  among: [Bool],
+  edit marks: [Bool],
+) -> Size {
+  require among.size == xs.size, marks.size == xs.size
+
+  var count: Size = 0
+  for i, x in xs {
+    is_wanted = if x < ceiling {
+      wanted.below
+    } else if x > floor {
+      wanted.above
+    } else {
+      wanted.zero
+    }
+
+    marks[i] = is_wanted & among[i]
+    count += Int(is_wanted & among[i])
+  }
+
+  count
 }

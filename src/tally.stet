@@ -6,11 +6,11 @@
 import ./chunk { Row }
 import ./column { Amounts }
 import ./problem { Problem }
-import ./ratio { Denominator, Numerator, Ratio }
+import ./ratio { Denominator, Ratio }
 import ./series { Sheet, checked }
 
 // Each row adds its term / bottom. No term's size is above `largest`.
-pub type Tally { terms: List<Numerator>, pub readonly bottom: Denominator, largest: Int = 0 }
+pub type Tally { terms: List<Int>, pub readonly bottom: Denominator, largest: Int = 0 }
 
 // What some rows add, and the lowest and highest that their running sum gets, all over `bottom`.
 pub data Swing { sum: Int, low: Int, high: Int, bottom: Denominator }
