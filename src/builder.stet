@@ -105,7 +105,8 @@ pub fn Builder.convert(edit self, operand: Operand, unit: Unit) -> Operand fails
 
 // Calls a procedure that's already defined.
 pub fn Builder.call(edit self, name: Str, arguments: [Operand]) -> Operand fails Fault {
-  callee = bytecode.find(@procedures, name, arguments.size)
+  callee = @procedures.value_at(bytecode.position(@procedures, name))
+  callee.check_arguments(name, arguments.size)
   sources = arguments.map(argument => @register(argument))
   for i, input in callee.inputs { @code.push(:move(input, sources[i])) }
   @code.push(:call(callee.entry))

@@ -52,11 +52,12 @@ pub data Instruction { op: Op, memo: Memo }
 
 pub data Procedure { entry: Address, inputs: List<Register>, output: Register }
 
-pub fn find(procedures: Map<Text, Procedure>, name: Str, argument_count: Int) -> read Procedure {
-  procedure = procedures.get(name) else fail Fault { problem: :not_defined, procedure: name }
-  if argument_count != procedure.inputs.size {
-    fail Fault { problem: :wrong_argument_count(procedure.inputs.size), procedure: name }
-  }
+pub fn position(procedures: Map<Text, Procedure>, name: Str) -> Size {
+  procedures.position(name) else fail Fault { problem: :not_defined, procedure: name }
+}
 
-  procedure
+pub inline fn Procedure.check_arguments(self, name: Str, count: Int) {
+  if count != @inputs.size {
+    fail Fault { problem: :wrong_argument_count(@inputs.size), procedure: name }
+  }
 }

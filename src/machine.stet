@@ -10,7 +10,14 @@ import ./unit { Unit }
 
 // Holds procedures and runs them. A run changes what the instructions remember, so give each thread
 // its own copy.
-pub type Machine { procedures: Map<Text, Procedure> = Map(), processor: Processor }
+pub type Machine {
+  procedures: Map<Text, Procedure> = Map(),
+  processor: Processor,
+
+  // Where the last procedure to be run is in `procedures`. Comparing a name is quicker than hashing
+  // it.
+  last_run: Size = 0,
+}
 
 // A run fails once its `repeat_while` loops have made more than `max_passes` passes between them.
 // By default, a loop that never ends runs forever.
@@ -66,7 +73,12 @@ fn Machine.run_once(
   unit: Unit,
   batch: Rows,
 ) -> Fraction {
-  procedure = bytecode.find(@procedures, name, arguments.size)
+  if @last_run >= @procedures.size or @procedures.key_at(@last_run) != name {
+    @last_run = bytecode.position(@procedures, name)
+  }
+
+  procedure = @procedures.value_at(@last_run)
+  procedure.check_arguments(name, arguments.size)
   @processor.run(procedure, :listed(arguments), 0, batch, unit) catch problem {
     fail @fault(problem, name)
   }
@@ -90,7 +102,7 @@ pub fn Machine.run_packed_rows(
 }
 
 fn Machine.run_each(edit self, name: Str, rows: Rows, unit: Unit) -> List<Fraction> {
-  procedure = @procedures.get(name) else fail Fault { problem: :not_defined, procedure: name }
+  procedure = @procedures.value_at(bytecode.position(@procedures, name))
   if rows.size() == 0 { return [] }
   width = procedure.inputs.size
   if width == 0 or rows.size() % width != 0 {
