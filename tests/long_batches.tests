@@ -76,6 +76,39 @@ test "a new largest value is converted for each row after it, and that can overf
   }
 }
 
+test "a limit that comes back toward the rows changes their path" {
+  var machine = Machine()
+  machine.define("count", (edit f) => {
+    (limit, count) = (f.variable(f.constant(q(10))), f.variable(f.constant(q(0))))
+    f.for_each_row(1, (edit pass, row) => {
+      pass.when(row[0], :greater, limit, (edit then) => {
+        then.set(limit, then.subtract(row[0], then.constant(q(10))))
+        then.set(count, then.add(count, then.constant(q(1))))
+      })
+    })
+
+    count
+  })
+
+  var rows = List.filled(300, q(5))
+  rows[100] = q(11)
+  expect machine.run("count", [], number, rows) == Fraction(200)
+}
+
+test "a total on the right of its sum takes each row's unit, and that can overflow" {
+  var machine = Machine()
+  machine.define("total", (edit f) => {
+    loop_from(edit f, (edit pass, total, x) => pass.set(total, pass.add(x, total)))
+  })
+
+  rows = List.filled(200, q(1, inch)) + List.filled(100, q(25_400, micrometer))
+  expect machine.run("total", [q(1 << 60, inch)], inch, rows) fails Fault {
+    problem: :overflow,
+    row: 200,
+    ..,
+  }
+}
+
 test "the rows of one run share its passes, and those of run_rows don't" {
   var machine = statistics(500)
   rows = List.filled(300, q(2))
