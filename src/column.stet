@@ -92,7 +92,18 @@ fn converted(column: Column, to: Unit, edit memo: Memo, edit sheet: Sheet) -> Am
   sum(in_new_steps, uniform(to.offset.ratio().negated()), edit sheet)
 }
 
+spec fn Column.is_reading(self) -> Bool { @unit.dimension.is_reading() }
+spec fn alike(a: Column, b: Column) -> Bool { a.unit.dimension.has_exponents_of(b.unit.dimension) }
+
 pub fn add(left: Column, right: Column, edit memo: Memo, edit sheet: Sheet) -> Column {
+  claim if succeeds {
+    alike(left, right) and not (left.is_reading() and right.is_reading())
+  }
+
+  claim if succeeds {
+    alike(result, left) and result.is_reading() == (left.is_reading() or right.is_reading())
+  }
+
   dimension = left.unit.dimension.plus(right.unit.dimension)
   (start, step) = if left.unit.dimension == dimension { (left, right) } else { (right, left) }
   steps = rescaled(step.amounts, step.unit.scale, start.unit.scale, edit memo)
@@ -100,6 +111,14 @@ pub fn add(left: Column, right: Column, edit memo: Memo, edit sheet: Sheet) -> C
 }
 
 pub fn subtract(left: Column, right: Column, edit memo: Memo, edit sheet: Sheet) -> Column {
+  claim if succeeds {
+    alike(left, right) and (left.is_reading() or not right.is_reading())
+  }
+
+  claim if succeeds {
+    alike(result, left) and result.is_reading() == (left.is_reading() and not right.is_reading())
+  }
+
   dimension = left.unit.dimension.minus(right.unit.dimension)
   steps = converted(right, left.unit, edit memo, edit sheet)
   unit = if dimension.is_reading() {
@@ -132,6 +151,10 @@ pub fn absolute(column: Column, edit sheet: Sheet) -> Column {
 }
 
 pub fn convert(column: Column, unit: Unit, edit memo: Memo, edit sheet: Sheet) -> Column {
+  claim if succeeds {
+    column.unit.dimension.is_same_kind(unit.dimension) and result.unit == unit
+  }
+
   column.unit.dimension.check_same(unit.dimension)
   Column { amounts: converted(column, unit, edit memo, edit sheet), unit }
 }
@@ -139,6 +162,8 @@ pub fn convert(column: Column, unit: Unit, edit memo: Memo, edit sheet: Sheet) -
 // Returns numbers that are below, at or above zero, as each row's left is less than, equal to or
 // greater than its right.
 pub fn compare(left: Column, right: Column, edit memo: Memo, edit sheet: Sheet) -> Series {
+  claim if succeeds { left.unit.dimension.is_same_kind(right.unit.dimension) }
+
   (a, b) = (left.amounts, convert(right, left.unit, edit memo, edit sheet).amounts)
   if a.lowest().compare(b.highest()) > 0 { return series.one }
   if a.highest().compare(b.lowest()) < 0 { return series.constant(-1) }
