@@ -11,6 +11,7 @@
 3. Converting to another unit and back returns exactly the original fraction, or reports overflow.
 4. A result is exact, or there is no result. Nothing is rounded, and no number or exponent wraps around.
 5. What an instruction remembers never changes an answer. Nor does an earlier run, even one that failed.
+6. Running rows in groups, on several threads or from a `PackedBatch` never changes an answer, or which row's fault is reported.
 
 ## Other rules that a user would notice
 - The base dimensions are the seven of the SI and angle, whose base unit is a turn.
@@ -22,3 +23,4 @@
 - An operand that's made inside a branch or a loop can't be used after it. A variable that was made before it carries a value out.
 - `run_rows` returns nothing if any row fails. It gives each run an empty batch, and its own count of `max_passes`.
 - A batch that doesn't divide into whole rows is refused.
+- `factors_computed` counts a factor once for a whole group of rows. It's the same on any number of cores.

@@ -42,8 +42,11 @@ demo/main.stet goes on to a loop, a branch and a call. Build it with `stet build
 | Branch, loop and reuse | `f.variable`, `set`, `when`, `when_else`, `repeat_while`, `for_each_row`, `call` |
 | Run it once | `machine.run(name, arguments, unit)`. A fourth argument is the batch that `for_each_row` goes through |
 | Run it on each row of a batch | `machine.run_rows(name, rows, unit)` |
+| Keep a long batch small | `push` its quantities onto a `PackedBatch()`, and give that to `machine.run_packed` or `run_packed_rows`. `at(i)` gives one back |
 
 A run that has no answer fails with a `Fault`, which gives the problem, the procedure and the batch's row. `Machine(max_passes: n)` stops a `repeat_while` that never ends.
+
+**Long batches.** Hold one in a `PackedBatch`. An instrument's reading takes 8 bytes there and 56 in a list, and the answers are the same. Either kind of batch is spread over all the cores, unless `STET_CORES` says otherwise.
 
 **Readings.** `celsius`, `fahrenheit` and `kelvin` are readings, and `delta_celsius` and the like are differences. A reading minus a reading is a difference, and a reading plus or minus a difference is a reading. Two readings can be compared. Anything else is refused, so to average readings, average how far each is from one of them.
 
@@ -53,11 +56,22 @@ A run that has no answer fails with a `Fault`, which gives the problem, the proc
 
 A value is a fraction, an exact scale, and one word that has eight exponents and a bit for "reading". It stays in the unit that it came in. An addition checks both words in one comparison, and a multiplication adds all the exponents at once. Each instruction remembers its last conversion factor, and `machine.factors_computed()` counts the times that one had to be worked out. Fractions are reduced only when they'd overflow otherwise, and on the way out.
 
-bench/main.stet corrects a million lengths to 20 °C. That took about 100 ns a row on one core of a Xeon server, or about 135 ns when the units changed on every row.
+A batch of 64 rows or more is sorted into groups that share their units and denominators. Each instruction then runs once for a whole group, on columns of whole numbers, after their bounds have shown that no row can overflow. A loop over the batch adds whole stretches of rows to its totals at once. Any other row runs by itself, in its turn, so results and faults are those of running every row that way. That's the case for a row that fails, comes near the limits, sets a new worst error, or has a numerator of over 47 bits. It's also the case for a loop's rows that reach another loop, and for all the rows of a loop that calculates with what an earlier row left behind, other than to add to it or compare with it.
+
+## Speed
+
+bench/archive.stet makes two million rows of quantities from text, corrects them in two ways, goes through them in three loops, and runs a tenth of them singly. These are the medians of seven runs on a noisy Xeon server. The memory includes 45 MB for the benchmark's own archive.
+
+| The batch is | On four cores | On one | Peak memory |
+|-|-|-|-|
+| A `PackedBatch` | 0.26 s | 0.43 s | 131 MB |
+| A list | 0.39 s | 0.79 s | 416 MB |
+
+Reading the text, which the caller does on one core, is the largest part. bench/main.stet times a simpler batch.
 
 ## What's proved
 
-These hold for `Quantity.to` and for each arithmetic or comparing instruction, on any operands:
+These hold for `Quantity.to` and for each arithmetic or comparing instruction that runs on one row, on any operands:
 
 - Quantities of different dimensions are never added, subtracted, compared or converted into each other.
 - Subtracting two readings gives a difference, and adding two is refused.
@@ -66,8 +80,12 @@ These hold for `Quantity.to` and for each arithmetic or comparing instruction, o
 - A result is exactly the right quantity, and a comparison finds the true order, whatever factor the instruction remembered.
 - Converting a quantity to another unit and back gives exactly the original amount, unless it reports overflow.
 
+The first two also hold when an instruction runs on a group of rows. The rest are only tested there.
+
 ## What's only tested
 
+- That a long batch gives the same results and faults in groups as a row at a time. That covers the arithmetic on columns, the sorting into groups, and a loop's totals, including the check of their terms' dimensions. Random procedures and batches are run both ways.
+- That a `PackedBatch` gives back what it was given.
 - That procedures are compiled and run correctly: registers, branches, loops, calls and batches. Random procedures are compared with a plain model that has fractions of any size, and with a machine that has never run.
 - That an operation on fractions overflows only if its result doesn't fit in lowest terms, and that a conversion which succeeded can always be undone.
 - That fractions come out in lowest terms.
