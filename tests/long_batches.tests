@@ -11,7 +11,7 @@ fn loop_from<E>(edit f: Builder, update: fn(edit Builder, Operand, Operand) fail
   variable
 }
 
-fn statistics(max_passes: Int = Int.max_value()) -> Machine {
+fn statistics(max_passes: Int = 1000) -> Machine {
   var machine = Machine(max_passes)
   machine.define("total", (edit f) => {
     loop_from(edit f, (edit pass, total, x) => pass.set(total, pass.add(total, x)))
