@@ -1,3 +1,4 @@
+import ./divisors { gcd }
 import ./numerals
 import ./problem { Problem }
 import ./ratio { Denominator, Numerator, Ratio }
@@ -41,7 +42,7 @@ internal fn Fraction.inverse(self) -> Fraction {
 }
 
 internal fn reduce(number: Ratio) -> Fraction {
-  tested claim result.numerator.gcd(result.denominator) == 1
+  claim gcd(result.numerator, result.denominator) == 1
   claim result.exact().equals(number.exact())
 
   lowest = number.reduced()

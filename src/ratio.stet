@@ -3,8 +3,12 @@
 // Finding a common divisor costs many times what the arithmetic does, so it's put off until a
 // result wouldn't fit otherwise. That never shows, since an operation overflows only if its result
 // doesn't fit in lowest terms either.
+import ./arithmetic { Number }
+import ./divisors { divides, gcd }
 import ./problem { Problem }
 import ./rational { Rational }
+
+part proofs/ratio
 
 const largest = 0x7fff_ffff_ffff_ffff
 
@@ -16,6 +20,14 @@ pub data Ratio { top: Numerator, bottom: Denominator }
 
 pub spec fn Ratio.exact(self) -> Rational { Rational { top: @top, bottom: @bottom } }
 
+pub spec fn Ratio.number(self) -> Number {
+  claim result.fits()
+
+  proof arithmetic.small_terms_fit(@top, @bottom)
+
+  Number.of(@top, @bottom)
+}
+
 // Whether this is exactly top / bottom. A claim's arithmetic has no limit.
 pub spec fn Ratio.equals(self, top: Int, bottom: Int) -> Bool { @top * bottom == top * @bottom }
 
@@ -24,15 +36,26 @@ pub spec fn Ratio.is_sum_of(self, a: Ratio, b: Ratio) -> Bool {
 }
 
 pub inline fn Ratio.plus(self, other: Ratio) -> Ratio {
+  spec sum = @number().plus(other.number())
   claim if succeeds { result.is_sum_of(self, other) }
+  claim if sum.fits() { succeeds and result.number() == sum } else { fails :overflow }
 
   // These two cover most constants and most amounts from one instrument, with no division.
   if @bottom == other.bottom and small_sum(@top, other.top) is some(top) {
+    proof is_sum(top, @bottom, self, other)
     return Ratio { top, bottom: @bottom }
   }
 
-  if other.bottom == 1 and plus_whole(self, other.top) is some(sum) { return sum }
-  if @bottom == 1 and plus_whole(other, @top) is some(sum) { return sum }
+  if other.bottom == 1 and plus_whole(self, other.top) is some(total) {
+    proof is_sum(total.top, total.bottom, self, other)
+    return total
+  }
+
+  if @bottom == 1 and plus_whole(other, @top) is some(total) {
+    proof is_sum(total.top, total.bottom, self, other)
+    return total
+  }
+
   any_sum(self, other)
 }
 
@@ -43,40 +66,52 @@ inline fn plus_whole(number: Ratio, whole: Numerator) -> Ratio? {
 inline fn small_sum(a: Int, b: Int) -> Numerator? { Numerator.of(try a.checked_add(b)) }
 
 fn any_sum(a: Ratio, b: Ratio) -> Ratio {
+  spec sum = a.number().plus(b.number())
   claim if succeeds { result.is_sum_of(a, b) }
+  claim if sum.fits() { succeeds and result.number() == sum } else { fails :overflow }
 
   // A running total soon has a denominator that those of all its terms divide. Keeping that one
   // stops it from growing with each term.
   (wide, narrow) = if a.bottom >= b.bottom { (a, b) } else { (b, a) }
   multiple = wide.bottom / narrow.bottom
   if multiple * narrow.bottom == wide.bottom {
+    proof is_sum(wide.top + narrow.top * multiple, wide.bottom, a, b)
     return fit(i128(wide.top) + i128(narrow.top) * multiple, wide.bottom)
   }
 
   top = i128(a.top) * b.bottom + i128(b.top) * a.bottom
   bottom = i128(a.bottom) * b.bottom
+  proof is_sum(top, bottom, a, b)
   if fits(top, bottom) { Ratio { top: Int(top), bottom: Int(bottom) } } else { large_sum(a, b) }
 }
 
 // Adds over the least common denominator. Reducing a running total any further would lose factors
 // that its next term is likely to bring back.
 fn large_sum(a: Ratio, b: Ratio) -> Ratio {
+  spec sum = a.number().plus(b.number())
   claim if succeeds { result.is_sum_of(a, b) }
+  claim if sum.fits() { succeeds and result.number() == sum } else { fails :overflow }
 
   shared = a.bottom.gcd(b.bottom)
   (a_multiple, b_multiple) = (b.bottom / shared, a.bottom / shared)
+  proof is_sum(a.top * a_multiple + b.top * b_multiple, a.bottom * a_multiple, a, b)
   fit(i128(a.top) * a_multiple + i128(b.top) * b_multiple, i128(a.bottom) * a_multiple)
 }
 
 pub inline fn Ratio.minus(self, other: Ratio) -> Ratio {
+  spec difference = @number().minus(other.number())
   claim if succeeds { @is_sum_of(result, other) }
+  claim if difference.fits() { succeeds and result.number() == difference } else { fails :overflow }
 
   @plus(other.negated())
 }
 
 pub inline fn Ratio.times(self, other: Ratio) -> Ratio {
+  spec product = @number().times(other.number())
   claim if succeeds { result.equals(@top * other.top, @bottom * other.bottom) }
+  claim if product.fits() { succeeds and result.number() == product } else { fails :overflow }
 
+  proof arithmetic.product_of_quotients(@top, @bottom, other.top, other.bottom)
   if @top.checked_mul(other.top) is some(top)
       and top >= -largest
       and @bottom.checked_mul(other.bottom) is some(bottom) {
@@ -89,9 +124,12 @@ pub inline fn Ratio.times(self, other: Ratio) -> Ratio {
 // Like `times`. A conversion factor often undoes the denominator, or an earlier conversion, and
 // cancelling that here leaves less to reduce.
 pub inline fn Ratio.scaled(self, factor: Ratio) -> Ratio {
+  spec product = @number().times(factor.number())
   claim if succeeds { result.equals(@top * factor.top, @bottom * factor.bottom) }
+  claim if product.fits() { succeeds and result.number() == product } else { fails :overflow }
 
   if factor.top > 1 and @bottom % factor.top == 0 {
+    proof cancel_across(@top, @bottom, factor.top, factor.bottom)
     return Ratio { top: @top, bottom: @bottom / factor.top }.times(Ratio { ..factor, top: 1 })
   }
 
@@ -99,22 +137,47 @@ pub inline fn Ratio.scaled(self, factor: Ratio) -> Ratio {
 }
 
 pub inline fn Ratio.over(self, other: Ratio) -> Ratio {
+  spec quotient = @number().over(other.number())
   claim if succeeds {
     other.top != 0 and result.equals(@top * other.bottom, @bottom * other.top)
+  }
+
+  claim if other.number().top == 0 {
+    fails :division_by_zero
+  } else if quotient.fits() {
+    succeeds and result.number() == quotient
+  } else {
+    fails :overflow
   }
 
   @times(other.inverse())
 }
 
-pub fn Ratio.negated(self) -> Ratio { Ratio { top: -@top, bottom: @bottom } }
+pub fn Ratio.negated(self) -> Ratio {
+  claim result.number() == @number().negated()
+
+  proof arithmetic.negated_quotient(@top, @bottom)
+  Ratio { top: -@top, bottom: @bottom }
+}
 
 pub fn Ratio.inverse(self) -> Ratio {
+  claim if @number().top == 0 {
+    fails :division_by_zero
+  } else {
+    succeeds and result.number() == @number().inverse()
+  }
+
+  proof arithmetic.lowest_terms(@top, @bottom)
   if @top == 0 { fail Problem.division_by_zero }
+  proof arithmetic.inverse_of_quotient(@top, @bottom)
   Ratio { top: if @top < 0 { -@bottom } else { @bottom }, bottom: @top.abs() }
 }
 
 // Returns -1, 0 or 1, as self is less than, equal to or greater than the other.
 pub fn Ratio.compare(self, other: Ratio) -> Int {
+  claim result == @number().order(other.number())
+
+  proof arithmetic.order_of_quotients(@top, @bottom, other.top, other.bottom)
   left = i128(@top) * other.bottom
   right = i128(other.top) * @bottom
   Int(left > right) - Int(left < right)
@@ -124,17 +187,40 @@ pub fn Ratio.compare(self, other: Ratio) -> Int {
 // fives. Those are dealt with by shifts and multiplications, which leaves Euclid little to do.
 pub fn Ratio.reduced(self) -> Ratio {
   claim result.equals(@top, @bottom)
+  claim gcd(result.top, result.bottom) == 1
 
   twos = (@top | @bottom).trailing_zeros()
   var top = @top >> twos, bottom = @bottom >> twos
   prove (top << twos) == @top and (bottom << twos) == @bottom
-  while top % 5 == 0 and bottom % 5 == 0 { (top, bottom) = (top / 5, bottom / 5) }
+  while top % 5 == 0 and bottom % 5 == 0 {
+    invariant bottom > 0 and divides(bottom, @bottom) and (top % 2 != 0 or bottom % 2 != 0)
+    invariant @equals(top, bottom)
+
+    proof divisors.divides_is_transitive(bottom / 5, bottom, @bottom)
+    (top, bottom) = (top / 5, bottom / 5)
+  }
+
+  // What they still have in common has no twos or fives.
+  spec common = gcd(top, bottom)
+  proof lacks_prime(top, bottom, 2)
+  proof lacks_prime(top, bottom, 5)
+  proof divisors.gcd_divides(top, bottom)
 
   odd = @bottom >> @bottom.trailing_zeros()
-  if odd == power_of_five_by_width[odd.bit_width()] { return Ratio { top, bottom } }
-  rest = without_twos_and_fives(bottom)
+  if odd == power_of_five_by_width[odd.bit_width()] {
+    proof divisors.divides_is_transitive(common, bottom, @bottom)
+    proof survives_shift(common, @bottom)
+    proof is_not_in_power_of_five(common, odd.bit_width())
+    return Ratio { top, bottom }
+  }
+
+  rest = without_twos_and_fives(bottom, proof_only(common))
+  proof divisors.divisor_is_no_larger(common, rest)
   if rest == 1 { return Ratio { top, bottom } }
   divisor = top.gcd(rest)
+  proof divisors.divides_is_transitive(divisor, rest, bottom)
+  proof divisors.is_gcd(divisor, top, bottom)
+  proof divisors.quotients_are_coprime(top, bottom)
   proof cancel(self, top, bottom, divisor)
   Ratio { top: top / divisor, bottom: bottom / divisor }
 }
@@ -146,13 +232,25 @@ const power_of_five_by_width: List<Int> = List.filled_by(64, width => {
   power
 })
 
-fn without_twos_and_fives(number: Denominator) -> Denominator {
-  claim number % result == 0
+// The claim shows that nothing else is taken out, since `kept` may be any other divisor.
+fn without_twos_and_fives(number: Denominator, kept: ProofOnly<Int>) -> Denominator {
+  proved require divides(kept, number), kept % 2 != 0, kept % 5 != 0
+  claim number % result == 0 and divides(kept, result)
 
+  proof survives_shift(kept, number)
   var rest = u64(number >> number.trailing_zeros())
-  while rest % 390_625 == 0 { rest /= 390_625 }
+  while rest % 390_625 == 0 {
+    invariant divides(rest, number) and divides(kept, rest)
+
+    proof take_fives(kept, rest, number, 8)
+    rest /= 390_625
+  }
+
+  proof take_fives(kept, rest, number, 4)
   if rest % 625 == 0 { rest /= 625 }
+  proof take_fives(kept, rest, number, 2)
   if rest % 25 == 0 { rest /= 25 }
+  proof take_fives(kept, rest, number, 1)
   if rest % 5 == 0 { rest /= 5 }
   Int(rest)
 }
@@ -161,7 +259,9 @@ fn without_twos_and_fives(number: Denominator) -> Denominator {
 pub inline fn fit(top: i128, bottom: i128) -> Ratio {
   require top > i128.min_value(), bottom > 0
 
+  spec quotient = Number.of(top, bottom)
   claim if succeeds { result.equals(top, bottom) }
+  claim if quotient.fits() { succeeds and result.number() == quotient } else { fails :overflow }
 
   if fits(top, bottom) { Ratio { top: Int(top), bottom: Int(bottom) } } else { shrink(top, bottom) }
 }
@@ -171,7 +271,9 @@ fn fits(top: i128, bottom: i128) -> Bool { -largest <= top <= largest and bottom
 fn shrink(top: i128, bottom: i128) -> Ratio {
   require top > i128.min_value(), bottom > 0
 
+  spec quotient = Number.of(top, bottom)
   claim if succeeds { result.equals(top, bottom) }
+  claim if quotient.fits() { succeeds and result.number() == quotient } else { fails :overflow }
 
   // Dropping the twos that they share is usually enough, and takes no division.
   twos = (u64.wrap(top) | u64.wrap(bottom)).trailing_zeros()
@@ -182,11 +284,19 @@ fn shrink(top: i128, bottom: i128) -> Ratio {
   proof shift_is_exact(bottom, twos)
   if fits(top >> twos, bottom >> twos) {
     halved = Ratio { top: Int(top >> twos), bottom: Int(bottom >> twos) }
-    return halved.reduced()
+    lowest = halved.reduced()
+    prove lowest.equals(top, bottom)
+    proof arithmetic.equal_quotients(lowest.top, lowest.bottom, top, bottom)
+    return lowest
   }
 
   divisor = wide_gcd(top.abs(), bottom)
   (small_top, small_bottom) = (top / divisor, bottom / divisor)
+  proof divisors.sign_is_ignored(top, bottom)
+  proof arithmetic.lowest_terms(top, bottom)
+  proof arithmetic.in_lowest_terms(quotient)
+  prove small_top == quotient.top and small_bottom == quotient.bottom
+  prove quotient.fits() == fits(small_top, small_bottom) by { unfold quotient.fits() }
   if not fits(small_top, small_bottom) { fail Problem.overflow }
   Ratio { top: Int(small_top), bottom: Int(small_bottom) }
 }
@@ -195,33 +305,18 @@ fn shrink(top: i128, bottom: i128) -> Ratio {
 fn wide_gcd(first: i128, second: i128) -> i128 {
   require first >= 0, second > 0
 
-  claim result > 0 and first % result == 0 and second % result == 0
+  claim result == gcd(first, second)
 
   var a = first, b = second
   while a > largest or b > largest {
-    invariant every d: i128 {
-      if d > 0 and a % d == 0 and b % d == 0 { first % d == 0 and second % d == 0 }
-    }
+    invariant a >= 0 and b >= 0 and gcd(a, b) == gcd(first, second)
 
+    proof unfold gcd(a, b)
     if b == 0 { return a }
 
     (a, b) = (b, a % b)
   }
 
+  proof divisors.int_gcd_is_gcd(a, b)
   Int(a).gcd(Int(b))
-}
-
-proof fn cancel(number: Ratio, top: Int, bottom: Int, divisor: Int) {
-  require divisor > 0, top % divisor == 0, bottom % divisor == 0, number.equals(top, bottom)
-  claim number.equals(top / divisor, bottom / divisor)
-}
-
-proof fn low_word_has_zeros(a: u64, b: u64, twos: Int) {
-  require twos == (a | b).trailing_zeros()
-  claim a % (1 << twos) == 0 and b % (1 << twos) == 0
-}
-
-proof fn shift_is_exact(number: i128, twos: Int) {
-  require 0 <= twos <= 64, u64.wrap(number) % (1 << twos) == 0
-  claim ((number >> twos) << twos) == number
 }

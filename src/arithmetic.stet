@@ -1,0 +1,163 @@
+// The rational numbers, for claims to be stated in. None of this is compiled.
+//
+// A Number has any size and is in lowest terms, so == compares values. How the code happens to
+// write a fraction can't affect a claim that's about its Number.
+import ./divisors { gcd }
+
+pub spec type Number { pub readonly top: Int, pub readonly bottom: Int }
+  where bottom > 0, gcd(top, bottom) == 1
+
+// Is top / bottom.
+pub spec fn Number.of(top: Int, bottom: Int) -> Number {
+  opaque
+
+  require bottom > 0
+
+  proof divisors.gcd_divides(top, bottom)
+  proof divisors.quotients_are_coprime(top, bottom)
+
+  Number { top: top / gcd(top, bottom), bottom: bottom / gcd(top, bottom) }
+}
+
+// Whether the numerator and the denominator each have at most 63 bits.
+pub spec fn Number.fits(self) -> Bool {
+  opaque
+  @top.abs() < 1 << 63 and @bottom < 1 << 63
+}
+
+pub spec fn Number.plus(self, other: Number) -> Number {
+  opaque
+  Number.of(@top * other.bottom + other.top * @bottom, @bottom * other.bottom)
+}
+
+pub spec fn Number.negated(self) -> Number {
+  opaque
+  Number.of(-@top, @bottom)
+}
+
+pub spec fn Number.minus(self, other: Number) -> Number { @plus(other.negated()) }
+
+pub spec fn Number.times(self, other: Number) -> Number {
+  opaque
+  Number.of(@top * other.top, @bottom * other.bottom)
+}
+
+// Zero has no inverse, and is left as it is.
+pub spec fn Number.inverse(self) -> Number {
+  opaque
+  if @top == 0 { self } else { Number.of(@bottom * sign(@top), @top.abs()) }
+}
+
+pub spec fn Number.over(self, other: Number) -> Number { @times(other.inverse()) }
+
+pub spec fn Number.absolute(self) -> Number {
+  if @top < 0 { @negated() } else { self }
+}
+
+// Is -1, 0 or 1, as self is less than, equal to or greater than the other.
+pub spec fn Number.order(self, other: Number) -> Int {
+  opaque
+
+  claim -1 <= result <= 1
+
+  sign(@top * other.bottom - other.top * @bottom)
+}
+
+pub spec fn sign(n: Int) -> Int {
+  if n < 0 { -1 } else if n > 0 { 1 } else { 0 }
+}
+
+// The rest are laws: the schoolbook rules hold for fractions that aren't in lowest terms too.
+
+pub proof fn lowest_terms(a: Int, b: Int) {
+  require b > 0
+
+  spec number = Number.of(a, b)
+  claim number.top * gcd(a, b) == a and number.bottom * gcd(a, b) == b
+  claim number.top * b == a * number.bottom and sign(number.top) == sign(a)
+
+  divisors.gcd_divides(a, b)
+  unfold Number.of(a, b)
+}
+
+pub proof fn in_lowest_terms(number: Number) {
+  claim Number.of(number.top, number.bottom) == number
+
+  lowest_terms(number.top, number.bottom)
+}
+
+pub proof fn small_terms_fit(a: Int, b: Int) {
+  require b > 0
+  claim if a.abs() < 1 << 63 and b < 1 << 63 { Number.of(a, b).fits() }
+
+  lowest_terms(a, b)
+  unfold Number.of(a, b).fits()
+}
+
+proof fn is_unique(a: Number, b: Number) {
+  require a.top * b.bottom == b.top * a.bottom
+  claim a == b
+
+  divisors.multiple_is_divided(a.bottom, b.top, a.top * b.bottom)
+  divisors.multiple_is_divided(b.bottom, a.top, b.top * a.bottom)
+  divisors.divides_other_factor(a.bottom, a.top, b.bottom)
+  divisors.divides_other_factor(b.bottom, b.top, a.bottom)
+  divisors.divisor_is_no_larger(a.bottom, b.bottom)
+  divisors.divisor_is_no_larger(b.bottom, a.bottom)
+}
+
+pub proof fn equal_quotients(a: Int, b: Int, c: Int, d: Int) {
+  require b > 0, d > 0
+  claim (Number.of(a, b) == Number.of(c, d)) == (a * d == c * b)
+
+  lowest_terms(a, b)
+  lowest_terms(c, d)
+  if a * d == c * b { is_unique(Number.of(a, b), Number.of(c, d)) }
+}
+
+pub proof fn sum_of_quotients(a: Int, b: Int, c: Int, d: Int) {
+  require b > 0, d > 0
+  claim Number.of(a, b).plus(Number.of(c, d)) == Number.of(a * d + c * b, b * d)
+
+  (x, y) = (Number.of(a, b), Number.of(c, d))
+  lowest_terms(a, b)
+  lowest_terms(c, d)
+  equal_quotients(x.top * y.bottom + y.top * x.bottom, x.bottom * y.bottom, a * d + c * b, b * d)
+}
+
+pub proof fn product_of_quotients(a: Int, b: Int, c: Int, d: Int) {
+  require b > 0, d > 0
+  claim Number.of(a, b).times(Number.of(c, d)) == Number.of(a * c, b * d)
+
+  (x, y) = (Number.of(a, b), Number.of(c, d))
+  lowest_terms(a, b)
+  lowest_terms(c, d)
+  equal_quotients(x.top * y.top, x.bottom * y.bottom, a * c, b * d)
+}
+
+pub proof fn negated_quotient(a: Int, b: Int) {
+  require b > 0
+  claim Number.of(a, b).negated() == Number.of(-a, b)
+
+  lowest_terms(a, b)
+  equal_quotients(-Number.of(a, b).top, Number.of(a, b).bottom, -a, b)
+}
+
+pub proof fn inverse_of_quotient(a: Int, b: Int) {
+  require a != 0, b > 0
+  claim Number.of(a, b).inverse() == Number.of(if a < 0 { -b } else { b }, a.abs())
+
+  x = Number.of(a, b)
+  lowest_terms(a, b)
+  equal_quotients(x.bottom * sign(x.top), x.top.abs(), if a < 0 { -b } else { b }, a.abs())
+}
+
+pub proof fn order_of_quotients(a: Int, b: Int, c: Int, d: Int) {
+  require b > 0, d > 0
+  claim Number.of(a, b).order(Number.of(c, d)) == sign(a * d - c * b)
+
+  (x, y) = (Number.of(a, b), Number.of(c, d))
+  lowest_terms(a, b)
+  lowest_terms(c, d)
+  prove a * d - c * b == (x.top * y.bottom - y.top * x.bottom) * (gcd(a, b) * gcd(c, d))
+}
