@@ -37,7 +37,17 @@ pub inline fn Memo.rescale(edit self, amount: Ratio, from: Fraction, to: Fractio
     result.exact().times(to.exact()).equals(amount.exact().times(from.exact()))
   }
 
-  if from == to { amount } else { amount.scaled(@quotient(from, to).ratio()) }
+  if from == to { return amount }
+  factor = @quotient(from, to)
+  scaled = amount.scaled(factor.ratio())
+  proof rational.scale_by_quotient(
+    scaled.exact(),
+    amount.exact(),
+    factor.exact(),
+    from.exact(),
+    to.exact(),
+  )
+  scaled
 }
 
 // Converts an amount between two units of one dimension. Offsets only apply if it's a reading.

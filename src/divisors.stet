@@ -110,6 +110,16 @@ pub proof fn is_gcd(d: Int, a: Int, b: Int) {
   divisor_is_no_larger(gcd(a, b), d)
 }
 
+pub proof fn gcd_is_symmetric(a: Int, b: Int) {
+  require a > 0, b > 0
+  claim gcd(a, b) == gcd(b, a)
+
+  gcd_divides(a, b)
+  gcd_divides(b, a)
+  gcd_is_greatest(gcd(a, b), b, a)
+  is_gcd(gcd(b, a), a, b)
+}
+
 pub proof fn sign_is_ignored(a: Int, b: Int) {
   require b > 0
   claim gcd(a.abs(), b) == gcd(a, b)

@@ -1,3 +1,4 @@
+import ./arithmetic { Number }
 import ./divisors { gcd }
 import ./numerals
 import ./problem { Problem }
@@ -6,6 +7,7 @@ import ./rational { Rational }
 
 // An exact number. It's always in lowest terms, so == compares values.
 pub type Fraction { pub readonly numerator: Numerator, pub readonly denominator: Denominator }
+  claim gcd(@numerator, @denominator) == 1
 
 internal const zero = Fraction { numerator: 0, denominator: 1 }
 internal const one = Fraction { numerator: 1, denominator: 1 }
@@ -33,22 +35,37 @@ internal spec fn Fraction.exact(self) -> Rational {
   Rational { top: @numerator, bottom: @denominator }
 }
 
+internal spec fn Fraction.number(self) -> Number {
+  claim result.top == @numerator and result.bottom == @denominator and result.fits()
+
+  proof arithmetic.lowest_terms(@numerator, @denominator)
+
+  @ratio().number()
+}
+
 internal fn Fraction.ratio(self) -> Ratio { Ratio { top: @numerator, bottom: @denominator } }
 
 internal fn Fraction.inverse(self) -> Fraction {
   require @numerator > 0
 
+  claim result.number() == @number().inverse()
+
+  proof divisors.gcd_is_symmetric(@numerator, @denominator)
+  proof arithmetic.inverse_of_quotient(@numerator, @denominator)
   Fraction { numerator: @denominator, denominator: @numerator }
 }
 
 internal fn reduce(number: Ratio) -> Fraction {
-  claim gcd(result.numerator, result.denominator) == 1
   claim result.exact().equals(number.exact())
+  claim result.number() == number.number()
 
   lowest = number.reduced()
+  proof arithmetic.equal_quotients(lowest.top, lowest.bottom, number.top, number.bottom)
   Fraction { numerator: lowest.top, denominator: lowest.bottom }
 }
 
 internal inline fn already_reduced(numerator: Numerator, denominator: Denominator) -> Fraction {
+  proved require gcd(numerator, denominator) == 1
+
   Fraction { numerator, denominator }
 }

@@ -1,9 +1,14 @@
 // Puts a whole group's results in lowest terms. One at a time, that takes longer than all the rest
 // of the work, since each step of Euclid's algorithm waits for the last and ends unpredictably.
+import arrays
+import ./arithmetic { Number }
 import ./column { Amounts }
+import ./divisors { divides, gcd }
 import ./fraction { Fraction }
-import ./ratio { Ratio }
+import ./ratio { Denominator, Numerator, Ratio }
 import ./series { Sheet }
+
+part proofs/lowest_terms
 
 // Calls `keep` with each row's index and its amount.
 pub inline fn for_each(amounts: Amounts, sheet: Sheet, keep: fn(Size, Fraction)) {
@@ -15,123 +20,250 @@ pub inline fn for_each(amounts: Amounts, sheet: Sheet, keep: fn(Size, Fraction))
     return
   }
 
-  var tops = [0; lanes], bottoms = [1; lanes]
+  var amounts_in_lanes = [Ratio { top: 0, bottom: 1 }; lanes], results = [fraction.zero; lanes]
   for start in 0..xs.size by lanes {
     count = min(lanes, xs.size - start)
     for k in 0..count {
-      tops[k] = factor.top * top.of(xs[start + k])
-      bottoms[k] = factor.bottom * bottom.of(ys[start + k])
+      amounts_in_lanes[k] = Ratio {
+        top: factor.top * top.of(xs[start + k]),
+        bottom: factor.bottom * bottom.of(ys[start + k]),
+      }
     }
 
-    reduce_lanes(edit tops, edit bottoms)
-    for k in 0..count {
-      keep(start + k, fraction.already_reduced(tops[k], bottoms[k]))
-    }
+    reduce_lanes(amounts_in_lanes, edit results)
+    for k in 0..count { keep(start + k, results[k]) }
   }
 }
 
 // A decimal's denominator is twos and fives, and Fahrenheit adds threes. A number's remainder by
 // `modulus` says how many threes and fives it has, up to three and four of them.
 const modulus = 27 * 625
-const divisors: List<Int> = List.filled_by(20, i => 3.pow(i / 5) * 5.pow(i % 5))
+const small_divisors: List<Denominator> = List.filled_by(20, i => 3.pow(i / 5) * 5.pow(i % 5))
 
-const divisor_of_remainder: List<u8> = List.filled_by(
-  modulus,
-  r => u8(divisors.find(r.gcd(modulus)) else panic("it divides the modulus")),
-)
+// For each remainder, which of `small_divisors` it has in common with the modulus.
+type RemainderTable { indexes: List<u8> }
+  claim @indexes.size == modulus
+  claim every r in 0..modulus { small_divisors.get(@indexes[r]) == gcd(r, modulus) }
 
-// For each of `divisors`, what it has in common with the bottom, and the bottom divided by that.
-// What's in common is 0 if a number with that divisor could have more in common.
-type SharedBottom { bottom: Int, common: [Int; 20] = [0; 20], quotients: [Int; 20] = [0; 20] }
+const remainders = RemainderTable()
 
-fn SharedBottom.new(bottom: Int) -> SharedBottom {
-  var shared = SharedBottom { bottom }, rest = bottom >> bottom.trailing_zeros()
-  var threes = 0, fives = 0
-  while rest % 3 == 0 { (rest, threes) = (rest / 3, threes + 1) }
-  while rest % 5 == 0 { (rest, fives) = (rest / 5, fives + 1) }
-  if rest != 1 { return shared }
-  for i in 0..20 {
-    if (i / 5 == 3 and threes > 3) or (i % 5 == 4 and fives > 4) { continue }
-    shared.common[i] = divisors[min(i / 5, threes) * 5 + min(i % 5, fives)]
-    shared.quotients[i] = bottom / shared.common[i]
+fn RemainderTable.new() -> RemainderTable {
+  var indexes = List<u8>()
+  for r in 0..modulus {
+    invariant indexes.size == r
+    invariant every earlier in 0..r {
+      small_divisors.get(indexes[earlier]) == gcd(earlier, modulus)
+    }
+
+    proof divisors.int_gcd_is_gcd(r, modulus)
+    indexes.push(u8(small_divisors.find(r.gcd(modulus)) else panic("it divides the modulus")))
   }
 
-  shared
+  RemainderTable { indexes }
 }
 
-inline fn SharedBottom.reduce(self, top: Int) -> Fraction {
-  i = divisor_of_remainder[Int(u64(top.abs()) % modulus)]
+// For each of `small_divisors`, what it has in common with the bottom, and the bottom divided by
+// that. What's in common is 0 if a number with that divisor could have more in common.
+type SharedBottom { bottom: Denominator, common: [Int; 20], quotients: [Int; 20] }
+  claim every i in 0..20 {
+    @common[i] == 0 or is_shortcut(small_divisors[i], @common[i], @quotients[i], @bottom)
+  }
+
+fn SharedBottom.new(bottom: Denominator) -> SharedBottom {
+  claim result.bottom == bottom
+
+  var commons = [0; 20], quotients = [0; 20]
+  if has_only_small_primes(bottom) {
+    for i in 0..20 {
+      invariant every j in 0..20 {
+        commons[j] == 0 or is_shortcut(small_divisors[j], commons[j], quotients[j], bottom)
+      }
+
+      divisor = small_divisors[i]
+      common = divisor.gcd(bottom % divisor)
+      quotient = bottom / common
+      if (common % 27 == 0 and quotient % 3 == 0) or (common % 625 == 0 and quotient % 5 == 0) {
+        continue
+      }
+
+      proof divisors.int_gcd_is_gcd(divisor, bottom % divisor)
+      prove common == gcd(bottom, divisor) by { unfold gcd(bottom, divisor) }
+      proof divisors.gcd_divides(bottom, divisor)
+      prove is_shortcut(divisor, common, quotient, bottom)
+      (commons[i], quotients[i]) = (common, quotient)
+    }
+  }
+
+  SharedBottom { bottom, common: commons, quotients }
+}
+
+fn has_only_small_primes(number: Denominator) -> Bool {
+  claim if result { is_smooth(number) }
+
+  var rest = number >> number.trailing_zeros()
+  prove keeps_large_primes(number, rest) by { odd_part_keeps_large_primes(number) }
+  while rest % 3 == 0 {
+    invariant keeps_large_primes(number, rest)
+
+    proof quotient_keeps_large_primes(number, rest, 3)
+    rest /= 3
+  }
+
+  while rest % 5 == 0 {
+    invariant keeps_large_primes(number, rest)
+
+    proof quotient_keeps_large_primes(number, rest, 5)
+    rest /= 5
+  }
+
+  rest == 1
+}
+
+inline fn SharedBottom.reduce(self, top: Numerator) -> Fraction {
+  claim result.number() == Number.of(top, @bottom)
+
+  i = remainders.indexes[Int(u64(top.abs()) % modulus)]
   if @common[i] == 0 { return fraction.reduce(Ratio { top, bottom: @bottom }) }
   twos = (top | @bottom).trailing_zeros()
+  proof table_has_gcd(remainders, top)
+  proof shortcut_reduces(top, @bottom, @common[i], @quotients[i], twos)
   fraction.already_reduced((top / @common[i]) >> twos, @quotients[i] >> twos)
 }
 
 const lanes = 32
 
-// Floats hold whole numbers exactly up to twice these, which leaves room for Euclid's products.
-const most_in_f64 = 1 << 52
+// Floats hold whole numbers exactly up to at least twice these, which leaves room for Euclid's
+// products.
+const most_in_f64 = 1 << 50
 const most_in_f32: F64 = 8_388_608.0
 
-// Takes Euclid's steps for all the lanes side by side. Vectors can only divide floats.
-simd fn reduce_lanes(edit tops: [Int; lanes], edit bottoms: [Int; lanes]) {
-  var a = [0.0; lanes], b = [0.0; lanes]
-  for k in 0..lanes {
-    var top = tops[k].abs(), bottom = bottoms[k]
-    while max(top, bottom) > most_in_f64 {
-      (top, bottom) = (min(top, bottom), max(top, bottom))
-      if top == 0 { return reduce_singly(edit tops, edit bottoms) }
-      bottom %= top
-    }
+// Floats only guess at each divisor, so nothing rests on how they round. A lane whose guess doesn't
+// check out is reduced by itself.
+simd fn reduce_lanes(amounts: [Ratio; lanes], edit results: [Fraction; lanes]) {
+  claim every k in 0..lanes { results[k].number() == amounts[k].number() }
 
-    (a[k], b[k]) = (F64(top), F64(bottom))
+  var xs = [0; lanes], ys = [0; lanes]
+  for k in 0..lanes {
+    invariant every j in 0..k { has_divisors_of(amounts[j], xs[j], ys[j]) }
+
+    (xs[k], ys[k]) = small_enough(amounts[k])
   }
 
+  (x_counts, y_counts) = guess_bezout(xs, ys)
+  for k in 0..lanes {
+    invariant every j in 0..k { results[j].number() == amounts[j].number() }
+
+    guess = i128(xs[k]) * x_counts[k] + i128(ys[k]) * y_counts[k]
+    proof divisors.divides_sum(common_part(amounts[k]), xs[k], x_counts[k], ys[k], y_counts[k])
+    results[k] = reduce_by(amounts[k], guess) else fraction.reduce(amounts[k])
+  }
+}
+
+// Takes Euclid's steps until both numbers fit in a float, or else gives two zeros.
+inline fn small_enough(amount: Ratio) -> (Int, Int) {
+  claim has_divisors_of(amount, result.0, result.1)
+
+  var x = amount.top.abs(), y: Int = amount.bottom
+  proof divisors.gcd_divides(amount.top, amount.bottom)
+  while max(x, y) > most_in_f64 {
+    invariant has_divisors_of(amount, x, y)
+
+    (x, y) = (min(x, y), max(x, y))
+    if x == 0 { return (0, 0) }
+    proof divisors.divides_sum(common_part(amount), y, 1, x, -(y / x))
+    y %= x
+  }
+
+  (x, y)
+}
+
+// A multiple of the greatest common divisor is that divisor itself, if it divides both numbers.
+inline fn reduce_by(amount: Ratio, multiple: i128) -> Fraction? {
+  proved require divides(common_part(amount), multiple)
+  claim if result is some(lowest) { lowest.number() == amount.number() }
+
+  divisor = try Int.of(multiple)
+  if divisor <= 0 { return none }
+  (top, bottom) = (amount.top / divisor, amount.bottom / divisor)
+  if top * divisor != amount.top or bottom * divisor != amount.bottom { return none }
+  proof divisors.is_gcd(divisor, amount.top, amount.bottom)
+  proof divisors.quotients_are_coprime(amount.top, amount.bottom)
+  proof arithmetic.lowest_terms(amount.top, amount.bottom)
+  fraction.already_reduced(top, bottom)
+}
+
+// Finds how many times to count each lane's x and y, so that they add up to their greatest common
+// divisor. It takes Euclid's steps for all the lanes side by side, and vectors can only divide
+// floats.
+inline fn guess_bezout(xs: [Int; lanes], ys: [Int; lanes]) -> ([Int; lanes], [Int; lanes]) {
+  // Each of a and b is its count of x, plus some count of y.
+  var a = arrays.map(xs, x => F64(x)), b = arrays.map(ys, y => F64(y))
+  var a_count = [1.0; lanes], b_count = [0.0; lanes]
   loop {
-    for k in 0..lanes { a[k] = remainder(a[k], b[k]) }
-    for k in 0..lanes { b[k] = remainder(b[k], a[k]) }
+    for k in 0..lanes { take_away(edit a[k], b[k], edit a_count[k], b_count[k]) }
+    for k in 0..lanes { take_away(edit b[k], a[k], edit b_count[k], a_count[k]) }
     var is_large = false
     for k in 0..lanes { is_large |= (a[k].abs() > most_in_f32) & (b[k] != 0.0) }
     if not is_large { break }
   }
 
+  // Each of c and d is its count of a, plus some count of b.
   var c = [F32(0); lanes], d = [F32(0); lanes]
+  var c_count = [F32(1); lanes], d_count = [F32(0); lanes]
   for k in 0..lanes {
     is_done = (a[k] == 0.0) | (b[k] == 0.0)
     (c[k], d[k]) = (F32(if is_done { 0.0 } else { a[k] }), F32(if is_done { 0.0 } else { b[k] }))
   }
 
   loop {
-    for k in 0..lanes { c[k] = short_remainder(c[k], d[k]) }
-    for k in 0..lanes { d[k] = short_remainder(d[k], c[k]) }
+    for k in 0..lanes {
+      take_away_short(edit c[k], d[k], edit c_count[k], d_count[k])
+    }
+
+    for k in 0..lanes {
+      take_away_short(edit d[k], c[k], edit d_count[k], c_count[k])
+    }
+
     var goes_on = false
     for k in 0..lanes { goes_on |= c[k] * d[k] != 0.0 }
     if not goes_on { break }
   }
 
+  var x_counts = [0; lanes], y_counts = [0; lanes]
   for k in 0..lanes {
-    a[k] = (if c[k] + d[k] == 0.0 { a[k] + b[k] } else { F64(c[k] + d[k]) }).abs()
+    (first, second) = if c[k] + d[k] == 0.0 { (a[k], b[k]) } else { (F64(c[k]), F64(d[k])) }
+    divisor = first + second
+    of_a = F64(if second == 0.0 { c_count[k] } else { d_count[k] })
+    of_b = nearest_quotient(divisor - of_a * a[k], b[k])
+    of_x = of_a * a_count[k] + of_b * b_count[k]
+    of_y = nearest_quotient(divisor - of_x * F64(xs[k]), F64(ys[k]))
+    sign = if divisor < 0.0 { -1.0 } else { 1.0 }
+    (x_counts[k], y_counts[k]) = (whole(sign * of_x), whole(sign * of_y))
   }
 
-  for k in 0..lanes {
-    divisor = a[k].to_int() else panic("a divisor is a whole number")
-    (tops[k], bottoms[k]) = (tops[k] / divisor, bottoms[k] / divisor)
-  }
+  (x_counts, y_counts)
 }
 
-// How far a is from the nearest multiple of b. That's a itself if b is 0.
-inline fn remainder(a: F64, b: F64) -> F64 {
-  rest = a - (a / b).round_half_even() * b
-  if b == 0.0 { a } else { rest }
+// Added to a whole number, this leaves that number in the float's low bits. Not every vector unit
+// has an instruction for the conversion.
+const whole_bias: F64 = 6_755_399_441_055_744.0
+
+inline fn whole(number: F64) -> Int { Int.wrap((number + whole_bias).bits() -% whole_bias.bits()) }
+
+// That's 0 if b is.
+inline fn nearest_quotient(a: F64, b: F64) -> F64 {
+  quotient = (a / b).round_half_even()
+  if b == 0.0 { 0.0 } else { quotient }
 }
 
-inline fn short_remainder(a: F32, b: F32) -> F32 {
-  rest = a - (a / b).round_half_even() * b
-  if b == 0.0 { a } else { rest }
+// Takes the nearest multiple of b away from a, and does the same to their counts.
+inline fn take_away(edit a: F64, b: F64, edit a_count: F64, b_count: F64) {
+  times = nearest_quotient(a, b)
+  (a, a_count) = (a - times * b, a_count - times * b_count)
 }
 
-fn reduce_singly(edit tops: [Int; lanes], edit bottoms: [Int; lanes]) {
-  for k in 0..lanes {
-    lowest = Ratio { top: tops[k], bottom: bottoms[k] }.reduced()
-    (tops[k], bottoms[k]) = (lowest.top, lowest.bottom)
-  }
+inline fn take_away_short(edit a: F32, b: F32, edit a_count: F32, b_count: F32) {
+  quotient = (a / b).round_half_even()
+  times = if b == 0.0 { 0.0 } else { quotient }
+  (a, a_count) = (a - times * b, a_count - times * b_count)
 }

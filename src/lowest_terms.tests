@@ -42,8 +42,25 @@ test "rows with denominators of their own are reduced, whatever they have in com
   expect_lowest(tops, bottoms)
 }
 
-test "so they are at the edges of what floats hold" {
-  edge = each(1 << 23, 1 << 24, 1 << 52, 1 << 53, Int.max_value() - 2)
+// A wrong guess would only make the code slow, so no other test would notice.
+test "the floats guess right" (seed: u32) {
+  var rng = random.new(seed), xs = [0; lanes], ys = [0; lanes]
+  for k in 0..lanes {
+    shared = 1 + rng.below(49)
+    common = any_number(edit rng, if rng.below(3) == 0 { shared } else { 1 })
+    xs[k] = common * any_number(edit rng, 1 + rng.below(50 - shared)) * min(rng.below(9), 1)
+    ys[k] = common * any_number(edit rng, 1 + rng.below(50 - shared))
+    if rng.below(2) == 0 { swap(edit xs[k], edit ys[k]) }
+  }
+
+  (x_counts, y_counts) = guess_bezout(xs, ys)
+  for k in 0..lanes {
+    expect i128(xs[k]) * x_counts[k] + i128(ys[k]) * y_counts[k] == xs[k].gcd(ys[k])
+  }
+}
+
+test "rows are reduced at the edges of what floats hold" {
+  edge = each(1 << 23, 1 << 24, 1 << 50, 1 << 52, 1 << 53, Int.max_value() - 2)
   numbers = [1, 2, 3, edge / 3 * 2, edge / 2 + 1, edge - 2, edge - 1, edge, edge + 1, edge + 2]
   for top in numbers {
     for bottom in numbers { expect_lowest([top, -top, 1], [bottom, bottom, 7]) }

@@ -48,6 +48,23 @@ pub proof fn replace_factors(
   multiply_equals(new_a, a, p)
 }
 
+// If scaled == a * factor, and factor * to == from, then scaled * to == a * from.
+pub proof fn scale_by_quotient(
+  scaled: Rational,
+  a: Rational,
+  factor: Rational,
+  from: Rational,
+  to: Rational,
+) {
+  require a.is_valid(), factor.is_valid(), to.is_valid()
+  require scaled.equals(a.times(factor)), factor.times(to).equals(from)
+  claim scaled.times(to).equals(a.times(from))
+
+  multiply_equals(scaled, a.times(factor), to)
+  multiply_equals(factor.times(to), from, a)
+  equals_is_transitive(scaled.times(to), a.times(factor).times(to), a.times(from))
+}
+
 // If sum == a + b, and b * scale == size, then sum * scale == a * scale + size.
 pub proof fn scale_sum(sum: Rational, a: Rational, b: Rational, scale: Rational, size: Rational) {
   require a.is_valid(), b.is_valid(), scale.is_valid()
