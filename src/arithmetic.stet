@@ -161,3 +161,68 @@ pub proof fn order_of_quotients(a: Int, b: Int, c: Int, d: Int) {
   lowest_terms(c, d)
   prove a * d - c * b == (x.top * y.bottom - y.top * x.bottom) * (gcd(a, b) * gcd(c, d))
 }
+
+pub proof fn stays_positive(a: Number, b: Number) {
+  require a.top > 0, b.top > 0
+  claim a.times(b).top > 0 and b.inverse().top > 0 and a.over(b).top > 0
+
+  lowest_terms(a.top * b.top, a.bottom * b.bottom)
+  lowest_terms(b.bottom, b.top)
+  lowest_terms(a.top * b.inverse().top, a.bottom * b.inverse().bottom)
+}
+
+pub proof fn inverse_is_undone(a: Number) {
+  require a.top > 0
+  claim a.inverse().inverse() == a
+
+  in_lowest_terms(a)
+  inverse_of_quotient(a.top, a.bottom)
+  inverse_of_quotient(a.bottom, a.top)
+}
+
+pub proof fn sum_is_undone(a: Number, b: Number) {
+  claim a.plus(b).minus(b) == a and a.minus(b).plus(b) == a
+
+  in_lowest_terms(a)
+  in_lowest_terms(b)
+  negated_quotient(b.top, b.bottom)
+  opposites_cancel(a.top, a.bottom, b.top, b.bottom)
+  opposites_cancel(a.top, a.bottom, -b.top, b.bottom)
+}
+
+proof fn opposites_cancel(a: Int, b: Int, c: Int, d: Int) {
+  require b > 0, d > 0
+  claim Number.of(a, b).plus(Number.of(c, d)).plus(Number.of(-c, d)) == Number.of(a, b)
+
+  sum_of_quotients(a, b, c, d)
+  sum_of_quotients(a * d + c * b, b * d, -c, d)
+  equal_quotients((a * d + c * b) * d - c * (b * d), b * d * d, a, b)
+}
+
+pub proof fn positive_quotient(a: Number, b: Number) {
+  require b.top > 0
+  claim a.over(b) == Number.of(a.top * b.bottom, a.bottom * b.top)
+
+  in_lowest_terms(a)
+  product_of_quotients(a.top, a.bottom, b.bottom, b.top)
+}
+
+// The factor for the way back fits if the one for the way there does, and undoes it.
+pub proof fn factor_is_undone(a: Number, from: Number, to: Number) {
+  require from.top > 0, to.top > 0
+  claim to.over(from).fits() == from.over(to).fits()
+  claim a.times(from.over(to)).times(to.over(from)) == a
+
+  (p, q) = (from.top * to.bottom, from.bottom * to.top)
+  positive_quotient(from, to)
+  positive_quotient(to, from)
+  lowest_terms(p, q)
+  lowest_terms(q, p)
+  divisors.gcd_is_symmetric(p, q)
+  prove Number.of(p, q).top == Number.of(q, p).bottom
+  prove Number.of(p, q).bottom == Number.of(q, p).top
+  in_lowest_terms(a)
+  product_of_quotients(a.top, a.bottom, p, q)
+  product_of_quotients(a.top * p, a.bottom * q, q, p)
+  equal_quotients(a.top * p * q, a.bottom * q * p, a.top, a.bottom)
+}

@@ -76,6 +76,8 @@ fn product(a: Amounts, b: Amounts, edit sheet: Sheet) -> Amounts {
 }
 
 fn rescaled(amounts: Amounts, from: Fraction, to: Fraction, edit memo: Memo) -> Amounts {
+  proved require to.numerator > 0
+
   if from == to { return amounts }
   Amounts(memo.rescale(amounts.factor, from, to).reduced(), amounts.top, amounts.bottom)
 }

@@ -1,4 +1,6 @@
+import ./arithmetic
 import ./fraction { Fraction }
+import ./model
 import ./ratio { Ratio }
 import ./rational
 import ./unit { Unit }
@@ -11,15 +13,23 @@ pub type Memo {
   pub readonly misses: Int = 0,
 }
   claim @factor.exact().times(@to.exact()).equals(@from.exact())
+  claim @factor.number() == @from.number().over(@to.number())
 
-pub fn Memo.new() -> Memo { Memo {} }
+pub fn Memo.new() -> Memo {
+  proof arithmetic.positive_quotient(fraction.one.number(), fraction.one.number())
+  Memo {}
+}
 
 // A copy for another thread, which counts its own misses.
 pub fn Memo.borrowed(self) -> Memo { Memo { ..self, misses: 0 } }
 
 // Returns from / to.
 pub inline fn Memo.quotient(edit self, from: Fraction, to: Fraction) -> Fraction {
+  proved require to.numerator > 0
+
+  spec factor = from.number().over(to.number())
   claim if succeeds { result.exact().times(to.exact()).equals(from.exact()) }
+  claim if factor.fits() { succeeds and result.number() == factor } else { fails :overflow }
 
   if from != @from or to != @to { @refill(from, to) }
   @factor
@@ -33,6 +43,10 @@ fn Memo.refill(edit self, from: Fraction, to: Fraction) {
 
 // Converts a difference from one scale to another.
 pub inline fn Memo.rescale(edit self, amount: Ratio, from: Fraction, to: Fraction) -> Ratio {
+  proved require to.numerator > 0
+
+  spec expected = model.rescaled(amount.number(), from, to)
+  claim if expected succeeds { succeeds and result.number() == expected } else { fails :overflow }
   claim if succeeds {
     result.exact().times(to.exact()).equals(amount.exact().times(from.exact()))
   }
@@ -54,6 +68,8 @@ pub inline fn Memo.rescale(edit self, amount: Ratio, from: Fraction, to: Fractio
 // The way back passes through the same numbers in the opposite order, so it can't overflow unless
 // the way there did.
 pub inline fn Memo.convert(edit self, amount: Ratio, from: Unit, to: Unit) -> Ratio {
+  spec expected = model.converted(amount.number(), from, to)
+  claim if expected succeeds { succeeds and result.number() == expected } else { fails :overflow }
   claim if succeeds and from.dimension.is_reading() {
     to.in_base_units(result.exact()).equals(from.in_base_units(amount.exact()))
   }

@@ -43,6 +43,13 @@ internal spec fn Fraction.number(self) -> Number {
   @ratio().number()
 }
 
+internal spec fn Fraction.of(number: Number) -> Fraction {
+  require number.fits()
+  claim result.number() == number
+
+  Fraction { numerator: number.top, denominator: number.bottom }
+}
+
 internal fn Fraction.ratio(self) -> Ratio { Ratio { top: @numerator, bottom: @denominator } }
 
 internal fn Fraction.inverse(self) -> Fraction {

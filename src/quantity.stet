@@ -1,10 +1,11 @@
 import ./conversion { Memo }
 import ./fraction { Fraction }
+import ./model { Exact }
 import ./numerals
 import ./problem { Problem }
 import ./ratio { Ratio }
 import ./rational { Rational }
-import ./unit { Unit, keeps_order }
+import ./unit { Unit }
 
 // An exact amount of some unit, such as an instrument reports. The fields are private so that
 // other packages can't use ==, which would compare any two dimensions, and would find that an inch
@@ -14,6 +15,8 @@ import ./unit { Unit, keeps_order }
 pub type Quantity { amount: Ratio, unit: Unit }
 
 pub fn Quantity.new(amount: Fraction, unit: Unit) -> Quantity {
+  claim result.amount() == amount and result.unit() == unit
+
   Quantity { amount: amount.ratio(), unit }
 }
 
@@ -30,8 +33,13 @@ pub inline fn Quantity.parse(amount: Str, unit: Unit) -> Quantity fails Problem 
 
 internal spec fn Quantity.size(self) -> Rational { @unit.in_base_units(@amount.exact()) }
 
+internal spec fn Quantity.exact(self) -> Exact { Exact { amount: @amount.number(), unit: @unit } }
+
 // The same quantity in another unit.
 pub fn Quantity.to(self, unit: Unit) -> Quantity fails Problem {
+  spec expected = model.convert(@exact(), unit)
+  claim if expected succeeds { succeeds and result.exact() == expected }
+  claim if expected fails problem { fails problem }
   claim if succeeds { result.unit == unit and result.size().equals(@size()) }
   claim if @unit.dimension.is_same_kind(unit.dimension) {
     succeeds or fails :overflow
@@ -44,16 +52,11 @@ pub fn Quantity.to(self, unit: Unit) -> Quantity fails Problem {
   Quantity { amount: memo.convert(@amount, @unit, unit), unit }
 }
 
-// Converting to another unit and back gives the original amount, if neither step fails.
+// A conversion that succeeds can always be undone, and that gives exactly the original fraction.
 pub proof fn there_and_back(start: Quantity, unit: Unit) {
   claim if start.to(unit) returns there {
-    if there.to(start.unit) returns back { back.amount.exact().equals(start.amount.exact()) }
+    there.to(start.unit()) returns back and back.amount() == start.amount()
   }
 
-  if start.to(unit) returns there {
-    if there.to(start.unit) returns back {
-      rational.equals_is_transitive(back.size(), there.size(), start.size())
-      keeps_order(start.unit, back.amount.exact(), start.amount.exact(), start.size())
-    }
-  }
+  model.conversion_is_undone(start.exact(), unit)
 }

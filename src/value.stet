@@ -1,6 +1,8 @@
 // What a register holds, and what each instruction does with it.
+import ./arithmetic
 import ./conversion { Memo }
 import ./dimension { Base }
+import ./model { Exact }
 import ./problem { Problem }
 import ./quantity { Quantity }
 import ./ratio { Ratio }
@@ -15,6 +17,8 @@ pub fn Value.of(quantity: Quantity) -> Value {
   Value { amount: quantity.ratio(), unit: quantity.unit() }
 }
 
+pub spec fn Value.exact(self) -> Exact { Exact { amount: @amount.number(), unit: @unit } }
+
 // The value in base units.
 spec fn Value.size(self) -> Rational { @unit.in_base_units(@amount.exact()) }
 
@@ -24,6 +28,9 @@ spec fn alike(a: Value, b: Value) -> Bool { a.unit.dimension.has_exponents_of(b.
 
 // The sum is in the reading's unit if there is a reading, and otherwise in the left one's.
 pub inline fn add(left: Value, right: Value, edit memo: Memo) -> Value {
+  spec expected = model.add(left.exact(), right.exact())
+  claim if expected succeeds { succeeds and result.exact() == expected }
+  claim if expected fails problem { fails problem }
   claim if succeeds { result.size().equals(left.size().plus(right.size())) }
   claim if alike(left, right) and not (left.is_reading() and right.is_reading()) {
     succeeds or fails :overflow
@@ -46,6 +53,9 @@ pub inline fn add(left: Value, right: Value, edit memo: Memo) -> Value {
 
 // The result has the left one's scale.
 pub inline fn subtract(left: Value, right: Value, edit memo: Memo) -> Value {
+  spec expected = model.subtract(left.exact(), right.exact())
+  claim if expected succeeds { succeeds and result.exact() == expected }
+  claim if expected fails problem { fails problem }
   claim if succeeds { result.size().plus(right.size()).equals(left.size()) }
   claim if alike(left, right) and (left.is_reading() or not right.is_reading()) {
     succeeds or fails :overflow
@@ -71,6 +81,9 @@ pub inline fn subtract(left: Value, right: Value, edit memo: Memo) -> Value {
 }
 
 pub inline fn multiply(left: Value, right: Value, edit memo: Memo) -> Value {
+  spec expected = model.multiply(left.exact(), right.exact())
+  claim if expected succeeds { succeeds and result.exact() == expected }
+  claim if expected fails problem { fails problem }
   claim if succeeds { result.size().equals(left.size().times(right.size())) }
   claim if succeeds {
     not (left.is_reading() or right.is_reading() or result.is_reading())
@@ -78,11 +91,15 @@ pub inline fn multiply(left: Value, right: Value, edit memo: Memo) -> Value {
   }
 
   dimension = left.unit.dimension.times(right.unit.dimension)
+  proof arithmetic.inverse_is_undone(right.unit.scale.number())
   scale = memo.quotient(left.unit.scale, right.unit.scale.inverse())
   Value { amount: left.amount.times(right.amount), unit: difference_unit(dimension, scale) }
 }
 
 pub inline fn divide(left: Value, right: Value, edit memo: Memo) -> Value {
+  spec expected = model.divide(left.exact(), right.exact())
+  claim if expected succeeds { succeeds and result.exact() == expected }
+  claim if expected fails problem { fails problem }
   claim if succeeds {
     right.size().top != 0 and result.size().times(right.size()).equals(left.size())
   }
@@ -99,16 +116,23 @@ pub inline fn divide(left: Value, right: Value, edit memo: Memo) -> Value {
 }
 
 pub inline fn absolute(value: Value) -> Value {
+  spec expected = model.absolute(value.exact())
+  claim if expected succeeds { succeeds and result.exact() == expected }
+  claim if expected fails problem { fails problem }
   claim fails == value.is_reading()
   claim if succeeds {
     result.unit == value.unit and result.amount.equals(value.amount.top.abs(), value.amount.bottom)
   }
 
   if value.unit.dimension.is_reading() { fail Problem.reading_scaled }
+  proof arithmetic.lowest_terms(value.amount.top, value.amount.bottom)
   if value.amount.top < 0 { Value { ..value, amount: value.amount.negated() } } else { value }
 }
 
 pub inline fn convert(value: Value, unit: Unit, edit memo: Memo) -> Value {
+  spec expected = model.convert(value.exact(), unit)
+  claim if expected succeeds { succeeds and result.exact() == expected }
+  claim if expected fails problem { fails problem }
   claim if succeeds { result.size().equals(value.size()) }
   claim if value.unit.dimension.is_same_kind(unit.dimension) {
     succeeds or fails :overflow
@@ -124,6 +148,9 @@ pub inline fn convert(value: Value, unit: Unit, edit memo: Memo) -> Value {
 
 // Returns -1, 0 or 1, as the left is less than, equal to or greater than the right.
 pub inline fn compare(left: Value, right: Value, edit memo: Memo) -> Int {
+  spec expected = model.compare(left.exact(), right.exact())
+  claim if expected succeeds { succeeds and result == expected }
+  claim if expected fails problem { fails problem }
   claim if succeeds { result == left.size().order(right.size()) }
   claim if left.unit.dimension.is_same_kind(right.unit.dimension) {
     succeeds or fails :overflow

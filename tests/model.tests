@@ -1,5 +1,6 @@
 // Runs random procedures both on the machine and on a plain model of the spec. The model walks a
-// tree, holds every quantity in base units as a fraction of any size, and remembers nothing.
+// tree, holds every quantity in base units as a fraction of any size, and remembers nothing. It
+// follows each quantity's unit only to say when a step has to overflow.
 import gauge { Base, Builder, Fraction, Machine, Operand, Problem, Quantity, Unit, Fault }
 import random { Rng }
 import gauge/units
@@ -18,8 +19,8 @@ type Statement =
 
 // The model.
 
-data Plain { size: Exact, exponents: List<Int>, is_reading: Bool }
-type Refusal = dimensions | readings | zero
+data Plain { size: Exact, exponents: List<Int>, is_reading: Bool, scale: Exact, offset: Exact }
+type Refusal = dimensions | readings | zero | overflow
 
 fn exactly(number: Fraction) -> Exact { exact.of(number.numerator, number.denominator) }
 
@@ -28,7 +29,29 @@ fn plain(amount: Fraction, unit: Unit) -> Plain {
     size: exactly(amount).plus(exactly(unit.offset)).times(exactly(unit.scale)),
     exponents: Base.all.map(base => Int(unit.dimension.exponent(base))),
     is_reading: unit.dimension.is_reading(),
+    scale: exactly(unit.scale),
+    offset: exactly(unit.offset),
   }
+}
+
+fn check_fits(number: Exact) {
+  if not number.fits() { fail Refusal.overflow }
+}
+
+fn held(quantity: Plain) -> Plain {
+  if not quantity.exponents.all(exponent => -64 <= exponent <= 63) { fail Refusal.overflow }
+  check_fits(quantity.scale)
+  check_fits(quantity.size.over(quantity.scale).minus(quantity.offset))
+  quantity
+}
+
+// Each number on the way from one quantity's unit to the other's has to fit.
+fn check_conversion(from: Plain, to: Plain) {
+  if from.scale == to.scale and from.offset == to.offset { return }
+  check_fits(from.scale.over(to.scale))
+  check_fits(from.size.over(from.scale))
+  check_fits(from.size.over(to.scale))
+  if from.is_reading { check_fits(from.size.over(to.scale).minus(to.offset)) }
 }
 
 fn plain_apply(operation: Operation, a: Plain, b: Plain) -> Plain {
@@ -36,19 +59,28 @@ fn plain_apply(operation: Operation, a: Plain, b: Plain) -> Plain {
     :add => {
       if a.exponents != b.exponents { fail Refusal.dimensions }
       if a.is_reading and b.is_reading { fail Refusal.readings }
-      Plain { ..a, size: a.size.plus(b.size), is_reading: a.is_reading or b.is_reading }
+      (start, step) = if b.is_reading { (b, a) } else { (a, b) }
+      check_conversion(step, start)
+      held(Plain { ..start, size: a.size.plus(b.size) })
     }
     :subtract => {
       if a.exponents != b.exponents { fail Refusal.dimensions }
       if b.is_reading and not a.is_reading { fail Refusal.readings }
-      Plain { ..a, size: a.size.minus(b.size), is_reading: a.is_reading and not b.is_reading }
+      check_conversion(b, a)
+      (size, is_reading) = (a.size.minus(b.size), a.is_reading and not b.is_reading)
+      held(Plain { ..a, size, is_reading, offset: if is_reading { a.offset } else { exact.of(0) } })
     }
     :multiply | :divide => {
       if a.is_reading or b.is_reading { fail Refusal.readings }
       if operation == :divide and b.size.sign() == 0 { fail Refusal.zero }
-      sign = if operation == :multiply { 1 } else { -1 }
-      size = if operation == :multiply { a.size.times(b.size) } else { a.size.over(b.size) }
-      Plain { ..a, size, exponents: List.filled_by(8, i => a.exponents[i] + sign * b.exponents[i]) }
+      (sign, size, scale) = if operation == :multiply {
+        (1, a.size.times(b.size), a.scale.times(b.scale))
+      } else {
+        (-1, a.size.over(b.size), a.scale.over(b.scale))
+      }
+
+      exponents = List.filled_by(8, i => a.exponents[i] + sign * b.exponents[i])
+      held(Plain { ..a, size, scale, exponents })
     }
     :absolute => {
       if a.is_reading { fail Refusal.readings }
@@ -58,9 +90,10 @@ fn plain_apply(operation: Operation, a: Plain, b: Plain) -> Plain {
   }
 }
 
-fn check_alike(a: Plain, b: Plain) {
-  if a.exponents != b.exponents { fail Refusal.dimensions }
-  if a.is_reading != b.is_reading { fail Refusal.readings }
+fn check_convertible(from: Plain, to: Plain) {
+  if from.exponents != to.exponents { fail Refusal.dimensions }
+  if from.is_reading != to.is_reading { fail Refusal.readings }
+  check_conversion(from, to)
 }
 
 fn plain_run(statements: [Statement], edit variables: [Plain], batch: [Quantity]) {
@@ -71,7 +104,7 @@ fn plain_run(statements: [Statement], edit variables: [Plain], batch: [Quantity]
           plain_apply(step.operation, variables[step.left], variables[step.right])
       }
       :if_less(a, b, yes, no) => {
-        check_alike(variables[a], variables[b])
+        check_convertible(variables[b], variables[a])
         is_less = variables[a].size.minus(variables[b].size).sign() < 0
         plain_run(if is_less { yes } else { no }, edit variables, batch)
       }
@@ -191,7 +224,7 @@ fn any_quantity(edit rng: Rng, among: [Unit]) -> Quantity {
 
 // The comparison.
 
-type Outcome = answer(Exact) | refused(Refusal) | overflow
+type Outcome = answer(Exact) | refused(Refusal)
 
 fn machine_outcome(
   edit machine: Machine,
@@ -204,7 +237,7 @@ fn machine_outcome(
       :different_dimensions(_, _) => :refused(:dimensions)
       :two_readings_added | :reading_mixed_with_difference | :reading_scaled => :refused(:readings)
       :division_by_zero => :refused(:zero)
-      :overflow | :exponent_overflow => :overflow
+      :overflow | :exponent_overflow => :refused(:overflow)
       else => panic("{fault}")
     }
   }
@@ -222,7 +255,7 @@ fn model_outcome(
   var variables = inputs.map(input => plain(input.amount(), input.unit()))
   {
     plain_run(statements, edit variables, batch)
-    check_alike(variables[output], plain(Fraction(0), unit))
+    check_convertible(variables[output], plain(Fraction(0), unit))
   } catch Refusal(refusal) {
     return :refused(refusal)
   }
@@ -244,7 +277,7 @@ fn compare_runs(seed: Int) -> List<Outcome> {
 
     var fresh = copy unused
     expect outcome == machine_outcome(edit fresh, inputs, unit, batch)
-    expect outcome == :overflow or outcome == model_outcome(statements, output, inputs, unit, batch)
+    expect outcome == model_outcome(statements, output, inputs, unit, batch)
     outcome
   })
 }
@@ -253,11 +286,10 @@ test "the machine agrees with the model, and with a machine that has never run" 
   _ = compare_runs(seed)
 }
 
-// The model can't overflow, so a machine that always did would pass the test above.
 test "most random runs have an answer, and each other outcome comes up" {
   var outcomes = List<Outcome>()
   for seed in 0..300 { outcomes.append(compare_runs(seed)) }
   expect outcomes.count(outcome => outcome is :answer(_)) > outcomes.size * 6 / 10
-  expect 0 < outcomes.count(outcome => outcome == :overflow) < outcomes.size / 20
+  expect outcomes.count(outcome => outcome == :refused(:overflow)) < outcomes.size / 20
   for refusal in Refusal.all { expect outcomes.has(:refused(refusal)) }
 }

@@ -1,0 +1,101 @@
+// What each instruction does to its operands, in Numbers. None of this is compiled.
+//
+// The code for one row and the code for a group are both proved against this. It has no memory, so
+// an answer depends on the operands alone. Each `held` is a number that has to fit in 63 bits, and
+// nothing else overflows. The claims in value.stet say what these steps come to in base units.
+import ./arithmetic { Number }
+import ./fraction { Fraction }
+import ./problem { Problem }
+import ./unit { Unit, difference_unit }
+
+pub spec data Exact { amount: Number, unit: Unit }
+
+pub spec fn held(number: Number) -> Number fails Problem {
+  if number.fits() { number } else { fail :overflow }
+}
+
+// A difference, in steps of another size.
+pub spec fn rescaled(amount: Number, from: Fraction, to: Fraction) -> Number fails Problem {
+  if from == to { amount } else { held(amount.times(held(from.number().over(to.number())))) }
+}
+
+pub spec fn converted(amount: Number, from: Unit, to: Unit) -> Number fails Problem {
+  if not from.dimension.is_reading() { return rescaled(amount, from.scale, to.scale) }
+  if from.scale == to.scale and from.offset == to.offset { return amount }
+  above_zero = held(amount.plus(from.offset.number()))
+  held(rescaled(above_zero, from.scale, to.scale).minus(to.offset.number()))
+}
+
+pub spec fn add(left: Exact, right: Exact) -> Exact fails Problem {
+  opaque
+
+  dimension = left.unit.dimension.plus(right.unit.dimension)
+  (start, step) = if left.unit.dimension == dimension { (left, right) } else { (right, left) }
+  steps = rescaled(step.amount, step.unit.scale, start.unit.scale)
+  Exact { amount: held(start.amount.plus(steps)), unit: start.unit }
+}
+
+pub spec fn subtract(left: Exact, right: Exact) -> Exact fails Problem {
+  opaque
+
+  dimension = left.unit.dimension.minus(right.unit.dimension)
+  amount = held(left.amount.minus(converted(right.amount, right.unit, left.unit)))
+  if dimension.is_reading() { return Exact { amount, unit: left.unit } }
+  Exact { amount, unit: difference_unit(dimension, left.unit.scale) }
+}
+
+pub spec fn multiply(left: Exact, right: Exact) -> Exact fails Problem {
+  opaque
+
+  dimension = left.unit.dimension.times(right.unit.dimension)
+  proof arithmetic.stays_positive(left.unit.scale.number(), right.unit.scale.number())
+  scale = Fraction.of(held(left.unit.scale.number().times(right.unit.scale.number())))
+  Exact { amount: held(left.amount.times(right.amount)), unit: difference_unit(dimension, scale) }
+}
+
+pub spec fn divide(left: Exact, right: Exact) -> Exact fails Problem {
+  opaque
+
+  dimension = left.unit.dimension.over(right.unit.dimension)
+  if right.amount.top == 0 { fail :division_by_zero }
+  amount = held(left.amount.over(right.amount))
+  proof arithmetic.stays_positive(left.unit.scale.number(), right.unit.scale.number())
+  scale = Fraction.of(held(left.unit.scale.number().over(right.unit.scale.number())))
+  Exact { amount, unit: difference_unit(dimension, scale) }
+}
+
+pub spec fn absolute(value: Exact) -> Exact fails Problem {
+  opaque
+
+  if value.unit.dimension.is_reading() { fail :reading_scaled }
+  Exact { ..value, amount: value.amount.absolute() }
+}
+
+pub spec fn convert(value: Exact, unit: Unit) -> Exact fails Problem {
+  opaque
+
+  value.unit.dimension.check_same(unit.dimension)
+  Exact { amount: converted(value.amount, value.unit, unit), unit }
+}
+
+// Is -1, 0 or 1, as the left is less than, equal to or greater than the right.
+pub spec fn compare(left: Exact, right: Exact) -> Int fails Problem {
+  opaque
+
+  left.unit.dimension.check_same(right.unit.dimension)
+  left.amount.order(converted(right.amount, right.unit, left.unit))
+}
+
+pub proof fn conversion_is_undone(start: Exact, unit: Unit) {
+  require start.amount.fits()
+  claim if convert(start, unit) returns there { convert(there, start.unit) == start }
+
+  (from, to) = (start.unit.scale, unit.scale)
+  above_zero = start.amount.plus(start.unit.offset.number())
+  arithmetic.factor_is_undone(start.amount, from.number(), to.number())
+  arithmetic.factor_is_undone(above_zero, from.number(), to.number())
+  arithmetic.sum_is_undone(start.amount, start.unit.offset.number())
+  if rescaled(above_zero, from, to) returns steps {
+    arithmetic.sum_is_undone(steps, unit.offset.number())
+  }
+}
