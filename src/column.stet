@@ -25,7 +25,7 @@ pub data Column { amounts: Amounts, unit: Unit }
 pub fn Amounts.new(factor: Ratio, top: Series, bottom: Series = series.one) -> Amounts {
   _ = checked(i128(factor.top) * top.magnitude())
   _ = checked(i128(factor.bottom) * bottom.high())
-  if not top.is_constant() or top == series.one { return Amounts { factor, top, bottom } }
+  if not top.is_constant() or top.low() == 1 { return Amounts { factor, top, bottom } }
 
   // In the factor, a constant may cancel with a denominator.
   Amounts { ..uniform(Ratio { ..factor, top: factor.top * top.low() }), bottom }

@@ -67,7 +67,6 @@ internal fn reduce(number: Ratio) -> Fraction {
   claim result.number() == number.number()
 
   lowest = number.reduced()
-  proof arithmetic.equal_quotients(lowest.top, lowest.bottom, number.top, number.bottom)
   Fraction { numerator: lowest.top, denominator: lowest.bottom }
 }
 

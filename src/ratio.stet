@@ -188,6 +188,9 @@ pub fn Ratio.compare(self, other: Ratio) -> Int {
 pub fn Ratio.reduced(self) -> Ratio {
   claim result.equals(@top, @bottom)
   claim gcd(result.top, result.bottom) == 1
+  claim result.number() == @number() by {
+    arithmetic.equal_quotients(result.top, result.bottom, @top, @bottom)
+  }
 
   twos = (@top | @bottom).trailing_zeros()
   var top = @top >> twos, bottom = @bottom >> twos
