@@ -115,6 +115,13 @@ pub proof fn equal_quotients(a: Int, b: Int, c: Int, d: Int) {
   if a * d == c * b { is_unique(Number.of(a, b), Number.of(c, d)) }
 }
 
+pub proof fn common_factor_cancels(a: Int, b: Int, factor: Int, c: Int, d: Int) {
+  require d > 0, factor > 0, c == a * factor, d == b * factor
+  claim b > 0 and Number.of(a, b) == Number.of(c, d)
+
+  equal_quotients(a, b, c, d)
+}
+
 pub proof fn sum_of_quotients(a: Int, b: Int, c: Int, d: Int) {
   require b > 0, d > 0
   claim Number.of(a, b).plus(Number.of(c, d)) == Number.of(a * d + c * b, b * d)
@@ -225,4 +232,43 @@ pub proof fn factor_is_undone(a: Number, from: Number, to: Number) {
   product_of_quotients(a.top, a.bottom, p, q)
   product_of_quotients(a.top * p, a.bottom * q, q, p)
   equal_quotients(a.top * p * q, a.bottom * q * p, a.top, a.bottom)
+}
+
+pub proof fn order_by_difference(a: Number, b: Number) {
+  claim a.order(b) == sign(a.minus(b).top)
+
+  in_lowest_terms(a)
+  sum_of_quotients(a.top, a.bottom, -b.top, b.bottom)
+  lowest_terms(a.top * b.bottom - b.top * a.bottom, a.bottom * b.bottom)
+}
+
+pub proof fn order_is_transitive(a: Number, b: Number, c: Number) {
+  require a.order(b) >= 0, b.order(c) >= 0
+  claim a.order(c) == max(a.order(b), b.order(c))
+}
+
+pub proof fn order_is_reversed(a: Number, b: Number) {
+  claim b.order(a) == -a.order(b) and a.negated().order(b.negated()) == b.order(a)
+
+  order_of_quotients(-a.top, a.bottom, -b.top, b.bottom)
+}
+
+pub proof fn negation_is_undone(a: Number) {
+  claim a.negated().negated() == a
+
+  in_lowest_terms(a)
+  negated_quotient(-a.top, a.bottom)
+}
+
+// If a >= low, -b >= bound and low > -bound, then a > b.
+pub proof fn bounds_give_order(a: Number, low: Number, b: Number, bound: Number) {
+  require a.order(low) >= 0, b.negated().order(bound) >= 0, low.order(bound.negated()) > 0
+  claim a.order(b) == 1 and b.order(a) == -1
+
+  negation_is_undone(b)
+  order_is_reversed(b.negated(), bound)
+  order_is_reversed(bound, b.negated())
+  order_is_transitive(low, bound.negated(), b)
+  order_is_transitive(a, low, b)
+  order_is_reversed(a, b)
 }

@@ -4,13 +4,19 @@
 // all of them. Each function here takes the same steps as its namesake in value.stet, and succeeds
 // only if that one would on every row, with the same results. It may also fail where that one
 // wouldn't, since it goes by bounds and doesn't reduce each row. The rows then run one at a time.
+import ./arithmetic { Number, sign }
 import ./conversion { Memo }
+import ./dimension { Base }
+import ./divisors
 import ./fraction { Fraction }
+import ./model { Exact }
 import ./problem { Problem }
 import ./ratio { Numerator, Ratio }
 import ./series { Series, Sheet, checked }
 import ./unit { Unit, difference_unit }
 import ./value { Value }
+
+part proofs/column
 
 // Each row's amount is factor * top / bottom. Every bottom is above zero, and it's 1 unless the
 // rows have been divided by. The products above and below the line are known to fit.
@@ -19,70 +25,210 @@ pub type Amounts {
   pub readonly top: Series,
   pub readonly bottom: Series,
 }
+  claim every row: Size { is_small(@factor, @top.at(row), @bottom.at(row)) }
 
 pub data Column { amounts: Amounts, unit: Unit }
 
+pub spec fn Amounts.at(self, row: Size) -> Number {
+  claim result.fits()
+
+  amount(@factor, @top.at(row), @bottom.at(row))
+}
+
+pub spec fn Amounts.is_on(self, sheet: Sheet) -> Bool { sheet.has(@top) and sheet.has(@bottom) }
+pub spec fn Column.at(self, row: Size) -> Exact { Exact { amount: @amounts.at(row), unit: @unit } }
+
 pub fn Amounts.new(factor: Ratio, top: Series, bottom: Series = series.one) -> Amounts {
+  proved require every row: Size { bottom.at(row) > 0 }
+  claim if succeeds {
+    every row: Size {
+      result.at(row) == amount(factor, top.at(row), bottom.at(row))
+    }
+  }
+
+  claim if succeeds {
+    every sheet: Sheet {
+      result.is_on(sheet) or not (sheet.has(top) and sheet.has(bottom))
+    }
+  }
+
   _ = checked(i128(factor.top) * top.magnitude())
   _ = checked(i128(factor.bottom) * bottom.high())
+  prove every row: Size { is_small(factor, top.at(row), bottom.at(row)) } by {
+    is_within_bounds(factor, top.at(row), top.magnitude(), bottom.at(row), bottom.high())
+  }
+
   if not top.is_constant() or top.low() == 1 { return Amounts { factor, top, bottom } }
 
   // In the factor, a constant may cancel with a denominator.
-  Amounts { ..uniform(Ratio { ..factor, top: factor.top * top.low() }), bottom }
+  lowest = Ratio { ..factor, top: factor.top * top.low() }.reduced()
+  prove every row: Size {
+    is_small(lowest, 1, bottom.at(row))
+      and amount(lowest, 1, bottom.at(row)) == amount(factor, top.low(), bottom.at(row))
+  } by {
+    constant_joins_factor(factor, top.low(), bottom.at(row), lowest)
+  }
+
+  Amounts { factor: lowest, top: series.one, bottom }
 }
 
-fn uniform(amount: Ratio) -> Amounts {
-  Amounts { factor: amount.reduced(), top: series.one, bottom: series.one }
+fn uniform(number: Ratio) -> Amounts {
+  claim every row: Size { result.at(row) == number.number() }
+  claim every sheet: Sheet { result.is_on(sheet) }
+
+  Amounts { factor: number.reduced(), top: series.one, bottom: series.one }
 }
 
 // The same value in every row.
 pub fn Column.of(value: Value) -> Column {
+  claim result.unit == value.unit and every row: Size { result.at(row) == value.exact() }
+  claim every sheet: Sheet { result.amounts.is_on(sheet) }
+
   Column { amounts: uniform(value.amount), unit: value.unit }
 }
 
-pub fn Amounts.negated(self) -> Amounts { Amounts { ..self, factor: @factor.negated() } }
+pub fn Amounts.negated(self) -> Amounts {
+  claim every row: Size { result.at(row) == @at(row).negated() }
+  claim every sheet: Sheet { result.is_on(sheet) == @is_on(sheet) }
 
-fn Amounts.inverse(self) -> Amounts {
-  if @top.low() <= 0 <= @top.high() { fail Problem.division_by_zero }
-  if @top.low() > 0 {
-    return Amounts { factor: @factor.inverse(), top: @bottom, bottom: @top }
+  prove every row: Size {
+    amount(@factor.negated(), @top.at(row), @bottom.at(row)) == @at(row).negated()
+  } by {
+    arithmetic.negated_quotient(@factor.top * @top.at(row), @factor.bottom * @bottom.at(row))
   }
 
-  Amounts { factor: @factor.inverse().negated(), top: @bottom, bottom: @top.negated() }
+  Amounts { ..self, factor: @factor.negated() }
+}
+
+fn Amounts.inverse(self) -> Amounts {
+  claim if succeeds {
+    every row: Size { @at(row).top != 0 and result.at(row) == @at(row).inverse() }
+  }
+
+  claim if succeeds {
+    every sheet: Sheet { result.is_on(sheet) == @is_on(sheet) }
+  }
+
+  if @top.low() <= 0 <= @top.high() { fail Problem.division_by_zero }
+  (factor, bottom) = if @top.low() > 0 {
+    (@factor.inverse(), @top)
+  } else {
+    (@factor.inverse().negated(), @top.negated())
+  }
+
+  prove every row: Size {
+    is_small(factor, @bottom.at(row), bottom.at(row))
+      and @at(row).top != 0
+      and amount(factor, @bottom.at(row), bottom.at(row)) == @at(row).inverse()
+  } by {
+    inverse_of_amount(@factor, @top.at(row), @bottom.at(row), factor)
+  }
+
+  Amounts { factor, top: @bottom, bottom }
 }
 
 // A sum, before it's known to fit: each row is above / below * top / (a.bottom * b.bottom).
-data Sum { above: Numerator, below: i128, top: Series }
+data Sum { above: Numerator, below: i128, top: Series } where above > 0, below > 0
 
 // Counts both sides in the largest measure that their factors have in common.
 fn unchecked_sum(a: Amounts, b: Amounts, edit sheet: Sheet) -> Sum {
+  claim if succeeds {
+    every row: Size {
+      is_sum(result.above * result.top.at(row), result.below, a, b, row)
+    }
+  }
+
+  claim sheet.extends(old sheet)
+  claim if succeeds and a.is_on(old sheet) and b.is_on(old sheet) { sheet.has(result.top) }
+
   (above, shared) = (max(a.factor.top.gcd(b.factor.top), 1), a.factor.bottom.gcd(b.factor.bottom))
   (a_part, b_part) = (a.factor.bottom / shared, b.factor.bottom / shared)
   left =
     sheet.adjusted(sheet.product(a.top, b.bottom), checked(i128(a.factor.top / above) * b_part))
   right =
     sheet.adjusted(sheet.product(b.top, a.bottom), checked(i128(b.factor.top / above) * a_part))
-  Sum { above, below: i128(a_part) * b.factor.bottom, top: sheet.sum(left, right) }
+  top = sheet.sum(left, right)
+  prove every row: Size {
+    is_sum(above * top.at(row), a_part * b.factor.bottom, a, b, row)
+  } by {
+    sum_in_common_measure(a, b, row, above, shared, left.at(row), right.at(row))
+  }
+
+  Sum { above, below: i128(a_part) * b.factor.bottom, top }
 }
 
 fn sum(a: Amounts, b: Amounts, edit sheet: Sheet) -> Amounts {
+  claim if succeeds {
+    every row: Size { result.at(row) == a.at(row).plus(b.at(row)) }
+  }
+
+  claim sheet.extends(old sheet)
+  claim if succeeds and a.is_on(old sheet) and b.is_on(old sheet) { result.is_on(sheet) }
+
   Sum { above, below, top } = unchecked_sum(a, b, edit sheet)
-  Amounts(Ratio { top: above, bottom: checked(below) }, top, sheet.product(a.bottom, b.bottom))
+  factor = Ratio { top: above, bottom: checked(below) }
+  bottom = sheet.product(a.bottom, b.bottom)
+  prove every row: Size {
+    bottom.at(row) > 0 and amount(factor, top.at(row), bottom.at(row)) == a.at(row).plus(b.at(row))
+  }
+
+  Amounts(factor, top, bottom)
 }
 
 fn product(a: Amounts, b: Amounts, edit sheet: Sheet) -> Amounts {
+  claim if succeeds {
+    every row: Size { result.at(row) == a.at(row).times(b.at(row)) }
+  }
+
+  claim sheet.extends(old sheet)
+  claim if succeeds and a.is_on(old sheet) and b.is_on(old sheet) { result.is_on(sheet) }
+
   factor = a.factor.times(b.factor).reduced()
-  Amounts(factor, sheet.product(a.top, b.top), sheet.product(a.bottom, b.bottom))
+  (top, bottom) = (sheet.product(a.top, b.top), sheet.product(a.bottom, b.bottom))
+  prove every row: Size {
+    bottom.at(row) > 0 and amount(factor, top.at(row), bottom.at(row)) == a.at(row).times(b.at(row))
+  } by {
+    product_of_amounts(a, b, row, factor)
+  }
+
+  Amounts(factor, top, bottom)
 }
 
 fn rescaled(amounts: Amounts, from: Fraction, to: Fraction, edit memo: Memo) -> Amounts {
   proved require to.numerator > 0
+  claim if succeeds {
+    every row: Size {
+      model.rescaled(amounts.at(row), from, to) returns found and result.at(row) == found
+    }
+  }
+
+  claim if succeeds {
+    every sheet: Sheet { result.is_on(sheet) or not amounts.is_on(sheet) }
+  }
 
   if from == to { return amounts }
-  Amounts(memo.rescale(amounts.factor, from, to).reduced(), amounts.top, amounts.bottom)
+  factor = memo.rescale(amounts.factor, from, to).reduced()
+  spec quotient = from.number().over(to.number())
+  prove every row: Size {
+    amount(factor, amounts.top.at(row), amounts.bottom.at(row)) == amounts.at(row).times(quotient)
+  } by {
+    multiple_of_amount(amounts, row, quotient, factor)
+  }
+
+  Amounts(factor, amounts.top, amounts.bottom)
 }
 
 fn converted(column: Column, to: Unit, edit memo: Memo, edit sheet: Sheet) -> Amounts {
+  claim if succeeds {
+    every row: Size {
+      model.converted(column.amounts.at(row), column.unit, to) returns found
+        and result.at(row) == found
+    }
+  }
+
+  claim sheet.extends(old sheet)
+  claim if succeeds and column.amounts.is_on(old sheet) { result.is_on(sheet) }
+
   from = column.unit
   if from.scale == to.scale and from.offset == to.offset { return column.amounts }
   if not from.dimension.is_reading() {
@@ -95,9 +241,21 @@ fn converted(column: Column, to: Unit, edit memo: Memo, edit sheet: Sheet) -> Am
 }
 
 spec fn Column.is_reading(self) -> Bool { @unit.dimension.is_reading() }
+spec fn Column.exponent(self, base: Base) -> Int { @unit.dimension.exponent(base) }
 spec fn alike(a: Column, b: Column) -> Bool { a.unit.dimension.has_exponents_of(b.unit.dimension) }
 
 pub fn add(left: Column, right: Column, edit memo: Memo, edit sheet: Sheet) -> Column {
+  claim if succeeds {
+    every row: Size {
+      model.add(left.at(row), right.at(row)) returns found and result.at(row) == found
+    }
+  }
+
+  claim sheet.extends(old sheet)
+  claim if succeeds and left.amounts.is_on(old sheet) and right.amounts.is_on(old sheet) {
+    result.amounts.is_on(sheet)
+  }
+
   claim if succeeds {
     alike(left, right) and not (left.is_reading() and right.is_reading())
   }
@@ -113,6 +271,17 @@ pub fn add(left: Column, right: Column, edit memo: Memo, edit sheet: Sheet) -> C
 }
 
 pub fn subtract(left: Column, right: Column, edit memo: Memo, edit sheet: Sheet) -> Column {
+  claim if succeeds {
+    every row: Size {
+      model.subtract(left.at(row), right.at(row)) returns found and result.at(row) == found
+    }
+  }
+
+  claim sheet.extends(old sheet)
+  claim if succeeds and left.amounts.is_on(old sheet) and right.amounts.is_on(old sheet) {
+    result.amounts.is_on(sheet)
+  }
+
   claim if succeeds {
     alike(left, right) and (left.is_reading() or not right.is_reading())
   }
@@ -133,13 +302,46 @@ pub fn subtract(left: Column, right: Column, edit memo: Memo, edit sheet: Sheet)
 }
 
 pub fn multiply(left: Column, right: Column, edit memo: Memo, edit sheet: Sheet) -> Column {
+  claim if succeeds {
+    every row: Size {
+      model.multiply(left.at(row), right.at(row)) returns found and result.at(row) == found
+    }
+  }
+
+  claim sheet.extends(old sheet)
+  claim if succeeds and left.amounts.is_on(old sheet) and right.amounts.is_on(old sheet) {
+    result.amounts.is_on(sheet)
+  }
+
+  claim if succeeds {
+    not (left.is_reading() or right.is_reading() or result.is_reading())
+      and Base.all.all(base => result.exponent(base) == left.exponent(base) + right.exponent(base))
+  }
+
   dimension = left.unit.dimension.times(right.unit.dimension)
+  proof arithmetic.inverse_is_undone(right.unit.scale.number())
   scale = memo.quotient(left.unit.scale, right.unit.scale.inverse())
   amounts = product(left.amounts, right.amounts, edit sheet)
   Column { amounts, unit: difference_unit(dimension, scale) }
 }
 
 pub fn divide(left: Column, right: Column, edit memo: Memo, edit sheet: Sheet) -> Column {
+  claim if succeeds {
+    every row: Size {
+      model.divide(left.at(row), right.at(row)) returns found and result.at(row) == found
+    }
+  }
+
+  claim sheet.extends(old sheet)
+  claim if succeeds and left.amounts.is_on(old sheet) and right.amounts.is_on(old sheet) {
+    result.amounts.is_on(sheet)
+  }
+
+  claim if succeeds {
+    not (left.is_reading() or right.is_reading() or result.is_reading())
+      and Base.all.all(base => result.exponent(base) == left.exponent(base) - right.exponent(base))
+  }
+
   dimension = left.unit.dimension.over(right.unit.dimension)
   amounts = product(left.amounts, right.amounts.inverse(), edit sheet)
   scale = memo.quotient(left.unit.scale, right.unit.scale)
@@ -147,12 +349,38 @@ pub fn divide(left: Column, right: Column, edit memo: Memo, edit sheet: Sheet) -
 }
 
 pub fn absolute(column: Column, edit sheet: Sheet) -> Column {
+  claim if succeeds {
+    every row: Size {
+      model.absolute(column.at(row)) returns found and result.at(row) == found
+    }
+  }
+
+  claim sheet.extends(old sheet)
+  claim if succeeds and column.amounts.is_on(old sheet) { result.amounts.is_on(sheet) }
+  claim if succeeds { not column.is_reading() and result.unit == column.unit }
+
   if column.unit.dimension.is_reading() { fail Problem.reading_scaled }
   size = if column.amounts.factor.top < 0 { column.amounts.negated() } else { column.amounts }
-  Column { ..column, amounts: Amounts { ..size, top: sheet.absolute(size.top) } }
+  top = sheet.absolute(size.top)
+  prove every row: Size {
+    is_small(size.factor, top.at(row), size.bottom.at(row))
+      and amount(size.factor, top.at(row), size.bottom.at(row)) == column.amounts.at(row).absolute()
+  } by {
+    absolute_amount(column.amounts, row, size.factor)
+  }
+
+  Column { ..column, amounts: Amounts { ..size, top } }
 }
 
 pub fn convert(column: Column, unit: Unit, edit memo: Memo, edit sheet: Sheet) -> Column {
+  claim if succeeds {
+    every row: Size {
+      model.convert(column.at(row), unit) returns found and result.at(row) == found
+    }
+  }
+
+  claim sheet.extends(old sheet)
+  claim if succeeds and column.amounts.is_on(old sheet) { result.amounts.is_on(sheet) }
   claim if succeeds {
     column.unit.dimension.is_same_kind(unit.dimension) and result.unit == unit
   }
@@ -164,18 +392,60 @@ pub fn convert(column: Column, unit: Unit, edit memo: Memo, edit sheet: Sheet) -
 // Returns numbers that are below, at or above zero, as each row's left is less than, equal to or
 // greater than its right.
 pub fn compare(left: Column, right: Column, edit memo: Memo, edit sheet: Sheet) -> Series {
+  claim if succeeds {
+    every row: Size {
+      model.compare(left.at(row), right.at(row)) returns found and sign(result.at(row)) == found
+    }
+  }
+
+  claim sheet.extends(old sheet)
+  claim if succeeds and left.amounts.is_on(old sheet) and right.amounts.is_on(old sheet) {
+    sheet.has(result)
+  }
+
   claim if succeeds { left.unit.dimension.is_same_kind(right.unit.dimension) }
 
   (a, b) = (left.amounts, convert(right, left.unit, edit memo, edit sheet).amounts)
-  if a.lowest().compare(b.highest()) > 0 { return series.one }
-  if a.highest().compare(b.lowest()) < 0 { return series.constant(-1) }
-  unchecked_sum(a, b.negated(), edit sheet).top
+  if a.is_above(b) { return series.one }
+  if b.is_above(a) { return series.constant(-1) }
+  difference = unchecked_sum(a, b.negated(), edit sheet)
+  prove every row: Size { sign(difference.top.at(row)) == a.at(row).order(b.at(row)) } by {
+    order_is_sign_of_difference(a, b, b.negated(), row, difference)
+  }
+
+  difference.top
+}
+
+// Whether the bounds show that each row's amount is above the other's.
+fn Amounts.is_above(self, other: Amounts) -> Bool {
+  claim if result {
+    every row: Size {
+      @at(row).order(other.at(row)) == 1 and other.at(row).order(@at(row)) == -1
+    }
+  }
+
+  (lowest, highest) = (@lowest(), other.negated().lowest().negated())
+  if lowest.compare(highest) <= 0 { return false }
+  prove every row: Size {
+    @at(row).order(other.at(row)) == 1 and other.at(row).order(@at(row)) == -1
+  } by {
+    arithmetic.bounds_give_order(
+      @at(row),
+      lowest.number(),
+      other.at(row),
+      other.negated().lowest().number(),
+    )
+  }
+
+  true
 }
 
 // No row's amount is below this.
 fn Amounts.lowest(self) -> Ratio {
+  claim every row: Size { @at(row).order(result.number()) >= 0 } by {
+    is_lower_bound(self, row, @top.low(), @top.high(), @bottom.low(), @bottom.high(), result)
+  }
+
   top = min(@factor.top * @top.low(), @factor.top * @top.high())
   Ratio { top, bottom: @factor.bottom * (if top < 0 { @bottom.low() } else { @bottom.high() }) }
 }
-
-fn Amounts.highest(self) -> Ratio { @negated().lowest().negated() }

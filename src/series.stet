@@ -45,10 +45,9 @@ pub spec fn Sheet.has(self, series: Series) -> Bool {
 
 // Whether this is the earlier sheet, with perhaps some more columns.
 pub spec fn Sheet.extends(self, earlier: Sheet) -> Bool {
-  @height == earlier.height
-    and every series: Series {
-      if earlier.has(series) { @has(series) }
-    }
+  @height == earlier.height and every series: Series {
+    if earlier.has(series) { @has(series) }
+  }
 }
 
 pub const one = constant(1)
@@ -62,7 +61,9 @@ pub fn constant(number: Numerator) -> Series {
 pub fn Series.is_constant(self) -> Bool { @gain == 0 }
 
 pub fn Series.low(self) -> Int {
-  claim every row: Size { result <= @at(row) and (result == @at(row) or not @is_constant()) }
+  claim every row: Size {
+    result <= @at(row) and (result == @at(row) or not @is_constant())
+  }
 
   min(@of(@least), @of(@most))
 }
@@ -202,7 +203,15 @@ inline fn Sheet.combine(
 
   (least, most) = (checked(low), checked(high))
   start = @add_column()
-  series = Series { gain: 1, offset: 0, start, least, most, xs: proof_only(results(operation, a, b)) }
+  series = Series {
+    gain: 1,
+    offset: 0,
+    start,
+    least,
+    most,
+    xs: proof_only(results(operation, a, b)),
+  }
+
   if @height == 0 { return series }
   end = @used
   edit numbers = @numbers[..end]
@@ -235,7 +244,10 @@ inline fn write_column(
 // Returns series * multiple + term.
 pub fn Sheet.adjusted(edit self, series: Series, multiple: Int, term: Int = 0) -> Series {
   claim @extends(old self)
-  claim if succeeds { every row: Size { result.at(row) == series.at(row) * multiple + term } }
+  claim if succeeds {
+    every row: Size { result.at(row) == series.at(row) * multiple + term }
+  }
+
   claim if succeeds and (old self).has(series) { @has(result) }
 
   if series.adjusted(multiple, term) is some(result) { return result }
@@ -248,7 +260,10 @@ pub fn Sheet.adjusted(edit self, series: Series, multiple: Int, term: Int = 0) -
 
 pub fn Sheet.sum(edit self, a: Series, b: Series) -> Series {
   claim @extends(old self)
-  claim if succeeds { every row: Size { result.at(row) == a.at(row) + b.at(row) } }
+  claim if succeeds {
+    every row: Size { result.at(row) == a.at(row) + b.at(row) }
+  }
+
   claim if succeeds and (old self).has(a) and (old self).has(b) { @has(result) }
 
   if a.is_constant() { return @adjusted(b, 1, a.offset) }
@@ -258,7 +273,10 @@ pub fn Sheet.sum(edit self, a: Series, b: Series) -> Series {
 
 pub fn Sheet.product(edit self, a: Series, b: Series) -> Series {
   claim @extends(old self)
-  claim if succeeds { every row: Size { result.at(row) == a.at(row) * b.at(row) } }
+  claim if succeeds {
+    every row: Size { result.at(row) == a.at(row) * b.at(row) }
+  }
+
   claim if succeeds and (old self).has(a) and (old self).has(b) { @has(result) }
 
   if a.is_constant() { return @adjusted(b, a.offset) }
@@ -275,7 +293,10 @@ pub fn Sheet.product(edit self, a: Series, b: Series) -> Series {
 
 pub fn Sheet.absolute(edit self, series: Series) -> Series {
   claim @extends(old self)
-  claim if succeeds { every row: Size { result.at(row) == series.at(row).abs() } }
+  claim if succeeds {
+    every row: Size { result.at(row) == series.at(row).abs() }
+  }
+
   claim if succeeds and (old self).has(series) { @has(result) }
 
   if series.low() >= 0 { return series }

@@ -23,6 +23,7 @@ spec fn Operation.exactly(self, x: Int, y: Int) -> Int {
 
 spec fn results(operation: Operation, a: Series, b: Series) -> Xs {
   opaque
+
   claim every row: Size { result.at(row) == operation.exactly(a.at(row), b.at(row)) }
 
   height = max(a.xs.items.size, b.xs.items.size)
