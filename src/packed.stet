@@ -2,6 +2,8 @@
 //
 // An instrument reports whole numbers of its last digit, so a batch has many numerators but few
 // units and denominators. Each of those pairs is kept once, as a Format.
+import ./arithmetic { Number }
+import ./model { Exact }
 import ./quantity { Quantity }
 import ./ratio { Denominator, Numerator, Ratio }
 import ./unit { Unit }
@@ -23,11 +25,20 @@ const most_formats = 4096
 
 internal fn top_of(cell: Cell) -> Int { cell >> format_bits }
 internal fn format_of(cell: Cell) -> u16 { u16(cell & no_format) }
-fn cell_of(top: Int, format: u16) -> Cell { top * (1 << format_bits) + format }
+
+fn cell_of(top: Int, format: u16) -> Cell {
+  claim top_of(result) == top and format_of(result) == format
+
+  top * (1 << format_bits) + format
+}
 
 // An amount that comes in this format is stored in the one numbered `stored_as`, whose denominator
 // is `multiple` times as large. That's how 20.5 and 20.1 share a format, though one came as 41/2.
 data Entry { format: Format, stored_as: u16, multiple: Denominator }
+
+spec fn Entry.can_use(self, stored: Format) -> Bool {
+  stored.unit == @format.unit and stored.bottom == @format.bottom * @multiple
+}
 
 // A list of quantities that takes a seventh of the memory, and that the machine reads faster.
 pub type PackedBatch {
@@ -38,23 +49,66 @@ pub type PackedBatch {
   // A hash table of the entries' numbers, with `no_format` in each free slot.
   slots: List<u16> = List.filled(256, u16(no_format)),
 }
+  claim @entries.size < no_format
+  claim every slot in @slots { slot == no_format or slot < @entries.size }
+  claim every entry in @entries {
+    @entries.get(entry.stored_as) is some(stored) and entry.can_use(stored.format)
+  }
+  claim every cell in @cells {
+    if format_of(cell) == no_format {
+      0 <= top_of(cell) < @unpacked.size
+    } else {
+      format_of(cell) < @entries.size
+    }
+  }
 
-pub fn PackedBatch.new() -> PackedBatch { PackedBatch {} }
+pub fn PackedBatch.new() -> PackedBatch {
+  claim result.size() == 0
+
+  PackedBatch {}
+}
 
 pub fn PackedBatch.of(quantities: [Quantity]) -> PackedBatch {
+  claim result.size() == quantities.size
+  claim every i, quantity in quantities { result.item(i) == quantity.exact() }
+
   var batch = PackedBatch()
   batch.reserve(quantities.size)
-  for quantity in quantities { batch.push(quantity) }
+  for done, quantity in quantities {
+    invariant batch.size() == done
+    invariant every i in 0..done { batch.item(i) == quantities[i].exact() }
+
+    batch.push(quantity)
+  }
+
   batch
 }
 
 // Makes room for that many more quantities.
-pub fn PackedBatch.reserve(edit self, more: Size) { @cells.reserve(more) }
+pub fn PackedBatch.reserve(edit self, more: Size) {
+  claim identical(self, old self)
+
+  @cells.reserve(more)
+}
 
 pub fn PackedBatch.size(self) -> Size { @cells.size }
 
+internal spec fn PackedBatch.item(self, index: Int) -> Exact {
+  require 0 <= index < @size()
+
+  cell = @cells[index]
+  if format_of(cell) == no_format { return @unpacked[top_of(cell)].exact() }
+  @format(format_of(cell)).meaning(top_of(cell))
+}
+
+internal spec fn Format.meaning(self, top: Int) -> Exact {
+  Exact { amount: Number.of(top, @bottom), unit: @unit }
+}
+
 pub inline fn PackedBatch.at(self, index: Int) -> Quantity {
   require 0 <= index < @size()
+
+  claim result.exact() == @item(index)
 
   cell = @cells[index]
   if format_of(cell) == no_format { return @unpacked[top_of(cell)] }
@@ -62,7 +116,16 @@ pub inline fn PackedBatch.at(self, index: Int) -> Quantity {
   Quantity.of_ratio(Ratio { top: top_of(cell), bottom: format.bottom }, format.unit)
 }
 
+// The batch now ends with the quantity, and what it had before is unchanged.
+spec fn PackedBatch.is_one_more(self, earlier: PackedBatch, quantity: Quantity) -> Bool {
+  @size() == earlier.size() + 1
+    and @item(earlier.size()) == quantity.exact()
+    and every i in 0..earlier.size() { @item(i) == earlier.item(i) }
+}
+
 pub inline fn PackedBatch.push(edit self, quantity: Quantity) {
+  claim @is_one_more(old self, quantity)
+
   // The table is so empty that a format is nearly always in the first slot that's tried.
   format = Format { unit: quantity.unit(), bottom: quantity.ratio().bottom }
   number = @slots[format.hash() & (@slots.size - 1)]
@@ -76,6 +139,8 @@ pub inline fn PackedBatch.push(edit self, quantity: Quantity) {
 }
 
 fn PackedBatch.push_unusual(edit self, quantity: Quantity) {
+  claim @is_one_more(old self, quantity)
+
   number = @enter(Format { unit: quantity.unit(), bottom: quantity.ratio().bottom })
   if @entries.get(number) is some(entry) and entry.cell(quantity.ratio().top) is some(cell) {
     @cells.push(cell)
@@ -85,8 +150,24 @@ fn PackedBatch.push_unusual(edit self, quantity: Quantity) {
   }
 }
 
+// Whatever is pushed comes back with the same amount and the same unit.
+pub proof fn gives_back(quantities: [Quantity], index: Size) {
+  require index < quantities.size
+
+  claim if PackedBatch.of(quantities) returns batch {
+    batch.at(index).amount() == quantities[index].amount()
+      and batch.at(index).unit() == quantities[index].unit()
+  }
+}
+
 inline fn Entry.cell(self, top: Numerator) -> Cell? {
+  claim if result is some(cell) {
+    format_of(cell) == @stored_as
+      and Number.of(top_of(cell), @format.bottom * @multiple) == Number.of(top, @format.bottom)
+  }
+
   scaled = try top.checked_mul(@multiple)
+  proof arithmetic.equal_quotients(scaled, @format.bottom * @multiple, top, @format.bottom)
   if -largest_top <= scaled <= largest_top { cell_of(scaled, @stored_as) } else { none }
 }
 
@@ -95,6 +176,9 @@ internal fn PackedBatch.format(self, number: u16) -> Format { @entries[number].f
 
 // The slot that has this format's number, or else the free one where it belongs.
 inline fn PackedBatch.slot_for(self, format: Format) -> Size {
+  claim result < @slots.size
+  claim if @entries.get(@slots[result]) is some(entry) { entry.format == format }
+
   mask = @slots.size - 1
   var slot = format.hash() & mask
   while @entries.get(@slots[slot]) is some(entry) and entry.format != format {
@@ -121,8 +205,19 @@ inline fn Format.hash(self) -> Size {
   Size(((u64.wrap(parts) ^ @unit.dimension.bits()) *% 0x9e37_79b9_7f4a_7c15) >> 48)
 }
 
+// The batch holds the same quantities, and has at most some more entries.
+spec fn PackedBatch.extends(self, earlier: PackedBatch) -> Bool {
+  @cells == earlier.cells
+    and @unpacked == earlier.unpacked
+    and @entries.size >= earlier.entries.size
+    and every i, entry in earlier.entries { @entries[i] == entry }
+}
+
 // Returns the format's number, and adds it if it's new. It's `no_format` if there's no room.
 fn PackedBatch.enter(edit self, format: Format) -> u16 {
+  claim @extends(old self)
+  claim if @entries.get(result) is some(entry) { entry.format == format }
+
   known = @slots[@slot_for(format)]
   if known != no_format or @entries.size >= most_formats { return known }
 
@@ -137,6 +232,11 @@ fn PackedBatch.enter(edit self, format: Format) -> u16 {
 }
 
 fn PackedBatch.add(edit self, entry: Entry) -> u16 {
+  proved require @entries.size <= most_formats
+  proved require (@entries + [entry]).get(entry.stored_as) is some(stored)
+    and entry.can_use(stored.format)
+  claim @extends(old self) and @entries == old @entries + [entry] and result == old @entries.size
+
   number = u16(@entries.size)
   @slots[@slot_for(entry.format)] = number
   @entries.push(entry)
@@ -145,12 +245,16 @@ fn PackedBatch.add(edit self, entry: Entry) -> u16 {
 }
 
 fn PackedBatch.grow_slots(edit self) {
+  claim @extends(old self) and @entries == old @entries
+
   @slots = List.filled(@slots.size * 2, u16(no_format))
   for number in 0..@entries.size { @slots[@slot_for(@entries[number].format)] = u16(number) }
 }
 
 // The least power of ten that the denominator divides, up to as many places as instruments report.
 fn power_of_ten_over(bottom: Denominator) -> Denominator? {
+  claim if result is some(power) { power % bottom == 0 }
+
   for places in 0..=9 {
     if 10.pow(places) % bottom == 0 { return 10.pow(places) }
   }
@@ -168,7 +272,20 @@ internal fn Rows.size(self) -> Size {
   }
 }
 
+internal spec fn Rows.items(self) -> [Exact] {
+  opaque
+
+  claim result.size == @size()
+
+  match self {
+    :listed(quantities) => quantities.map(quantity => quantity.exact())
+    :packed(batch) => range_list(0, batch.size()).map(i => batch.item(i))
+  }
+}
+
 internal inline fn Rows.at(self, index: Int) -> Quantity {
+  claim 0 <= index < @size() and result.exact() == @items()[index]
+
   match self {
     :listed(quantities) => quantities[index]
     :packed(batch) => batch.at(index)
