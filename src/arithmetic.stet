@@ -272,3 +272,11 @@ pub proof fn bounds_give_order(a: Number, low: Number, b: Number, bound: Number)
   order_is_transitive(a, low, b)
   order_is_reversed(a, b)
 }
+
+pub proof fn negation_fits(a: Number) {
+  claim a.negated().fits() == a.fits()
+
+  divisors.sign_is_ignored(a.top, a.bottom)
+  divisors.sign_is_ignored(-a.top, a.bottom)
+  lowest_terms(-a.top, a.bottom)
+}

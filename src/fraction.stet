@@ -21,15 +21,32 @@ pub Fraction is Shown {
 }
 
 pub fn Fraction.new(numerator: Int, denominator: Int = 1) -> Fraction fails Problem {
+  claim if denominator == 0 {
+    fails :division_by_zero
+  } else {
+    quotient = Number.of(if denominator < 0 { -numerator } else { numerator }, denominator.abs())
+    if quotient.fits() { succeeds and result.number() == quotient } else { fails :overflow }
+  }
+
   if denominator == 0 { fail Problem.division_by_zero }
   reduce(ratio.fit(i128(numerator) * denominator.sign(), i128(denominator).abs()))
 }
 
 // Reads "12", "-25.4", "+1.15E-05" or "5/9" exactly.
-pub fn Fraction.parse(text: Str) -> Fraction fails Problem { reduce(numerals.parse(text)) }
+pub fn Fraction.parse(text: Str) -> Fraction fails Problem {
+  spec written = numerals.written(text.bytes)
+  claim if succeeds { written succeeds and result.number() == written.number() }
+  claim if written succeeds and written.is_readable() { succeeds }
+
+  reduce(numerals.parse(text))
+}
 
 // Returns -1, 0 or 1, as self is less than, equal to or greater than the other.
-pub fn Fraction.compare(self, other: Fraction) -> Int { @ratio().compare(other.ratio()) }
+pub fn Fraction.compare(self, other: Fraction) -> Int {
+  claim result == @number().order(other.number())
+
+  @ratio().compare(other.ratio())
+}
 
 internal spec fn Fraction.exact(self) -> Rational {
   Rational { top: @numerator, bottom: @denominator }

@@ -1,6 +1,72 @@
 // Reads numbers as instruments and data sheets write them.
+import ./arithmetic { Number }
 import ./problem { Problem }
 import ./ratio { Denominator, Ratio }
+
+part proofs/numerals
+
+// A number as it's written, with every digit and before anything cancels.
+pub spec data Written { top: Int, bottom: Int } where bottom > 0
+
+pub spec fn Written.number(self) -> Number { Number.of(@top, @bottom) }
+
+// A number that's written this way is never refused.
+pub spec fn Written.is_readable(self) -> Bool {
+  @top.abs() < 1 << 127 and @bottom < 1 << 127 and @number().fits()
+}
+
+// What a text means: a sign, and then either a quotient or a decimal.
+pub spec fn written(text: [u8]) -> Written fails Problem {
+  size = written_size(unsigned(text))
+  Written { ..size, top: sign_of(text) * size.top }
+}
+
+spec fn written_size(text: [u8]) -> Written fails Problem {
+  opaque
+
+  (above, below) = text.cut('/')
+  if below is some(bottom) { written_quotient(above, bottom) } else { written_decimal(text) }
+}
+
+spec fn written_quotient(above: [u8], below: [u8]) -> Written fails Problem {
+  if above.size == 0 or below.size == 0 or not (are_digits(above) and are_digits(below)) {
+    fail :not_a_number
+  }
+
+  if value_of_digits(below, 10) == 0 { fail :division_by_zero }
+  Written { top: value_of_digits(above, 10), bottom: value_of_digits(below, 10) }
+}
+
+spec fn written_decimal(text: [u8]) -> Written fails Problem {
+  (mantissa, after_e) = text.cut(if text.has('E') { 'E' } else { 'e' })
+  (whole, after_point) = mantissa.cut('.')
+  (exponent, places) = (after_e else "0".bytes, after_point else [])
+  if not (are_digits(whole) and are_digits(places) and are_digits(unsigned(exponent)))
+      or whole.size + places.size == 0
+      or unsigned(exponent).size == 0 {
+    fail :not_a_number
+  }
+
+  shift = sign_of(exponent) * value_of_digits(unsigned(exponent), 10) - places.size
+  shifted(value_of_digits(whole + places, 10), shift)
+}
+
+// Is digits * 10^shift, since pow10 of a negative number is 1.
+spec fn shifted(digits: Int, shift: Int) -> Written {
+  Written { top: digits * pow10(shift), bottom: pow10(-shift) }
+}
+
+spec fn are_digits(text: [u8]) -> Bool {
+  every byte in text { '0' <= byte <= '9' }
+}
+
+spec fn sign_of(text: [u8]) -> Int {
+  if text.first() == '-' { -1 } else { 1 }
+}
+
+spec fn unsigned(text: [u8]) -> [u8] {
+  if text.first() == '-' or text.first() == '+' { text[1..] } else { text }
+}
 
 // A number with this many digits always fits.
 const most_digits = 18
@@ -8,21 +74,53 @@ const powers_of_ten: List<Denominator> = List.filled_by(most_digits + 1, n => 10
 
 // The usual kind of number, such as "-25.40", isn't reduced, so all that an instrument reports has
 // the same denominator.
-pub fn parse(text: Str) -> Ratio { unsigned_decimal(text) else parse_signed(text) }
+pub fn parse(text: Str) -> Ratio {
+  spec expected = written(text.bytes)
+  claim if expected fails problem { fails problem }
+  claim if expected succeeds {
+    if succeeds { result.number() == expected.number() } else { fails :overflow }
+  }
+
+  claim if expected succeeds and expected.is_readable() { succeeds }
+
+  unsigned_decimal(text) else parse_signed(text)
+}
 
 fn parse_signed(text: Str) -> Ratio {
+  spec expected = written(text.bytes)
+  claim if expected fails problem { fails problem }
+  claim if expected succeeds {
+    if succeeds { result.number() == expected.number() } else { fails :overflow }
+  }
+
+  claim if expected succeeds and expected.is_readable() { succeeds }
+
   (is_negative, rest) = split_sign(text)
-  size = unsigned_decimal(rest) else return parse_any(text)
+  proof sign_is_applied(text.bytes)
+  size = unsigned_decimal(rest) else parse_any(rest)
   if is_negative { size.negated() } else { size }
 }
 
 inline fn unsigned_decimal(text: [u8]) -> Ratio? {
+  claim if result is some(size) {
+    unsigned(text) == text
+      and written_size(text) returns expected
+      and expected.top == size.top
+      and expected.bottom == size.bottom
+  }
+
   if text.size > most_digits { return none }
   var digits = 0, after_point = 0
   for i, byte in text {
+    invariant is_plain(text[..i], after_point)
+    invariant digits == value_of_digits(without_point(text[..i], after_point), 10)
+
     if byte.is_digit() {
+      prove without_point(text[..i + 1], after_point)
+        == without_point(text[..i], after_point) + [byte]
       digits = digits * 10 + (byte - '0')
     } else if byte == '.' and after_point == 0 {
+      prove without_point(text[..i + 1], i + 1) == text[..i]
       after_point = i + 1
     } else {
       return none
@@ -31,17 +129,34 @@ inline fn unsigned_decimal(text: [u8]) -> Ratio? {
 
   if text.size == Int(after_point > 0) { return none }
   places = if after_point == 0 { 0 } else { text.size - after_point }
+  proof plain_decimal(text, after_point)
+  prove powers_of_ten[places] == pow10(places) by { cases places }
   Ratio { top: digits, bottom: powers_of_ten[places] }
 }
 
+// Reads any number that has no sign.
 fn parse_any(text: Str) -> Ratio {
-  (is_negative, rest) = split_sign(text)
-  (above, below) = rest.cut('/')
-  size = if below is some(bottom) { parse_quotient(above, bottom) } else { parse_decimal(above) }
-  if is_negative { size.negated() } else { size }
+  spec expected = written_size(text.bytes)
+  claim if expected fails problem { fails problem }
+  claim if expected succeeds {
+    if succeeds { result.number() == expected.number() } else { fails :overflow }
+  }
+
+  claim if expected succeeds and expected.is_readable() { succeeds }
+
+  (above, below) = text.cut('/')
+  if below is some(bottom) { parse_quotient(above, bottom) } else { parse_decimal(text) }
 }
 
 fn parse_quotient(above: Str, below: Str) -> Ratio {
+  spec expected = written_quotient(above.bytes, below.bytes)
+  claim if expected fails problem { fails problem }
+  claim if expected succeeds {
+    if succeeds { result.number() == expected.number() } else { fails :overflow }
+  }
+
+  claim if expected succeeds and expected.is_readable() { succeeds }
+
   if not (is_digits(above) and is_digits(below)) { fail Problem.not_a_number }
   bottom = append_digits(0, below)
   if bottom == 0 { fail Problem.division_by_zero }
@@ -49,20 +164,53 @@ fn parse_quotient(above: Str, below: Str) -> Ratio {
 }
 
 fn parse_decimal(text: Str) -> Ratio {
+  spec expected = written_decimal(text.bytes)
+  claim if expected fails problem { fails problem }
+  claim if expected succeeds {
+    if succeeds { result.number() == expected.number() } else { fails :overflow }
+  }
+
+  claim if expected succeeds and expected.is_readable() { succeeds }
+
   (mantissa, exponent) = if text.has('E') { text.cut('E') } else { text.cut('e') }
   (is_small, power) = split_sign(exponent else "0")
   (whole, after_point) = mantissa.cut('.')
-  var places = after_point else ""
+  places = after_point else ""
   if not (is_digits(power) and is_all_digits(whole) and is_all_digits(places))
       or whole.size + places.size == 0 {
     fail Problem.not_a_number
   }
 
-  // Padding mustn't make a number overflow.
-  while places.strip_suffix("0") is some(shorter) { places = shorter }
+  scientific(whole, places, is_small, power)
+}
 
+// Returns whole.places times 10 to the power, or divided by that if it `is_small`.
+fn scientific(whole: Str, all_places: Str, is_small: Bool, power: Str) -> Ratio {
+  proved require are_digits(whole.bytes), are_digits(all_places.bytes), are_digits(power.bytes)
+
+  spec exponent = (if is_small { -1 } else { 1 }) * value_of_digits(power.bytes, 10)
+  spec expected = decimal_of(whole.bytes, all_places.bytes, exponent)
+  claim if succeeds { result.number() == expected.number() } else { fails :overflow }
+  claim if expected.is_readable() { succeeds }
+
+  // Padding mustn't make a number overflow.
+  var places = all_places
+  while places.strip_suffix("0") is some(shorter) {
+    invariant are_digits(places.bytes)
+    invariant is_no_longer(decimal_of(whole.bytes, places.bytes, exponent), expected)
+
+    proof zero_is_dropped(whole.bytes, shorter.bytes, exponent)
+    places = shorter
+  }
+
+  proof digits_are_joined(whole.bytes, places.bytes)
+  proof outgrows_its_parts(value_of_digits(whole.bytes + places.bytes, 10), exponent - places.size)
   digits = append_digits(append_digits(0, whole), places)
-  if digits == 0 { return Ratio { top: 0, bottom: 1 } }
+  if digits == 0 {
+    proof arithmetic.equal_quotients(0, 1, 0, pow10(places.size - exponent))
+    return Ratio { top: 0, bottom: 1 }
+  }
+
   steps = append_digits(0, power)
   shift =
     (if is_small { -steps } else { steps }).checked_sub(places.size) else fail Problem.overflow
@@ -74,15 +222,30 @@ fn parse_decimal(text: Str) -> Ratio {
 }
 
 fn split_sign(text: Str) -> (Bool, Str) {
+  claim result.0 == (sign_of(text.bytes) < 0) and result.1.bytes == unsigned(text.bytes)
+
   if text.strip_prefix("-") is some(rest) { (true, rest) } else { (false, text.trim_prefix("+")) }
 }
 
-fn is_all_digits(text: Str) -> Bool { text.bytes.all(byte => byte.is_digit()) }
+fn is_all_digits(text: Str) -> Bool {
+  claim result == are_digits(text.bytes)
+
+  text.bytes.all(byte => byte.is_digit())
+}
+
 fn is_digits(text: Str) -> Bool { not text.is_empty() and is_all_digits(text) }
 
 fn append_digits(start: i128, digits: Str) -> i128 {
+  proved require start >= 0, are_digits(digits.bytes)
+
+  spec expected = appended(start, digits.bytes)
+  claim if expected < 1 << 127 { succeeds and result == expected } else { fails :overflow }
+
   var number = start
-  for byte in digits.bytes {
+  for i, byte in digits.bytes {
+    invariant number == appended(start, digits.bytes[..i])
+
+    proof one_more_digit(start, digits.bytes, i)
     number = number.checked_mul(10)?.checked_add(Int(byte) - '0') else fail Problem.overflow
   }
 
@@ -93,8 +256,13 @@ fn append_digits(start: i128, digits: Str) -> i128 {
 fn append_zeros(start: i128, count: i128) -> i128 {
   require start > 0
 
+  spec expected = start * pow10(count)
+  claim if expected < 1 << 127 { succeeds and result == expected } else { fails :overflow }
+
   var number = start, left = count
   while left > 0 {
+    invariant number > 0 and number * pow10(left) == expected
+
     number = number.checked_mul(10) else fail Problem.overflow
     left -= 1
   }

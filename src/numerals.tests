@@ -1,7 +1,12 @@
 import sim
 
+fn long_way(text: Str) -> Ratio {
+  (is_negative, rest) = split_sign(text)
+  if is_negative { parse_any(rest).negated() } else { parse_any(rest) }
+}
+
 fn expect_same_as_long_way(text: Str) {
-  expected = parse_any(text) catch problem {
+  expected = long_way(text) catch problem {
     expect parse(text) fails found and found == problem
     return
   }

@@ -28,6 +28,13 @@ pub fn Quantity.unit(self) -> Unit { @unit }
 
 // Reads the amount as Fraction.parse does.
 pub inline fn Quantity.parse(amount: Str, unit: Unit) -> Quantity fails Problem {
+  spec written = numerals.written(amount.bytes)
+  claim if succeeds {
+    written succeeds and result.amount().number() == written.number() and result.unit() == unit
+  }
+
+  claim if written succeeds and written.is_readable() { succeeds }
+
   Quantity { amount: numerals.parse(amount), unit }
 }
 
