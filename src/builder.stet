@@ -59,47 +59,66 @@ pub fn Builder.input(edit self) -> Operand {
 }
 
 pub fn Builder.constant(edit self, quantity: Quantity) -> Operand {
-  register = Register(@first_register + @registers.size)
+  claim result.register == (old self).next_register() and @code == old @code
+  claim @registers == old @registers + [Value.of(quantity)]
+
+  register = @next_register()
   @registers.push(Value.of(quantity))
   @roles.push(:fixed)
   Operand { register }
 }
 
 pub fn Builder.add(edit self, left: Operand, right: Operand) -> Operand fails Fault {
-  result = @temporary()
-  @code.push(:add(result.register, @register(left), @register(right)))
-  result
+  claim succeeds == ((old self).can_use(left) and (old self).can_use(right))
+  claim if succeeds {
+    @has_emitted(old self, result, :add(result.register, left.register, right.register))
+  }
+
+  @emit(:add(@next_register(), @register(left), @register(right)))
 }
 
 pub fn Builder.subtract(edit self, left: Operand, right: Operand) -> Operand fails Fault {
-  result = @temporary()
-  @code.push(:subtract(result.register, @register(left), @register(right)))
-  result
+  claim succeeds == ((old self).can_use(left) and (old self).can_use(right))
+  claim if succeeds {
+    @has_emitted(old self, result, :subtract(result.register, left.register, right.register))
+  }
+
+  @emit(:subtract(@next_register(), @register(left), @register(right)))
 }
 
 pub fn Builder.multiply(edit self, left: Operand, right: Operand) -> Operand fails Fault {
-  result = @temporary()
-  @code.push(:multiply(result.register, @register(left), @register(right)))
-  result
+  claim succeeds == ((old self).can_use(left) and (old self).can_use(right))
+  claim if succeeds {
+    @has_emitted(old self, result, :multiply(result.register, left.register, right.register))
+  }
+
+  @emit(:multiply(@next_register(), @register(left), @register(right)))
 }
 
 pub fn Builder.divide(edit self, left: Operand, right: Operand) -> Operand fails Fault {
-  result = @temporary()
-  @code.push(:divide(result.register, @register(left), @register(right)))
-  result
+  claim succeeds == ((old self).can_use(left) and (old self).can_use(right))
+  claim if succeeds {
+    @has_emitted(old self, result, :divide(result.register, left.register, right.register))
+  }
+
+  @emit(:divide(@next_register(), @register(left), @register(right)))
 }
 
 pub fn Builder.absolute(edit self, operand: Operand) -> Operand fails Fault {
-  result = @temporary()
-  @code.push(:absolute(result.register, @register(operand)))
-  result
+  claim succeeds == (old self).can_use(operand)
+  claim if succeeds {
+    @has_emitted(old self, result, :absolute(result.register, operand.register))
+  }
+
+  @emit(:absolute(@next_register(), @register(operand)))
 }
 
 // Instructions convert by themselves. Use this to insist on a dimension, or to bring a long
 // product's scale back to a usual size before it overflows.
 pub fn Builder.convert(edit self, operand: Operand, unit: Unit) -> Operand fails Fault {
+  source = @register(operand)
   result = @constant(Quantity(fraction.zero, unit))
-  @code.push(:convert(result.register, @register(operand)))
+  @code.push(:convert(result.register, source))
   result
 }
 
@@ -112,21 +131,25 @@ pub fn Builder.call(edit self, name: Str, arguments: [Operand]) -> Operand fails
   @code.push(:call(callee.entry))
 
   // The next call would overwrite the callee's own register.
-  result = @temporary()
-  @code.push(:move(result.register, callee.output))
-  result
+  @emit(:move(@next_register(), callee.output))
 }
 
 // An operand that `set` can change. Each instruction that uses it sees what it holds at the time.
 pub fn Builder.variable(edit self, initial: Operand) -> Operand fails Fault {
-  result = @temporary()
-  @code.push(:move(result.register, @register(initial)))
+  claim succeeds == (old self).can_use(initial)
+  claim if succeeds {
+    @has_emitted(old self, result, :move(result.register, initial.register))
+  }
+
+  result = @emit(:move(@next_register(), @register(initial)))
   @roles[result.register - @first_register] = :variable
   result
 }
 
 // The variable takes on the operand's unit as well as its amount.
 pub fn Builder.set(edit self, variable: Operand, operand: Operand) fails Fault {
+  claim @code == old @code + if succeeds { [:set(variable.register, operand.register)] } else { [] }
+
   if @role(variable) != :variable { fail @fault(:not_a_variable) }
   @code.push(:set(variable.register, @register(operand)))
 }
@@ -185,7 +208,7 @@ pub fn Builder.for_each_row<E>(edit self, width: Width, body: fn(edit Builder, [
   @code.push(:open_batch(width))
   start = @here()
   load = @reserve()
-  first = Register(@first_register + @registers.size)
+  first = @next_register()
   @block((edit pass) => {
     row = List.filled_by(width, _ => pass.temporary())
     body(edit pass, row)
@@ -204,6 +227,26 @@ fn Builder.block<E>(edit self, body: fn(edit Builder) fails E) fails E {
 }
 
 fn Builder.here(self) -> Address { Address(@first_address + @code.size) }
+fn Builder.next_register(self) -> Register { Register(@first_register + @registers.size) }
+
+// Adds an instruction that writes the next register. Its operands have been checked by now, before
+// that register exists, so it can't be one of them.
+fn Builder.emit(edit self, op: Op) -> Operand {
+  @code.push(op)
+  @temporary()
+}
+
+// Just that instruction was added, and its result has a register that nothing else had.
+spec fn Builder.has_emitted(self, earlier: Builder, result: Operand, op: Op) -> Bool {
+  @code == earlier.code + [op]
+    and result.register == earlier.first_register + earlier.registers.size
+    and @registers.size > earlier.registers.size
+    and @registers[..earlier.registers.size] == earlier.registers
+}
+
+spec fn Builder.can_use(self, operand: Operand) -> Bool {
+  @roles.get(operand.register - @first_register) is some(role) and role != :ended
+}
 
 // Holds a place in the code for a jump whose target isn't known yet.
 fn Builder.reserve(edit self) -> Size {

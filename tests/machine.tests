@@ -112,3 +112,18 @@ test "an operand of another procedure is refused, and nothing is defined" {
 
   expect machine.run("second", [q("1", inch)], inch) fails Fault { problem: :not_defined, .. }
 }
+
+// It once named the sum's own register, so each run added to what the last one had left.
+test "an operand from another machine can't stand for the result that it's used in" {
+  var machine = Machine(), other = Machine(), leaked = List<Operand>()
+  other.define("twice", (edit f) => {
+    x = f.input()
+    leaked.push(f.add(x, x))
+    leaked[0]
+  })
+
+  expect machine.define("sum", (edit f) => f.add(f.input(), leaked[0])) fails Fault {
+    problem: :out_of_scope,
+    ..,
+  }
+}
