@@ -27,12 +27,7 @@ pub unique type Builder {
 }
 
 // What Machine.define adds to the machine.
-internal data Compiled {
-  registers: List<Value>,
-  code: List<Op>,
-  inputs: List<Register>,
-  output: Register,
-}
+internal data Compiled { registers: List<Value>, code: List<Op>, inputs: List<Register> }
 
 internal fn Builder.new(
   name: Str,
@@ -47,8 +42,8 @@ internal fn Builder.finish(take self, result: Operand) -> Compiled {
   // A block's closure failed, and the caller carried on, so a jump has no target.
   if @open_blocks != 0 { fail @fault(:unfinished_block) }
 
-  output = @register(result)
-  Compiled { registers: @registers, code: @code + [:leave], inputs: @inputs, output }
+  code = @code + [:leave(@register(result))]
+  Compiled { registers: @registers, code, inputs: @inputs }
 }
 
 // Declares the procedure's next argument.
@@ -116,10 +111,16 @@ pub fn Builder.absolute(edit self, operand: Operand) -> Operand fails Fault {
 // Instructions convert by themselves. Use this to insist on a dimension, or to bring a long
 // product's scale back to a usual size before it overflows.
 pub fn Builder.convert(edit self, operand: Operand, unit: Unit) -> Operand fails Fault {
+  claim succeeds == (old self).can_use(operand)
+  claim if succeeds {
+    target = (old self).next_register()
+    @has_emitted(old self, result, :convert(result.register, operand.register, target))
+      and @registers[target - @first_register].unit == unit
+  }
+
   source = @register(operand)
-  result = @constant(Quantity(fraction.zero, unit))
-  @code.push(:convert(result.register, source))
-  result
+  target = @constant(Quantity(fraction.zero, unit))
+  @emit(:convert(@next_register(), source, target.register))
 }
 
 // Calls a procedure that's already defined.
@@ -128,10 +129,7 @@ pub fn Builder.call(edit self, name: Str, arguments: [Operand]) -> Operand fails
   callee.check_arguments(name, arguments.size)
   sources = arguments.map(argument => @register(argument))
   for i, input in callee.inputs { @code.push(:move(input, sources[i])) }
-  @code.push(:call(callee.entry))
-
-  // The next call would overwrite the callee's own register.
-  @emit(:move(@next_register(), callee.output))
+  @emit(:call(@next_register(), callee.entry))
 }
 
 // An operand that `set` can change. Each instruction that uses it sees what it holds at the time.
@@ -239,7 +237,7 @@ fn Builder.emit(edit self, op: Op) -> Operand {
 // Just that instruction was added, and its result has a register that nothing else had.
 spec fn Builder.has_emitted(self, earlier: Builder, result: Operand, op: Op) -> Bool {
   @code == earlier.code + [op]
-    and result.register == earlier.first_register + earlier.registers.size
+    and result.register == @first_register + @registers.size - 1
     and @registers.size > earlier.registers.size
     and @registers[..earlier.registers.size] == earlier.registers
 }
@@ -250,7 +248,7 @@ spec fn Builder.can_use(self, operand: Operand) -> Bool {
 
 // Holds a place in the code for a jump whose target isn't known yet.
 fn Builder.reserve(edit self) -> Size {
-  @code.push(:leave)
+  @code.push(:jump(0))
   @code.size - 1
 }
 

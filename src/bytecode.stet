@@ -33,8 +33,8 @@ pub type Op =
   | multiply(Register, Register, Register)
   | divide(Register, Register, Register)
   | absolute(Register, Register)
-  // Converts to the unit that the first register already has.
-  | convert(Register, Register)
+  // Converts to the unit of the last register, which is a constant.
+  | convert(Register, Register, Register)
   | move(Register, Register)
   // A move to a variable.
   | set(Register, Register)
@@ -45,12 +45,17 @@ pub type Op =
   | open_batch(Width)
   // Loads the next row into registers from this one on, or jumps if there are no more.
   | next_row(Register, Width, Address)
-  | call(Address)
-  | leave
+  // The callee's `leave` writes the register.
+  | call(Register, Address)
+  // Ends a procedure, whose result is in this register.
+  | leave(Register)
+
+// A call that hasn't returned yet.
+pub data Call { entry: Address, resume: Address, result: Register }
 
 pub data Instruction { op: Op, memo: Memo }
 
-pub data Procedure { entry: Address, inputs: List<Register>, output: Register }
+pub data Procedure { entry: Address, inputs: List<Register> }
 
 pub fn position(procedures: Map<Text, Procedure>, name: Str) -> Size {
   procedures.position(name) else fail Fault { problem: :not_defined, procedure: name }

@@ -54,7 +54,9 @@ fn adds_to(op: Op, variable: Register, sum: Register) -> Bool {
 fn registers_of(op: Op) -> List<Register> {
   match op {
     :add(to, a, b) | :subtract(to, a, b) | :multiply(to, a, b) | :divide(to, a, b) => [to, a, b]
-    :absolute(a, b) | :convert(a, b) | :move(a, b) | :set(a, b) | :jump_unless(a, _, b, _) => [a, b]
-    :jump(_) | :repeat(_) | :open_batch(_) | :next_row(_, _, _) | :call(_) | :leave => []
+    :convert(to, a, b) => [to, a, b]
+    :absolute(a, b) | :move(a, b) | :set(a, b) | :jump_unless(a, _, b, _) => [a, b]
+    :call(a, _) | :leave(a) => [a]
+    :jump(_) | :repeat(_) | :open_batch(_) | :next_row(_, _, _) => []
   }
 }

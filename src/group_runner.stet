@@ -4,7 +4,7 @@
 // It never reports a fault. A row that it can't finish, for whatever reason, is left over for the
 // Processor to run by itself.
 import ./assumption { Assumption }
-import ./bytecode { Address, Comparison, Instruction, Register }
+import ./bytecode { Address, Call, Comparison, Instruction, Register }
 import ./carried { Carried }
 import ./chunk { Chunk, Row, Sizes }
 import ./column { Amounts, Column }
@@ -59,7 +59,8 @@ pub type GroupRunner {
   pub sheet: Sheet = Sheet(),
   columns: Sparse<Column>,
   memos: Sparse<Memo>,
-  resumes: List<Address> = [],
+  calls: List<Call> = [],
+  output: Register = 0,
 
   // Where rows part at a branch, the run follows most of them. The rest stay in the columns, but
   // are no longer active, and are run again as a smaller group.
@@ -157,14 +158,14 @@ fn GroupRunner.write(edit self, register: Register, column: Column) {
   @columns.get_or_add(register, () => column) = column
 }
 
-// What the register holds, as amounts of the unit.
-pub fn GroupRunner.result(edit self, register: Register, unit: Unit, edit memo: Memo) -> Amounts {
-  column.convert(@read(register), unit, edit memo, edit @sheet).amounts
+// The procedure's results, as amounts of the unit.
+pub fn GroupRunner.result(edit self, unit: Unit, edit memo: Memo) -> Amounts {
+  column.convert(@read(@output), unit, edit memo, edit @sheet).amounts
 }
 
 fn GroupRunner.execute(edit self) {
   var next: Int = @job.entry, passes = 0
-  @resumes.clear()
+  @calls.clear()
   @additions.clear()
   Carried { totals, limits } = @job.carried
   for _ in 0..most_steps {
@@ -182,7 +183,7 @@ fn GroupRunner.execute(edit self) {
       :multiply(to, a, b) => @calculate(at, to, a, b, column.multiply)
       :divide(to, a, b) => @calculate(at, to, a, b, column.divide)
       :absolute(to, a) => @write(to, column.absolute(@read(a), edit @sheet))
-      :convert(to, a) => @calculate(at, to, a, to, (x, target, edit memo, edit sheet) => {
+      :convert(to, a, b) => @calculate(at, to, a, b, (x, target, edit memo, edit sheet) => {
         column.convert(x, target.unit, edit memo, edit sheet)
       })
       :set(to, _) if limits.has(to) => break
@@ -200,11 +201,16 @@ fn GroupRunner.execute(edit self) {
       }
       :open_batch(_) => break
       :next_row(_, _, _) => return
-      :call(target) => {
-        @resumes.push(Address(next))
+      :call(result, target) => {
+        @calls.push(Call { entry: target, resume: Address(next), result })
         next = target
       }
-      :leave => next = @resumes.pop() else return
+      :leave(output) => {
+        @output = output
+        call = @calls.pop() else return
+        @write(call.result, @read(output))
+        next = call.resume
+      }
     }
   }
 

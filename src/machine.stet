@@ -39,7 +39,7 @@ pub fn Machine.define<E>(edit self, name: Str, body: fn(edit Builder) -> Operand
   var builder = Builder(name, @procedures, @processor.registers.size, entry)
   result = body(edit builder)
   compiled = builder.finish(result)
-  @procedures[name] = Procedure { entry, inputs: compiled.inputs, output: compiled.output }
+  @procedures[name] = Procedure { entry, inputs: compiled.inputs }
   @processor.load(compiled.code, compiled.registers)
 }
 

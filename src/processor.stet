@@ -1,5 +1,5 @@
 // Runs bytecode.
-import ./bytecode { Address, Instruction, Op, Procedure, Register }
+import ./bytecode { Address, Call, Instruction, Op, Procedure, Register }
 import ./carried { Carried }
 import ./chunk { Sizes }
 import ./conversion { Memo }
@@ -13,9 +13,6 @@ import ./unit { Unit }
 import ./value { Value }
 
 const nothing_carried = Carried {}
-
-// A call that hasn't returned yet.
-pub data Call { entry: Address, resume: Address }
 
 // A loop over the batch that hasn't ended yet.
 pub data Loop { row: Int = -1, shortcut: Box<Shortcut>? }
@@ -61,8 +58,8 @@ pub fn Processor.run(
   @calls.clear()
   @loops.clear()
   for i, register in procedure.inputs { @registers[register] = Value.of(arguments.at(first + i)) }
-  @execute(procedure.entry, batch)
-  fraction.reduce(value.convert(@registers[procedure.output], unit, edit @output_memo).amount)
+  output = @execute(procedure.entry, batch)
+  fraction.reduce(value.convert(@registers[output], unit, edit @output_memo).amount)
 }
 
 // Runs the procedure on groups of the rows from `first` on. Returns the rows that it has no result
@@ -84,13 +81,14 @@ pub fn Processor.run_groups(
     sizes: @sizes,
   }
 
-  output = Output { register: procedure.output, unit, memo: @output_memo }
+  output = Output { unit, memo: @output_memo }
   remainder = row_results.fill(edit results, first, rows, job, @registers, output)
   @factors_for_groups += remainder.factors_computed
   remainder.rows
 }
 
-fn Processor.execute(edit self, entry: Address, batch: Rows) {
+// Returns the register that has the result.
+fn Processor.execute(edit self, entry: Address, batch: Rows) -> Register {
   edit code = @code[..]
   edit registers = @registers[..]
   var next: Int = entry, passes = 0
@@ -104,7 +102,8 @@ fn Processor.execute(edit self, entry: Address, batch: Rows) {
       :multiply(to, a, b) => registers[to] = value.multiply(registers[a], registers[b], edit memo)
       :divide(to, a, b) => registers[to] = value.divide(registers[a], registers[b], edit memo)
       :absolute(to, a) => registers[to] = value.absolute(registers[a])
-      :convert(to, a) => registers[to] = value.convert(registers[a], registers[to].unit, edit memo)
+      :convert(to, a, b) =>
+        registers[to] = value.convert(registers[a], registers[b].unit, edit memo)
       :move(to, a) | :set(to, a) => registers[to] = registers[a]
       :jump(target) => next = target
       :jump_unless(a, comparison, b, target) => {
@@ -136,12 +135,13 @@ fn Processor.execute(edit self, entry: Address, batch: Rows) {
           next = end
         }
       }
-      :call(target) => {
-        @calls.push(Call { entry: target, resume: Address(next) })
+      :call(result, target) => {
+        @calls.push(Call { entry: target, resume: Address(next), result })
         next = target
       }
-      :leave => {
-        call = @calls.pop() else return
+      :leave(output) => {
+        call = @calls.pop() else return output
+        registers[call.result] = registers[output]
         next = call.resume
       }
     }

@@ -1,6 +1,5 @@
 // Works out a result for each row of a long batch, by groups and on several threads.
 import parallel
-import ./bytecode { Register }
 import ./chunk { Row }
 import ./conversion { Memo }
 import ./fraction { Fraction }
@@ -13,8 +12,8 @@ import ./value { Value }
 // The rows that still need a result, in order.
 pub data Remainder { rows: List<Size> = [], factors_computed: Int = 0 }
 
-// Where a row's result is, and the unit that it's wanted in.
-pub data Output { register: Register, unit: Unit, memo: Memo }
+// The unit that the results are wanted in.
+pub data Output { unit: Unit, memo: Memo }
 
 // Fills in what results it can, from the row `first` on.
 pub fn fill(
@@ -51,7 +50,7 @@ fn fill_chunk(
   left_over = chunk.with_chunk(rows, job.inputs.size, start, start + results.size, part => {
     // A row that isn't active gets a wrong result here, which is replaced when it's run again.
     runner.run(part, (edit done, group) => {
-      amounts = done.result(output.register, output.unit, edit memo)
+      amounts = done.result(output.unit, edit memo)
       lowest_terms.for_each(amounts, done.sheet, (i, result) => results[group[i]] = result)
     })
   })
