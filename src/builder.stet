@@ -1,5 +1,6 @@
 import ./bytecode { Address, Comparison, Op, Procedure, Register, Width }
 import ./fraction
+import ./lifetimes { Span }
 import ./problem { Fault, Problem }
 import ./quantity { Quantity }
 import ./unit { Unit }
@@ -12,6 +13,9 @@ pub type Operand { register: Register }
 // A register ends with its block. If the block didn't run, it would hold an earlier run's value.
 type Role = fixed | variable | ended
 
+// Where a register's span ends until its block does.
+const not_ended = Address.max_value()
+
 // Records a procedure's instructions, one call at a time. Units are checked when it runs, since
 // they come with its inputs. It's unique because whatever was added to a copy would be lost.
 pub unique type Builder {
@@ -21,13 +25,22 @@ pub unique type Builder {
   first_address: Size,
   registers: List<Value> = [],
   roles: List<Role> = [],
+  is_constant: List<Bool> = [],
+  spans: List<Span> = [],
+  argument_spans: List<Span> = [],
   inputs: List<Register> = [],
   code: List<Op> = [],
   open_blocks: Int = 0,
 }
 
 // What Machine.define adds to the machine.
-internal data Compiled { registers: List<Value>, code: List<Op>, inputs: List<Register> }
+internal data Compiled {
+  procedure: Procedure,
+  code: List<Op>,
+  registers: List<Value>,
+  is_constant: List<Bool>,
+  spans: List<Span>,
+}
 
 internal fn Builder.new(
   name: Str,
@@ -43,7 +56,19 @@ internal fn Builder.finish(take self, result: Operand) -> Compiled {
   if @open_blocks != 0 { fail @fault(:unfinished_block) }
 
   code = @code + [:leave(@register(result))]
-  Compiled { registers: @registers, code, inputs: @inputs }
+  (entry, end) = (Address(@first_address), @here() + 1)
+  var spans = @spans.map(span => Span { ..span, until: min(span.until, end) })
+  for register in @inputs {
+    spans[register - @first_register] = Span { register, from: entry, until: end }
+  }
+
+  Compiled {
+    procedure: Procedure { entry, inputs: @inputs },
+    code,
+    registers: @registers,
+    is_constant: @is_constant,
+    spans: spans + @argument_spans,
+  }
 }
 
 // Declares the procedure's next argument.
@@ -57,9 +82,20 @@ pub fn Builder.constant(edit self, quantity: Quantity) -> Operand {
   claim result.register == (old self).next_register() and @code == old @code
   claim @registers == old @registers + [Value.of(quantity)]
 
+  @add_register(quantity, is_constant: true)
+}
+
+fn Builder.add_register(edit self, quantity: Quantity, is_constant: Bool) -> Operand {
   register = @next_register()
   @registers.push(Value.of(quantity))
   @roles.push(:fixed)
+  @is_constant.push(is_constant)
+  @spans.push(Span {
+    register,
+    from: @here(),
+    until: if is_constant { @here() } else { not_ended },
+  })
+
   Operand { register }
 }
 
@@ -128,7 +164,12 @@ pub fn Builder.call(edit self, name: Str, arguments: [Operand]) -> Operand fails
   callee = @procedures.value_at(bytecode.position(@procedures, name))
   callee.check_arguments(name, arguments.size)
   sources = arguments.map(argument => @register(argument))
-  for i, input in callee.inputs { @code.push(:move(input, sources[i])) }
+  after_call = @here() + Address(sources.size) + 1
+  for i, register in callee.inputs {
+    @code.push(:move(register, sources[i]))
+    @argument_spans.push(Span { register, from: @here(), until: after_call })
+  }
+
   @emit(:call(@next_register(), callee.entry))
 }
 
@@ -222,6 +263,8 @@ fn Builder.block<E>(edit self, body: fn(edit Builder) fails E) fails E {
   body(edit self)
   @open_blocks -= 1
   @roles[first..].fill(:ended)
+  end = @here()
+  for edit span in @spans[first..] { span.until = min(span.until, end) }
 }
 
 fn Builder.here(self) -> Address { Address(@first_address + @code.size) }
@@ -253,7 +296,9 @@ fn Builder.reserve(edit self) -> Size {
 }
 
 // A register that's always written before it's read, so what it starts with doesn't matter.
-fn Builder.temporary(edit self) -> Operand { @constant(Quantity(fraction.zero, Unit.number())) }
+fn Builder.temporary(edit self) -> Operand {
+  @add_register(Quantity(fraction.zero, Unit.number()), is_constant: false)
+}
 
 fn Builder.register(self, operand: Operand) -> Register {
   _ = @role(operand)

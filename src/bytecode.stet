@@ -55,6 +55,8 @@ pub data Call { entry: Address, resume: Address, result: Register }
 
 pub data Instruction { op: Op, memo: Memo }
 
+pub spec fn ops_of(code: [Instruction]) -> [Op] { code.map(instruction => instruction.op) }
+
 pub data Procedure { entry: Address, inputs: List<Register> }
 
 pub fn position(procedures: Map<Text, Procedure>, name: Str) -> Size {

@@ -39,8 +39,8 @@ pub fn Machine.define<E>(edit self, name: Str, body: fn(edit Builder) -> Operand
   var builder = Builder(name, @procedures, @processor.registers.size, entry)
   result = body(edit builder)
   compiled = builder.finish(result)
-  @procedures[name] = Procedure { entry, inputs: compiled.inputs }
-  @processor.load(compiled.code, compiled.registers)
+  @processor.load(compiled)
+  @procedures[name] = compiled.procedure
 }
 
 // Runs a procedure, and returns its result as an amount of `unit`. `batch` is what its

@@ -1,10 +1,12 @@
 // Runs bytecode.
-import ./bytecode { Address, Call, Instruction, Op, Procedure, Register }
+import ./builder { Compiled }
+import ./bytecode { Address, Call, Instruction, Procedure, Register, ops_of }
 import ./carried { Carried }
 import ./chunk { Sizes }
 import ./conversion { Memo }
 import ./fraction { Fraction }
 import ./group_runner { Job }
+import ./lifetimes { Table }
 import ./packed { Rows }
 import ./problem { Problem }
 import ./row_results { Output }
@@ -25,6 +27,7 @@ pub type Processor {
   pub readonly sizes: Sizes,
   pub readonly code: List<Instruction> = [],
   pub readonly registers: List<Value> = [],
+  pub readonly table: Table = Table {},
 
   // The calls and the loops under way. After a failure, these say where it was.
   pub readonly calls: List<Call> = [],
@@ -34,11 +37,17 @@ pub type Processor {
   output_memo: Memo = Memo(),
   factors_for_groups: Int = 0,
 }
+  claim @table.is_sound(ops_of(@code))
 
 pub fn Processor.new(max_passes: Int, sizes: Sizes) -> Processor { Processor { max_passes, sizes } }
 
-pub fn Processor.load(edit self, code: [Op], registers: [Value]) {
-  for op in code { @code.push(Instruction { op, memo: Memo() }) }
+pub fn Processor.load(edit self, compiled: Compiled) {
+  require compiled.procedure.entry == @code.size
+  require compiled.registers.size == compiled.is_constant.size
+
+  Compiled { procedure, code, registers, is_constant, spans } = compiled
+  @table.add(proof_only(ops_of(@code)), procedure, code, is_constant, spans)
+  @code.append(code.map(op => Instruction { op, memo: Memo() }))
   @registers.extend(registers)
 }
 

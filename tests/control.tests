@@ -1,4 +1,4 @@
-import gauge { Comparison, Fault, Machine, Operand, Quantity, Unit }
+import gauge { Comparison, Fault, Fraction, Machine, Operand, Quantity, Unit }
 import gauge/units { celsius, delta_celsius, inch, millimeter, number }
 
 fn q(amount: Str, unit: Unit) -> Quantity { Quantity.parse(amount, unit) }
@@ -131,4 +131,16 @@ test "half a block is never run, even if its failure is caught" {
     f.when(x, :less, x, (edit then) => then.set(x, x)) catch _ {}
     x
   }) fails Fault { problem: :unfinished_block, .. }
+}
+
+test "an input may be declared inside a loop" {
+  var machine = Machine()
+  machine.define("count times", (edit f) => {
+    total = f.variable(f.constant(q("0", inch)))
+    f.for_each_row(1, (edit pass, _) => pass.set(total, pass.add(total, pass.input())))
+    total
+  })
+
+  rows = List.filled(each(3, 300), q("1", number))
+  expect machine.run("count times", [q("2", inch)], inch, rows) == Fraction(2 * rows.size)
 }

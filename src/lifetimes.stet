@@ -1,0 +1,197 @@
+// Checks that code never reads what an earlier run, or a row that was skipped, left in a register.
+//
+// The builder says over which addresses each register is live, and nothing here trusts that. An
+// instruction may only read live registers, and a register may only become live by being written.
+import ./bytecode { Address, Call, Op, Procedure, Register }
+
+part proofs/lifetimes
+
+// The register is live at each address from `from` up to `until`.
+pub data Span { register: Register, from: Address, until: Address }
+
+pub fn Span.covers(self, at: Int) -> Bool { @from <= at < @until }
+
+// One way on from an instruction. On the way, it writes `count` registers from `first` on.
+pub data Edge { to: Int, first: Register = 0, count: u32 = 0 }
+
+pub fn Edge.writes(self, register: Int) -> Bool { @first <= register < Int(@first) + @count }
+
+pub fn reads(op: Op) -> List<Register> {
+  match op {
+    :add(_, a, b) | :subtract(_, a, b) | :multiply(_, a, b) | :divide(_, a, b) => [a, b]
+    :convert(_, a, b) | :jump_unless(a, _, b, _) => [a, b]
+    :absolute(_, a) | :move(_, a) | :set(_, a) | :leave(a) => [a]
+    :jump(_) | :repeat(_) | :open_batch(_) | :next_row(_, _, _) | :call(_, _) => []
+  }
+}
+
+// The way on to the next address. A call gets there when it returns.
+pub fn onward(op: Op, at: Size) -> Edge? {
+  match op {
+    :add(first, _, _)
+      | :subtract(first, _, _)
+      | :multiply(first, _, _)
+      | :divide(first, _, _)
+      | :convert(first, _, _)
+      | :absolute(first, _)
+      | :move(first, _)
+      | :set(first, _)
+      | :call(first, _) => Edge { to: at + 1, first, count: 1 }
+    :next_row(first, width, _) => Edge { to: at + 1, first, count: width }
+    :jump_unless(_, _, _, _) | :open_batch(_) => Edge { to: at + 1 }
+    :jump(_) | :repeat(_) | :leave(_) => none
+  }
+}
+
+// The way to some other address.
+pub fn away(op: Op) -> Edge? {
+  match op {
+    :jump(to)
+      | :jump_unless(_, _, _, to)
+      | :repeat(to)
+      | :next_row(_, _, to)
+      | :call(_, to) => Edge { to }
+    else => none
+  }
+}
+
+// All that the machine's code needs of its registers. A constant is live everywhere.
+pub data Table { spans: List<Span> = [], is_constant: List<Bool> = [] }
+
+pub spec fn Table.is_fixed(self, register: Int) -> Bool { @is_constant.get(register) == true }
+
+pub spec fn Table.is_live(self, register: Int, at: Int) -> Bool {
+  opaque
+
+  claim result or not @is_fixed(register)
+
+  @is_fixed(register) or any span in @spans { span.register == register and span.covers(at) }
+}
+
+pub spec fn Table.allows(self, at: Int, edge: Edge, code_size: Int) -> Bool {
+  0 <= edge.to < code_size
+    and (every register in Int(edge.first)..edge.first + edge.count {
+      @is_constant.get(register) == false
+    })
+    and every register: Register {
+      if @is_live(register, edge.to) { @is_live(register, at) or edge.writes(register) }
+    }
+}
+
+pub spec fn Table.is_sound_at(self, code: [Op], at: Size) -> Bool {
+  opaque
+
+  code.get(at) is some(op)
+    and (every register in reads(op) { @is_live(register, at) })
+    and (if onward(op, at) is some(edge) { @allows(at, edge, code.size) })
+    and (if away(op) is some(edge) { @allows(at, edge, code.size) })
+}
+
+pub spec fn Table.is_sound(self, code: [Op]) -> Bool {
+  opaque
+
+  (every span in @spans { span.until <= code.size })
+    and every at in 0..code.size { @is_sound_at(code, at) }
+}
+
+// A run starts with nothing but its inputs and the constants.
+pub spec fn Table.can_start(self, procedure: Procedure, code_size: Int) -> Bool {
+  procedure.entry < code_size
+    and (every input in procedure.inputs { @is_constant.get(input) == false })
+    and every register: Register {
+      if @is_live(register, procedure.entry) {
+        @is_fixed(register) or procedure.inputs.has(register)
+      }
+    }
+}
+
+// Adds a procedure, whose code goes after the `earlier` code. There's a flag for each of its
+// registers, and its spans begin with one for each. If the check fails, the builder has a bug.
+pub fn Table.add(
+  edit self,
+  earlier: ProofOnly<List<Op>>,
+  procedure: Procedure,
+  code: [Op],
+  is_constant: [Bool],
+  spans: [Span],
+) {
+  proved require @is_sound(earlier), procedure.entry == earlier.size
+  claim @is_sound(earlier + code) and @can_start(procedure, earlier.size + code.size)
+  claim @is_constant == old @is_constant + is_constant
+  claim every other: Procedure {
+    if (old self).can_start(other, earlier.size) { @can_start(other, earlier.size + code.size) }
+  }
+
+  spec before = self
+  (first_span, first_register) = (@spans.size, @is_constant.size)
+  @spans.extend(spans)
+  @is_constant.extend(is_constant)
+  check = Check { table: self, start: procedure.entry, code, first_span, first_register }
+  if not check.passes(procedure.inputs) { panic("a register could be read before it's written") }
+  proof earlier_code_stays_sound(before, check, earlier)
+  proof new_code_is_sound(before, check, earlier, procedure.inputs)
+}
+
+// The table has just been given the spans and registers of the code that begins at `start`.
+data Check { table: read Table, start: Address, code: [Op], first_span: Size, first_register: Size }
+
+fn Check.end(self) -> Int { @start + @code.size }
+
+// It takes time for each instruction, and for each pair of a jump and a span.
+fn Check.passes(self, inputs: [Register]) -> Bool {
+  claim if result { @has_passed(inputs) }
+
+  @code.size > 0
+    and inputs.all(input => @table.is_constant.get(input) == false)
+    and @table.spans[@first_span..].all(span => @begins_well(span, inputs))
+    and every i, op in @code { @is_safe(op, @start + i) }
+}
+
+// The span is an input's, or else the instruction just before it writes its register.
+fn Check.begins_well(self, span: Span, inputs: [Register]) -> Bool {
+  claim if result { @is_begun(span, inputs) }
+
+  if span.from < @start or span.until > @end() { return false }
+  if span.from >= span.until { return true }
+  if span.from == @start { return inputs.has(span.register) }
+  at = Int(span.from) - 1
+  onward(@code[at - @start], at) is some(edge) and edge.writes(span.register)
+}
+
+fn Check.is_safe(self, op: Op, at: Size) -> Bool {
+  claim if result { @is_checked(op, at) }
+
+  if not reads(op).all(register => @finds_live(register, at)) { return false }
+  if onward(op, at) is some(edge) and not @can_go_on(edge) { return false }
+  if away(op) is some(edge) { @can_jump(at, edge.to) } else { true }
+}
+
+fn Check.can_go_on(self, edge: Edge) -> Bool {
+  edge.to < @end() and every register in Int(edge.first)..Int(edge.first) + edge.count {
+    @table.is_constant.get(register) == false
+  }
+}
+
+fn Check.can_jump(self, at: Size, to: Int) -> Bool {
+  claim if result { @keeps_spans(at, to) }
+
+  // Only a call leaves the procedure, so other jumps needn't look at earlier spans.
+  spans = @table.spans[if to < @start { 0 } else { @first_span }..]
+  to < @end()
+    and spans.all(span => not span.covers(to) or span.covers(at) or @finds_live(span.register, at))
+}
+
+fn Check.finds_live(self, register: Register, at: Size) -> Bool {
+  claim if result { @table.is_live(register, at) }
+
+  if @table.is_constant.get(register) == true { return true }
+  own = @table.spans.get(@first_span + register - @first_register)
+  if own is some(span) and span.register == register and span.covers(at) { return true }
+  @table.spans[@first_span..].any(other => other.register == register and other.covers(at))
+}
+
+// Whether the run may yet read the register, without writing it first.
+pub spec fn Table.is_needed(self, register: Int, at: Int, calls: [Call]) -> Bool {
+  @is_live(register, at)
+    or any call in calls { register != call.result and @is_live(register, call.resume) }
+}
