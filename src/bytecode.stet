@@ -15,7 +15,19 @@ pub type Width = u32 where it >= 1
 pub type Comparison = less | at_most | equal | not_equal | at_least | greater
 
 // `order` is -1, 0 or 1, as the left side is less than, equal to or greater than the right.
+pub spec fn is_met(comparison: Comparison, order: Int) -> Bool {
+  if order < 0 {
+    comparison is :less | :at_most | :not_equal
+  } else if order > 0 {
+    comparison is :greater | :at_least | :not_equal
+  } else {
+    comparison is :equal | :at_most | :at_least
+  }
+}
+
 pub inline fn holds(comparison: Comparison, order: Int) -> Bool {
+  claim result == is_met(comparison, order)
+
   match comparison {
     :less => order < 0
     :at_most => order <= 0

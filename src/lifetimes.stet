@@ -10,11 +10,12 @@ part proofs/lifetimes
 pub data Span { register: Register, from: Address, until: Address }
 
 pub fn Span.covers(self, at: Int) -> Bool { @from <= at < @until }
+spec fn Span.has(self, at: Int) -> Bool { @from <= at < @until }
 
-// One way on from an instruction. On the way, it writes `count` registers from `first` on.
-pub data Edge { to: Int, first: Register = 0, count: u32 = 0 }
+// That many registers, from `first` on.
+pub data Writes { first: Register = 0, count: u32 = 0 }
 
-pub fn Edge.writes(self, register: Int) -> Bool { @first <= register < Int(@first) + @count }
+fn Writes.has(self, register: Register) -> Bool { @first <= register < Int(@first) + @count }
 
 pub fn reads(op: Op) -> List<Register> {
   match op {
@@ -25,8 +26,9 @@ pub fn reads(op: Op) -> List<Register> {
   }
 }
 
-// The way on to the next address. A call gets there when it returns.
-pub fn onward(op: Op, at: Size) -> Edge? {
+// What's written on the way to the next address, if the instruction can go on to it. A call gets
+// there when it returns.
+pub fn onward(op: Op) -> Writes? {
   match op {
     :add(first, _, _)
       | :subtract(first, _, _)
@@ -36,21 +38,17 @@ pub fn onward(op: Op, at: Size) -> Edge? {
       | :absolute(first, _)
       | :move(first, _)
       | :set(first, _)
-      | :call(first, _) => Edge { to: at + 1, first, count: 1 }
-    :next_row(first, width, _) => Edge { to: at + 1, first, count: width }
-    :jump_unless(_, _, _, _) | :open_batch(_) => Edge { to: at + 1 }
+      | :call(first, _) => Writes { first, count: 1 }
+    :next_row(first, width, _) => Writes { first, count: width }
+    :jump_unless(_, _, _, _) | :open_batch(_) => Writes {}
     :jump(_) | :repeat(_) | :leave(_) => none
   }
 }
 
-// The way to some other address.
-pub fn away(op: Op) -> Edge? {
+// Any other address that it can go to. Nothing is written on the way there.
+pub fn away(op: Op) -> Address? {
   match op {
-    :jump(to)
-      | :jump_unless(_, _, _, to)
-      | :repeat(to)
-      | :next_row(_, _, to)
-      | :call(_, to) => Edge { to }
+    :jump(to) | :jump_unless(_, _, _, to) | :repeat(to) | :next_row(_, _, to) | :call(_, to) => to
     else => none
   }
 }
@@ -65,26 +63,31 @@ pub spec fn Table.is_live(self, register: Int, at: Int) -> Bool {
 
   claim result or not @is_fixed(register)
 
-  @is_fixed(register) or any span in @spans { span.register == register and span.covers(at) }
+  @is_fixed(register) or any span in @spans { span.register == register and span.has(at) }
 }
 
-pub spec fn Table.allows(self, at: Int, edge: Edge, code_size: Int) -> Bool {
-  0 <= edge.to < code_size
-    and (every register in Int(edge.first)..edge.first + edge.count {
-      @is_constant.get(register) == false
-    })
-    and every register: Register {
-      if @is_live(register, edge.to) { @is_live(register, at) or edge.writes(register) }
-    }
+pub spec fn Table.can_write(self, writes: Writes) -> Bool {
+  every register in Int(writes.first)..writes.first + writes.count {
+    @is_constant.get(register) == false
+  }
 }
 
-pub spec fn Table.is_sound_at(self, code: [Op], at: Size) -> Bool {
+pub spec fn Table.allows(self, at: Int, to: Int, writes: Writes) -> Bool {
+  every register: Register {
+    if @is_live(register, to) { @is_live(register, at) or writes.has(register) }
+  }
+}
+
+pub spec fn Table.is_sound_at(self, code: [Op], at: Int) -> Bool {
   opaque
 
-  code.get(at) is some(op)
+  at < Address.max_value()
+    and code.get(at) is some(op)
     and (every register in reads(op) { @is_live(register, at) })
-    and (if onward(op, at) is some(edge) { @allows(at, edge, code.size) })
-    and (if away(op) is some(edge) { @allows(at, edge, code.size) })
+    and (if onward(op) is some(writes) {
+      at + 1 < code.size and @can_write(writes) and @allows(at, at + 1, writes)
+    })
+    and (if away(op) is some(to) { to < code.size and @allows(at, to, Writes {}) })
 }
 
 pub spec fn Table.is_sound(self, code: [Op]) -> Bool {
@@ -142,6 +145,7 @@ fn Check.passes(self, inputs: [Register]) -> Bool {
   claim if result { @has_passed(inputs) }
 
   @code.size > 0
+    and @end() <= Address.max_value()
     and inputs.all(input => @table.is_constant.get(input) == false)
     and @table.spans[@first_span..].all(span => @begins_well(span, inputs))
     and every i, op in @code { @is_safe(op, @start + i) }
@@ -154,25 +158,26 @@ fn Check.begins_well(self, span: Span, inputs: [Register]) -> Bool {
   if span.from < @start or span.until > @end() { return false }
   if span.from >= span.until { return true }
   if span.from == @start { return inputs.has(span.register) }
-  at = Int(span.from) - 1
-  onward(@code[at - @start], at) is some(edge) and edge.writes(span.register)
+  onward(@code[span.from - 1 - @start]) is some(writes) and writes.has(span.register)
 }
 
 fn Check.is_safe(self, op: Op, at: Size) -> Bool {
   claim if result { @is_checked(op, at) }
 
   if not reads(op).all(register => @finds_live(register, at)) { return false }
-  if onward(op, at) is some(edge) and not @can_go_on(edge) { return false }
-  if away(op) is some(edge) { @can_jump(at, edge.to) } else { true }
+  if onward(op) is some(writes) and not (at + 1 < @end() and @can_write(writes)) { return false }
+  if away(op) is some(to) { @can_jump(at, to) } else { true }
 }
 
-fn Check.can_go_on(self, edge: Edge) -> Bool {
-  edge.to < @end() and every register in Int(edge.first)..Int(edge.first) + edge.count {
+fn Check.can_write(self, writes: Writes) -> Bool {
+  claim result == @table.can_write(writes)
+
+  every register in Int(writes.first)..Int(writes.first) + writes.count {
     @table.is_constant.get(register) == false
   }
 }
 
-fn Check.can_jump(self, at: Size, to: Int) -> Bool {
+fn Check.can_jump(self, at: Size, to: Address) -> Bool {
   claim if result { @keeps_spans(at, to) }
 
   // Only a call leaves the procedure, so other jumps needn't look at earlier spans.

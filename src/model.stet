@@ -10,6 +10,12 @@ import ./unit { Unit, difference_unit }
 
 pub spec data Exact { amount: Number, unit: Unit }
 
+pub spec fn blank() -> Exact {
+  opaque
+
+  Exact { amount: Number.of(0, 1), unit: Unit.number() }
+}
+
 pub spec fn held(number: Number) -> Number fails Problem {
   if number.fits() { number } else { fail :overflow }
 }

@@ -4,25 +4,28 @@ spec fn Check.is_begun(self, span: Span, inputs: [Register]) -> Bool {
   if span.from < @start or span.until > @start + @code.size { return false }
   if span.from >= span.until { return true }
   if span.from == @start { return inputs.has(span.register) }
-  onward(@code[span.from - 1 - @start], span.from - 1) is some(edge) and edge.writes(span.register)
+  onward(@code[span.from - 1 - @start]) is some(writes) and writes.has(span.register)
 }
 
 spec fn Check.keeps_spans(self, at: Int, to: Int) -> Bool {
   to < @start + @code.size and every i, span in @table.spans {
-    if span.covers(to) and (to < @start or i >= @first_span) { @table.is_live(span.register, at) }
+    if span.has(to) and (to < @start or i >= @first_span) { @table.is_live(span.register, at) }
   }
 }
 
-spec fn Check.is_checked(self, op: Op, at: Size) -> Bool {
+spec fn Check.is_checked(self, op: Op, at: Int) -> Bool {
   opaque
 
   (every register in reads(op) { @table.is_live(register, at) })
-    and (if onward(op, at) is some(edge) { @can_go_on(edge) })
-    and (if away(op) is some(edge) { @keeps_spans(at, edge.to) })
+    and (if onward(op) is some(writes) {
+      at + 1 < @start + @code.size and @table.can_write(writes)
+    })
+    and (if away(op) is some(to) { @keeps_spans(at, to) })
 }
 
 spec fn Check.has_passed(self, inputs: [Register]) -> Bool {
   @code.size > 0
+    and @start + @code.size <= Address.max_value()
     and (every input in inputs { @table.is_constant.get(input) == false })
     and (every i, span in @table.spans { i < @first_span or @is_begun(span, inputs) })
     and every i, op in @code { @is_checked(op, @start + i) }

@@ -1,0 +1,119 @@
+part of semantics
+
+proof fn stays_ended(program: Program, start: State, m: Int, n: Int) {
+  decreases max(n, 0)
+  claim if m <= n and program.after(start, m).status is not :running {
+    program.after(start, n) == program.after(start, m)
+  }
+
+  unfold program.after(start, n)
+  unfold program.after(start, m)
+  if m < n and n > 0 { stays_ended(program, start, m, n - 1) }
+}
+
+proof fn steps_add_up(program: Program, start: State, m: Int, n: Int) {
+  require m >= 0, n >= 0
+  decreases n
+  claim program.after(program.after(start, m), n) == program.after(start, m + n)
+
+  unfold program.after(program.after(start, m), n)
+  unfold program.after(start, m + n)
+  if n > 0 { steps_add_up(program, start, m, n - 1) }
+}
+
+// This is why what's left in the other registers can't matter.
+proof fn step_keeps_likeness(program: Program, a: State, b: State, table: Table) {
+  require table.is_sound(program.code), a.is_like(b, table)
+  claim program.step(a).is_like(program.step(b), table)
+
+  unfold program.step(a)
+  unfold program.step(b)
+  if a.status is :running and program.code.get(a.next) is some(op) {
+    prove table.is_sound_at(program.code, a.next) by { unfold table.is_sound(program.code) }
+    unfold table.is_sound_at(program.code, a.next)
+    prove every register in lifetimes.reads(op) { a.get(register) == b.get(register) }
+    prove program.step(a).is_like(program.step(b), table) by { cases op }
+  }
+}
+
+proof fn steps_keep_likeness(program: Program, a: State, b: State, table: Table, n: Int) {
+  require table.is_sound(program.code), a.is_like(b, table)
+  decreases max(n, 0)
+  claim program.after(a, n).is_like(program.after(b, n), table)
+
+  unfold program.after(a, n)
+  unfold program.after(b, n)
+  if n > 0 {
+    steps_keep_likeness(program, a, b, table, n - 1)
+    step_keeps_likeness(program, program.after(a, n - 1), program.after(b, n - 1), table)
+  }
+}
+
+pub proof fn reaches_in(program: Program, start: State, end: State, table: Table, steps: Steps) {
+  require steps.count >= 0, program.after(start, steps.count).is_like(end, table)
+  claim program.reaches(start, end, table)
+}
+
+pub proof fn reaches_its_like(program: Program, start: State, end: State, table: Table) {
+  require start.is_like(end, table)
+  claim program.reaches(start, end, table)
+
+  reaches_in(program, start, end, table, Steps { count: 0 })
+}
+
+pub proof fn reaches_in_turn(program: Program, a: State, b: State, c: State, table: Table) {
+  require table.is_sound(program.code), program.reaches(a, b, table), program.reaches(b, c, table)
+  claim program.reaches(a, c, table)
+
+  prove every m: Steps {
+    every n: Steps {
+      if m.count >= 0
+          and program.after(a, m.count).is_like(b, table)
+          and n.count >= 0
+          and program.after(b, n.count).is_like(c, table) {
+        program.reaches(a, c, table)
+      }
+    }
+  } by {
+    steps_keep_likeness(program, program.after(a, m.count), b, table, n.count)
+    steps_add_up(program, a, m.count, n.count)
+    reaches_in(program, a, c, table, Steps { count: m.count + n.count })
+  }
+}
+
+pub proof fn reaches_next(program: Program, start: State, now: State, table: Table) {
+  require table.is_sound(program.code), program.reaches(start, now, table)
+  claim program.reaches(start, program.step(now), table)
+
+  prove program.after(now, 1) == program.step(now) by { unfold program.after(now, 1) 2 }
+
+  reaches_in(program, now, program.step(now), table, Steps { count: 1 })
+  reaches_in_turn(program, start, now, program.step(now), table)
+}
+
+// The run ends with that status, while its loops are at those rows.
+pub spec fn Program.ends(self, start: State, status: Status, rows: [Int]) -> Bool {
+  opaque
+
+  any steps: Steps {
+    @after(start, steps.count).status == status and @after(start, steps.count).rows == rows
+  }
+}
+
+pub proof fn ends_where_it_reaches(program: Program, start: State, end: State, table: Table) {
+  require program.reaches(start, end, table)
+  claim program.ends(start, end.status, end.rows)
+}
+
+pub proof fn ending_is_given(
+  program: Program,
+  start: State,
+  status: Status,
+  rows: [Int],
+  unit: Unit,
+) {
+  require program.ends(start, status, rows)
+  claim if State { next: 0, registers: [], rows, status }.outcome(unit) is some(outcome) {
+    program.gives(start, unit, outcome)
+  }
+}
