@@ -7,6 +7,7 @@ import ./assumption { Assumption }
 import ./bytecode { Address, Call, Comparison, Instruction, Register }
 import ./carried { Carried }
 import ./chunk { Chunk, Row, Sizes }
+import ./worklist { Worklist }
 import ./column { Amounts, Column }
 import ./conversion { Memo }
 import ./packed { format_of, no_format, top_of }
@@ -35,9 +36,6 @@ pub data Declined {}
 // A group is declined past either of these, so that it neither hangs nor fills the memory.
 const most_steps = 20_000
 const most_columns = 256
-
-// If a path is taken by fewer than one row in this many, the rows have too many paths to follow.
-const most_paths = 16
 
 // Holds something for each of the few registers or instructions that a job uses.
 type Sparse<T: Owned> { places: List<u32>, items: List<T> = [] }
@@ -91,48 +89,23 @@ pub fn GroupRunner.run(
   chunk: Chunk,
   finish: fn(edit GroupRunner, [Row]) fails Problem | Declined,
 ) -> List<Row> {
-  found = chunk.groups()
-  var left_over = copy found.strays, rows = List<Row>()
-  for group in found.groups {
-    for piece in group.chunks(group.size.ceil_div(group.size.ceil_div(@job.sizes.most_group))) {
-      rows.extend(piece)
-      while rows.size >= @job.sizes.least_group {
-        assumed = @assumptions.size
-        {
-          @load(chunk, rows)
-          @execute()
-          finish(edit self, rows)
-        } catch _ {
-          @assumptions.truncate(assumed)
-          for i, row in rows {
-            if @is_active[i] { left_over.push(row) }
-          }
-        }
-
-        @drop_active(edit rows)
-        if @active_count * most_paths < @is_active.size { break }
-      }
-
-      left_over.extend(rows)
-      rows.clear()
+  var work = Worklist(chunk, @job.sizes)
+  while work.next() {
+    var has_finished = true
+    assumed = @assumptions.size
+    {
+      @load(chunk, work.rows)
+      @execute()
+      finish(edit self, work.rows)
+    } catch _ {
+      @assumptions.truncate(assumed)
+      has_finished = false
     }
+
+    work.settle(@is_active, has_finished)
   }
 
-  left_over.sort()
-  left_over
-}
-
-fn GroupRunner.drop_active(self, edit rows: List<Row>) {
-  var kept = 0
-  if @active_count < rows.size {
-    edit all = rows[..@is_active.size]
-    for i, is_active in @is_active {
-      all[kept] = all[i]
-      kept += Int(not is_active)
-    }
-  }
-
-  rows.truncate(kept)
+  work.finish()
 }
 
 fn GroupRunner.load(edit self, chunk: Chunk, rows: [Row]) {

@@ -98,11 +98,16 @@ internal spec fn PackedBatch.item(self, index: Int) -> Exact {
 
   cell = @cells[index]
   if format_of(cell) == no_format { return @unpacked[top_of(cell)].exact() }
-  @format(format_of(cell)).meaning(top_of(cell))
+  @meaning(cell)
 }
 
-internal spec fn Format.meaning(self, top: Int) -> Exact {
-  Exact { amount: Number.of(top, @bottom), unit: @unit }
+internal spec fn PackedBatch.knows(self, cell: Cell) -> Bool { format_of(cell) < @entries.size }
+
+internal spec fn PackedBatch.meaning(self, cell: Cell) -> Exact {
+  require @knows(cell)
+
+  format = @format(format_of(cell))
+  Exact { amount: Number.of(top_of(cell), format.bottom), unit: format.unit }
 }
 
 pub inline fn PackedBatch.at(self, index: Int) -> Quantity {

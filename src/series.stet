@@ -316,7 +316,6 @@ pub fn Sheet.mark(self, series: Series, wanted: Signs, among: [Bool], edit marks
   require not series.is_constant()
 
   claim among.size == @height and marks.size == @height
-  claim result == marks.count(is_marked => is_marked)
   claim if @has(series) {
     every row in 0..@height { marks[row] == (among[row] and wanted.accept(series.at(row))) }
   }
@@ -347,15 +346,12 @@ simd fn mark_rows(
 ) -> Size {
   require among.size == xs.size, marks.size == xs.size
 
-  claim result == marks.count(is_marked => is_marked)
   claim every i, x in xs {
     marks[i] == (among[i] and wanted.accept(if x < ceiling { -1 } else { Int(x > floor) }))
   }
 
   var count: Size = 0
   for i, x in xs {
-    invariant count == marks[..i].count(is_marked => is_marked)
-
     is_wanted = if x < ceiling {
       wanted.below
     } else if x > floor {

@@ -1,0 +1,53 @@
+part of chunk
+
+spec fn has_added(before: [Row], after: [Row], start: Int, end: Int) -> Bool {
+  after.size == before.size + end - start
+    and (every i, row in before { after[i] == row })
+    and (every i in before.size..after.size { after[i] == start + i - before.size })
+    and every row in start..end { after[before.size + row - start] == row }
+}
+
+proof fn is_part_of(chunk: Chunk, part: [Exact], items: [Exact], start: Size) {
+  require chunk.is_from(part, 0)
+  require every k, item in part { items.get(start * chunk.width + k) == some(item) }
+  claim chunk.is_from(items, start)
+}
+
+proof fn each_is_like_the_last(chunk: Chunk, start: Size, count: Int, rows: Int) {
+  spec first = start * chunk.width
+  spec second = (start + 1) * chunk.width
+
+  require 0 <= rows, rows * chunk.width <= count, second + count <= chunk.cells.size
+  require every k in 0..count {
+    format_of(chunk.cells[first + k]) == format_of(chunk.cells[second + k])
+  }
+
+  decreases rows
+
+  claim start + rows < chunk.height
+  claim every row in start..start + rows + 1 { chunk.formats(row) == chunk.formats(start) }
+
+  if rows > 0 {
+    each_is_like_the_last(chunk, start, count, rows - 1)
+    skipped = (rows - 1) * chunk.width
+    prove every i in 0..chunk.width {
+      format_of(chunk.cells[first + (skipped + i)])
+        == format_of(chunk.cells[second + (skipped + i)])
+    }
+
+    prove chunk.formats(start + rows) == chunk.formats(start + rows - 1)
+  }
+}
+
+pub proof fn cell_is_item(chunk: Chunk, items: [Exact], start: Size, row: Int, i: Int) {
+  require chunk.is_from(items, start), 0 <= row < chunk.height, 0 <= i < chunk.width
+
+  spec cell = chunk.cell(row, i)
+  claim if format_of(cell) != no_format {
+    chunk.batch.knows(cell)
+      and items.get((start + row) * chunk.width + i) == some(chunk.batch.meaning(cell))
+  }
+
+  prove 0 <= row * chunk.width + i < chunk.cells.size
+  unfold chunk.is_from(items, start)
+}
