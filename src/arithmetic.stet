@@ -280,3 +280,68 @@ pub proof fn negation_fits(a: Number) {
   divisors.sign_is_ignored(-a.top, a.bottom)
   lowest_terms(-a.top, a.bottom)
 }
+
+pub proof fn orders_agree(a: Number, b: Number, c: Number) {
+  claim c.order(a) == -a.order(c) and c.order(b) == -b.order(c)
+  claim if a.order(b) >= 0 { a.order(c) >= b.order(c) }
+  claim if a.order(b) <= 0 { a.order(c) <= b.order(c) }
+
+  order_is_reversed(a, b)
+  order_is_reversed(a, c)
+  order_is_reversed(b, c)
+  if a.order(b) >= 0 and b.order(c) >= 0 { order_is_transitive(a, b, c) }
+  if b.order(a) >= 0 and c.order(b) >= 0 { order_is_transitive(c, b, a) }
+}
+
+pub spec fn zero() -> Number { Number.of(0, 1) }
+
+pub proof fn zero_adds_nothing(a: Number) {
+  claim a.plus(zero()) == a
+
+  in_lowest_terms(a)
+  sum_of_quotients(a.top, a.bottom, 0, 1)
+}
+
+pub proof fn scales_cancel(a: Number, from: Number, to: Number) {
+  require to.top > 0
+  claim a.times(from.over(to)).times(to) == a.times(from)
+
+  (p, q) = (from.top * to.bottom, from.bottom * to.top)
+  positive_quotient(from, to)
+  in_lowest_terms(a)
+  in_lowest_terms(to)
+  product_of_quotients(a.top, a.bottom, p, q)
+  product_of_quotients(a.top * p, a.bottom * q, to.top, to.bottom)
+  equal_quotients(
+    a.top * p * to.top,
+    a.bottom * q * to.bottom,
+    a.top * from.top,
+    a.bottom * from.bottom,
+  )
+}
+
+pub proof fn units_keep_order(a: Number, b: Number, offset: Number, scale: Number) {
+  require scale.top > 0
+  claim a.plus(offset).times(scale).order(b.plus(offset).times(scale)) == a.order(b)
+
+  sums_keep_order(a, b, offset)
+  products_keep_order(a.plus(offset), b.plus(offset), scale)
+}
+
+proof fn sums_keep_order(a: Number, b: Number, c: Number) {
+  claim a.plus(c).order(b.plus(c)) == a.order(b)
+
+  (p, q) = (a.top * c.bottom + c.top * a.bottom, a.bottom * c.bottom)
+  (r, s) = (b.top * c.bottom + c.top * b.bottom, b.bottom * c.bottom)
+  order_of_quotients(p, q, r, s)
+  prove p * s - r * q == (a.top * b.bottom - b.top * a.bottom) * (c.bottom * c.bottom)
+}
+
+proof fn products_keep_order(a: Number, b: Number, c: Number) {
+  require c.top > 0
+  claim a.times(c).order(b.times(c)) == a.order(b)
+
+  (p, q, r, s) = (a.top * c.top, a.bottom * c.bottom, b.top * c.top, b.bottom * c.bottom)
+  order_of_quotients(p, q, r, s)
+  prove p * s - r * q == (a.top * b.bottom - b.top * a.bottom) * (c.top * c.bottom)
+}

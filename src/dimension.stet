@@ -133,3 +133,12 @@ internal inline fn Dimension.over(self, other: Dimension) -> Dimension {
   if ((a ^ b) & (a ^ difference) & sign_bits) != 0 { fail Problem.exponent_overflow }
   Dimension { word: difference }
 }
+
+internal proof fn takes_its_difference(total: Dimension, term: Dimension) {
+  require term.is_same_kind(total.as_difference())
+  claim total.plus(term) returns sum and sum == total
+  claim total.minus(term) returns rest and rest == total
+  claim not term.is_reading()
+
+  prove term.word == total.word & exponent_bits by bits
+}

@@ -4,6 +4,7 @@
 // an answer depends on the operands alone. Each `held` is a number that has to fit in 63 bits, and
 // nothing else overflows. The claims in value.stet say what these steps come to in base units.
 import ./arithmetic { Number }
+import ./dimension
 import ./fraction { Fraction }
 import ./problem { Problem }
 import ./unit { Unit, difference_unit }
@@ -104,4 +105,57 @@ pub proof fn conversion_is_undone(start: Exact, unit: Unit) {
   if rescaled(above_zero, from, to) returns steps {
     arithmetic.sum_is_undone(steps, unit.offset.number())
   }
+}
+
+// The quantity in base units.
+pub spec fn Exact.size(self) -> Number {
+  @amount.plus(@unit.offset.number()).times(@unit.scale.number())
+}
+
+proof fn conversion_keeps_size(value: Exact, unit: Unit) {
+  claim if convert(value, unit) returns there { there.size() == value.size() }
+
+  (from, to) = (value.unit.scale, unit.scale)
+  above_zero = value.amount.plus(value.unit.offset.number())
+  arithmetic.zero_adds_nothing(value.amount)
+  arithmetic.scales_cancel(above_zero, from.number(), to.number())
+  if rescaled(above_zero, from, to) returns steps {
+    arithmetic.zero_adds_nothing(steps)
+    arithmetic.sum_is_undone(steps, unit.offset.number())
+  }
+}
+
+pub proof fn compares_sizes(left: Exact, right: Exact) {
+  claim (compare(left, right) succeeds) == (convert(right, left.unit) succeeds)
+  claim if compare(left, right) returns order { order == left.size().order(right.size()) }
+
+  conversion_keeps_size(right, left.unit)
+  if convert(right, left.unit) returns there {
+    arithmetic.units_keep_order(
+      left.amount,
+      there.amount,
+      left.unit.offset.number(),
+      left.unit.scale.number(),
+    )
+  }
+}
+
+// A term that converts to differences of the total's unit can be added to the total, or taken from
+// it, and nothing but the new total has to fit.
+pub proof fn total_takes_term(total: Exact, term: Exact, steps: Exact) {
+  require convert(term, total.unit.difference()) returns found and found == steps
+
+  spec sum = Exact { ..total, amount: total.amount.plus(steps.amount) }
+  spec rest = Exact { ..total, amount: total.amount.minus(steps.amount) }
+  claim if sum.amount.fits() { add(total, term) == sum }
+  claim if sum.amount.fits() and term.unit == total.unit { add(term, total) == sum }
+  claim if rest.amount.fits() { subtract(total, term) == rest }
+
+  unfold convert(term, total.unit.difference())
+  dimension.takes_its_difference(total.unit.dimension, term.unit.dimension)
+  prove rescaled(term.amount, term.unit.scale, total.unit.scale) == steps.amount
+  unfold add(total, term)
+  unfold add(term, total)
+  unfold subtract(total, term)
+  prove total.amount.plus(steps.amount) == steps.amount.plus(total.amount)
 }
