@@ -1,6 +1,6 @@
 // What some rows' path through a loop depended on, in comparing them with one of its limits.
 import ./arithmetic
-import ./bytecode { Comparison, Register }
+import ./bytecode { Comparison }
 import ./column { Column }
 import ./conversion { Memo }
 import ./model { Exact }
@@ -8,10 +8,10 @@ import ./problem { Problem }
 import ./series { Sheet }
 import ./value { Value }
 
-// The limit was `was`, and the comparison with `rows` came out as `outcome`. Only
+// The limit with this index was `was`, and the comparison with `rows` came out as `outcome`. Only
 // the unit and the bounds of `rows` are of use, since its sheet is gone.
 pub data Assumption {
-  limit: Register,
+  limit: Size,
   was: Value,
   is_limit_left: Bool,
   comparison: Comparison,

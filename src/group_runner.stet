@@ -3,32 +3,27 @@
 //
 // It never reports a fault. A row that it can't finish, for whatever reason, is left over for the
 // Processor to run by itself.
+import ./arithmetic { Number }
 import ./assumption { Assumption }
-import ./bytecode { Address, Call, Comparison, Instruction, Register }
-import ./carried { Carried }
+import ./bytecode { Address, Call, Comparison, Instruction, Op, Register, ops_of }
 import ./chunk { Chunk, Row, Sizes }
-import ./worklist { Worklist }
 import ./column { Amounts, Column }
 import ./conversion { Memo }
+import ./model { Exact }
 import ./packed { format_of, no_format, top_of }
+import ./plan { Plan }
 import ./problem { Problem }
 import ./ratio { Ratio }
-import ./series { Sheet, Signs }
+import ./semantics { Program, State, Steps, item }
+import ./series { Series, Sheet, Signs }
+import ./sparse { Sparse }
 import ./unit { Unit }
 import ./value { Value }
 
-// What to run on each row: a procedure, or the body of a loop over the batch.
-pub data Job {
-  code: [Instruction],
-  entry: Address,
-  inputs: [Register],
-  carried: read Carried,
-  max_passes: Int,
-  sizes: Sizes,
-}
+part proofs/group_runner
 
-// What the active rows add to the job's total with that index, in the total's unit.
-pub data Addition { total: Size, amounts: Amounts }
+// What to run on each row. The Processor's registers supply the values that the rows share.
+pub data Job { code: [Instruction], plan: read Plan, registers: [Value], sizes: Sizes }
 
 // These rows need the Processor.
 pub data Declined {}
@@ -37,216 +32,384 @@ pub data Declined {}
 const most_steps = 20_000
 const most_columns = 256
 
-// Holds something for each of the few registers or instructions that a job uses.
-type Sparse<T: Owned> { places: List<u32>, items: List<T> = [] }
-
-inline fn Sparse.get_or_add(edit self, key: Int, make: fn() -> T) -> edit T {
-  if @places[key] == 0 {
-    @items.push(make())
-    @places[key] = u32(@items.size)
-  }
-
-  @items[@places[key] - 1]
-}
-
-pub type GroupRunner {
-  job: Job,
-
-  // The Processor's registers, which supply the constants.
-  registers: [Value],
-  pub sheet: Sheet = Sheet(),
-  columns: Sparse<Column>,
-  memos: Sparse<Memo>,
+// How far the rows have got.
+pub data Group {
+  next: Address = 0,
+  passes: Int = 0,
   calls: List<Call> = [],
-  output: Register = 0,
+  columns: Sparse<Column>,
 
   // Where rows part at a branch, the run follows most of them. The rest stay in the columns, but
   // are no longer active, and are run again as a smaller group.
-  pub readonly is_active: List<Bool> = [],
+  is_active: List<Bool> = [],
+
+  // What the active rows add to each total, in the total's unit.
+  additions: List<Amounts?> = [],
+  assumptions: List<Assumption> = [],
+}
+
+pub type GroupRunner {
+  pub readonly job: Job,
+  pub sheet: Sheet = Sheet(),
+  pub readonly group: Group,
+  memos: Sparse<Memo>,
   active_count: Size = 0,
   outcomes: List<Bool> = [],
-
-  // The additions of the latest run, and the assumptions of all of them.
-  pub readonly additions: List<Addition> = [],
-  pub readonly assumptions: List<Assumption> = [],
 }
 
-pub fn GroupRunner.new(take job: Job, registers: [Value]) -> GroupRunner {
-  GroupRunner {
-    job,
-    registers,
-    columns: Sparse { places: List.filled(registers.size, u32(0)) },
-    memos: Sparse { places: List.filled(job.code.size, u32(0)) },
-  }
+pub fn GroupRunner.new(take job: Job) -> GroupRunner {
+  claim identical(result.job, job)
+
+  group = Group { columns: Sparse(job.registers.size) }
+  GroupRunner { group, memos: Sparse(job.code.size), job }
 }
 
-pub fn GroupRunner.factors_computed(self) -> Int { @memos.items.sum(memo => memo.misses) }
+pub fn GroupRunner.factors_computed(self) -> Int { @memos.sum(memo => memo.misses) }
 
-// Runs the job on a chunk, and returns the rows that are left over, in order. `finish` is called
-// with a group's rows when the active ones have got to the end, and may still decline them.
-pub fn GroupRunner.run(
+// Runs a procedure on some rows of a chunk, and returns the results of those that stay active.
+pub fn GroupRunner.results(
   edit self,
   chunk: Chunk,
-  finish: fn(edit GroupRunner, [Row]) fails Problem | Declined,
-) -> List<Row> {
-  var work = Worklist(chunk, @job.sizes)
-  while work.next() {
-    var has_finished = true
-    assumed = @assumptions.size
-    {
-      @load(chunk, work.rows)
-      @execute()
-      finish(edit self, work.rows)
-    } catch _ {
-      @assumptions.truncate(assumed)
-      has_finished = false
+  rows: [Row],
+  unit: Unit,
+  edit memo: Memo,
+  setting: ProofOnly<Setting>,
+) -> Amounts fails Problem | Declined {
+  proved require setting.is_for(@job) and setting.has_group(chunk, rows)
+  claim if succeeds {
+    @sheet.height == rows.size and @group.is_active.size == rows.size and result.is_on(@sheet)
+  }
+
+  claim if succeeds {
+    every i, row in rows {
+      if @group.is_active[i] { setting.answers(row, unit, result.at(i)) }
     }
-
-    work.settle(@is_active, has_finished)
   }
 
-  work.finish()
+  @run(chunk, rows, setting)
+  :leave(output) = @job.code[@group.next].op else fail Declined {}
+  found = @read(output, setting)
+  converted = column.convert(found, unit, edit memo, edit @sheet)
+  proof ends_procedure(setting, @group, rows, output, found, converted)
+  converted.amounts
 }
 
-fn GroupRunner.load(edit self, chunk: Chunk, rows: [Row]) {
-  @sheet.start(rows.size)
-  @is_active.clear()
-  @is_active.grow_to(rows.size, true)
-  @active_count = rows.size
-  for i, cell in chunk.row(rows[0]) {
-    if format_of(cell) == no_format { fail Declined {} }
-    (format, cells, width) = (chunk.batch.format(format_of(cell)), chunk.cells[i..], chunk.width)
-    tops = @sheet.load(k => top_of(cells[rows[k] * width]))
-    amounts = Amounts(Ratio { top: 1, bottom: format.bottom }, tops)
-    @write(@job.inputs[i], Column { amounts, unit: format.unit })
+// Runs a loop's body on some rows of a chunk. The group then has its additions and assumptions.
+pub fn GroupRunner.pass(edit self, chunk: Chunk, rows: [Row], setting: ProofOnly<Setting>)
+    fails Problem | Declined {
+  proved require setting.is_for(@job) and setting.has_group(chunk, rows)
+  claim if succeeds { setting.holds(@group, @sheet, rows.size) }
+  claim if succeeds {
+    every i, row in rows {
+      if @group.is_active[i] { setting.only_adds(row, @group.terms(i), @group.assumptions) }
+    }
   }
+
+  @run(chunk, rows, setting)
+  if @job.plan.head != @group.next { fail Declined {} }
+  proof ends_pass(setting, @group, rows)
 }
 
-// A register that the job hasn't written has the same value in every row.
-fn GroupRunner.read(edit self, register: Register) -> Column {
-  @columns.get_or_add(register, () => Column.of(@registers[register]))
-}
+// Stops at the `leave` or the `next_row` that ends the job.
+fn GroupRunner.run(edit self, chunk: Chunk, rows: [Row], setting: ProofOnly<Setting>) {
+  proved require setting.is_for(@job) and setting.has_group(chunk, rows)
+  claim if succeeds { @is_right(setting, rows) and @group.calls.size == 0 }
 
-fn GroupRunner.write(edit self, register: Register, column: Column) {
-  @columns.get_or_add(register, () => column) = column
-}
-
-// The procedure's results, as amounts of the unit.
-pub fn GroupRunner.result(edit self, unit: Unit, edit memo: Memo) -> Amounts {
-  column.convert(@read(@output), unit, edit memo, edit @sheet).amounts
-}
-
-fn GroupRunner.execute(edit self) {
-  var next: Int = @job.entry, passes = 0
-  @calls.clear()
-  @additions.clear()
-  Carried { totals, limits } = @job.carried
+  @load(chunk, rows, setting)
   for _ in 0..most_steps {
+    invariant @is_right(setting, rows)
+
     if @sheet.column_count() > most_columns { break }
-    at = next
-    next += 1
-    match @job.code[at].op {
-      // An addition to a total is followed by the `set` that stores it.
-      :add(_, a, b) | :subtract(_, a, b) if totals.has(a) or totals.has(b) => {
-        @add_to_total(at, a, b)
-        next += 1
-      }
-      :add(to, a, b) => @calculate(at, to, a, b, column.add)
-      :subtract(to, a, b) => @calculate(at, to, a, b, column.subtract)
-      :multiply(to, a, b) => @calculate(at, to, a, b, column.multiply)
-      :divide(to, a, b) => @calculate(at, to, a, b, column.divide)
-      :absolute(to, a) => @write(to, column.absolute(@read(a), edit @sheet))
-      :convert(to, a, b) => @calculate(at, to, a, b, (x, target, edit memo, edit sheet) => {
-        column.convert(x, target.unit, edit memo, edit sheet)
-      })
-      :set(to, _) if limits.has(to) => break
-      :move(to, a) | :set(to, a) => @write(to, @read(a))
-      :jump(target) => next = target
-      :jump_unless(a, comparison, b, target) => {
-        outcome = @branch(at, a, comparison, b)
-        if limits.has(a) or limits.has(b) { @assume(a, comparison, b, outcome) }
-        if not outcome { next = target }
-      }
-      :repeat(target) => {
-        if passes >= @job.max_passes { break }
-        passes += 1
-        next = target
-      }
-      :open_batch(_) => break
-      :next_row(_, _, _) => return
-      :call(result, target) => {
-        @calls.push(Call { entry: target, resume: Address(next), result })
-        next = target
-      }
-      :leave(output) => {
-        @output = output
-        call = @calls.pop() else return
-        @write(call.result, @read(output))
-        next = call.resume
-      }
-    }
+    op = @job.code[@group.next].op
+    if op is :leave(_) | :next_row(_, _, _) and @group.calls.is_empty() { return }
+    @step(op, setting, proof_only(rows))
   }
 
   fail Declined {}
 }
 
-// Gives f the two registers, with the instruction's memo.
-inline fn GroupRunner.apply<R: Owned>(
-  edit self,
-  at: Size,
-  a: Register,
-  b: Register,
-  f: fn(Column, Column, edit Memo, edit Sheet) -> R fails Problem,
-) -> R {
-  (left, right) = (@read(a), @read(b))
-  edit memo = @memos.get_or_add(at, () => @job.code[at].memo.borrowed())
-  f(left, right, edit memo, edit @sheet)
+fn GroupRunner.load(edit self, chunk: Chunk, rows: [Row], setting: ProofOnly<Setting>) {
+  proved require setting.is_for(@job) and setting.has_group(chunk, rows)
+  claim if succeeds { @is_right(setting, rows) }
+
+  @sheet.start(rows.size)
+  @group.start(@job.plan, rows.size)
+  @active_count = rows.size
+  for i, register in @job.plan.inputs {
+    invariant setting.holds(@group, @sheet, rows.size) and setting.is_loading(@group, rows)
+
+    loaded = input_column(chunk, rows, i, edit @sheet)
+    prove every k, row in rows { loaded.at(k) == setting.input(row, i) } by {
+      chunk.cell_is_item(setting.items, setting.first_row, row, i)
+    }
+
+    @write(register, loaded)
+  }
+
+  proof starts_right(setting, @group, rows)
 }
 
-inline fn GroupRunner.calculate(
+fn Group.start(edit self, plan: Plan, height: Size) {
+  claim @is_at_start(plan) and @is_active.size == height
+  claim every register: Register { @columns.get(register) is none }
+
+  (@next, @passes) = (plan.entry, 0)
+  @calls.clear()
+  @columns.clear()
+  @is_active.clear()
+  @is_active.grow_to(height, true)
+  @additions.clear()
+  @additions.grow_to(plan.totals.size, none)
+  @assumptions.clear()
+}
+
+// Loads the quantity with this index from each of the rows.
+fn input_column(chunk: Chunk, rows: [Row], index: Size, edit sheet: Sheet) -> Column {
+  proved require chunk.is_group(rows, chunk.height), sheet.height == rows.size, index < chunk.width
+  claim sheet.extends(old sheet)
+  claim if succeeds { result.amounts.is_on(sheet) }
+  claim if succeeds {
+    every k, row in rows {
+      cell = chunk.cell(row, index)
+      format_of(cell) != no_format
+        and chunk.batch.knows(cell)
+        and result.at(k) == chunk.batch.meaning(cell)
+    }
+  }
+
+  number = format_of(chunk.row(rows[0])[index])
+  if number == no_format { fail Declined {} }
+  (format, cells, width) = (chunk.batch.format(number), chunk.cells[index..], chunk.width)
+  tops = sheet.load(k => top_of(cells[rows[k] * width]))
+  prove every row in rows { chunk.formats(row)[index] == number }
+  Column { amounts: Amounts(Ratio { top: 1, bottom: format.bottom }, tops), unit: format.unit }
+}
+
+fn GroupRunner.read(self, register: Register, setting: ProofOnly<Setting>) -> Column {
+  proved require setting.is_for(@job) and setting.holds(@group, @sheet, @sheet.height)
+  claim if succeeds {
+    setting.shows(@group, register, result) and result.amounts.is_on(@sheet)
+  }
+
+  if @group.columns.get(register) is some(written) { return written }
+  if @job.plan.roles[register] is not :fixed { fail Declined {} }
+  Column.of(@job.registers[register])
+}
+
+inline fn GroupRunner.write(edit self, register: Register, column: Column) {
+  if @job.plan.roles[register] is not :scratch { fail Declined {} }
+  @group.columns.put(register, column)
+}
+
+fn GroupRunner.step(edit self, op: Op, setting: ProofOnly<Setting>, rows: ProofOnly<List<Row>>) {
+  proved require @is_at(op, setting, rows)
+  claim if succeeds { @is_right(setting, rows) }
+
+  match op {
+    :add(to, a, b)
+        | :subtract(to, a, b)
+        | :multiply(to, a, b)
+        | :divide(to, a, b)
+        | :convert(to, a, b) => {
+      if @job.plan.roles[a] is :total(total) {
+        @add_to_total(op, total, b, setting, rows)
+      } else if @job.plan.roles[b] is :total(total) {
+        @add_to_total(op, total, a, setting, rows)
+      } else {
+        @calculate(op, to, a, b, setting, rows)
+      }
+    }
+    :absolute(to, a) | :move(to, a) | :set(to, a) => @calculate(op, to, a, a, setting, rows)
+    :jump_unless(a, comparison, b, target) => @branch(a, comparison, b, target, setting, rows)
+    :leave(output) => @leave(output, setting, rows)
+    :jump(_) | :repeat(_) | :call(_, _) => @jump(op, setting, rows)
+    :open_batch(_) | :next_row(_, _, _) => fail Declined {}
+  }
+}
+
+// The next instruction's memo.
+inline fn memo_at(edit memos: Sparse<Memo>, code: [Instruction], at: Address) -> edit Memo {
+  memos.get_or_add(at, () => code[at].memo.borrowed())
+}
+
+fn GroupRunner.calculate(
   edit self,
-  at: Size,
+  op: Op,
   to: Register,
   a: Register,
   b: Register,
-  f: fn(Column, Column, edit Memo, edit Sheet) -> Column fails Problem,
+  setting: ProofOnly<Setting>,
+  rows: ProofOnly<List<Row>>,
 ) {
-  @write(to, @apply(at, a, b, f))
+  proved require @is_at(op, setting, rows) and operands(op) == some((to, a, b))
+  claim if succeeds { @is_right(setting, rows) }
+
+  spec before = @group
+  (left, right) = (@read(a, setting), @read(b, setting))
+  result = apply(op, left, right, edit memo_at(edit @memos, @job.code, @group.next), edit @sheet)
+  @write(to, result)
+  @group.next += 1
+  proof calculates_right(setting, rows, before, @group, op, left, right, result)
 }
 
-fn GroupRunner.add_to_total(edit self, at: Size, a: Register, b: Register) {
-  totals = @job.carried.totals
-  total = totals.find(a) else totals.find(b) else never
-  (unit, term) = (@registers[totals[total]].unit, if totals[total] == a { b } else { a })
+inline fn apply(op: Op, left: Column, right: Column, edit memo: Memo, edit sheet: Sheet) -> Column {
+  claim if succeeds { is_result(op, left, right, result) }
+  claim sheet.extends(old sheet)
+  claim if succeeds and left.amounts.is_on(old sheet) and right.amounts.is_on(old sheet) {
+    result.amounts.is_on(sheet)
+  }
 
-  // The sum has to be in the total's unit, and a tally has room for one term from each row.
-  is_in_unit = term == b or @read(term).unit == unit
-  if not is_in_unit or @additions.any(addition => addition.total == total) { fail Declined {} }
-  steps = @apply(at, term, term, (terms, _, edit memo, edit sheet) => {
-    column.convert(terms, unit.difference(), edit memo, edit sheet).amounts
-  })
-
-  amounts = if @job.code[at].op is :subtract(_, _, _) { steps.negated() } else { steps }
-  @additions.push(Addition { total, amounts })
+  match op {
+    :add(_, _, _) => column.add(left, right, edit memo, edit sheet)
+    :subtract(_, _, _) => column.subtract(left, right, edit memo, edit sheet)
+    :multiply(_, _, _) => column.multiply(left, right, edit memo, edit sheet)
+    :divide(_, _, _) => column.divide(left, right, edit memo, edit sheet)
+    :absolute(_, _) => column.absolute(left, edit sheet)
+    :convert(_, _, _) => column.convert(left, right.unit, edit memo, edit sheet)
+    else => left
+  }
 }
 
-fn GroupRunner.assume(edit self, a: Register, comparison: Comparison, b: Register, outcome: Bool) {
-  is_limit_left = @job.carried.limits.has(a)
-  (limit, other) = if is_limit_left { (a, b) } else { (b, a) }
-  if @job.carried.limits.has(other) { fail Declined {} }
-  (was, rows) = (@registers[limit], @read(other))
-  @assumptions.push(Assumption { limit, was, is_limit_left, comparison, rows, outcome })
+fn GroupRunner.jump(edit self, op: Op, setting: ProofOnly<Setting>, rows: ProofOnly<List<Row>>) {
+  proved require @is_at(op, setting, rows)
+  claim if succeeds { @is_right(setting, rows) }
+
+  spec before = @group
+  match op {
+    :jump(target) => @group.next = target
+    :repeat(target) => {
+      if @group.passes >= @job.plan.max_passes { fail Declined {} }
+      @group.passes += 1
+      @group.next = target
+    }
+    :call(result, entry) => {
+      @group.calls.push(Call { entry, resume: @group.next + 1, result })
+      @group.next = entry
+    }
+    else => fail Declined {}
+  }
+
+  proof jumps_right(setting, rows, before, @group, op)
 }
 
-// Whether the comparison holds for the rows that stay active.
+fn GroupRunner.leave(
+  edit self,
+  output: Register,
+  setting: ProofOnly<Setting>,
+  rows: ProofOnly<List<Row>>,
+) {
+  proved require @is_at(:leave(output), setting, rows)
+  claim if succeeds { @is_right(setting, rows) }
+
+  spec before = @group
+  result = @read(output, setting)
+  call = @group.calls.pop() else fail Declined {}
+  @write(call.result, result)
+  @group.next = call.resume
+  proof leaves_right(setting, rows, before, @group, output, result)
+}
+
+// Takes an addition to a total, and the `set` that stores it.
+fn GroupRunner.add_to_total(
+  edit self,
+  op: Op,
+  total: Size,
+  term: Register,
+  setting: ProofOnly<Setting>,
+  rows: ProofOnly<List<Row>>,
+) {
+  proved require @is_at(op, setting, rows)
+  claim if succeeds { @is_right(setting, rows) }
+
+  spec before = @group
+  (register, at) = (@job.plan.totals[total], @group.next)
+  (unit, terms) = (@job.registers[register].unit, @read(term, setting))
+  :set(variable, sum) = @job.code[at + 1].op else fail Declined {}
+
+  // The sum has to be in the total's unit, and a tally has room for one term from each row. The sum
+  // isn't written, so nothing may read it.
+  is_subtracted = op == :subtract(sum, register, term)
+  is_added =
+    op == :add(sum, register, term) or (op == :add(sum, term, register) and terms.unit == unit)
+  is_unread = @job.plan.roles[sum] is :scratch and @group.columns.get(sum) is none
+  if not ((is_added or is_subtracted) and variable == register and is_unread)
+      or @group.additions[total] is not none {
+    fail Declined {}
+  }
+
+  steps = steps_of(terms, unit, edit memo_at(edit @memos, @job.code, at), edit @sheet)
+  @group.additions[total] = if is_subtracted { steps.amounts.negated() } else { steps.amounts }
+  @group.next += 2
+  proof adds_right(setting, rows, before, @group, total, sum, term, terms, steps)
+}
+
+// The terms, as steps of a total's unit.
+fn steps_of(terms: Column, unit: Unit, edit memo: Memo, edit sheet: Sheet) -> Column {
+  // No total is given a reading, or a term of another dimension.
+  claim if succeeds {
+    terms.unit.dimension.has_exponents_of(unit.dimension) and not terms.unit.dimension.is_reading()
+  }
+
+  claim if succeeds { are_steps(terms, unit, result) }
+  claim sheet.extends(old sheet)
+  claim if succeeds and terms.amounts.is_on(old sheet) { result.amounts.is_on(sheet) }
+
+  column.convert(terms, unit.difference(), edit memo, edit sheet)
+}
+
 fn GroupRunner.branch(
   edit self,
-  at: Size,
   a: Register,
   comparison: Comparison,
   b: Register,
-) -> Bool {
-  signs = @apply(at, a, b, column.compare)
+  target: Address,
+  setting: ProofOnly<Setting>,
+  rows: ProofOnly<List<Row>>,
+) {
+  proved require @is_at(:jump_unless(a, comparison, b, target), setting, rows)
+  claim if succeeds { @is_right(setting, rows) }
+
+  spec before = @group
+  is_limit_left = @job.plan.roles[a] is :limit(_)
+  register = if is_limit_left { a } else { b }
+  limit: Size? = if @job.plan.roles[register] is :limit(index) { index } else { none }
+
+  // A limit is taken to be what it is now, which is noted as an assumption.
+  was = @job.registers[register]
+  left = if is_limit_left { Column.of(was) } else { @read(a, setting) }
+  right = if limit is not none and not is_limit_left { Column.of(was) } else { @read(b, setting) }
+  signs =
+    column.compare(left, right, edit memo_at(edit @memos, @job.code, @group.next), edit @sheet)
+  outcome = @follow_most(signs, comparison)
+  if limit is some(index) {
+    others = if is_limit_left { right } else { left }
+    @group.assumptions.push(Assumption {
+      limit: index,
+      was,
+      is_limit_left,
+      comparison,
+      rows: others,
+      outcome,
+    })
+  }
+
+  @group.next = if outcome { @group.next + 1 } else { target }
+  proof branches_right(
+    setting, rows, before, @group, a, comparison, b, target, left, right, outcome,
+  )
+}
+
+// Whether the comparison holds for the rows that stay active.
+fn GroupRunner.follow_most(edit self, signs: Series, comparison: Comparison) -> Bool {
+  proved require @sheet.has(signs) and @sheet.height == @group.is_active.size
+  claim identical(@group, Group { ..old @group, is_active: @group.is_active })
+  claim @group.is_active.size == old @group.is_active.size
+  claim every i, is_active in @group.is_active {
+    if is_active {
+      (old @group.is_active)[i] and bytecode.is_met(comparison, signs.at(i)) == result
+    }
+  }
+
   if signs.low().sign() == signs.high().sign() {
     return bytecode.holds(comparison, signs.low().sign())
   }
@@ -257,17 +420,19 @@ fn GroupRunner.branch(
     above: bytecode.holds(comparison, 1),
   }
 
-  @outcomes.grow_to(@is_active.size, false)
-  edit outcomes = @outcomes[..@is_active.size]
-  holding = @sheet.mark(signs, wanted, @is_active, edit outcomes)
+  @outcomes.grow_to(@group.is_active.size, false)
+  edit outcomes = @outcomes[..@group.is_active.size]
+  holding = @sheet.mark(signs, wanted, @group.is_active, edit outcomes)
   holds = 2 * holding >= @active_count
-  keep_where(edit @is_active, outcomes, holds)
+  keep_where(edit @group.is_active, outcomes, holds)
   @active_count = if holds { holding } else { @active_count - holding }
   holds
 }
 
 simd fn keep_where(edit is_active: [Bool], outcomes: [Bool], wanted: Bool) {
   require outcomes.size == is_active.size
+
+  claim every i, flag in is_active { flag == ((old is_active)[i] and outcomes[i] == wanted) }
 
   for i in 0..is_active.size { is_active[i] = is_active[i] & (outcomes[i] == wanted) }
 }

@@ -200,3 +200,26 @@ pub spec fn Table.is_needed(self, register: Int, at: Int, calls: [Call]) -> Bool
   @is_live(register, at)
     or any call in calls { register != call.result and @is_live(register, call.resume) }
 }
+
+// Flags at least those registers.
+pub fn Table.needed(self, at: Size, calls: [Call]) -> List<Bool> {
+  claim result.size == @is_constant.size
+  claim every register, is_flagged in result { is_flagged or not @is_needed(register, at, calls) }
+
+  var flags = copy @is_constant
+  for done, span in @spans {
+    invariant flags.size == @is_constant.size
+    invariant every register, is_constant in @is_constant { flags[register] or not is_constant }
+    invariant every i in 0..done {
+      if @spans[i].has(at) or (any call in calls { @spans[i].has(call.resume) }) {
+        flags.get(@spans[i].register) == true
+      }
+    }
+
+    if span.covers(at) or calls.any(call => span.covers(call.resume)) {
+      flags[span.register] = true
+    }
+  }
+
+  flags
+}

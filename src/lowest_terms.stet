@@ -2,6 +2,7 @@
 // of the work, since each step of Euclid's algorithm waits for the last and ends unpredictably.
 import arrays
 import ./arithmetic { Number }
+import ./chunk { Row }
 import ./column { Amounts }
 import ./divisors { divides, gcd }
 import ./fraction { Fraction }
@@ -10,29 +11,67 @@ import ./series { Sheet }
 
 part proofs/lowest_terms
 
-// Calls `keep` with each row's index and its amount.
-pub inline fn for_each(amounts: Amounts, sheet: Sheet, keep: fn(Size, Fraction)) {
+// Gives each of a group's rows its amount as its result.
+pub fn fill(edit results: [Fraction], rows: [Row], amounts: Amounts, sheet: Sheet) {
+  proved require amounts.is_on(sheet), sheet.height == rows.size, chunk.are_rising(rows)
+  claim has_filled(old results, results, rows, amounts, rows.size)
+
   Amounts { factor, top, bottom } = amounts
   (xs, ys) = (sheet.column(top), sheet.column(bottom))
   if bottom.is_constant() {
     shared = SharedBottom(factor.bottom * bottom.low())
-    for i, x in xs { keep(i, shared.reduce(factor.top * top.of(x))) }
+    for i, x in xs {
+      invariant has_filled(old results, results, rows, amounts, i)
+
+      proof unfold column.amount(factor, top.at(i), bottom.at(i))
+      results[rows[i]] = shared.reduce(factor.top * top.of(x))
+    }
+
     return
   }
 
-  var amounts_in_lanes = [Ratio { top: 0, bottom: 1 }; lanes], results = [fraction.zero; lanes]
-  for start in 0..xs.size by lanes {
+  var unreduced = [Ratio { top: 0, bottom: 1 }; lanes], reduced = [fraction.zero; lanes]
+  var start = 0
+  while start < xs.size {
+    invariant 0 <= start <= xs.size and has_filled(old results, results, rows, amounts, start)
+
     count = min(lanes, xs.size - start)
     for k in 0..count {
-      amounts_in_lanes[k] = Ratio {
+      invariant every j in 0..k { unreduced[j].number() == amounts.at(start + j) }
+
+      proof unfold column.amount(factor, top.at(start + k), bottom.at(start + k))
+      unreduced[k] = Ratio {
         top: factor.top * top.of(xs[start + k]),
         bottom: factor.bottom * bottom.of(ys[start + k]),
       }
     }
 
-    reduce_lanes(amounts_in_lanes, edit results)
-    for k in 0..count { keep(start + k, results[k]) }
+    reduce_lanes(unreduced, edit reduced)
+    for k in 0..count {
+      invariant has_filled(old results, results, rows, amounts, start + k)
+
+      results[rows[start + k]] = reduced[k]
+    }
+
+    start += count
   }
+}
+
+// That many of the rows have their results, and nothing else has changed.
+pub spec fn has_filled(
+  before: [Fraction],
+  after: [Fraction],
+  rows: [Row],
+  amounts: Amounts,
+  count: Int,
+) -> Bool {
+  after.size == before.size
+    and (every i, row in rows {
+      i >= count or (after.get(row) is some(found) and found.number() == amounts.at(i))
+    })
+    and every row in 0..before.size {
+      after[row] == before[row] or any member in rows { member == row }
+    }
 }
 
 // A decimal's denominator is twos and fives, and Fahrenheit adds threes. A number's remainder by

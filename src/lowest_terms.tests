@@ -3,15 +3,11 @@ import ./series
 
 // Compares each row with plain Euclid.
 fn expect_lowest(tops: [Int], bottoms: [Int]) {
-  var sheet = Sheet(), found = List<Fraction>()
+  var sheet = Sheet(), found = List.filled(tops.size, Fraction(-7, 11))
   sheet.start(tops.size)
   (top, bottom) = (sheet.load(i => tops[i]), sheet.load(i => bottoms[i]))
-  for_each(Amounts(Ratio { top: 1, bottom: 1 }, top, bottom), sheet, (i, result) => {
-    expect i == found.size
-    found.push(result)
-  })
-
-  expect found.size == tops.size
+  rows = List.filled_by(tops.size, i => Row(i))
+  fill(edit found, rows, Amounts(Ratio { top: 1, bottom: 1 }, top, bottom), sheet)
   for i, result in found {
     divisor = tops[i].gcd(bottoms[i])
     expect result.numerator == tops[i] / divisor and result.denominator == bottoms[i] / divisor

@@ -1,26 +1,23 @@
 // Runs bytecode.
 import ./builder { Compiled }
 import ./bytecode { Address, Call, Instruction, Procedure, Register, ops_of }
-import ./carried { Carried }
 import ./chunk { Sizes }
 import ./conversion { Memo }
 import ./fraction { Fraction }
 import ./group_runner { Job }
 import ./lifetimes { Table }
+import ./model
 import ./packed { Rows }
+import ./plan { Plan }
 import ./problem { Problem }
+import ./semantics { Program }
 import ./row_results { Output }
 import ./sweep { Sweep }
 import ./unit { Unit }
 import ./value { Value }
 
-const nothing_carried = Carried {}
-
-// A loop over the batch that hasn't ended yet.
-pub data Loop { row: Int = -1, shortcut: Box<Shortcut>? }
-
-// What it takes for a long loop to skip rows. `entry` is where its body starts.
-data Shortcut { sweep: Sweep, entry: Address, inputs: List<Register>, carried: Carried }
+// A loop over the batch that hasn't ended yet. A long one may have a sweep, to skip rows.
+pub data Loop { row: Int = -1, sweep: Box<Sweep>? }
 
 pub type Processor {
   max_passes: Int,
@@ -55,6 +52,10 @@ pub fn Processor.factors_computed(self) -> Int {
   @output_memo.misses + @factors_for_groups + @code.sum(instruction => instruction.memo.misses)
 }
 
+pub spec fn Processor.program(self, batch: [model.Exact]) -> Program {
+  Program { code: ops_of(@code), batch, max_passes: @max_passes }
+}
+
 // Runs the procedure on the arguments from `first` on.
 pub fn Processor.run(
   edit self,
@@ -81,23 +82,18 @@ pub fn Processor.run_groups(
   unit: Unit,
   edit results: [Fraction],
 ) -> List<Size> {
-  job = Job {
-    code: @code,
-    entry: procedure.entry,
-    inputs: procedure.inputs,
-    carried: nothing_carried,
-    max_passes: @max_passes,
-    sizes: @sizes,
-  }
-
+  plan = Plan.for_procedure(procedure, @table, @max_passes)
+  job = Job { code: @code, plan, registers: @registers, sizes: @sizes }
   output = Output { unit, memo: @output_memo }
-  remainder = row_results.fill(edit results, first, rows, job, @registers, output)
+  program: ProofOnly<Program> = proof_only(@program([]))
+  remainder = row_results.fill(edit results, first, rows, job, output, program)
   @factors_for_groups += remainder.factors_computed
   remainder.rows
 }
 
 // Returns the register that has the result.
 fn Processor.execute(edit self, entry: Address, batch: Rows) -> Register {
+  program: ProofOnly<Program> = proof_only(@program(batch.items()))
   edit code = @code[..]
   edit registers = @registers[..]
   var next: Int = entry, passes = 0
@@ -127,13 +123,14 @@ fn Processor.execute(edit self, entry: Address, batch: Rows) -> Register {
       :open_batch(width) => {
         if batch.size() % width != 0 { fail Problem.ragged_batch(width) }
         is_long = @sizes.is_long(batch.size() / width)
-        @loops.push(Loop { shortcut: if is_long { shortcut_at(code, next, @sizes) } else { none } })
+        sweep = if is_long { Sweep.at(code, Address(next), @calls, @table, @sizes) } else { none }
+        @loops.push(Loop { sweep })
       }
       :next_row(first, width, end) => {
         edit current = @loops[@loops.size - 1]
         current.row += 1
-        if edit current.shortcut is some(shortcut) and shortcut.sweep.due == current.row {
-          current.row = shortcut.skip(code, @sizes, batch, edit registers, edit @factors_for_groups)
+        if edit current.sweep is some(sweep) and sweep.due == current.row {
+          current.row = sweep.skip(code, batch, edit registers, edit @factors_for_groups, program)
         }
 
         start = current.row * width
@@ -155,29 +152,4 @@ fn Processor.execute(edit self, entry: Address, batch: Rows) -> Register {
       }
     }
   }
-}
-
-// Returns none if the loop whose `next_row` is at this address can't skip rows.
-fn shortcut_at(code: [Instruction], at: Size, sizes: Sizes) -> Box<Shortcut>? {
-  :next_row(first, width, end) = code[at].op else panic("next_row follows open_batch")
-  found = try carried.of(code[at + 1..end], first)
-  Box.of(Shortcut {
-    sweep: Sweep(sizes.warm_up, found.totals.size),
-    entry: Address(at + 1),
-    inputs: List.filled_by(width, i => Register(first + i)),
-    carried: found,
-  })
-}
-
-fn Shortcut.skip(
-  edit self,
-  code: [Instruction],
-  sizes: Sizes,
-  batch: Rows,
-  edit registers: [Value],
-  edit factors: Int,
-) -> Size {
-  // The whole run shares one count of passes, so a row that makes any has to run in its turn.
-  job = Job { code, entry: @entry, inputs: @inputs, carried: @carried, max_passes: 0, sizes }
-  @sweep.skip(job, batch, edit registers, edit factors)
 }

@@ -4,26 +4,17 @@
 // groups and on several threads, and finds the stretches in which no row fails or sets a limit. It
 // adds each stretch to the totals at once, and the Processor runs the rows in between.
 import parallel
-import ./assumption { Assumption }
-import ./chunk
-import ./group_runner { Declined, GroupRunner, Job }
+import ./bytecode { Address, Call, Instruction, Register }
+import ./chunk { Sizes }
+import ./group_runner { Job }
+import ./lifetimes { Table }
 import ./packed { Rows }
+import ./plan { Plan }
 import ./ratio { Denominator }
-import ./tally { Swing, Tally }
-import ./unit { Unit }
+import ./semantics { Program }
+import ./survey { Survey }
+import ./tally { Swing }
 import ./value { Value }
-
-// There's a swing for each total.
-data Stretch { start: Size, end: Size, swings: List<Swing> }
-
-// What was found in one chunk. The assumptions are known to hold while the limits are `limits`.
-data Survey {
-  stretches: Deque<Stretch>,
-  assumptions: List<Assumption>,
-  limits: List<Value>,
-  bottoms: List<Denominator>,
-  factors_computed: Int,
-}
 
 // Each window is this many times the last, up to this many chunks. The first ones are small since
 // that's when the limits change most.
@@ -31,50 +22,66 @@ const window_growth = 4
 const most_chunks = 32
 
 pub type Sweep {
+  plan: Plan,
+  sizes: Sizes,
+
   // The next row at which to call `skip`.
   pub readonly due: Size,
   surveys: Deque<Survey> = Deque(),
   window_end: Size,
   window_size: Size = 0,
 
-  // For each total, the unit that the surveys' terms are in, and the denominator that they needed.
-  units: List<Unit> = [],
+  // The plan's totals and variables as the surveys found them.
+  totals: List<Value> = [],
+  variables: List<Value> = [],
+
+  // For each total, the denominator that its terms needed.
   bottoms: List<Denominator>,
 }
 
-pub fn Sweep.new(first_row: Size, total_count: Size) -> Sweep {
-  Sweep { due: first_row, window_end: first_row, bottoms: List.filled(total_count, 1) }
+// Returns none if the loop whose `next_row` is at `head` can't skip rows.
+pub fn Sweep.at(
+  code: [Instruction],
+  head: Address,
+  calls: [Call],
+  table: Table,
+  sizes: Sizes,
+) -> Box<Sweep>? {
+  plan = try Plan.for_loop(code, head, calls, table)
+  bottoms = List.filled(plan.totals.size, Denominator(1))
+  Box.of(Sweep { plan, sizes, due: sizes.warm_up, window_end: sizes.warm_up, bottoms })
 }
 
 // Goes as far as it can from the row that's due, and returns the next one for the Processor to run.
 pub fn Sweep.skip(
   edit self,
-  job: Job,
+  code: [Instruction],
   rows: Rows,
   edit registers: [Value],
   edit factors: Int,
+  program: ProofOnly<Program>,
 ) -> Size {
   var row = @due
-  while row < rows.size() / job.inputs.size {
+  while row < rows.size() / @plan.inputs.size {
     if @surveys.is_empty() {
       if row < @window_end { break }
-      factors += @survey_window(row, job, registers, rows)
+      factors += @survey_window(row, code, registers, rows, program)
     }
 
-    edit survey = @surveys[0]
-    if survey.stretches.is_empty() {
+    if @surveys[0].stretches.is_empty() {
       _ = @surveys.pop_front()
-    } else if row < survey.stretches[0].start {
-      @due = survey.stretches[0].start
+    } else if row < @surveys[0].stretches[0].start {
+      @due = @surveys[0].stretches[0].start
       return row
-    } else if survey.still_holds(job, registers) and @units == units_of(job, registers) {
+    } else if @is_up_to_date(registers)
+        and @surveys[0].still_holds(values_of(@plan.limits, registers)) {
       stretch = @surveys[0].stretches.pop_front() else never
-      if add_to_totals(stretch.swings, job, edit registers) { row = stretch.end }
+      if add_to_totals(stretch.swings, @plan, edit registers) { row = stretch.end }
     } else {
       // Some rows run by themselves first, so that a loop where this keeps happening isn't slower
       // than one with no sweep.
       @surveys = Deque()
-      (@window_end, @window_size) = (row + job.sizes.least_chunk / 4 + 1, 0)
+      (@window_end, @window_size) = (row + @sizes.least_chunk / 4 + 1, 0)
     }
   }
 
@@ -82,89 +89,53 @@ pub fn Sweep.skip(
   row
 }
 
-fn units_of(job: Job, registers: [Value]) -> List<Unit> {
-  job.carried.totals.map(total => registers[total].unit)
+fn values_of(wanted: [Register], registers: [Value]) -> List<Value> {
+  wanted.map(register => registers[register])
 }
 
-fn limits_of(job: Job, registers: [Value]) -> List<Value> {
-  job.carried.limits.map(limit => registers[limit])
-}
-
-fn Survey.still_holds(edit self, job: Job, registers: [Value]) -> Bool {
-  limits = limits_of(job, registers)
-  if limits == @limits { return true }
-  @limits = limits
-  @assumptions.all(assumption => assumption.holds_for(registers[assumption.limit]))
+// Whether the totals have the same units as when the surveys were made, and the variables the same
+// values.
+fn Sweep.is_up_to_date(self, registers: [Value]) -> Bool {
+  (every i, total in @plan.totals { registers[total].unit == @totals[i].unit })
+    and every i, variable in @plan.variables { registers[variable] == @variables[i] }
 }
 
 // Returns false, and changes nothing, if a total might overflow along the way.
-fn add_to_totals(swings: [Swing], job: Job, edit registers: [Value]) -> Bool {
-  totals = job.carried.totals
+fn add_to_totals(swings: [Swing], plan: Plan, edit registers: [Value]) -> Bool {
   amounts = List.filled_by(
-    totals.size,
-    i => swings[i].added_to(registers[totals[i]].amount),
+    plan.totals.size,
+    i => swings[i].added_to(registers[plan.totals[i]].amount),
   ) catch :overflow {
     return false
   }
 
-  for i, total in totals { registers[total].amount = amounts[i] }
+  for i, total in plan.totals { registers[total].amount = amounts[i] }
   true
 }
 
 // Returns how many factors were worked out.
-fn Sweep.survey_window(edit self, start: Size, job: Job, registers: [Value], rows: Rows) -> Int {
-  sizes = job.sizes
+fn Sweep.survey_window(
+  edit self,
+  start: Size,
+  code: [Instruction],
+  registers: [Value],
+  rows: Rows,
+  program: ProofOnly<Program>,
+) -> Int {
+  sizes = @sizes
   @window_size =
     min(max(@window_size * window_growth, sizes.least_chunk), most_chunks * sizes.most_chunk)
-  end = min(start + @window_size, rows.size() / job.inputs.size)
+  end = min(start + @window_size, rows.size() / @plan.inputs.size)
   (size, bottoms) = (sizes.chunk_for(end - start), copy @bottoms)
+  job = Job { code, plan: @plan, registers, sizes }
   surveys = parallel.filled_by((end - start).ceil_div(size), k => {
-    survey_chunk(start + k * size, min(start + (k + 1) * size, end), job, registers, rows, bottoms)
+    Survey(start + k * size, min(start + (k + 1) * size, end), job, rows, bottoms, program)
   })
 
-  (@window_end, @units, @bottoms) = (end, units_of(job, registers), surveys[0].bottoms)
+  (@window_end, @bottoms) = (end, surveys[0].bottoms)
+  (@totals, @variables) =
+    (values_of(@plan.totals, registers), values_of(@plan.variables, registers))
   factors = surveys.sum(survey => survey.factors_computed)
   for survey in take surveys { @surveys.push_back(survey) }
   factors
-}
-
-fn survey_chunk(
-  start: Size,
-  end: Size,
-  job: Job,
-  registers: [Value],
-  rows: Rows,
-  bottoms: [Denominator],
-) -> Survey {
-  var runner = GroupRunner(job, registers)
-  var tallies = bottoms.map(bottom => Tally(end - start, bottom))
-  left_over = chunk.with_chunk(rows, job.inputs.size, start, end, part => {
-    // A row that isn't active gets a term of 0 here, which is replaced if it has one of its own.
-    runner.run(part, (edit done, group) => {
-      for addition in done.additions {
-        if not addition.amounts.bottom.is_constant() { fail Declined {} }
-        tallies[addition.total].record(addition.amounts, group, done.is_active, edit done.sheet)
-      }
-    })
-  })
-
-  var stretches = Deque<Stretch>(), from = 0
-  for to in left_over.map(row => Int(row)) + [end - start] {
-    if to - from >= job.sizes.least_stretch {
-      swings = tallies.filter_map(tally => tally.swing(from, to))
-      if swings.size == tallies.size {
-        stretches.push_back(Stretch { start: start + from, end: start + to, swings })
-      }
-    }
-
-    from = to + 1
-  }
-
-  Survey {
-    stretches,
-    limits: limits_of(job, registers),
-    bottoms: tallies.map(tally => tally.bottom),
-    factors_computed: runner.factors_computed(),
-    assumptions: runner.assumptions,
-  }
 }

@@ -20,22 +20,22 @@ pub fn Tally.new(rows: Size, bottom: Denominator) -> Tally {
   Tally { terms: List.filled(rows, 0), bottom }
 }
 
-// Records the terms of a group's active rows. Their amounts can't have been divided by a column.
-pub fn Tally.record(
-  edit self,
-  amounts: Amounts,
-  rows: [Row],
-  is_active: [Bool],
-  edit sheet: Sheet,
-) {
-  require amounts.bottom.is_constant(), is_active.size == rows.size
+// Records the terms of a group's rows. Their amounts can't have been divided by a column.
+pub fn Tally.record(edit self, amounts: Amounts, rows: [Row], edit sheet: Sheet) {
+  require amounts.bottom.is_constant()
 
   bottom = amounts.factor.bottom * amounts.bottom.low()
   if @bottom % bottom != 0 { @widen(bottom / bottom.gcd(@bottom)) }
   terms = sheet.adjusted(amounts.top, checked(i128(amounts.factor.top) * (@bottom / bottom)))
   @largest = max(@largest, terms.magnitude())
   edit by_row = @terms[..]
-  for i, x in sheet.column(terms) { by_row[rows[i]] = terms.of(x) * Int(is_active[i]) }
+  for i, x in sheet.column(terms) { by_row[rows[i]] = terms.of(x) }
+}
+
+// Records that these rows add nothing.
+pub fn Tally.clear(edit self, rows: [Row]) {
+  edit by_row = @terms[..]
+  for row in rows { by_row[row] = 0 }
 }
 
 fn Tally.widen(edit self, multiple: Denominator) {

@@ -19,6 +19,8 @@ pub fn Value.of(quantity: Quantity) -> Value {
 
 pub spec fn Value.exact(self) -> Exact { Exact { amount: @amount.number(), unit: @unit } }
 
+pub spec fn exactly(values: [Value]) -> [Exact] { values.map(value => value.exact()) }
+
 // The value in base units.
 spec fn Value.size(self) -> Rational { @unit.in_base_units(@amount.exact()) }
 

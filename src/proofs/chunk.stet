@@ -39,15 +39,14 @@ proof fn each_is_like_the_last(chunk: Chunk, start: Size, count: Int, rows: Int)
   }
 }
 
-pub proof fn cell_is_item(chunk: Chunk, items: [Exact], start: Size, row: Int, i: Int) {
-  require chunk.is_from(items, start), 0 <= row < chunk.height, 0 <= i < chunk.width
+pub proof fn Chunk.cell_is_item(self, items: [Exact], start: Size, row: Int, i: Int) {
+  require @is_from(items, start), 0 <= row < @height, 0 <= i < @width
 
-  spec cell = chunk.cell(row, i)
+  spec cell = @cell(row, i)
   claim if format_of(cell) != no_format {
-    chunk.batch.knows(cell)
-      and items.get((start + row) * chunk.width + i) == some(chunk.batch.meaning(cell))
+    @batch.knows(cell) and items.get((start + row) * @width + i) == some(@batch.meaning(cell))
   }
 
-  prove 0 <= row * chunk.width + i < chunk.cells.size
-  unfold chunk.is_from(items, start)
+  prove 0 <= row * @width + i < @cells.size
+  unfold @is_from(items, start)
 }

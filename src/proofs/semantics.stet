@@ -117,3 +117,8 @@ pub proof fn ending_is_given(
     program.gives(start, unit, outcome)
   }
 }
+
+pub proof fn gives_in(program: Program, start: State, unit: Unit, outcome: Outcome, steps: Steps) {
+  require program.after(start, steps.count).outcome(unit) == some(outcome)
+  claim program.gives(start, unit, outcome)
+}
