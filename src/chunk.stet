@@ -28,7 +28,7 @@ pub fn Sizes.is_long(self, rows: Size) -> Bool { rows >= @warm_up + @least_batch
 pub fn Sizes.chunk_for(self, rows: Size) -> Size { min(max(rows / 8, @least_chunk), @most_chunk) }
 
 pub data Chunk { batch: read PackedBatch, cells: [Cell], width: Size where it >= 1, height: Size }
-  where cells.size == height * width
+  where cells.size == height * width, height <= 1 << 16
 
 // The chunk's cells that have a format are these items, from the row `start` on.
 pub spec fn Chunk.is_from(self, items: [Exact], start: Size) -> Bool {

@@ -741,3 +741,14 @@ proof fn ends_pass(setting: Setting, group: Group, rows: [Row]) {
     row_ends_pass(setting, group, rows, i, start)
   }
 }
+
+pub proof fn counts_from_zero(setting: Setting, row: Int, unit: Unit, answer: Number) {
+  spec whole = Setting { ..setting, first_row: 0 }
+  claim if setting.answers(row, unit, answer) {
+    whole.answers(setting.first_row + row, unit, answer)
+  }
+
+  prove every start: State {
+    setting.is_start(start, row) == whole.is_start(start, setting.first_row + row)
+  }
+}
