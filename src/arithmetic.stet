@@ -345,3 +345,23 @@ proof fn products_keep_order(a: Number, b: Number, c: Number) {
   order_of_quotients(p, q, r, s)
   prove p * s - r * q == (a.top * b.bottom - b.top * a.bottom) * (c.top * c.bottom)
 }
+
+// A total gets one more term, over the same bottom as the earlier ones.
+pub proof fn terms_add_up(total: Number, a: Int, b: Int, bottom: Int) {
+  require bottom > 0
+  claim total.plus(Number.of(a, bottom)).plus(Number.of(b, bottom))
+    == total.plus(Number.of(a + b, bottom))
+
+  (p, q) = (total.top, total.bottom)
+  in_lowest_terms(total)
+  sum_of_quotients(p, q, a, bottom)
+  sum_of_quotients(p * bottom + a * q, q * bottom, b, bottom)
+  sum_of_quotients(p, q, a + b, bottom)
+  common_factor_cancels(
+    p * bottom + (a + b) * q,
+    q * bottom,
+    bottom,
+    (p * bottom + a * q) * bottom + b * (q * bottom),
+    q * bottom * bottom,
+  )
+}

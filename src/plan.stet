@@ -2,7 +2,7 @@
 //
 // A group is declined as soon as it uses a register in any other way. So a wrong guess at which
 // variables are totals and limits could only make a loop slower.
-import ./bytecode { Address, Call, Instruction, Procedure, Register, ops_of }
+import ./bytecode { Address, Call, Instruction, Op, Procedure, Register, ops_of }
 import ./carried
 import ./lifetimes { Table }
 
@@ -56,31 +56,31 @@ pub fn Plan.for_procedure(procedure: Procedure, table: Table, max_passes: Int) -
   Plan { entry: procedure.entry, head: none, inputs: procedure.inputs, max_passes, roles }
 }
 
-// The plan leaves alone all that's needed at the loop's head, while those calls are under way,
-// except for its totals.
-pub spec fn Plan.is_for_loop(self, code: [bytecode.Op], calls: [Call], table: Table) -> Bool {
-  opaque
-
+// The plan's entry and inputs are those of the loop at its head.
+pub spec fn Plan.matches(self, code: [Op]) -> Bool {
   @head is some(head)
     and @entry == head + 1
-    and @max_passes == 0
-    and (code.get(head) is some(:next_row(first, width, _))
-      and @inputs.size == width
-      and every i, input in @inputs { input == first + i and @roles.get(input) == some(:scratch) })
-    and @roles.size == table.is_constant.size
-    and every register, role in @roles {
-      match role {
-        :scratch => not table.is_needed(register, head, calls)
-        :fixed => table.is_fixed(register) or any variable in @variables { variable == register }
-        :total(_) | :limit(_) => not table.is_fixed(register)
-      }
+    and code.get(head) is some(:next_row(first, width, _))
+    and @inputs.size == width
+    and every i, input in @inputs { input == first + i and @roles.get(input) == some(:scratch) }
+}
+
+// The plan leaves alone all that's needed at the loop's head, while those calls are under way,
+// except for its totals.
+pub spec fn Plan.is_for_loop(self, calls: [Call], table: Table) -> Bool {
+  @head is some(head) and @roles.size == table.is_constant.size and every register, role in @roles {
+    match role {
+      :scratch => not table.is_needed(register, head, calls)
+      :fixed => table.is_fixed(register) or any variable in @variables { variable == register }
+      :total(_) | :limit(_) => not table.is_fixed(register)
     }
+  }
 }
 
 // Returns none if the loop can't skip rows.
 pub fn Plan.for_loop(code: [Instruction], head: Address, calls: [Call], table: Table) -> Plan? {
   claim if result is some(plan) {
-    plan.head == head and plan.is_for_loop(ops_of(code), calls, table)
+    plan.head == head and plan.matches(ops_of(code)) and plan.is_for_loop(calls, table)
   }
 
   :next_row(first, width, end) = code[head].op else panic("next_row follows open_batch")

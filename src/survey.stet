@@ -1,16 +1,35 @@
 // Finds the stretches of a chunk in which each row of a loop only adds to its totals.
+import ./arithmetic { Number }
 import ./assumption { Assumption }
 import ./chunk { Chunk, Row }
-import ./group_runner { GroupRunner, Job, Setting }
+import ./column { Amounts }
+import ./group_runner { GroupRunner, Job, Setting, term }
 import ./packed { Rows }
 import ./ratio { Denominator }
-import ./semantics { Program }
+import ./semantics { Program, State, Steps }
+import ./series { Sheet }
 import ./tally { Swing, Tally }
 import ./value { Value }
 import ./worklist { Worklist }
 
+part proofs/survey
+
 // There's a swing for each total.
 pub data Stretch { start: Size, end: Size, swings: List<Swing> }
+
+// Whenever the loop is about to take the stretch's first row, the assumptions hold and the totals
+// have room, it would go through all of its rows, and only add their sums to the totals.
+pub spec fn Stretch.can_be_skipped(self, setting: Setting, assumptions: [Assumption]) -> Bool {
+  opaque
+
+  every state: State {
+    if is_before(setting, state, @start)
+        and setting.allows(assumptions, state)
+        and have_room(setting, state, @swings) {
+      arrives(setting, state, @end, sums(@swings))
+    }
+  }
+}
 
 // The assumptions are known to hold while the limits are `limits`.
 pub data Survey {
@@ -19,6 +38,17 @@ pub data Survey {
   limits: List<Value>,
   bottoms: List<Denominator>,
   factors_computed: Int,
+}
+
+pub spec fn Survey.is_valid(self, setting: Setting) -> Bool {
+  (every stretch in @stretches { stretch.can_be_skipped(setting, @assumptions) })
+    and are_allowed(@assumptions, @limits)
+}
+
+pub spec fn are_allowed(assumptions: [Assumption], limits: [Value]) -> Bool {
+  every assumption in assumptions {
+    limits.get(assumption.limit) is some(limit) and assumption.allows(limit.exact())
+  }
 }
 
 // `bottoms` has a guess at the denominator that each total's terms will need.
@@ -30,6 +60,11 @@ pub fn Survey.new(
   bottoms: [Denominator],
   program: ProofOnly<Program>,
 ) -> Survey {
+  spec whole = job.setting(program, rows.items(), 0)
+  proved require whole.is_for(job), is_loop(whole), bottoms.size == job.plan.totals.size
+  proved require end * job.plan.inputs.size <= rows.size()
+  claim result.is_valid(whole) and result.bottoms.size == bottoms.size
+
   setting: ProofOnly<Setting> = proof_only(job.setting(program, rows.items(), start))
   var runner = GroupRunner(job)
   var findings = Findings { tallies: bottoms.map(bottom => Tally(end - start, bottom)) }
@@ -37,20 +72,8 @@ pub fn Survey.new(
     findings.add_chunk(edit runner, part, setting)
   })
 
-  var stretches = Deque<Stretch>(), from = 0
-  for to in left_over.map(row => Int(row)) + [end - start] {
-    if to - from >= job.sizes.least_stretch {
-      swings = findings.tallies.filter_map(tally => tally.swing(from, to))
-      if swings.size == findings.tallies.size {
-        stretches.push_back(Stretch { start: start + from, end: start + to, swings })
-      }
-    }
-
-    from = to + 1
-  }
-
   Survey {
-    stretches,
+    stretches: findings.stretches(left_over, start, end - start, job.sizes.least_stretch, setting),
     limits: job.plan.limits.map(limit => job.registers[limit]),
     bottoms: findings.tallies.map(tally => tally.bottom),
     factors_computed: runner.factors_computed(),
@@ -60,6 +83,53 @@ pub fn Survey.new(
 
 data Findings { tallies: List<Tally>, assumptions: List<Assumption> = [] }
 
+// The stretches between the rows that are left over, if they have at least `least` rows.
+fn Findings.stretches(
+  self,
+  left_over: [Row],
+  start: Size,
+  height: Size,
+  least: Size,
+  setting: ProofOnly<Setting>,
+) -> Deque<Stretch> {
+  spec whole = Setting { ..setting, first_row: 0 }
+  proved require is_loop(setting), setting.first_row == start, @is_for(setting)
+  proved require (start + height) * setting.plan.inputs.size <= setting.items.size
+  proved require @covers(setting, left_over, height)
+  claim every stretch in result { stretch.can_be_skipped(whole, @assumptions) }
+
+  var stretches = Deque<Stretch>(), from = 0
+  for i in 0..left_over.size + 1 {
+    invariant every stretch in stretches { stretch.can_be_skipped(whole, @assumptions) }
+    invariant from >= 0 and every j in 0..min(i, left_over.size) { left_over[j] < from }
+
+    to = if i < left_over.size { Int(left_over[i]) } else { height }
+    if to - from >= least and @swings(from, to) is some(swings) {
+      stretch = Stretch { start: start + from, end: start + to, swings }
+      prove every row in from..to { @knows(setting, row) }
+      proof is_skippable(setting, self, from, to, stretch)
+      stretches.push_back(stretch)
+    }
+
+    from = max(from, to + 1)
+  }
+
+  stretches
+}
+
+fn Findings.swings(self, from: Size, to: Size) -> List<Swing>? {
+  claim if result is some(swings) { are_swings(swings, @tallies, from, to) }
+
+  var swings = List<Swing>()
+  for i, tally in @tallies {
+    invariant are_swings(swings, @tallies[..i], from, to)
+
+    swings.push(try tally.swing(from, to))
+  }
+
+  swings
+}
+
 // Returns the rows that are left over, in order.
 fn Findings.add_chunk(
   edit self,
@@ -67,8 +137,14 @@ fn Findings.add_chunk(
   part: Chunk,
   setting: ProofOnly<Setting>,
 ) -> List<Row> {
+  proved require setting.is_for(runner.job), setting.has_chunk(part), @is_for(setting)
+  claim @is_for(setting) and @covers(setting, result, part.height)
+
   var work = Worklist(part, runner.job.sizes)
   while work.next() {
+    invariant setting.is_for(runner.job) and identical(work.chunk, part) and @is_for(setting)
+    invariant every row: Row { @knows(setting, row) or not work.is_done(row) }
+
     has_finished = @add_group(edit runner, part, work.rows, setting)
     work.settle(runner.group.is_active, has_finished)
   }
@@ -84,22 +160,60 @@ fn Findings.add_group(
   rows: [Row],
   setting: ProofOnly<Setting>,
 ) -> Bool {
+  proved require setting.is_for(runner.job), setting.has_group(part, rows), @is_for(setting)
+  claim identical(runner.job, old runner.job) and @is_for(setting)
+  claim every row: Row {
+    if (old self).knows(setting, row) and not rows.has(row) { @knows(setting, row) }
+  } by {
+    row_is_still_known(setting, old self, self, row)
+  }
+
+  claim every row: Row {
+    if result and worklist.is_marked(rows, runner.group.is_active, row) { @knows(setting, row) }
+  }
+
   runner.pass(part, rows, setting) catch _ { return false }
-  for total, addition in runner.group.additions {
+  if not record(edit @tallies, runner.group.additions, rows, edit runner.sheet) { return false }
+  @assumptions.extend(runner.group.assumptions)
+  prove every i in 0..rows.size { @knows(setting, rows[i]) or not runner.group.is_active[i] } by {
+    row_is_known(setting, self, rows[i], runner.group.terms(i), runner.group.assumptions)
+  }
+
+  true
+}
+
+// Returns false if some total's terms can't be held.
+fn record(edit tallies: [Tally], additions: [Amounts?], rows: [Row], edit sheet: Sheet) -> Bool {
+  proved require additions.size == tallies.size, sheet.height == rows.size, chunk.are_rising(rows)
+  proved require every addition in additions {
+    if addition is some(amounts) { amounts.is_on(sheet) }
+  }
+
+  claim keeps_other_rows(old tallies, tallies, rows)
+  claim if result { has_recorded(tallies, additions, rows, tallies.size) }
+
+  for total, addition in additions {
+    invariant sheet.extends(old sheet) and keeps_other_rows(old tallies, tallies, rows)
+    invariant has_recorded(tallies, additions, rows, total)
+
     if addition is some(amounts) {
       if not amounts.bottom.is_constant() { return false }
-      @tallies[total].record(amounts, rows, edit runner.sheet) catch _ { return false }
+      tallies[total].record(amounts, rows, edit sheet) catch _ { return false }
     } else {
-      @tallies[total].clear(rows)
+      tallies[total].clear(rows)
     }
   }
 
-  @assumptions.extend(runner.group.assumptions)
   true
 }
 
 // Whether the assumptions hold for the limits as they are now.
 pub fn Survey.still_holds(edit self, take limits: List<Value>) -> Bool {
+  proved require are_allowed(@assumptions, @limits)
+  claim identical(self, Survey { ..old self, limits: @limits })
+    and are_allowed(@assumptions, @limits)
+  claim if result { @limits == limits }
+
   if limits == @limits { return true }
   if not @assumptions.all(assumption => assumption.holds_for(limits[assumption.limit])) {
     return false

@@ -11,7 +11,7 @@ proof fn stays_ended(program: Program, start: State, m: Int, n: Int) {
   if m < n and n > 0 { stays_ended(program, start, m, n - 1) }
 }
 
-proof fn steps_add_up(program: Program, start: State, m: Int, n: Int) {
+pub proof fn steps_add_up(program: Program, start: State, m: Int, n: Int) {
   require m >= 0, n >= 0
   decreases n
   claim program.after(program.after(start, m), n) == program.after(start, m + n)
