@@ -17,12 +17,13 @@ pub data Writes { first: Register = 0, count: u32 = 0 }
 
 fn Writes.has(self, register: Register) -> Bool { @first <= register < Int(@first) + @count }
 
-pub fn reads(op: Op) -> List<Register> {
+// An instruction that reads just one register has it twice.
+pub fn reads(op: Op) -> (Register, Register)? {
   match op {
-    :add(_, a, b) | :subtract(_, a, b) | :multiply(_, a, b) | :divide(_, a, b) => [a, b]
-    :convert(_, a, b) | :jump_unless(a, _, b, _) => [a, b]
-    :absolute(_, a) | :move(_, a) | :set(_, a) | :leave(a) => [a]
-    :jump(_) | :repeat(_) | :open_batch(_) | :next_row(_, _, _) | :call(_, _) => []
+    :add(_, a, b) | :subtract(_, a, b) | :multiply(_, a, b) | :divide(_, a, b) => (a, b)
+    :convert(_, a, b) | :jump_unless(a, _, b, _) => (a, b)
+    :absolute(_, a) | :move(_, a) | :set(_, a) | :leave(a) => (a, a)
+    :jump(_) | :repeat(_) | :open_batch(_) | :next_row(_, _, _) | :call(_, _) => none
   }
 }
 
@@ -81,9 +82,9 @@ pub spec fn Table.allows(self, at: Int, to: Int, writes: Writes) -> Bool {
 pub spec fn Table.is_sound_at(self, code: [Op], at: Int) -> Bool {
   opaque
 
-  at < Address.max_value()
-    and code.get(at) is some(op)
-    and (every register in reads(op) { @is_live(register, at) })
+  if not (0 <= at < min(code.size, Int(Address.max_value()))) { return false }
+  op = code[at]
+  (if reads(op) is some((a, b)) { @is_live(a, at) and @is_live(b, at) })
     and (if onward(op) is some(writes) {
       at + 1 < code.size and @can_write(writes) and @allows(at, at + 1, writes)
     })
@@ -97,9 +98,16 @@ pub spec fn Table.is_sound(self, code: [Op]) -> Bool {
     and every at in 0..code.size { @is_sound_at(code, at) }
 }
 
+pub spec fn are_distinct(registers: [Register]) -> Bool {
+  every j in 0..registers.size {
+    every i in 0..j { registers[i] != registers[j] }
+  }
+}
+
 // A run starts with nothing but its inputs and the constants.
 pub spec fn Table.can_start(self, procedure: Procedure, code_size: Int) -> Bool {
   procedure.entry < code_size
+    and are_distinct(procedure.inputs)
     and (every input in procedure.inputs { @is_constant.get(input) == false })
     and every register: Register {
       if @is_live(register, procedure.entry) {
@@ -146,6 +154,7 @@ fn Check.passes(self, inputs: [Register]) -> Bool {
 
   @code.size > 0
     and @end() <= Address.max_value()
+    and (every i in 1..inputs.size { inputs[i - 1] < inputs[i] })
     and inputs.all(input => @table.is_constant.get(input) == false)
     and @table.spans[@first_span..].all(span => @begins_well(span, inputs))
     and every i, op in @code { @is_safe(op, @start + i) }
@@ -164,7 +173,7 @@ fn Check.begins_well(self, span: Span, inputs: [Register]) -> Bool {
 fn Check.is_safe(self, op: Op, at: Size) -> Bool {
   claim if result { @is_checked(op, at) }
 
-  if not reads(op).all(register => @finds_live(register, at)) { return false }
+  if reads(op) is some((a, b)) and not (@finds_live(a, at) and @finds_live(b, at)) { return false }
   if onward(op) is some(writes) and not (at + 1 < @end() and @can_write(writes)) { return false }
   if away(op) is some(to) { @can_jump(at, to) } else { true }
 }

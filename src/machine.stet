@@ -142,7 +142,7 @@ pub fn Machine.factors_computed(self) -> Int { @processor.factors_computed() }
 // Describes a run of the named procedure that has just stopped.
 fn Machine.fault(self, problem: Problem, name: Str) -> Fault {
   procedure = if @processor.calls.last() is some(call) { @name_at(call.entry) } else { name }
-  Fault { problem, procedure, row: @processor.loops.last().map(current => Size(current.row)) }
+  Fault { problem, procedure, row: @processor.row().map(row => Size(row)) }
 }
 
 fn Machine.name_at(self, entry: Address) -> Str {

@@ -1,20 +1,23 @@
 // Runs bytecode.
+import ./arithmetic
 import ./builder { Compiled }
-import ./bytecode { Address, Call, Instruction, Procedure, Register, ops_of }
+import ./bytecode { Address, Call, Instruction, Procedure, Register, Width, ops_of }
 import ./chunk { Sizes }
 import ./conversion { Memo }
 import ./fraction { Fraction }
 import ./group_runner { Job }
 import ./lifetimes { Table }
-import ./model
+import ./model { Exact }
 import ./packed { Rows }
 import ./plan { Plan }
 import ./problem { Problem }
-import ./semantics { Program }
 import ./row_results { Output }
+import ./semantics { Outcome, Program, State, World, item }
 import ./sweep { Sweep }
 import ./unit { Unit }
-import ./value { Value }
+import ./value { Value, exactly }
+
+part proofs/processor
 
 // A loop over the batch that hasn't ended yet. A long one may have a sweep, to skip rows.
 pub data Loop { row: Int = -1, sweep: Box<Sweep>? }
@@ -24,7 +27,10 @@ pub type Processor {
   pub readonly sizes: Sizes,
   pub readonly code: List<Instruction> = [],
   pub readonly registers: List<Value> = [],
-  pub readonly table: Table = Table {},
+  table: Table = Table {},
+
+  // What each register held when it was defined.
+  defined: ProofOnly<List<Exact>> = proof_only([]),
 
   // The calls and the loops under way. After a failure, these say where it was.
   pub readonly calls: List<Call> = [],
@@ -34,7 +40,17 @@ pub type Processor {
   output_memo: Memo = Memo(),
   factors_for_groups: Int = 0,
 }
-  claim @table.is_sound(ops_of(@code))
+  claim @world([]).is_sound() and @world([]).has_constants(exactly(@registers))
+
+// All that an answer may depend on. Only `load` changes it.
+pub spec fn Processor.world(self, batch: [Exact]) -> World {
+  program = Program { code: ops_of(@code), batch, max_passes: @max_passes }
+  World { program, defined: @defined, table: @table }
+}
+
+pub spec fn Processor.can_run(self, procedure: Procedure) -> Bool {
+  @table.can_start(procedure, @code.size)
+}
 
 pub fn Processor.new(max_passes: Int, sizes: Sizes) -> Processor { Processor { max_passes, sizes } }
 
@@ -42,19 +58,24 @@ pub fn Processor.load(edit self, compiled: Compiled) {
   require compiled.procedure.entry == @code.size
   require compiled.registers.size == compiled.is_constant.size
 
+  claim @can_run(compiled.procedure)
+  claim every other: Procedure { @can_run(other) or not (old self).can_run(other) }
+  claim ops_of(@code) == ops_of(old @code) + compiled.code
+  claim @defined == old @defined + exactly(compiled.registers)
+
   Compiled { procedure, code, registers, is_constant, spans } = compiled
   @table.add(proof_only(ops_of(@code)), procedure, code, is_constant, spans)
   @code.append(code.map(op => Instruction { op, memo: Memo() }))
   @registers.extend(registers)
+  @defined = proof_only(@defined + exactly(registers))
 }
 
 pub fn Processor.factors_computed(self) -> Int {
   @output_memo.misses + @factors_for_groups + @code.sum(instruction => instruction.memo.misses)
 }
 
-pub spec fn Processor.program(self, batch: [model.Exact]) -> Program {
-  Program { code: ops_of(@code), batch, max_passes: @max_passes }
-}
+// The row that the innermost loop has got to.
+pub fn Processor.row(self) -> Int? { @loops.last().map(current => current.row) }
 
 // Runs the procedure on the arguments from `first` on.
 pub fn Processor.run(
@@ -65,11 +86,61 @@ pub fn Processor.run(
   batch: Rows,
   unit: Unit,
 ) -> Fraction {
+  proved require @can_run(procedure)
+
+  spec world = (old self).world(batch.items())
+  claim @world([]) == (old self).world([])
+  claim if succeeds {
+    world.gives(procedure, arguments.items(), first, unit, :answer(result.number()))
+  }
+
+  claim if fails problem {
+    world.gives(procedure, arguments.items(), first, unit, :fault(problem, @row()))
+  }
+
+  start: ProofOnly<State> = proof_only(world.start(procedure, arguments.items(), first))
   @calls.clear()
   @loops.clear()
-  for i, register in procedure.inputs { @registers[register] = Value.of(arguments.at(first + i)) }
-  output = @execute(procedure.entry, batch)
+  load_arguments(edit @registers, procedure.inputs, arguments, first)
+  proof starts_afresh(
+    world,
+    procedure,
+    arguments.items(),
+    first,
+    exactly(old @registers),
+    exactly(@registers),
+  )
+  output = @execute(procedure.entry, batch, start) catch problem {
+    proof semantics.ending_is_given(world.program, start, :failed(problem), rows_of(@loops), unit)
+    fail problem
+  }
+
+  spec finished = semantics.Status.finished(item(exactly(@registers), output))
+  proof semantics.ending_is_given(world.program, start, finished, rows_of(@loops), unit)
   fraction.reduce(value.convert(@registers[output], unit, edit @output_memo).amount)
+}
+
+inline fn load_arguments(
+  edit registers: [Value],
+  inputs: [Register],
+  arguments: Rows,
+  first: Size,
+) {
+  proved require lifetimes.are_distinct(inputs)
+  claim has_arguments(exactly(old registers), exactly(registers), inputs, arguments.items(), first)
+
+  for i, register in inputs {
+    invariant every j in 0..i {
+      registers.get(inputs[j]) is some(found)
+        and found.exact() == item(arguments.items(), first + j)
+    }
+
+    invariant every other, found in registers {
+      found == (old registers)[other] or any input in inputs { input == other }
+    }
+
+    registers[register] = Value.of(arguments.at(first + i))
+  }
 }
 
 // Runs the procedure on groups of the rows from `first` on. Returns the rows that it has no result
@@ -82,23 +153,81 @@ pub fn Processor.run_groups(
   unit: Unit,
   edit results: [Fraction],
 ) -> List<Size> {
+  proved require @can_run(procedure)
+
+  spec world = (old self).world([])
+  claim @world([]) == world
+  claim every row in 0..first { results.get(row) == (old results).get(row) }
+  claim result.is_sorted() and every row in result { first <= row < results.size }
+  claim every row in first..results.size {
+    (any left in result { left == row })
+      or world.gives_row(procedure, rows.items(), row, unit, :answer(results[row].number()))
+  }
+
   plan = Plan.for_procedure(procedure, @table, @max_passes)
   job = Job { code: @code, plan, registers: @registers, sizes: @sizes }
   output = Output { unit, memo: @output_memo }
-  program: ProofOnly<Program> = proof_only(@program([]))
-  remainder = row_results.fill(edit results, first, rows, job, output, program)
+  remainder = row_results.fill(edit results, first, rows, job, output, proof_only(world.program))
+  spec setting = job.setting(world.program, rows.items(), 0)
+  prove every row in first..results.size {
+    (any left in remainder.rows { left == row })
+      or world.gives_row(procedure, rows.items(), row, unit, :answer(results[row].number()))
+  } by {
+    unfold row_results.is_settled(setting, unit, row, results[row], remainder.rows)
+    group_gives_row(world, setting, procedure, row, unit, results[row].number())
+  }
+
   @factors_for_groups += remainder.factors_computed
   remainder.rows
 }
 
 // Returns the register that has the result.
-fn Processor.execute(edit self, entry: Address, batch: Rows) -> Register {
-  program: ProofOnly<Program> = proof_only(@program(batch.items()))
+fn Processor.execute(edit self, entry: Address, batch: Rows, start: ProofOnly<State>) -> Register {
+  proved require @calls.size == 0 and @loops.size == 0
+  proved require @world(batch.items())
+    .reaches(start, State { next: entry, registers: exactly(@registers) })
+
+  spec program = (old self).world(batch.items()).program
+  claim @world([]) == (old self).world([])
+  claim if succeeds {
+    program.ends(start, :finished(item(exactly(@registers), result)), rows_of(@loops))
+  }
+
+  claim if fails problem { program.ends(start, :failed(problem), rows_of(@loops)) }
+
+  world: ProofOnly<World> = proof_only(@world(batch.items()))
   edit code = @code[..]
   edit registers = @registers[..]
   var next: Int = entry, passes = 0
   loop {
+    invariant ops_of(code) == program.code and is_intact(world, registers, @calls, @loops)
+    invariant world.reaches(start, state_of(next, registers, @calls, @loops, passes))
+
     op = code[next].op
+    if op is :next_row(_, _, _) {
+      state: ProofOnly<State> = proof_only(state_of(next, registers, @calls, @loops, passes))
+      skip_rows(
+        edit @loops,
+        next,
+        @calls,
+        code,
+        batch,
+        edit registers,
+        edit @factors_for_groups,
+        world,
+        state,
+      )
+      proof semantics.reaches_in_turn(
+        program,
+        start,
+        state,
+        state_of(next, registers, @calls, @loops, passes),
+        world.table,
+      )
+    }
+
+    spec before = state_of(next, registers, @calls, @loops, passes)
+    proof takes_step(world, start, before, op)
     edit memo = code[next].memo
     next += 1
     match op {
@@ -123,19 +252,19 @@ fn Processor.execute(edit self, entry: Address, batch: Rows) -> Register {
       :open_batch(width) => {
         if batch.size() % width != 0 { fail Problem.ragged_batch(width) }
         is_long = @sizes.is_long(batch.size() / width)
-        sweep = if is_long { Sweep.at(code, Address(next), @calls, @table, @sizes) } else { none }
-        @loops.push(Loop { sweep })
-      }
-      :next_row(first, width, end) => {
-        edit current = @loops[@loops.size - 1]
-        current.row += 1
-        if edit current.sweep is some(sweep) and sweep.due == current.row {
-          current.row = sweep.skip(code, batch, edit registers, edit @factors_for_groups, program)
+        found = if is_long {
+          Sweep.at(code, Address(next), @calls, @table, @sizes, world)
+        } else {
+          none
         }
 
-        start = current.row * width
-        if start < batch.size() {
-          for i in 0..Int(width) { registers[first + i] = Value.of(batch.at(start + i)) }
+        @loops.push(Loop { sweep: found })
+      }
+      :next_row(first, width, end) => {
+        row = @loops[@loops.size - 1].row + 1
+        if row * width < batch.size() {
+          @loops[@loops.size - 1].row = row
+          load_row(edit registers, first, width, batch, row * width)
         } else {
           _ = @loops.pop()
           next = end
@@ -151,5 +280,49 @@ fn Processor.execute(edit self, entry: Address, batch: Rows) -> Register {
         next = call.resume
       }
     }
+
+    prove state_of(next, registers, @calls, @loops, passes) == program.step(before)
   }
+}
+
+// Lets the innermost loop, whose `next_row` is at `head`, skip any rows that it can.
+inline fn skip_rows(
+  edit loops: [Loop],
+  head: Int,
+  calls: [Call],
+  code: [Instruction],
+  batch: Rows,
+  edit registers: [Value],
+  edit factors: Int,
+  world: ProofOnly<World>,
+  state: ProofOnly<State>,
+) {
+  proved require sweep.is_in(world, code, batch), is_intact(world, registers, calls, loops)
+  proved require state == state_of(head, registers, calls, loops, state.passes)
+  claim is_intact(world, registers, calls, loops)
+  claim world.reaches(state, state_of(head, registers, calls, loops, state.passes))
+
+  proof semantics.reaches_its_like(world.program, state, state, world.table)
+  edit current = loops[loops.size - 1]
+  if edit current.sweep is some(found) and found.is_due(current.row + 1, head, calls) {
+    current.row = found.skip(code, batch, edit registers, edit factors, world, state) - 1
+  }
+}
+
+inline fn load_row(
+  edit registers: [Value],
+  first: Register,
+  width: Width,
+  batch: Rows,
+  start: Int,
+) {
+  claim every register, found in registers {
+    if first <= register < first + width {
+      found.exact() == item(batch.items(), start + register - first)
+    } else {
+      found == (old registers)[register]
+    }
+  }
+
+  for i in 0..Int(width) { registers[first + i] = Value.of(batch.at(start + i)) }
 }

@@ -3,7 +3,7 @@
 // This machine takes one instruction and one row at a time, starts each run afresh, and remembers
 // no factors. The real one is proved to end each run as this one does.
 import ./arithmetic { Number }
-import ./bytecode { Address, Call, Op, Register }
+import ./bytecode { Address, Call, Op, Procedure, Register }
 import ./lifetimes { Table }
 import ./model { Exact }
 import ./problem { Problem }
@@ -13,6 +13,20 @@ part proofs/semantics
 
 // `batch` is what its `for_each_row` loops go through.
 pub spec data Program { code: List<Op>, batch: List<Exact>, max_passes: Int }
+
+// A program, with what its registers held when they were defined, and where each is live.
+pub spec data World { program: Program, defined: List<Exact>, table: Table }
+
+pub spec fn World.is_sound(self) -> Bool {
+  @table.is_sound(@program.code) and @table.is_constant.size == @defined.size
+}
+
+// No constant has changed since it was defined.
+pub spec fn World.has_constants(self, registers: [Exact]) -> Bool {
+  registers.size == @defined.size and every register, value in registers {
+    value == @defined[register] or not @table.is_fixed(register)
+  }
+}
 
 pub spec type Status = running | finished(Exact) | failed(Problem)
 
@@ -167,6 +181,34 @@ pub spec fn Program.gives(self, start: State, unit: Unit, outcome: Outcome) -> B
   any steps: Steps { @after(start, steps.count).outcome(unit) == some(outcome) }
 }
 
+pub spec fn World.start(self, procedure: Procedure, items: [Exact], first: Int) -> State {
+  State.fresh(procedure.entry, @defined, procedure.inputs, items, first)
+}
+
+// A new machine has this outcome, when the procedure's arguments are the items from `first` on.
+pub spec fn World.gives(
+  self,
+  procedure: Procedure,
+  items: [Exact],
+  first: Int,
+  unit: Unit,
+  outcome: Outcome,
+) -> Bool {
+  @program.gives(@start(procedure, items, first), unit, outcome)
+}
+
+// The same, when the items are rows of arguments.
+pub spec fn World.gives_row(
+  self,
+  procedure: Procedure,
+  items: [Exact],
+  row: Int,
+  unit: Unit,
+  outcome: Outcome,
+) -> Bool {
+  @gives(procedure, items, row * procedure.inputs.size, unit, outcome)
+}
+
 // So any two runs that are proved against this machine agree with each other.
 pub proof fn has_one_outcome(program: Program, start: State, unit: Unit, a: Outcome, b: Outcome) {
   require program.gives(start, unit, a), program.gives(start, unit, b)
@@ -199,4 +241,8 @@ pub spec fn Program.reaches(self, start: State, end: State, table: Table) -> Boo
   any steps: Steps {
     steps.count >= 0 and @after(start, steps.count).is_like(end, table)
   }
+}
+
+pub spec fn World.reaches(self, start: State, end: State) -> Bool {
+  @program.reaches(start, end, @table)
 }

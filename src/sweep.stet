@@ -4,17 +4,22 @@
 // groups and on several threads, and finds the stretches in which no row fails or sets a limit. It
 // adds each stretch to the totals at once, and the Processor runs the rows in between.
 import parallel
-import ./bytecode { Address, Call, Instruction, Register }
+import ./arithmetic { Number }
+import ./assumption { Assumption }
+import ./bytecode { Address, Call, Instruction, Register, ops_of }
 import ./chunk { Sizes }
-import ./group_runner { Job }
+import ./group_runner { Job, Setting }
 import ./lifetimes { Table }
+import ./model { Exact }
 import ./packed { Rows }
 import ./plan { Plan }
-import ./ratio { Denominator }
-import ./semantics { Program }
-import ./survey { Survey }
+import ./ratio { Denominator, Ratio }
+import ./semantics { Program, State, Steps, World, item }
+import ./survey { Stretch, Survey, before_row }
 import ./tally { Swing }
-import ./value { Value }
+import ./value { Value, exactly }
+
+part proofs/sweep
 
 // Each window is this many times the last, up to this many chunks. The first ones are small since
 // that's when the limits change most.
@@ -22,11 +27,13 @@ const window_growth = 4
 const most_chunks = 32
 
 pub type Sweep {
+  // The plan is for these calls, whose registers it leaves alone.
   plan: Plan,
+  calls: List<Call>,
   sizes: Sizes,
 
   // The next row at which to call `skip`.
-  pub readonly due: Size,
+  due: Size,
   surveys: Deque<Survey> = Deque(),
   window_end: Size,
   window_size: Size = 0,
@@ -34,6 +41,7 @@ pub type Sweep {
   // The plan's totals and variables as the surveys found them.
   totals: List<Value> = [],
   variables: List<Value> = [],
+  surveyed: ProofOnly<List<Exact>> = proof_only([]),
 
   // For each total, the denominator that its terms needed.
   bottoms: List<Denominator>,
@@ -46,10 +54,20 @@ pub fn Sweep.at(
   calls: [Call],
   table: Table,
   sizes: Sizes,
+  world: ProofOnly<World>,
 ) -> Box<Sweep>? {
+  proved require world.program.code == ops_of(code) and world.table == table
+  claim if result is some(sweep) { sweep.is_valid(world) }
+
   plan = try Plan.for_loop(code, head, calls, table)
   bottoms = List.filled(plan.totals.size, Denominator(1))
-  Box.of(Sweep { plan, sizes, due: sizes.warm_up, window_end: sizes.warm_up, bottoms })
+  first = sizes.warm_up
+  Box.of(Sweep { plan, calls, sizes, due: first, window_end: first, bottoms })
+}
+
+// Whether to call `skip`, now that the loop at `head` is about to take this row.
+pub inline fn Sweep.is_due(self, row: Int, head: Int, calls: [Call]) -> Bool {
+  @due == row and @plan.entry == head + 1 and @calls == calls
 }
 
 // Goes as far as it can from the row that's due, and returns the next one for the Processor to run.
@@ -59,13 +77,25 @@ pub fn Sweep.skip(
   rows: Rows,
   edit registers: [Value],
   edit factors: Int,
-  program: ProofOnly<Program>,
+  world: ProofOnly<World>,
+  state: ProofOnly<State>,
 ) -> Size {
+  proved require is_in(world, code, rows), @is_valid(world), world.has_constants(exactly(registers))
+  proved require @is_due_in(state), state.registers == exactly(registers)
+  claim @is_valid(world) and world.has_constants(exactly(registers))
+
+  // Running the skipped rows one at a time would have come to the same thing, with no fault.
+  claim world.program.reaches(state, moved_to(state, result, exactly(registers)), world.table)
+
   var row = @due
+  proof stays_put(world, state, row)
   while row < rows.size() / @plan.inputs.size {
+    invariant @is_valid(world) and @is_at(state) and world.has_constants(exactly(registers))
+    invariant world.program.reaches(state, moved_to(state, row, exactly(registers)), world.table)
+
     if @surveys.is_empty() {
       if row < @window_end { break }
-      factors += @survey_window(row, code, registers, rows, program)
+      factors += @survey_window(row, code, registers, rows, world)
     }
 
     if @surveys[0].stretches.is_empty() {
@@ -73,15 +103,8 @@ pub fn Sweep.skip(
     } else if row < @surveys[0].stretches[0].start {
       @due = @surveys[0].stretches[0].start
       return row
-    } else if @is_up_to_date(registers)
-        and @surveys[0].still_holds(values_of(@plan.limits, registers)) {
-      stretch = @surveys[0].stretches.pop_front() else never
-      if add_to_totals(stretch.swings, @plan, edit registers) { row = stretch.end }
     } else {
-      // Some rows run by themselves first, so that a loop where this keeps happening isn't slower
-      // than one with no sweep.
-      @surveys = Deque()
-      (@window_end, @window_size) = (row + @sizes.least_chunk / 4 + 1, 0)
+      row = @take_stretch(row, edit registers, world, state)
     }
   }
 
@@ -89,27 +112,104 @@ pub fn Sweep.skip(
   row
 }
 
+// Skips the next stretch if it can, and returns the row that the loop has then got to.
+fn Sweep.take_stretch(
+  edit self,
+  row: Size,
+  edit registers: [Value],
+  world: ProofOnly<World>,
+  state: ProofOnly<State>,
+) -> Size {
+  proved require world.is_sound(), @is_valid(world), @is_at(state)
+  proved require world.has_constants(exactly(registers))
+  proved require world.program.reaches(state, moved_to(state, row, exactly(registers)), world.table)
+  claim @is_valid(world) and @is_at(state) and world.has_constants(exactly(registers))
+  claim world.program.reaches(state, moved_to(state, result, exactly(registers)), world.table)
+
+  spec setting = @setting(world)
+  spec before = moved_to(state, row, exactly(registers))
+  limits = values_of(@plan.limits, registers)
+  if not (@is_up_to_date(registers, world) and @surveys[0].still_holds(limits)) {
+    // Some rows run by themselves first, so that a loop where this keeps happening isn't slower
+    // than one with no sweep.
+    @surveys = Deque()
+    (@window_end, @window_size) = (row + @sizes.least_chunk / 4 + 1, 0)
+    return row
+  }
+
+  spec assumptions = @surveys[0].assumptions
+  prove setting.suits(before) and setting.allows(assumptions, before)
+  stretch = @surveys[0].stretches.pop_front() else never
+  prove stretch.can_be_skipped(setting, assumptions)
+  if stretch.start != row or not add_to_totals(stretch.swings, @plan, edit registers) { return row }
+  spec after = moved_to(state, stretch.end, exactly(registers))
+  proof skips(world, setting, stretch, assumptions, before, after)
+  proof semantics.reaches_in_turn(world.program, state, before, after, world.table)
+  stretch.end
+}
+
 fn values_of(wanted: [Register], registers: [Value]) -> List<Value> {
+  claim are_values_of(result, wanted, exactly(registers))
+
   wanted.map(register => registers[register])
 }
 
 // Whether the totals have the same units as when the surveys were made, and the variables the same
 // values.
-fn Sweep.is_up_to_date(self, registers: [Value]) -> Bool {
-  (every i, total in @plan.totals { registers[total].unit == @totals[i].unit })
-    and every i, variable in @plan.variables { registers[variable] == @variables[i] }
+fn Sweep.is_up_to_date(self, registers: [Value], world: ProofOnly<World>) -> Bool {
+  proved require @is_valid(world), world.has_constants(exactly(registers)), world.is_sound()
+  claim if result and @surveys.size > 0 {
+    @setting(world).suits(State { next: 0, registers: exactly(registers) })
+  }
+
+  for i, total in @plan.totals {
+    invariant every j in 0..i {
+      item(exactly(registers), @plan.totals[j]).unit == @totals[j].unit
+    }
+
+    if registers[total].unit != @totals[i].unit { return false }
+  }
+
+  values = values_of(@plan.variables, registers)
+  if values != @variables { return false }
+  prove every register in @plan.variables {
+    @surveys.size == 0 or item(exactly(registers), register) == item(@surveyed, register)
+  }
+
+  true
 }
 
 // Returns false, and changes nothing, if a total might overflow along the way.
 fn add_to_totals(swings: [Swing], plan: Plan, edit registers: [Value]) -> Bool {
-  amounts = List.filled_by(
-    plan.totals.size,
-    i => swings[i].added_to(registers[plan.totals[i]].amount),
-  ) catch :overflow {
-    return false
+  claim if result {
+    has_added(plan, swings, exactly(old registers), exactly(registers))
+  } else {
+    registers == old registers
   }
 
-  for i, total in plan.totals { registers[total].amount = amounts[i] }
+  spec before = exactly(registers)
+  var amounts = List<Ratio>()
+  for i, total in plan.totals {
+    invariant amounts.size == i
+    invariant every j in 0..i {
+      is_sum(amounts[j].number(), item(before, plan.totals[j]), swings.get(j))
+    }
+
+    amounts.push(swings[i].added_to(registers[total].amount) catch _ { return false })
+  }
+
+  for i, total in plan.totals {
+    invariant every register, now in registers {
+      if plan.roles.get(register) is some(:total(j)) and j < i {
+        now == Value { ..(old registers)[register], amount: amounts[j] }
+      } else {
+        now == (old registers)[register]
+      }
+    }
+
+    registers[total].amount = amounts[i]
+  }
+
   true
 }
 
@@ -120,22 +220,49 @@ fn Sweep.survey_window(
   code: [Instruction],
   registers: [Value],
   rows: Rows,
-  program: ProofOnly<Program>,
+  world: ProofOnly<World>,
 ) -> Int {
+  proved require is_in(world, code, rows), @is_valid(world), world.has_constants(exactly(registers))
+  proved require @surveys.size == 0
+  claim @is_valid(world) and @plan == old @plan and @calls == old @calls
+
   sizes = @sizes
   @window_size =
     min(max(@window_size * window_growth, sizes.least_chunk), most_chunks * sizes.most_chunk)
   end = min(start + @window_size, rows.size() / @plan.inputs.size)
-  (size, bottoms) = (sizes.chunk_for(end - start), copy @bottoms)
   job = Job { code, plan: @plan, registers, sizes }
-  surveys = parallel.filled_by((end - start).ceil_div(size), k => {
-    Survey(start + k * size, min(start + (k + 1) * size, end), job, rows, bottoms, program)
-  })
-
-  (@window_end, @bottoms) = (end, surveys[0].bottoms)
+  surveys = survey_chunks(start, end, job, rows, @bottoms, proof_only(world.program))
+  (@window_end, @bottoms, @surveyed) = (end, surveys[0].bottoms, proof_only(exactly(registers)))
   (@totals, @variables) =
     (values_of(@plan.totals, registers), values_of(@plan.variables, registers))
-  factors = surveys.sum(survey => survey.factors_computed)
-  for survey in take surveys { @surveys.push_back(survey) }
+  factors = surveys.sum(found => found.factors_computed)
+  spec setting = @setting(world)
+  for found in take surveys {
+    invariant every earlier in @surveys { earlier.is_valid(setting) }
+
+    @surveys.push_back(found)
+  }
+
   factors
+}
+
+fn survey_chunks(
+  start: Size,
+  end: Size,
+  job: Job,
+  rows: Rows,
+  bottoms: [Denominator],
+  program: ProofOnly<Program>,
+) -> List<Survey> {
+  spec setting = job.setting(program, rows.items(), 0)
+  proved require setting.is_for(job), survey.is_loop(setting), bottoms.size == job.plan.totals.size
+  proved require end * job.plan.inputs.size <= rows.size()
+  claim every found in result {
+    found.is_valid(setting) and found.bottoms.size == bottoms.size
+  }
+
+  size = job.sizes.chunk_for(end - start)
+  parallel.filled_by((end - start).ceil_div(size), k => {
+    Survey(start + k * size, min(start + (k + 1) * size, end), job, rows, bottoms, program)
+  })
 }

@@ -16,7 +16,7 @@ spec fn Check.keeps_spans(self, at: Int, to: Int) -> Bool {
 spec fn Check.is_checked(self, op: Op, at: Int) -> Bool {
   opaque
 
-  (every register in reads(op) { @table.is_live(register, at) })
+  (if reads(op) is some((a, b)) { @table.is_live(a, at) and @table.is_live(b, at) })
     and (if onward(op) is some(writes) {
       at + 1 < @start + @code.size and @table.can_write(writes)
     })
@@ -26,6 +26,7 @@ spec fn Check.is_checked(self, op: Op, at: Int) -> Bool {
 spec fn Check.has_passed(self, inputs: [Register]) -> Bool {
   @code.size > 0
     and @start + @code.size <= Address.max_value()
+    and are_distinct(inputs)
     and (every input in inputs { @table.is_constant.get(input) == false })
     and (every i, span in @table.spans { i < @first_span or @is_begun(span, inputs) })
     and every i, op in @code { @is_checked(op, @start + i) }

@@ -31,7 +31,7 @@ proof fn step_keeps_likeness(program: Program, a: State, b: State, table: Table)
   if a.status is :running and program.code.get(a.next) is some(op) {
     prove table.is_sound_at(program.code, a.next) by { unfold table.is_sound(program.code) }
     unfold table.is_sound_at(program.code, a.next)
-    prove every register in lifetimes.reads(op) { a.get(register) == b.get(register) }
+    prove if lifetimes.reads(op) is some((x, y)) { a.get(x) == b.get(x) and a.get(y) == b.get(y) }
     prove program.step(a).is_like(program.step(b), table) by { cases op }
   }
 }
