@@ -52,9 +52,7 @@ pub inline fn with_chunk<R: Owned>(
     :packed(batch) => f(chunk_of(batch, width, start, end - start))
     :listed(quantities) => {
       batch = PackedBatch.of(quantities[start * width..end * width])
-      chunk = chunk_of(batch, width, 0, end - start)
-      proof is_part_of(chunk, Rows.packed(batch).items(), rows.items(), start)
-      f(chunk)
+      f(chunk_of_copy(batch, rows, width, start, end - start))
     }
   }
 }
@@ -64,6 +62,18 @@ fn chunk_of(batch: PackedBatch, width: Size, start: Size, height: Size) -> Chunk
   claim result.width == width and result.height == height
 
   Chunk { batch, cells: batch.cells()[start * width..][..height * width], width, height }
+}
+
+// The batch is a copy of the rows from `start` on.
+fn chunk_of_copy(batch: PackedBatch, rows: Rows, width: Size, start: Size, height: Size) -> Chunk {
+  claim result.width == width and result.height == height
+  claim if every k in 0..batch.size() {
+    rows.items().get(start * width + k) == some(batch.item(k))
+  } {
+    result.is_from(rows.items(), start)
+  }
+
+  chunk_of(batch, width, 0, height)
 }
 
 pub fn Chunk.row(self, row: Int) -> [Cell] {

@@ -1,11 +1,14 @@
+import ./arithmetic { Number }
 import ./builder { Builder, Operand }
 import ./bytecode { Address, Procedure }
 import ./chunk { Sizes }
 import ./fraction { Fraction }
+import ./model { Exact }
 import ./packed { PackedBatch, Rows }
 import ./problem { Fault, Problem }
 import ./processor { Processor }
 import ./quantity { Quantity }
+import ./semantics { Outcome, World }
 import ./unit { Unit }
 
 // Holds procedures and runs them. A run changes what the instructions remember, so give each thread
@@ -17,6 +20,98 @@ pub type Machine {
   // Where the last procedure to be run is in `procedures`. Comparing a name is quicker than hashing
   // it.
   last_run: Size = 0,
+}
+  claim every _, procedure in @procedures { @processor.can_run(procedure) }
+
+// The claims below compare each run with the plain machine in semantics.stet, which is given
+// nothing but the definitions and the run's own arguments.
+
+internal spec fn Machine.has_definitions_of(self, other: Machine) -> Bool {
+  identical(@procedures, other.procedures) and @processor.world([]) == other.processor.world([])
+}
+
+// Whether there's such a procedure, and it takes that many arguments.
+internal spec fn Machine.takes(self, name: Str, count: Int) -> Bool {
+  @procedures.get(name) is some(procedure) and procedure.inputs.size == count
+}
+
+// Whether there's such a procedure, and that many quantities make whole rows of its arguments.
+internal spec fn Machine.takes_rows(self, name: Str, count: Int) -> Bool {
+  @procedures.get(name) is some(procedure)
+    and (count == 0 or (procedure.inputs.size > 0 and count % procedure.inputs.size == 0))
+}
+
+// The plain machine has this outcome, with that row of `items` as its arguments.
+internal spec fn Machine.gives(
+  self,
+  name: Str,
+  items: [Exact],
+  row: Int,
+  batch: [Exact],
+  unit: Unit,
+  outcome: Outcome,
+) -> Bool {
+  @procedures.get(name) is some(procedure)
+    and @processor.world(batch).gives_row(procedure, items, row, unit, outcome)
+}
+
+internal spec fn Machine.has_result(
+  self,
+  name: Str,
+  arguments: Rows,
+  unit: Unit,
+  batch: Rows,
+  found: Fraction,
+) -> Bool {
+  @takes(name, arguments.size())
+    and @gives(name, arguments.items(), 0, batch.items(), unit, :answer(found.number()))
+}
+
+internal spec fn Machine.has_fault(
+  self,
+  name: Str,
+  arguments: Rows,
+  unit: Unit,
+  batch: Rows,
+  fault: Fault,
+) -> Bool {
+  row: Int? = if fault.row is some(number) { Int(number) } else { none }
+  not @takes(name, arguments.size())
+    or @gives(name, arguments.items(), 0, batch.items(), unit, :fault(fault.problem, row))
+}
+
+// There's a result for each row, and it's the one that the row has by itself.
+internal spec fn Machine.has_results(
+  self,
+  name: Str,
+  rows: Rows,
+  unit: Unit,
+  results: [Fraction],
+) -> Bool {
+  (@procedures.get(name) is some(procedure) and results.size * procedure.inputs.size == rows.size())
+    and every row, found in results {
+      @gives(name, rows.items(), row, [], unit, :answer(found.number()))
+    }
+}
+
+// The fault's row has that problem by itself, and each row before it has an answer.
+internal spec fn Machine.has_first_fault(
+  self,
+  name: Str,
+  rows: Rows,
+  unit: Unit,
+  fault: Fault,
+) -> Bool {
+  not @takes_rows(name, rows.size())
+    or (fault.row is some(row)
+      and (any inner: Int? {
+        @gives(name, rows.items(), row, [], unit, :fault(fault.problem, inner))
+      })
+      and every earlier in 0..row { @has_answer(name, rows, earlier, unit) })
+}
+
+spec fn Machine.has_answer(self, name: Str, rows: Rows, row: Int, unit: Unit) -> Bool {
+  any answer: Number { @gives(name, rows.items(), row, [], unit, :answer(answer)) }
 }
 
 // A run fails once its `repeat_while` loops have made more than `max_passes` passes between them.
@@ -33,6 +128,8 @@ internal fn Machine.with_sizes(max_passes: Int, sizes: Sizes) -> Machine {
 // fails, the machine is unchanged.
 pub fn Machine.define<E>(edit self, name: Str, body: fn(edit Builder) -> Operand fails E)
     fails E | Fault {
+  claim if fails { identical(self, old self) }
+
   if @procedures.has(name) { fail Fault { problem: :already_defined, procedure: name } }
 
   entry = Address(@processor.code.size)
@@ -52,6 +149,15 @@ pub fn Machine.run(
   unit: Unit,
   batch: [Quantity] = [],
 ) -> Fraction fails Fault {
+  claim @has_definitions_of(old self)
+  claim if succeeds {
+    @has_result(name, :listed(arguments), unit, :listed(batch), result)
+  }
+
+  claim if fails fault {
+    @has_fault(name, :listed(arguments), unit, :listed(batch), fault)
+  }
+
   @run_once(name, arguments, unit, :listed(batch))
 }
 
@@ -63,6 +169,15 @@ pub fn Machine.run_packed(
   unit: Unit,
   batch: PackedBatch,
 ) -> Fraction fails Fault {
+  claim @has_definitions_of(old self)
+  claim if succeeds {
+    @has_result(name, :listed(arguments), unit, :packed(batch), result)
+  }
+
+  claim if fails fault {
+    @has_fault(name, :listed(arguments), unit, :packed(batch), fault)
+  }
+
   @run_once(name, arguments, unit, :packed(batch))
 }
 
@@ -73,6 +188,10 @@ fn Machine.run_once(
   unit: Unit,
   batch: Rows,
 ) -> Fraction {
+  claim @has_definitions_of(old self)
+  claim if succeeds { @has_result(name, :listed(arguments), unit, batch, result) }
+  claim if fails fault { @has_fault(name, :listed(arguments), unit, batch, fault) }
+
   if @last_run >= @procedures.size or @procedures.key_at(@last_run) != name {
     @last_run = bytecode.position(@procedures, name)
   }
@@ -88,6 +207,10 @@ fn Machine.run_once(
 // one after another in `rows`. It stops at the first row that fails.
 pub fn Machine.run_rows(edit self, name: Str, rows: [Quantity], unit: Unit) -> List<Fraction>
     fails Fault {
+  claim @has_definitions_of(old self)
+  claim if succeeds { @has_results(name, :listed(rows), unit, result) }
+  claim if fails fault { @has_first_fault(name, :listed(rows), unit, fault) }
+
   @run_each(name, :listed(rows), unit)
 }
 
@@ -98,10 +221,18 @@ pub fn Machine.run_packed_rows(
   rows: PackedBatch,
   unit: Unit,
 ) -> List<Fraction> fails Fault {
+  claim @has_definitions_of(old self)
+  claim if succeeds { @has_results(name, :packed(rows), unit, result) }
+  claim if fails fault { @has_first_fault(name, :packed(rows), unit, fault) }
+
   @run_each(name, :packed(rows), unit)
 }
 
 fn Machine.run_each(edit self, name: Str, rows: Rows, unit: Unit) -> List<Fraction> {
+  claim @has_definitions_of(old self)
+  claim if succeeds { @has_results(name, rows, unit, result) }
+  claim if fails fault { @has_first_fault(name, rows, unit, fault) }
+
   procedure = @procedures.value_at(bytecode.position(@procedures, name))
   if rows.size() == 0 { return [] }
   width = procedure.inputs.size
@@ -112,15 +243,42 @@ fn Machine.run_each(edit self, name: Str, rows: Rows, unit: Unit) -> List<Fracti
   (count, sizes) = (rows.size() / width, @processor.sizes)
   first = if sizes.is_long(count) { sizes.warm_up } else { count }
   var results = List.filled(count, fraction.zero)
-  for row in 0..first { results[row] = @run_row(name, procedure, rows, row, unit) }
+  spec world = @processor.world([])
+  for row in 0..first {
+    invariant @has_definitions_of(old self) and results.size == count
+    invariant every done in 0..row { is_right(world, procedure, rows, unit, results, done) }
+
+    results[row] = @run_row(name, procedure, rows, row, unit)
+  }
+
   if first == count { return results }
 
   // No row that was run in a group fails, so the first of these that does is the first of all.
-  for row in @processor.run_groups(procedure, rows, first, unit, edit results) {
+  left_over = @processor.run_groups(procedure, rows, first, unit, edit results)
+  for i, row in left_over {
+    invariant @has_definitions_of(old self) and results.size == count
+    invariant every other in 0..count {
+      is_right(world, procedure, rows, unit, results, other)
+        or any later in i..left_over.size { left_over[later] == other }
+    }
+
+    prove every done in 0..row { is_right(world, procedure, rows, unit, results, done) }
     results[row] = @run_row(name, procedure, rows, row, unit)
   }
 
   results
+}
+
+spec fn is_right(
+  world: World,
+  procedure: Procedure,
+  rows: Rows,
+  unit: Unit,
+  results: [Fraction],
+  row: Int,
+) -> Bool {
+  results.get(row) is some(found)
+    and world.gives_row(procedure, rows.items(), row, unit, :answer(found.number()))
 }
 
 inline fn Machine.run_row(
@@ -131,6 +289,17 @@ inline fn Machine.run_row(
   row: Size,
   unit: Unit,
 ) -> Fraction {
+  proved require @procedures.get(name) == some(procedure)
+  claim @has_definitions_of(old self)
+  claim if succeeds {
+    @gives(name, rows.items(), row, [], unit, :answer(result.number()))
+  }
+
+  claim if fails fault {
+    fault.row == row
+      and @gives(name, rows.items(), row, [], unit, :fault(fault.problem, @processor.row()))
+  }
+
   @processor.run(procedure, rows, row * procedure.inputs.size, :listed([]), unit) catch problem {
     fail Fault { ..@fault(problem, name), row }
   }
@@ -141,6 +310,8 @@ pub fn Machine.factors_computed(self) -> Int { @processor.factors_computed() }
 
 // Describes a run of the named procedure that has just stopped.
 fn Machine.fault(self, problem: Problem, name: Str) -> Fault {
+  claim result.problem == problem and result.row == @processor.row()
+
   procedure = if @processor.calls.last() is some(call) { @name_at(call.entry) } else { name }
   Fault { problem, procedure, row: @processor.row().map(row => Size(row)) }
 }

@@ -40,7 +40,11 @@ pub type Processor {
   output_memo: Memo = Memo(),
   factors_for_groups: Int = 0,
 }
-  claim @world([]).is_sound() and @world([]).has_constants(exactly(@registers))
+  claim @table.is_sound(ops_of(@code)) and @table.is_constant.size == @defined.size
+  claim @registers.size == @defined.size
+  claim every register, found in @registers {
+    found.exact() == @defined[register] or not @table.is_fixed(register)
+  }
 
 // All that an answer may depend on. Only `load` changes it.
 pub spec fn Processor.world(self, batch: [Exact]) -> World {

@@ -7,12 +7,6 @@ spec fn has_added(before: [Row], after: [Row], start: Int, end: Int) -> Bool {
     and every row in start..end { after[before.size + row - start] == row }
 }
 
-proof fn is_part_of(chunk: Chunk, part: [Exact], items: [Exact], start: Size) {
-  require chunk.is_from(part, 0)
-  require every k, item in part { items.get(start * chunk.width + k) == some(item) }
-  claim chunk.is_from(items, start)
-}
-
 proof fn each_is_like_the_last(chunk: Chunk, start: Size, count: Int, rows: Int) {
   spec first = start * chunk.width
   spec second = (start + 1) * chunk.width
