@@ -217,7 +217,9 @@ pub fn Ratio.reduced(self) -> Ratio {
     return Ratio { top, bottom }
   }
 
-  rest = without_twos_and_fives(bottom, proof_only(common))
+  rest = without_twos_and_fives(bottom)
+  proof divisors.divisor_is_no_larger(common, bottom)
+  prove divides(common, rest) by { unfold keeps_other_primes(bottom, rest) }
   proof divisors.divisor_is_no_larger(common, rest)
   if rest == 1 { return Ratio { top, bottom } }
   divisor = top.gcd(rest)
@@ -235,25 +237,23 @@ const power_of_five_by_width: List<Int> = List.filled_by(64, width => {
   power
 })
 
-// The claim shows that nothing else is taken out, since `kept` may be any other divisor.
-fn without_twos_and_fives(number: Denominator, kept: ProofOnly<Int>) -> Denominator {
-  proved require divides(kept, number), kept % 2 != 0, kept % 5 != 0
-  claim number % result == 0 and divides(kept, result)
+fn without_twos_and_fives(number: Denominator) -> Denominator {
+  claim number % result == 0 and keeps_other_primes(number, result)
 
-  proof survives_shift(kept, number)
   var rest = u64(number >> number.trailing_zeros())
+  proof take_twos(number)
   while rest % 390_625 == 0 {
-    invariant divides(rest, number) and divides(kept, rest)
+    invariant divides(rest, number) and keeps_other_primes(number, rest)
 
-    proof take_fives(kept, rest, number, 8)
+    proof take_fives(number, rest, 8)
     rest /= 390_625
   }
 
-  proof take_fives(kept, rest, number, 4)
+  proof take_fives(number, rest, 4)
   if rest % 625 == 0 { rest /= 625 }
-  proof take_fives(kept, rest, number, 2)
+  proof take_fives(number, rest, 2)
   if rest % 25 == 0 { rest /= 25 }
-  proof take_fives(kept, rest, number, 1)
+  proof take_fives(number, rest, 1)
   if rest % 5 == 0 { rest /= 5 }
   Int(rest)
 }

@@ -58,18 +58,45 @@ pub proof fn survives_shift(kept: Int, number: Denominator) {
   divisors.multiple_is_divided(odd, 1 << twos, number)
 }
 
-proof fn take_fives(kept: Int, rest: Int, number: Int, count: Int) {
-  require count >= 0, kept % 5 != 0, divides(kept, rest), divides(rest, number)
+// Each divisor of `number` that has no twos or fives divides `rest` too.
+spec fn keeps_other_primes(number: Int, rest: Int) -> Bool {
+  opaque
+
+  every d: Int {
+    if divides(d, number) and d % 2 != 0 and d % 5 != 0 { divides(d, rest) }
+  }
+}
+
+proof fn take_twos(number: Denominator) {
+  spec odd = number >> number.trailing_zeros()
+
+  claim divides(odd, number) and keeps_other_primes(number, odd)
+
+  survives_shift(1, number)
+  prove every d: Int {
+    if divides(d, number) and d % 2 != 0 { divides(d, odd) }
+  } by {
+    survives_shift(d, number)
+  }
+}
+
+proof fn take_fives(number: Int, rest: Int, count: Int) {
+  require count >= 0, divides(rest, number), keeps_other_primes(number, rest)
 
   spec power = 5.power(count)
+
   claim if rest % power == 0 {
-    divides(kept, rest / power) and divides(rest / power, number)
+    divides(rest / power, number) and keeps_other_primes(number, rest / power)
   }
 
   if rest % power == 0 {
-    divisors.survives_power(kept, rest / power, 5, count)
     divisors.multiple_is_divided(rest / power, power, rest)
     divisors.divides_is_transitive(rest / power, rest, number)
+    prove every d: Int {
+      if divides(d, rest) and d % 5 != 0 { divides(d, rest / power) }
+    } by {
+      divisors.survives_power(d, rest / power, 5, count)
+    }
   }
 }
 
