@@ -1,6 +1,5 @@
 // Puts a whole group's results in lowest terms. One at a time, that takes longer than all the rest
 // of the work, since each step of Euclid's algorithm waits for the last and ends unpredictably.
-import arrays
 import ./arithmetic { Number }
 import ./chunk { Row }
 import ./column { Amounts }
@@ -236,8 +235,9 @@ inline fn reduce_by(amount: Ratio, multiple: i128) -> Fraction? {
 // floats.
 inline fn guess_bezout(xs: [Int; lanes], ys: [Int; lanes]) -> ([Int; lanes], [Int; lanes]) {
   // Each of a and b is its count of x, plus some count of y.
-  var a = arrays.map(xs, x => F64(x)), b = arrays.map(ys, y => F64(y))
+  var a = [0.0; lanes], b = [0.0; lanes]
   var a_count = [1.0; lanes], b_count = [0.0; lanes]
+  for k in 0..lanes { (a[k], b[k]) = (F64(xs[k]), F64(ys[k])) }
   loop {
     for k in 0..lanes { take_away(edit a[k], b[k], edit a_count[k], b_count[k]) }
     for k in 0..lanes { take_away(edit b[k], a[k], edit b_count[k], a_count[k]) }
