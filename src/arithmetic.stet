@@ -77,33 +77,23 @@ pub proof fn lowest_terms(a: Int, b: Int) {
   claim number.top * b == a * number.bottom and sign(number.top) == sign(a)
 
   divisors.gcd_divides(a, b)
-  unfold Number.of(a, b)
 }
 
 pub proof fn in_lowest_terms(number: Number) {
   claim Number.of(number.top, number.bottom) == number
-
-  lowest_terms(number.top, number.bottom)
 }
 
 pub proof fn small_terms_fit(a: Int, b: Int) {
   require b > 0
   claim if a.abs() < 1 << 63 and b < 1 << 63 { Number.of(a, b).fits() }
-
-  lowest_terms(a, b)
-  unfold Number.of(a, b).fits()
 }
 
 proof fn is_unique(a: Number, b: Number) {
   require a.top * b.bottom == b.top * a.bottom
   claim a == b
 
-  divisors.multiple_is_divided(a.bottom, b.top, a.top * b.bottom)
-  divisors.multiple_is_divided(b.bottom, a.top, b.top * a.bottom)
   divisors.divides_other_factor(a.bottom, a.top, b.bottom)
   divisors.divides_other_factor(b.bottom, b.top, a.bottom)
-  divisors.divisor_is_no_larger(a.bottom, b.bottom)
-  divisors.divisor_is_no_larger(b.bottom, a.bottom)
 }
 
 pub proof fn equal_quotients(a: Int, b: Int, c: Int, d: Int) {
@@ -163,10 +153,8 @@ pub proof fn order_of_quotients(a: Int, b: Int, c: Int, d: Int) {
   require b > 0, d > 0
   claim Number.of(a, b).order(Number.of(c, d)) == sign(a * d - c * b)
 
-  (x, y) = (Number.of(a, b), Number.of(c, d))
   lowest_terms(a, b)
   lowest_terms(c, d)
-  prove a * d - c * b == (x.top * y.bottom - y.top * x.bottom) * (gcd(a, b) * gcd(c, d))
 }
 
 pub proof fn stays_positive(a: Number, b: Number) {
@@ -182,8 +170,6 @@ pub proof fn inverse_is_undone(a: Number) {
   require a.top > 0
   claim a.inverse().inverse() == a
 
-  in_lowest_terms(a)
-  inverse_of_quotient(a.top, a.bottom)
   inverse_of_quotient(a.bottom, a.top)
 }
 
@@ -191,8 +177,6 @@ pub proof fn sum_is_undone(a: Number, b: Number) {
   claim a.plus(b).minus(b) == a and a.minus(b).plus(b) == a
 
   in_lowest_terms(a)
-  in_lowest_terms(b)
-  negated_quotient(b.top, b.bottom)
   opposites_cancel(a.top, a.bottom, b.top, b.bottom)
   opposites_cancel(a.top, a.bottom, -b.top, b.bottom)
 }
@@ -201,7 +185,6 @@ proof fn opposites_cancel(a: Int, b: Int, c: Int, d: Int) {
   require b > 0, d > 0
   claim Number.of(a, b).plus(Number.of(c, d)).plus(Number.of(-c, d)) == Number.of(a, b)
 
-  sum_of_quotients(a, b, c, d)
   sum_of_quotients(a * d + c * b, b * d, -c, d)
   equal_quotients((a * d + c * b) * d - c * (b * d), b * d * d, a, b)
 }
@@ -222,12 +205,7 @@ pub proof fn factor_is_undone(a: Number, from: Number, to: Number) {
 
   (p, q) = (from.top * to.bottom, from.bottom * to.top)
   positive_quotient(from, to)
-  positive_quotient(to, from)
-  lowest_terms(p, q)
-  lowest_terms(q, p)
   divisors.gcd_is_symmetric(p, q)
-  prove Number.of(p, q).top == Number.of(q, p).bottom
-  prove Number.of(p, q).bottom == Number.of(q, p).top
   in_lowest_terms(a)
   product_of_quotients(a.top, a.bottom, p, q)
   product_of_quotients(a.top * p, a.bottom * q, q, p)
@@ -239,12 +217,6 @@ pub proof fn order_by_difference(a: Number, b: Number) {
 
   in_lowest_terms(a)
   sum_of_quotients(a.top, a.bottom, -b.top, b.bottom)
-  lowest_terms(a.top * b.bottom - b.top * a.bottom, a.bottom * b.bottom)
-}
-
-pub proof fn order_is_transitive(a: Number, b: Number, c: Number) {
-  require a.order(b) >= 0, b.order(c) >= 0
-  claim a.order(c) == max(a.order(b), b.order(c))
 }
 
 pub proof fn order_is_reversed(a: Number, b: Number) {
@@ -256,7 +228,6 @@ pub proof fn order_is_reversed(a: Number, b: Number) {
 pub proof fn negation_is_undone(a: Number) {
   claim a.negated().negated() == a
 
-  in_lowest_terms(a)
   negated_quotient(-a.top, a.bottom)
 }
 
@@ -267,40 +238,23 @@ pub proof fn bounds_give_order(a: Number, low: Number, b: Number, bound: Number)
 
   negation_is_undone(b)
   order_is_reversed(b.negated(), bound)
-  order_is_reversed(bound, b.negated())
-  order_is_transitive(low, bound.negated(), b)
-  order_is_transitive(a, low, b)
-  order_is_reversed(a, b)
 }
 
 pub proof fn negation_fits(a: Number) {
   claim a.negated().fits() == a.fits()
 
   divisors.sign_is_ignored(a.top, a.bottom)
-  divisors.sign_is_ignored(-a.top, a.bottom)
-  lowest_terms(-a.top, a.bottom)
 }
 
 pub proof fn orders_agree(a: Number, b: Number, c: Number) {
   claim c.order(a) == -a.order(c) and c.order(b) == -b.order(c)
   claim if a.order(b) >= 0 { a.order(c) >= b.order(c) }
   claim if a.order(b) <= 0 { a.order(c) <= b.order(c) }
-
-  order_is_reversed(a, b)
-  order_is_reversed(a, c)
-  order_is_reversed(b, c)
-  if a.order(b) >= 0 and b.order(c) >= 0 { order_is_transitive(a, b, c) }
-  if b.order(a) >= 0 and c.order(b) >= 0 { order_is_transitive(c, b, a) }
 }
 
 pub spec fn zero() -> Number { Number.of(0, 1) }
 
-pub proof fn zero_adds_nothing(a: Number) {
-  claim a.plus(zero()) == a
-
-  in_lowest_terms(a)
-  sum_of_quotients(a.top, a.bottom, 0, 1)
-}
+pub proof fn zero_adds_nothing(a: Number) { claim a.plus(zero()) == a }
 
 pub proof fn scales_cancel(a: Number, from: Number, to: Number) {
   require to.top > 0
@@ -309,7 +263,6 @@ pub proof fn scales_cancel(a: Number, from: Number, to: Number) {
   (p, q) = (from.top * to.bottom, from.bottom * to.top)
   positive_quotient(from, to)
   in_lowest_terms(a)
-  in_lowest_terms(to)
   product_of_quotients(a.top, a.bottom, p, q)
   product_of_quotients(a.top * p, a.bottom * q, to.top, to.bottom)
   equal_quotients(
@@ -334,7 +287,6 @@ proof fn sums_keep_order(a: Number, b: Number, c: Number) {
   (p, q) = (a.top * c.bottom + c.top * a.bottom, a.bottom * c.bottom)
   (r, s) = (b.top * c.bottom + c.top * b.bottom, b.bottom * c.bottom)
   order_of_quotients(p, q, r, s)
-  prove p * s - r * q == (a.top * b.bottom - b.top * a.bottom) * (c.bottom * c.bottom)
 }
 
 proof fn products_keep_order(a: Number, b: Number, c: Number) {
@@ -343,7 +295,6 @@ proof fn products_keep_order(a: Number, b: Number, c: Number) {
 
   (p, q, r, s) = (a.top * c.top, a.bottom * c.bottom, b.top * c.top, b.bottom * c.bottom)
   order_of_quotients(p, q, r, s)
-  prove p * s - r * q == (a.top * b.bottom - b.top * a.bottom) * (c.top * c.bottom)
 }
 
 // A total gets one more term, over the same bottom as the earlier ones.

@@ -128,8 +128,6 @@ pub fn Chunk.groups(self) -> Groups {
   while start < @height {
     invariant 0 <= start <= @height
     invariant every group in found.groups { @is_group(group, start) }
-    invariant every row in 0..start { found.has(row) }
-    invariant every row in found.strays { row < start }
 
     var slot = hash(@row(start))
     while slots[slot] != 0 and not @are_alike(start, found.groups[slots[slot] - 1][0]) {

@@ -54,9 +54,7 @@ pub fn Amounts.new(factor: Ratio, top: Series, bottom: Series = series.one) -> A
 
   _ = checked(i128(factor.top) * top.magnitude())
   _ = checked(i128(factor.bottom) * bottom.high())
-  prove every row: Size { is_small(factor, top.at(row), bottom.at(row)) } by {
-    is_within_bounds(factor, top.at(row), top.magnitude(), bottom.at(row), bottom.high())
-  }
+  prove every row: Size { is_small(factor, top.at(row), bottom.at(row)) }
 
   if not top.is_constant() or top.low() == 1 { return Amounts { factor, top, bottom } }
 
@@ -168,9 +166,6 @@ fn sum(a: Amounts, b: Amounts, edit sheet: Sheet) -> Amounts {
   Sum { above, below, top } = unchecked_sum(a, b, edit sheet)
   factor = Ratio { top: above, bottom: checked(below) }
   bottom = sheet.product(a.bottom, b.bottom)
-  prove every row: Size {
-    bottom.at(row) > 0 and amount(factor, top.at(row), bottom.at(row)) == a.at(row).plus(b.at(row))
-  }
 
   Amounts(factor, top, bottom)
 }

@@ -15,10 +15,7 @@ pub type Memo {
   claim @factor.exact().times(@to.exact()).equals(@from.exact())
   claim @factor.number() == @from.number().over(@to.number())
 
-pub fn Memo.new() -> Memo {
-  proof arithmetic.positive_quotient(fraction.one.number(), fraction.one.number())
-  Memo {}
-}
+pub fn Memo.new() -> Memo { Memo {} }
 
 // A copy for another thread, which counts its own misses.
 pub fn Memo.borrowed(self) -> Memo { Memo { ..self, misses: 0 } }

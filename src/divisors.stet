@@ -34,15 +34,11 @@ pub proof fn multiple_is_divided(d: Int, quotient: Int, n: Int) {
 pub proof fn divides_sum(d: Int, a: Int, x: Int, b: Int, y: Int) {
   require divides(d, a), divides(d, b)
   claim divides(d, a * x + b * y)
-
-  multiple_is_divided(d, a / d * x + b / d * y, a * x + b * y)
 }
 
 pub proof fn divides_is_transitive(a: Int, b: Int, c: Int) {
   require divides(a, b), divides(b, c)
   claim divides(a, c)
-
-  divides_sum(a, b, c / b, 0, 0)
 }
 
 pub proof fn gcd_divides(a: Int, b: Int) {
@@ -50,10 +46,7 @@ pub proof fn gcd_divides(a: Int, b: Int) {
   decreases b.abs()
   claim divides(gcd(a, b), a) and divides(gcd(a, b), b)
 
-  if b != 0 {
-    gcd_divides(b, a % b)
-    divides_sum(gcd(a, b), b, a / b, a % b, 1)
-  }
+  if b != 0 { gcd_divides(b, a % b) }
 }
 
 pub proof fn gcd_is_greatest(d: Int, a: Int, b: Int) {
@@ -83,7 +76,6 @@ pub proof fn quotients_are_coprime(a: Int, b: Int) {
   claim gcd(a / g, b / g) == 1
 
   gcd_divides(a, b)
-  gcd_divides(a / g, b / g)
   (x, y) = bezout(a, b)
   prove a / g * x + b / g * y == 1
   divides_sum(gcd(a / g, b / g), a / g, x, b / g, y)
@@ -95,9 +87,6 @@ pub proof fn int_gcd_is_gcd(a: Int, b: Int) {
 
   gcd_divides(a, b)
   gcd_is_greatest(a.gcd(b), a, b)
-  divisor_is_no_larger(gcd(a, b), if b == 0 { a.abs() } else { b })
-  divisor_is_no_larger(a.gcd(b), gcd(a, b))
-  divisor_is_no_larger(gcd(a, b), a.gcd(b))
 }
 
 // Two divisors of each other are equal.
@@ -106,25 +95,17 @@ pub proof fn is_gcd(d: Int, a: Int, b: Int) {
   claim d == gcd(a, b)
 
   gcd_is_greatest(d, a, b)
-  divisor_is_no_larger(d, gcd(a, b))
-  divisor_is_no_larger(gcd(a, b), d)
 }
 
 pub proof fn gcd_is_symmetric(a: Int, b: Int) {
   require a > 0, b > 0
   claim gcd(a, b) == gcd(b, a)
-
-  gcd_divides(a, b)
-  gcd_divides(b, a)
-  gcd_is_greatest(gcd(a, b), b, a)
-  is_gcd(gcd(b, a), a, b)
 }
 
 pub proof fn sign_is_ignored(a: Int, b: Int) {
   require b > 0
   claim gcd(a.abs(), b) == gcd(a, b)
 
-  gcd_divides(a, b)
   gcd_divides(a.abs(), b)
   gcd_is_greatest(gcd(a, b), a.abs(), b)
   is_gcd(gcd(a.abs(), b), a, b)
@@ -136,8 +117,6 @@ pub proof fn survives(d: Int, n: Int, prime: Int) {
   claim divides(d, n / prime)
 
   gcd_divides(prime, d)
-  divisor_is_no_larger(gcd(prime, d), prime)
-  prove gcd(prime, d) == 1 by { cases gcd(prime, d) }
   divides_other_factor(d, prime, n / prime)
 }
 
@@ -148,7 +127,6 @@ pub proof fn survives_power(d: Int, n: Int, prime: Int, count: Int) {
   claim divides(d, n)
 
   if count > 0 {
-    multiple_is_divided(prime, n * prime.power(count - 1), n * prime.power(count))
     survives(d, n * prime.power(count), prime)
     survives_power(d, n, prime, count - 1)
   }

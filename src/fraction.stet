@@ -74,8 +74,6 @@ internal fn Fraction.inverse(self) -> Fraction {
 
   claim result.number() == @number().inverse()
 
-  proof divisors.gcd_is_symmetric(@numerator, @denominator)
-  proof arithmetic.inverse_of_quotient(@numerator, @denominator)
   Fraction { numerator: @denominator, denominator: @numerator }
 }
 

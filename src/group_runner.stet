@@ -117,6 +117,7 @@ fn GroupRunner.run(edit self, chunk: Chunk, rows: [Row], setting: ProofOnly<Sett
 
   @load(chunk, rows, setting)
   for _ in 0..most_steps {
+    // Each active row would have got to this instruction by itself, with its part of each column.
     invariant @is_right(setting, rows)
 
     if @sheet.column_count() > most_columns { break }

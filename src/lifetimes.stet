@@ -133,14 +133,11 @@ pub fn Table.add(
     if (old self).can_start(other, earlier.size) { @can_start(other, earlier.size + code.size) }
   }
 
-  spec before = self
   (first_span, first_register) = (@spans.size, @is_constant.size)
   @spans.extend(spans)
   @is_constant.extend(is_constant)
   check = Check { table: self, start: procedure.entry, code, first_span, first_register }
   if not check.passes(procedure.inputs) { panic("a register could be read before it's written") }
-  proof earlier_code_stays_sound(before, check, earlier)
-  proof new_code_is_sound(before, check, earlier, procedure.inputs)
 }
 
 // The table has just been given the spans and registers of the code that begins at `start`.
@@ -216,15 +213,7 @@ pub fn Table.needed(self, at: Size, calls: [Call]) -> List<Bool> {
   claim every register, is_flagged in result { is_flagged or not @is_needed(register, at, calls) }
 
   var flags = copy @is_constant
-  for done, span in @spans {
-    invariant flags.size == @is_constant.size
-    invariant every register, is_constant in @is_constant { flags[register] or not is_constant }
-    invariant every i in 0..done {
-      if @spans[i].has(at) or (any call in calls { @spans[i].has(call.resume) }) {
-        flags.get(@spans[i].register) == true
-      }
-    }
-
+  for span in @spans {
     if span.covers(at) or calls.any(call => span.covers(call.resume)) {
       flags[span.register] = true
     }

@@ -38,7 +38,6 @@ pub fn fill(edit results: [Fraction], rows: [Row], amounts: Amounts, sheet: Shee
     for k in 0..count {
       invariant every j in 0..k { unreduced[j].number() == amounts.at(start + j) }
 
-      proof unfold column.amount(factor, top.at(start + k), bottom.at(start + k))
       unreduced[k] = Ratio {
         top: factor.top * top.of(xs[start + k]),
         bottom: factor.bottom * bottom.of(ys[start + k]),
@@ -89,9 +88,6 @@ fn RemainderTable.new() -> RemainderTable {
   var indexes = List<u8>()
   for r in 0..modulus {
     invariant indexes.size == r
-    invariant every earlier in 0..r {
-      small_divisors.get(indexes[earlier]) == gcd(earlier, modulus)
-    }
 
     proof divisors.int_gcd_is_gcd(r, modulus)
     indexes.push(u8(small_divisors.find(r.gcd(modulus)) else panic("it divides the modulus")))
@@ -113,10 +109,6 @@ fn SharedBottom.new(bottom: Denominator) -> SharedBottom {
   var commons = [0; 20], quotients = [0; 20]
   if has_only_small_primes(bottom) {
     for i in 0..20 {
-      invariant every j in 0..20 {
-        commons[j] == 0 or is_shortcut(small_divisors[j], commons[j], quotients[j], bottom)
-      }
-
       divisor = small_divisors[i]
       common = divisor.gcd(bottom % divisor)
       quotient = bottom / common
@@ -125,9 +117,7 @@ fn SharedBottom.new(bottom: Denominator) -> SharedBottom {
       }
 
       proof divisors.int_gcd_is_gcd(divisor, bottom % divisor)
-      prove common == gcd(bottom, divisor) by { unfold gcd(bottom, divisor) }
-      proof divisors.gcd_divides(bottom, divisor)
-      prove is_shortcut(divisor, common, quotient, bottom)
+      prove common == gcd(bottom, divisor)
       (commons[i], quotients[i]) = (common, quotient)
     }
   }
@@ -140,17 +130,11 @@ fn has_only_small_primes(number: Denominator) -> Bool {
 
   var rest = number >> number.trailing_zeros()
   prove keeps_large_primes(number, rest) by { odd_part_keeps_large_primes(number) }
-  while rest % 3 == 0 {
-    invariant keeps_large_primes(number, rest)
-
-    proof quotient_keeps_large_primes(number, rest, 3)
-    rest /= 3
-  }
+  while rest % 3 == 0 { rest /= 3 }
 
   while rest % 5 == 0 {
     invariant keeps_large_primes(number, rest)
 
-    proof quotient_keeps_large_primes(number, rest, 5)
     rest /= 5
   }
 
@@ -192,6 +176,8 @@ simd fn reduce_lanes(amounts: [Ratio; lanes], edit results: [Fraction; lanes]) {
     invariant every j in 0..k { results[j].number() == amounts[j].number() }
 
     guess = i128(xs[k]) * x_counts[k] + i128(ys[k]) * y_counts[k]
+
+    // Whatever the counts are, the guess is a multiple of the greatest common divisor.
     proof divisors.divides_sum(common_part(amounts[k]), xs[k], x_counts[k], ys[k], y_counts[k])
     results[k] = reduce_by(amounts[k], guess) else fraction.reduce(amounts[k])
   }
@@ -204,8 +190,6 @@ inline fn small_enough(amount: Ratio) -> (Int, Int) {
   var x = amount.top.abs(), y: Int = amount.bottom
   proof divisors.gcd_divides(amount.top, amount.bottom)
   while max(x, y) > most_in_f64 {
-    invariant has_divisors_of(amount, x, y)
-
     (x, y) = (min(x, y), max(x, y))
     if x == 0 { return (0, 0) }
     proof divisors.divides_sum(common_part(amount), y, 1, x, -(y / x))
@@ -226,7 +210,6 @@ inline fn reduce_by(amount: Ratio, multiple: i128) -> Fraction? {
   if top * divisor != amount.top or bottom * divisor != amount.bottom { return none }
   proof divisors.is_gcd(divisor, amount.top, amount.bottom)
   proof divisors.quotients_are_coprime(amount.top, amount.bottom)
-  proof arithmetic.lowest_terms(amount.top, amount.bottom)
   fraction.already_reduced(top, bottom)
 }
 

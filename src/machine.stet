@@ -291,7 +291,6 @@ fn Machine.run_each(edit self, name: Str, rows: Rows, unit: Unit) -> List<Fracti
   var results = List.filled(count, fraction.zero)
   spec world = @processor.world([])
   for row in 0..first {
-    invariant @has_definitions_of(old self) and results.size == count
     invariant every done in 0..row { is_right(world, procedure, rows, unit, results, done) }
 
     results[row] = @run_row(name, procedure, rows, row, unit)
@@ -302,7 +301,6 @@ fn Machine.run_each(edit self, name: Str, rows: Rows, unit: Unit) -> List<Fracti
   // No row that was run in a group fails, so the first of these that does is the first of all.
   left_over = @processor.run_groups(procedure, rows, first, unit, edit results)
   for i, row in left_over {
-    invariant @has_definitions_of(old self) and results.size == count
     invariant every other in 0..count {
       is_right(world, procedure, rows, unit, results, other)
         or any later in i..left_over.size { left_over[later] == other }

@@ -151,11 +151,6 @@ pub proof fn total_takes_term(total: Exact, term: Exact, steps: Exact) {
   claim if sum.amount.fits() and term.unit == total.unit { add(term, total) == sum }
   claim if rest.amount.fits() { subtract(total, term) == rest }
 
-  unfold convert(term, total.unit.difference())
   dimension.takes_its_difference(total.unit.dimension, term.unit.dimension)
   prove rescaled(term.amount, term.unit.scale, total.unit.scale) == steps.amount
-  unfold add(total, term)
-  unfold add(term, total)
-  unfold subtract(total, term)
-  prove total.amount.plus(steps.amount) == steps.amount.plus(total.amount)
 }

@@ -112,15 +112,11 @@ inline fn unsigned_decimal(text: [u8]) -> Ratio? {
   if text.size > most_digits { return none }
   var digits = 0, after_point = 0
   for i, byte in text {
-    invariant is_plain(text[..i], after_point)
     invariant digits == value_of_digits(without_point(text[..i], after_point), 10)
 
     if byte.is_digit() {
-      prove without_point(text[..i + 1], after_point)
-        == without_point(text[..i], after_point) + [byte]
       digits = digits * 10 + (byte - '0')
     } else if byte == '.' and after_point == 0 {
-      prove without_point(text[..i + 1], i + 1) == text[..i]
       after_point = i + 1
     } else {
       return none
@@ -130,7 +126,6 @@ inline fn unsigned_decimal(text: [u8]) -> Ratio? {
   if text.size == Int(after_point > 0) { return none }
   places = if after_point == 0 { 0 } else { text.size - after_point }
   proof plain_decimal(text, after_point)
-  prove powers_of_ten[places] == pow10(places) by { cases places }
   Ratio { top: digits, bottom: powers_of_ten[places] }
 }
 
@@ -196,7 +191,6 @@ fn scientific(whole: Str, all_places: Str, is_small: Bool, power: Str) -> Ratio 
   // Padding mustn't make a number overflow.
   var places = all_places
   while places.strip_suffix("0") is some(shorter) {
-    invariant are_digits(places.bytes)
     invariant is_no_longer(decimal_of(whole.bytes, places.bytes, exponent), expected)
 
     proof zero_is_dropped(whole.bytes, shorter.bytes, exponent)

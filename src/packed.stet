@@ -76,7 +76,6 @@ pub fn PackedBatch.of(quantities: [Quantity]) -> PackedBatch {
   batch.reserve(quantities.size)
   for done, quantity in quantities {
     invariant batch.size() == done
-    invariant every i in 0..done { batch.item(i) == quantities[i].exact() }
 
     batch.push(quantity)
   }

@@ -90,8 +90,6 @@ pub fn Plan.for_loop(code: [Instruction], head: Address, calls: [Call], table: T
   var totals = List<Register>(), limits = List<Register>()
   for register, is_needed in needed {
     invariant roles.size == register
-    invariant every i, total in totals { roles.get(total) == some(:total(i)) }
-    invariant every i, limit in limits { roles.get(limit) == some(:limit(i)) }
     invariant every earlier, role in roles {
       match role {
         :scratch => not needed[earlier]

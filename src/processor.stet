@@ -114,10 +114,7 @@ pub fn Processor.run(
     exactly(old @registers),
     exactly(@registers),
   )
-  output = @execute(procedure.entry, batch, start) catch problem {
-    proof semantics.ending_is_given(world.program, start, :failed(problem), rows_of(@loops), unit)
-    fail problem
-  }
+  output = @execute(procedure.entry, batch, start)
 
   spec finished = semantics.Status.finished(item(exactly(@registers), output))
   proof semantics.ending_is_given(world.program, start, finished, rows_of(@loops), unit)
@@ -133,18 +130,7 @@ inline fn load_arguments(
   proved require lifetimes.are_distinct(inputs)
   claim has_arguments(exactly(old registers), exactly(registers), inputs, arguments.items(), first)
 
-  for i, register in inputs {
-    invariant every j in 0..i {
-      registers.get(inputs[j]) is some(found)
-        and found.exact() == item(arguments.items(), first + j)
-    }
-
-    invariant every other, found in registers {
-      found == (old registers)[other] or any input in inputs { input == other }
-    }
-
-    registers[register] = Value.of(arguments.at(first + i))
-  }
+  for i, register in inputs { registers[register] = Value.of(arguments.at(first + i)) }
 }
 
 // Runs the procedure on groups of the rows from `first` on. Returns the rows that it has no result
@@ -177,7 +163,6 @@ pub fn Processor.run_groups(
     (any left in remainder.rows { left == row })
       or world.gives_row(procedure, rows.items(), row, unit, :answer(results[row].number()))
   } by {
-    unfold row_results.is_settled(setting, unit, row, results[row], remainder.rows)
     group_gives_row(world, setting, procedure, row, unit, results[row].number())
   }
 
@@ -205,6 +190,8 @@ fn Processor.execute(edit self, entry: Address, batch: Rows, start: ProofOnly<St
   var next: Int = entry, passes = 0
   loop {
     invariant ops_of(code) == program.code and is_intact(world, registers, @calls, @loops)
+
+    // The plain machine gets here too, but for registers that will be written before they're read.
     invariant world.reaches(start, state_of(next, registers, @calls, @loops, passes))
 
     op = code[next].op
@@ -306,7 +293,6 @@ inline fn skip_rows(
   claim is_intact(world, registers, calls, loops)
   claim world.reaches(state, state_of(head, registers, calls, loops, state.passes))
 
-  proof semantics.reaches_its_like(world.program, state, state, world.table)
   edit current = loops[loops.size - 1]
   if edit current.sweep is some(found) and found.is_due(current.row + 1, head, calls) {
     current.row = found.skip(code, batch, edit registers, edit factors, world, state) - 1

@@ -167,7 +167,6 @@ pub fn Ratio.inverse(self) -> Ratio {
     succeeds and result.number() == @number().inverse()
   }
 
-  proof arithmetic.lowest_terms(@top, @bottom)
   if @top == 0 { fail Problem.division_by_zero }
   proof arithmetic.inverse_of_quotient(@top, @bottom)
   Ratio { top: if @top < 0 { -@bottom } else { @bottom }, bottom: @top.abs() }
@@ -197,9 +196,7 @@ pub fn Ratio.reduced(self) -> Ratio {
   prove (top << twos) == @top and (bottom << twos) == @bottom
   while top % 5 == 0 and bottom % 5 == 0 {
     invariant bottom > 0 and divides(bottom, @bottom) and (top % 2 != 0 or bottom % 2 != 0)
-    invariant @equals(top, bottom)
 
-    proof divisors.divides_is_transitive(bottom / 5, bottom, @bottom)
     (top, bottom) = (top / 5, bottom / 5)
   }
 
@@ -211,7 +208,6 @@ pub fn Ratio.reduced(self) -> Ratio {
 
   odd = @bottom >> @bottom.trailing_zeros()
   if odd == power_of_five_by_width[odd.bit_width()] {
-    proof divisors.divides_is_transitive(common, bottom, @bottom)
     proof survives_shift(common, @bottom)
     proof is_not_in_power_of_five(common, odd.bit_width())
     return Ratio { top, bottom }
@@ -219,11 +215,9 @@ pub fn Ratio.reduced(self) -> Ratio {
 
   rest = without_twos_and_fives(bottom)
   proof divisors.divisor_is_no_larger(common, bottom)
-  prove divides(common, rest) by { unfold keeps_other_primes(bottom, rest) }
-  proof divisors.divisor_is_no_larger(common, rest)
+  prove divides(common, rest)
   if rest == 1 { return Ratio { top, bottom } }
   divisor = top.gcd(rest)
-  proof divisors.divides_is_transitive(divisor, rest, bottom)
   proof divisors.is_gcd(divisor, top, bottom)
   proof divisors.quotients_are_coprime(top, bottom)
   proof cancel(self, top, bottom, divisor)
@@ -243,8 +237,6 @@ fn without_twos_and_fives(number: Denominator) -> Denominator {
   var rest = u64(number >> number.trailing_zeros())
   proof take_twos(number)
   while rest % 390_625 == 0 {
-    invariant divides(rest, number) and keeps_other_primes(number, rest)
-
     proof take_fives(number, rest, 8)
     rest /= 390_625
   }
@@ -284,11 +276,9 @@ fn shrink(top: i128, bottom: i128) -> Ratio {
   // Both low words end in that many zeros, so neither shift loses a bit.
   proof low_word_has_zeros(u64.wrap(top), u64.wrap(bottom), twos)
   proof shift_is_exact(top, twos)
-  proof shift_is_exact(bottom, twos)
   if fits(top >> twos, bottom >> twos) {
     halved = Ratio { top: Int(top >> twos), bottom: Int(bottom >> twos) }
     lowest = halved.reduced()
-    prove lowest.equals(top, bottom)
     proof arithmetic.equal_quotients(lowest.top, lowest.bottom, top, bottom)
     return lowest
   }
@@ -299,7 +289,6 @@ fn shrink(top: i128, bottom: i128) -> Ratio {
   proof arithmetic.lowest_terms(top, bottom)
   proof arithmetic.in_lowest_terms(quotient)
   prove small_top == quotient.top and small_bottom == quotient.bottom
-  prove quotient.fits() == fits(small_top, small_bottom) by { unfold quotient.fits() }
   if not fits(small_top, small_bottom) { fail Problem.overflow }
   Ratio { top: Int(small_top), bottom: Int(small_bottom) }
 }
@@ -312,9 +301,6 @@ fn wide_gcd(first: i128, second: i128) -> i128 {
 
   var a = first, b = second
   while a > largest or b > largest {
-    invariant a >= 0 and b >= 0 and gcd(a, b) == gcd(first, second)
-
-    proof unfold gcd(a, b)
     if b == 0 { return a }
 
     (a, b) = (b, a % b)

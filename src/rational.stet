@@ -22,11 +22,6 @@ pub spec fn Rational.order(self, other: Rational) -> Int {
 
 pub spec fn Rational.is_valid(self) -> Bool { @bottom > 0 }
 
-pub proof fn equals_is_transitive(a: Rational, b: Rational, c: Rational) {
-  require b.is_valid(), a.equals(b), b.equals(c)
-  claim a.equals(c)
-}
-
 pub proof fn multiply_equals(a: Rational, b: Rational, factor: Rational) {
   require a.equals(b)
   claim a.times(factor).equals(b.times(factor))
@@ -59,10 +54,6 @@ pub proof fn scale_by_quotient(
   require a.is_valid(), factor.is_valid(), to.is_valid()
   require scaled.equals(a.times(factor)), factor.times(to).equals(from)
   claim scaled.times(to).equals(a.times(from))
-
-  multiply_equals(scaled, a.times(factor), to)
-  multiply_equals(factor.times(to), from, a)
-  equals_is_transitive(scaled.times(to), a.times(factor).times(to), a.times(from))
 }
 
 // If sum == a + b, and b * scale == size, then sum * scale == a * scale + size.

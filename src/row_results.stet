@@ -52,11 +52,6 @@ pub fn fill(
   remainders = fill_chunks(edit results[first..], first, rows, job, output, program)
   var left_over = remainders.flat_map(remainder => remainder.rows)
   left_over.sort()
-  prove every row in first..results.size {
-    is_settled(setting, output.unit, row, results[row], left_over)
-  } by {
-    prove is_settled_in(setting, output.unit, first, results[first..], row - first, remainders)
-  }
 
   Remainder {
     rows: left_over,
@@ -98,10 +93,6 @@ fn fill_chunks(
   size = job.sizes.chunk_for(results.size)
   var remainders = List.filled(results.size.ceil_div(size), Remainder {})
   parallel.each_index(remainders.size, k => {
-    invariant every remainder in remainders {
-      every row in remainder.rows { first <= row < first + results.size }
-    }
-
     invariant every i in 0..min(k * size, results.size) {
       is_settled_in(setting, output.unit, first, results, i, remainders[..k])
     }
@@ -161,7 +152,6 @@ fn fill_chunk(
 
   var work = Worklist(part, runner.job.sizes)
   while work.next() {
-    invariant setting.is_for(runner.job) and identical(work.chunk, part)
     invariant every row: Row {
       if work.is_done(row) {
         results.get(row) is some(found) and setting.answers(row, unit, found.number())

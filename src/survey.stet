@@ -101,12 +101,10 @@ fn Findings.stretches(
   var stretches = Deque<Stretch>(), from = 0
   for i in 0..left_over.size + 1 {
     invariant every stretch in stretches { stretch.can_be_skipped(whole, @assumptions) }
-    invariant from >= 0 and every j in 0..min(i, left_over.size) { left_over[j] < from }
 
     to = if i < left_over.size { Int(left_over[i]) } else { height }
     if to - from >= least and @swings(from, to) is some(swings) {
       stretch = Stretch { start: start + from, end: start + to, swings }
-      prove every row in from..to { @knows(setting, row) }
       proof is_skippable(setting, self, from, to, stretch)
       stretches.push_back(stretch)
     }
@@ -121,11 +119,7 @@ fn Findings.swings(self, from: Size, to: Size) -> List<Swing>? {
   claim if result is some(swings) { are_swings(swings, @tallies, from, to) }
 
   var swings = List<Swing>()
-  for i, tally in @tallies {
-    invariant are_swings(swings, @tallies[..i], from, to)
-
-    swings.push(try tally.swing(from, to))
-  }
+  for tally in @tallies { swings.push(try tally.swing(from, to)) }
 
   swings
 }

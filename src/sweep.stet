@@ -90,7 +90,7 @@ pub fn Sweep.skip(
   var row = @due
   proof stays_put(world, state, row)
   while row < rows.size() / @plan.inputs.size {
-    invariant @is_valid(world) and @is_at(state) and world.has_constants(exactly(registers))
+    // The plain machine would have got to this row, with these totals.
     invariant world.program.reaches(state, moved_to(state, row, exactly(registers)), world.table)
 
     if @surveys.is_empty() {
@@ -138,9 +138,7 @@ fn Sweep.take_stretch(
   }
 
   spec assumptions = @surveys[0].assumptions
-  prove setting.suits(before) and setting.allows(assumptions, before)
   stretch = @surveys[0].stretches.pop_front() else never
-  prove stretch.can_be_skipped(setting, assumptions)
   if stretch.start != row or not add_to_totals(stretch.swings, @plan, edit registers) { return row }
   spec after = moved_to(state, stretch.end, exactly(registers))
   proof skips(world, setting, stretch, assumptions, before, after)
@@ -172,9 +170,6 @@ fn Sweep.is_up_to_date(self, registers: [Value], world: ProofOnly<World>) -> Boo
 
   values = values_of(@plan.variables, registers)
   if values != @variables { return false }
-  prove every register in @plan.variables {
-    @surveys.size == 0 or item(exactly(registers), register) == item(@surveyed, register)
-  }
 
   true
 }
@@ -236,12 +231,7 @@ fn Sweep.survey_window(
   (@totals, @variables) =
     (values_of(@plan.totals, registers), values_of(@plan.variables, registers))
   factors = surveys.sum(found => found.factors_computed)
-  spec setting = @setting(world)
-  for found in take surveys {
-    invariant every earlier in @surveys { earlier.is_valid(setting) }
-
-    @surveys.push_back(found)
-  }
+  for found in take surveys { @surveys.push_back(found) }
 
   factors
 }

@@ -59,7 +59,6 @@ pub fn Tally.record(edit self, amounts: Amounts, rows: [Row], edit sheet: Sheet)
 
   terms = sheet.adjusted(amounts.top, checked(i128(amounts.factor.top) * (@bottom / bottom)))
   prove every i: Size { Number.of(terms.at(i), @bottom) == amounts.at(i) } by {
-    unfold column.amount(amounts.factor, amounts.top.at(i), amounts.bottom.at(i))
     arithmetic.common_factor_cancels(
       amounts.factor.top * amounts.top.at(i),
       bottom,
@@ -86,8 +85,6 @@ inline fn write_terms(edit by_row: [Int], rows: [Row], terms: Series, sheet: She
 proof fn is_common_multiple(a: Int, b: Int, shared: Int) {
   require a > 0, b > 0, shared > 0, a % shared == 0, b % shared == 0
   claim (a * (b / shared)) % b == 0
-
-  divisors.multiple_is_divided(b, a / shared, a * (b / shared))
 }
 
 // Records that these rows add nothing.
@@ -118,7 +115,7 @@ pub fn Tally.swing(self, start: Size, end: Size) -> Swing? {
 
   var sum = 0, low = 0, high = 0
   for i, term in @terms[start..end] {
-    invariant sum == @running_sum(start, start + i)
+    // The bounds cover the sum after every row, and not just the last.
     invariant every row in start..start + i + 1 { low <= @running_sum(start, row) <= high }
 
     sum = try sum.checked_add(term)
@@ -144,7 +141,6 @@ pub fn Swing.added_to(self, total: Ratio) -> Ratio fails Problem {
   prove every sum in @low..@high + 1 { start.number().plus(Number.of(sum, @bottom)).fits() } by {
     sum_over_common_bottom(start, sum, @bottom, shared)
     mul_monotonic(@low, sum, multiple)
-    mul_monotonic(sum, @high, multiple)
     arithmetic.small_terms_fit(top + sum * multiple, bottom)
   }
 

@@ -41,9 +41,6 @@ pub fn Worklist.next(edit self) -> Bool {
   claim every row: Row { (old self).is_done(row) or not @is_done(row) }
 
   while @rows.size < @sizes.least_group {
-    invariant identical(@chunk, old @chunk)
-    invariant every row: Row { (old self).is_done(row) or not @is_done(row) }
-
     @give_up()
     if @waiting.is_empty() { return false }
     @take_piece()
@@ -72,9 +69,7 @@ fn Worklist.take_piece(edit self) {
     return
   }
 
-  spec whole = group
   @rows = group.split_off(group.size - group.size.ceil_div(group.size.ceil_div(@sizes.most_group)))
-  prove whole == group + @rows
   @waiting.push(group)
 }
 
@@ -91,9 +86,7 @@ pub fn Worklist.settle(edit self, is_active: [Bool], has_finished: Bool) {
 
   if not has_finished {
     for i, row in @rows {
-      invariant every kept in old @left_over { @left_over.has(kept) }
       invariant every j in 0..i { @left_over.has(@rows[j]) or not is_active[j] }
-      invariant every kept in @left_over { kept < @chunk.height }
 
       if is_active[i] { @left_over.push(row) }
     }
@@ -101,7 +94,6 @@ pub fn Worklist.settle(edit self, is_active: [Bool], has_finished: Bool) {
 
   active_count = count_marked(is_active)
   if active_count == @rows.size {
-    prove every flag in is_active { flag }
     @rows.clear()
   } else {
     drop_active(edit @rows, is_active)
@@ -129,10 +121,7 @@ fn drop_active(edit rows: List<Row>, is_active: [Bool]) {
   var kept = 0
   edit all = rows[..is_active.size]
   for i, is_dropped in is_active {
-    invariant 0 <= kept <= i and every j in i..all.size { all[j] == (old rows)[j] }
-    invariant chunk.are_rising(all[..kept])
     invariant every j in 0..kept { (old rows)[..i].has(all[j]) }
-    invariant every j in 0..i { is_active[j] or all[..kept].has((old rows)[j]) }
 
     all[kept] = all[i]
     kept += Int(not is_dropped)

@@ -23,11 +23,6 @@ proof fn each_is_like_the_last(chunk: Chunk, start: Size, count: Int, rows: Int)
 
   if rows > 0 {
     each_is_like_the_last(chunk, start, count, rows - 1)
-    skipped = (rows - 1) * chunk.width
-    prove every i in 0..chunk.width {
-      format_of(chunk.cells[first + (skipped + i)])
-        == format_of(chunk.cells[second + (skipped + i)])
-    }
 
     prove chunk.formats(start + rows) == chunk.formats(start + rows - 1)
   }
@@ -40,7 +35,4 @@ pub proof fn Chunk.cell_is_item(self, items: [Exact], start: Size, row: Int, i: 
   claim if format_of(cell) != no_format {
     @batch.knows(cell) and items.get((start + row) * @width + i) == some(@batch.meaning(cell))
   }
-
-  prove 0 <= row * @width + i < @cells.size
-  unfold @is_from(items, start)
 }

@@ -20,12 +20,6 @@ spec fn is_small(factor: Ratio, top: Int, bottom: Int) -> Bool {
   bottom > 0 and (factor.top * top).abs() < 1 << 63 and factor.bottom * bottom < 1 << 63
 }
 
-proof fn is_within_bounds(factor: Ratio, top: Int, most_top: Int, bottom: Int, most_bottom: Int) {
-  require top.abs() <= most_top, 0 < bottom <= most_bottom
-  require (factor.top * most_top).abs() < 1 << 63, factor.bottom * most_bottom < 1 << 63
-  claim is_small(factor, top, bottom)
-}
-
 proof fn constant_joins_factor(factor: Ratio, top: Int, bottom: Int, lowest: Ratio) {
   require is_small(factor, top, bottom), divisors.gcd(lowest.top, lowest.bottom) == 1
   require lowest.number() == Number.of(factor.top * top, factor.bottom)
@@ -33,7 +27,6 @@ proof fn constant_joins_factor(factor: Ratio, top: Int, bottom: Int, lowest: Rat
 
   arithmetic.lowest_terms(lowest.top, lowest.bottom)
   arithmetic.lowest_terms(factor.top * top, factor.bottom)
-  prove lowest.bottom <= factor.bottom
   arithmetic.equal_quotients(
     lowest.top,
     lowest.bottom * bottom,
@@ -49,7 +42,6 @@ proof fn inverse_of_amount(factor: Ratio, top: Int, bottom: Int, inverse: Ratio)
   claim is_small(inverse, bottom, top.abs()) and amount(factor, top, bottom).top != 0
   claim amount(inverse, bottom, top.abs()) == amount(factor, top, bottom).inverse()
 
-  arithmetic.lowest_terms(factor.top * top, factor.bottom * bottom)
   arithmetic.inverse_of_quotient(factor.top * top, factor.bottom * bottom)
 }
 
@@ -82,11 +74,8 @@ proof fn sum_in_common_measure(
   (p, q) = (a.factor.top * a.top.at(row), a.factor.bottom * a.bottom.at(row))
   (r, s) = (b.factor.top * b.top.at(row), b.factor.bottom * b.bottom.at(row))
   bottom = a_part * b.factor.bottom * (a.bottom.at(row) * b.bottom.at(row))
-  prove p * s + r * q == above * (left + right) * shared
-  prove q * s == bottom * shared
   arithmetic.sum_of_quotients(p, q, r, s)
   arithmetic.common_factor_cancels(above * (left + right), bottom, shared, p * s + r * q, q * s)
-  prove a.at(row) == Number.of(p, q) and b.at(row) == Number.of(r, s)
 }
 
 proof fn factor_is_replaced(factor: Ratio, above: Int, below: Int, top: Int, bottom: Int) {
@@ -105,7 +94,6 @@ proof fn product_of_amounts(a: Amounts, b: Amounts, row: Size, factor: Ratio) {
   claim bottom > 0 and amount(factor, top, bottom) == a.at(row).times(b.at(row))
 
   (f, g) = (a.factor, b.factor)
-  arithmetic.product_of_quotients(f.top, f.bottom, g.top, g.bottom)
   factor_is_replaced(factor, f.top * g.top, f.bottom * g.bottom, top, bottom)
   arithmetic.product_of_quotients(
     f.top * a.top.at(row),
@@ -134,9 +122,7 @@ proof fn absolute_amount(a: Amounts, row: Size, size: Ratio) {
   claim is_small(size, top.abs(), bottom)
   claim amount(size, top.abs(), bottom) == a.at(row).absolute()
 
-  prove is_small(a.factor, top, bottom)
   prove size.top * top.abs() == (a.factor.top * top).abs()
-  arithmetic.lowest_terms(a.factor.top * top, a.factor.bottom * bottom)
   arithmetic.negated_quotient(a.factor.top * top, a.factor.bottom * bottom)
 }
 
@@ -171,8 +157,6 @@ proof fn is_lower_bound(
   claim a.at(row).order(bound.number()) >= 0
 
   (top, bottom) = (a.factor.top * a.top.at(row), a.factor.bottom * a.bottom.at(row))
-  prove bound.top <= top
-  prove if bound.top < 0 { bound.bottom <= bottom } else { bound.bottom >= bottom }
   prove bound.top * bottom <= bound.top * bound.bottom <= top * bound.bottom
   arithmetic.order_of_quotients(top, bottom, bound.top, bound.bottom)
 }

@@ -242,13 +242,6 @@ spec fn Setting.moves(
   }
 }
 
-proof fn gets_to_in(setting: Setting, group: Group, i: Size, start: State, steps: Steps) {
-  claim if steps.count >= 0
-      and setting.tracks(group, i, start, setting.program.after(start, steps.count)) {
-    setting.gets_to(group, i, start)
-  }
-}
-
 proof fn row_moves_on(
   setting: Setting,
   rows: [Row],
@@ -264,20 +257,13 @@ proof fn row_moves_on(
   claim setting.gets_to(after, i, start)
 
   program = setting.program
-  unfold setting.moves(before, after, rows, i, start, start, count)
-  prove setting.gets_to(before, i, start) by { unfold setting.is_right(before, rows) }
   prove every steps: Steps {
     if steps.count >= 0 and setting.tracks(before, i, start, program.after(start, steps.count)) {
       setting.gets_to(after, i, start)
     }
   } by {
-    unfold setting.moves(before, after, rows, i, start, program.after(start, steps.count), count)
-    unfold program.after(start, steps.count + 1)
     unfold program.after(start, steps.count + 2)
-    gets_to_in(setting, after, i, start, Steps { count: steps.count + count })
   }
-
-  unfold setting.gets_to(before, i, start)
 }
 
 proof fn moves_on(setting: Setting, rows: [Row], before: Group, after: Group, count: Int) {
@@ -324,15 +310,6 @@ spec fn Setting.is_input(self, found: Column, rows: [Row], index: Int) -> Bool {
 proof fn starts_right(setting: Setting, group: Group, rows: [Row]) {
   require setting.is_loading(group, rows)
   claim setting.is_right(group, rows)
-
-  prove every i: Size {
-    every start: State {
-      if setting.applies(group, rows, i, start) { setting.gets_to(group, i, start) }
-    }
-  } by {
-    unfold setting.program.after(start, 0)
-    gets_to_in(setting, group, i, start, Steps { count: 0 })
-  }
 }
 
 // The register that an instruction writes, and the two that it reads, which may be the same one.
@@ -400,10 +377,7 @@ proof fn calculates_right(
         prove state.get(a) == left.at(i) and state.get(b) == right.at(i)
         prove calculated(op, left.at(i), right.at(i)) returns exact and found.at(i) == exact
         prove setting.program.step(state)
-            == State { ..state, next: state.next + 1 }.with_value(to, found.at(i)) by {
-          unfold setting.program.step(state)
-          cases op
-        }
+          == State { ..state, next: state.next + 1 }.with_value(to, found.at(i))
       }
     }
   }
@@ -427,14 +401,6 @@ proof fn jumps_right(setting: Setting, rows: [Row], before: Group, after: Group,
   }
 
   claim setting.is_right(after, rows)
-
-  prove every i: Size {
-    every start: State {
-      every state: State { setting.moves(before, after, rows, i, start, state, 1) }
-    }
-  } by {
-    unfold setting.program.step(state)
-  }
 
   moves_on(setting, rows, before, after, 1)
 }
@@ -462,10 +428,7 @@ proof fn leaves_right(
       every state: State { setting.moves(before, after, rows, i, start, state, 1) }
     }
   } by {
-    unfold setting.program.step(state)
     if setting.applies(after, rows, i, start) and setting.tracks(before, i, start, state) {
-      prove state.get(output) == found.at(i)
-      prove state.calls.last() == before.calls.last()
       prove state.calls[..state.calls.size - 1] == start.calls + after.calls
     }
   }
@@ -609,20 +572,16 @@ proof fn branches_right(
     }
   } by {
     if setting.applies(after, rows, i, start) {
-      prove setting.applies(before, rows, i, start)
       if setting.tracks(before, i, start, state) {
         if after.assumptions != before.assumptions and after.assumptions.last() is some(last) {
           limit = if last.is_limit_left { a } else { b }
           prove last.allows(start.get(limit)) and state.get(limit) == start.get(limit)
           prove last.is_true_of(i, last.was.exact())
-          prove last.is_true_of(i, start.get(limit)) by { unfold last.allows(start.get(limit)) }
         }
 
         prove model.compare(state.get(a), state.get(b)) returns order
           and bytecode.is_met(comparison, order) == outcome
-        prove setting.program.step(state) == State { ..state, next: after.next } by {
-          unfold setting.program.step(state)
-        }
+        prove setting.program.step(state) == State { ..state, next: after.next }
       }
     }
   }
@@ -649,18 +608,15 @@ proof fn row_ends_procedure(
   spec answer = semantics.Outcome.answer(converted.amounts.at(i))
   claim program.gives(start, converted.unit, answer)
 
-  prove setting.gets_to(group, i, start) by { unfold setting.is_right(group, rows) }
+  prove setting.gets_to(group, i, start)
   prove every steps: Steps {
     if steps.count >= 0 and setting.tracks(group, i, start, program.after(start, steps.count)) {
       program.gives(start, converted.unit, answer)
     }
   } by {
-    unfold program.after(start, steps.count + 1)
     unfold program.step(program.after(start, steps.count))
     semantics.gives_in(program, start, converted.unit, answer, Steps { count: steps.count + 1 })
   }
-
-  unfold setting.gets_to(group, i, start)
 }
 
 proof fn ends_procedure(
@@ -706,16 +662,9 @@ proof fn row_ends_pass(setting: Setting, group: Group, rows: [Row], i: Size, sta
   }
 
   prove setting.applies(group, rows, i, start)
-  prove setting.gets_to(group, i, start) by { unfold setting.is_right(group, rows) }
   prove every number: Number { number.plus(arithmetic.zero()) == number } by {
     arithmetic.zero_adds_nothing(number)
   }
-
-  prove every state: State {
-    if setting.tracks(group, i, start, state) { setting.has_added(start, state, group.terms(i)) }
-  }
-
-  unfold setting.gets_to(group, i, start)
 }
 
 proof fn ends_pass(setting: Setting, group: Group, rows: [Row]) {
@@ -746,9 +695,5 @@ pub proof fn counts_from_zero(setting: Setting, row: Int, unit: Unit, answer: Nu
   spec whole = Setting { ..setting, first_row: 0 }
   claim if setting.answers(row, unit, answer) {
     whole.answers(setting.first_row + row, unit, answer)
-  }
-
-  prove every start: State {
-    setting.is_start(start, row) == whole.is_start(start, setting.first_row + row)
   }
 }

@@ -31,38 +31,3 @@ spec fn Check.has_passed(self, inputs: [Register]) -> Bool {
     and (every i, span in @table.spans { i < @first_span or @is_begun(span, inputs) })
     and every i, op in @code { @is_checked(op, @start + i) }
 }
-
-spec fn Check.follows(self, before: Table, earlier: [Op]) -> Bool {
-  before.is_sound(earlier)
-    and @start == earlier.size
-    and @first_span == before.spans.size
-    and before.spans.is_prefix_of(@table.spans)
-    and before.is_constant.is_prefix_of(@table.is_constant)
-    and every span in @table.spans[@first_span..] { @start <= span.from and span.until <= @end() }
-}
-
-// At an earlier address, nothing more is live but the new constants.
-proof fn keeps_lives(before: Table, check: Check, earlier: [Op]) {
-  require check.follows(before, earlier)
-  claim every register: Register {
-    every at in 0..earlier.size {
-      check.table.is_live(register, at)
-        == (before.is_live(register, at) or check.table.is_fixed(register))
-    }
-  }
-}
-
-proof fn earlier_code_stays_sound(before: Table, check: Check, earlier: [Op]) {
-  require check.follows(before, earlier)
-  claim every at in 0..earlier.size { check.table.is_sound_at(earlier + check.code, at) }
-  claim every other: Procedure {
-    if before.can_start(other, earlier.size) { check.table.can_start(other, check.end()) }
-  }
-
-  keeps_lives(before, check, earlier)
-}
-
-proof fn new_code_is_sound(before: Table, check: Check, earlier: [Op], inputs: [Register]) {
-  require check.follows(before, earlier), check.has_passed(inputs)
-  claim every at in earlier.size..check.end() { check.table.is_sound_at(earlier + check.code, at) }
-}

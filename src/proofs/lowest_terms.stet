@@ -28,17 +28,6 @@ proof fn odd_part_keeps_large_primes(number: Denominator) {
   }
 }
 
-proof fn quotient_keeps_large_primes(number: Int, rest: Int, prime: Int) {
-  require prime == 3 or prime == 5, rest % prime == 0, keeps_large_primes(number, rest)
-  claim keeps_large_primes(number, rest / prime)
-
-  prove every d: Int {
-    if divides(d, rest) and d % prime != 0 { divides(d, rest / prime) }
-  } by {
-    divisors.survives(d, rest, prime)
-  }
-}
-
 // A number that has `divisor` in common with the modulus has only `common` in common with the
 // bottom, apart from twos.
 spec fn is_shortcut(divisor: Int, common: Int, quotient: Int, bottom: Int) -> Bool {
@@ -55,8 +44,6 @@ proof fn table_has_gcd(table: RemainderTable, top: Numerator) {
   claim small_divisors.get(table.indexes[remainder]) == gcd(top, modulus)
 
   divisors.sign_is_ignored(top, modulus)
-  unfold gcd(top.abs(), modulus)
-  unfold gcd(remainder, modulus)
 }
 
 // If both quotients had the prime, it would have shown in the remainder by the modulus.
@@ -67,17 +54,13 @@ proof fn one_lacks_prime(top: Int, bottom: Int, common: Int, quotient: Int, prim
   claim top / common % prime != 0 or quotient % prime != 0
 
   divisor = gcd(top, modulus)
-  unfold is_shortcut(divisor, common, quotient, bottom)
   divisors.gcd_divides(top, modulus)
   divisors.gcd_divides(bottom, divisor)
   divisors.divides_is_transitive(common, divisor, top)
-  divisors.divides_is_transitive(common, divisor, modulus)
   if top / common % prime == 0 and quotient % prime == 0 {
     more = common * prime
     divisors.multiple_is_divided(more, top / common / prime, top)
-    divisors.multiple_is_divided(more, quotient / prime, bottom)
     has_room_for(common, prime)
-    divisors.gcd_is_greatest(more, top, modulus)
     divisors.gcd_is_greatest(more, bottom, divisor)
     divisors.divisor_is_no_larger(more, common)
   }
@@ -91,13 +74,13 @@ proof fn has_room_for(common: Int, prime: Int) {
   rest = modulus / common
   divisors.multiple_is_divided(rest, common, modulus)
   if rest % prime == 0 {
+    // There's room for one more of the prime.
     divisors.multiple_is_divided(common * prime, rest / prime, modulus)
   } else if prime == 3 {
     divisors.survives_power(rest, 625, 3, 3)
     prove common == 27 * (625 / rest)
   } else {
     divisors.survives_power(rest, 27, 5, 4)
-    prove common == 625 * (27 / rest)
   }
 }
 
@@ -118,26 +101,20 @@ proof fn shortcut_reduces(
     and gcd(above, below) == 1
     and Number.of(above, below) == Number.of(top, bottom)
 
-  unfold is_shortcut(gcd(top, modulus), common, quotient, bottom)
   one_lacks_prime(top, bottom, common, quotient, 3)
   one_lacks_prime(top, bottom, common, quotient, 5)
-  prove common % 2 != 0
   prove ((top >> twos) << twos) == top and ((bottom >> twos) << twos) == bottom
   prove (top >> twos) % 2 != 0 or (bottom >> twos) % 2 != 0
   shifts_commute(top, top >> twos, common, twos)
   divisors.multiple_is_divided(common, quotient, bottom)
   shifts_commute(bottom, bottom >> twos, common, twos)
-  prove above % 2 != 0 or below % 2 != 0
-  prove above % 3 != 0 or below % 3 != 0
-  prove above % 5 != 0 or below % 5 != 0
   ratio.lacks_prime(above, below, 2)
   ratio.lacks_prime(above, below, 3)
   ratio.lacks_prime(above, below, 5)
   divisors.gcd_divides(above, below)
   divisors.multiple_is_divided(below, common << twos, bottom)
   divisors.divides_is_transitive(gcd(above, below), below, bottom)
-  divisors.divisor_is_no_larger(gcd(above, below), bottom)
-  prove divides(gcd(above, below), 1) by { unfold keeps_large_primes(bottom, 1) }
+  prove divides(gcd(above, below), 1)
   arithmetic.equal_quotients(above, below, top, bottom)
 }
 

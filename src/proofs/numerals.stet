@@ -15,9 +15,6 @@ proof fn zero_is_dropped(whole: [u8], places: [u8], exponent: Int) {
   )
 
   (a, b) = (decimal_of(whole, places, exponent), decimal_of(whole, places + ['0'], exponent))
-  prove (whole + (places + ['0']))[..whole.size + places.size] == whole + places
-  prove value_of_digits(whole + (places + ['0']), 10) == 10 * value_of_digits(whole + places, 10)
-  prove a == b or (b.top == 10 * a.top and b.bottom == 10 * a.bottom)
   arithmetic.equal_quotients(a.top, a.bottom, b.top, b.bottom)
 }
 
@@ -31,7 +28,6 @@ proof fn one_more_digit(start: Int, digits: [u8], i: Int) {
   claim 0 <= appended(start, digits[..i])
     and appended(start, digits[..i + 1]) <= appended(start, digits)
 
-  valued_on(digits, 10, i + 1)
   pow10_grows(i + 1, digits.size)
 }
 
@@ -40,10 +36,7 @@ proof fn digits_are_joined(whole: [u8], places: [u8]) {
   claim appended(value_of_digits(whole, 10), places) == value_of_digits(whole + places, 10)
   claim value_of_digits(whole, 10) <= value_of_digits(whole + places, 10)
 
-  if places.size > 0 {
-    digits_are_joined(whole, places[..places.size - 1])
-    prove (whole + places)[..whole.size + places.size - 1] == whole + places[..places.size - 1]
-  }
+  if places.size > 0 { digits_are_joined(whole, places[..places.size - 1]) }
 }
 
 proof fn outgrows_its_parts(digits: Int, shift: Int) {
@@ -53,7 +46,6 @@ proof fn outgrows_its_parts(digits: Int, shift: Int) {
   claim digits <= number.top
   claim digits == 0 or shift.abs() < 39 or max(number.top, number.bottom) >= 1 << 127
 
-  prove pow10(39) >= 1 << 127
   if shift.abs() >= 39 { pow10_grows(39, shift.abs()) }
 }
 

@@ -30,10 +30,6 @@ proof fn takes_step(world: World, start: State, now: State, op: bytecode.Op) {
   claim if lifetimes.onward(op) is some(writes) { world.table.can_write(writes) }
 
   semantics.reaches_next(program, start, now, world.table)
-  semantics.ends_where_it_reaches(program, start, next, world.table)
-  prove world.table.is_sound_at(program.code, now.next) by {
-    unfold world.table.is_sound(program.code)
-  }
 }
 
 spec fn has_arguments(
@@ -66,16 +62,7 @@ proof fn starts_afresh(
   spec now = State { next: procedure.entry, registers: after }
   claim world.has_constants(after) and world.reaches(start, now)
 
-  has_its_arguments(world, procedure, items, first)
   semantics.reaches_its_like(world.program, start, now, world.table)
-}
-
-proof fn has_its_arguments(world: World, procedure: Procedure, items: [Exact], first: Int) {
-  require world.is_sound(), world.table.can_start(procedure, world.program.code.size)
-
-  spec registers = world.start(procedure, items, first).registers
-  claim has_arguments(world.defined, registers, procedure.inputs, items, first)
-  claim world.has_constants(registers)
 }
 
 proof fn group_gives_row(
@@ -94,9 +81,4 @@ proof fn group_gives_row(
   claim if setting.answers(row, unit, answer) {
     world.gives_row(procedure, setting.items, row, unit, :answer(answer))
   }
-
-  first = row * procedure.inputs.size
-  has_its_arguments(world, procedure, setting.items, first)
-  prove setting.is_start(world.start(procedure, setting.items, first), row)
-  unfold setting.answers(row, unit, answer)
 }

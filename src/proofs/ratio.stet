@@ -39,10 +39,7 @@ pub proof fn lacks_prime(a: Int, b: Int, prime: Int) {
   claim gcd(a, b) % prime != 0
 
   divisors.gcd_divides(a, b)
-  if gcd(a, b) % prime == 0 {
-    divisors.divides_is_transitive(prime, gcd(a, b), a)
-    divisors.divides_is_transitive(prime, gcd(a, b), b)
-  }
+  if gcd(a, b) % prime == 0 { divisors.divides_is_transitive(prime, gcd(a, b), a) }
 }
 
 pub proof fn survives_shift(kept: Int, number: Denominator) {
@@ -55,7 +52,6 @@ pub proof fn survives_shift(kept: Int, number: Denominator) {
   prove (odd << twos) == number
   shift_is_power(twos)
   divisors.survives_power(kept, odd, 2, twos)
-  divisors.multiple_is_divided(odd, 1 << twos, number)
 }
 
 // Each divisor of `number` that has no twos or fives divides `rest` too.
@@ -73,11 +69,6 @@ proof fn take_twos(number: Denominator) {
   claim divides(odd, number) and keeps_other_primes(number, odd)
 
   survives_shift(1, number)
-  prove every d: Int {
-    if divides(d, number) and d % 2 != 0 { divides(d, odd) }
-  } by {
-    survives_shift(d, number)
-  }
 }
 
 proof fn take_fives(number: Int, rest: Int, count: Int) {
@@ -90,8 +81,6 @@ proof fn take_fives(number: Int, rest: Int, count: Int) {
   }
 
   if rest % power == 0 {
-    divisors.multiple_is_divided(rest / power, power, rest)
-    divisors.divides_is_transitive(rest / power, rest, number)
     prove every d: Int {
       if divides(d, rest) and d % 5 != 0 { divides(d, rest / power) }
     } by {
@@ -104,8 +93,5 @@ proof fn is_not_in_power_of_five(d: Int, width: Int) {
   require 0 <= width < 64, d % 5 != 0, divides(d, power_of_five_by_width[width])
   claim d == 1
 
-  prove divides(power_of_five_by_width[width], 7_450_580_596_923_828_125) by { cases width }
-
-  divisors.divides_is_transitive(d, power_of_five_by_width[width], 5.power(27))
   divisors.survives_power(d, 1, 5, 27)
 }

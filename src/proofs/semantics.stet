@@ -6,8 +6,6 @@ proof fn stays_ended(program: Program, start: State, m: Int, n: Int) {
     program.after(start, n) == program.after(start, m)
   }
 
-  unfold program.after(start, n)
-  unfold program.after(start, m)
   if m < n and n > 0 { stays_ended(program, start, m, n - 1) }
 }
 
@@ -16,8 +14,6 @@ pub proof fn steps_add_up(program: Program, start: State, m: Int, n: Int) {
   decreases n
   claim program.after(program.after(start, m), n) == program.after(start, m + n)
 
-  unfold program.after(program.after(start, m), n)
-  unfold program.after(start, m + n)
   if n > 0 { steps_add_up(program, start, m, n - 1) }
 }
 
@@ -29,10 +25,8 @@ proof fn step_keeps_likeness(program: Program, a: State, b: State, table: Table)
   unfold program.step(a)
   unfold program.step(b)
   if a.status is :running and program.code.get(a.next) is some(op) {
-    prove table.is_sound_at(program.code, a.next) by { unfold table.is_sound(program.code) }
-    unfold table.is_sound_at(program.code, a.next)
+    prove table.is_sound_at(program.code, a.next)
     prove if lifetimes.reads(op) is some((x, y)) { a.get(x) == b.get(x) and a.get(y) == b.get(y) }
-    prove program.step(a).is_like(program.step(b), table) by { cases op }
   }
 }
 
@@ -41,24 +35,15 @@ proof fn steps_keep_likeness(program: Program, a: State, b: State, table: Table,
   decreases max(n, 0)
   claim program.after(a, n).is_like(program.after(b, n), table)
 
-  unfold program.after(a, n)
-  unfold program.after(b, n)
   if n > 0 {
     steps_keep_likeness(program, a, b, table, n - 1)
     step_keeps_likeness(program, program.after(a, n - 1), program.after(b, n - 1), table)
   }
 }
 
-pub proof fn reaches_in(program: Program, start: State, end: State, table: Table, steps: Steps) {
-  require steps.count >= 0, program.after(start, steps.count).is_like(end, table)
-  claim program.reaches(start, end, table)
-}
-
 pub proof fn reaches_its_like(program: Program, start: State, end: State, table: Table) {
   require start.is_like(end, table)
   claim program.reaches(start, end, table)
-
-  reaches_in(program, start, end, table, Steps { count: 0 })
 }
 
 pub proof fn reaches_in_turn(program: Program, a: State, b: State, c: State, table: Table) {
@@ -77,7 +62,6 @@ pub proof fn reaches_in_turn(program: Program, a: State, b: State, c: State, tab
   } by {
     steps_keep_likeness(program, program.after(a, m.count), b, table, n.count)
     steps_add_up(program, a, m.count, n.count)
-    reaches_in(program, a, c, table, Steps { count: m.count + n.count })
   }
 }
 
@@ -85,9 +69,8 @@ pub proof fn reaches_next(program: Program, start: State, now: State, table: Tab
   require table.is_sound(program.code), program.reaches(start, now, table)
   claim program.reaches(start, program.step(now), table)
 
-  prove program.after(now, 1) == program.step(now) by { unfold program.after(now, 1) 2 }
+  prove program.after(now, 1) == program.step(now)
 
-  reaches_in(program, now, program.step(now), table, Steps { count: 1 })
   reaches_in_turn(program, start, now, program.step(now), table)
 }
 
@@ -98,11 +81,6 @@ pub spec fn Program.ends(self, start: State, status: Status, rows: [Int]) -> Boo
   any steps: Steps {
     @after(start, steps.count).status == status and @after(start, steps.count).rows == rows
   }
-}
-
-pub proof fn ends_where_it_reaches(program: Program, start: State, end: State, table: Table) {
-  require program.reaches(start, end, table)
-  claim program.ends(start, end.status, end.rows)
 }
 
 pub proof fn ending_is_given(

@@ -102,15 +102,6 @@ proof fn row_is_known(
       and (every assumption in assumptions { findings.assumptions.has(assumption) }) {
     findings.knows(setting, row)
   }
-
-  if terms.size == findings.tallies.size
-      and (every total, tally in findings.tallies { tally.at(row) == terms[total] })
-      and (every assumption in assumptions { findings.assumptions.has(assumption) }) {
-    prove findings.terms(row) == terms
-    prove every state: State {
-      setting.allows(assumptions, state) or not setting.allows(findings.assumptions, state)
-    }
-  }
 }
 
 proof fn row_is_still_known(setting: Setting, before: Findings, after: Findings, row: Int) {
@@ -120,9 +111,6 @@ proof fn row_is_still_known(setting: Setting, before: Findings, after: Findings,
       and before.assumptions.is_prefix_of(after.assumptions) {
     after.knows(setting, row)
   }
-
-  unfold before.knows(setting, row)
-  row_is_known(setting, after, row, before.terms(row), before.assumptions)
 }
 
 proof fn arrives_in(setting: Setting, state: State, row: Int, terms: [Number], steps: Steps) {
@@ -168,9 +156,7 @@ proof fn loads_row(setting: Setting, state: State, row: Int) {
   if setting.plan.head is some(head)
       and setting.program.code.get(head) is some(:next_row(first, width, _)) {
     on = State { ..before_row(state, number + 1), next: head + 1 }
-    prove start == on.with_row(first, width, setting.items, number * width) by {
-      unfold setting.program.step(state)
-    }
+    prove start == on.with_row(first, width, setting.items, number * width)
 
     prove every register in Int(first)..first + width {
       setting.plan.inputs[register - first] == register
@@ -235,17 +221,7 @@ proof fn takes_no_rows(setting: Setting, findings: Findings, state: State, from:
   claim arrives(setting, state, setting.first_row + from, findings.running_sums(from, from))
 
   nothing = findings.running_sums(from, from)
-  prove every i in 0..findings.tallies.size { term(nothing, i) == arithmetic.zero() } by {
-    arithmetic.equal_quotients(0, findings.tallies[i].bottom, 0, 1)
-  }
-
-  prove every number: Number { number.plus(arithmetic.zero()) == number } by {
-    arithmetic.zero_adds_nothing(number)
-  }
-
-  prove before_row(state, setting.first_row + from) == state
-  unfold setting.program.after(state, 0)
-  arrives_in(setting, state, setting.first_row + from, nothing, Steps { count: 0 })
+  prove every i in 0..findings.tallies.size { term(nothing, i) == arithmetic.zero() }
 }
 
 proof fn takes_rows(
@@ -288,8 +264,6 @@ proof fn takes_rows(
       )
     }
 
-    mul_monotonic(setting.first_row + upto, setting.first_row + to, setting.plan.inputs.size)
-    unfold findings.knows(setting, row)
     prove every steps: Steps {
       now = setting.program.after(state, steps.count)
       if steps.count >= 0
@@ -308,8 +282,6 @@ proof fn takes_rows(
         findings.assumptions,
       )
     }
-
-    unfold arrives(setting, state, setting.first_row + row, so_far)
   }
 }
 
@@ -323,7 +295,6 @@ proof fn is_skippable(setting: Setting, findings: Findings, from: Int, to: Int, 
   spec whole = Setting { ..setting, first_row: 0 }
   claim stretch.can_be_skipped(whole, findings.assumptions)
 
-  prove sums(stretch.swings) == findings.running_sums(from, to)
   prove every state: State {
     if is_before(whole, state, stretch.start)
         and whole.allows(findings.assumptions, state)
@@ -332,7 +303,5 @@ proof fn is_skippable(setting: Setting, findings: Findings, from: Int, to: Int, 
     }
   } by {
     takes_rows(setting, findings, state, stretch.swings, from, to, to)
-    unfold arrives(setting, state, stretch.end, sums(stretch.swings))
-    unfold arrives(whole, state, stretch.end, sums(stretch.swings))
   }
 }

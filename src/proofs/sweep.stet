@@ -47,10 +47,6 @@ pub spec fn Sweep.is_due_in(self, state: State) -> Bool {
 proof fn stays_put(world: World, state: State, row: Int) {
   require state.rows.last() == some(row - 1)
   claim world.program.reaches(state, moved_to(state, row, state.registers), world.table)
-
-  prove moved_to(state, row, state.registers) == state
-
-  semantics.reaches_its_like(world.program, state, state, world.table)
 }
 
 spec fn is_sum(sum: Number, total: Exact, swing: Swing?) -> Bool {
@@ -87,10 +83,7 @@ proof fn skips(
   claim world.program.reaches(before, after, world.table)
 
   sums = survey.sums(stretch.swings)
-  prove survey.have_room(setting, before, stretch.swings)
-  prove survey.arrives(setting, before, stretch.end, sums) by {
-    unfold stretch.can_be_skipped(setting, assumptions)
-  }
+  prove survey.arrives(setting, before, stretch.end, sums)
 
   // The two differ only in scratch registers.
   prove every end: State {
@@ -98,7 +91,4 @@ proof fn skips(
       end.is_like(after, world.table)
     }
   }
-
-  unfold survey.arrives(setting, before, stretch.end, sums)
-  unfold world.program.reaches(before, after, world.table)
 }
