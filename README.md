@@ -50,7 +50,7 @@ A run that has no answer fails with a `Fault`, which gives the problem, the proc
 
 **Readings.** `celsius`, `fahrenheit` and `kelvin` are readings, and `delta_celsius` and the like are differences. A reading minus a reading is a difference, and a reading plus or minus a difference is a reading. Two readings can be compared. Anything else is refused, so to average readings, average how far each is from one of them.
 
-**Overflow.** A numerator and a denominator each have 63 bits, and exponents run from -64 to 63. That goes for every step's result, every unit's scale and every conversion factor. Sums of quotients with many different divisors get there quickly. So do products of tiny units, such as nm³, unless you `convert` along the way.
+**Overflow.** A numerator and a denominator each have 63 bits, and exponents run from -64 to 63. That goes for every step's result, every converted operand, every unit's scale and every conversion factor. Sums of quotients with many different divisors get there quickly. So do products of tiny units, such as nm³, unless you `convert` along the way.
 
 ## How it works
 
@@ -71,24 +71,43 @@ Reading the text, which the caller does on one core, is the largest part. bench/
 
 ## What's proved
 
-These hold for `Quantity.to` and for each arithmetic or comparing instruction that runs on one row, on any operands:
+**A run gives what a plain machine gives.** That machine, in src/semantics.stet, takes one instruction and one row at a time, in exact fractions. It starts each run afresh and remembers no factors. Given a procedure's name and the right number of arguments, `run`, `run_packed`, `run_rows` and `run_packed_rows` give its answers, or else its problem and its row. So:
 
-- Quantities of different dimensions are never added, subtracted, compared or converted into each other.
-- Subtracting two readings gives a difference, and adding two is refused.
-- An addition, subtraction, comparison or conversion that makes sense is refused only for overflow.
+- Running rows in groups, or skipping a stretch of a loop, changes no result, comparison or total, nor which row's fault is reported.
+- Each instruction gets the operands that it names, through branches, loops and calls.
+- An earlier run never changes an answer, even if it failed. Nor does a remembered factor, or packing the batch.
+
+**Each instruction is right,** on one row or on a group, and so is `Quantity.to`:
+
+- Quantities of different dimensions are never added, subtracted, compared or converted into each other. That goes for a loop's totals too.
+- Subtracting two readings gives a difference. Adding two is refused, and so is multiplying, dividing or taking the absolute value of one.
 - A product or a quotient has exactly the right exponents, and none wraps around.
-- A result is exactly the right quantity, and a comparison finds the true order, whatever factor the instruction remembered.
-- Converting a quantity to another unit and back gives exactly the original amount, unless it reports overflow.
+- A result is exactly the right quantity, and a comparison finds the true order.
+- An addition, subtraction, comparison or conversion that makes sense is refused only for overflow.
+- A fraction overflows only if it doesn't fit in lowest terms. src/model.stet says which fractions have to fit: a step's result, its scale, its conversion factor, and each stage of converting an operand.
 
-The first two also hold when an instruction runs on a group of rows. The rest are only tested there.
+**Numbers, units and batches:**
+
+- Every `Fraction` is in lowest terms.
+- If a quantity converts to another unit, then it converts back, and `amount()` is the original fraction.
+- A number's text is read exactly or refused. It's never refused if it's well formed, fits, and has at most 127 bits above and below the line as it's written.
+- `scaled`, `times`, `per`, `readings` and `difference` give exactly the right scale, offset and dimension. Each unit in `gauge/units` has the size that's written out a second time at the end of that file.
+- A `PackedBatch` gives back each amount and unit that it was given.
+- `f.add`, `subtract`, `multiply`, `divide`, `absolute`, `convert`, `variable` and `set` each add one instruction, with the operands that they were given. A definition that fails leaves the machine unchanged.
+
+**Where the proofs stop.** They start from a procedure's instructions, and not from the calls that defined it. They cover the calls that return, so they don't rule out a panic or a hang. They take the standard library's claims as given, including those about threads, and take it that the helpers which they call return.
+
+## What's checked at run time
+
+- Each `define` checks that the procedure writes a register before it reads it, and panics if not. The proof about earlier runs rests on this check, which is itself proved.
+- In a group, floats guess the divisor that puts a quotient in lowest terms. Each guess is checked in whole numbers, and a row with a wrong one is reduced by itself.
+- Indexes and integer arithmetic that the compiler can't prove safe.
 
 ## What's only tested
 
-- That a long batch gives the same results and faults in groups as a row at a time. That covers the arithmetic on columns, the sorting into groups, and a loop's totals, including the check of their terms' dimensions. Random procedures and batches are run both ways.
-- That a `PackedBatch` gives back what it was given.
-- That procedures are compiled and run correctly: registers, branches, loops, calls and batches. Random procedures are compared with a plain model that has fractions of any size, and with a machine that has never run.
-- That an operation on fractions overflows only if its result doesn't fit in lowest terms, and that a conversion which succeeded can always be undone.
-- That fractions come out in lowest terms.
-- Reading numbers from text, defining units, and the definitions in `gauge/units`.
-
-Indexes and integer arithmetic that the compiler can't prove safe are checked at run time.
+- That `f.input`, `when`, `when_else`, `repeat_while`, `for_each_row` and `call` are compiled to the right instructions, that these pass `define`'s check, and that a new definition doesn't change an earlier one's answers. Random procedures are compared with a model that has fractions of any size, and that says exactly which runs overflow.
+- That a run doesn't panic or hang. Random procedures and batches are run both in groups and a row at a time.
+- That a long batch really does run in groups, that the floats guess right, and what `factors_computed` counts. These only affect speed.
+- Which procedure a fault names, and the faults for a wrong name, a wrong number of arguments, or half a row in `run_rows`.
+- What happens to a number that needs more than 127 bits as it's written, other than that it's never read wrongly.
+- How fractions and faults are printed.
