@@ -1,0 +1,287 @@
+// Defines random procedures by every call that a Builder has, and compares their runs with a walk
+// over those calls, which knows nothing of registers or jumps. The arithmetic is value.stet's.
+import random { Rng }
+import ../units
+import ./chunk { Sizes }
+import ./conversion { Memo }
+import ./fraction { Fraction }
+import ./machine { Machine }
+import ./ratio { Ratio }
+
+type Operation = add | subtract | multiply | divide
+
+// Each number that stands for an operand counts those in scope, from the first that was made.
+data Condition { left: Int, comparison: Comparison, right: Int }
+
+type Step =
+  // Holds which of the procedure's arguments it is.
+  | input(Int)
+  | constant(Quantity)
+  | calculate(Operation, Int, Int)
+  | absolute(Int)
+  | convert(Int, Unit)
+  | variable(Int)
+  | set(Int, Int)
+  // Holds the callee's place in the list of recipes, which is also its name.
+  | call(Int, List<Int>)
+  | when(Condition, List<Step>)
+  | when_else(Condition, List<Step>, List<Step>)
+  | repeat_while(Condition, List<Step>)
+  | for_each_row(Width, List<Step>)
+
+data Recipe { steps: List<Step>, input_count: Int, result: Int }
+
+// Defining.
+
+fn build(edit f: Builder, steps: [Step], outer: [Operand]) -> List<Operand> {
+  var scope = copy outer
+  for step in steps {
+    match step {
+      :input(_) => scope.push(f.input())
+      :constant(quantity) => scope.push(f.constant(quantity))
+      :calculate(:add, a, b) => scope.push(f.add(scope[a], scope[b]))
+      :calculate(:subtract, a, b) => scope.push(f.subtract(scope[a], scope[b]))
+      :calculate(:multiply, a, b) => scope.push(f.multiply(scope[a], scope[b]))
+      :calculate(:divide, a, b) => scope.push(f.divide(scope[a], scope[b]))
+      :absolute(a) => scope.push(f.absolute(scope[a]))
+      :convert(a, unit) => scope.push(f.convert(scope[a], unit))
+      :variable(a) => scope.push(f.variable(scope[a]))
+      :set(variable, a) => f.set(scope[variable], scope[a])
+      :call(callee, arguments) => scope.push(f.call("{callee}", arguments.map(a => scope[a])))
+      :when(c, body) => f.when(scope[c.left], c.comparison, scope[c.right], (edit then) => {
+        _ = build(edit then, body, scope)
+      })
+      :when_else(c, body, otherwise) => f.when_else(
+        scope[c.left],
+        c.comparison,
+        scope[c.right],
+        (edit then) => { _ = build(edit then, body, scope) },
+        (edit other) => { _ = build(edit other, otherwise, scope) },
+      )
+      :repeat_while(c, body) => f.repeat_while(
+        scope[c.left],
+        c.comparison,
+        scope[c.right],
+        (edit pass) => { _ = build(edit pass, body, scope) },
+      )
+      :for_each_row(width, body) =>
+        f.for_each_row(width, (edit pass, row) => { _ = build(edit pass, body, scope + row) })
+    }
+  }
+
+  scope
+}
+
+// Walking.
+
+const max_passes = 6
+
+// After a failure, `procedure` and `row` say where it was.
+data Walk {
+  recipes: [Recipe],
+  batch: [Quantity],
+  procedure: Int,
+  row: Size? = none,
+  passes: Int = 0,
+}
+
+fn Walk.call(edit self, callee: Int, arguments: [Value]) -> Value {
+  caller = replace(edit @procedure, callee)
+  var scope = List<Value>()
+  recipes = @recipes
+  for step in recipes[callee].steps { @take_step(step, arguments, edit scope) }
+  @procedure = caller
+  scope[recipes[callee].result]
+}
+
+fn Walk.block(edit self, steps: [Step], arguments: [Value], edit scope: List<Value>) {
+  size = scope.size
+  for step in steps { @take_step(step, arguments, edit scope) }
+  scope.truncate(size)
+}
+
+fn Walk.take_step(edit self, step: Step, arguments: [Value], edit scope: List<Value>) {
+  var memo = Memo()
+  match step {
+    :input(i) => scope.push(arguments[i])
+    :constant(quantity) => scope.push(Value.of(quantity))
+    :calculate(:add, a, b) => scope.push(value.add(scope[a], scope[b], edit memo))
+    :calculate(:subtract, a, b) => scope.push(value.subtract(scope[a], scope[b], edit memo))
+    :calculate(:multiply, a, b) => scope.push(value.multiply(scope[a], scope[b], edit memo))
+    :calculate(:divide, a, b) => scope.push(value.divide(scope[a], scope[b], edit memo))
+    :absolute(a) => scope.push(value.absolute(scope[a]))
+    :convert(a, unit) => scope.push(value.convert(scope[a], unit, edit memo))
+    :variable(a) => scope.push(scope[a])
+    :set(variable, a) => scope[variable] = scope[a]
+    :call(callee, passed) => scope.push(@call(callee, passed.map(a => scope[a])))
+    :when(c, body) => if c.holds(scope) { @block(body, arguments, edit scope) }
+    :when_else(c, body, otherwise) =>
+      @block(if c.holds(scope) { body } else { otherwise }, arguments, edit scope)
+    :repeat_while(c, body) => while c.holds(scope) {
+      @block(body, arguments, edit scope)
+      @passes += 1
+      if @passes > max_passes { fail Problem.too_many_passes }
+    }
+    :for_each_row(width, body) => {
+      (batch, outer_row) = (@batch, @row)
+      if batch.size % width != 0 { fail Problem.ragged_batch(width) }
+      for row in 0..batch.size / width {
+        @row = row
+        scope.append(batch[row * width..][..width].map(Value.of))
+        @block(body, arguments, edit scope)
+        scope.truncate(scope.size - width)
+      }
+
+      @row = outer_row
+    }
+  }
+}
+
+fn Condition.holds(self, scope: [Value]) -> Bool {
+  var memo = Memo()
+  bytecode.holds(@comparison, value.compare(scope[@left], scope[@right], edit memo))
+}
+
+type Outcome = answer(Fraction) | fault(Fault)
+
+fn walked(recipes: [Recipe], procedure: Int, arguments: [Quantity], batch: [Quantity]) -> Outcome {
+  var walk = Walk { recipes, batch, procedure }, memo = Memo()
+  result = value.convert(
+    walk.call(procedure, arguments.map(Value.of)),
+    units.number,
+    edit memo,
+  ) catch problem {
+    return :fault(Fault { problem, procedure: "{walk.procedure}", row: walk.row })
+  }
+
+  :answer(fraction.reduce(result.amount))
+}
+
+// Random recipes. Nearly all their quantities are plain numbers, so that most steps make sense.
+
+fn any_quantity(edit rng: Rng) -> Quantity {
+  unit = if rng.below(300) == 0 { units.inch } else { [units.number, units.percent][rng.below(2)] }
+  bits = if rng.below(60) == 0 { rng.below(63) } else { 3 }
+  Quantity.of_ratio(Ratio { top: rng.below(1 << bits) - 2, bottom: 1 + rng.below(2) }, unit)
+}
+
+// Six quantities make whole rows of each width. A third of the batches have a length among them.
+fn any_batch(edit rng: Rng) -> List<Quantity> {
+  (size, stray) = (if rng.below(4) == 0 { rng.below(6) } else { 6 }, rng.below(18))
+  List.filled_by(size, i => {
+    if i == stray { Quantity(fraction.one, units.inch) } else { any_quantity(edit rng) }
+  })
+}
+
+data Author { rng: Rng, earlier: [Recipe], input_count: Int = 0 }
+
+// The later operands are the likelier, so that what a step works out tends to be used.
+fn Author.operand(edit self, is_variable: [Bool]) -> Int {
+  max(@rng.below(is_variable.size), @rng.below(is_variable.size))
+}
+
+// There's a flag for each operand in scope, and the second is always a variable.
+fn Author.add_steps(edit self, edit is_variable: List<Bool>, depth: Int) -> List<Step> {
+  var steps = List<Step>()
+  for _ in 0..@rng.below(4) + depth {
+    (a, b) = (@operand(is_variable), @operand(is_variable))
+    variable = is_variable[..max(a, 1) + 1].find_last_where(flag => flag) else 1
+    condition = Condition { left: a, comparison: Comparison.all[@rng.below(6)], right: b }
+    added: List<Step> = match @rng.below(if depth == 0 { 13 } else { 19 }) {
+      0 => [:input(replace(edit @input_count, @input_count + 1))]
+      1 => [:constant(any_quantity(edit @rng))]
+      2 | 3 => [:calculate(Operation.all[@rng.below(4)], a, b)]
+      4 => [if a < b { :absolute(a) } else { :convert(a, units.percent) }]
+      5 => [:variable(a)]
+      6 | 7 => [:set(variable, b)]
+      8 | 9 => [:calculate(:add, variable, b), :set(variable, is_variable.size)]
+      10..=12 => @calls(is_variable)
+      13 => [:when(condition, @block(is_variable, depth))]
+      14 => [:when_else(condition, @block(is_variable, depth), @block(is_variable, depth))]
+      15 => [:repeat_while(Condition { ..condition, left: variable }, @block(is_variable, depth))]
+      else => {
+        width = Width(1 + @rng.below(3))
+        [:for_each_row(width, @block(is_variable + List.filled(width, false), depth))]
+      }
+    }
+
+    for step in added {
+      if step is :set(_, _) | :when(_, _) | :when_else(_, _, _) { continue }
+      if step is :repeat_while(_, _) | :for_each_row(_, _) { continue }
+      is_variable.push(step is :variable(_))
+    }
+
+    steps.append(added)
+  }
+
+  steps
+}
+
+fn Author.block(edit self, outer: [Bool], depth: Int) -> List<Step> {
+  var is_variable = copy outer
+  @add_steps(edit is_variable, depth - 1)
+}
+
+fn Author.calls(edit self, is_variable: [Bool]) -> List<Step> {
+  if @earlier.is_empty() { return [] }
+  callee = @rng.below(@earlier.size)
+  [:call(callee, List.filled_by(@earlier[callee].input_count, _ => @operand(is_variable)))]
+}
+
+fn any_recipe(edit rng: Rng, earlier: [Recipe], depth: Int) -> Recipe {
+  var author = Author { rng: random.new(rng.below(1 << 40)), earlier, input_count: rng.below(2) }
+  first: Step = if author.input_count == 1 { :input(0) } else { :constant(any_quantity(edit rng)) }
+  var is_variable: List<Bool> = [false, true]
+  steps = [first, :variable(0)] + author.add_steps(edit is_variable, depth)
+  result = if rng.below(2) == 0 { 1 } else { author.operand(is_variable) }
+  Recipe { steps, input_count: author.input_count, result }
+}
+
+// The comparison. Each definition is followed by runs of all the procedures so far.
+
+fn compare_with_walks(seed: Int) -> List<Outcome> {
+  var rng = random.new(seed), recipes = List<Recipe>(), outcomes = List<Outcome>()
+  tiny = Sizes { warm_up: 1, least_batch: 1, least_chunk: 3, least_group: 1, least_stretch: 1 }
+  var machine = Machine.with_sizes(max_passes, if seed % 2 == 0 { tiny } else { Sizes {} })
+  for depth in [1, 1, 2] {
+    recipe = any_recipe(edit rng, recipes, depth)
+    machine.define("{recipes.size}", (edit f) => build(edit f, recipe.steps, [])[recipe.result])
+    recipes.push(recipe)
+    for procedure in 0..recipes.size {
+      arguments = List.filled_by(recipes[procedure].input_count, _ => any_quantity(edit rng))
+      batch = any_batch(edit rng)
+      found = Outcome.answer(
+        machine.run("{procedure}", arguments, units.number, batch)
+      ) catch fault {
+        :fault(fault)
+      }
+
+      expect found == walked(recipes, procedure, arguments, batch)
+      outcomes.push(found)
+    }
+  }
+
+  outcomes
+}
+
+test "a procedure does what the calls that defined it say" (seed: u32) {
+  _ = compare_with_walks(seed)
+}
+
+test "most of those runs have an answer, and faults come up in loops and in callees" {
+  var answers = 0, faults = List<Fault>(), in_callees = 0
+  for seed in 0..300 {
+    outcomes = compare_with_walks(seed)
+    answers += outcomes.count(outcome => outcome is :answer(_))
+    for outcome in outcomes {
+      if outcome is :fault(fault) { faults.push(fault) }
+    }
+
+    if outcomes.last() is some(:fault(fault)) and fault.procedure != "2" { in_callees += 1 }
+  }
+
+  expect answers > faults.size and in_callees > 20
+  expect faults.count(fault => (fault.row else 0) > 0) > 20
+  expect faults.any(fault => fault.problem == :too_many_passes)
+  expect faults.any(fault => fault.problem is :ragged_batch(_))
+}
