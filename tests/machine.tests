@@ -127,3 +127,38 @@ test "an operand from another machine can't stand for the result that it's used 
     ..,
   }
 }
+
+test "an operand from another machine doesn't stand for one of this procedure's" {
+  var machine = Machine(), other = Machine(), leaked = List<Operand>()
+  other.define("offset", (edit f) => {
+    leaked.push(f.constant(q("5", millimeter)))
+    f.add(f.input(), leaked[0])
+  })
+
+  expect machine.define("offset", (edit f) => f.add(f.input(), leaked[0])) fails Fault {
+    problem: :out_of_scope,
+    ..,
+  }
+}
+
+test "an operand from a failed definition doesn't stand for one of the next attempt's" {
+  var machine = Machine(), leaked = List<Operand>()
+  expect machine.define("offset", (edit f) => {
+    leaked.push(f.constant(q("5", millimeter)))
+    f.call("misspelled", [f.input(), leaked[0]])
+  }) fails Fault { problem: :not_defined, .. }
+
+  expect machine.define("offset", (edit f) => f.add(f.input(), leaked[0])) fails Fault {
+    problem: :out_of_scope,
+    ..,
+  }
+}
+
+test "an operand isn't taken by another machine's definition that's made inside its own" {
+  var machine = Machine(), other = Machine()
+  expect other.define("outer", (edit outer) => {
+    offset = outer.constant(q("5", millimeter))
+    machine.define("inner", (edit f) => f.add(f.input(), offset))
+    offset
+  }) fails Fault { problem: :out_of_scope, procedure: "inner", .. }
+}
