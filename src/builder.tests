@@ -285,3 +285,92 @@ test "most of those runs have an answer, and faults come up in loops and in call
   expect faults.any(fault => fault.problem == :too_many_passes)
   expect faults.any(fault => fault.problem is :ragged_batch(_))
 }
+
+// Operands that get out of their definitions.
+
+// Makes a variable after the steps, which can use two operands of their own.
+fn variable_after(edit f: Builder, steps: [Step]) -> Operand {
+  x = f.input()
+  _ = build(edit f, steps, [x, f.variable(x)])
+  f.variable(x)
+}
+
+// The procedure "0" is there to be called.
+fn with_callee() -> Machine {
+  var machine = Machine()
+  machine.define("0", (edit f) => f.input())
+  machine
+}
+
+fn leaked_from(name: Str, steps: [Step]) -> Operand {
+  var machine = with_callee(), leaked = List<Operand>()
+  machine.define(name, (edit f) => {
+    leaked.push(variable_after(edit f, steps))
+    leaked[0]
+  })
+
+  leaked[0]
+}
+
+// Each call that takes an operand, with operand 0 in each of its places. With none, it's the
+// result.
+fn uses_of_operand() -> List<Step?> {
+  var steps: List<Step?> = [
+    none,
+    :absolute(0),
+    :convert(0, units.inch),
+    :variable(0),
+    :call(0, [0]),
+  ]
+  for (a, b) in [(0, 1), (1, 0)] {
+    c = Condition { left: a, comparison: :less, right: b }
+    steps.append([:set(a, b), :when(c, []), :when_else(c, [], []), :repeat_while(c, [])])
+    for operation in Operation.all { steps.push(:calculate(operation, a, b)) }
+  }
+
+  steps
+}
+
+fn define_using(name: Str, steps: [Step], operand: Operand, use: Step?) {
+  var machine = with_callee()
+  machine.define(name, (edit f) => {
+    own = variable_after(edit f, steps)
+    step = use else return operand
+    _ = build(edit f, [step], [operand, own])
+    own
+  })
+}
+
+fn accepts(name: Str, steps: [Step], operand: Operand, use: Step?) -> Bool {
+  define_using(name, steps, operand, use) catch Fault { problem: :out_of_scope, .. } {
+    return false
+  }
+
+  true
+}
+
+// These are so short that many differ in just one detail, and some in none.
+fn any_short_steps(edit rng: Rng) -> List<Step> {
+  callee = Recipe { steps: [:input(0)], input_count: 1, result: 0 }
+  var author = Author { rng: random.new(rng.below(1 << 40)), earlier: [callee] }
+  var is_variable: List<Bool> = [false, true]
+  author.add_steps(edit is_variable, 1).first_items(1 + rng.below(2))
+}
+
+test "an operand is only accepted by a definition that made it in just the same way" (seed: u32) {
+  var rng = random.new(seed)
+  (drafts, uses) = (List.filled_by(12, _ => any_short_steps(edit rng)), uses_of_operand())
+  for steps in drafts {
+    operand = leaked_from("main", steps)
+    expect not accepts("other", steps, operand, uses[rng.below(uses.size)])
+    for others in drafts {
+      expect accepts("main", others, operand, uses[rng.below(uses.size)]) == (others == steps)
+    }
+  }
+}
+
+test "where a block ends is part of how an operand was made" {
+  c = Condition { left: 0, comparison: :less, right: 1 }
+  operand = leaked_from("main", [:when(c, [:set(1, 0)])])
+  expect not accepts("main", [:when(c, []), :set(1, 0)], operand, none)
+}
