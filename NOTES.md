@@ -21,7 +21,7 @@
 - `Fraction.parse` accepts no spaces. It reports overflow if the number as written needs more than 127 bits above or below the line, even if it would reduce to less. Trailing zeros after the point don't count.
 - A name can be defined only once, and a definition that fails changes nothing.
 - An operand that's made inside a branch or a loop can't be used after it. A variable that was made before it carries a value out.
-- An operand of another procedure is refused. One from another machine or a failed definition may not be: if it has the same register as an operand that's in scope, it stands for that one.
+- An operand of another procedure, another machine or a failed definition is refused. The exception is a definition that had the same name and had made the very same calls as this one, whose operand stands for its twin here. A 64-bit hash of those calls tells them apart.
 - `run_rows` returns nothing if any row fails. It gives each run an empty batch, and its own count of `max_passes`.
 - A batch that doesn't divide into whole rows is refused.
 - `factors_computed` counts a factor once for a whole group of rows. It's the same on any number of cores.

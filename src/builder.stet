@@ -1,3 +1,4 @@
+import fnv
 import ./bytecode { Address, Comparison, Op, Procedure, Register, Width }
 import ./fraction
 import ./lifetimes { Span }
@@ -8,7 +9,10 @@ import ./value { Value }
 
 // Stands for a quantity in a procedure that's being defined. It means nothing outside the closure
 // in which it was made.
-pub type Operand { register: Register }
+//
+// Another machine, or a definition that failed, may have used the same register for something else.
+// So an operand also has a stamp, which is the builder's `history` as it was made.
+pub type Operand { register: Register, stamp: u64 }
 
 // A register ends with its block. If the block didn't run, it would hold an earlier run's value.
 type Role = fixed | variable | ended
@@ -23,8 +27,12 @@ pub unique type Builder {
   procedures: read Map<Text, Procedure>,
   first_register: Size,
   first_address: Size,
+
+  // A hash of the name, and of each call so far.
+  history: u64,
   registers: List<Value> = [],
   roles: List<Role> = [],
+  stamps: List<u64> = [],
   is_constant: List<Bool> = [],
   spans: List<Span> = [],
   argument_spans: List<Span> = [],
@@ -48,7 +56,7 @@ internal fn Builder.new(
   first_register: Size,
   first_address: Size,
 ) -> Builder {
-  Builder { name, procedures, first_register, first_address }
+  Builder { name, procedures, first_register, first_address, history: fnv.hash_64(name.bytes) }
 }
 
 internal fn Builder.finish(take self, result: Operand) -> Compiled {
@@ -73,6 +81,7 @@ internal fn Builder.finish(take self, result: Operand) -> Compiled {
 
 // Declares the procedure's next argument.
 pub fn Builder.input(edit self) -> Operand {
+  @note("input")
   operand = @temporary()
   @inputs.push(operand.register)
   operand
@@ -82,6 +91,8 @@ pub fn Builder.constant(edit self, quantity: Quantity) -> Operand {
   claim result.register == (old self).next_register() and @code == old @code
   claim @registers == old @registers + [Value.of(quantity)]
 
+  Unit { dimension, scale, offset } = quantity.unit()
+  @note("constant {quantity.ratio()} {dimension.bits()} {scale} {offset}")
   @add_register(quantity, is_constant: true)
 }
 
@@ -89,6 +100,7 @@ fn Builder.add_register(edit self, quantity: Quantity, is_constant: Bool) -> Ope
   register = @next_register()
   @registers.push(Value.of(quantity))
   @roles.push(:fixed)
+  @stamps.push(@history)
   @is_constant.push(is_constant)
   @spans.push(Span {
     register,
@@ -96,7 +108,7 @@ fn Builder.add_register(edit self, quantity: Quantity, is_constant: Bool) -> Ope
     until: if is_constant { @here() } else { not_ended },
   })
 
-  Operand { register }
+  Operand { register, stamp: @history }
 }
 
 pub fn Builder.add(edit self, left: Operand, right: Operand) -> Operand fails Fault {
@@ -164,6 +176,7 @@ pub fn Builder.call(edit self, name: Str, arguments: [Operand]) -> Operand fails
   callee = @procedures.value_at(bytecode.position(@procedures, name))
   callee.check_arguments(name, arguments.size)
   sources = arguments.map(argument => @register(argument))
+  @note("call {name} {sources}")
   after_call = @here() + Address(sources.size) + 1
   for i, register in callee.inputs {
     @code.push(:move(register, sources[i]))
@@ -190,7 +203,9 @@ pub fn Builder.set(edit self, variable: Operand, operand: Operand) fails Fault {
   claim @code == old @code + if succeeds { [:set(variable.register, operand.register)] } else { [] }
 
   if @role(variable) != :variable { fail @fault(:not_a_variable) }
-  @code.push(:set(variable.register, @register(operand)))
+  op = Op.set(variable.register, @register(operand))
+  @note("{op}")
+  @code.push(op)
 }
 
 // Runs `body` if the comparison holds.
@@ -203,7 +218,7 @@ pub fn Builder.when<E>(
 ) fails E | Fault {
   (a, b) = (@register(left), @register(right))
   branch = @reserve()
-  @block(body)
+  @block("when {a} {comparison} {b}", body)
   @code[branch] = :jump_unless(a, comparison, b, @here())
 }
 
@@ -218,10 +233,10 @@ pub fn Builder.when_else<E>(
 ) fails E | Fault {
   (a, b) = (@register(left), @register(right))
   branch = @reserve()
-  @block(body)
+  @block("when_else {a} {comparison} {b}", body)
   skip = @reserve()
   @code[branch] = :jump_unless(a, comparison, b, @here())
-  @block(otherwise)
+  @block("otherwise", otherwise)
   @code[skip] = :jump(@here())
 }
 
@@ -236,7 +251,7 @@ pub fn Builder.repeat_while<E>(
   (a, b) = (@register(left), @register(right))
   start = @here()
   branch = @reserve()
-  @block(body)
+  @block("repeat_while {a} {comparison} {b}", body)
   @code.push(:repeat(start))
   @code[branch] = :jump_unless(a, comparison, b, @here())
 }
@@ -248,7 +263,7 @@ pub fn Builder.for_each_row<E>(edit self, width: Width, body: fn(edit Builder, [
   start = @here()
   load = @reserve()
   first = @next_register()
-  @block((edit pass) => {
+  @block("for_each_row {width}", (edit pass) => {
     row = List.filled_by(width, _ => pass.temporary())
     body(edit pass, row)
   })
@@ -257,14 +272,20 @@ pub fn Builder.for_each_row<E>(edit self, width: Width, body: fn(edit Builder, [
   @code[load] = :next_row(first, width, @here())
 }
 
-fn Builder.block<E>(edit self, body: fn(edit Builder) fails E) fails E {
+fn Builder.block<E>(edit self, heading: Str, body: fn(edit Builder) fails E) fails E {
   first = @roles.size
   @open_blocks += 1
+  @note(heading)
   body(edit self)
+  @note("end")
   @open_blocks -= 1
   @roles[first..].fill(:ended)
   end = @here()
   for edit span in @spans[first..] { span.until = min(span.until, end) }
+}
+
+fn Builder.note(edit self, call: Str) {
+  @history = fnv.hash_64(call.bytes, earlier: fnv.hash_64("\n", earlier: @history))
 }
 
 fn Builder.here(self) -> Address { Address(@first_address + @code.size) }
@@ -273,6 +294,7 @@ fn Builder.next_register(self) -> Register { Register(@first_register + @registe
 // Adds an instruction that writes the next register. Its operands have been checked by now, before
 // that register exists, so it can't be one of them.
 fn Builder.emit(edit self, op: Op) -> Operand {
+  @note("{op}")
   @code.push(op)
   @temporary()
 }
@@ -286,7 +308,8 @@ spec fn Builder.has_emitted(self, earlier: Builder, result: Operand, op: Op) -> 
 }
 
 spec fn Builder.can_use(self, operand: Operand) -> Bool {
-  @roles.get(operand.register - @first_register) is some(role) and role != :ended
+  index = operand.register - @first_register
+  @roles.get(index) is some(role) and role != :ended and @stamps.get(index) == operand.stamp
 }
 
 // Holds a place in the code for a jump whose target isn't known yet.
@@ -306,8 +329,9 @@ fn Builder.register(self, operand: Operand) -> Register {
 }
 
 fn Builder.role(self, operand: Operand) -> Role {
-  role = @roles.get(operand.register - @first_register) else fail @fault(:out_of_scope)
-  if role == :ended { fail @fault(:out_of_scope) }
+  index = operand.register - @first_register
+  role = @roles.get(index) else fail @fault(:out_of_scope)
+  if role == :ended or @stamps[index] != operand.stamp { fail @fault(:out_of_scope) }
   role
 }
 

@@ -288,11 +288,12 @@ test "most of those runs have an answer, and faults come up in loops and in call
 
 // Operands that get out of their definitions.
 
-// Makes a variable after the steps, which can use two operands of their own.
+// Makes a variable after the steps, which can use two operands of their own. No step has a time, so
+// none of them makes the same variable.
 fn variable_after(edit f: Builder, steps: [Step]) -> Operand {
   x = f.input()
   _ = build(edit f, steps, [x, f.variable(x)])
-  f.variable(x)
+  f.variable(f.constant(Quantity(fraction.one, units.second)))
 }
 
 // The procedure "0" is there to be called.
