@@ -162,3 +162,9 @@ test "an operand isn't taken by another machine's definition that's made inside 
     offset
   }) fails Fault { problem: :out_of_scope, procedure: "inner", .. }
 }
+
+test "a caller can catch a definition's fault, and read it" {
+  var machine = laboratory(), message = ""
+  machine.define("sum", (edit f) => f.add(f.input(), f.input())) catch fault { message = "{fault}" }
+  expect message == `in "sum": a procedure already has that name`
+}
