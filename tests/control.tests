@@ -1,4 +1,4 @@
-import gauge { Comparison, Fault, Fraction, Machine, Operand, Quantity, Unit }
+import gauge { Comparison, Fault, Fraction, Machine, Operand, Problem, Quantity, Unit }
 import gauge/units { celsius, delta_celsius, inch, millimeter, number }
 
 fn q(amount: Str, unit: Unit) -> Quantity { Quantity.parse(amount, unit) }
@@ -143,4 +143,31 @@ test "an input may be declared inside a loop" {
 
   rows = List.filled(each(3, 300), q("1", number))
   expect machine.run("count times", [q("2", inch)], inch, rows) == Fraction(2 * rows.size)
+}
+
+test "a fault can be caught at each call that takes a closure" {
+  var machine = Machine(), caught = List<Problem>()
+  machine.define("bad", (edit f) => {
+    x = f.input()
+    f.when(x, :less, x, (edit then) => then.set(x, x)) catch fault { caught.push(fault.problem) }
+    f.when_else(x, :less, x, (edit then) => then.set(x, x), (edit other) => other.set(x, x))
+      catch fault { caught.push(fault.problem) }
+    f.repeat_while(x, :less, x, (edit pass) => pass.set(x, x))
+      catch fault { caught.push(fault.problem) }
+    f.for_each_row(1, (edit pass, _) => pass.set(x, x)) catch fault { caught.push(fault.problem) }
+    f.add(x, x)
+  }) catch fault {
+    caught.push(fault.problem)
+  }
+
+  expect caught == List.filled(4, Problem.not_a_variable) + [:unfinished_block]
+}
+
+test "a closure's other failures still reach the caller" {
+  var machine = Machine()
+  expect machine.define("bad", (edit f) => {
+    x = f.variable(f.input())
+    f.when(x, :less, x, (edit then) => then.set(x, then.constant(q("one", inch))))
+    x
+  }) fails Problem.not_a_number
 }
