@@ -214,7 +214,7 @@ pub fn Builder.when<E>(
   left: Operand,
   comparison: Comparison,
   right: Operand,
-  body: fn(edit Builder) fails E,
+  body: fn(edit Builder) fails E | Fault,
 ) fails E | Fault {
   (a, b) = (@register(left), @register(right))
   branch = @reserve()
@@ -228,8 +228,8 @@ pub fn Builder.when_else<E>(
   left: Operand,
   comparison: Comparison,
   right: Operand,
-  body: fn(edit Builder) fails E,
-  otherwise: fn(edit Builder) fails E,
+  body: fn(edit Builder) fails E | Fault,
+  otherwise: fn(edit Builder) fails E | Fault,
 ) fails E | Fault {
   (a, b) = (@register(left), @register(right))
   branch = @reserve()
@@ -246,7 +246,7 @@ pub fn Builder.repeat_while<E>(
   left: Operand,
   comparison: Comparison,
   right: Operand,
-  body: fn(edit Builder) fails E,
+  body: fn(edit Builder) fails E | Fault,
 ) fails E | Fault {
   (a, b) = (@register(left), @register(right))
   start = @here()

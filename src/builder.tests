@@ -332,18 +332,14 @@ fn uses_of_operand() -> List<Step?> {
   steps
 }
 
-fn define_using(name: Str, steps: [Step], operand: Operand, use: Step?) {
+fn accepts(name: Str, steps: [Step], operand: Operand, use: Step?) -> Bool {
   var machine = with_callee()
   machine.define(name, (edit f) => {
     own = variable_after(edit f, steps)
     step = use else return operand
     _ = build(edit f, [step], [operand, own])
     own
-  })
-}
-
-fn accepts(name: Str, steps: [Step], operand: Operand, use: Step?) -> Bool {
-  define_using(name, steps, operand, use) catch Fault { problem: :out_of_scope, .. } {
+  }) catch Fault { problem: :out_of_scope, .. } {
     return false
   }
 

@@ -172,7 +172,10 @@ internal fn Machine.with_sizes(max_passes: Int, sizes: Sizes) -> Machine {
 
 // Adds a procedure. `body` describes it by calls on the Builder, and returns its result. If this
 // fails, the machine is unchanged.
-pub fn Machine.define<E>(edit self, name: Str, body: fn(edit Builder) -> Operand fails E)
+//
+// A closure's type has to list Fault, here and in the Builder's calls, or a caller couldn't catch
+// one.
+pub fn Machine.define<E>(edit self, name: Str, body: fn(edit Builder) -> Operand fails E | Fault)
     fails E | Fault {
   claim if fails { identical(self, old self) }
 

@@ -150,10 +150,20 @@ test "a fault can be caught at each call that takes a closure" {
   machine.define("bad", (edit f) => {
     x = f.input()
     f.when(x, :less, x, (edit then) => then.set(x, x)) catch fault { caught.push(fault.problem) }
-    f.when_else(x, :less, x, (edit then) => then.set(x, x), (edit other) => other.set(x, x))
-      catch fault { caught.push(fault.problem) }
-    f.repeat_while(x, :less, x, (edit pass) => pass.set(x, x))
-      catch fault { caught.push(fault.problem) }
+    f.when_else(
+      x,
+      :less,
+      x,
+      (edit then) => then.set(x, x),
+      (edit other) => other.set(x, x),
+    ) catch fault {
+      caught.push(fault.problem)
+    }
+
+    f.repeat_while(x, :less, x, (edit pass) => pass.set(x, x)) catch fault {
+      caught.push(fault.problem)
+    }
+
     f.for_each_row(1, (edit pass, _) => pass.set(x, x)) catch fault { caught.push(fault.problem) }
     f.add(x, x)
   }) catch fault {
