@@ -1,6 +1,6 @@
 // Procedures that a program generates, such as a long calibration table, can be very large. Each
 // test here would run out of steps if the work grew with the square of the size.
-import gauge { Fraction, Machine, Quantity }
+import gauge { Builder, Fraction, Machine, Operand, Quantity }
 import gauge/units { number }
 
 fn q(amount: Int) -> Quantity { Quantity(Fraction(amount), number) }
@@ -23,4 +23,62 @@ test "a procedure may make a great many calls" {
   })
 
   expect machine.run("main", [q(1)], number) == Fraction(size + 1)
+}
+
+type Part = calculation | call | when | when_else | repeat_while | for_each_row
+
+// Each part adds x to the total once.
+fn add_part(edit f: Builder, part: Part, total: Operand, x: Operand) {
+  match part {
+    :calculation => f.set(total, f.add(total, f.convert(x, number)))
+    :call => f.set(total, f.call("sum", [total, x]))
+    :when => f.when(x, :equal, x, (edit then) => add_part(edit then, :call, total, x))
+    :when_else => f.when_else(
+      x,
+      :less,
+      x,
+      (edit _) => {},
+      (edit other) => { add_part(edit other, :calculation, total, x) },
+    )
+    :repeat_while => {
+      before = f.variable(total)
+      f.repeat_while(total, :equal, before, (edit pass) => add_part(edit pass, :call, total, x))
+    }
+    :for_each_row =>
+      f.for_each_row(1, (edit pass, row) => add_part(edit pass, :call, total, row[0]))
+  }
+}
+
+fn total_of(edit f: Builder, part: Part, count: Int) -> Operand {
+  (x, total) = (f.input(), f.variable(f.constant(q(0))))
+  for _ in 0..count { add_part(edit f, part, total, x) }
+  total
+}
+
+test "a procedure may have a great many of any part" {
+  var machine = with_sum()
+  part = each(Part.all)
+  machine.define("main", (edit f) => total_of(edit f, part, size))
+  expect machine.run("main", [q(1)], number, [q(1)]) == Fraction(size)
+}
+
+test "a machine may have a great many procedures, each with any part" {
+  var machine = with_sum()
+  for i in 0..size {
+    machine.define("{i}", (edit f) => total_of(edit f, Part.all[i % 6], 1))
+  }
+
+  for i in 0..size {
+    expect machine.run("{i}", [q(1)], number, [q(1)]) == Fraction(1)
+  }
+}
+
+test "a procedure may have a great many inputs, and be called" {
+  var machine = Machine()
+  machine.define("last", (edit f) => List.filled_by(2 * size, _ => f.input())[2 * size - 1])
+  machine.define(
+    "main",
+    (edit f) => f.call("last", List.filled_by(2 * size, i => f.constant(q(i)))),
+  )
+  expect machine.run("main", [], number) == Fraction(2 * size - 1)
 }
