@@ -75,6 +75,16 @@ pub fn position(procedures: Map<Text, Procedure>, name: Str) -> Size {
   procedures.position(name) else fail Fault { problem: :not_defined, procedure: name }
 }
 
+// The procedures are in the order of their code.
+pub fn position_of_entry(procedures: Map<Text, Procedure>, entry: Address) -> Size? {
+  claim if result is some(i) {
+    i < procedures.size and procedures.value_at(i).entry == entry
+  }
+
+  i = procedures.size.partition_point(k => procedures.value_at(k).entry < entry)
+  if i < procedures.size and procedures.value_at(i).entry == entry { i } else { none }
+}
+
 pub inline fn Procedure.check_arguments(self, name: Str, count: Int) {
   if count != @inputs.size {
     fail Fault { problem: :wrong_argument_count(@inputs.size), procedure: name }

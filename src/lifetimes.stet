@@ -116,17 +116,20 @@ pub spec fn Table.can_start(self, procedure: Procedure, code_size: Int) -> Bool 
     }
 }
 
-// Adds a procedure, whose code goes after the `earlier` code. There's a flag for each of its
-// registers, and its spans begin with one for each. If the check fails, the builder has a bug.
+// Adds a procedure, whose code goes after the `earlier` code and may call the `callees`. There's a
+// flag for each of its registers. Its spans begin with one for each, and go on with those of each
+// call's arguments, in order. If the check fails, the builder has a bug.
 pub fn Table.add(
   edit self,
   earlier: ProofOnly<List<Op>>,
+  callees: Map<Text, Procedure>,
   procedure: Procedure,
   code: [Op],
   is_constant: [Bool],
   spans: [Span],
 ) {
   proved require @is_sound(earlier), procedure.entry == earlier.size
+  proved require every _, callee in callees { @can_start(callee, earlier.size) }
   claim @is_sound(earlier + code) and @can_start(procedure, earlier.size + code.size)
   claim @is_constant == old @is_constant + is_constant
   claim every other: Procedure {
@@ -136,25 +139,33 @@ pub fn Table.add(
   (first_span, first_register) = (@spans.size, @is_constant.size)
   @spans.extend(spans)
   @is_constant.extend(is_constant)
-  check = Check { table: self, start: procedure.entry, code, first_span, first_register }
+  check = Check { table: self, callees, start: procedure.entry, code, first_span, first_register }
   if not check.passes(procedure.inputs) { panic("a register could be read before it's written") }
 }
 
 // The table has just been given the spans and registers of the code that begins at `start`.
-data Check { table: read Table, start: Address, code: [Op], first_span: Size, first_register: Size }
+data Check {
+  table: read Table,
+  callees: read Map<Text, Procedure>,
+  start: Address,
+  code: [Op],
+  first_span: Size,
+  first_register: Size,
+}
 
 fn Check.end(self) -> Int { @start + @code.size }
 
-// It takes time for each instruction, and for each pair of a jump and a span.
+// It takes time for each instruction and span, and for each address that a jump passes over.
 fn Check.passes(self, inputs: [Register]) -> Bool {
   claim if result { @has_passed(inputs) }
 
+  edges = @edges()
   @code.size > 0
     and @end() <= Address.max_value()
     and (every i in 1..inputs.size { inputs[i - 1] < inputs[i] })
     and inputs.all(input => @table.is_constant.get(input) == false)
     and @table.spans[@first_span..].all(span => @begins_well(span, inputs))
-    and every i, op in @code { @is_safe(op, @start + i) }
+    and every i, op in @code { @is_safe(op, @start + i, edges) }
 }
 
 // The span is an input's, or else the instruction just before it writes its register.
@@ -163,16 +174,21 @@ fn Check.begins_well(self, span: Span, inputs: [Register]) -> Bool {
 
   if span.from < @start or span.until > @end() { return false }
   if span.from >= span.until { return true }
-  if span.from == @start { return inputs.has(span.register) }
+  if span.from == @start {
+    return inputs.get(inputs.partition_point(input => input < span.register)) == span.register
+  }
+
   onward(@code[span.from - 1 - @start]) is some(writes) and writes.has(span.register)
 }
 
-fn Check.is_safe(self, op: Op, at: Size) -> Bool {
+fn Check.is_safe(self, op: Op, at: Size, edges: [Edge]) -> Bool {
+  proved require @has_edges(edges), @start <= at < @end()
   claim if result { @is_checked(op, at) }
 
   if reads(op) is some((a, b)) and not (@finds_live(a, at) and @finds_live(b, at)) { return false }
   if onward(op) is some(writes) and not (at + 1 < @end() and @can_write(writes)) { return false }
-  if away(op) is some(to) { @can_jump(at, to) } else { true }
+  to = away(op) else return true
+  if to < @start { @can_call(at, to) } else { @can_jump(at, to, edges) }
 }
 
 fn Check.can_write(self, writes: Writes) -> Bool {
@@ -183,13 +199,60 @@ fn Check.can_write(self, writes: Writes) -> Bool {
   }
 }
 
-fn Check.can_jump(self, at: Size, to: Address) -> Bool {
+// What the new spans do at one address: how far those that begin there go, and how far back those
+// that end there began.
+data Edge { last_until: Address = 0, first_from: Address = Address.max_value() }
+
+// There's one for each address, from `start` on.
+fn Check.edges(self) -> List<Edge> {
+  claim @has_edges(result)
+
+  var edges = List.filled(@code.size, Edge {})
+  for done, span in @table.spans[@first_span..] {
+    invariant edges.size == @code.size
+    invariant every i in @first_span..@first_span + done { @is_in_edges(@table.spans[i], edges) }
+
+    if edit edges.get(Int(span.from) - @start) is some(edge) {
+      edge.last_until = max(edge.last_until, span.until)
+    }
+
+    if edit edges.get(Int(span.until) - @start) is some(edge) {
+      edge.first_from = min(edge.first_from, span.from)
+    }
+  }
+
+  edges
+}
+
+// A jump mustn't enter a span. To do so, it would have to pass over that span's start or its end.
+fn Check.can_jump(self, at: Size, to: Address, edges: [Edge]) -> Bool {
+  proved require @has_edges(edges), @start <= at < @end(), @start <= to
   claim if result { @keeps_spans(at, to) }
 
-  // Only a call leaves the procedure, so other jumps needn't look at earlier spans.
-  spans = @table.spans[if to < @start { 0 } else { @first_span }..]
-  to < @end()
-    and spans.all(span => not span.covers(to) or span.covers(at) or @finds_live(span.register, at))
+  if to >= @end() { return false }
+  if at < to {
+    every passed in at + 1..Int(to) + 1 { edges[passed - @start].last_until <= to }
+  } else {
+    every passed in Int(to) + 1..at + 1 { edges[passed - @start].first_from > to }
+  }
+}
+
+// Only a call leaves the procedure, and all that the callee needs is its inputs.
+fn Check.can_call(self, at: Size, entry: Address) -> Bool {
+  claim if result { @passes_inputs(at, entry) }
+
+  position = bytecode.position_of_entry(@callees, entry) else return false
+  arguments = @table.spans[@first_span + @table.is_constant.size - @first_register..]
+  first = arguments.partition_point(span => span.until <= at)
+  inputs = @callees.value_at(position).inputs
+  for i, input in inputs {
+    invariant every j in 0..i { @table.is_live(inputs[j], at) }
+
+    span = arguments.get(first + i) else return false
+    if span.register != input or not span.covers(at) { return false }
+  }
+
+  true
 }
 
 fn Check.finds_live(self, register: Register, at: Size) -> Bool {
@@ -197,8 +260,7 @@ fn Check.finds_live(self, register: Register, at: Size) -> Bool {
 
   if @table.is_constant.get(register) == true { return true }
   own = @table.spans.get(@first_span + register - @first_register)
-  if own is some(span) and span.register == register and span.covers(at) { return true }
-  @table.spans[@first_span..].any(other => other.register == register and other.covers(at))
+  own is some(span) and span.register == register and span.covers(at)
 }
 
 // Whether the run may yet read the register, without writing it first.

@@ -9,7 +9,8 @@ fn is_accepted(code: [Op], from: Address, until: Address) -> Bool {
     is_constant: [true, false, false],
   }
 
-  Check { table, start: 0, code, first_span: 0, first_register: 0 }.passes([1])
+  callees = Map<Text, Procedure>()
+  Check { table, callees, start: 0, code, first_span: 0, first_register: 0 }.passes([1])
 }
 
 test is_accepted {
@@ -21,6 +22,8 @@ test is_accepted {
   [:move(1, 0), :leave(2)], 1, 2                              => false
   [:jump_unless(0, :less, 1, 2), :move(2, 1), :leave(2)], 2, 3 => false
   [:next_row(2, 1, 3), :set(1, 2), :jump(0), :leave(2)], 1, 4 => false
+  [:move(2, 1), :set(1, 2), :move(1, 0), :jump(1)], 1, 2      => false
+  [:move(2, 1), :set(1, 2), :move(1, 0), :jump(1)], 1, 4      => true
   [:set(0, 1), :leave(0)], 0, 0                               => false
   [:move(2, 1)], 1, 1                                         => false
 }

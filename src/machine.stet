@@ -185,7 +185,7 @@ pub fn Machine.define<E>(edit self, name: Str, body: fn(edit Builder) -> Operand
   var builder = Builder(name, @procedures, @processor.registers.size, entry)
   result = body(edit builder)
   compiled = builder.finish(result)
-  @processor.load(compiled)
+  @processor.load(compiled, @procedures)
   @procedures[name] = compiled.procedure
 }
 

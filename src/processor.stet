@@ -58,17 +58,18 @@ pub spec fn Processor.can_run(self, procedure: Procedure) -> Bool {
 
 pub fn Processor.new(max_passes: Int, sizes: Sizes) -> Processor { Processor { max_passes, sizes } }
 
-pub fn Processor.load(edit self, compiled: Compiled) {
+pub fn Processor.load(edit self, compiled: Compiled, callees: Map<Text, Procedure>) {
   require compiled.procedure.entry == @code.size
   require compiled.registers.size == compiled.is_constant.size
 
+  proved require every _, callee in callees { @can_run(callee) }
   claim @can_run(compiled.procedure)
   claim every other: Procedure { @can_run(other) or not (old self).can_run(other) }
   claim ops_of(@code) == ops_of(old @code) + compiled.code
   claim @defined == old @defined + exactly(compiled.registers)
 
   Compiled { procedure, code, registers, is_constant, spans } = compiled
-  @table.add(proof_only(ops_of(@code)), procedure, code, is_constant, spans)
+  @table.add(proof_only(ops_of(@code)), callees, procedure, code, is_constant, spans)
   @code.append(code.map(op => Instruction { op, memo: Memo() }))
   @registers.extend(registers)
   @defined = proof_only(@defined + exactly(registers))
