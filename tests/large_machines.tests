@@ -82,3 +82,26 @@ test "a procedure may have a great many inputs, and be called" {
   )
   expect machine.run("main", [], number) == Fraction(2 * size - 1)
 }
+
+// "total" adds up its batch, and "inverse" divides by its input in a callee.
+fn crowded() -> Machine {
+  var machine = with_sum()
+  for i in 0..size { machine.define("{i}", (edit f) => f.absolute(f.input())) }
+  machine.define("total", (edit f) => {
+    total = f.variable(f.input())
+    f.for_each_row(1, (edit pass, row) => pass.set(total, pass.add(total, row[0])))
+    total
+  })
+
+  machine.define("quotient", (edit f) => f.divide(f.input(), f.input()))
+  machine.define("inverse", (edit f) => f.call("quotient", [f.constant(q(1)), f.input()]))
+  machine
+}
+
+test "a loop over 64 rows doesn't pay for the machine's other procedures" {
+  var machine = crowded()
+  rows = List.filled(64, q(1))
+  for _ in 0..20_000 {
+    expect machine.run("total", [q(0)], number, rows) == Fraction(64)
+  }
+}
