@@ -1,6 +1,6 @@
 // Procedures that a program generates, such as a long calibration table, can be very large. Each
 // test here would run out of steps if the work grew with the square of the size.
-import gauge { Builder, Fraction, Machine, Operand, Quantity }
+import gauge { Builder, Fault, Fraction, Machine, Operand, PackedBatch, Quantity }
 import gauge/units { number }
 
 fn q(amount: Int) -> Quantity { Quantity(Fraction(amount), number) }
@@ -103,5 +103,26 @@ test "a loop over 64 rows doesn't pay for the machine's other procedures" {
   rows = List.filled(64, q(1))
   for _ in 0..20_000 {
     expect machine.run("total", [q(0)], number, rows) == Fraction(64)
+  }
+}
+
+type Run = once | packed | rows | packed_rows | failing
+
+test "no kind of run pays for them, whatever its batch" {
+  var machine = crowded()
+  (run, count) = (each(Run.all), each(1, 100))
+  rows = List.filled(count, q(1))
+  (packed, ones) = (PackedBatch.of(rows), List.filled(count, Fraction(1)))
+  for _ in 0..if count == 1 { 100_000 } else { 10_000 } {
+    match run {
+      :once => expect machine.run("total", [q(0)], number, rows) == Fraction(count)
+      :packed => expect machine.run_packed("total", [q(0)], number, packed) == Fraction(count)
+      :rows => expect machine.run_rows("0", rows, number) == ones
+      :packed_rows => expect machine.run_packed_rows("0", packed, number) == ones
+      :failing => expect machine.run("inverse", [q(0)], number, rows) fails Fault {
+        procedure: "quotient",
+        ..,
+      }
+    }
   }
 }
