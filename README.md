@@ -56,7 +56,7 @@ A run that has no answer fails with a `Fault`, which gives the problem, the proc
 
 A value is a fraction, an exact scale, and one word that has eight exponents and a bit for "reading". It stays in the unit that it came in. An addition checks both words in one comparison, and a multiplication adds all the exponents at once. Each instruction remembers its last conversion factor, and `machine.factors_computed()` counts the times that one had to be worked out. Fractions are reduced only when they'd overflow otherwise, and on the way out.
 
-A batch of 64 rows or more is sorted into groups that share their units and denominators. Each instruction then runs once for a whole group, on columns of whole numbers, after their bounds have shown that no row can overflow. A loop over the batch adds whole stretches of rows to its totals at once. Any other row runs by itself, in its turn, so results and faults are those of running every row that way. That's the case for a row that fails, comes near the limits, sets a new worst error, or has a numerator of over 47 bits. It's also the case for a loop's rows that reach another loop, and for all the rows of a loop that calculates with what an earlier row left behind, other than to add to it or compare with it.
+A batch of 64 rows or more is sorted into groups that share their units and denominators. (A machine with over 4,000 operands needs a row for every 64 of them.) Each instruction then runs once for a whole group, on columns of whole numbers, after their bounds have shown that no row can overflow. A loop over the batch adds whole stretches of rows to its totals at once. Any other row runs by itself, in its turn, so results and faults are those of running every row that way. That's the case for a row that fails, comes near the limits, sets a new worst error, or has a numerator of over 47 bits. It's also the case for a loop's rows that reach another loop, and for all the rows of a loop that calculates with what an earlier row left behind, other than to add to it or compare with it.
 
 ## Speed
 

@@ -241,7 +241,15 @@ fn any_recipe(edit rng: Rng, earlier: [Recipe], depth: Int) -> Recipe {
 
 fn compare_with_walks(seed: Int) -> List<Outcome> {
   var rng = random.new(seed), recipes = List<Recipe>(), outcomes = List<Outcome>()
-  tiny = Sizes { warm_up: 1, least_batch: 1, least_chunk: 3, least_group: 1, least_stretch: 1 }
+  tiny = Sizes {
+    warm_up: 1,
+    least_batch: 1,
+    most_registers_per_row: 1 << 40,
+    least_chunk: 3,
+    least_group: 1,
+    least_stretch: 1,
+  }
+
   var machine = Machine.with_sizes(max_passes, if seed % 2 == 0 { tiny } else { Sizes {} })
   for depth in [1, 1, 2] {
     recipe = any_recipe(edit rng, recipes, depth)

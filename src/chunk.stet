@@ -13,6 +13,8 @@ pub data Sizes {
   warm_up: Size = 16,
   // Fewer rows than this aren't worth making chunks of.
   least_batch: Size = 48,
+  // Making a plan takes time for each of the machine's registers, which enough rows have to share.
+  most_registers_per_row: Size where it >= 1 = 64,
   least_chunk: Size where it >= 1 = 2048,
   most_chunk: Size where 1 <= it <= 1 << 16 = 1 << 15,
   // How many rows an instruction runs on at once.
@@ -22,7 +24,9 @@ pub data Sizes {
   least_stretch: Size where it >= 1 = 8,
 }
 
-pub fn Sizes.is_long(self, rows: Size) -> Bool { rows >= @warm_up + @least_batch }
+pub fn Sizes.is_long(self, rows: Size, registers: Size) -> Bool {
+  rows >= @warm_up + @least_batch and rows >= registers / @most_registers_per_row
+}
 
 // Large chunks have fewer small groups, but each thread should get several.
 pub fn Sizes.chunk_for(self, rows: Size) -> Size { min(max(rows / 8, @least_chunk), @most_chunk) }

@@ -15,6 +15,7 @@ fn any_sizes(edit rng: Rng) -> Sizes {
   Sizes {
     warm_up: rng.below(3),
     least_batch: 1 + rng.below(3),
+    most_registers_per_row: 1 << 40,
     least_chunk: 1 + rng.below(30),
     most_chunk: 1 + rng.below(60),
     least_group: 1 + rng.below(3),

@@ -290,7 +290,7 @@ fn Machine.run_each(edit self, name: Str, rows: Rows, unit: Unit) -> List<Fracti
   }
 
   (count, sizes) = (rows.size() / width, @processor.sizes)
-  first = if sizes.is_long(count) { sizes.warm_up } else { count }
+  first = if sizes.is_long(count, @processor.registers.size) { sizes.warm_up } else { count }
   var results = List.filled(count, fraction.zero)
   spec world = @processor.world([])
   for row in 0..first {
@@ -364,9 +364,6 @@ fn Machine.fault(self, problem: Problem, name: Str) -> Fault {
 }
 
 fn Machine.name_at(self, entry: Address) -> Str {
-  for name, procedure in @procedures {
-    if procedure.entry == entry { return name }
-  }
-
-  panic("only a procedure's entry is called")
+  position = bytecode.position_of_entry(@procedures, entry) else panic("only an entry is called")
+  @procedures.key_at(position)
 }

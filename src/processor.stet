@@ -243,7 +243,7 @@ fn Processor.execute(edit self, entry: Address, batch: Rows, start: ProofOnly<St
       }
       :open_batch(width) => {
         if batch.size() % width != 0 { fail Problem.ragged_batch(width) }
-        is_long = @sizes.is_long(batch.size() / width)
+        is_long = @sizes.is_long(batch.size() / width, registers.size)
         found = if is_long {
           Sweep.at(code, Address(next), @calls, @table, @sizes, world)
         } else {
