@@ -40,6 +40,7 @@ pub unique type Builder {
   code: List<Op> = [],
   open_blocks: Int = 0,
 }
+  claim @roles.size == @registers.size and @stamps.size == @registers.size
 
 // What Machine.define adds to the machine.
 internal data Compiled {
@@ -89,7 +90,7 @@ pub fn Builder.input(edit self) -> Operand {
 
 pub fn Builder.constant(edit self, quantity: Quantity) -> Operand {
   claim result.register == (old self).next_register() and @code == old @code
-  claim @registers == old @registers + [Value.of(quantity)]
+  claim @registers == old @registers + [Value.of(quantity)] and @can_use(result)
 
   Unit { dimension, scale, offset } = quantity.unit()
   @note("constant {quantity.ratio()} {dimension.bits()} {scale} {offset}")
@@ -190,7 +191,7 @@ pub fn Builder.call(edit self, name: Str, arguments: [Operand]) -> Operand fails
 pub fn Builder.variable(edit self, initial: Operand) -> Operand fails Fault {
   claim succeeds == (old self).can_use(initial)
   claim if succeeds {
-    @has_emitted(old self, result, :move(result.register, initial.register))
+    @has_emitted(old self, result, :move(result.register, initial.register)) and @can_set(result)
   }
 
   result = @emit(:move(@next_register(), @register(initial)))
@@ -200,6 +201,7 @@ pub fn Builder.variable(edit self, initial: Operand) -> Operand fails Fault {
 
 // The variable takes on the operand's unit as well as its amount.
 pub fn Builder.set(edit self, variable: Operand, operand: Operand) fails Fault {
+  claim succeeds == ((old self).can_set(variable) and (old self).can_use(operand))
   claim @code == old @code + if succeeds { [:set(variable.register, operand.register)] } else { [] }
 
   if @role(variable) != :variable { fail @fault(:not_a_variable) }
@@ -299,10 +301,12 @@ fn Builder.emit(edit self, op: Op) -> Operand {
   @temporary()
 }
 
-// Just that instruction was added, and its result has a register that nothing else had.
+// Just that instruction was added, and its result is ready for use, in a register that nothing else
+// had.
 spec fn Builder.has_emitted(self, earlier: Builder, result: Operand, op: Op) -> Bool {
   @code == earlier.code + [op]
     and result.register == @first_register + @registers.size - 1
+    and @can_use(result)
     and @registers.size > earlier.registers.size
     and @registers[..earlier.registers.size] == earlier.registers
 }
@@ -310,6 +314,10 @@ spec fn Builder.has_emitted(self, earlier: Builder, result: Operand, op: Op) -> 
 spec fn Builder.can_use(self, operand: Operand) -> Bool {
   index = operand.register - @first_register
   @roles.get(index) is some(role) and role != :ended and @stamps.get(index) == operand.stamp
+}
+
+spec fn Builder.can_set(self, operand: Operand) -> Bool {
+  @can_use(operand) and @roles.get(operand.register - @first_register) == some(:variable)
 }
 
 // Holds a place in the code for a jump whose target isn't known yet.
