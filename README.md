@@ -95,7 +95,7 @@ Reading the text, which the caller does on one core, is the largest part. bench/
 - A `PackedBatch` gives back each amount and unit that it was given.
 - `f.add`, `subtract`, `multiply`, `divide`, `absolute`, `convert`, `variable` and `set` each add one instruction, with the operands that they were given. A definition that fails leaves the machine unchanged.
 
-**Where the proofs stop.** They start from a procedure's instructions, and not from the calls that defined it. They cover the calls that return, so they don't rule out a panic or a hang. They take the standard library's claims as given, including those about threads, and take it that the helpers which they call return.
+**Where the proofs stop.** They start from a procedure's instructions, and not from the calls that defined it. They cover the calls that return, so they don't rule out a panic or a hang. They take the standard library's claims as given, including those about threads, and take it that the helpers which a claim calls return.
 
 ## What's checked at run time
 

@@ -105,7 +105,8 @@ internal spec fn PackedBatch.knows(self, cell: Cell) -> Bool { format_of(cell) <
 internal spec fn PackedBatch.meaning(self, cell: Cell) -> Exact {
   require @knows(cell)
 
-  format = @format(format_of(cell))
+  // If this called `format`, which is ordinary code, every proof would assume that it returns.
+  format = @entries[format_of(cell)].format
   Exact { amount: Number.of(top_of(cell), format.bottom), unit: format.unit }
 }
 
