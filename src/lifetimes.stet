@@ -208,10 +208,7 @@ fn Check.edges(self) -> List<Edge> {
   claim @has_edges(result)
 
   var edges = List.filled(@code.size, Edge {})
-  for done, span in @table.spans[@first_span..] {
-    invariant edges.size == @code.size
-    invariant every i in @first_span..@first_span + done { @is_in_edges(@table.spans[i], edges) }
-
+  for span in @table.spans[@first_span..] {
     if edit edges.get(Int(span.from) - @start) is some(edge) {
       edge.last_until = max(edge.last_until, span.until)
     }

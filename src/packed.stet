@@ -74,11 +74,7 @@ pub fn PackedBatch.of(quantities: [Quantity]) -> PackedBatch {
 
   var batch = PackedBatch()
   batch.reserve(quantities.size)
-  for done, quantity in quantities {
-    invariant batch.size() == done
-
-    batch.push(quantity)
-  }
+  for quantity in quantities { batch.push(quantity) }
 
   batch
 }

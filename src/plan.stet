@@ -90,6 +90,8 @@ pub fn Plan.for_loop(code: [Instruction], head: Address, calls: [Call], table: T
   var totals = List<Register>(), limits = List<Register>()
   for register, is_needed in needed {
     invariant roles.size == register
+
+    // Each role so far is one that `is_for_loop` allows.
     invariant every earlier, role in roles {
       match role {
         :scratch => not needed[earlier]

@@ -52,10 +52,7 @@ pub fn Tally.record(edit self, amounts: Amounts, rows: [Row], edit sheet: Sheet)
   }
 
   bottom = amounts.factor.bottom * amounts.bottom.low()
-  if @bottom % bottom != 0 {
-    proof is_common_multiple(@bottom, bottom, bottom.gcd(@bottom))
-    @widen(bottom / bottom.gcd(@bottom))
-  }
+  if @bottom % bottom != 0 { @widen(bottom / bottom.gcd(@bottom)) }
 
   terms = sheet.adjusted(amounts.top, checked(i128(amounts.factor.top) * (@bottom / bottom)))
   prove every i: Size { Number.of(terms.at(i), @bottom) == amounts.at(i) } by {
@@ -80,11 +77,6 @@ inline fn write_terms(edit by_row: [Int], rows: [Row], terms: Series, sheet: She
   }
 
   for i, x in sheet.column(terms) { by_row[rows[i]] = terms.of(x) }
-}
-
-proof fn is_common_multiple(a: Int, b: Int, shared: Int) {
-  require a > 0, b > 0, shared > 0, a % shared == 0, b % shared == 0
-  claim (a * (b / shared)) % b == 0
 }
 
 // Records that these rows add nothing.

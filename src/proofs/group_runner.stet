@@ -427,10 +427,6 @@ proof fn leaves_right(
     every start: State {
       every state: State { setting.moves(before, after, rows, i, start, state, 1) }
     }
-  } by {
-    if setting.applies(after, rows, i, start) and setting.tracks(before, i, start, state) {
-      prove state.calls[..state.calls.size - 1] == start.calls + after.calls
-    }
   }
 
   moves_on(setting, rows, before, after, 1)

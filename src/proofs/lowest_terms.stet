@@ -54,7 +54,6 @@ proof fn one_lacks_prime(top: Int, bottom: Int, common: Int, quotient: Int, prim
   claim top / common % prime != 0 or quotient % prime != 0
 
   divisor = gcd(top, modulus)
-  divisors.gcd_divides(top, modulus)
   divisors.gcd_divides(bottom, divisor)
   divisors.divides_is_transitive(common, divisor, top)
   if top / common % prime == 0 and quotient % prime == 0 {

@@ -27,8 +27,6 @@ proof fn one_more_digit(start: Int, digits: [u8], i: Int) {
   claim appended(start, digits[..i + 1]) == 10 * appended(start, digits[..i]) + (digits[i] - '0')
   claim 0 <= appended(start, digits[..i])
     and appended(start, digits[..i + 1]) <= appended(start, digits)
-
-  pow10_grows(i + 1, digits.size)
 }
 
 proof fn digits_are_joined(whole: [u8], places: [u8]) {

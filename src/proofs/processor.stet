@@ -61,8 +61,6 @@ proof fn starts_afresh(
   spec start = world.start(procedure, items, first)
   spec now = State { next: procedure.entry, registers: after }
   claim world.has_constants(after) and world.reaches(start, now)
-
-  semantics.reaches_its_like(world.program, start, now, world.table)
 }
 
 proof fn group_gives_row(
