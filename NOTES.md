@@ -2,6 +2,8 @@
 
 ## Open questions about the spec
 - **How large may a fraction be?** The spec only says that overflow is reported. Here a numerator and a denominator each have at most 63 bits, in lowest terms.
+- **May a step overflow when its answer would fit?** The spec only allows for overflow in a conversion. Here any step does if a number on the way doesn't fit. So 1 nm × 1 nm × 1 nm overflows, since its unit is 10⁻²⁷ m³, and so does asking whether 1 nm is less than 10¹⁰ m. The alternative is wider arithmetic, with a change of unit where a scale doesn't fit.
+- **Must every operand from another definition be refused?** Here its exact twin stands in for it (see below). Refusing those too would take a random number for each definition, so every program that imports the package would have to grant it `Random`.
 - **What else may be done with a temperature reading?** The spec covers adding and subtracting two. Here anything whose answer would depend on where a scale puts its zero is refused: multiplying or dividing a reading, taking its absolute value, subtracting one from a difference, and comparing or converting between a reading and a difference. That goes for kelvin readings too.
 - **May a function call itself?** The spec asks for loops and reusable functions. Here a procedure calls only those that were defined before it.
 

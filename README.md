@@ -44,7 +44,7 @@ demo/main.stet goes on to a loop, a branch and a call. Build it with `stet build
 | Run it on each row of a batch | `machine.run_rows(name, rows, unit)` |
 | Keep a long batch small | `push` its quantities onto a `PackedBatch()`, and give that to `machine.run_packed` or `run_packed_rows`. `at(i)` gives one back |
 
-A run that has no answer fails with a `Fault`, which gives the problem, the procedure and the batch's row. `Machine(max_passes: n)` stops a `repeat_while` that never ends.
+A definition that's refused, or a run that has no answer, fails with a `Fault`, which gives the problem, the procedure and the batch's row. `Machine(max_passes: n)` stops a `repeat_while` that never ends.
 
 **Long batches.** Hold one in a `PackedBatch`. An instrument's reading takes 8 bytes there and 56 in a list, and the answers are the same. Either kind of batch is spread over all the cores, unless `STET_CORES` says otherwise.
 
@@ -93,7 +93,7 @@ Reading the text, which the caller does on one core, is the largest part. bench/
 - A number's text is read exactly or refused. It's never refused if it's well formed, fits, and has at most 127 bits above and below the line as it's written.
 - `scaled`, `times`, `per`, `readings` and `difference` give exactly the right scale, offset and dimension. Each unit in `gauge/units` has the size that's written out a second time at the end of that file.
 - A `PackedBatch` gives back each amount and unit that it was given.
-- `f.add`, `subtract`, `multiply`, `divide`, `absolute`, `convert`, `variable` and `set` each add one instruction, with the operands that they were given. A definition that fails leaves the machine unchanged.
+- `f.add`, `subtract`, `multiply`, `divide`, `absolute`, `convert`, `variable` and `set` each add one instruction, with the operands that they were given. They're refused only for an operand that's out of scope, or for setting what isn't a variable. A definition that fails leaves the machine unchanged.
 
 **Where the proofs stop.** They start from a procedure's instructions, and not from the calls that defined it. They cover the calls that return, so they don't rule out a panic or a hang. They take the standard library's claims as given, including those about threads, and take it that the helpers which a claim calls return.
 
@@ -105,9 +105,12 @@ Reading the text, which the caller does on one core, is the largest part. bench/
 
 ## What's only tested
 
-- That `f.input`, `when`, `when_else`, `repeat_while`, `for_each_row` and `call` are compiled to the right instructions, that these pass `define`'s check, and that a new definition doesn't change an earlier one's answers. Random procedures are compared with a model that has fractions of any size, and that says exactly which runs overflow.
+- That `f.input`, `when`, `when_else`, `repeat_while`, `for_each_row` and `call` are compiled to the right instructions, that `define` stores these under the right name and they pass its check, and that a new definition doesn't change an earlier one's answers. Random procedures are compared with a walk over the calls that defined them, and with a model that has fractions of any size, and that says exactly which runs overflow.
+- Which operands are in scope, and that one from another definition isn't.
+- Which `Problem` names a refusal over dimensions, readings or exponents, since the plain machine shares the code that picks it. That it's refused is proved.
 - That a run doesn't panic or hang. Random procedures and batches are run both in groups and a row at a time.
 - That a long batch really does run in groups, that the floats guess right, and what `factors_computed` counts. These only affect speed.
+- That defining a procedure takes time in proportion to its size, unless its blocks nest deeply, and that a short run doesn't pay for the machine's other procedures.
 - Which procedure a fault names, and the faults for a wrong name, a wrong number of arguments, or half a row in `run_rows`.
 - What happens to a number that needs more than 127 bits as it's written, other than that it's never read wrongly.
 - How fractions and faults are printed.
