@@ -1,23 +1,26 @@
 # Notes
 
 ## Open questions about the spec
-- **How large may a fraction be?** The spec only says that overflow is reported. Here a numerator and a denominator each have at most 63 bits, in lowest terms.
-- **May a step overflow when its answer would fit?** The spec only allows for overflow in a conversion. Here any step does if a number on the way doesn't fit. So 1 nm × 1 nm × 1 nm overflows, since its unit is 10⁻²⁷ m³, and so does asking whether 1 nm is less than 10¹⁰ m. The alternative is wider arithmetic, with a change of unit where a scale doesn't fit.
-- **Must every operand from another definition be refused?** Here its exact twin stands in for it (see below). Refusing those too would take a random number for each definition, so every program that imports the package would have to grant it `Random`.
-- **What else may be done with a temperature reading?** The spec covers adding and subtracting two. Here anything whose answer would depend on where a scale puts its zero is refused: multiplying or dividing a reading, taking its absolute value, subtracting one from a difference, and comparing or converting between a reading and a difference. That goes for kelvin readings too.
-- **May a function call itself?** The spec asks for loops and reusable functions. Here a procedure calls only those that were defined before it.
+None. The owner has settled the earlier ones, and they're among the rules below.
 
 ## Rules that must always hold
-1. Quantities with different dimensions are never added, subtracted, compared or converted into each other.
-2. Subtracting two temperature readings gives a difference, and adding two readings is refused.
+1. Quantities with different dimensions are never added, subtracted, compared, combined or converted into each other. A value is only rounded to a step of its own dimension, and a root is only taken of the square of its step's.
+2. Subtracting two temperature readings gives a difference, and adding two readings is refused. A reading is never scaled, so it has no root and can't be combined.
 3. Converting to another unit and back returns exactly the original fraction, or reports overflow.
-4. A result is exact, or there is no result. Nothing is rounded, and no number or exponent wraps around.
+4. A result is exact, or there is no result. Nothing is rounded unless that was asked for, and no number or exponent wraps around. A decimal's text is exactly its fraction.
 5. What an instruction remembers never changes an answer. Nor does an earlier run, even one that failed.
 6. Running rows in groups, on several threads or from a `PackedBatch` never changes an answer, or which row's fault is reported.
+7. A rounded result, root or combination is exactly the multiple of the step that its direction picks for the true answer, whatever units the values came in. So rounding up never understates an uncertainty, and an answer that's already a multiple stays as it is. It overflows only if that multiple doesn't fit in a fraction.
 
 ## Other rules that a user would notice
 - The base dimensions are the seven of the SI and angle, whose base unit is a turn.
-- Units are checked when a procedure runs, and only in the branches that it takes.
+- Units are checked when a procedure runs, and only in the branches that it takes. That goes for a step's unit too, so a root whose step is a reading can be defined, and fails when it's run.
+- A calculation other than `round`, `square_root` and `combine` overflows if a number on the way doesn't fit, even where its answer would. So 1 nm × 1 nm × 1 nm does, and so does asking whether 1 nm is less than 10¹⁰ m.
+- Anything whose answer would depend on where a scale puts its zero is refused, even for kelvin readings.
+- A procedure calls only those that were defined before it, so it never calls itself.
+- A root or a combination reports a reading, wherever it is among the values and the step, before a wrong dimension.
+- A root's `different_dimensions` holds the value's dimension and the square of the step's. If that square's exponents are out of range, it holds the step's own.
+- A step is above zero if its amount is, so a step of -1 °C is refused, though that reading is above absolute zero.
 - A sum, a difference or a comparison is worked out in the left operand's unit, or in the reading's if just one is a reading. So near the limits, swapping the operands can change whether it overflows.
 - A reading below absolute zero isn't refused.
 - `Fraction.parse` accepts no spaces. It reports overflow if the number as written needs more than 127 bits above or below the line, even if it would reduce to less. Trailing zeros after the point don't count.
