@@ -41,6 +41,15 @@ pub fn Fraction.parse(text: Str) -> Fraction fails Problem {
   reduce(numerals.parse(text))
 }
 
+// Writes "-0.050" for -1/20 with three places. It never rounds, so it fails if the fraction isn't
+// exact at that many.
+pub fn Fraction.decimal(self, places: Size) -> Text fails Problem {
+  claim succeeds == (@numerator * pow10(places) % @denominator == 0)
+  claim if succeeds { numerals.is_decimal(result.bytes, @number(), places) }
+
+  numerals.decimal_text(@ratio(), places)
+}
+
 // Returns -1, 0 or 1, as self is less than, equal to or greater than the other.
 pub fn Fraction.compare(self, other: Fraction) -> Int {
   claim result == @number().order(other.number())

@@ -60,3 +60,38 @@ test "a decimal is its digits over a power of ten" (whole: u32, places: u16) {
   expect Fraction.parse("{whole}.{Int(places).zero_pad(5)}") == expected
   expect Fraction.parse("{whole}{Int(places).zero_pad(5)}e-5") == expected
 }
+
+fn as_decimal(text: Str, places: Size) -> Text { Fraction.parse(text).decimal(places) }
+
+test as_decimal {
+  "23/10", 3                => "2.300"
+  "-1/20", 2                => "-0.05"
+  "0", 1                    => "0.0"
+  "0", 0                    => "0"
+  "7", 0                    => "7"
+  "-700", 0                 => "-700"
+  "1/8", 3                  => "0.125"
+  "9223372036854775807", 2  => "9223372036854775807.00"
+  "-9223372036854775807", 1 => "-9223372036854775807.0"
+}
+
+test "writing a decimal never rounds" {
+  expect as_decimal(each("1/3", "1/8", "-1/1000"), 2) fails :inexact_decimal(2)
+  expect as_decimal("1/2", 0) fails :inexact_decimal(0)
+  expect as_decimal("1/3", 1000) fails :inexact_decimal(1000)
+}
+
+test "a decimal may have more digits than a fraction does" {
+  almost_one = Fraction((1 << 62) - 1, 1 << 62)
+  digits = "0.99999999999999999978315956550289911319850943982601165771484375"
+  expect almost_one.decimal(62) == digits
+  expect almost_one.decimal(1000) == digits + "0".repeat(938)
+  expect almost_one.decimal(61) fails :inexact_decimal(61)
+}
+
+test "a decimal reads back as its fraction" (top: ratio.Numerator, places: u8) {
+  number = Fraction(top, 10.pow(places % 19))
+  text = number.decimal(places)
+  expect Fraction.parse(text) == number
+  expect (text.cut('.').1 else "").size == places
+}

@@ -1,4 +1,4 @@
-// Reads numbers as instruments and data sheets write them.
+// Reads numbers as instruments and data sheets write them, and writes decimals.
 import ./arithmetic { Number }
 import ./problem { Problem }
 import ./ratio { Denominator, Ratio }
@@ -262,4 +262,41 @@ fn append_zeros(start: i128, count: i128) -> i128 {
   }
 
   number
+}
+
+// Writes the number by long division.
+pub fn decimal_text(number: Ratio, places: Size) -> Text {
+  claim if number.top * pow10(places) % number.bottom == 0 {
+    succeeds
+  } else {
+    fails :inexact_decimal(_)
+  }
+
+  claim if succeeds { is_decimal(result.bytes, number.number(), places) }
+
+  (size, bottom) = (number.top.abs(), number.bottom)
+  var digits = "", rest = size % bottom
+  for place in 0..places {
+    invariant digits.size == place and are_digits(digits.bytes) and 0 <= rest < bottom
+    invariant appended(size / bottom, digits.bytes) * bottom + rest == size * pow10(place)
+
+    tenfold = i128(rest) * 10
+    digits.push('0' + u8(tenfold / bottom))
+    rest = Int(tenfold % bottom)
+  }
+
+  if rest != 0 { fail Problem.inexact_decimal(places) }
+  (sign, point) = (if number.top < 0 { "-" } else { "" }, if places > 0 { "." } else { "" })
+  text = "{sign}{size / bottom}{point}{digits}"
+  proof decimal_back(size / bottom)
+  proof digits_are_joined(decimal(size / bottom), digits.bytes)
+  proof signed_parts(text.bytes, number.top < 0, decimal(size / bottom), digits.bytes)
+  spec found = written(text.bytes)
+  proof arithmetic.equal_quotients(found.top, found.bottom, number.top, bottom)
+  text
+}
+
+// The text means exactly that number, and has that many places.
+pub spec fn is_decimal(text: [u8], number: Number, places: Int) -> Bool {
+  written(text) returns found and found.number() == number and found.bottom == pow10(places)
 }

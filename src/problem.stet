@@ -11,6 +11,8 @@ pub type Problem =
   | division_by_zero
   | scale_not_positive
   | not_a_number
+  // Holds the number of places that was asked for.
+  | inexact_decimal(Size)
   | not_defined
   | already_defined
   // Holds the count that the procedure takes.
@@ -34,6 +36,7 @@ pub Problem is Shown {
       :division_by_zero => "division by zero"
       :scale_not_positive => "a unit's size has to be above zero"
       :not_a_number => "expected a number such as 25.4, 1.15e-5 or 5/9"
+      :inexact_decimal(places) => "the fraction isn't exact at {places.with_noun("decimal place")}"
       :not_defined => "no procedure has that name"
       :already_defined => "a procedure already has that name"
       :wrong_argument_count(count) => "the procedure takes {count.with_noun("argument")}"

@@ -82,3 +82,22 @@ proof fn plain_decimal(text: [u8], after_point: Int) {
   prove text.cut('/').1 is none and text.cut('e').1 is none
   prove text.find('.') == if after_point == 0 { none } else { some(after_point - 1) }
 }
+
+spec fn with_point(whole: [u8], places: [u8]) -> [u8] {
+  if places.size > 0 { whole + ['.'] + places } else { whole }
+}
+
+proof fn signed_parts(text: [u8], is_negative: Bool, whole: [u8], places: [u8]) {
+  require whole.size > 0, are_digits(whole), are_digits(places)
+  require text
+    == if is_negative { ['-'] + with_point(whole, places) } else { with_point(whole, places) }
+  claim written(text) returns found
+    and found.top == (if is_negative { -1 } else { 1 }) * value_of_digits(whole + places, 10)
+    and found.bottom == pow10(places.size)
+
+  (size, after_point) =
+    (with_point(whole, places), if places.size > 0 { whole.size + 1 } else { 0 })
+  plain_decimal(size, after_point)
+  prove without_point(size, after_point) == whole + places
+  prove unsigned(text) == size
+}
