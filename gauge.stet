@@ -5,6 +5,7 @@ pub module
 import ./src/builder
 import ./src/bytecode
 import ./src/dimension
+import ./src/direction
 import ./src/fraction
 import ./src/machine
 import ./src/packed
@@ -21,6 +22,7 @@ pub type Exponent = dimension.Exponent
 pub type Dimension = dimension.Dimension
 pub type Unit = unit.Unit
 pub type Quantity = quantity.Quantity
+pub type Direction = direction.Direction
 pub type PackedBatch = packed.PackedBatch
 
 pub type Machine = machine.Machine

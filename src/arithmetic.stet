@@ -88,6 +88,13 @@ pub proof fn small_terms_fit(a: Int, b: Int) {
   claim if a.abs() < 1 << 63 and b < 1 << 63 { Number.of(a, b).fits() }
 }
 
+pub proof fn long_top_overflows(a: Int, b: Int) {
+  require 0 < b < 1 << 63
+  claim if a.abs() >= 1 << 126 { not Number.of(a, b).fits() }
+
+  lowest_terms(a, b)
+}
+
 proof fn is_unique(a: Number, b: Number) {
   require a.top * b.bottom == b.top * a.bottom
   claim a == b

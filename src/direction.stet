@@ -6,7 +6,7 @@ import ./arithmetic { Number }
 pub type Direction = nearest | up | down
 
 // Whether this direction picks `whole` for top / bottom.
-pub spec fn Direction.picks(self, whole: Int, top: Int, bottom: Int) -> Bool {
+internal spec fn Direction.picks(self, whole: Int, top: Int, bottom: Int) -> Bool {
   excess = whole * bottom - top
   match self {
     :nearest => 2 * excess.abs() < bottom or (2 * excess.abs() == bottom and whole % 2 == 0)
@@ -16,7 +16,7 @@ pub spec fn Direction.picks(self, whole: Int, top: Int, bottom: Int) -> Bool {
 }
 
 // The claim says what this is. Only one whole number meets it.
-pub spec fn Direction.rounded(self, number: Number) -> Int {
+internal spec fn Direction.rounded(self, number: Number) -> Int {
   opaque
 
   claim @picks(result, number.top, number.bottom)
@@ -32,13 +32,13 @@ pub proof fn picks_one(direction: Direction, whole: Int, top: Int, bottom: Int) 
   arithmetic.lowest_terms(top, bottom)
 }
 
-pub table Direction.mode(self) -> Round {
+internal table Direction.mode(self) -> Round {
   :nearest => :half_even
   :up      => :ceiling
   :down    => :floor
 }
 
-pub inline fn Direction.divide(self, top: i128, bottom: i128) -> i128 {
+internal inline fn Direction.divide(self, top: i128, bottom: i128) -> i128 {
   require bottom > 0
 
   claim result == @rounded(Number.of(top, bottom))

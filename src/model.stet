@@ -5,6 +5,7 @@
 // nothing else overflows. The claims in value.stet say what these steps come to in base units.
 import ./arithmetic { Number }
 import ./dimension
+import ./direction { Direction }
 import ./fraction { Fraction }
 import ./problem { Problem }
 import ./unit { Unit, difference_unit }
@@ -91,6 +92,20 @@ pub spec fn compare(left: Exact, right: Exact) -> Int fails Problem {
 
   left.unit.dimension.check_same(right.unit.dimension)
   left.amount.order(converted(right.amount, right.unit, left.unit))
+}
+
+// That many steps, counting from the zero of the step's unit.
+pub spec fn multiple(step: Exact, count: Int) -> Exact fails Problem {
+  Exact { ..step, amount: held(Number.of(count, 1).times(step.amount)) }
+}
+
+pub spec fn round(value: Exact, step: Exact, direction: Direction) -> Exact fails Problem {
+  opaque
+
+  if step.amount.top <= 0 { fail :step_not_positive }
+  value.unit.dimension.check_same(step.unit.dimension)
+  amount = value.size().over(step.unit.scale.number()).minus(step.unit.offset.number())
+  multiple(step, direction.rounded(amount.over(step.amount)))
 }
 
 pub proof fn conversion_is_undone(start: Exact, unit: Unit) {

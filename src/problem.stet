@@ -10,6 +10,7 @@ pub type Problem =
   | exponent_overflow
   | division_by_zero
   | scale_not_positive
+  | step_not_positive
   | not_a_number
   // Holds the number of places that was asked for.
   | inexact_decimal(Size)
@@ -35,6 +36,7 @@ pub Problem is Shown {
       :exponent_overflow => "overflow: a dimension's exponent is outside -64 to 63"
       :division_by_zero => "division by zero"
       :scale_not_positive => "a unit's size has to be above zero"
+      :step_not_positive => "a step has to be above zero"
       :not_a_number => "expected a number such as 25.4, 1.15e-5 or 5/9"
       :inexact_decimal(places) => "the fraction isn't exact at {places.with_noun("decimal place")}"
       :not_defined => "no procedure has that name"

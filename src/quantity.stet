@@ -1,11 +1,14 @@
 import ./conversion { Memo }
+import ./direction { Direction }
 import ./fraction { Fraction }
 import ./model { Exact }
 import ./numerals
 import ./problem { Problem }
 import ./ratio { Ratio }
 import ./rational { Rational }
+import ./rounding
 import ./unit { Unit }
+import ./value { Value }
 
 // An exact amount of some unit, such as an instrument reports. The fields are private so that
 // other packages can't use ==, which would compare any two dimensions, and would find that an inch
@@ -57,6 +60,17 @@ pub fn Quantity.to(self, unit: Unit) -> Quantity fails Problem {
   @unit.dimension.check_same(unit.dimension)
   var memo = Memo()
   Quantity { amount: memo.convert(@amount, @unit, unit), unit }
+}
+
+// A whole multiple of the step, in the step's unit. A reading takes a step on a scale of readings,
+// such as 0.1 °C, and is counted from that scale's zero.
+pub fn Quantity.round(self, step: Quantity, direction: Direction) -> Quantity fails Problem {
+  spec expected = model.round(@exact(), step.exact(), direction)
+  claim if expected succeeds { succeeds and result.exact() == expected }
+  claim if expected fails problem { fails problem }
+
+  Value { amount, unit } = rounding.round(Value.of(self), Value.of(step), direction)
+  Quantity { amount, unit }
 }
 
 // A conversion that succeeds can always be undone, and that gives exactly the original fraction.

@@ -1,0 +1,51 @@
+// The calculations that round. Each works out its true answer in fractions of any size, as a count
+// of steps, and rounds that once. So nothing but the rounded amount has to fit.
+import ./arithmetic { Number }
+import ./direction { Direction }
+import ./model
+import ./problem { Problem }
+import ./ratio { Ratio }
+import ./value { Value }
+import ./whole { Whole }
+import ./wide { Wide }
+
+pub fn check_step(amount: Ratio) fails Problem {
+  claim if amount.number().top > 0 { succeeds and amount.top > 0 } else { fails :step_not_positive }
+
+  proof arithmetic.lowest_terms(amount.top, amount.bottom)
+  if amount.top <= 0 { fail :step_not_positive }
+}
+
+pub fn round(value: Value, step: Value, direction: Direction) -> Value {
+  spec expected = model.round(value.exact(), step.exact(), direction)
+  claim if expected succeeds { succeeds and result.exact() == expected }
+  claim if expected fails problem { fails problem }
+
+  check_step(step.amount)
+  value.unit.dimension.check_same(step.unit.dimension)
+  zero = Wide.of(step.unit.offset.ratio().negated())
+  steps = size_of(value).over(step.unit.scale.ratio()).plus(zero).over(step.amount)
+  multiple(step, steps.rounded(direction))
+}
+
+// The value in base units.
+inline fn size_of(value: Value) -> Wide {
+  claim result.number() == value.exact().size()
+
+  Wide.of(value.amount)
+    .plus(Wide.of(value.unit.offset.ratio()))
+    .times(Wide.of(value.unit.scale.ratio()))
+}
+
+// It isn't reduced unless it has to be, so that a loop's terms share their denominator.
+inline fn multiple(step: Value, count: Whole) -> Value {
+  spec expected = model.multiple(step.exact(), count.value())
+  claim if expected succeeds { succeeds and result.exact() == expected } else { fails :overflow }
+
+  spec exact_top = count.value() * step.amount.top
+  proof arithmetic.product_of_quotients(count.value(), 1, step.amount.top, step.amount.bottom)
+  proof arithmetic.long_top_overflows(exact_top, step.amount.bottom)
+  top = count.times(:small(step.amount.top)).to_i128() else fail Problem.overflow
+  if top == i128.min_value() { fail Problem.overflow }
+  Value { amount: ratio.fit(top, step.amount.bottom), unit: step.unit }
+}
