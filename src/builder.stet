@@ -1,9 +1,11 @@
 import fnv
 import ./bytecode { Address, Comparison, Op, Procedure, Register, Width }
+import ./direction { Direction }
 import ./fraction
 import ./lifetimes { Span }
 import ./problem { Fault, Problem }
 import ./quantity { Quantity }
+import ./rounding
 import ./unit { Unit }
 import ./value { Value }
 
@@ -172,6 +174,25 @@ pub fn Builder.convert(edit self, operand: Operand, unit: Unit) -> Operand fails
   @emit(:convert(@next_register(), source, target.register))
 }
 
+// A whole multiple of the step, in the step's unit, as Quantity.round gives.
+pub fn Builder.round(edit self, operand: Operand, step: Quantity, direction: Direction) -> Operand
+    fails Fault {
+  spec held = (old self).next_register()
+  claim succeeds == ((old self).can_use(operand) and step.ratio().top > 0)
+  claim if succeeds {
+    @has_emitted(old self, result, :round(result.register, operand.register, held, direction))
+      and @has_constant(held, step)
+  }
+
+  (source, step_register) = (@register(operand), @add_step(step))
+  @emit(:round(@next_register(), source, step_register, direction))
+}
+
+fn Builder.add_step(edit self, step: Quantity) -> Register {
+  rounding.check_step(step.ratio()) catch problem { fail @fault(problem) }
+  @constant(step).register
+}
+
 // Calls a procedure that's already defined.
 pub fn Builder.call(edit self, name: Str, arguments: [Operand]) -> Operand fails Fault {
   callee = @procedures.value_at(bytecode.position(@procedures, name))
@@ -309,6 +330,10 @@ spec fn Builder.has_emitted(self, earlier: Builder, result: Operand, op: Op) -> 
     and @can_use(result)
     and @registers.size > earlier.registers.size
     and @registers[..earlier.registers.size] == earlier.registers
+}
+
+spec fn Builder.has_constant(self, register: Register, quantity: Quantity) -> Bool {
+  @registers.get(register - @first_register) == some(Value.of(quantity))
 }
 
 spec fn Builder.can_use(self, operand: Operand) -> Bool {

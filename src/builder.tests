@@ -20,6 +20,7 @@ type Step =
   | calculate(Operation, Int, Int)
   | absolute(Int)
   | convert(Int, Unit)
+  | round(Int, Quantity, Direction)
   | variable(Int)
   | set(Int, Int)
   // Holds the callee's place in the list of recipes, which is also its name.
@@ -45,6 +46,7 @@ fn build(edit f: Builder, steps: [Step], outer: [Operand]) -> List<Operand> {
       :calculate(:divide, a, b) => scope.push(f.divide(scope[a], scope[b]))
       :absolute(a) => scope.push(f.absolute(scope[a]))
       :convert(a, unit) => scope.push(f.convert(scope[a], unit))
+      :round(a, size, direction) => scope.push(f.round(scope[a], size, direction))
       :variable(a) => scope.push(f.variable(scope[a]))
       :set(variable, a) => f.set(scope[variable], scope[a])
       :call(callee, arguments) => scope.push(f.call("{callee}", arguments.map(a => scope[a])))
@@ -111,6 +113,7 @@ fn Walk.take_step(edit self, step: Step, arguments: [Value], edit scope: List<Va
     :calculate(:divide, a, b) => scope.push(value.divide(scope[a], scope[b], edit memo))
     :absolute(a) => scope.push(value.absolute(scope[a]))
     :convert(a, unit) => scope.push(value.convert(scope[a], unit, edit memo))
+    :round(a, size, direction) => scope.push(rounding.round(scope[a], Value.of(size), direction))
     :variable(a) => scope.push(scope[a])
     :set(variable, a) => scope[variable] = scope[a]
     :call(callee, passed) => scope.push(@call(callee, passed.map(a => scope[a])))
@@ -187,7 +190,7 @@ fn Author.add_steps(edit self, edit is_variable: List<Bool>, depth: Int) -> List
     (a, b) = (@operand(is_variable), @operand(is_variable))
     variable = is_variable[..max(a, 1) + 1].find_last_where(flag => flag) else 1
     condition = Condition { left: a, comparison: Comparison.all[@rng.below(6)], right: b }
-    added: List<Step> = match @rng.below(if depth == 0 { 13 } else { 19 }) {
+    added: List<Step> = match @rng.below(if depth == 0 { 14 } else { 20 }) {
       0 => [:input(replace(edit @input_count, @input_count + 1))]
       1 => [:constant(any_quantity(edit @rng))]
       2 | 3 => [:calculate(Operation.all[@rng.below(4)], a, b)]
@@ -196,9 +199,10 @@ fn Author.add_steps(edit self, edit is_variable: List<Bool>, depth: Int) -> List
       6 | 7 => [:set(variable, b)]
       8 | 9 => [:calculate(:add, variable, b), :set(variable, is_variable.size)]
       10..=12 => @calls(is_variable)
-      13 => [:when(condition, @block(is_variable, depth))]
-      14 => [:when_else(condition, @block(is_variable, depth), @block(is_variable, depth))]
-      15 => [:repeat_while(Condition { ..condition, left: variable }, @block(is_variable, depth))]
+      13 => [@rounding_step(a)]
+      14 => [:when(condition, @block(is_variable, depth))]
+      15 => [:when_else(condition, @block(is_variable, depth), @block(is_variable, depth))]
+      16 => [:repeat_while(Condition { ..condition, left: variable }, @block(is_variable, depth))]
       else => {
         width = Width(1 + @rng.below(3))
         [:for_each_row(width, @block(is_variable + List.filled(width, false), depth))]
@@ -215,6 +219,12 @@ fn Author.add_steps(edit self, edit is_variable: List<Bool>, depth: Int) -> List
   }
 
   steps
+}
+
+fn Author.rounding_step(edit self, a: Int) -> Step {
+  unit = [units.number, units.percent][@rng.below(2)]
+  size = Quantity(Fraction(1 + @rng.below(3), 1 + @rng.below(2)), unit)
+  :round(a, size, Direction.all[@rng.below(3)])
 }
 
 fn Author.block(edit self, outer: [Bool], depth: Int) -> List<Step> {
@@ -328,6 +338,7 @@ fn uses_of_operand() -> List<Step?> {
     none,
     :absolute(0),
     :convert(0, units.inch),
+    :round(0, Quantity(fraction.one, units.inch), :up),
     :variable(0),
     :call(0, [0]),
   ]

@@ -4,6 +4,7 @@
 // registers of its own, so its constants are loaded once, when it's defined. A procedure can only
 // call earlier ones, so it's never running twice at once, and a call has no registers to save.
 import ./conversion { Memo }
+import ./direction { Direction }
 import ./problem { Fault }
 
 pub type Register = u32
@@ -47,6 +48,8 @@ pub type Op =
   | absolute(Register, Register)
   // Converts to the unit of the last register, which is a constant.
   | convert(Register, Register, Register)
+  // The last register is the step, which is a constant.
+  | round(Register, Register, Register, Direction)
   | move(Register, Register)
   // A move to a variable.
   | set(Register, Register)

@@ -11,6 +11,7 @@ import ./model { Exact }
 import ./packed { Rows }
 import ./plan { Plan }
 import ./problem { Problem }
+import ./rounding
 import ./row_results { Output }
 import ./semantics { Outcome, Program, State, World, item }
 import ./sweep { Sweep }
@@ -230,6 +231,8 @@ fn Processor.execute(edit self, entry: Address, batch: Rows, start: ProofOnly<St
       :absolute(to, a) => registers[to] = value.absolute(registers[a])
       :convert(to, a, b) =>
         registers[to] = value.convert(registers[a], registers[b].unit, edit memo)
+      :round(to, a, step, direction) =>
+        registers[to] = rounding.round(registers[a], registers[step], direction)
       :move(to, a) | :set(to, a) => registers[to] = registers[a]
       :jump(target) => next = target
       :jump_unless(a, comparison, b, target) => {

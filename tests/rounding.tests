@@ -1,5 +1,5 @@
 // The ticket's cases for rounding. Three answers in a row are for nearest, up and down.
-import gauge { Direction, Fraction, Quantity, Unit }
+import gauge { Builder, Direction, Fault, Fraction, Machine, Operand, Problem, Quantity, Unit }
 import gauge/units {
   celsius, delta_celsius, fahrenheit, inch, kelvin, meter, micrometer, millimeter, nanometer,
 }
@@ -9,10 +9,34 @@ const directions: List<Direction> = [:nearest, :up, :down]
 fn q(amount: Str, unit: Unit) -> Quantity { Quantity.parse(amount, unit) }
 fn amounts(texts: Str) -> List<Fraction> { texts.words().map(text => Fraction.parse(text)) }
 
+// Runs a procedure with that many inputs, and asks for its result in the step's unit.
+fn run(
+  values: [Quantity],
+  step: Quantity,
+  body: fn(edit Builder, [Operand]) -> Operand fails Fault,
+) -> Fraction {
+  var machine = Machine()
+  machine.define("main", (edit f) => body(edit f, values.map(_ => f.input())))
+  machine.run("main", values, step.unit()) catch fault { fail fault.problem }
+}
+
+type Outcome = amount(Fraction) | refused(Problem)
+
+// It's the same in a procedure as outside one.
 fn rounded(value: Quantity, step: Quantity) -> List<Fraction> {
   directions.map(direction => {
-    found = value.round(step, direction)
-    expect found.unit() == step.unit()
+    inside = Outcome.amount(
+      run([value], step, (edit f, inputs) => f.round(inputs[0], step, direction))
+    ) catch Problem(problem) {
+      :refused(problem)
+    }
+
+    found = value.round(step, direction) catch problem {
+      expect inside == :refused(problem)
+      fail problem
+    }
+
+    expect found.unit() == step.unit() and inside == :amount(found.amount())
     found.amount()
   })
 }
@@ -29,6 +53,20 @@ test "a value goes to a multiple of the step, and a tie to the even one" {
 test "a step has to be above zero" {
   step = q(each("0", "-1"), each(millimeter, celsius))
   expect q("1", step.unit()).round(step, each(directions)) fails :step_not_positive
+}
+
+test "a definition with any other step is refused, and leaves the machine as it was" {
+  var machine = Machine()
+  step = q(each("0", "-1"), millimeter)
+  expect machine.define("main", (edit f) => f.round(f.input(), step, :up)) fails Fault {
+    problem: :step_not_positive,
+    procedure: "main",
+    row: none,
+  }
+
+  expect machine.run("main", [step], millimeter) fails Fault { problem: :not_defined, .. }
+  machine.define("main", (edit f) => f.input())
+  expect machine.run("main", [step], millimeter) == step.amount()
 }
 
 test "a reading is counted from the zero of the step's scale" {
