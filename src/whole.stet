@@ -32,6 +32,13 @@ pub inline fn Whole.to_i128(self) -> i128? {
   }
 }
 
+pub inline fn Whole.equals(self, other: Whole) -> Bool {
+  claim result == (@value() == other.value())
+
+  if self is :small(a) and other is :small(b) { return a == b }
+  @integer().compare(other.integer()) == 0
+}
+
 pub inline fn Whole.plus(self, other: Whole) -> Whole {
   claim result.value() == @value() + other.value()
 
@@ -60,4 +67,23 @@ pub fn Whole.divided(self, divisor: Whole, direction: Direction) -> Whole {
   quotient = @integer().div_rounded(divisor.integer(), direction.mode()) else never
   proof picks_one(direction, quotient.value(), @value(), divisor.value())
   :large(quotient)
+}
+
+// The square root, rounded down.
+pub fn Whole.root(self) -> Whole {
+  proved require @value() >= 0
+  claim result.value() >= 0 and result.value() * result.value() <= @value()
+  claim @value() < (result.value() + 1) * (result.value() + 1)
+
+  if @to_i128() is some(number) and Int.of(number) is some(short) { return :small(short.isqrt()) }
+
+  // The library's root isn't proved, so it's checked.
+  square = @integer()
+  found = square.magnitude.sqrt().to_integer()
+  next = found.add_int(1)
+  if found.mul(found).compare(square) > 0 or next.mul(next).compare(square) <= 0 {
+    panic("a whole number's square root is wrong")
+  }
+
+  :large(found)
 }

@@ -1,7 +1,7 @@
 // Fractions of any size, for the calculations that mustn't overflow on the way to their answer.
 // They're never reduced, since each is used for just a few steps and then rounded.
 import ./arithmetic { Number }
-import ./direction { Direction }
+import ./direction { Direction, picks_one, quarters_round_alike }
 import ./ratio { Ratio }
 import ./whole { Whole }
 
@@ -55,4 +55,27 @@ pub inline fn Wide.rounded(self, direction: Direction) -> Whole {
   claim result.value() == direction.rounded(@number())
 
   @top.divided(@bottom, direction)
+}
+
+pub fn Wide.rounded_root(self, direction: Direction) -> Whole {
+  proved require @number().top >= 0
+  claim result.value() == direction.rounded_root(@number())
+
+  // A direction only asks which two halves the root is between, or whether it's at one. So a root
+  // that's between two rounds as their midpoint does.
+  proof arithmetic.lowest_terms(@top.value(), @bottom.value())
+  quadruple = @top.times(:small(4))
+  floor = quadruple.divided(@bottom, :down)
+  proof picks_one(:down, floor.value(), quadruple.value(), @bottom.value())
+  halves = floor.root()
+  is_between = not halves.times(halves).times(@bottom).equals(quadruple)
+  quarters = halves.times(:small(2)).plus(:small(Int(is_between)))
+  proof quarters_round_alike(
+    direction,
+    @top.value(),
+    @bottom.value(),
+    halves.value(),
+    quarters.value(),
+  )
+  quarters.divided(:small(4), direction)
 }
