@@ -42,6 +42,8 @@ pub spec fn Number.times(self, other: Number) -> Number {
   Number.of(@top * other.top, @bottom * other.bottom)
 }
 
+pub spec fn Number.squared(self) -> Number { @times(self) }
+
 // Zero has no inverse, and is left as it is.
 pub spec fn Number.inverse(self) -> Number {
   opaque
@@ -171,6 +173,12 @@ pub proof fn stays_positive(a: Number, b: Number) {
   lowest_terms(a.top * b.top, a.bottom * b.bottom)
   lowest_terms(b.bottom, b.top)
   lowest_terms(a.top * b.inverse().top, a.bottom * b.inverse().bottom)
+}
+
+pub proof fn signs_multiply(a: Number, b: Number) {
+  claim sign(a.times(b).top) == sign(a.top) * sign(b.top)
+
+  lowest_terms(a.top * b.top, a.bottom * b.bottom)
 }
 
 pub proof fn inverse_is_undone(a: Number) {

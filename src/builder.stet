@@ -188,6 +188,24 @@ pub fn Builder.round(edit self, operand: Operand, step: Quantity, direction: Dir
   @emit(:round(@next_register(), source, step_register, direction))
 }
 
+// The operand's dimension has to be the square of the step's. The root is rounded as by `round`.
+pub fn Builder.square_root(
+  edit self,
+  operand: Operand,
+  step: Quantity,
+  direction: Direction,
+) -> Operand fails Fault {
+  spec held = (old self).next_register()
+  claim succeeds == ((old self).can_use(operand) and step.ratio().top > 0)
+  claim if succeeds {
+    @has_emitted(old self, result, :square_root(result.register, operand.register, held, direction))
+      and @has_constant(held, step)
+  }
+
+  (source, step_register) = (@register(operand), @add_step(step))
+  @emit(:square_root(@next_register(), source, step_register, direction))
+}
+
 fn Builder.add_step(edit self, step: Quantity) -> Register {
   rounding.check_step(step.ratio()) catch problem { fail @fault(problem) }
   @constant(step).register

@@ -21,6 +21,7 @@ type Step =
   | absolute(Int)
   | convert(Int, Unit)
   | round(Int, Quantity, Direction)
+  | square_root(Int, Quantity, Direction)
   | variable(Int)
   | set(Int, Int)
   // Holds the callee's place in the list of recipes, which is also its name.
@@ -47,6 +48,7 @@ fn build(edit f: Builder, steps: [Step], outer: [Operand]) -> List<Operand> {
       :absolute(a) => scope.push(f.absolute(scope[a]))
       :convert(a, unit) => scope.push(f.convert(scope[a], unit))
       :round(a, size, direction) => scope.push(f.round(scope[a], size, direction))
+      :square_root(a, size, direction) => scope.push(f.square_root(scope[a], size, direction))
       :variable(a) => scope.push(f.variable(scope[a]))
       :set(variable, a) => f.set(scope[variable], scope[a])
       :call(callee, arguments) => scope.push(f.call("{callee}", arguments.map(a => scope[a])))
@@ -114,6 +116,8 @@ fn Walk.take_step(edit self, step: Step, arguments: [Value], edit scope: List<Va
     :absolute(a) => scope.push(value.absolute(scope[a]))
     :convert(a, unit) => scope.push(value.convert(scope[a], unit, edit memo))
     :round(a, size, direction) => scope.push(rounding.round(scope[a], Value.of(size), direction))
+    :square_root(a, size, direction) =>
+      scope.push(rounding.square_root(scope[a], Value.of(size), direction))
     :variable(a) => scope.push(scope[a])
     :set(variable, a) => scope[variable] = scope[a]
     :call(callee, passed) => scope.push(@call(callee, passed.map(a => scope[a])))
@@ -224,7 +228,8 @@ fn Author.add_steps(edit self, edit is_variable: List<Bool>, depth: Int) -> List
 fn Author.rounding_step(edit self, a: Int) -> Step {
   unit = [units.number, units.percent][@rng.below(2)]
   size = Quantity(Fraction(1 + @rng.below(3), 1 + @rng.below(2)), unit)
-  :round(a, size, Direction.all[@rng.below(3)])
+  direction = Direction.all[@rng.below(3)]
+  if @rng.below(2) == 0 { :round(a, size, direction) } else { :square_root(a, size, direction) }
 }
 
 fn Author.block(edit self, outer: [Bool], depth: Int) -> List<Step> {
@@ -339,6 +344,7 @@ fn uses_of_operand() -> List<Step?> {
     :absolute(0),
     :convert(0, units.inch),
     :round(0, Quantity(fraction.one, units.inch), :up),
+    :square_root(0, Quantity(fraction.one, units.inch), :up),
     :variable(0),
     :call(0, [0]),
   ]

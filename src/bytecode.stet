@@ -48,8 +48,9 @@ pub type Op =
   | absolute(Register, Register)
   // Converts to the unit of the last register, which is a constant.
   | convert(Register, Register, Register)
-  // The last register is the step, which is a constant.
+  // In these two, the last register is the step, which is a constant.
   | round(Register, Register, Register, Direction)
+  | square_root(Register, Register, Register, Direction)
   | move(Register, Register)
   // A move to a variable.
   | set(Register, Register)

@@ -54,7 +54,7 @@ fn adds_to(op: Op, variable: Register, sum: Register) -> Bool {
 fn registers_of(op: Op) -> List<Register> {
   match op {
     :add(to, a, b) | :subtract(to, a, b) | :multiply(to, a, b) | :divide(to, a, b) => [to, a, b]
-    :convert(to, a, b) | :round(to, a, b, _) => [to, a, b]
+    :convert(to, a, b) | :round(to, a, b, _) | :square_root(to, a, b, _) => [to, a, b]
     :absolute(a, b) | :move(a, b) | :set(a, b) | :jump_unless(a, _, b, _) => [a, b]
     :call(a, _) | :leave(a) => [a]
     :jump(_) | :repeat(_) | :open_batch(_) | :next_row(_, _, _) => []

@@ -134,6 +134,23 @@ internal inline fn Dimension.over(self, other: Dimension) -> Dimension {
   Dimension { word: difference }
 }
 
+// Fails unless this is the root's dimension times itself.
+internal fn Dimension.check_square_of(self, root: Dimension) {
+  claim if @is_reading() or root.is_reading() {
+    fails :reading_scaled
+  } else if Base.all.all(base => @exponent(base) == 2 * root.exponent(base)) {
+    succeeds
+  } else {
+    fails :different_dimensions(_, _)
+  }
+
+  if @is_reading() or root.is_reading() { fail Problem.reading_scaled }
+
+  // No value has a dimension that's out of range, so that's a mismatch and not an overflow.
+  square = root.times(root) catch _ { fail Problem.different_dimensions(self, root) }
+  @check_same(square)
+}
+
 internal proof fn takes_its_difference(total: Dimension, term: Dimension) {
   require term.is_same_kind(total.as_difference())
   claim total.plus(term) returns sum and sum == total

@@ -21,7 +21,8 @@ fn Writes.has(self, register: Register) -> Bool { @first <= register < Int(@firs
 pub fn reads(op: Op) -> (Register, Register)? {
   match op {
     :add(_, a, b) | :subtract(_, a, b) | :multiply(_, a, b) | :divide(_, a, b) => (a, b)
-    :convert(_, a, b) | :round(_, a, b, _) | :jump_unless(a, _, b, _) => (a, b)
+    :convert(_, a, b) | :jump_unless(a, _, b, _) => (a, b)
+    :round(_, a, b, _) | :square_root(_, a, b, _) => (a, b)
     :absolute(_, a) | :move(_, a) | :set(_, a) | :leave(a) => (a, a)
     :jump(_) | :repeat(_) | :open_batch(_) | :next_row(_, _, _) | :call(_, _) => none
   }
@@ -37,6 +38,7 @@ pub fn onward(op: Op) -> Writes? {
       | :divide(first, _, _)
       | :convert(first, _, _)
       | :round(first, _, _, _)
+      | :square_root(first, _, _, _)
       | :absolute(first, _)
       | :move(first, _)
       | :set(first, _)

@@ -108,6 +108,20 @@ pub spec fn round(value: Exact, step: Exact, direction: Direction) -> Exact fail
   multiple(step, direction.rounded(amount.over(step.amount)))
 }
 
+// The root of a square that's in base units.
+pub spec fn root_of(square: Number, step: Exact, direction: Direction) -> Exact fails Problem {
+  multiple(step, direction.rounded_root(square.over(step.size().squared())))
+}
+
+pub spec fn square_root(value: Exact, step: Exact, direction: Direction) -> Exact fails Problem {
+  opaque
+
+  if step.amount.top <= 0 { fail :step_not_positive }
+  value.unit.dimension.check_square_of(step.unit.dimension)
+  if value.amount.top < 0 { fail :negative_root }
+  root_of(value.size(), step, direction)
+}
+
 pub proof fn conversion_is_undone(start: Exact, unit: Unit) {
   require start.amount.fits()
   claim if convert(start, unit) returns there { convert(there, start.unit) == start }
@@ -125,6 +139,15 @@ pub proof fn conversion_is_undone(start: Exact, unit: Unit) {
 // The quantity in base units.
 pub spec fn Exact.size(self) -> Number {
   @amount.plus(@unit.offset.number()).times(@unit.scale.number())
+}
+
+pub proof fn size_has_sign(value: Exact) {
+  require not value.unit.dimension.is_reading()
+  claim value.size() == value.amount.times(value.unit.scale.number())
+  claim arithmetic.sign(value.size().top) == arithmetic.sign(value.amount.top)
+
+  arithmetic.zero_adds_nothing(value.amount)
+  arithmetic.signs_multiply(value.amount, value.unit.scale.number())
 }
 
 proof fn conversion_keeps_size(value: Exact, unit: Unit) {

@@ -9,6 +9,7 @@ pub type Problem =
   | overflow
   | exponent_overflow
   | division_by_zero
+  | negative_root
   | scale_not_positive
   | step_not_positive
   | not_a_number
@@ -35,6 +36,7 @@ pub Problem is Shown {
       :overflow => "overflow: a numerator or a denominator needs more than 63 bits"
       :exponent_overflow => "overflow: a dimension's exponent is outside -64 to 63"
       :division_by_zero => "division by zero"
+      :negative_root => "a negative value has no square root"
       :scale_not_positive => "a unit's size has to be above zero"
       :step_not_positive => "a step has to be above zero"
       :not_a_number => "expected a number such as 25.4, 1.15e-5 or 5/9"

@@ -233,6 +233,8 @@ fn Processor.execute(edit self, entry: Address, batch: Rows, start: ProofOnly<St
         registers[to] = value.convert(registers[a], registers[b].unit, edit memo)
       :round(to, a, step, direction) =>
         registers[to] = rounding.round(registers[a], registers[step], direction)
+      :square_root(to, a, step, direction) =>
+        registers[to] = rounding.square_root(registers[a], registers[step], direction)
       :move(to, a) | :set(to, a) => registers[to] = registers[a]
       :jump(target) => next = target
       :jump_unless(a, comparison, b, target) => {

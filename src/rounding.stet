@@ -24,8 +24,37 @@ pub fn round(value: Value, step: Value, direction: Direction) -> Value {
   check_step(step.amount)
   value.unit.dimension.check_same(step.unit.dimension)
   zero = Wide.of(step.unit.offset.ratio().negated())
-  steps = size_of(value).over(step.unit.scale.ratio()).plus(zero).over(step.amount)
-  multiple(step, steps.rounded(direction))
+  amount = size_of(value).over(Wide.of(step.unit.scale.ratio())).plus(zero)
+  multiple(step, amount.over(Wide.of(step.amount)).rounded(direction))
+}
+
+pub fn square_root(value: Value, step: Value, direction: Direction) -> Value {
+  spec expected = model.square_root(value.exact(), step.exact(), direction)
+  claim if expected succeeds { succeeds and result.exact() == expected }
+  claim if expected fails problem { fails problem }
+
+  check_step(step.amount)
+  value.unit.dimension.check_square_of(step.unit.dimension)
+  proof arithmetic.lowest_terms(value.amount.top, value.amount.bottom)
+  if value.amount.top < 0 { fail Problem.negative_root }
+  proof model.size_has_sign(value.exact())
+  root_of(size_of(value), step, direction)
+}
+
+// The square is in base units.
+fn root_of(square: Wide, step: Value, direction: Direction) -> Value {
+  proved require square.number().top >= 0
+  proved require step.amount.number().top > 0 and not step.unit.dimension.is_reading()
+
+  spec expected = model.root_of(square.number(), step.exact(), direction)
+  claim if expected succeeds { succeeds and result.exact() == expected } else { fails :overflow }
+
+  spec size = step.exact().size()
+  proof model.size_has_sign(step.exact())
+  proof arithmetic.stays_positive(size, size)
+  proof arithmetic.stays_positive(size, size.squared())
+  proof arithmetic.signs_multiply(square.number(), size.squared().inverse())
+  multiple(step, square.over(size_of(step).squared()).rounded_root(direction))
 }
 
 // The value in base units.

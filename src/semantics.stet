@@ -120,6 +120,8 @@ pub spec fn Program.perform(self, op: Op, state: State) -> State fails Problem {
     :convert(to, a, b) => on.with_value(to, model.convert(state.get(a), state.get(b).unit))
     :round(to, a, step, direction) =>
       on.with_value(to, model.round(state.get(a), state.get(step), direction))
+    :square_root(to, a, step, direction) =>
+      on.with_value(to, model.square_root(state.get(a), state.get(step), direction))
     :move(to, a) | :set(to, a) => on.with_value(to, state.get(a))
     :jump(target) => State { ..state, next: target }
     :jump_unless(a, comparison, b, target) => {

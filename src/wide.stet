@@ -43,12 +43,19 @@ pub inline fn Wide.times(self, other: Wide) -> Wide {
   Wide { top: @top.times(other.top), bottom: @bottom.times(other.bottom) }
 }
 
-pub inline fn Wide.over(self, divisor: Ratio) -> Wide {
-  proved require divisor.top > 0
+pub inline fn Wide.squared(self) -> Wide {
+  claim result.number() == @number().squared()
+
+  @times(self)
+}
+
+pub inline fn Wide.over(self, divisor: Wide) -> Wide {
+  proved require divisor.number().top > 0
   claim result.number() == @number().over(divisor.number())
 
-  proof arithmetic.inverse_of_quotient(divisor.top, divisor.bottom)
-  @times(Wide.of(Ratio { top: divisor.bottom, bottom: divisor.top }))
+  proof arithmetic.lowest_terms(divisor.top.value(), divisor.bottom.value())
+  proof arithmetic.inverse_of_quotient(divisor.top.value(), divisor.bottom.value())
+  @times(Wide { top: divisor.bottom, bottom: divisor.top })
 }
 
 pub inline fn Wide.rounded(self, direction: Direction) -> Whole {

@@ -32,8 +32,8 @@ test "each direction picks its whole number, however long the terms are" {
 }
 
 test "a number may outgrow 128 bits and come back" {
-  largest = Ratio { top: Int.max_value(), bottom: 1 }
-  square = Wide.of(largest).times(Wide.of(largest))
+  largest = wide(Int.max_value())
+  square = largest.squared()
   thrice = square.plus(square).plus(square)
   expect thrice.rounded(:down).to_i128() is none
   expect thrice.plus(wide(1)).over(largest).over(largest).rounded(:up).to_i128() == 4

@@ -1,7 +1,11 @@
-// The ticket's cases for rounding. Three answers in a row are for nearest, up and down.
-import gauge { Builder, Direction, Fault, Fraction, Machine, Operand, Problem, Quantity, Unit }
+// The ticket's cases for the calculations that round. Three answers in a row are for nearest, up
+// and down.
+import gauge {
+  Builder, Direction, Fault, Fraction, Machine, Operand, PackedBatch, Problem, Quantity, Unit,
+}
 import gauge/units {
-  celsius, delta_celsius, fahrenheit, inch, kelvin, meter, micrometer, millimeter, nanometer,
+  celsius, delta_celsius, fahrenheit, inch, kelvin, meter, microinch, micrometer, millimeter,
+  nanometer, number,
 }
 
 const directions: List<Direction> = [:nearest, :up, :down]
@@ -96,4 +100,75 @@ test "whether the rounded amount fits may depend on the direction" {
   (largest, step) = (Quantity(Fraction(Int.max_value()), meter), q("2", meter))
   expect largest.round(step, :down).amount() == Fraction(Int.max_value() - 1)
   expect largest.round(step, each(Direction.up, :nearest)) fails :overflow
+}
+
+// Square roots.
+
+const square_millimeter: Unit = millimeter.times(millimeter)
+
+fn roots(value: Quantity, step: Quantity) -> List<Fraction> {
+  directions.map(direction => {
+    run([value], step, (edit f, inputs) => f.square_root(inputs[0], step, direction))
+  })
+}
+
+test "a root is rounded once, whatever its value's unit" {
+  step = q("0.001", millimeter)
+  expect roots(q("2", square_millimeter), step) == amounts("1.414 1.415 1.414")
+  expect roots(q("25.4", inch.times(millimeter)), step) == amounts("25.4 25.4 25.4")
+  expect roots(q("6.25", square_millimeter), q("1", millimeter)) == amounts("2 3 2")
+  expect roots(q("0", square_millimeter), step) == amounts("0 0 0")
+}
+
+test "a root doesn't overflow for its step's square" {
+  expect microinch.times(microinch) fails :overflow
+  expect roots(q("1", inch.times(inch)), q("1e-18", microinch)) == amounts("1e6 1e6 1e6")
+  expect roots(q("1e18", meter.times(meter)), q("0.1", nanometer)) == amounts("1e18 1e18 1e18")
+  expect roots(q("2e18", meter.times(meter)), q("0.1", nanometer)) fails :overflow
+}
+
+test "a negative value has no root, but a wrong dimension is reported first" {
+  step = q("1", millimeter)
+  expect roots(q("-1", square_millimeter), step) fails :negative_root
+  expect roots(q(each("4", "-4"), millimeter), step) fails :different_dimensions(_, _)
+  expect roots(q("1", square_millimeter), q(each("0", "-1"), millimeter)) fails Fault {
+    problem: :step_not_positive,
+    ..,
+  }
+}
+
+test "a step whose square no value could have is a wrong dimension" {
+  var high = number
+  for _ in 0..32 { high = high.times(meter) }
+  expect roots(
+    q("1", each(high, number.per(high).per(high))),
+    q("1", high),
+  ) fails :different_dimensions(_, _)
+  expect roots(q("4", number.per(high).per(high)), q("1", number.per(high))) == amounts("2 2 2")
+}
+
+test "a root refuses a reading, as its value or as its step" {
+  expect roots(q(each("4", "-4"), celsius), q("1", delta_celsius)) fails :reading_scaled
+  expect roots(q("4", delta_celsius.times(delta_celsius)), q("1", kelvin)) fails :reading_scaled
+}
+
+test "each row of a batch has its root, or the first negative one is reported" {
+  var machine = Machine(), rows = List.filled(1000, q("2", square_millimeter))
+  machine.define("root", (edit f) => f.square_root(f.input(), q("0.001", millimeter), :nearest))
+  expected = List.filled(1000, Fraction.parse("1.414"))
+  expect machine.run_rows("root", rows, millimeter) == expected
+  expect machine.run_packed_rows("root", PackedBatch.of(rows), millimeter) == expected
+
+  for row in [700, 900] { rows[row] = q("-2", square_millimeter) }
+  expect machine.run_rows("root", rows, millimeter) fails Fault {
+    problem: :negative_root,
+    row: 700,
+    ..,
+  }
+
+  expect machine.run_packed_rows("root", PackedBatch.of(rows), millimeter) fails Fault {
+    problem: :negative_root,
+    row: 700,
+    ..,
+  }
 }

@@ -1,7 +1,7 @@
 // Checks the calculations that round against the ticket's words, on amounts and units of every
 // size. The model neither divides nor takes a root. It searches for the multiple, by comparing.
 import big { Integer }
-import gauge { Direction, Fraction, Problem, Quantity, Unit }
+import gauge { Builder, Direction, Fault, Fraction, Machine, Operand, Problem, Quantity, Unit }
 import random { Rng }
 import gauge/units
 import ./exact { Exact }
@@ -83,9 +83,41 @@ test "a rounded value is the multiple that its direction picks" (seed: u32) {
   _ = compare_rounding(seed)
 }
 
+fn picked_root(square: Exact, step: Quantity, direction: Direction) -> Outcome {
+  picked(step, direction, guess => {
+    if guess.sign() < 0 { -1 } else { guess.times(guess).minus(square).sign() }
+  })
+}
+
+fn run(values: [Quantity], unit: Unit, body: fn(edit Builder) -> Operand fails Fault) -> Fraction {
+  var machine = Machine()
+  {
+    machine.define("main", body)
+    machine.run("main", values, unit)
+  } catch fault {
+    fail fault.problem
+  }
+}
+
+fn compare_roots(seed: Int) -> Outcome {
+  var source = Source(seed)
+  value = Quantity(source.positive(), source.unit(units.meter.times(units.meter)))
+  (step, direction) = (Quantity(source.positive(), source.unit(units.meter)), source.direction())
+  expected = picked_root(size_of(value), step, direction)
+  expect outcome(
+    () => run([value], step.unit(), (edit f) => f.square_root(f.input(), step, direction))
+  ) == expected
+  expected
+}
+
+test "a root is the multiple that its direction picks" (seed: u32) { _ = compare_roots(seed) }
+
 fn expect_both_outcomes(compare: fn(Int) -> Outcome fails Problem) {
   overflows = List.filled_by(60, seed => compare(seed)).count(found => found == :overflow)
   expect 0 < overflows < 20
 }
 
-test "most of those have an answer, and some overflow" { expect_both_outcomes(compare_rounding) }
+test "most of those have an answer, and some overflow" {
+  expect_both_outcomes(compare_rounding)
+  expect_both_outcomes(compare_roots)
+}
