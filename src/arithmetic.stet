@@ -181,6 +181,15 @@ pub proof fn signs_multiply(a: Number, b: Number) {
   lowest_terms(a.top * b.top, a.bottom * b.bottom)
 }
 
+pub proof fn square_is_added(total: Number, a: Number) {
+  require total.top >= 0
+  claim total.plus(a.squared()).top >= 0
+
+  square = a.squared()
+  signs_multiply(a, a)
+  lowest_terms(total.top * square.bottom + square.top * total.bottom, total.bottom * square.bottom)
+}
+
 pub proof fn inverse_is_undone(a: Number) {
   require a.top > 0
   claim a.inverse().inverse() == a

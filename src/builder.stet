@@ -206,6 +206,25 @@ pub fn Builder.square_root(
   @emit(:square_root(@next_register(), source, step_register, direction))
 }
 
+// Combines uncertainties: the square root of the sum of their squares, rounded as by `round`.
+pub fn Builder.combine(
+  edit self,
+  operands: [Operand],
+  step: Quantity,
+  direction: Direction,
+) -> Operand fails Fault {
+  claim succeeds
+    == (operands.size > 0
+      and operands.all(operand => (old self).can_use(operand))
+      and step.ratio().top > 0)
+
+  if operands.is_empty() { fail @fault(:nothing_to_combine) }
+  sources = operands.map(operand => @register(operand))
+  step_register = @add_step(step)
+  for source in sources { _ = @emit(:move(@next_register(), source)) }
+  @emit(:combine(@next_register(), step_register, Width(sources.size), direction))
+}
+
 fn Builder.add_step(edit self, step: Quantity) -> Register {
   rounding.check_step(step.ratio()) catch problem { fail @fault(problem) }
   @constant(step).register

@@ -22,6 +22,7 @@ type Step =
   | convert(Int, Unit)
   | round(Int, Quantity, Direction)
   | square_root(Int, Quantity, Direction)
+  | combine(List<Int>, Quantity, Direction)
   | variable(Int)
   | set(Int, Int)
   // Holds the callee's place in the list of recipes, which is also its name.
@@ -49,6 +50,8 @@ fn build(edit f: Builder, steps: [Step], outer: [Operand]) -> List<Operand> {
       :convert(a, unit) => scope.push(f.convert(scope[a], unit))
       :round(a, size, direction) => scope.push(f.round(scope[a], size, direction))
       :square_root(a, size, direction) => scope.push(f.square_root(scope[a], size, direction))
+      :combine(terms, size, direction) =>
+        scope.push(f.combine(terms.map(a => scope[a]), size, direction))
       :variable(a) => scope.push(f.variable(scope[a]))
       :set(variable, a) => f.set(scope[variable], scope[a])
       :call(callee, arguments) => scope.push(f.call("{callee}", arguments.map(a => scope[a])))
@@ -118,6 +121,8 @@ fn Walk.take_step(edit self, step: Step, arguments: [Value], edit scope: List<Va
     :round(a, size, direction) => scope.push(rounding.round(scope[a], Value.of(size), direction))
     :square_root(a, size, direction) =>
       scope.push(rounding.square_root(scope[a], Value.of(size), direction))
+    :combine(terms, size, direction) =>
+      scope.push(rounding.combine(terms.map(a => scope[a]), Value.of(size), direction))
     :variable(a) => scope.push(scope[a])
     :set(variable, a) => scope[variable] = scope[a]
     :call(callee, passed) => scope.push(@call(callee, passed.map(a => scope[a])))
@@ -203,7 +208,7 @@ fn Author.add_steps(edit self, edit is_variable: List<Bool>, depth: Int) -> List
       6 | 7 => [:set(variable, b)]
       8 | 9 => [:calculate(:add, variable, b), :set(variable, is_variable.size)]
       10..=12 => @calls(is_variable)
-      13 => [@rounding_step(a)]
+      13 => [@rounding_step(a, is_variable)]
       14 => [:when(condition, @block(is_variable, depth))]
       15 => [:when_else(condition, @block(is_variable, depth), @block(is_variable, depth))]
       16 => [:repeat_while(Condition { ..condition, left: variable }, @block(is_variable, depth))]
@@ -225,11 +230,16 @@ fn Author.add_steps(edit self, edit is_variable: List<Bool>, depth: Int) -> List
   steps
 }
 
-fn Author.rounding_step(edit self, a: Int) -> Step {
+fn Author.rounding_step(edit self, a: Int, is_variable: [Bool]) -> Step {
   unit = [units.number, units.percent][@rng.below(2)]
   size = Quantity(Fraction(1 + @rng.below(3), 1 + @rng.below(2)), unit)
   direction = Direction.all[@rng.below(3)]
-  if @rng.below(2) == 0 { :round(a, size, direction) } else { :square_root(a, size, direction) }
+  match @rng.below(3) {
+    0 => :round(a, size, direction)
+    1 => :square_root(a, size, direction)
+    else =>
+      :combine([a] + List.filled_by(@rng.below(3), _ => @operand(is_variable)), size, direction)
+  }
 }
 
 fn Author.block(edit self, outer: [Bool], depth: Int) -> List<Step> {
@@ -351,6 +361,7 @@ fn uses_of_operand() -> List<Step?> {
   for (a, b) in [(0, 1), (1, 0)] {
     c = Condition { left: a, comparison: :less, right: b }
     steps.append([:set(a, b), :when(c, []), :when_else(c, [], []), :repeat_while(c, [])])
+    steps.push(:combine([a, b], Quantity(fraction.one, units.inch), :up))
     for operation in Operation.all { steps.push(:calculate(operation, a, b)) }
   }
 

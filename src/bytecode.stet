@@ -51,6 +51,8 @@ pub type Op =
   // In these two, the last register is the step, which is a constant.
   | round(Register, Register, Register, Direction)
   | square_root(Register, Register, Register, Direction)
+  // The second register is the step, and the values are in that many registers just after it.
+  | combine(Register, Register, Width, Direction)
   | move(Register, Register)
   // A move to a variable.
   | set(Register, Register)

@@ -55,6 +55,7 @@ fn registers_of(op: Op) -> List<Register> {
   match op {
     :add(to, a, b) | :subtract(to, a, b) | :multiply(to, a, b) | :divide(to, a, b) => [to, a, b]
     :convert(to, a, b) | :round(to, a, b, _) | :square_root(to, a, b, _) => [to, a, b]
+    :combine(to, step, count, _) => [to] + List.filled_by(Int(count) + 1, i => Register(step + i))
     :absolute(a, b) | :move(a, b) | :set(a, b) | :jump_unless(a, _, b, _) => [a, b]
     :call(a, _) | :leave(a) => [a]
     :jump(_) | :repeat(_) | :open_batch(_) | :next_row(_, _, _) => []

@@ -224,7 +224,7 @@ fn GroupRunner.step(edit self, op: Op, setting: ProofOnly<Setting>, rows: ProofO
     :jump_unless(a, comparison, b, target) => @branch(a, comparison, b, target, setting, rows)
     :leave(output) => @leave(output, setting, rows)
     :jump(_) | :repeat(_) | :call(_, _) => @jump(op, setting, rows)
-    :round(_, _, _, _) | :square_root(_, _, _, _) => fail Declined {}
+    :round(_, _, _, _) | :square_root(_, _, _, _) | :combine(_, _, _, _) => fail Declined {}
     :open_batch(_) | :next_row(_, _, _) => fail Declined {}
   }
 }

@@ -23,9 +23,14 @@ pub fn reads(op: Op) -> (Register, Register)? {
     :add(_, a, b) | :subtract(_, a, b) | :multiply(_, a, b) | :divide(_, a, b) => (a, b)
     :convert(_, a, b) | :jump_unless(a, _, b, _) => (a, b)
     :round(_, a, b, _) | :square_root(_, a, b, _) => (a, b)
-    :absolute(_, a) | :move(_, a) | :set(_, a) | :leave(a) => (a, a)
+    :absolute(_, a) | :combine(_, a, _, _) | :move(_, a) | :set(_, a) | :leave(a) => (a, a)
     :jump(_) | :repeat(_) | :open_batch(_) | :next_row(_, _, _) | :call(_, _) => none
   }
+}
+
+// Any more registers that it reads, from the first number up to the second.
+pub fn also_reads(op: Op) -> (Int, Int) {
+  if op is :combine(_, step, count, _) { (Int(step) + 1, Int(step) + 1 + count) } else { (0, 0) }
 }
 
 // What's written on the way to the next address, if the instruction can go on to it. A call gets
@@ -39,6 +44,7 @@ pub fn onward(op: Op) -> Writes? {
       | :convert(first, _, _)
       | :round(first, _, _, _)
       | :square_root(first, _, _, _)
+      | :combine(first, _, _, _)
       | :absolute(first, _)
       | :move(first, _)
       | :set(first, _)
@@ -88,6 +94,7 @@ pub spec fn Table.is_sound_at(self, code: [Op], at: Int) -> Bool {
   if not (0 <= at < min(code.size, Int(Address.max_value()))) { return false }
   op = code[at]
   (if reads(op) is some((a, b)) { @is_live(a, at) and @is_live(b, at) })
+    and (every register in also_reads(op).0..also_reads(op).1 { @is_live(register, at) })
     and (if onward(op) is some(writes) {
       at + 1 < code.size and @can_write(writes) and @allows(at, at + 1, writes)
     })
@@ -189,6 +196,8 @@ fn Check.is_safe(self, op: Op, at: Size, edges: [Edge]) -> Bool {
   claim if result { @is_checked(op, at) }
 
   if reads(op) is some((a, b)) and not (@finds_live(a, at) and @finds_live(b, at)) { return false }
+  (first, end) = also_reads(op)
+  if any register in first..end { not @finds_live(register, at) } { return false }
   if onward(op) is some(writes) and not (at + 1 < @end() and @can_write(writes)) { return false }
   to = away(op) else return true
   if to < @start { @can_call(at, to) } else { @can_jump(at, to, edges) }
@@ -255,7 +264,7 @@ fn Check.can_call(self, at: Size, entry: Address) -> Bool {
   true
 }
 
-fn Check.finds_live(self, register: Register, at: Size) -> Bool {
+fn Check.finds_live(self, register: Int, at: Size) -> Bool {
   claim if result { @table.is_live(register, at) }
 
   if @table.is_constant.get(register) == true { return true }

@@ -24,6 +24,9 @@ test is_accepted {
   [:next_row(2, 1, 3), :set(1, 2), :jump(0), :leave(2)], 1, 4 => false
   [:move(2, 1), :set(1, 2), :move(1, 0), :jump(1)], 1, 2      => false
   [:move(2, 1), :set(1, 2), :move(1, 0), :jump(1)], 1, 4      => true
+  [:move(2, 1), :combine(1, 0, 2, :up), :leave(1)], 1, 2      => true
+  [:move(1, 0), :combine(1, 0, 2, :up), :leave(1)], 0, 0      => false
+  [:move(2, 1), :combine(1, 0, 3, :up), :leave(1)], 1, 2      => false
   [:set(0, 1), :leave(0)], 0, 0                               => false
   [:move(2, 1)], 1, 1                                         => false
 }

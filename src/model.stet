@@ -122,6 +122,32 @@ pub spec fn square_root(value: Exact, step: Exact, direction: Direction) -> Exac
   root_of(value.size(), step, direction)
 }
 
+// In base units.
+pub spec fn sum_of_squares(values: [Exact]) -> Number {
+  claim result.top >= 0
+
+  last = values.last() else return arithmetic.zero()
+  earlier = sum_of_squares(values[..values.size - 1])
+  proof arithmetic.square_is_added(earlier, last.size())
+  earlier.plus(last.size().squared())
+}
+
+pub spec fn combine(values: [Exact], step: Exact, direction: Direction) -> Exact fails Problem {
+  opaque
+
+  if step.amount.top <= 0 { fail :step_not_positive }
+  wanted = step.unit.dimension
+  if wanted.is_reading() or values.any(value => value.unit.dimension.is_reading()) {
+    fail :reading_scaled
+  }
+
+  if values.find_where(value => value.unit.dimension != wanted) is some(i) {
+    fail :different_dimensions(values[i].unit.dimension, wanted)
+  }
+
+  root_of(sum_of_squares(values), step, direction)
+}
+
 pub proof fn conversion_is_undone(start: Exact, unit: Unit) {
   require start.amount.fits()
   claim if convert(start, unit) returns there { convert(there, start.unit) == start }

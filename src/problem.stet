@@ -21,6 +21,7 @@ pub type Problem =
   | wrong_argument_count(Size)
   // Holds the width of a row.
   | ragged_batch(Size)
+  | nothing_to_combine
   | out_of_scope
   | not_a_variable
   | unfinished_block
@@ -45,6 +46,7 @@ pub Problem is Shown {
       :already_defined => "a procedure already has that name"
       :wrong_argument_count(count) => "the procedure takes {count.with_noun("argument")}"
       :ragged_batch(width) => "the batch doesn't divide into rows of {width}"
+      :nothing_to_combine => "there has to be at least one value to combine"
       :out_of_scope => "an operand is used outside the closure that made it"
       :not_a_variable => "only a variable can be set"
       :unfinished_block => "the body of a branch or a loop failed while it was being defined"

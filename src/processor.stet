@@ -235,6 +235,11 @@ fn Processor.execute(edit self, entry: Address, batch: Rows, start: ProofOnly<St
         registers[to] = rounding.round(registers[a], registers[step], direction)
       :square_root(to, a, step, direction) =>
         registers[to] = rounding.square_root(registers[a], registers[step], direction)
+      :combine(to, step, count, direction) => {
+        values = registers[Int(step) + 1..][..count]
+        prove exactly(values) == before.values(step + 1, count)
+        registers[to] = rounding.combine(values, registers[step], direction)
+      }
       :move(to, a) | :set(to, a) => registers[to] = registers[a]
       :jump(target) => next = target
       :jump_unless(a, comparison, b, target) => {

@@ -2,10 +2,11 @@
 // of steps, and rounds that once. So nothing but the rounded amount has to fit.
 import ./arithmetic { Number }
 import ./direction { Direction }
+import ./fraction
 import ./model
 import ./problem { Problem }
 import ./ratio { Ratio }
-import ./value { Value }
+import ./value { Value, exactly }
 import ./whole { Whole }
 import ./wide { Wide }
 
@@ -39,6 +40,30 @@ pub fn square_root(value: Value, step: Value, direction: Direction) -> Value {
   if value.amount.top < 0 { fail Problem.negative_root }
   proof model.size_has_sign(value.exact())
   root_of(size_of(value), step, direction)
+}
+
+// The square root of the sum of their squares.
+pub fn combine(values: [Value], step: Value, direction: Direction) -> Value {
+  spec expected = model.combine(exactly(values), step.exact(), direction)
+  claim if expected succeeds { succeeds and result.exact() == expected }
+  claim if expected fails problem { fails problem }
+
+  check_step(step.amount)
+  wanted = step.unit.dimension
+  if wanted.is_reading() or values.any(value => value.unit.dimension.is_reading()) {
+    fail Problem.reading_scaled
+  }
+
+  var sum = Wide.of(fraction.zero.ratio())
+  for i, value in values {
+    invariant every j in 0..i { values[j].unit.dimension == wanted }
+    invariant sum.number() == model.sum_of_squares(exactly(values)[..i])
+
+    value.unit.dimension.check_same(wanted)
+    sum = sum.with_term(size_of(value).squared())
+  }
+
+  root_of(sum, step, direction)
 }
 
 // The square is in base units.

@@ -45,6 +45,15 @@ pub spec fn item(items: [Exact], index: Int) -> Exact { items.get(index) else mo
 
 pub spec fn State.get(self, register: Int) -> Exact { item(@registers, register) }
 
+// What's in that many registers, from `first` on.
+pub spec fn State.values(self, first: Int, count: Size) -> [Exact] {
+  opaque
+
+  claim result.size == count and every i in 0..count { result[i] == @get(first + i) }
+
+  range_list(0, count).map(i => @get(first + i))
+}
+
 pub spec fn State.with_value(self, register: Register, value: Exact) -> State {
   if register >= @registers.size { return self }
   State { ..self, registers: @registers.with_item_at(register, value) }
@@ -122,6 +131,8 @@ pub spec fn Program.perform(self, op: Op, state: State) -> State fails Problem {
       on.with_value(to, model.round(state.get(a), state.get(step), direction))
     :square_root(to, a, step, direction) =>
       on.with_value(to, model.square_root(state.get(a), state.get(step), direction))
+    :combine(to, step, count, direction) =>
+      on.with_value(to, model.combine(state.values(step + 1, count), state.get(step), direction))
     :move(to, a) | :set(to, a) => on.with_value(to, state.get(a))
     :jump(target) => State { ..state, next: target }
     :jump_unless(a, comparison, b, target) => {

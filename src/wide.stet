@@ -31,6 +31,20 @@ pub inline fn Wide.plus(self, other: Wide) -> Wide {
   }
 }
 
+// Like `plus`, for a running total. That soon has a denominator that those of its terms divide, and
+// keeping it stops it from growing with each term.
+pub fn Wide.with_term(self, term: Wide) -> Wide {
+  claim result.number() == @number().plus(term.number())
+
+  multiple = @bottom.divided(term.bottom, :down)
+  if not multiple.times(term.bottom).equals(@bottom) { return @plus(term) }
+  top = @top.plus(term.top.times(multiple))
+  spec (a, b, c, d) = (@top.value(), @bottom.value(), term.top.value(), term.bottom.value())
+  proof arithmetic.sum_of_quotients(a, b, c, d)
+  proof arithmetic.equal_quotients(top.value(), b, a * d + c * b, b * d)
+  Wide { top, bottom: @bottom }
+}
+
 pub inline fn Wide.times(self, other: Wide) -> Wide {
   claim result.number() == @number().times(other.number())
 

@@ -1,7 +1,7 @@
 // Procedures that a program generates, such as a long calibration table, can be very large. Each
 // test here would run out of steps if the work grew with the square of the size.
 import gauge { Builder, Fault, Fraction, Machine, Operand, PackedBatch, Quantity }
-import gauge/units { number }
+import gauge/units { number, percent }
 
 fn q(amount: Int) -> Quantity { Quantity(Fraction(amount), number) }
 
@@ -125,4 +125,15 @@ test "no kind of run pays for them, whatever its batch" {
       }
     }
   }
+}
+
+test "a great many values may be combined, in a mix of units" {
+  var machine = Machine()
+  machine.define("main", (edit f) => {
+    (x, y) = (f.input(), f.input())
+    f.combine(List.filled_by(size, i => [x, y][i % 2]), q(1), :nearest)
+  })
+
+  (x, y) = (Quantity(Fraction(1, 3), number), Quantity(Fraction(1000, 7), percent))
+  expect machine.run("main", [x, y], number) == Fraction(328)
 }

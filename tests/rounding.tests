@@ -4,8 +4,8 @@ import gauge {
   Builder, Direction, Fault, Fraction, Machine, Operand, PackedBatch, Problem, Quantity, Unit,
 }
 import gauge/units {
-  celsius, delta_celsius, fahrenheit, inch, kelvin, meter, microinch, micrometer, millimeter,
-  nanometer, number,
+  delta_fahrenheit, kilogram, ppm_per_fahrenheit, celsius, delta_celsius, fahrenheit, inch, kelvin,
+  meter, microinch, micrometer, millimeter, nanometer, number,
 }
 
 const directions: List<Direction> = [:nearest, :up, :down]
@@ -169,6 +169,58 @@ test "each row of a batch has its root, or the first negative one is reported" {
   expect machine.run_packed_rows("root", PackedBatch.of(rows), millimeter) fails Fault {
     problem: :negative_root,
     row: 700,
+    ..,
+  }
+}
+
+// Combining uncertainties.
+
+fn combined(values: [Quantity], step: Quantity) -> List<Fraction> {
+  directions.map(
+    direction => run(values, step, (edit f, inputs) => f.combine(inputs, step, direction))
+  )
+}
+
+test "uncertainties combine in quadrature, whatever their signs" {
+  step = q("0.1", microinch)
+  expect combined([q("3", microinch), q("-4", microinch)], step) == amounts("5 5 5")
+  expect combined([q("-0.25", microinch)], step) == amounts("0.2 0.3 0.2")
+}
+
+test "they may differ in unit" {
+  step = q("1", nanometer)
+  values = [
+    q("12", nanometer),
+    q("0.5", microinch),
+    q("4", inch),
+    q("6.4", ppm_per_fahrenheit),
+    q("0.04", delta_fahrenheit),
+  ]
+
+  found = directions.map(direction => run(values, step, (edit f, x) => {
+    f.combine([x[0], x[1], f.multiply(f.multiply(x[2], x[3]), x[4])], step, direction)
+  }))
+
+  expect found == amounts("31 32 31")
+}
+
+test "a term that's far too small to show still takes an uncertainty up a step" {
+  expect combined([q("5", meter), q("1e-18", nanometer)], q("1", meter)) == amounts("5 6 5")
+}
+
+test "each has to have the step's dimension, and none may be a reading" {
+  (length, mass, step) = (q("12", nanometer), q("1", kilogram), q("1", nanometer))
+  expect combined([length, mass], step) fails :different_dimensions(_, _)
+  expect combined([mass, mass], step) fails :different_dimensions(_, _)
+  expect combined([q("20", celsius)], q("0.1", each(delta_celsius, celsius))) fails :reading_scaled
+  expect combined([q("20", delta_celsius)], q("0.1", celsius)) fails :reading_scaled
+  expect combined([mass, q("20", celsius)], step) fails :reading_scaled
+}
+
+test "no values, or no step, is refused when the procedure is defined" {
+  expect combined([], q("1", nanometer)) fails Fault { problem: :nothing_to_combine, .. }
+  expect combined([q("1", meter)], q(each("0", "-1"), meter)) fails Fault {
+    problem: :step_not_positive,
     ..,
   }
 }

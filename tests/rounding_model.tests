@@ -112,6 +112,24 @@ fn compare_roots(seed: Int) -> Outcome {
 
 test "a root is the multiple that its direction picks" (seed: u32) { _ = compare_roots(seed) }
 
+fn compare_combinations(seed: Int) -> Outcome {
+  var source = Source(seed), sum = exact.of(0)
+  values =
+    List.filled_by(1 + seed / 2 % 4, _ => Quantity(source.signed(), source.unit(units.meter)))
+  (step, direction) = (Quantity(source.positive(), source.unit(units.meter)), source.direction())
+  for value in values { sum = sum.plus(size_of(value).times(size_of(value))) }
+  expected = picked_root(sum, step, direction)
+  expect outcome(() => {
+    run(values, step.unit(), (edit f) => f.combine(values.map(_ => f.input()), step, direction))
+  }) == expected
+
+  expected
+}
+
+test "a combination is the multiple that its direction picks" (seed: u32) {
+  _ = compare_combinations(seed)
+}
+
 fn expect_both_outcomes(compare: fn(Int) -> Outcome fails Problem) {
   overflows = List.filled_by(60, seed => compare(seed)).count(found => found == :overflow)
   expect 0 < overflows < 20
@@ -120,4 +138,5 @@ fn expect_both_outcomes(compare: fn(Int) -> Outcome fails Problem) {
 test "most of those have an answer, and some overflow" {
   expect_both_outcomes(compare_rounding)
   expect_both_outcomes(compare_roots)
+  expect_both_outcomes(compare_combinations)
 }
