@@ -3,6 +3,7 @@
 import random { Rng }
 import ../units
 import ./builder { Builder, Operand }
+import ./direction { Direction }
 import ./fraction { Fraction }
 import ./machine { Machine }
 import ./packed { PackedBatch }
@@ -82,11 +83,11 @@ fn any_batch(edit rng: Rng) -> List<Quantity> {
 // Random procedures.
 
 // The operands of each kind that are in scope, and a variable of each.
-data Scope { operands: List<List<Operand>>, variables: List<Operand> }
+data Scope { operands: List<List<Operand>>, variables: List<Operand>, may_round: Bool }
 
-fn Scope.new(edit f: Builder, row: [Operand]) -> Scope {
+fn Scope.new(edit f: Builder, row: [Operand], may_round: Bool) -> Scope {
   variables = row.map(operand => f.variable(operand))
-  Scope { operands: List.filled_by(4, kind => [row[kind], variables[kind]]), variables }
+  Scope { operands: List.filled_by(4, kind => [row[kind], variables[kind]]), variables, may_round }
 }
 
 fn Scope.any(self, edit f: Builder, edit rng: Rng, kind: Int) -> Operand {
@@ -135,9 +136,22 @@ fn Scope.calculate(edit self, edit f: Builder, edit rng: Rng) {
   })
 }
 
+// No group runs these, so the rows that reach one have to be left over.
+fn Scope.round(edit self, edit f: Builder, edit rng: Rng, kind: Int) {
+  (a, direction) = (@any(edit f, edit rng, kind), pick(edit rng, Direction.all))
+  step =
+    Quantity(Fraction(1 + rng.below(5), pick(edit rng, [1, 3, 100])), pick(edit rng, kinds[kind]))
+  @operands[kind].push(match rng.below(if kind == reading { 1 } else { 3 }) {
+    0 => f.round(a, step, direction)
+    1 => f.square_root(f.multiply(a, a), step, direction)
+    else => f.combine([a, @any(edit f, edit rng, kind)], step, direction)
+  })
+}
+
 fn Scope.add_steps(edit self, edit f: Builder, edit rng: Rng, depth: Int) {
   for _ in 0..1 + rng.below(3) {
     kind = rng.below(4)
+    if @may_round and rng.below(4) == 0 { @round(edit f, edit rng, kind) }
     match rng.below(if depth == 0 { 6 } else { 10 }) {
       0..=3 => @calculate(edit f, edit rng)
       4 | 5 => f.set(@variables[kind], @any(edit f, edit rng, kind))
@@ -189,19 +203,26 @@ fn machine_for(
   machine
 }
 
-fn formula(edit f: Builder, edit rng: Rng, kind: Int) -> Operand {
-  var scope = Scope(edit f, List.filled_by(4, _ => f.input()))
+fn formula(edit f: Builder, edit rng: Rng, kind: Int, may_round: Bool) -> Operand {
+  var scope = Scope(edit f, List.filled_by(4, _ => f.input()), may_round)
   for _ in 0..2 { scope.add_steps(edit f, edit rng, 2) }
   scope.any(edit f, edit rng, kind)
 }
 
-fn compare_row_results(seed: Int) -> Outcome {
+fn compare_row_results(seed: Int, may_round: Bool = false) -> Outcome {
   var rng = random.new(seed + 1)
   (kind, batch, sizes) = (rng.below(4), any_batch(edit rng), any_sizes(edit rng))
   unit = pick(edit rng, kinds[kind])
-  var plain =
-    machine_for(seed, plainly, (edit f, edit choices) => formula(edit f, edit choices, kind))
-  var fast = machine_for(seed, sizes, (edit f, edit choices) => formula(edit f, edit choices, kind))
+  var plain = machine_for(
+    seed,
+    plainly,
+    (edit f, edit choices) => formula(edit f, edit choices, kind, may_round),
+  )
+  var fast = machine_for(
+    seed,
+    sizes,
+    (edit f, edit choices) => formula(edit f, edit choices, kind, may_round),
+  )
   expected = outcome(() => plain.run_rows("main", batch, unit))
   expect outcome(() => fast.run_rows("main", batch, unit)) == expected
   expect outcome(() => fast.run_packed_rows("main", PackedBatch.of(batch), unit)) == expected
@@ -220,10 +241,16 @@ test "most of those runs have results, and many of the rest fail well into their
 
 // A loop that carries a few variables, most of which are totals or limits. `shown` says which of
 // them is the result.
-fn summary(edit f: Builder, edit rng: Rng, carried_kinds: [Int], shown: Int) -> Operand {
+fn summary(
+  edit f: Builder,
+  edit rng: Rng,
+  carried_kinds: [Int],
+  shown: Int,
+  may_round: Bool,
+) -> Operand {
   variables = carried_kinds.map(kind => f.variable(f.constant(any_quantity(edit rng, kind))))
   f.for_each_row(4, (edit pass, row) => {
-    var scope = Scope(edit pass, row)
+    var scope = Scope(edit pass, row, may_round)
     scope.add_steps(edit pass, edit rng, rng.below(2))
     for i, kind in carried_kinds {
       if rng.below(3) == 0 {
@@ -258,7 +285,7 @@ fn Scope.update(self, edit f: Builder, edit rng: Rng, variable: Operand, kind: I
   }
 }
 
-fn compare_summaries(seed: Int) -> Outcome {
+fn compare_summaries(seed: Int, may_round: Bool = false) -> Outcome {
   var rng = random.new(seed + 1)
   (batch, sizes) = (any_batch(edit rng), any_sizes(edit rng))
   carried_kinds = List.filled_by(1 + rng.below(3), _ => rng.below(4))
@@ -266,7 +293,7 @@ fn compare_summaries(seed: Int) -> Outcome {
   unit = pick(edit rng, kinds[carried_kinds[shown]])
   var machines = [plainly, sizes].map(its_sizes => {
     machine_for(seed, its_sizes, (edit f, edit choices) => {
-      summary(edit f, edit choices, carried_kinds, shown)
+      summary(edit f, edit choices, carried_kinds, shown, may_round)
     })
   })
 
@@ -285,6 +312,17 @@ test "most of those loops have results, and many of the rest fail well into thei
   outcomes = List.filled_by(150, seed => compare_summaries(seed))
   expect outcomes.count(found => found is :results(_)) > 150 / 3
   expect outcomes.count(found => found is :fault(fault) and (fault.row else 0) > 5) > 150 / 10
+}
+
+test "both hold for procedures that round, take roots and combine" (seed: u32) {
+  _ = compare_row_results(seed, may_round: true)
+  _ = compare_summaries(seed, may_round: true)
+}
+
+test "many of those have results too" {
+  outcomes = List.filled_by(75, seed => compare_row_results(seed, may_round: true))
+    + List.filled_by(75, seed => compare_summaries(seed, may_round: true))
+  expect outcomes.count(found => found is :results(_)) > 150 / 3
 }
 
 test "a row that would never end isn't waited for, if an earlier one fails" {

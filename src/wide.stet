@@ -33,7 +33,7 @@ pub inline fn Wide.plus(self, other: Wide) -> Wide {
 
 // Like `plus`, for a running total. That soon has a denominator that those of its terms divide, and
 // keeping it stops it from growing with each term.
-pub fn Wide.with_term(self, term: Wide) -> Wide {
+pub fn Wide.with_term(take self, term: Wide) -> Wide {
   claim result.number() == @number().plus(term.number())
 
   multiple = @bottom.divided(term.bottom, :down)
