@@ -1,6 +1,6 @@
 import system { FakeLog, FakeStdout }
 
-test "the demo prints exact results and both refusals" {
+test "the demo prints exact results, both refusals and a certificate's figures" {
   var stdout = FakeStdout.new()
   code = with Console = edit stdout, Log = FakeLog.new() { main() }
   expect code == 0
@@ -10,5 +10,8 @@ test "the demo prints exact results and both refusals" {
     "worst error: 107952921/500000 nm",
     `refused in "sum": the dimensions differ: length and temperature reading`,
     `refused in "sum": two readings can't be added`,
+    "mean: 100000009.269 nm",
+    "standard deviation: 26.0 nm",
+    "combined uncertainty: 0.032 µm",
   ]
 }
