@@ -76,6 +76,13 @@ pub spec fn Table.is_live(self, register: Int, at: Int) -> Bool {
   @is_fixed(register) or any span in @spans { span.register == register and span.has(at) }
 }
 
+spec fn Table.are_live(self, registers: (Int, Int), at: Int) -> Bool {
+  (first, end) = registers
+  0 <= first
+    and end - 1 <= Register.max_value()
+    and every register in first..end { @is_live(register, at) }
+}
+
 pub spec fn Table.can_write(self, writes: Writes) -> Bool {
   every register in Int(writes.first)..writes.first + writes.count {
     @is_constant.get(register) == false
@@ -94,7 +101,7 @@ pub spec fn Table.is_sound_at(self, code: [Op], at: Int) -> Bool {
   if not (0 <= at < min(code.size, Int(Address.max_value()))) { return false }
   op = code[at]
   (if reads(op) is some((a, b)) { @is_live(a, at) and @is_live(b, at) })
-    and (every register in also_reads(op).0..also_reads(op).1 { @is_live(register, at) })
+    and @are_live(also_reads(op), at)
     and (if onward(op) is some(writes) {
       at + 1 < code.size and @can_write(writes) and @allows(at, at + 1, writes)
     })
@@ -197,7 +204,8 @@ fn Check.is_safe(self, op: Op, at: Size, edges: [Edge]) -> Bool {
 
   if reads(op) is some((a, b)) and not (@finds_live(a, at) and @finds_live(b, at)) { return false }
   (first, end) = also_reads(op)
-  if any register in first..end { not @finds_live(register, at) } { return false }
+  if end - 1 > Register.max_value() { return false }
+  if any register in first..end { not @finds_live(Register(register), at) } { return false }
   if onward(op) is some(writes) and not (at + 1 < @end() and @can_write(writes)) { return false }
   to = away(op) else return true
   if to < @start { @can_call(at, to) } else { @can_jump(at, to, edges) }
@@ -264,7 +272,7 @@ fn Check.can_call(self, at: Size, entry: Address) -> Bool {
   true
 }
 
-fn Check.finds_live(self, register: Int, at: Size) -> Bool {
+fn Check.finds_live(self, register: Register, at: Size) -> Bool {
   claim if result { @table.is_live(register, at) }
 
   if @table.is_constant.get(register) == true { return true }

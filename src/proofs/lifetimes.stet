@@ -33,7 +33,7 @@ spec fn Check.is_checked(self, op: Op, at: Int) -> Bool {
   opaque
 
   (if reads(op) is some((a, b)) { @table.is_live(a, at) and @table.is_live(b, at) })
-    and (every register in also_reads(op).0..also_reads(op).1 { @table.is_live(register, at) })
+    and @table.are_live(also_reads(op), at)
     and (if onward(op) is some(writes) {
       at + 1 < @start + @code.size and @table.can_write(writes)
     })

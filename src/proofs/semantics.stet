@@ -27,6 +27,13 @@ proof fn step_keeps_likeness(program: Program, a: State, b: State, table: Table)
   if a.status is :running and program.code.get(a.next) is some(op) {
     prove table.is_sound_at(program.code, a.next)
     prove if lifetimes.reads(op) is some((x, y)) { a.get(x) == b.get(x) and a.get(y) == b.get(y) }
+    if op is :combine(_, step, count, _) {
+      prove every i in 0..count {
+        a.get(Register(step + 1 + i)) == b.get(Register(step + 1 + i))
+      }
+
+      prove a.values(step + 1, count) == b.values(step + 1, count)
+    }
   }
 }
 
