@@ -340,3 +340,52 @@ pub proof fn terms_add_up(total: Number, a: Int, b: Int, bottom: Int) {
     q * bottom * bottom,
   )
 }
+
+pub proof fn quotient_is_undone(a: Number, b: Number) {
+  require b.top > 0
+  claim a.over(b).times(b) == a
+
+  positive_quotient(a, b)
+  in_lowest_terms(a)
+  in_lowest_terms(b)
+  product_of_quotients(a.top * b.bottom, a.bottom * b.top, b.top, b.bottom)
+  equal_quotients(a.top * b.bottom * b.top, a.bottom * b.top * b.bottom, a.top, a.bottom)
+}
+
+pub proof fn order_of_multiple(count: Int, step: Number, a: Number) {
+  require step.top > 0
+
+  spec steps = a.over(step)
+  claim Number.of(count, 1).times(step).order(a) == sign(count * steps.bottom - steps.top)
+
+  quotient_is_undone(a, step)
+  products_keep_order(Number.of(count, 1), steps, step)
+  in_lowest_terms(steps)
+  order_of_quotients(count, 1, steps.top, steps.bottom)
+}
+
+pub proof fn square_of_multiple(count: Int, a: Number, b: Number) {
+  claim Number.of(count, 1).times(a).times(b).squared()
+    == Number.of(count * count, 1).times(a.times(b).squared())
+
+  (p, q) = (a.top * b.top, a.bottom * b.bottom)
+  in_lowest_terms(a)
+  in_lowest_terms(b)
+  product_of_quotients(count, 1, a.top, a.bottom)
+  product_of_quotients(count * a.top, a.bottom, b.top, b.bottom)
+  product_of_quotients(a.top, a.bottom, b.top, b.bottom)
+  product_of_quotients(count * p, q, count * p, q)
+  product_of_quotients(p, q, p, q)
+  product_of_quotients(count * count, 1, p * p, q * q)
+}
+
+pub proof fn sum_is_no_less(a: Number, b: Number) {
+  require a.top >= 0, b.top >= 0
+  claim a.plus(b).order(a) >= 0 and a.plus(b).order(b) >= 0
+
+  (p, q) = (a.top * b.bottom + b.top * a.bottom, a.bottom * b.bottom)
+  in_lowest_terms(a)
+  in_lowest_terms(b)
+  order_of_quotients(p, q, a.top, a.bottom)
+  order_of_quotients(p, q, b.top, b.bottom)
+}
