@@ -217,6 +217,7 @@ pub fn Builder.combine(
     == (operands.size > 0
       and operands.all(operand => (old self).can_use(operand))
       and step.ratio().top > 0)
+  claim if succeeds { @can_use(result) }
 
   if operands.is_empty() { fail @fault(:nothing_to_combine) }
   sources = operands.map(operand => @register(operand))
