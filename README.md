@@ -28,17 +28,19 @@ fn main() {
 }
 ```
 
-demo/main.stet goes on to a loop, a branch and a call. Build it with `stet build demo/main.stet -o tmp/demo`, and run `tmp/demo`.
+demo/main.stet goes on to a loop, a branch and a call, and to a certificate's mean, standard deviation and uncertainty. Build it with `stet build demo/main.stet -o tmp/demo`, and run `tmp/demo`.
 
 ## The calls
 
 | To | Call |
 |-|-|
 | Make a number | `Fraction(5, 9)`, or `Fraction.parse` of `"25.4"`, `"1.15e-5"` or `"5/9"` |
+| Write a decimal | `fraction.decimal(places)`, which gives `"2.300"` for 23/10 and 3. It never rounds, and fails with `inexact_decimal` if it would have to |
 | Define a unit | Start from one in `gauge/units` or from `Unit.base(:current)`, and use `scaled`, `times` and `per`. `readings(offset)` makes a scale with its own zero, such as Celsius, and `difference()` undoes that |
 | Make or convert a quantity | `Quantity(amount, unit)`, `Quantity.parse(text, unit)`, `quantity.to(unit)`. `amount()` and `unit()` take one apart |
 | Define a procedure | `machine.define(name, (edit f) => …)`. The closure returns the result |
 | Calculate in it | `f.input`, `constant`, `add`, `subtract`, `multiply`, `divide`, `absolute`, `convert` |
+| Round, take a root or combine uncertainties | `f.round(x, step, direction)`, `f.square_root(x, step, direction)`, `f.combine([x, y], step, direction)`. Outside a procedure, `quantity.round(step, direction)` |
 | Branch, loop and reuse | `f.variable`, `set`, `when`, `when_else`, `repeat_while`, `for_each_row`, `call` |
 | Run it once | `machine.run(name, arguments, unit)`. A fourth argument is the batch that `for_each_row` goes through |
 | Run it on each row of a batch | `machine.run_rows(name, rows, unit)` |
@@ -46,17 +48,42 @@ demo/main.stet goes on to a loop, a branch and a call. Build it with `stet build
 
 A definition that's refused, or a run that has no answer, fails with a `Fault`, which gives the problem, the procedure and the batch's row. `Machine(max_passes: n)` stops a `repeat_while` that never ends.
 
-**Long batches.** Hold one in a `PackedBatch`. An instrument's reading takes 8 bytes there and 56 in a list, and the answers are the same. Either kind of batch is spread over all the cores, unless `STET_CORES` says otherwise.
+**Long batches.** Hold one in a `PackedBatch`. An instrument's reading takes 8 bytes there and 56 in a list, and the answers are the same. Either kind of batch is spread over all the cores, unless `STET_CORES` says otherwise. Rows that are rounded, or that reach a root or a combination, run on one.
 
-**Readings.** `celsius`, `fahrenheit` and `kelvin` are readings, and `delta_celsius` and the like are differences. A reading minus a reading is a difference, and a reading plus or minus a difference is a reading. Two readings can be compared. Anything else is refused, so to average readings, average how far each is from one of them.
+**Readings.** `celsius`, `fahrenheit` and `kelvin` are readings, and `delta_celsius` and the like are differences. A reading minus a reading is a difference, and a reading plus or minus a difference is a reading. Two readings can be compared, and one can be rounded. Anything else is refused, so to average readings, average how far each is from one of them.
 
-**Overflow.** A numerator and a denominator each have 63 bits, and exponents run from -64 to 63. That goes for every step's result, every converted operand, every unit's scale and every conversion factor. Sums of quotients with many different divisors get there quickly. So do products of tiny units, such as nm³, unless you `convert` along the way.
+**Rounding.** Nothing is rounded unless you ask. A step is a quantity above zero, such as `Quantity.parse("0.005", millimeter)`, and the result is a whole multiple of it, in its unit. The direction is `:up` (towards plus infinity), `:down` (towards minus infinity) or `:nearest`, where a tie goes to the even multiple.
+
+- `round` takes a value of the step's dimension. A reading takes a step on a scale of readings, such as 0.1 °C, and is counted from that scale's zero.
+- `square_root` takes a value whose dimension is the square of the step's, in any unit. A negative one fails with `negative_root`.
+- `combine` gives the square root of the sum of the squares of one or more values, each of the step's dimension. Neither it nor `square_root` takes a reading.
+
+All three round the true answer, once, and overflow only if the rounded amount doesn't fit.
+
+**Where to round.** Round each row straight after dividing it, and before adding it to a total. Each quotient has a denominator of its own, so even five corrected lengths overflow their sum, but multiples of one step share theirs. Choose a step well below what the certificate shows, and start the total at zero in the step's unit. Round the mean too, before you subtract it from each row and square that.
+
+```stet
+step = Quantity.parse("0.001", nanometer)
+total = f.variable(f.constant(Quantity.parse("0", nanometer)))
+f.for_each_row(2, (edit pass, row) => {
+  length = pass.round(pass.call("at 20", row), step, :nearest)
+  pass.set(total, pass.add(total, length))
+})
+
+f.round(f.divide(total, count), step, :nearest)
+```
+
+That total has room for about 90 million lengths of 100 mm. For more, take a coarser step, or add up how far each is from the nominal length.
+
+**Convert microinches before you square them** with `f.multiply`, as by `f.convert(x, nanometer)`. A square microinch is too small a unit to fit, so even 3 µin × 3 µin overflows. `combine` needs no such help.
+
+**Overflow.** A numerator and a denominator each have 63 bits, and exponents run from -64 to 63. That goes for every result and every unit's scale. Outside the three calculations that round, it goes for every converted operand and conversion factor too. Sums of quotients with many different divisors get there quickly. So do products of tiny units, such as nm³, unless you `convert` along the way.
 
 ## How it works
 
-A value is a fraction, an exact scale, and one word that has eight exponents and a bit for "reading". It stays in the unit that it came in. An addition checks both words in one comparison, and a multiplication adds all the exponents at once. Each instruction remembers its last conversion factor, and `machine.factors_computed()` counts the times that one had to be worked out. Fractions are reduced only when they'd overflow otherwise, and on the way out.
+A value is a fraction, an exact scale, and one word that has eight exponents and a bit for "reading". It stays in the unit that it came in. An addition checks both words in one comparison, and a multiplication adds all the exponents at once. Each instruction remembers its last conversion factor, and `machine.factors_computed()` counts the times that one had to be worked out. Fractions are reduced only when they'd overflow otherwise, and on the way out. The calculations that round work in fractions of any size, which take no memory of their own while they fit in 128 bits.
 
-A batch of 64 rows or more is sorted into groups that share their units and denominators. (A machine with over 4,000 operands needs a row for every 64 of them.) Each instruction then runs once for a whole group, on columns of whole numbers, after their bounds have shown that no row can overflow. A loop over the batch adds whole stretches of rows to its totals at once. Any other row runs by itself, in its turn, so results and faults are those of running every row that way. That's the case for a row that fails, comes near the limits, sets a new worst error, or has a numerator of over 47 bits. It's also the case for a loop's rows that reach another loop, and for all the rows of a loop that calculates with what an earlier row left behind, other than to add to it or compare with it.
+A batch of 64 rows or more is sorted into groups that share their units and denominators. (A machine with over 4,000 operands needs a row for every 64 of them.) Each instruction then runs once for a whole group, on columns of whole numbers, after their bounds have shown that no row can overflow. A loop over the batch adds whole stretches of rows to its totals at once. Any other row runs by itself, in its turn, so results and faults are those of running every row that way. That's the case for a row that fails, comes near the limits, sets a new worst error, reaches `round`, `square_root` or `combine`, or has a numerator of over 47 bits. It's also the case for a loop's rows that reach another loop, and for all the rows of a loop that calculates with what an earlier row left behind, other than to add to it or compare with it.
 
 ## Speed
 
@@ -68,6 +95,8 @@ bench/archive.stet makes two million rows of quantities from text, corrects them
 | A list | 0.39 s | 0.79 s | 416 MB |
 
 Reading the text, which the caller does on one core, is the largest part. bench/main.stet times a simpler batch.
+
+bench/certificate.stet corrects, rounds and sums a million rows, in millimeters and inches by turns, in about 0.25 s. `combine` takes time in proportion to its values if they have only a few different denominators, and to the square of their number if each has its own.
 
 ## What's proved
 
@@ -86,14 +115,21 @@ Reading the text, which the caller does on one core, is the largest part. bench/
 - An addition, subtraction, comparison or conversion that makes sense is refused only for overflow.
 - A fraction overflows only if it doesn't fit in lowest terms. src/model.stet says which fractions have to fit: a step's result, its scale, its conversion factor, and each stage of converting an operand.
 
+**Rounding is right,** in `f.round`, `f.square_root`, `f.combine` and `Quantity.round`:
+
+- The result is exactly the multiple of the step that its direction picks for the true answer, and it overflows only if that multiple doesn't fit.
+- In base units, rounding up never gives less than the true answer, and rounding down never gives more. An answer that's already a multiple stays as it is. These are in src/rounding_laws.stet.
+- A value is only rounded to a step of its own dimension, a reading only to a reading, and a difference only to a difference. A root's value has the square of its step's dimension, and a combination's values all have their step's. Neither of those takes a reading.
+
 **Numbers, units and batches:**
 
 - Every `Fraction` is in lowest terms.
 - If a quantity converts to another unit, then it converts back, and `amount()` is the original fraction.
 - A number's text is read exactly or refused. It's never refused if it's well formed, fits, and has at most 127 bits above and below the line as it's written.
+- A decimal's text means exactly its fraction, and has the places that were asked for. It's refused only if the fraction isn't exact at that many.
 - `scaled`, `times`, `per`, `readings` and `difference` give exactly the right scale, offset and dimension. Each unit in `gauge/units` has the size that's written out a second time at the end of that file.
 - A `PackedBatch` gives back each amount and unit that it was given.
-- `f.add`, `subtract`, `multiply`, `divide`, `absolute`, `convert`, `variable` and `set` each add one instruction, with the operands that they were given. They're refused only for an operand that's out of scope, or for setting what isn't a variable. A definition that fails leaves the machine unchanged.
+- `f.add`, `subtract`, `multiply`, `divide`, `absolute`, `convert`, `variable` and `set` each add one instruction, with the operands that they were given. They're refused only for an operand that's out of scope, or for setting what isn't a variable. `f.round` and `square_root` do the same with their step and direction, and also refuse a step that isn't above zero. `f.combine` refuses just those things, and an empty list. A definition that fails leaves the machine unchanged.
 
 **Where the proofs stop.** They start from a procedure's instructions, and not from the calls that defined it. They cover the calls that return, so they don't rule out a panic or a hang. They take the standard library's claims as given, including those about threads, and take it that the helpers which a claim calls return.
 
@@ -101,11 +137,12 @@ Reading the text, which the caller does on one core, is the largest part. bench/
 
 - Each `define` checks that the procedure writes a register before it reads it, and panics if not. The proof about earlier runs rests on this check, which is itself proved.
 - In a group, floats guess the divisor that puts a quotient in lowest terms. Each guess is checked in whole numbers, and a row with a wrong one is reduced by itself.
+- The square root of a whole number of over 63 bits comes from the standard library, which doesn't prove it. Each is checked by squaring, and a wrong one would panic.
 - Indexes and integer arithmetic that the compiler can't prove safe.
 
 ## What's only tested
 
-- That `f.input`, `when`, `when_else`, `repeat_while`, `for_each_row` and `call` are compiled to the right instructions, that `define` stores these under the right name and they pass its check, and that a new definition doesn't change an earlier one's answers. Random procedures are compared with a walk over the calls that defined them, and with a model that has fractions of any size, and that says exactly which runs overflow.
+- That `f.input`, `combine`, `when`, `when_else`, `repeat_while`, `for_each_row` and `call` are compiled to the right instructions, that `define` stores these under the right name and they pass its check, and that a new definition doesn't change an earlier one's answers. Random procedures are compared with a walk over the calls that defined them, and with a model that has fractions of any size, and that says exactly which runs overflow. The calculations that round have a model of their own, which searches for the multiple.
 - Which operands are in scope, and that one from another definition isn't.
 - Which `Problem` names a refusal over dimensions, readings or exponents, since the plain machine shares the code that picks it. That it's refused is proved.
 - That a run doesn't panic or hang. Random procedures and batches are run both in groups and a row at a time.
@@ -113,4 +150,4 @@ Reading the text, which the caller does on one core, is the largest part. bench/
 - That defining a procedure takes time in proportion to its size, unless its blocks nest deeply, and that a short run doesn't pay for the machine's other procedures.
 - Which procedure a fault names, and the faults for a wrong name, a wrong number of arguments, or half a row in `run_rows`.
 - What happens to a number that needs more than 127 bits as it's written, other than that it's never read wrongly.
-- How fractions and faults are printed.
+- How fractions and faults are printed, and a decimal's layout: a digit before the point, no point for 0 places, and no sign unless it's below zero.

@@ -2,7 +2,8 @@
 //
 // The code for one row and the code for a group are both proved against this. It has no memory, so
 // an answer depends on the operands alone. Each `held` is a number that has to fit in 63 bits, and
-// nothing else overflows. The claims in value.stet say what these steps come to in base units.
+// nothing else overflows. The claims in value.stet and rounding_laws.stet say what these steps come
+// to in base units.
 import ./arithmetic { Number }
 import ./dimension
 import ./direction { Direction }
