@@ -93,8 +93,6 @@ pub proof fn small_terms_fit(a: Int, b: Int) {
 pub proof fn long_top_overflows(a: Int, b: Int) {
   require 0 < b < 1 << 63
   claim if a.abs() >= 1 << 126 { not Number.of(a, b).fits() }
-
-  lowest_terms(a, b)
 }
 
 proof fn is_unique(a: Number, b: Number) {
@@ -184,10 +182,6 @@ pub proof fn signs_multiply(a: Number, b: Number) {
 pub proof fn square_is_added(total: Number, a: Number) {
   require total.top >= 0
   claim total.plus(a.squared()).top >= 0
-
-  square = a.squared()
-  signs_multiply(a, a)
-  lowest_terms(total.top * square.bottom + square.top * total.bottom, total.bottom * square.bottom)
 }
 
 pub proof fn inverse_is_undone(a: Number) {
@@ -347,7 +341,6 @@ pub proof fn quotient_is_undone(a: Number, b: Number) {
 
   positive_quotient(a, b)
   in_lowest_terms(a)
-  in_lowest_terms(b)
   product_of_quotients(a.top * b.bottom, a.bottom * b.top, b.top, b.bottom)
   equal_quotients(a.top * b.bottom * b.top, a.bottom * b.top * b.bottom, a.top, a.bottom)
 }
@@ -360,8 +353,6 @@ pub proof fn order_of_multiple(count: Int, step: Number, a: Number) {
 
   quotient_is_undone(a, step)
   products_keep_order(Number.of(count, 1), steps, step)
-  in_lowest_terms(steps)
-  order_of_quotients(count, 1, steps.top, steps.bottom)
 }
 
 pub proof fn square_of_multiple(count: Int, a: Number, b: Number) {
@@ -373,7 +364,6 @@ pub proof fn square_of_multiple(count: Int, a: Number, b: Number) {
   in_lowest_terms(b)
   product_of_quotients(count, 1, a.top, a.bottom)
   product_of_quotients(count * a.top, a.bottom, b.top, b.bottom)
-  product_of_quotients(a.top, a.bottom, b.top, b.bottom)
   product_of_quotients(count * p, q, count * p, q)
   product_of_quotients(p, q, p, q)
   product_of_quotients(count * count, 1, p * p, q * q)
@@ -385,7 +375,6 @@ pub proof fn sum_is_no_less(a: Number, b: Number) {
 
   (p, q) = (a.top * b.bottom + b.top * a.bottom, a.bottom * b.bottom)
   in_lowest_terms(a)
-  in_lowest_terms(b)
   order_of_quotients(p, q, a.top, a.bottom)
   order_of_quotients(p, q, b.top, b.bottom)
 }

@@ -83,7 +83,6 @@ pub proof fn quarters_round_alike(
 
   square = Number.of(top, bottom)
   whole = direction.rounded_root(square)
-  arithmetic.lowest_terms(top, bottom)
   picks_one(direction, whole, quarters, 4)
   side_in_quarters(2 * whole - 2, square, top, bottom, halves, quarters)
   side_in_quarters(2 * whole - 1, square, top, bottom, halves, quarters)

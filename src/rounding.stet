@@ -13,7 +13,6 @@ import ./wide { Wide }
 pub fn check_step(amount: Ratio) fails Problem {
   claim if amount.number().top > 0 { succeeds and amount.top > 0 } else { fails :step_not_positive }
 
-  proof arithmetic.lowest_terms(amount.top, amount.bottom)
   if amount.top <= 0 { fail :step_not_positive }
 }
 
@@ -76,7 +75,6 @@ fn root_of(square: Wide, step: Value, direction: Direction) -> Value {
 
   spec size = step.exact().size()
   proof model.size_has_sign(step.exact())
-  proof arithmetic.stays_positive(size, size)
   proof arithmetic.stays_positive(size, size.squared())
   proof arithmetic.signs_multiply(square.number(), size.squared().inverse())
   multiple(step, square.over(size_of(step).squared()).rounded_root(direction))

@@ -46,7 +46,6 @@ pub proof fn root_errs_safely(value: Exact, step: Exact, direction: Direction) {
   }
 
   if model.square_root(value, step, direction) succeeds {
-    model.size_has_sign(value)
     finds_safe_root(value.size(), step, direction)
   }
 }
@@ -72,14 +71,7 @@ pub proof fn sum_covers_each(values: [Exact], i: Int) {
   (earlier, last) = (values[..values.size - 1], values[values.size - 1].size())
   arithmetic.signs_multiply(last, last)
   arithmetic.sum_is_no_less(model.sum_of_squares(earlier), last.squared())
-  if i < earlier.size {
-    sum_covers_each(earlier, i)
-    arithmetic.orders_agree(
-      model.sum_of_squares(values),
-      model.sum_of_squares(earlier),
-      values[i].size().squared(),
-    )
-  }
+  if i < earlier.size { sum_covers_each(earlier, i) }
 }
 
 // Square roots and combinations both end in `root_of`.
@@ -145,8 +137,6 @@ proof fn finds_safe_root(square: Number, step: Exact, direction: Direction) {
   squares_keep_order(square, step, count)
   model.size_has_sign(step)
   arithmetic.stays_positive(step.size(), step.size())
-  arithmetic.stays_positive(step.size(), step.size().squared())
   arithmetic.signs_multiply(square, step.size().squared().inverse())
-  arithmetic.lowest_terms(count, 1)
   arithmetic.signs_multiply(Number.of(count, 1), step.amount)
 }

@@ -67,7 +67,6 @@ pub inline fn Wide.over(self, divisor: Wide) -> Wide {
   proved require divisor.number().top > 0
   claim result.number() == @number().over(divisor.number())
 
-  proof arithmetic.lowest_terms(divisor.top.value(), divisor.bottom.value())
   proof arithmetic.inverse_of_quotient(divisor.top.value(), divisor.bottom.value())
   @times(Wide { top: divisor.bottom, bottom: divisor.top })
 }

@@ -98,6 +98,4 @@ proof fn signed_parts(text: [u8], is_negative: Bool, whole: [u8], places: [u8]) 
   (size, after_point) =
     (with_point(whole, places), if places.size > 0 { whole.size + 1 } else { 0 })
   plain_decimal(size, after_point)
-  prove without_point(size, after_point) == whole + places
-  prove unsigned(text) == size
 }

@@ -31,8 +31,6 @@ proof fn step_keeps_likeness(program: Program, a: State, b: State, table: Table)
       prove every i in 0..count {
         a.get(Register(step + 1 + i)) == b.get(Register(step + 1 + i))
       }
-
-      prove a.values(step + 1, count) == b.values(step + 1, count)
     }
   }
 }
