@@ -12,6 +12,7 @@ import ./src/packed
 import ./src/problem
 import ./src/quantity
 import ./src/ratio
+import ./src/totals
 import ./src/unit
 
 pub type Fraction = fraction.Fraction
@@ -33,3 +34,16 @@ pub type Width = bytecode.Width
 
 pub type Problem = problem.Problem
 pub type Fault = problem.Fault
+
+// The total of one column of a batch, as an amount of `unit`. The rows come one after another, each
+// has `width` quantities, and columns count from 0. Two readings can't be added, even here.
+pub fn column_total(batch: [Quantity], width: Size, column: Int, unit: Unit) -> Fraction
+    fails Fault {
+  totals.total(:listed(batch), width, column, unit)
+}
+
+// Like `column_total`, on a packed batch.
+pub fn packed_column_total(batch: PackedBatch, width: Size, column: Int, unit: Unit) -> Fraction
+    fails Fault {
+  totals.total(:packed(batch), width, column, unit)
+}

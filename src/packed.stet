@@ -264,7 +264,7 @@ fn power_of_ten_over(bottom: Denominator) -> Denominator? {
 }
 
 // The quantities that a run was given, in either form.
-internal type Rows = listed([Quantity]) | packed(read PackedBatch)
+pub type Rows = listed([Quantity]) | packed(read PackedBatch)
 
 internal fn Rows.size(self) -> Size {
   match self {

@@ -21,6 +21,7 @@ pub type Problem =
   | wrong_argument_count(Size)
   // Holds the width of a row.
   | ragged_batch(Size)
+  | no_such_column
   | nothing_to_combine
   | out_of_scope
   | not_a_variable
@@ -46,6 +47,7 @@ pub Problem is Shown {
       :already_defined => "a procedure already has that name"
       :wrong_argument_count(count) => "the procedure takes {count.with_noun("argument")}"
       :ragged_batch(width) => "the batch doesn't divide into rows of {width}"
+      :no_such_column => "a row of that width has no such column"
       :nothing_to_combine => "there has to be at least one value to combine"
       :out_of_scope => "an operand is used outside the closure that made it"
       :not_a_variable => "only a variable can be set"
@@ -56,7 +58,7 @@ pub Problem is Shown {
 }
 
 // A problem, and the procedure that it was in. If that was working on a row of a batch, `row` says
-// which, counting from 0.
+// which, counting from 0. A call that works on a column gives its own name as the procedure's.
 pub data Fault { problem: Problem, procedure: Text, row: Size? = none }
 
 pub Fault is Shown {

@@ -1,0 +1,38 @@
+// The total of a batch's column, outside any procedure.
+import ./conversion { Memo }
+import ./fraction { Fraction }
+import ./packed { Rows }
+import ./problem { Fault }
+import ./ratio { Ratio }
+import ./unit { Unit }
+import ./value { Value }
+
+pub fn total(batch: Rows, width: Size, column: Int, unit: Unit) -> Fraction {
+  procedure = "column total"
+  sum = add_up(batch, width, column, unit, procedure)
+  if unit.dimension.is_reading() and batch.size() / width > 1 {
+    fail Fault { problem: :two_readings_added, procedure }
+  }
+
+  fraction.reduce(sum else fail Fault { problem: :overflow, procedure })
+}
+
+// Converts each of the column's values to `unit`, and adds up their amounts. It's none if that
+// overflows, which doesn't hide a later row that can't be converted.
+fn add_up(batch: Rows, width: Size, column: Int, unit: Unit, procedure: Str) -> Ratio? {
+  if not (0 <= column < width) { fail Fault { problem: :no_such_column, procedure } }
+  if batch.size() % width != 0 { fail Fault { problem: :ragged_batch(width), procedure } }
+
+  var sum: Ratio? = fraction.zero.ratio(), memo = Memo()
+  for row in 0..batch.size() / width {
+    term = value.convert(Value.of(batch.at(row * width + column)), unit, edit memo) catch problem {
+      fail Fault { problem, procedure, row }
+    }
+
+    if sum is some(so_far) {
+      sum = some(so_far.plus(term.amount)) catch _ { none }
+    }
+  }
+
+  sum
+}
