@@ -47,3 +47,15 @@ pub fn packed_column_total(batch: PackedBatch, width: Size, column: Int, unit: U
     fails Fault {
   totals.total(:packed(batch), width, column, unit)
 }
+
+// The arithmetic mean of one column, from a batch like `column_total`'s. Readings have one too.
+pub fn column_mean(batch: [Quantity], width: Size, column: Int, unit: Unit) -> Fraction
+    fails Fault {
+  totals.mean(:listed(batch), width, column, unit)
+}
+
+// Like `column_mean`, on a packed batch.
+pub fn packed_column_mean(batch: PackedBatch, width: Size, column: Int, unit: Unit) -> Fraction
+    fails Fault {
+  totals.mean(:packed(batch), width, column, unit)
+}

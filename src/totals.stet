@@ -1,4 +1,4 @@
-// The total of a batch's column, outside any procedure.
+// The total and the mean of a batch's column, outside any procedure.
 import ./conversion { Memo }
 import ./fraction { Fraction }
 import ./packed { Rows }
@@ -15,6 +15,16 @@ pub fn total(batch: Rows, width: Size, column: Int, unit: Unit) -> Fraction {
   }
 
   fraction.reduce(sum else fail Fault { problem: :overflow, procedure })
+}
+
+// Readings have a mean. Their amounts are how far each is from the scale's zero, and moving that
+// zero moves the mean's amount just as far.
+pub fn mean(batch: Rows, width: Size, column: Int, unit: Unit) -> Fraction {
+  procedure = "column mean"
+  sum = add_up(batch, width, column, unit, procedure)
+    else fail Fault { problem: :overflow, procedure }
+  count = Ratio { top: batch.size() / width, bottom: 1 }
+  fraction.reduce(sum.over(count)) catch problem { fail Fault { problem, procedure } }
 }
 
 // Converts each of the column's values to `unit`, and adds up their amounts. It's none if that
