@@ -1,15 +1,17 @@
 // Rules about more than one run. These functions are never called, and only exist to be proved.
+import ../gauge
 import ./fraction { Fraction }
 import ./machine { Machine }
 import ./packed { PackedBatch, Rows }
 import ./problem { Fault }
 import ./quantity { Quantity }
 import ./semantics { Outcome }
+import ./totals_model
 import ./unit { Unit }
 
 pub data Request { name: Text, arguments: List<Quantity>, unit: Unit, batch: List<Quantity> }
 
-type Ending = answer(Fraction) | fault(Fault)
+pub type Ending = answer(Fraction) | fault(Fault)
 
 fn run(edit machine: Machine, request: Request) -> Ending {
   claim machine.has_definitions_of(old machine) and is_ending(machine, request, result)
@@ -93,4 +95,41 @@ pub fn ignores_grouping(
   proof together.takes_row_alone(name, Rows.listed(rows).items(), row, arguments, unit, answer)
   proof endings_agree(together, :answer(results[row]), alone, expected, request)
   agree(:answer(results[row]), expected)
+}
+
+spec fn Ending.outcome(self) -> Outcome {
+  match self {
+    :answer(found) => :answer(found.number())
+    :fault(fault) => totals_model.refusal(fault)
+  }
+}
+
+// The package's calls give a column the model's total, or its fault, as a list and packed.
+pub fn gives_the_total(batch: [Quantity], width: Size, column: Int, unit: Unit) -> [Ending; 2] {
+  spec expected = totals_model.total(Rows.listed(batch).items(), width, column, unit)
+  claim every ending in result { ending.outcome() == expected }
+
+  packed = PackedBatch.of(batch)
+  prove Rows.packed(packed).items() == Rows.listed(batch).items()
+  [
+    Ending.answer(gauge.column_total(batch, width, column, unit)) catch fault { :fault(fault) },
+    Ending.answer(gauge.packed_column_total(packed, width, column, unit)) catch fault {
+      :fault(fault)
+    },
+  ]
+}
+
+// And the model's mean.
+pub fn gives_the_mean(batch: [Quantity], width: Size, column: Int, unit: Unit) -> [Ending; 2] {
+  spec expected = totals_model.mean(Rows.listed(batch).items(), width, column, unit)
+  claim every ending in result { ending.outcome() == expected }
+
+  packed = PackedBatch.of(batch)
+  prove Rows.packed(packed).items() == Rows.listed(batch).items()
+  [
+    Ending.answer(gauge.column_mean(batch, width, column, unit)) catch fault { :fault(fault) },
+    Ending.answer(gauge.packed_column_mean(packed, width, column, unit)) catch fault {
+      :fault(fault)
+    },
+  ]
 }
