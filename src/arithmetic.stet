@@ -378,3 +378,55 @@ pub proof fn sum_is_no_less(a: Number, b: Number) {
   order_of_quotients(p, q, a.top, a.bottom)
   order_of_quotients(p, q, b.top, b.bottom)
 }
+
+pub proof fn product_distributes(a: Number, b: Number, c: Number) {
+  claim a.plus(b).times(c) == a.times(c).plus(b.times(c))
+
+  (p, q) = (a.top * b.bottom + b.top * a.bottom, a.bottom * b.bottom)
+  in_lowest_terms(c)
+  product_of_quotients(p, q, c.top, c.bottom)
+  sum_of_quotients(a.top * c.top, a.bottom * c.bottom, b.top * c.top, b.bottom * c.bottom)
+  common_factor_cancels(
+    p * c.top,
+    q * c.bottom,
+    c.bottom,
+    a.top * c.top * (b.bottom * c.bottom) + b.top * c.top * (a.bottom * c.bottom),
+    a.bottom * c.bottom * (b.bottom * c.bottom),
+  )
+}
+
+pub proof fn terms_swap(a: Number, b: Number, c: Number) {
+  claim a.plus(b).plus(c) == a.plus(c).plus(b) and a.plus(b) == b.plus(a)
+
+  in_lowest_terms(b)
+  in_lowest_terms(c)
+  sum_of_quotients(a.top * b.bottom + b.top * a.bottom, a.bottom * b.bottom, c.top, c.bottom)
+  sum_of_quotients(a.top * c.bottom + c.top * a.bottom, a.bottom * c.bottom, b.top, b.bottom)
+}
+
+pub proof fn factors_swap(a: Number, b: Number, c: Number) {
+  claim a.times(b).times(c) == a.times(c).times(b)
+
+  in_lowest_terms(b)
+  in_lowest_terms(c)
+  product_of_quotients(a.top * b.top, a.bottom * b.bottom, c.top, c.bottom)
+  product_of_quotients(a.top * c.top, a.bottom * c.bottom, b.top, b.bottom)
+}
+
+pub proof fn one_more_time(a: Number, count: Int) {
+  claim a.times(Number.of(count + 1, 1)) == a.times(Number.of(count, 1)).plus(a)
+  claim a.times(zero()) == zero() and zero().times(a) == zero()
+
+  in_lowest_terms(a)
+  product_of_quotients(a.top, a.bottom, count, 1)
+  product_of_quotients(a.top, a.bottom, count + 1, 1)
+  sum_of_quotients(a.top * count, a.bottom, a.top, a.bottom)
+  equal_quotients(
+    a.top * (count + 1),
+    a.bottom,
+    a.top * count * a.bottom + a.top * a.bottom,
+    a.bottom * a.bottom,
+  )
+  product_of_quotients(a.top, a.bottom, 0, 1)
+  equal_quotients(0, a.bottom, 0, 1)
+}

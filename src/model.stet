@@ -177,7 +177,7 @@ pub proof fn size_has_sign(value: Exact) {
   arithmetic.signs_multiply(value.amount, value.unit.scale.number())
 }
 
-proof fn conversion_keeps_size(value: Exact, unit: Unit) {
+pub proof fn conversion_keeps_size(value: Exact, unit: Unit) {
   claim if convert(value, unit) returns there { there.size() == value.size() }
 
   (from, to) = (value.unit.scale, unit.scale)

@@ -1,0 +1,93 @@
+// What a column's total and mean come to in base units, with no word of how they're worked out. The
+// code is proved to give what totals_model.stet does, and these hold of that. None of this is
+// compiled.
+import ./arithmetic { Number }
+import ./model { Exact }
+import ./totals_model { values_of }
+import ./unit { Unit }
+
+// In base units, with no limit on its size.
+spec fn true_sum(values: [Exact]) -> Number {
+  last = values.last() else return arithmetic.zero()
+  true_sum(values[..values.size - 1]).plus(last.size())
+}
+
+spec fn are_all_like(values: [Exact], unit: Unit) -> Bool {
+  every value in values { value.unit.dimension.is_same_kind(unit.dimension) }
+}
+
+// A total is never rounded, and never adds different dimensions or two readings.
+pub proof fn total_is_exact(batch: [Exact], width: Size, column: Int, unit: Unit, amount: Number) {
+  require totals_model.total(batch, width, column, unit) == :answer(amount)
+
+  spec values = values_of(batch, width, column)
+  claim are_all_like(values, unit) and (values.size < 2 or not unit.dimension.is_reading())
+  claim if values.size == 0 {
+    amount == arithmetic.zero()
+  } else {
+    Exact { amount, unit }.size() == true_sum(values)
+  }
+
+  sum_is_exact(values, unit, amount)
+  offset = unit.offset.number()
+  arithmetic.one_more_time(offset, 0)
+  arithmetic.one_more_time(Number.of(values.size, 1), 0)
+  arithmetic.zero_adds_nothing(offset)
+  arithmetic.terms_swap(arithmetic.zero(), offset, offset)
+}
+
+// Nor is a mean. The unit has no part in its size, so for readings nor does the scale's zero.
+pub proof fn mean_is_exact(batch: [Exact], width: Size, column: Int, unit: Unit, amount: Number) {
+  require totals_model.mean(batch, width, column, unit) == :answer(amount)
+
+  spec values = values_of(batch, width, column)
+  claim values.size > 0 and are_all_like(values, unit)
+  claim Exact { amount, unit }.size().times(Number.of(values.size, 1)) == true_sum(values)
+
+  (count, offset) = (Number.of(values.size, 1), unit.offset.number())
+  if totals_model.sum(values, unit) is some(sum) {
+    sum_is_exact(values, unit, sum)
+    arithmetic.lowest_terms(values.size, 1)
+    arithmetic.quotient_is_undone(sum, count)
+    arithmetic.factors_swap(amount.plus(offset), unit.scale.number(), count)
+    arithmetic.product_distributes(amount, offset, count)
+  }
+}
+
+// Each amount leaves out the unit's offset once.
+proof fn sum_is_exact(values: [Exact], unit: Unit, sum: Number) {
+  require totals_model.sum(values, unit) == some(sum)
+
+  spec (offset, scale) = (unit.offset.number(), unit.scale.number())
+  claim are_all_like(values, unit)
+  claim sum.plus(offset.times(Number.of(values.size, 1))).times(scale) == true_sum(values)
+
+  arithmetic.one_more_time(offset, values.size - 1)
+  arithmetic.one_more_time(scale, 0)
+  arithmetic.zero_adds_nothing(sum)
+  if values.last() is some(last)
+      and totals_model.sum(values[..values.size - 1], unit) is some(earlier)
+      and model.convert(last, unit) returns term {
+    offsets = offset.times(Number.of(values.size - 1, 1))
+    sum_is_exact(values[..values.size - 1], unit, earlier)
+    model.conversion_keeps_size(last, unit)
+    prove term.unit == unit and last.unit.dimension.is_same_kind(unit.dimension) by {
+      unfold model.convert(last, unit)
+    }
+
+    sums_regroup(earlier, term.amount, offsets, offset)
+    arithmetic.product_distributes(earlier.plus(offsets), term.amount.plus(offset), scale)
+  }
+}
+
+proof fn sums_regroup(a: Number, b: Number, c: Number, d: Number) {
+  claim a.plus(b).plus(c.plus(d)) == a.plus(c).plus(b.plus(d))
+
+  arithmetic.terms_swap(c.plus(d), a.plus(b), d)
+  arithmetic.terms_swap(c, d, a.plus(b))
+  arithmetic.terms_swap(a.plus(b), c, d)
+  arithmetic.terms_swap(b.plus(d), a.plus(c), d)
+  arithmetic.terms_swap(b, d, a.plus(c))
+  arithmetic.terms_swap(a.plus(c), b, d)
+  arithmetic.terms_swap(a, b, c)
+}
