@@ -44,13 +44,29 @@ demo/main.stet goes on to a loop, a branch and a call, and to a certificate's me
 | Branch, loop and reuse | `f.variable`, `set`, `when`, `when_else`, `repeat_while`, `for_each_row`, `call` |
 | Run it once | `machine.run(name, arguments, unit)`. A fourth argument is the batch that `for_each_row` goes through |
 | Run it on each row of a batch | `machine.run_rows(name, rows, unit)` |
-| Keep a long batch small | `push` its quantities onto a `PackedBatch()`, and give that to `machine.run_packed` or `run_packed_rows`. `at(i)` gives one back |
+| Total or average a column, with no procedure | `gauge.column_total(batch, width, column, unit)`, `gauge.column_mean(batch, width, column, unit)` |
+| Keep a long batch small | `push` its quantities onto a `PackedBatch()`, and give that to `machine.run_packed`, `run_packed_rows`, `gauge.packed_column_total` or `packed_column_mean`. `at(i)` gives one back |
 
 A definition that's refused, or a run that has no answer, fails with a `Fault`, which gives the problem, the procedure and the batch's row. `Machine(max_passes: n)` stops a `repeat_while` that never ends.
 
-**Long batches.** Hold one in a `PackedBatch`. An instrument's reading takes 8 bytes there and 56 in a list, and the answers are the same. Either kind of batch is spread over all the cores, unless `STET_CORES` says otherwise. Rows that are rounded, or that reach a root or a combination, run on one.
+**A column's total and mean.** Give the batch, the width of a row, a column counting from 0, and the unit for the answer. The column's values may differ in unit and sign, and the answer is exact.
 
-**Readings.** `celsius`, `fahrenheit` and `kelvin` are readings, and `delta_celsius` and the like are differences. A reading minus a reading is a difference, and a reading plus or minus a difference is a reading. Two readings can be compared, and one can be rounded. Anything else is refused, so to average readings, average how far each is from one of them.
+```stet
+batch = [
+  Quantity.parse("1", inch), Quantity.parse("20", celsius),
+  Quantity.parse("25", millimeter), Quantity.parse("69.8", fahrenheit),
+]
+
+total = gauge.column_total(batch, 2, 0, millimeter)  // 252/5
+mean = gauge.column_mean(batch, 2, 0, millimeter)  // 126/5
+temperature = gauge.packed_column_mean(PackedBatch.of(batch), 2, 1, celsius)  // 41/2
+```
+
+A width of 0 or a column outside the row fails with `no_such_column`, and then half a row with `ragged_batch`. A value that can't be converted to the unit fails as `to` would, and the fault names the first such row. With no rows, the total is 0 and the mean fails with `division_by_zero`. A column of readings has a mean, but the total of two or more fails with `two_readings_added`. Both calls overflow if a running total doesn't fit, even where the answer would.
+
+**Long batches.** Hold one in a `PackedBatch`. An instrument's reading takes 8 bytes there and 56 in a list, and the answers are the same. Either kind of batch is spread over all the cores, unless `STET_CORES` says otherwise. Rows that are rounded, or that reach a root or a combination, run on one, and so does a column's total or mean.
+
+**Readings.** `celsius`, `fahrenheit` and `kelvin` are readings, and `delta_celsius` and the like are differences. A reading minus a reading is a difference, and a reading plus or minus a difference is a reading. Two readings can be compared, and one can be rounded. A column of them has a mean. Anything else is refused, so to average readings inside a procedure, average how far each is from one of them.
 
 **Rounding.** Nothing is rounded unless you ask. A step is a quantity above zero, such as `Quantity.parse("0.005", millimeter)`, and the result is a whole multiple of it, in its unit. The direction is `:up` (towards plus infinity), `:down` (towards minus infinity) or `:nearest`, where a tie goes to the even multiple.
 
@@ -98,6 +114,8 @@ Reading the text, which the caller does on one core, is the largest part. bench/
 
 bench/certificate.stet corrects, rounds and sums a million rows, in millimeters and inches by turns, in about 0.25 s. `combine` takes time in proportion to its values if they have only a few different denominators, and to the square of their number if each has its own.
 
+bench/columns.stet takes the total or the mean of a million lengths, in millimeters and inches by turns, in about 0.01 s.
+
 ## What's proved
 
 **A run gives what a plain machine gives.** That machine, in src/semantics.stet, takes one instruction and one row at a time, in exact fractions. It starts each run afresh and remembers no factors. Given a procedure's name and the right number of arguments, `run`, `run_packed`, `run_rows` and `run_packed_rows` give its answers, or else its problem and its row. So:
@@ -120,6 +138,12 @@ bench/certificate.stet corrects, rounds and sums a million rows, in millimeters 
 - The result is exactly the multiple of the step that its direction picks for the true answer, and it overflows only if that multiple doesn't fit.
 - In base units, rounding up never gives less than the true answer, and rounding down never gives more. An answer that's already a multiple stays as it is. These are in src/rounding_laws.stet.
 - A value is only rounded to a step of its own dimension, a reading only to a reading, and a difference only to a difference. A root's value has the square of its step's dimension, and a combination's values all have their step's. Neither of those takes a reading.
+
+**A column's total and mean are right,** as a list and packed:
+
+- In base units, a total is exactly the sum of the column's values, and a mean is exactly that sum over their count. The total of no rows is 0. These are in src/totals_laws.stet.
+- There's an answer only if every value has the dimension of the unit asked for, and is a reading just if that unit is. Two readings never have a total.
+- Each call gives the answer, or else the problem and the row, that src/totals_model.stet does, so packing changes none of them. It's refused only for the column, for half a row, for the first value that can't be converted, for a total of readings, for a mean of no rows, or because a running total or the mean doesn't fit.
 
 **Numbers, units and batches:**
 
@@ -148,6 +172,7 @@ bench/certificate.stet corrects, rounds and sums a million rows, in millimeters 
 - That a run doesn't panic or hang. Random procedures and batches are run both in groups and a row at a time.
 - That a long batch really does run in groups, that the floats guess right, and what `factors_computed` counts. These only affect speed.
 - That defining a procedure takes time in proportion to its size, unless its blocks nest deeply, and that a short run doesn't pay for the machine's other procedures.
-- Which procedure a fault names, and the faults for a wrong name, a wrong number of arguments, or half a row in `run_rows`.
+- That a million lengths near 100 mm, given to six places, don't overflow a column's total or mean.
+- Which procedure or call a fault names, and the faults for a wrong name, a wrong number of arguments, or half a row in `run_rows`.
 - What happens to a number that needs more than 127 bits as it's written, other than that it's never read wrongly.
 - How fractions and faults are printed, and a decimal's layout: a digit before the point, no point for 0 places, and no sign unless it's below zero.
