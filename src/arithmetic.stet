@@ -408,7 +408,6 @@ pub proof fn factors_swap(a: Number, b: Number, c: Number) {
   claim a.times(b).times(c) == a.times(c).times(b)
 
   in_lowest_terms(b)
-  in_lowest_terms(c)
   product_of_quotients(a.top * b.top, a.bottom * b.bottom, c.top, c.bottom)
   product_of_quotients(a.top * c.top, a.bottom * c.bottom, b.top, b.bottom)
 }

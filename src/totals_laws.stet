@@ -29,11 +29,7 @@ pub proof fn total_is_exact(batch: [Exact], width: Size, column: Int, unit: Unit
   }
 
   sum_is_exact(values, unit, amount)
-  offset = unit.offset.number()
-  arithmetic.one_more_time(offset, 0)
   arithmetic.one_more_time(Number.of(values.size, 1), 0)
-  arithmetic.zero_adds_nothing(offset)
-  arithmetic.terms_swap(arithmetic.zero(), offset, offset)
 }
 
 // Nor is a mean. The unit has no part in its size, so for readings nor does the scale's zero.
@@ -47,7 +43,6 @@ pub proof fn mean_is_exact(batch: [Exact], width: Size, column: Int, unit: Unit,
   (count, offset) = (Number.of(values.size, 1), unit.offset.number())
   if totals_model.sum(values, unit) is some(sum) {
     sum_is_exact(values, unit, sum)
-    arithmetic.lowest_terms(values.size, 1)
     arithmetic.quotient_is_undone(sum, count)
     arithmetic.factors_swap(amount.plus(offset), unit.scale.number(), count)
     arithmetic.product_distributes(amount, offset, count)
@@ -71,9 +66,6 @@ proof fn sum_is_exact(values: [Exact], unit: Unit, sum: Number) {
     offsets = offset.times(Number.of(values.size - 1, 1))
     sum_is_exact(values[..values.size - 1], unit, earlier)
     model.conversion_keeps_size(last, unit)
-    prove term.unit == unit and last.unit.dimension.is_same_kind(unit.dimension) by {
-      unfold model.convert(last, unit)
-    }
 
     sums_regroup(earlier, term.amount, offsets, offset)
     arithmetic.product_distributes(earlier.plus(offsets), term.amount.plus(offset), scale)
@@ -83,11 +75,7 @@ proof fn sum_is_exact(values: [Exact], unit: Unit, sum: Number) {
 proof fn sums_regroup(a: Number, b: Number, c: Number, d: Number) {
   claim a.plus(b).plus(c.plus(d)) == a.plus(c).plus(b.plus(d))
 
-  arithmetic.terms_swap(c.plus(d), a.plus(b), d)
   arithmetic.terms_swap(c, d, a.plus(b))
-  arithmetic.terms_swap(a.plus(b), c, d)
-  arithmetic.terms_swap(b.plus(d), a.plus(c), d)
   arithmetic.terms_swap(b, d, a.plus(c))
-  arithmetic.terms_swap(a.plus(c), b, d)
   arithmetic.terms_swap(a, b, c)
 }
