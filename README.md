@@ -118,6 +118,8 @@ bench/columns.stet takes the total or the mean of a million lengths, in millimet
 
 ## What's proved
 
+The rules about running a procedure start from its instructions. Turning your calls into those instructions is proved as far as "Defining a procedure" says below. The rest of that is only tested, including inputs, branches, loops, calls, what `f.combine` passes on, and which operand is the result.
+
 **A run gives what a plain machine gives.** That machine, in src/semantics.stet, takes one instruction and one row at a time, in exact fractions. It starts each run afresh and remembers no factors. Given a procedure's name and the right number of arguments, `run`, `run_packed`, `run_rows` and `run_packed_rows` give its answers, or else its problem and its row. So:
 
 - Running rows in groups, or skipping a stretch of a loop, changes no result, comparison or total, nor which row's fault is reported.
@@ -131,9 +133,9 @@ bench/columns.stet takes the total or the mean of a million lengths, in millimet
 - A product or a quotient has exactly the right exponents, and none wraps around.
 - A result is exactly the right quantity, and a comparison finds the true order.
 - An addition, subtraction, comparison or conversion that makes sense is refused only for overflow.
-- A fraction overflows only if it doesn't fit in lowest terms. src/model.stet says which fractions have to fit: a step's result, its scale, its conversion factor, and each stage of converting an operand.
+- A fraction overflows only if it doesn't fit in lowest terms. But an instruction's result isn't the only one that has to fit: so do its scale, its conversion factor, and each stage of converting an operand. src/model.stet has the details.
 
-**Rounding is right,** in `f.round`, `f.square_root`, `f.combine` and `Quantity.round`:
+**Rounding is right,** in `Quantity.round` and in the instructions that round, take a root and combine:
 
 - The result is exactly the multiple of the step that its direction picks for the true answer, and it overflows only if that multiple doesn't fit.
 - In base units, rounding up never gives less than the true answer, and rounding down never gives more. An answer that's already a multiple stays as it is. These are in src/rounding_laws.stet.
@@ -142,20 +144,26 @@ bench/columns.stet takes the total or the mean of a million lengths, in millimet
 **A column's total and mean are right,** as a list and packed:
 
 - In base units, a total is exactly the sum of the column's values, and a mean is exactly that sum over their count. The total of no rows is 0. These are in src/totals_laws.stet.
-- There's an answer only if every value has the dimension of the unit asked for, and is a reading just if that unit is. Two readings never have a total.
-- Each call gives the answer, or else the problem and the row, that src/totals_model.stet does, so packing changes none of them. It's refused only for the column, for half a row, for the first value that can't be converted, for a total of readings, for a mean of no rows, or because a running total or the mean doesn't fit.
+- There's an answer only if every value has the dimension of the unit asked for. Readings and differences are never mixed, and two readings never have a total.
+- A list and a packed batch give the same answer, or the same problem and row.
+- A call is refused only for a column outside the row, half a row, a value that can't be converted, a total of two or more readings, a mean of no rows, or a running total or mean that doesn't fit. Of the values that can't be converted, it names the first. src/totals_model.stet has the details.
 
 **Numbers, units and batches:**
 
 - Every `Fraction` is in lowest terms.
 - If a quantity converts to another unit, then it converts back, and `amount()` is the original fraction.
 - A number's text is read exactly or refused. It's never refused if it's well formed, fits, and has at most 127 bits above and below the line as it's written.
-- A decimal's text means exactly its fraction, and has the places that were asked for. It's refused only if the fraction isn't exact at that many.
+- A decimal's text means exactly its fraction. It's refused only if the fraction isn't exact at the places that were asked for. How the text is laid out is only tested.
 - `scaled`, `times`, `per`, `readings` and `difference` give exactly the right scale, offset and dimension. Each unit in `gauge/units` has the size that's written out a second time at the end of that file.
 - A `PackedBatch` gives back each amount and unit that it was given.
-- `f.add`, `subtract`, `multiply`, `divide`, `absolute`, `convert`, `variable` and `set` each add one instruction, with the operands that they were given. They're refused only for an operand that's out of scope, or for setting what isn't a variable. `f.round` and `square_root` do the same with their step and direction, and also refuse a step that isn't above zero. `f.combine` refuses just those things, and an empty list. A definition that fails leaves the machine unchanged.
 
-**Where the proofs stop.** They start from a procedure's instructions, and not from the calls that defined it. They cover the calls that return, so they don't rule out a panic or a hang. They take the standard library's claims as given, including those about threads, and take it that the helpers which a claim calls return.
+**Defining a procedure:**
+
+- `f.add`, `subtract`, `multiply`, `divide`, `absolute`, `convert`, `round`, `square_root`, `variable` and `set` each add the right instruction, with the operands, unit, step and direction that they were given.
+- Those calls and `f.combine` are refused only for an operand that's out of scope, for setting what isn't a variable, for a step that isn't above zero, or for combining nothing.
+- A definition that fails leaves the machine unchanged.
+
+**Where the proofs stop.** They cover the calls that return, so they don't rule out a panic or a hang. They take the standard library's claims as given, including those about threads, and take it that the helpers which a claim calls return.
 
 ## What's checked at run time
 
@@ -166,7 +174,7 @@ bench/columns.stet takes the total or the mean of a million lengths, in millimet
 
 ## What's only tested
 
-- That `f.input`, `combine`, `when`, `when_else`, `repeat_while`, `for_each_row` and `call` are compiled to the right instructions, that `define` stores these under the right name and they pass its check, and that a new definition doesn't change an earlier one's answers. Random procedures are compared with a walk over the calls that defined them, and with a model that has fractions of any size, and that says exactly which runs overflow. The calculations that round have a model of their own, which searches for the multiple.
+- That `f.input`, `combine`, `when`, `when_else`, `repeat_while`, `for_each_row` and `call` are compiled to the right instructions, that `define` stores a procedure's instructions, constants and result under the right name and they pass its check, and that a new definition doesn't change an earlier one's answers. Random procedures are compared with a walk over the calls that defined them, and with a model that has fractions of any size, and that says exactly which runs overflow. The calculations that round have a model of their own, which searches for the multiple.
 - Which operands are in scope, and that one from another definition isn't.
 - Which `Problem` names a refusal over dimensions, readings or exponents, since the plain machine shares the code that picks it. That it's refused is proved.
 - That a run doesn't panic or hang. Random procedures and batches are run both in groups and a row at a time.
@@ -175,4 +183,4 @@ bench/columns.stet takes the total or the mean of a million lengths, in millimet
 - That a million lengths near 100 mm, given to six places, don't overflow a column's total or mean.
 - Which procedure or call a fault names, and the faults for a wrong name, a wrong number of arguments, or half a row in `run_rows`.
 - What happens to a number that needs more than 127 bits as it's written, other than that it's never read wrongly.
-- How fractions and faults are printed, and a decimal's layout: a digit before the point, no point for 0 places, and no sign unless it's below zero.
+- How fractions and faults are printed, and a decimal's layout: a digit before the point, the places that were asked for after it, no point for 0 places, and no sign unless it's below zero.
