@@ -3,7 +3,7 @@ import ./bytecode { Instruction, Op, Register }
 
 // A total is only ever added to or subtracted from, as a sum or a count is. A limit is only ever
 // compared or set, as the worst error so far is. Neither affects what's calculated for a row.
-pub data Carried { totals: List<Register> = [], limits: List<Register> = [] }
+pub data Carried { totals: Set<Register> = Set(), limits: Set<Register> = Set() }
 
 // Returns none if some variable is neither. The loop's own registers are those from `first` on.
 pub fn of(body: [Instruction], first: Register) -> Carried? {
@@ -32,9 +32,9 @@ pub fn of(body: [Instruction], first: Register) -> Carried? {
   var carried = Carried {}
   for variable in variables {
     if uses[variable] == limit_uses[variable] {
-      carried.limits.push(variable)
+      carried.limits.add(variable)
     } else if uses[variable] == 2 * (additions.get(variable) else 0) {
-      carried.totals.push(variable)
+      carried.totals.add(variable)
     } else {
       return none
     }

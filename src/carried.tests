@@ -3,7 +3,7 @@ import ./conversion { Memo }
 // Registers 0 and 1 are variables from outside the loop, and 10 is the row.
 fn found(ops: [Op]) -> Text {
   carried = of(ops.map(op => Instruction { op, memo: Memo() }), 10) else return "neither"
-  "totals {carried.totals}, limits {carried.limits}"
+  "totals {carried.totals.keys()}, limits {carried.limits.keys()}"
 }
 
 test found {

@@ -291,12 +291,18 @@ pub fn Table.needed(self, at: Size, calls: [Call]) -> List<Bool> {
   claim result.size == @is_constant.size
   claim every register, is_flagged in result { is_flagged or not @is_needed(register, at, calls) }
 
+  resumes = calls.map(call => call.resume).sorted()
   var flags = copy @is_constant
   for span in @spans {
-    if span.covers(at) or calls.any(call => span.covers(call.resume)) {
-      flags[span.register] = true
-    }
+    if span.covers(at) or span.covers_any(resumes) { flags[span.register] = true }
   }
 
   flags
+}
+
+fn Span.covers_any(self, addresses: [Address]) -> Bool {
+  proved require addresses.is_sorted()
+  claim result == any at in addresses { @has(at) }
+
+  addresses.get(addresses.partition_point(at => at < @from)) is some(at) and at < @until
 }
