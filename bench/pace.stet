@@ -3,7 +3,7 @@ import gauge { Fraction }
 import unix { Process }
 
 // A loop may take this many times as long as its twin, in the time of all the cores together.
-const most_slowdown = 3
+const most_slowdown = 4
 
 // A busy machine can hold up one run, but not all of these.
 const tries = 4

@@ -273,6 +273,7 @@ fn compare_with_walks(seed: Int) -> List<Outcome> {
     least_chunk: 3,
     least_group: 1,
     least_stretch: 1,
+    least_row_cost: 1 << 20,
   }
 
   var machine = Machine.with_sizes(max_passes, if seed % 2 == 0 { tiny } else { Sizes {} })

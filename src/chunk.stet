@@ -22,6 +22,8 @@ pub data Sizes {
   most_group: Size where it >= 1 = 2048,
   // A loop only skips this many rows or more.
   least_stretch: Size where it >= 1 = 8,
+  // A loop's row is taken to cost this many steps or more. If it's huge, any skipping is worth it.
+  least_row_cost: Size where it >= 1 = 1,
 }
 
 pub fn Sizes.is_long(self, rows: Size, registers: Size) -> Bool {

@@ -53,8 +53,11 @@ pub type GroupRunner {
   pub sheet: Sheet = Sheet(),
   pub readonly group: Group,
   memos: Sparse<Memo>,
-  active_count: Size = 0,
   outcomes: List<Bool> = [],
+
+  // How many of the group's rows are active, and how many instructions they've been through.
+  pub readonly active_count: Size = 0,
+  pub readonly steps: Int = 0,
 }
 
 pub fn GroupRunner.new(take job: Job) -> GroupRunner {
@@ -123,6 +126,7 @@ fn GroupRunner.run(edit self, chunk: Chunk, rows: [Row], setting: ProofOnly<Sett
     if @sheet.column_count() > most_columns { break }
     op = @job.code[@group.next].op
     if op is :leave(_) | :next_row(_, _, _) and @group.calls.is_empty() { return }
+    @steps += 1
     @step(op, setting, proof_only(rows))
   }
 
@@ -135,7 +139,7 @@ fn GroupRunner.load(edit self, chunk: Chunk, rows: [Row], setting: ProofOnly<Set
 
   @sheet.start(rows.size)
   @group.start(@job.plan, rows.size)
-  @active_count = rows.size
+  (@active_count, @steps) = (rows.size, 0)
   for i, register in @job.plan.inputs {
     invariant setting.holds(@group, @sheet, rows.size) and setting.is_loading(@group, rows)
 
@@ -342,6 +346,7 @@ fn GroupRunner.add_to_total(
   steps = steps_of(terms, unit, edit memo_at(edit @memos, @job.code, at), edit @sheet)
   @group.additions[total] = if is_subtracted { steps.amounts.negated() } else { steps.amounts }
   @group.next += 2
+  @steps += 1
   proof adds_right(setting, rows, before, @group, total, sum, term, terms, steps)
 }
 

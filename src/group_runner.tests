@@ -12,6 +12,7 @@ import ./quantity { Quantity }
 
 const plainly = Sizes { least_batch: 1 << 40 }
 
+// Groups this small would never be worth running, so each row is made out to cost a great deal.
 fn any_sizes(edit rng: Rng) -> Sizes {
   Sizes {
     warm_up: rng.below(3),
@@ -22,6 +23,7 @@ fn any_sizes(edit rng: Rng) -> Sizes {
     least_group: 1 + rng.below(3),
     most_group: 1 + rng.below(40),
     least_stretch: 1 + rng.below(3),
+    least_row_cost: 1 << 20,
   }
 }
 
@@ -285,9 +287,11 @@ fn Scope.update(self, edit f: Builder, edit rng: Rng, variable: Operand, kind: I
   }
 }
 
-fn compare_summaries(seed: Int, may_round: Bool = false) -> Outcome {
+fn compare_summaries(seed: Int, may_round: Bool = false, row_cost: Size? = none) -> Outcome {
   var rng = random.new(seed + 1)
-  (batch, sizes) = (any_batch(edit rng), any_sizes(edit rng))
+  batch = any_batch(edit rng)
+  var sizes = any_sizes(edit rng)
+  if row_cost is some(cost) { sizes.least_row_cost = cost }
   carried_kinds = List.filled_by(1 + rng.below(3), _ => rng.below(4))
   shown = rng.below(carried_kinds.size)
   unit = pick(edit rng, kinds[carried_kinds[shown]])
@@ -306,6 +310,10 @@ fn compare_summaries(seed: Int, may_round: Bool = false) -> Outcome {
 
 test "a loop's result is the same whether or not it skips rows" (seed: u32) {
   _ = compare_summaries(seed)
+}
+
+test "it's also the same wherever the budget runs out" (seed: u32) {
+  _ = compare_summaries(seed, row_cost: 1 << (seed % 9))
 }
 
 test "most of those loops have results, and many of the rest fail well into their batch" {

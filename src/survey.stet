@@ -1,6 +1,7 @@
 // Finds the stretches of a chunk in which each row of a loop only adds to its totals.
 import ./arithmetic { Number }
 import ./assumption { Assumption }
+import ./budget { Effort }
 import ./chunk { Chunk, Row }
 import ./column { Amounts }
 import ./group_runner { GroupRunner, Job, Setting, term }
@@ -38,6 +39,7 @@ pub data Survey {
   limits: List<Value>,
   bottoms: List<Denominator>,
   factors_computed: Int,
+  effort: Effort,
 }
 
 pub spec fn Survey.is_valid(self, setting: Setting) -> Bool {
@@ -51,13 +53,15 @@ pub spec fn are_allowed(assumptions: [Assumption], limits: [Value]) -> Bool {
   }
 }
 
-// `bottoms` has a guess at the denominator that each total's terms will need.
+// `bottoms` has a guess at the denominator that each total's terms will need, and `row_cost` at
+// what the Processor would spend on a row. If the survey costs too much, it has no stretches.
 pub fn Survey.new(
   start: Size,
   end: Size,
   job: Job,
   rows: Rows,
   bottoms: [Denominator],
+  row_cost: Int,
   program: ProofOnly<Program>,
 ) -> Survey {
   spec whole = job.setting(program, rows.items(), 0)
@@ -66,18 +70,27 @@ pub fn Survey.new(
   claim result.is_valid(whole) and result.bottoms.size == bottoms.size
 
   setting: ProofOnly<Setting> = proof_only(job.setting(program, rows.items(), start))
-  var runner = GroupRunner(job)
-  var findings = Findings { tallies: bottoms.map(bottom => Tally(end - start, bottom)) }
-  left_over = chunk.with_chunk(rows, job.plan.inputs.size, start, end, part => {
-    findings.add_chunk(edit runner, part, setting)
+  height = end - start
+  var runner = GroupRunner(job), effort = Effort(height * row_cost)
+  var findings = Findings { tallies: bottoms.map(bottom => Tally(height, bottom)) }
+  found = chunk.with_chunk(rows, job.plan.inputs.size, start, end, part => {
+    findings.add_chunk(edit runner, part, edit effort, setting)
   })
 
+  effort.add_chunk(job.plan, height, found?.size else 0)
+  stretches = if found is some(left_over) {
+    findings.stretches(left_over, start, height, job.sizes.least_stretch, setting)
+  } else {
+    Deque<Stretch>()
+  }
+
   Survey {
-    stretches: findings.stretches(left_over, start, end - start, job.sizes.least_stretch, setting),
+    stretches,
     limits: job.plan.limits.map(limit => job.registers[limit]),
     bottoms: findings.tallies.map(tally => tally.bottom),
     factors_computed: runner.factors_computed(),
     assumptions: findings.assumptions,
+    effort,
   }
 }
 
@@ -124,22 +137,33 @@ fn Findings.swings(self, from: Size, to: Size) -> List<Swing>? {
   swings
 }
 
-// Returns the rows that are left over, in order.
+// Returns the rows that are left over, in order, or none if the groups weren't worth running.
 fn Findings.add_chunk(
   edit self,
   edit runner: GroupRunner,
   part: Chunk,
+  edit effort: Effort,
   setting: ProofOnly<Setting>,
-) -> List<Row> {
+) -> List<Row>? {
   proved require setting.is_for(runner.job), setting.has_chunk(part), @is_for(setting)
-  claim @is_for(setting) and @covers(setting, result, part.height)
+  claim @is_for(setting)
+  claim if result is some(left_over) { @covers(setting, left_over, part.height) }
 
   var work = Worklist(part, runner.job.sizes)
   while work.next() {
     invariant setting.is_for(runner.job) and identical(work.chunk, part) and @is_for(setting)
     invariant every row: Row { @knows(setting, row) or not work.is_done(row) }
 
+    if not effort.is_paying(not @assumptions.is_empty()) { return none }
     has_finished = @add_group(edit runner, part, work.rows, setting)
+    finished = if has_finished { runner.active_count } else { 0 }
+    effort.add_group(
+      runner.job.plan,
+      work.rows.size,
+      runner.steps,
+      runner.sheet.column_count(),
+      finished,
+    )
     work.settle(runner.group.is_active, has_finished)
   }
 

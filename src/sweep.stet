@@ -2,10 +2,12 @@
 //
 // The Processor stays in charge of the loop. A sweep surveys a window of the rows ahead of it, in
 // groups and on several threads, and finds the stretches in which no row fails or sets a limit. It
-// adds each stretch to the totals at once, and the Processor runs the rows in between.
+// adds each stretch to the totals at once, and the Processor runs the rows in between. Where
+// that costs more than it saves, its budget has it leave the rows to the Processor for a while.
 import parallel
 import ./arithmetic { Number }
 import ./assumption { Assumption }
+import ./budget { Budget }
 import ./bytecode { Address, Call, Instruction, Register, ops_of }
 import ./chunk { Sizes }
 import ./group_runner { Job, Setting }
@@ -31,6 +33,7 @@ pub type Sweep {
   plan: Plan,
   calls: List<Call>,
   sizes: Sizes,
+  budget: Budget,
 
   // The next row at which to call `skip`.
   due: Size,
@@ -54,6 +57,7 @@ pub fn Sweep.at(
   calls: [Call],
   table: Table,
   sizes: Sizes,
+  steps: Int,
   world: ProofOnly<World>,
 ) -> Box<Sweep>? {
   proved require world.program.code == ops_of(code) and world.table == table
@@ -61,8 +65,8 @@ pub fn Sweep.at(
 
   plan = try Plan.for_loop(code, head, calls, table)
   bottoms = List.filled(plan.totals.size, Denominator(1))
-  first = sizes.warm_up
-  Box.of(Sweep { plan, calls, sizes, due: first, window_end: first, bottoms })
+  (first, allowed) = (sizes.warm_up, Budget(plan, calls.size, steps))
+  Box.of(Sweep { plan, calls, sizes, budget: allowed, due: first, window_end: first, bottoms })
 }
 
 // Whether to call `skip`, now that the loop at `head` is about to take this row.
@@ -71,10 +75,12 @@ pub inline fn Sweep.is_due(self, row: Int, head: Int, calls: [Call]) -> Bool {
 }
 
 // Goes as far as it can from the row that's due, and returns the next one for the Processor to run.
+// `steps` counts the instructions that the Processor has run.
 pub fn Sweep.skip(
   edit self,
   code: [Instruction],
   rows: Rows,
+  steps: Int,
   edit registers: [Value],
   edit factors: Int,
   world: ProofOnly<World>,
@@ -88,12 +94,17 @@ pub fn Sweep.skip(
   claim world.program.reaches(state, moved_to(state, result, exactly(registers)), world.table)
 
   var row = @due
+  count = rows.size() / @plan.inputs.size
   proof stays_put(world, state, row)
-  while row < rows.size() / @plan.inputs.size {
+  while row < count {
     // The plain machine would have got to this row, with these totals.
     invariant world.program.reaches(state, moved_to(state, row, exactly(registers)), world.table)
 
     if @surveys.is_empty() {
+      if row >= @window_end {
+        @window_end = row + @budget.rest(row, count, steps, @plan, @sizes)
+      }
+
       if row < @window_end { break }
       factors += @survey_window(row, code, registers, rows, world)
     }
@@ -129,9 +140,11 @@ fn Sweep.take_stretch(
   spec setting = @setting(world)
   spec before = moved_to(state, row, exactly(registers))
   limits = values_of(@plan.limits, registers)
-  if not (@is_up_to_date(registers, world) and @surveys[0].still_holds(limits)) {
-    // Some rows run by themselves first, so that a loop where this keeps happening isn't slower
-    // than one with no sweep.
+  checks = if limits == @surveys[0].limits { 0 } else { @surveys[0].assumptions.size }
+  if not (@budget.pay_for_stretch(checks)
+      and @is_up_to_date(registers, world)
+      and @surveys[0].still_holds(limits)) {
+    // Some rows run by themselves first, which gives the limits time to settle.
     @surveys = Deque()
     (@window_end, @window_size) = (row + @sizes.least_chunk / 4 + 1, 0)
     return row
@@ -140,6 +153,7 @@ fn Sweep.take_stretch(
   spec assumptions = @surveys[0].assumptions
   stretch = @surveys[0].stretches.pop_front() else never
   if stretch.start != row or not add_to_totals(stretch.swings, @plan, edit registers) { return row }
+  @budget.earn(@surveys[0].effort.saving(stretch.end - row))
   spec after = moved_to(state, stretch.end, exactly(registers))
   proof skips(world, setting, stretch, assumptions, before, after)
   proof semantics.reaches_in_turn(world.program, state, before, after, world.table)
@@ -221,12 +235,14 @@ fn Sweep.survey_window(
   proved require @surveys.size == 0
   claim @is_valid(world) and @plan == old @plan and @calls == old @calls
 
-  sizes = @sizes
+  sizes = Sizes { ..@sizes, least_stretch: max(@sizes.least_stretch, @budget.least_stretch()) }
   @window_size =
     min(max(@window_size * window_growth, sizes.least_chunk), most_chunks * sizes.most_chunk)
   end = min(start + @window_size, rows.size() / @plan.inputs.size)
   job = Job { code, plan: @plan, registers, sizes }
-  surveys = survey_chunks(start, end, job, rows, @bottoms, proof_only(world.program))
+  surveys =
+    survey_chunks(start, end, job, rows, @bottoms, @budget.row_cost, proof_only(world.program))
+  @budget.add_window(end - start, surveys.sum(found => found.effort.spent))
   (@window_end, @bottoms, @surveyed) = (end, surveys[0].bottoms, proof_only(exactly(registers)))
   (@totals, @variables) =
     (values_of(@plan.totals, registers), values_of(@plan.variables, registers))
@@ -242,6 +258,7 @@ fn survey_chunks(
   job: Job,
   rows: Rows,
   bottoms: [Denominator],
+  row_cost: Int,
   program: ProofOnly<Program>,
 ) -> List<Survey> {
   spec setting = job.setting(program, rows.items(), 0)
@@ -253,6 +270,7 @@ fn survey_chunks(
 
   size = job.sizes.chunk_for(end - start)
   parallel.filled_by((end - start).ceil_div(size), k => {
-    Survey(start + k * size, min(start + (k + 1) * size, end), job, rows, bottoms, program)
+    from = start + k * size
+    Survey(from, min(from + size, end), job, rows, bottoms, row_cost, program)
   })
 }

@@ -161,3 +161,12 @@ test "rows that change units share their factors too" {
   // That's one for each of the first 16 rows, one for each group, and one for the result.
   expect machine.factors_computed() == 19
 }
+
+// A row that runs by itself works out a factor, since its unit isn't the last row's.
+test "a loop that couldn't skip its first rows skips those that come later" {
+  var machine = statistics()
+  rising = List.filled_by(10_000, row => q(row, micrometer))
+  lower = List.filled_by(190_000, row => q(0, [inch, millimeter][row % 2]))
+  expect machine.run("largest", [q(0, micrometer)], micrometer, rising + lower) == Fraction(9999)
+  expect machine.factors_computed() < lower.size / 10
+}
