@@ -1,0 +1,54 @@
+// Times a loop with a great many totals, and fails if it takes too much memory. The arguments are
+// the kind of loop, the number of totals, the number of rows, and which total to print.
+import gauge { Builder, Fraction, Machine, Operand, PackedBatch, Quantity }
+import unix { Process }
+import gauge/units { micrometer, number }
+import ./draws { Draws }
+
+const most_bytes = 200_000_000
+
+type Kind = histogram | sums
+
+fn hundredths(count: Int) -> Quantity { Quantity(Fraction(count, 100), micrometer) }
+
+fn Kind.build(self, edit f: Builder, count: Size) -> List<Operand> {
+  zero = f.constant(Quantity(Fraction(0), if self == :histogram { number } else { micrometer }))
+  one = f.constant(Quantity(Fraction(1), number))
+  totals = List.filled_by(count, _ => f.variable(zero))
+  f.for_each_row(1, (edit pass, row) => {
+    x = row[0]
+    for i, total in totals {
+      if self == :histogram {
+        pass.when(x, :at_least, pass.constant(hundredths(i)), (edit above) => {
+          above.when(x, :less, above.constant(hundredths(i + 1)), (edit within) => {
+            within.set(total, within.add(total, one))
+          })
+        })
+      } else {
+        pass.set(total, pass.add(total, x))
+      }
+    }
+  })
+
+  totals
+}
+
+fn main() {
+  arguments = Env.args()
+  kind = Kind.from_name(arguments[0].utf8_lossy()) else panic("expected a kind of loop")
+  [count, rows, shown] = arguments[1..].filter_map(text => text.to_int()) else {
+    panic("expected three numbers")
+  }
+
+  var batch = PackedBatch(), draws = Draws {}, machine = Machine()
+  for _ in 0..rows { batch.push(hundredths(draws.next() % 2000)) }
+  machine.define("loop", (edit f) => kind.build(edit f, Size(count))[shown])
+  start = Clock.monotonic()
+  total =
+    machine.run_packed("loop", [], if kind == :histogram { number } else { micrometer }, batch)
+  Console.print(total.decimal(2))
+
+  :ok(_, _, peak) = Process.resource_usage() else panic("the system reports a process's memory")
+  Log.line("{kind}, {count} totals: {Clock.monotonic() - start}, and {peak / 1_000_000} MB")
+  if peak >= most_bytes { panic("the loop took too much memory") }
+}

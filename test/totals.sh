@@ -1,0 +1,21 @@
+#!/bin/sh
+# Runs loops with a great many totals through the optimized package, on four cores. The program
+# fails if it peaks at 200 MB. The answers below were worked out separately, with Python.
+set -e
+folder=$(mktemp -d)
+trap 'rm -rf "$folder"' EXIT
+stet build bench/totals.stet -o "$folder/totals"
+
+# The first argument is the answer, and the rest are the program's.
+check() {
+  expected=$1
+  shift
+  STET_CORES=4 "$folder/totals" "$@" > "$folder/answer"
+  echo "$expected" | diff - "$folder/answer"
+}
+
+check 46.00 histogram 2000 100000 0
+check 49.00 histogram 2000 100000 1999
+check 81.00 histogram 2000 200000 0
+check 4996590.83 sums 2000 500000 0
+check 4996590.83 sums 2000 500000 1999
