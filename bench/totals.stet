@@ -7,7 +7,9 @@ import ./draws { Draws }
 
 const most_bytes = 200_000_000
 
-type Kind = histogram | sums
+// `broken` is like `sums`, but also keeps the value of about one row in ten, so that the rows
+// between those make a great many short stretches.
+type Kind = histogram | sums | broken
 
 fn hundredths(count: Int) -> Quantity { Quantity(Fraction(count, 100), micrometer) }
 
@@ -15,6 +17,7 @@ fn Kind.build(self, edit f: Builder, count: Size) -> List<Operand> {
   zero = f.constant(Quantity(Fraction(0), if self == :histogram { number } else { micrometer }))
   one = f.constant(Quantity(Fraction(1), number))
   totals = List.filled_by(count, _ => f.variable(zero))
+  last = f.variable(zero)
   f.for_each_row(1, (edit pass, row) => {
     x = row[0]
     for i, total in totals {
@@ -27,6 +30,10 @@ fn Kind.build(self, edit f: Builder, count: Size) -> List<Operand> {
       } else {
         pass.set(total, pass.add(total, x))
       }
+    }
+
+    if self == :broken {
+      pass.when(x, :less, pass.constant(hundredths(200)), (edit then) => then.set(last, x))
     }
   })
 

@@ -24,6 +24,13 @@ pub data Sizes {
   least_stretch: Size where it >= 1 = 8,
   // A loop's row is taken to cost this many steps or more. If it's huge, any skipping is worth it.
   least_row_cost: Size where it >= 1 = 1,
+  // A loop's chunk holds a term for each total in each row, and has room for this many.
+  most_terms: u32 = 1 << 21,
+}
+
+// That many chunks have room for the rows' terms. A chunk always has room for one row's.
+pub spec fn Sizes.has_room(self, rows: Int, totals: Int, chunks: Int) -> Bool {
+  rows <= chunks or rows * totals <= chunks * @most_terms
 }
 
 pub fn Sizes.is_long(self, rows: Size, registers: Size) -> Bool {

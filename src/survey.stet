@@ -67,6 +67,7 @@ pub fn Survey.new(
   spec whole = job.setting(program, rows.items(), 0)
   proved require whole.is_for(job), is_loop(whole), bottoms.size == job.plan.totals.size
   proved require end * job.plan.inputs.size <= rows.size()
+  proved require job.sizes.has_room(end - start, job.plan.totals.size, 1)
   claim result.is_valid(whole) and result.bottoms.size == bottoms.size
 
   setting: ProofOnly<Setting> = proof_only(job.setting(program, rows.items(), start))

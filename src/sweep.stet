@@ -28,6 +28,10 @@ part proofs/sweep
 const window_growth = 4
 const most_chunks = 32
 
+// A window's stretches are all held at once, and each has a swing for every total. So a window has
+// no more terms than this many full chunks.
+const most_full_chunks = 8
+
 pub type Sweep {
   // The plan is for these calls, whose registers it leaves alone.
   plan: Plan,
@@ -264,6 +268,7 @@ fn survey_chunks(
   spec setting = job.setting(program, rows.items(), 0)
   proved require setting.is_for(job), survey.is_loop(setting), bottoms.size == job.plan.totals.size
   proved require end * job.plan.inputs.size <= rows.size()
+  proved require job.sizes.has_room(end - start, job.plan.totals.size, most_full_chunks)
   claim every found in result {
     found.is_valid(setting) and found.bottoms.size == bottoms.size
   }
