@@ -33,6 +33,13 @@ pub spec fn Sizes.has_room(self, rows: Int, totals: Int, chunks: Int) -> Bool {
   rows <= chunks or rows * totals <= chunks * @most_terms
 }
 
+// How many rows a chunk has room for, in a loop with that many totals.
+pub fn Sizes.room(self, totals: Size) -> Size {
+  claim result >= 1 and @has_room(result, totals, 1)
+
+  max(Int(@most_terms) / max(totals, 1), 1)
+}
+
 pub fn Sizes.is_long(self, rows: Size, registers: Size) -> Bool {
   rows >= @warm_up + @least_batch and rows >= registers / @most_registers_per_row
 }

@@ -287,11 +287,17 @@ fn Scope.update(self, edit f: Builder, edit rng: Rng, variable: Operand, kind: I
   }
 }
 
-fn compare_summaries(seed: Int, may_round: Bool = false, row_cost: Size? = none) -> Outcome {
+fn compare_summaries(
+  seed: Int,
+  may_round: Bool = false,
+  row_cost: Size? = none,
+  most_terms: u32? = none,
+) -> Outcome {
   var rng = random.new(seed + 1)
   batch = any_batch(edit rng)
   var sizes = any_sizes(edit rng)
   if row_cost is some(cost) { sizes.least_row_cost = cost }
+  if most_terms is some(room) { sizes.most_terms = room }
   carried_kinds = List.filled_by(1 + rng.below(3), _ => rng.below(4))
   shown = rng.below(carried_kinds.size)
   unit = pick(edit rng, kinds[carried_kinds[shown]])
@@ -314,6 +320,10 @@ test "a loop's result is the same whether or not it skips rows" (seed: u32) {
 
 test "it's also the same wherever the budget runs out" (seed: u32) {
   _ = compare_summaries(seed, row_cost: 1 << (seed % 9))
+}
+
+test "and however little room a chunk has for terms" (seed: u32) {
+  _ = compare_summaries(seed, most_terms: seed % 20)
 }
 
 test "most of those loops have results, and many of the rest fail well into their batch" {

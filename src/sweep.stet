@@ -240,8 +240,8 @@ fn Sweep.survey_window(
   claim @is_valid(world) and @plan == old @plan and @calls == old @calls
 
   sizes = Sizes { ..@sizes, least_stretch: max(@sizes.least_stretch, @budget.least_stretch()) }
-  @window_size =
-    min(max(@window_size * window_growth, sizes.least_chunk), most_chunks * sizes.most_chunk)
+  most_rows = min(most_chunks * sizes.most_chunk, most_full_chunks * sizes.room(@plan.totals.size))
+  @window_size = min(max(@window_size * window_growth, sizes.least_chunk), most_rows)
   end = min(start + @window_size, rows.size() / @plan.inputs.size)
   job = Job { code, plan: @plan, registers, sizes }
   surveys =
@@ -273,9 +273,11 @@ fn survey_chunks(
     found.is_valid(setting) and found.bottoms.size == bottoms.size
   }
 
-  size = job.sizes.chunk_for(end - start)
+  size = min(job.sizes.chunk_for(end - start), job.sizes.room(job.plan.totals.size))
   parallel.filled_by((end - start).ceil_div(size), k => {
     from = start + k * size
-    Survey(from, min(from + size, end), job, rows, bottoms, row_cost, program)
+    found = Survey(from, min(from + size, end), job, rows, bottoms, row_cost, program)
+    prove found.is_valid(setting) and found.bottoms.size == bottoms.size
+    found
   })
 }
