@@ -1,4 +1,4 @@
-import gauge { Builder, Fault, Machine, Operand, Quantity, Unit }
+import gauge { Builder, Fault, Machine, Operand, Quantity, Unit, Width }
 import gauge/units {
   celsius, delta_celsius, fahrenheit, inch, micrometer, millimeter, number, ppm_per_fahrenheit,
   ppm_per_kelvin,
@@ -167,4 +167,53 @@ test "a caller can catch a definition's fault, and read it" {
   var machine = laboratory(), message = ""
   machine.define("sum", (edit f) => f.add(f.input(), f.input())) catch fault { message = "{fault}" }
   expect message == `in "sum": a procedure already has that name`
+}
+
+fn machine_after(earlier: Int) -> Machine {
+  var machine = Machine()
+  for i in 0..earlier { machine.define("{i}", (edit f) => f.input()) }
+  machine
+}
+
+// The operands of a row, from the definition of "p" on a machine with that many other procedures.
+fn saved_row(width: Width, earlier: Int) -> List<Operand> {
+  var machine = machine_after(earlier), saved = List<Operand>()
+  machine.define("p", (edit f) => {
+    zero = f.constant(q("0", millimeter))
+    f.for_each_row(width, (edit _, row) => saved.extend(row))
+    zero
+  })
+
+  saved
+}
+
+// For each column, whether a row that's above zero only there fails, in a "p" that divides by zero
+// when the operand is above zero. It's none if that definition is refused.
+fn failing_columns(operand: Operand, width: Width, earlier: Int) -> List<Bool>? {
+  var machine = machine_after(earlier)
+  machine.define("p", (edit f) => {
+    zero = f.constant(q("0", millimeter))
+    f.for_each_row(width, (edit pass, _) => {
+      pass.when(operand, :greater, zero, (edit then) => { _ = then.divide(zero, zero) })
+    })
+
+    zero
+  }) catch Fault { problem: :out_of_scope, .. } {
+    return none
+  }
+
+  List.filled_by(width, column => {
+    row = List.filled_by(width, i => q(if i == column { "1" } else { "0" }, millimeter))
+    found = machine.run("p", [], millimeter, row) catch Fault { problem: :division_by_zero, .. } {
+      return true
+    }
+
+    expect found.numerator == 0
+    false
+  })
+}
+
+test "a row's operand from another machine doesn't stand for another column" {
+  found = failing_columns(saved_row(2, 0)[1], 2, 1)
+  expect found is none or found == some([false, true])
 }
