@@ -408,3 +408,29 @@ test "where a block ends is part of how an operand was made" {
   operand = leaked_from("main", [:when(c, [:set(1, 0)])])
   expect not accepts("main", [:when(c, []), :set(1, 0)], operand, none)
 }
+
+// Another machine's registers may begin anywhere, so only its stamp says which operand one is.
+test "no two operands of a definition, of any kind, have the same stamp" (seed: u32) {
+  var rng = random.new(seed), machine = Machine()
+  recipe = any_recipe(edit rng, [], 2)
+  machine.define("main", (edit f) => {
+    operands = build(edit f, recipe.steps, [])
+    expect Set.of(f.stamps).size == f.stamps.size
+    operands[recipe.result]
+  })
+}
+
+test "a name can't pass for another name and a call" {
+  var machine = Machine(), leaked = List<Operand>()
+  machine.define("first", (edit f) => f.input())
+  machine.define("main\ninput", (edit f) => {
+    leaked.push(f.input())
+    leaked[0]
+  })
+
+  var other = Machine()
+  expect other.define("main", (edit f) => {
+    _ = (f.input(), f.input())
+    leaked[0]
+  }) fails Fault { problem: :out_of_scope, .. }
+}

@@ -217,3 +217,14 @@ test "a row's operand from another machine doesn't stand for another column" {
   found = failing_columns(saved_row(2, 0)[1], 2, 1)
   expect found is none or found == some([false, true])
 }
+
+test "it's refused or stands for its twin, whatever the machines had before" {
+  (width, theirs) = (Width(each(2..=8)), each(0..=8))
+  for column, operand in saved_row(width, theirs) {
+    for ours in 0..=8 {
+      found = failing_columns(operand, width, ours)
+      expect found == some(List.filled_by(width, i => i == column))
+        or (found is none and ours != theirs)
+    }
+  }
+}
