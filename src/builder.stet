@@ -13,7 +13,8 @@ import ./value { Value }
 // in which it was made.
 //
 // Another machine, or a definition that failed, may have used the same register for something else.
-// So an operand also has a stamp, which is the builder's `history` as it was made.
+// So an operand also has a stamp, which is the builder's `history` as it was made. No two of
+// a definition's have the same one, since the registers may begin anywhere on another machine.
 pub type Operand { register: Register, stamp: u64 }
 
 // A register ends with its block. If the block didn't run, it would hold an earlier run's value.
@@ -59,7 +60,7 @@ internal fn Builder.new(
   first_register: Size,
   first_address: Size,
 ) -> Builder {
-  Builder { name, procedures, first_register, first_address, history: fnv.hash_64(name.bytes) }
+  Builder { name, procedures, first_register, first_address, history: followed_by(0, name) }
 }
 
 internal fn Builder.finish(take self, result: Operand) -> Compiled {
@@ -84,8 +85,7 @@ internal fn Builder.finish(take self, result: Operand) -> Compiled {
 
 // Declares the procedure's next argument.
 pub fn Builder.input(edit self) -> Operand {
-  @note("input")
-  operand = @temporary()
+  operand = @temporary("input")
   @inputs.push(operand.register)
   operand
 }
@@ -95,11 +95,12 @@ pub fn Builder.constant(edit self, quantity: Quantity) -> Operand {
   claim @registers == old @registers + [Value.of(quantity)] and @can_use(result)
 
   Unit { dimension, scale, offset } = quantity.unit()
-  @note("constant {quantity.ratio()} {dimension.bits()} {scale} {offset}")
-  @add_register(quantity, is_constant: true)
+  call = "constant {quantity.ratio()} {dimension.bits()} {scale} {offset}"
+  @add_register(call, quantity, is_constant: true)
 }
 
-fn Builder.add_register(edit self, quantity: Quantity, is_constant: Bool) -> Operand {
+fn Builder.add_register(edit self, call: Str, quantity: Quantity, is_constant: Bool) -> Operand {
+  @note(call)
   register = @next_register()
   @registers.push(Value.of(quantity))
   @roles.push(:fixed)
@@ -325,7 +326,7 @@ pub fn Builder.for_each_row<E>(edit self, width: Width, body: fn(edit Builder, [
   load = @reserve()
   first = @next_register()
   @block("for_each_row {width}", (edit pass) => {
-    row = List.filled_by(width, _ => pass.temporary())
+    row = List.filled_by(width, _ => pass.temporary("column"))
     body(edit pass, row)
   })
 
@@ -345,8 +346,11 @@ fn Builder.block<E>(edit self, heading: Str, body: fn(edit Builder) fails E) fai
   for edit span in @spans[first..] { span.until = min(span.until, end) }
 }
 
-fn Builder.note(edit self, call: Str) {
-  @history = fnv.hash_64(call.bytes, earlier: fnv.hash_64("\n", earlier: @history))
+fn Builder.note(edit self, call: Str) { @history = followed_by(@history, call) }
+
+// The size comes first, so that nothing in a name can pass for the start of another call.
+fn followed_by(history: u64, text: Str) -> u64 {
+  fnv.hash_64(text.bytes, earlier: fnv.hash_64(u64(text.size).le_bytes(), earlier: history))
 }
 
 fn Builder.here(self) -> Address { Address(@first_address + @code.size) }
@@ -355,9 +359,8 @@ fn Builder.next_register(self) -> Register { Register(@first_register + @registe
 // Adds an instruction that writes the next register. Its operands have been checked by now, before
 // that register exists, so it can't be one of them.
 fn Builder.emit(edit self, op: Op) -> Operand {
-  @note("{op}")
   @code.push(op)
-  @temporary()
+  @temporary("{op}")
 }
 
 // Just that instruction was added, and its result is ready for use, in a register that nothing else
@@ -390,8 +393,8 @@ fn Builder.reserve(edit self) -> Size {
 }
 
 // A register that's always written before it's read, so what it starts with doesn't matter.
-fn Builder.temporary(edit self) -> Operand {
-  @add_register(Quantity(fraction.zero, Unit.number()), is_constant: false)
+fn Builder.temporary(edit self, call: Str) -> Operand {
+  @add_register(call, Quantity(fraction.zero, Unit.number()), is_constant: false)
 }
 
 fn Builder.register(self, operand: Operand) -> Register {
