@@ -320,6 +320,35 @@ test "most of those runs have an answer, and faults come up in loops and in call
   expect faults.any(fault => fault.problem is :ragged_batch(_))
 }
 
+// Runs with no batch.
+
+fn needs_batch(steps: [Step], recipes: [Recipe]) -> Bool {
+  steps.any(step => match step {
+    :for_each_row(_, _) => true
+    :call(callee, _) => needs_batch(recipes[callee].steps, recipes)
+    :when(_, body) | :repeat_while(_, body) => needs_batch(body, recipes)
+    :when_else(_, body, otherwise) => needs_batch(body + otherwise, recipes)
+    else => false
+  })
+}
+
+test "with no batch, a procedure is refused if it needs one, and else is as with any" (seed: u32) {
+  var rng = random.new(seed), recipes = List<Recipe>(), machine = Machine(max_passes)
+  for depth in [1, 0, 1, 0, 2] {
+    (name, recipe) = ("{recipes.size}", any_recipe(edit rng, recipes, depth))
+    machine.define(name, (edit f) => build(edit f, recipe.steps, [])[recipe.result])
+    recipes.push(recipe)
+    arguments = List.filled_by(recipe.input_count, _ => any_quantity(edit rng))
+    found = Outcome.answer(machine.run(name, arguments, units.number)) catch fault { :fault(fault) }
+    if needs_batch(recipe.steps, recipes) {
+      expect found is :fault(fault) and fault.procedure == name and fault.row is none
+      expect machine.run_rows(name, arguments, units.number) fails Fault { row: none, .. }
+    } else {
+      expect found == walked(recipes, recipes.size - 1, arguments, any_batch(edit rng))
+    }
+  }
+}
+
 // Operands that get out of their definitions.
 
 // Makes a variable after the steps, which can use two operands of their own. No step has a time, so
