@@ -42,6 +42,7 @@ pub unique type Builder {
   inputs: List<Register> = [],
   code: List<Op> = [],
   open_blocks: Int = 0,
+  needs_batch: Bool = false,
 }
   claim @roles.size == @registers.size and @stamps.size == @registers.size
 
@@ -75,7 +76,7 @@ internal fn Builder.finish(take self, result: Operand) -> Compiled {
   }
 
   Compiled {
-    procedure: Procedure { entry, inputs: @inputs },
+    procedure: Procedure { entry, inputs: @inputs, needs_batch: @needs_batch },
     code,
     registers: @registers,
     is_constant: @is_constant,
@@ -238,6 +239,7 @@ pub fn Builder.call(edit self, name: Str, arguments: [Operand]) -> Operand fails
   callee.check_arguments(name, arguments.size)
   sources = arguments.map(argument => @register(argument))
   @note("call {name} {sources}")
+  if callee.needs_batch { @needs_batch = true }
   after_call = @here() + Address(sources.size) + 1
   for i, register in callee.inputs {
     @code.push(:move(register, sources[i]))
@@ -321,6 +323,7 @@ pub fn Builder.repeat_while<E>(
 // Runs `body` on each row of the batch that was given to Machine.run. A row is `width` quantities.
 pub fn Builder.for_each_row<E>(edit self, width: Width, body: fn(edit Builder, [Operand]) fails E)
     fails E {
+  @needs_batch = true
   @code.push(:open_batch(width))
   start = @here()
   load = @reserve()

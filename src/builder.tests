@@ -341,8 +341,9 @@ test "with no batch, a procedure is refused if it needs one, and else is as with
     arguments = List.filled_by(recipe.input_count, _ => any_quantity(edit rng))
     found = Outcome.answer(machine.run(name, arguments, units.number)) catch fault { :fault(fault) }
     if needs_batch(recipe.steps, recipes) {
-      expect found is :fault(fault) and fault.procedure == name and fault.row is none
-      expect machine.run_rows(name, arguments, units.number) fails Fault { row: none, .. }
+      refusal = Fault { problem: :missing_batch, procedure: name }
+      expect found == :fault(refusal)
+      expect machine.run_rows(name, arguments, units.number) fails fault and fault == refusal
     } else {
       expect found == walked(recipes, recipes.size - 1, arguments, any_batch(edit rng))
     }

@@ -75,7 +75,8 @@ pub data Instruction { op: Op, memo: Memo }
 
 pub spec fn ops_of(code: [Instruction]) -> [Op] { code.map(instruction => instruction.op) }
 
-pub data Procedure { entry: Address, inputs: List<Register> }
+// It needs a batch if it has a loop over one or calls a procedure that needs one, in any branch.
+pub data Procedure { entry: Address, inputs: List<Register>, needs_batch: Bool }
 
 pub fn position(procedures: Map<Text, Procedure>, name: Str) -> Size {
   procedures.position(name) else fail Fault { problem: :not_defined, procedure: name }
@@ -89,6 +90,10 @@ pub fn position_of_entry(procedures: Map<Text, Procedure>, entry: Address) -> Si
 
   i = procedures.size.partition_point(k => procedures.value_at(k).entry < entry)
   if i < procedures.size and procedures.value_at(i).entry == entry { i } else { none }
+}
+
+pub inline fn Procedure.check_runs_without_batch(self, name: Str) {
+  if @needs_batch { fail Fault { problem: :missing_batch, procedure: name } }
 }
 
 pub inline fn Procedure.check_arguments(self, name: Str, count: Int) {

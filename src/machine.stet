@@ -41,6 +41,19 @@ internal spec fn Machine.takes_rows(self, name: Str, count: Int) -> Bool {
     and (count == 0 or (procedure.inputs.size > 0 and count % procedure.inputs.size == 0))
 }
 
+internal spec fn Machine.needs_batch(self, name: Str) -> Bool {
+  @procedures.get(name) is some(procedure) and procedure.needs_batch
+}
+
+spec fn is_missing_batch(fault: Fault, name: Str) -> Bool {
+  fault.problem == :missing_batch and fault.procedure == name and fault.row is none
+}
+
+// A procedure that needs no batch runs as it would on an empty one.
+internal spec fn items_of(batch: Rows?) -> [Exact] {
+  if batch is some(rows) { rows.items() } else { [] }
+}
+
 // The plain machine has this outcome, with that row of `items` as its arguments.
 internal spec fn Machine.gives(
   self,
@@ -106,11 +119,12 @@ internal spec fn Machine.has_result(
   name: Str,
   arguments: Rows,
   unit: Unit,
-  batch: Rows,
+  batch: Rows?,
   found: Fraction,
 ) -> Bool {
   @takes(name, arguments.size())
-    and @gives(name, arguments.items(), 0, batch.items(), unit, :answer(found.number()))
+    and not (batch is none and @needs_batch(name))
+    and @gives(name, arguments.items(), 0, items_of(batch), unit, :answer(found.number()))
 }
 
 internal spec fn Machine.has_fault(
@@ -118,12 +132,13 @@ internal spec fn Machine.has_fault(
   name: Str,
   arguments: Rows,
   unit: Unit,
-  batch: Rows,
+  batch: Rows?,
   fault: Fault,
 ) -> Bool {
+  if batch is none and @needs_batch(name) { return is_missing_batch(fault, name) }
   row: Int? = if fault.row is some(number) { Int(number) } else { none }
   not @takes(name, arguments.size())
-    or @gives(name, arguments.items(), 0, batch.items(), unit, :fault(fault.problem, row))
+    or @gives(name, arguments.items(), 0, items_of(batch), unit, :fault(fault.problem, row))
 }
 
 // There's a result for each row, and it's the one that the row has by itself.
@@ -135,6 +150,7 @@ internal spec fn Machine.has_results(
   results: [Fraction],
 ) -> Bool {
   (@procedures.get(name) is some(procedure) and results.size * procedure.inputs.size == rows.size())
+    and not @needs_batch(name)
     and every row, found in results {
       @gives(name, rows.items(), row, [], unit, :answer(found.number()))
     }
@@ -148,6 +164,7 @@ internal spec fn Machine.has_first_fault(
   unit: Unit,
   fault: Fault,
 ) -> Bool {
+  if @needs_batch(name) { return is_missing_batch(fault, name) }
   not @takes_rows(name, rows.size())
     or (fault.row is some(row)
       and (any inner: Int? {
@@ -190,25 +207,28 @@ pub fn Machine.define<E>(edit self, name: Str, body: fn(edit Builder) -> Operand
 }
 
 // Runs a procedure, and returns its result as an amount of `unit`. `batch` is what its
-// `for_each_row` loops go through, and those of the procedures that it calls.
+// `for_each_row` loops go through, and those of the procedures that it calls. If there's any such
+// loop, it fails with `missing_batch` unless it's given one, which may be empty.
 pub fn Machine.run(
   edit self,
   name: Str,
   arguments: [Quantity],
   unit: Unit,
-  batch: [Quantity] = [],
+  batch: [Quantity]? = none,
 ) -> Fraction fails Fault {
   claim @has_definitions_of(old self)
   claim if succeeds {
-    @has_result(name, :listed(arguments), unit, :listed(batch), result)
+    @has_result(name, :listed(arguments), unit, listed(batch), result)
   }
 
   claim if fails fault {
-    @has_fault(name, :listed(arguments), unit, :listed(batch), fault)
+    @has_fault(name, :listed(arguments), unit, listed(batch), fault)
   }
 
-  @run_once(name, arguments, unit, :listed(batch))
+  @run_once(name, arguments, unit, listed(batch))
 }
+
+internal inline fn listed(batch: [Quantity]?) -> Rows? { Rows.listed(try batch) }
 
 // Like `run`, on a packed batch.
 pub fn Machine.run_packed(
@@ -235,7 +255,7 @@ fn Machine.run_once(
   name: Str,
   arguments: [Quantity],
   unit: Unit,
-  batch: Rows,
+  batch: Rows?,
 ) -> Fraction {
   claim @has_definitions_of(old self)
   claim if succeeds { @has_result(name, :listed(arguments), unit, batch, result) }
@@ -246,14 +266,16 @@ fn Machine.run_once(
   }
 
   procedure = @procedures.value_at(@last_run)
+  if batch is none { procedure.check_runs_without_batch(name) }
   procedure.check_arguments(name, arguments.size)
-  @processor.run(procedure, :listed(arguments), 0, batch, unit) catch problem {
+  @processor.run(procedure, :listed(arguments), 0, batch else Rows.listed([]), unit) catch problem {
     fail @fault(problem, name)
   }
 }
 
 // Runs a procedure once for each row of its arguments, and returns a result for each. The rows come
-// one after another in `rows`. It stops at the first row that fails.
+// one after another in `rows`. It stops at the first row that fails. Those runs have no batch, so a
+// procedure that needs one fails with `missing_batch`.
 pub fn Machine.run_rows(edit self, name: Str, rows: [Quantity], unit: Unit) -> List<Fraction>
     fails Fault {
   claim @has_definitions_of(old self)
@@ -283,6 +305,7 @@ fn Machine.run_each(edit self, name: Str, rows: Rows, unit: Unit) -> List<Fracti
   claim if fails fault { @has_first_fault(name, rows, unit, fault) }
 
   procedure = @procedures.value_at(bytecode.position(@procedures, name))
+  procedure.check_runs_without_batch(name)
   if rows.size() == 0 { return [] }
   width = procedure.inputs.size
   if width == 0 or rows.size() % width != 0 {

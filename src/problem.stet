@@ -17,6 +17,7 @@ pub type Problem =
   | inexact_decimal(Size)
   | not_defined
   | already_defined
+  | missing_batch
   // Holds the count that the procedure takes.
   | wrong_argument_count(Size)
   // Holds the width of a row.
@@ -45,6 +46,7 @@ pub Problem is Shown {
       :inexact_decimal(places) => "the fraction isn't exact at {places.with_noun("decimal place")}"
       :not_defined => "no procedure has that name"
       :already_defined => "a procedure already has that name"
+      :missing_batch => "the procedure needs a batch, and wasn't given one"
       :wrong_argument_count(count) => "the procedure takes {count.with_noun("argument")}"
       :ragged_batch(width) => "the batch doesn't divide into rows of {width}"
       :no_such_column => "a row of that width has no such column"

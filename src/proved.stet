@@ -1,7 +1,7 @@
 // Rules about more than one run. These functions are never called, and only exist to be proved.
 import ../gauge
 import ./fraction { Fraction }
-import ./machine { Machine }
+import ./machine { Machine, items_of, listed }
 import ./packed { PackedBatch, Rows }
 import ./problem { Fault }
 import ./quantity { Quantity }
@@ -9,7 +9,7 @@ import ./semantics { Outcome }
 import ./totals_model
 import ./unit { Unit }
 
-pub data Request { name: Text, arguments: List<Quantity>, unit: Unit, batch: List<Quantity> }
+pub data Request { name: Text, arguments: List<Quantity>, unit: Unit, batch: List<Quantity>? }
 
 pub type Ending = answer(Fraction) | fault(Fault)
 
@@ -22,7 +22,7 @@ fn run(edit machine: Machine, request: Request) -> Ending {
 }
 
 spec fn is_ending(machine: Machine, request: Request, ending: Ending) -> Bool {
-  (arguments, batch) = (Rows.listed(request.arguments), Rows.listed(request.batch))
+  (arguments, batch) = (Rows.listed(request.arguments), listed(request.batch))
   match ending {
     :answer(found) => machine.has_result(request.name, arguments, request.unit, batch, found)
     :fault(fault) => machine.has_fault(request.name, arguments, request.unit, batch, fault)
@@ -33,8 +33,8 @@ proof fn endings_agree(a: Machine, x: Ending, b: Machine, y: Ending, request: Re
   require a.has_definitions_of(b), is_ending(a, request, x), is_ending(b, request, y)
   claim if a.takes(request.name, request.arguments.size) { agree(x, y) }
 
-  (arguments, batch) = (Rows.listed(request.arguments), Rows.listed(request.batch))
-  a.agrees_with(b, request.name, arguments.items(), batch.items(), request.unit)
+  (arguments, batch) = (Rows.listed(request.arguments), listed(request.batch))
+  a.agrees_with(b, request.name, arguments.items(), items_of(batch), request.unit)
 }
 
 // They have the same answer, or else the same problem in the same row.
@@ -61,16 +61,17 @@ pub fn ignores_an_earlier_run(machine: Machine, earlier: Request, request: Reque
 pub fn ignores_packing(machine: Machine, request: Request) -> Bool {
   claim if machine.takes(request.name, request.arguments.size) { result }
 
-  var listed = copy machine, packed = copy machine
-  Request { name, arguments, unit, batch } = request
+  var unpacked = copy machine, packed = copy machine
+  Request { name, arguments, unit, .. } = request
+  batch = request.batch else return true
   packed_batch = PackedBatch.of(batch)
   prove Rows.packed(packed_batch).items() == Rows.listed(batch).items()
-  expected = run(edit listed, request)
+  expected = run(edit unpacked, request)
   found = Ending.answer(packed.run_packed(name, arguments, unit, packed_batch)) catch fault {
     :fault(fault)
   }
 
-  proof endings_agree(packed, found, listed, expected, request)
+  proof endings_agree(packed, found, unpacked, expected, request)
   agree(found, expected)
 }
 
@@ -88,7 +89,7 @@ pub fn ignores_grouping(
   results = together.run_rows(name, rows, unit) catch _ { return true }
   if row >= results.size { return true }
   width = rows.size / results.size
-  request = Request { name, arguments: rows[row * width..][..width], unit, batch: [] }
+  request = Request { name, arguments: rows[row * width..][..width], unit, batch: none }
   expected = run(edit alone, request)
   spec arguments = Rows.listed(request.arguments).items()
   spec answer = Outcome.answer(results[row].number())

@@ -98,7 +98,9 @@ test "a batch with half a row is refused" {
   rows = [q("1", inch), q("2", inch), q("3", inch)]
   expect machine.run("total gap", [], inch, rows) fails Fault { problem: :ragged_batch(2), .. }
   expect machine.run_rows("gap", rows, inch) fails Fault { problem: :ragged_batch(2), .. }
-  expect machine.run_rows("total gap", rows, inch) fails Fault { problem: :ragged_batch(0), .. }
+  machine.define("an inch", (edit f) => f.constant(q("1", inch)))
+  expect machine.run_rows("an inch", rows, inch) fails Fault { problem: :ragged_batch(0), .. }
+  expect machine.run_rows("total gap", rows, inch) fails Fault { problem: :missing_batch, .. }
 }
 
 test "a long batch works out each factor once" {

@@ -130,7 +130,7 @@ test "long loops may nest" {
   var machine = statistics()
   rows = List.filled_by(100, row => q(row))
   expect machine.run("total of total", [q(0)], number, rows) == Fraction(101 * 4950)
-  expect machine.run_rows("total", rows, number) == rows.map(row => row.amount())
+  expect machine.run_rows("total", rows, number) fails Fault { problem: :missing_batch, .. }
 }
 
 test "rows may each take a path of their own" {

@@ -41,9 +41,9 @@ test "a sum takes any batch, even an empty one" {
 test "with no batch it's refused, whatever its arguments" {
   var machine = laboratory()
   expect machine.run("sum", List.filled(each(0, 1), mm(1)), millimeter) fails Fault {
+    problem: :missing_batch,
     procedure: "sum",
     row: none,
-    ..,
   }
 }
 
@@ -52,15 +52,15 @@ test "a caller of it can't be run on each row, even of no rows" {
   expect machine.run("less the sum", [mm(1)], millimeter, [mm(1), mm(2)]) == Fraction(-2)
   rows = List.filled_by(each(2, 1000, 0), row => mm(row + 1))
   expect machine.run_rows("less the sum", rows, millimeter) fails Fault {
+    problem: :missing_batch,
     procedure: "less the sum",
     row: none,
-    ..,
   }
 
   expect machine.run_packed_rows("less the sum", PackedBatch.of(rows), millimeter) fails Fault {
+    problem: :missing_batch,
     procedure: "less the sum",
     row: none,
-    ..,
   }
 }
 
@@ -68,9 +68,9 @@ test "a call in a branch that isn't taken needs a batch too" {
   var machine = laboratory()
   expect machine.run("sum if negative", [mm(1)], millimeter, []) == Fraction(1)
   expect machine.run("sum if negative", [mm(1)], millimeter) fails Fault {
+    problem: :missing_batch,
     procedure: "sum if negative",
     row: none,
-    ..,
   }
 }
 
@@ -78,4 +78,19 @@ test "the machine's other procedures need none" {
   var machine = laboratory()
   expect machine.run("double", [mm(1)], millimeter) == Fraction(2)
   expect machine.run_rows("double", [mm(1), mm(2)], millimeter) == [Fraction(2), Fraction(4)]
+}
+
+test "a call that's refused while it's being defined doesn't count" {
+  var machine = laboratory()
+  machine.define("same", (edit f) => {
+    x = f.input()
+    f.call("sum", [x]) catch _ { x }
+  })
+
+  expect machine.run("same", [mm(1)], millimeter) == Fraction(1)
+}
+
+test "the fault says what's missing" {
+  fault = Fault { problem: :missing_batch, procedure: "sum" }
+  expect "{fault}" == `in "sum": the procedure needs a batch, and wasn't given one`
 }
