@@ -1,8 +1,7 @@
 # Notes
 
 ## Open questions about the spec
-1. Should a column of readings, such as °C, have a total? The ticket makes no exception for one, but rule 2 refuses to add two readings, and it outranks the ticket. So the total of two or more is refused with `two_readings_added`. With one reading or none, nothing is added, so the total is that reading or 0, as the ticket says.
-2. Should a column of readings have a mean? It has one, since that's the same temperature wherever a scale puts its zero. It's what a procedure gets by averaging how far each reading is from one of them.
+None.
 
 ## Rules that must always hold
 1. Quantities with different dimensions are never added, subtracted, compared, combined or converted into each other. A value is only rounded to a step of its own dimension, and a root is only taken of the square of its step's.
@@ -12,6 +11,9 @@
 5. What an instruction remembers never changes an answer. Nor does an earlier run, even one that failed.
 6. Running rows in groups, on several threads or from a `PackedBatch` never changes an answer, or which row's fault is reported. That goes for a column's total and mean too.
 7. A rounded result, root or combination is exactly the multiple of the step that its direction picks for the true answer, whatever units the values came in. So rounding up never understates an uncertainty, and an answer that's already a multiple stays as it is. It overflows only if that multiple doesn't fit in a fraction.
+8. A procedure that needs a batch never gives an answer without one.
+9. An operand from another definition is refused, or stands for its own twin and nothing else.
+10. A loop over a long batch is never much slower than taking its rows one at a time, and never needs memory for every total in every row.
 
 ## Other rules that a user would notice
 - The base dimensions are the seven of the SI and angle, whose base unit is a turn.
@@ -27,9 +29,11 @@
 - `Fraction.parse` accepts no spaces. It reports overflow if the number as written needs more than 127 bits above or below the line, even if it would reduce to less. Trailing zeros after the point don't count.
 - A name can be defined only once, and a definition that fails changes nothing.
 - An operand that's made inside a branch or a loop can't be used after it. A variable that was made before it carries a value out.
-- An operand of another procedure, another machine or a failed definition is refused. The exception is a definition that had the same name and had made the very same calls as this one, whose operand stands for its twin here. A 64-bit hash of those calls tells them apart.
-- `run_rows` returns nothing if any row fails. It gives each run an empty batch, and its own count of `max_passes`.
+- An operand of another procedure, another machine or a failed definition is refused. The exception is a definition that had the same name and had made the very same calls as this one, after as many operands of earlier procedures, whose operand stands for its twin here. A 64-bit hash of those calls tells them apart.
+- `run_rows` returns nothing if any row fails. It gives each run its own count of `max_passes`.
+- A call that's refused while a procedure is being defined doesn't make it need a batch, if the definition carries on.
 - A batch that doesn't divide into whole rows is refused.
+- A column of one reading is its own total.
 - A column's faults come in this order: `no_such_column` (for a negative column too, and even in an empty batch), `ragged_batch`, the first row that can't be converted, `two_readings_added` for a total, and then an overflow or a division by zero. Only a conversion's fault names a row.
 - A column is added up from its first row to its last, in the unit asked for. It overflows if any total on the way doesn't fit, and so does its mean.
 - A column's fault has "column total" or "column mean" in place of a procedure's name.

@@ -42,12 +42,14 @@ demo/main.stet goes on to a loop, a branch and a call, and to a certificate's me
 | Calculate in it | `f.input`, `constant`, `add`, `subtract`, `multiply`, `divide`, `absolute`, `convert` |
 | Round, take a root or combine uncertainties | `f.round(x, step, direction)`, `f.square_root(x, step, direction)`, `f.combine([x, y], step, direction)`. Outside a procedure, `quantity.round(step, direction)` |
 | Branch, loop and reuse | `f.variable`, `set`, `when`, `when_else`, `repeat_while`, `for_each_row`, `call` |
-| Run it once | `machine.run(name, arguments, unit)`. A fourth argument is the batch that `for_each_row` goes through |
+| Run it once | `machine.run(name, arguments, unit)`. A fourth argument is the batch, if the procedure needs one |
 | Run it on each row of a batch | `machine.run_rows(name, rows, unit)` |
 | Total or average a column, with no procedure | `gauge.column_total(batch, width, column, unit)`, `gauge.column_mean(batch, width, column, unit)` |
 | Keep a long batch small | `push` its quantities onto a `PackedBatch()`, and give that to `machine.run_packed`, `run_packed_rows`, `gauge.packed_column_total` or `packed_column_mean`. `at(i)` gives one back |
 
 A definition that's refused, or a run that has no answer, fails with a `Fault`, which gives the problem, the procedure and the batch's row. `Machine(max_passes: n)` stops a `repeat_while` that never ends.
+
+**A procedure needs a batch** if it has a `for_each_row`, or calls a procedure that needs one, whether or not that branch is taken. Running it with no batch, or once for each row by `run_rows` or `run_packed_rows`, fails with `missing_batch`. The fault names the procedure that was run, and no row. It comes after `not_defined` and before any other, even with no rows to run on. A batch that's given but empty is still a batch.
 
 **A column's total and mean.** Give the batch, the width of a row, a column counting from 0, and the unit for the answer. The column's values may differ in unit and sign, and the answer is exact.
 
@@ -101,6 +103,8 @@ A value is a fraction, an exact scale, and one word that has eight exponents and
 
 A batch of 64 rows or more is sorted into groups that share their units and denominators. (A machine with over 4,000 operands needs a row for every 64 of them.) Each instruction then runs once for a whole group, on columns of whole numbers, after their bounds have shown that no row can overflow. A loop over the batch adds whole stretches of rows to its totals at once. Any other row runs by itself, in its turn, so results and faults are those of running every row that way. That's the case for a row that fails, comes near the limits, sets a new worst error, reaches `round`, `square_root` or `combine`, or has a numerator of over 47 bits. It's also the case for a loop's rows that reach another loop, and for all the rows of a loop that calculates with what an earlier row left behind, other than to add to it or compare with it.
 
+A loop keeps count of what its groups cost and what they save. Where they don't pay, as when nearly every row has its own mix of units and branches, it takes the rows one at a time, and tries groups again further on. The more totals it has, the fewer rows it looks at together, so each core holds about 16 MB of their terms at most. With thousands of totals and hundreds of different units or denominators, that leaves groups too small to pay.
+
 ## Speed
 
 bench/archive.stet makes two million rows of quantities from text, corrects them in two ways, goes through them in three loops, and runs a tenth of them singly. These are the medians of seven runs on a noisy Xeon server. The memory includes 45 MB for the benchmark's own archive.
@@ -116,15 +120,21 @@ bench/certificate.stet corrects, rounds and sums a million rows, in millimeters 
 
 bench/columns.stet takes the total or the mean of a million lengths, in millimeters and inches by turns, in about 0.01 s.
 
+bench/probes.stet keeps the extremes, some counts and a last value for a million rows of eight probes in mixed units. That takes about as long as one row at a time, which is about half a second. bench/loops.stet makes the same comparison for loops of many shapes. On one core, the slowest of 700 took about two and a half times as long as one row at a time.
+
+bench/totals.stet adds each of 500,000 rows to 2,000 totals in about 1.5 s and 100 MB, on four cores.
+
 ## What's proved
 
 The rules about running a procedure start from its instructions. Turning your calls into those instructions is proved as far as "Defining a procedure" says below. The rest of that is only tested, including inputs, branches, loops, calls, what `f.combine` passes on, and which operand is the result.
 
-**A run gives what a plain machine gives.** That machine, in src/semantics.stet, takes one instruction and one row at a time, in exact fractions. It starts each run afresh and remembers no factors. Given a procedure's name and the right number of arguments, `run`, `run_packed`, `run_rows` and `run_packed_rows` give its answers, or else its problem and its row. So:
+**A run gives what a plain machine gives.** That machine, in src/semantics.stet, takes one instruction and one row at a time, in exact fractions. It starts each run afresh and remembers no factors. Given a procedure's name, the right number of arguments and a batch if it needs one, `run`, `run_packed`, `run_rows` and `run_packed_rows` give its answers, or else its problem and its row. So:
 
 - Running rows in groups, or skipping a stretch of a loop, changes no result, comparison or total, nor which row's fault is reported.
 - Each instruction gets the operands that it names, through branches, loops and calls.
 - An earlier run never changes an answer, even if it failed. Nor does a remembered factor, or packing the batch.
+
+**A forgotten batch gives no answer.** If a procedure was marked as needing a batch when it was defined, then `run` with none, `run_rows` and `run_packed_rows` all fail with `missing_batch`, its name and no row, whatever else they're given. That the right procedures are marked is only tested.
 
 **Each instruction is right,** on one row or on a group, and so is `Quantity.to`:
 
@@ -175,10 +185,13 @@ The rules about running a procedure start from its instructions. Turning your ca
 ## What's only tested
 
 - That `f.input`, `combine`, `when`, `when_else`, `repeat_while`, `for_each_row` and `call` are compiled to the right instructions, that `define` stores a procedure's instructions, constants and result under the right name and they pass its check, and that a new definition doesn't change an earlier one's answers. Random procedures are compared with a walk over the calls that defined them, and with a model that has fractions of any size, and that says exactly which runs overflow. The calculations that round have a model of their own, which searches for the multiple.
-- Which operands are in scope, and that one from another definition isn't.
+- Which operands are in scope, and that one from another definition is refused or stands for its twin.
+- Which procedures need a batch. Random ones are compared with a search through the calls that defined them.
 - Which `Problem` names a refusal over dimensions, readings or exponents, since the plain machine shares the code that picks it. That it's refused is proved.
 - That a run doesn't panic or hang. Random procedures and batches are run both in groups and a row at a time.
 - That a long batch really does run in groups, that the floats guess right, and what `factors_computed` counts. These only affect speed.
+- That a loop isn't much slower than taking its rows one at a time. Scripts hold a hundred random loops, and five summaries of probes, to four times as long.
+- That loops with up to 9,000 totals stay under 200 MB on four cores. It's proved only that the rows which a loop looks at together, times its totals, are within a fixed limit, unless they're eight rows or fewer.
 - That defining a procedure takes time in proportion to its size, unless its blocks nest deeply, and that a short run doesn't pay for the machine's other procedures.
 - That a million lengths near 100 mm, given to six places, don't overflow a column's total or mean.
 - Which procedure or call a fault names, and the faults for a wrong name, a wrong number of arguments, or half a row in `run_rows`.
