@@ -69,7 +69,6 @@ pub proof fn sum_covers_each(values: [Exact], i: Int) {
   claim model.sum_of_squares(values).order(values[i].size().squared()) >= 0
 
   (earlier, last) = (values[..values.size - 1], values[values.size - 1].size())
-  arithmetic.signs_multiply(last, last)
   arithmetic.sum_is_no_less(model.sum_of_squares(earlier), last.squared())
   if i < earlier.size { sum_covers_each(earlier, i) }
 }

@@ -152,7 +152,6 @@ fn Findings.add_chunk(
 
   var work = Worklist(part, runner.job.sizes)
   while work.next() {
-    invariant setting.is_for(runner.job) and identical(work.chunk, part) and @is_for(setting)
     invariant every row: Row { @knows(setting, row) or not work.is_done(row) }
 
     if not effort.is_paying(not @assumptions.is_empty()) { return none }

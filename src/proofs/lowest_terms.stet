@@ -61,7 +61,6 @@ proof fn one_lacks_prime(top: Int, bottom: Int, common: Int, quotient: Int, prim
     divisors.multiple_is_divided(more, top / common / prime, top)
     has_room_for(common, prime)
     divisors.gcd_is_greatest(more, bottom, divisor)
-    divisors.divisor_is_no_larger(more, common)
   }
 }
 

@@ -23,7 +23,6 @@ proof fn step_keeps_likeness(program: Program, a: State, b: State, table: Table)
   claim program.step(a).is_like(program.step(b), table)
 
   unfold program.step(a)
-  unfold program.step(b)
   if a.status is :running and program.code.get(a.next) is some(op) {
     prove table.is_sound_at(program.code, a.next)
     prove if lifetimes.reads(op) is some((x, y)) { a.get(x) == b.get(x) and a.get(y) == b.get(y) }
