@@ -1,9 +1,9 @@
 import random
-import ../tests/exact { Exact }
+import ../tests/big_fraction { BigFraction }
 
 type Operation = plus | minus | times | over
 
-fn Ratio.truth(self) -> Exact { exact.of(@top, @bottom) }
+fn Ratio.truth(self) -> BigFraction { big_fraction.of(@top, @bottom) }
 
 fn apply(operation: Operation, a: Ratio, b: Ratio) -> Ratio {
   match operation {

@@ -1,7 +1,6 @@
-import gauge { Fault, Fraction, Machine, PackedBatch, Quantity, Unit }
+import gauge { Fault, Fraction, Machine, PackedBatch, Quantity }
 import gauge/units { celsius, fahrenheit, inch, micrometer, millimeter, number }
-
-fn q(amount: Str, unit: Unit) -> Quantity { Quantity.parse(amount, unit) }
+import ./helpers { q }
 
 fn statistics() -> Machine {
   var machine = Machine()

@@ -1,7 +1,6 @@
-import gauge { Fault, Machine, Quantity, Unit }
+import gauge { Fault, Machine }
 import gauge/units { celsius, inch, millimeter, number }
-
-fn q(amount: Str, unit: Unit) -> Quantity { Quantity.parse(amount, unit) }
+import ./helpers { q }
 
 fn geometry() -> Machine {
   var machine = Machine()

@@ -1,20 +1,7 @@
 // The calculations that round, in the loops and calls that a certificate needs.
-import gauge { Builder, Direction, Fault, Fraction, Machine, Operand, PackedBatch, Quantity, Unit }
-import gauge/units { celsius, fahrenheit, inch, millimeter, nanometer, number, ppm_per_kelvin }
-
-fn q(amount: Str, unit: Unit) -> Quantity { Quantity.parse(amount, unit) }
-
-fn five_rows() -> List<Quantity> {
-  rows: List<List<Quantity>> = [
-    [q("100.00023", millimeter), q("20.21", celsius)],
-    [q("100.00031", millimeter), q("20.27", celsius)],
-    [q("3.937012", inch), q("68.17", fahrenheit)],
-    [q("99.99987", millimeter), q("19.88", celsius)],
-    [q("3.937009", inch), q("67.96", fahrenheit)],
-  ]
-
-  rows.flat_map(row => row)
-}
+import gauge { Builder, Direction, Fault, Fraction, Machine, Operand, PackedBatch }
+import gauge/units { celsius, nanometer, number, ppm_per_kelvin }
+import ./helpers { five_rows, q }
 
 // length / (1 + rate * (temperature - 20 °C))
 fn unrounded(edit f: Builder) -> Operand {

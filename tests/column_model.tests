@@ -1,22 +1,15 @@
-// Checks a column's total and mean against the ticket's words, on amounts and units of every size.
+// Checks a column's total and mean against a slow model, on amounts and units of every size.
 // The model adds up in base units, in fractions of any size.
 import gauge { Fault, Fraction, PackedBatch, Problem, Quantity, Unit }
 import random { Rng }
 import gauge/units { celsius, delta_fahrenheit, delta_kelvin, fahrenheit, kelvin, kilogram }
-import ./exact { Exact }
+import ./big_fraction { BigFraction }
+import ./helpers { size_of, to_big }
 
-type Outcome = amount(Exact) | refused(Problem, Size?)
+type Outcome = amount(BigFraction) | refused(Problem, Size?)
 
-fn exactly(number: Fraction) -> Exact { exact.of(number.numerator, number.denominator) }
-
-fn size_of(quantity: Quantity) -> Exact {
-  exactly(quantity.amount())
-    .plus(exactly(quantity.unit().offset))
-    .times(exactly(quantity.unit().scale))
-}
-
-fn amount_of(size: Exact, unit: Unit) -> Exact {
-  size.over(exactly(unit.scale)).minus(exactly(unit.offset))
+fn amount_of(size: BigFraction, unit: Unit) -> BigFraction {
+  size.over(to_big(unit.scale)).minus(to_big(unit.offset))
 }
 
 fn expected(values: [Quantity], unit: Unit, is_mean: Bool) -> Outcome {
@@ -25,26 +18,26 @@ fn expected(values: [Quantity], unit: Unit, is_mean: Bool) -> Outcome {
   }
 
   if values.is_empty() {
-    return if is_mean { :refused(:division_by_zero, none) } else { :amount(exact.of(0)) }
+    return if is_mean { :refused(:division_by_zero, none) } else { :amount(big_fraction.of(0)) }
   }
 
   if unit.dimension.is_reading() and values.size > 1 and not is_mean {
     return :refused(:two_readings_added, none)
   }
 
-  var sum = exact.of(0), on_the_way = exact.of(0)
+  var sum = big_fraction.of(0), on_the_way = big_fraction.of(0)
   for value in values {
     sum = sum.plus(size_of(value))
     on_the_way = on_the_way.plus(amount_of(size_of(value), unit))
     if not on_the_way.fits() { return :refused(:overflow, none) }
   }
 
-  answer = amount_of(if is_mean { sum.over(exact.of(values.size)) } else { sum }, unit)
+  answer = amount_of(if is_mean { sum.over(big_fraction.of(values.size)) } else { sum }, unit)
   if answer.fits() { :amount(answer) } else { :refused(:overflow, none) }
 }
 
 fn outcome(calculate: fn() -> Fraction fails Fault) -> Outcome {
-  :amount(exactly(calculate() catch fault { return :refused(fault.problem, fault.row) }))
+  :amount(to_big(calculate() catch fault { return :refused(fault.problem, fault.row) }))
 }
 
 // `bits` is the most that a numerator or a denominator has.

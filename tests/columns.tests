@@ -4,8 +4,7 @@ import gauge/units {
   arcsecond, celsius, degree, delta_celsius, delta_fahrenheit, fahrenheit, inch, kelvin, kilogram,
   meter, microinch, millimeter, nanometer,
 }
-
-fn q(amount: Str, unit: Unit) -> Quantity { Quantity.parse(amount, unit) }
+import ./helpers { five_rows, q }
 
 type Form = listed | packed
 
@@ -24,18 +23,6 @@ fn Form.mean(self, batch: [Quantity], width: Size, column: Int, unit: Unit) -> F
 }
 
 const largest = "9223372036854775807"
-
-fn five_rows() -> List<Quantity> {
-  rows: List<List<Quantity>> = [
-    [q("100.00023", millimeter), q("20.21", celsius)],
-    [q("100.00031", millimeter), q("20.27", celsius)],
-    [q("3.937012", inch), q("68.17", fahrenheit)],
-    [q("99.99987", millimeter), q("19.88", celsius)],
-    [q("3.937009", inch), q("67.96", fahrenheit)],
-  ]
-
-  rows.flat_map(row => row)
-}
 
 test "a column of lengths, beside their temperatures" {
   form = each(Form.all)

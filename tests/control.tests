@@ -1,7 +1,6 @@
-import gauge { Comparison, Fault, Fraction, Machine, Operand, Problem, Quantity, Unit }
+import gauge { Comparison, Fault, Fraction, Machine, Operand, Problem }
 import gauge/units { celsius, delta_celsius, inch, millimeter, number }
-
-fn q(amount: Str, unit: Unit) -> Quantity { Quantity.parse(amount, unit) }
+import ./helpers { q }
 
 // Whether the comparison holds between an inch and each of 26, 25.4 and 25 millimeters.
 fn verdicts(comparison: Comparison) -> Text {

@@ -3,7 +3,7 @@ import sim
 import gauge/units {
   celsius, delta_celsius, delta_fahrenheit, fahrenheit, inch, kelvin, millimeter,
 }
-import ./exact { Exact }
+import ./helpers { size_of }
 
 fn converted(amount: Str, from: Unit, to: Unit) -> Text {
   "{Quantity.parse(amount, from).to(to).amount()}"
@@ -49,19 +49,11 @@ fn any_unit(is_reading: Bool, is_small: Bool) -> Unit {
   if is_reading { unit.readings(any_signed(is_small)) } else { unit }
 }
 
-fn exactly(number: Fraction) -> Exact { exact.of(number.numerator, number.denominator) }
-
-fn in_base_units(quantity: Quantity) -> Exact {
-  exactly(quantity.amount())
-    .plus(exactly(quantity.unit().offset))
-    .times(exactly(quantity.unit().scale))
-}
-
 test "there and back is the original, or overflows on the way there" (is_reading: Bool) {
   for _ in 0..20 {
     start = Quantity(any_signed(Sim.below(2) == 0), any_unit(is_reading, Sim.below(4) > 0))
     there = start.to(any_unit(is_reading, Sim.below(4) > 0)) catch :overflow { continue }
-    expect in_base_units(there) == in_base_units(start)
+    expect size_of(there) == size_of(start)
     expect there.to(start.unit()).amount() == start.amount()
   }
 }

@@ -3,8 +3,7 @@ import gauge { Builder, Fault, Fraction, Machine, Operand, PackedBatch, Quantity
 import gauge/units {
   celsius, inch, kelvin, kilogram, meter, microinch, millimeter, nanometer, number,
 }
-
-fn q(amount: Str, unit: Unit) -> Quantity { Quantity.parse(amount, unit) }
+import ./helpers { q }
 
 const square_nanometer: Unit = nanometer.times(nanometer)
 

@@ -2,8 +2,7 @@
 // test here would run out of steps if the work grew with the square of the size.
 import gauge { Builder, Fault, Fraction, Machine, Operand, PackedBatch, Quantity }
 import gauge/units { number, percent }
-
-fn q(amount: Int) -> Quantity { Quantity(Fraction(amount), number) }
+import ./helpers { whole }
 
 fn with_sum() -> Machine {
   var machine = Machine()
@@ -22,7 +21,7 @@ test "a procedure may make a great many calls" {
     total
   })
 
-  expect machine.run("main", [q(1)], number) == Fraction(size + 1)
+  expect machine.run("main", [whole(1)], number) == Fraction(size + 1)
 }
 
 type Part = calculation | call | when | when_else | repeat_while | for_each_row
@@ -50,7 +49,7 @@ fn add_part(edit f: Builder, part: Part, total: Operand, x: Operand) {
 }
 
 fn total_of(edit f: Builder, part: Part, count: Int) -> Operand {
-  (x, total) = (f.input(), f.variable(f.constant(q(0))))
+  (x, total) = (f.input(), f.variable(f.constant(whole(0))))
   for _ in 0..count { add_part(edit f, part, total, x) }
   total
 }
@@ -59,7 +58,7 @@ test "a procedure may have a great many of any part" {
   var machine = with_sum()
   part = each(Part.all)
   machine.define("main", (edit f) => total_of(edit f, part, size))
-  expect machine.run("main", [q(1)], number, [q(1)]) == Fraction(size)
+  expect machine.run("main", [whole(1)], number, [whole(1)]) == Fraction(size)
 }
 
 test "a machine may have a great many procedures, each with any part" {
@@ -69,7 +68,7 @@ test "a machine may have a great many procedures, each with any part" {
   }
 
   for i in 0..size {
-    expect machine.run("{i}", [q(1)], number, [q(1)]) == Fraction(1)
+    expect machine.run("{i}", [whole(1)], number, [whole(1)]) == Fraction(1)
   }
 }
 
@@ -78,7 +77,7 @@ test "a procedure may have a great many inputs, and be called" {
   machine.define("last", (edit f) => List.filled_by(2 * size, _ => f.input())[2 * size - 1])
   machine.define(
     "main",
-    (edit f) => f.call("last", List.filled_by(2 * size, i => f.constant(q(i)))),
+    (edit f) => f.call("last", List.filled_by(2 * size, i => f.constant(whole(i)))),
   )
   expect machine.run("main", [], number) == Fraction(2 * size - 1)
 }
@@ -94,15 +93,15 @@ fn crowded() -> Machine {
   })
 
   machine.define("quotient", (edit f) => f.divide(f.input(), f.input()))
-  machine.define("inverse", (edit f) => f.call("quotient", [f.constant(q(1)), f.input()]))
+  machine.define("inverse", (edit f) => f.call("quotient", [f.constant(whole(1)), f.input()]))
   machine
 }
 
 test "a loop over 64 rows doesn't pay for the machine's other procedures" {
   var machine = crowded()
-  rows = List.filled(64, q(1))
+  rows = List.filled(64, whole(1))
   for _ in 0..20_000 {
-    expect machine.run("total", [q(0)], number, rows) == Fraction(64)
+    expect machine.run("total", [whole(0)], number, rows) == Fraction(64)
   }
 }
 
@@ -111,15 +110,15 @@ type Run = once | packed | rows | packed_rows | failing
 test "no kind of run pays for them, whatever its batch" {
   var machine = crowded()
   (run, count) = (each(Run.all), each(1, 100))
-  rows = List.filled(count, q(1))
+  rows = List.filled(count, whole(1))
   (packed, ones) = (PackedBatch.of(rows), List.filled(count, Fraction(1)))
   for _ in 0..if count == 1 { 100_000 } else { 10_000 } {
     match run {
-      :once => expect machine.run("total", [q(0)], number, rows) == Fraction(count)
-      :packed => expect machine.run_packed("total", [q(0)], number, packed) == Fraction(count)
+      :once => expect machine.run("total", [whole(0)], number, rows) == Fraction(count)
+      :packed => expect machine.run_packed("total", [whole(0)], number, packed) == Fraction(count)
       :rows => expect machine.run_rows("0", rows, number) == ones
       :packed_rows => expect machine.run_packed_rows("0", packed, number) == ones
-      :failing => expect machine.run("inverse", [q(0)], number, rows) fails Fault {
+      :failing => expect machine.run("inverse", [whole(0)], number, rows) fails Fault {
         procedure: "quotient",
         ..,
       }
@@ -131,7 +130,7 @@ test "a great many values may be combined, in a mix of units" {
   var machine = Machine()
   machine.define("main", (edit f) => {
     (x, y) = (f.input(), f.input())
-    f.combine(List.filled_by(size, i => [x, y][i % 2]), q(1), :nearest)
+    f.combine(List.filled_by(size, i => [x, y][i % 2]), whole(1), :nearest)
   })
 
   (x, y) = (Quantity(Fraction(1, 3), number), Quantity(Fraction(1000, 7), percent))

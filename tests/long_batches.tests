@@ -1,8 +1,7 @@
 // Batches that are long enough to be run in groups, with the cases that groups mustn't get wrong.
-import gauge { Builder, Fault, Fraction, Machine, Operand, Quantity, Unit }
+import gauge { Builder, Fault, Fraction, Machine, Operand, Quantity }
 import gauge/units { celsius, inch, micrometer, millimeter, number }
-
-fn q(amount: Int, unit: Unit = number) -> Quantity { Quantity(Fraction(amount), unit) }
+import ./helpers { whole }
 
 // `update` changes a variable for each row.
 fn loop_from<E>(edit f: Builder, update: fn(edit Builder, Operand, Operand) fails E) -> Operand {
@@ -25,8 +24,8 @@ fn statistics(max_passes: Int = 1000) -> Machine {
 
   machine.define("down to 0", (edit f) => {
     left = f.variable(f.input())
-    f.repeat_while(left, :greater, f.constant(q(0)), (edit pass) => {
-      pass.set(left, pass.subtract(left, pass.constant(q(1))))
+    f.repeat_while(left, :greater, f.constant(whole(0)), (edit pass) => {
+      pass.set(left, pass.subtract(left, pass.constant(whole(1))))
     })
 
     left
@@ -46,10 +45,10 @@ fn statistics(max_passes: Int = 1000) -> Machine {
 test "a total that overflows partway is reported at its row, though it would come back" {
   var machine = statistics()
   sign = each(1, -1)
-  rows = List.filled_by(400, row => q(if row < 200 { sign } else { -sign }))
-  expect machine.run("total", [q(sign * (Int.max_value() - 200))], number, rows)
+  rows = List.filled_by(400, row => whole(if row < 200 { sign } else { -sign }))
+  expect machine.run("total", [whole(sign * (Int.max_value() - 200))], number, rows)
     == Fraction(sign * (Int.max_value() - 200))
-  expect machine.run("total", [q(sign * (Int.max_value() - 199))], number, rows) fails Fault {
+  expect machine.run("total", [whole(sign * (Int.max_value() - 199))], number, rows) fails Fault {
     problem: :overflow,
     row: 199,
     ..,
@@ -57,9 +56,9 @@ test "a total that overflows partway is reported at its row, though it would com
 }
 
 test "one row of the wrong dimension is found among many" {
-  var machine = statistics(), rows = List.filled(300, q(1, inch))
-  rows[250] = q(1, celsius)
-  expect machine.run(each("total", "largest"), [q(0, inch)], inch, rows) fails Fault {
+  var machine = statistics(), rows = List.filled(300, whole(1, inch))
+  rows[250] = whole(1, celsius)
+  expect machine.run(each("total", "largest"), [whole(0, inch)], inch, rows) fails Fault {
     problem: :different_dimensions(_, _),
     row: 250,
     ..,
@@ -67,9 +66,9 @@ test "one row of the wrong dimension is found among many" {
 }
 
 test "a new largest value is converted for each row after it, and that can overflow" {
-  var machine = statistics(), rows = List.filled(300, q(1, micrometer))
-  rows[100] = q(1 << 60, inch)
-  expect machine.run("largest", [q(5, inch)], inch, rows) fails Fault {
+  var machine = statistics(), rows = List.filled(300, whole(1, micrometer))
+  rows[100] = whole(1 << 60, inch)
+  expect machine.run("largest", [whole(5, inch)], inch, rows) fails Fault {
     problem: :overflow,
     row: 101,
     ..,
@@ -79,19 +78,19 @@ test "a new largest value is converted for each row after it, and that can overf
 test "a limit that comes back toward the rows changes their path" {
   var machine = Machine()
   machine.define("count", (edit f) => {
-    (limit, count) = (f.variable(f.constant(q(10))), f.variable(f.constant(q(0))))
+    (limit, count) = (f.variable(f.constant(whole(10))), f.variable(f.constant(whole(0))))
     f.for_each_row(1, (edit pass, row) => {
       pass.when(row[0], :greater, limit, (edit then) => {
-        then.set(limit, then.subtract(row[0], then.constant(q(10))))
-        then.set(count, then.add(count, then.constant(q(1))))
+        then.set(limit, then.subtract(row[0], then.constant(whole(10))))
+        then.set(count, then.add(count, then.constant(whole(1))))
       })
     })
 
     count
   })
 
-  var rows = List.filled(300, q(5))
-  rows[100] = q(11)
+  var rows = List.filled(300, whole(5))
+  rows[100] = whole(11)
   expect machine.run("count", [], number, rows) == Fraction(200)
 }
 
@@ -101,8 +100,8 @@ test "a total on the right of its sum takes each row's unit, and that can overfl
     loop_from(edit f, (edit pass, total, x) => pass.set(total, pass.add(x, total)))
   })
 
-  rows = List.filled(200, q(1, inch)) + List.filled(100, q(25_400, micrometer))
-  expect machine.run("total", [q(1 << 60, inch)], inch, rows) fails Fault {
+  rows = List.filled(200, whole(1, inch)) + List.filled(100, whole(25_400, micrometer))
+  expect machine.run("total", [whole(1 << 60, inch)], inch, rows) fails Fault {
     problem: :overflow,
     row: 200,
     ..,
@@ -111,8 +110,8 @@ test "a total on the right of its sum takes each row's unit, and that can overfl
 
 test "the rows of one run share its passes, and those of run_rows don't" {
   var machine = statistics(500)
-  rows = List.filled(300, q(2))
-  expect machine.run("total of down to 0", [q(0)], number, rows) fails Fault {
+  rows = List.filled(300, whole(2))
+  expect machine.run("total of down to 0", [whole(0)], number, rows) fails Fault {
     problem: :too_many_passes,
     row: 250,
     ..,
@@ -121,15 +120,15 @@ test "the rows of one run share its passes, and those of run_rows don't" {
   expect machine.run_rows("down to 0", rows, number) == List.filled(300, Fraction(0))
   expect machine.run_rows(
     "down to 0",
-    List.filled(20, q(500)) + List.filled(50, q(501)),
+    List.filled(20, whole(500)) + List.filled(50, whole(501)),
     number,
   ) fails Fault { problem: :too_many_passes, row: 20, .. }
 }
 
 test "long loops may nest" {
   var machine = statistics()
-  rows = List.filled_by(100, row => q(row))
-  expect machine.run("total of total", [q(0)], number, rows) == Fraction(101 * 4950)
+  rows = List.filled_by(100, row => whole(row))
+  expect machine.run("total of total", [whole(0)], number, rows) == Fraction(101 * 4950)
   expect machine.run_rows("total", rows, number) fails Fault { problem: :missing_batch, .. }
 }
 
@@ -149,14 +148,14 @@ test "a procedure may have more steps than a group has room for" {
     sum
   })
 
-  expect machine.run_rows("times 300", List.filled_by(70, row => q(row)), number)
+  expect machine.run_rows("times 300", List.filled_by(70, row => whole(row)), number)
     == List.filled_by(70, row => Fraction(300 * row))
 }
 
 test "rows that change units share their factors too" {
   var machine = statistics()
-  rows = List.filled_by(2000, row => q(1, [inch, millimeter][row % 2]))
-  expect machine.run("total", [q(0, micrometer)], millimeter, rows) == Fraction(26_400)
+  rows = List.filled_by(2000, row => whole(1, [inch, millimeter][row % 2]))
+  expect machine.run("total", [whole(0, micrometer)], millimeter, rows) == Fraction(26_400)
 
   // That's one for each of the first 16 rows, one for each group, and one for the result.
   expect machine.factors_computed() == 19
@@ -165,8 +164,9 @@ test "rows that change units share their factors too" {
 // A row that runs by itself works out a factor, since its unit isn't the last row's.
 test "a loop that couldn't skip its first rows skips those that come later" {
   var machine = statistics()
-  rising = List.filled_by(10_000, row => q(row, micrometer))
-  lower = List.filled_by(190_000, row => q(0, [inch, millimeter][row % 2]))
-  expect machine.run("largest", [q(0, micrometer)], micrometer, rising + lower) == Fraction(9999)
+  rising = List.filled_by(10_000, row => whole(row, micrometer))
+  lower = List.filled_by(190_000, row => whole(0, [inch, millimeter][row % 2]))
+  expect machine.run("largest", [whole(0, micrometer)], micrometer, rising + lower)
+    == Fraction(9999)
   expect machine.factors_computed() < lower.size / 10
 }

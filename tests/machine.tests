@@ -1,10 +1,9 @@
-import gauge { Builder, Fault, Machine, Operand, Quantity, Unit, Width }
+import gauge { Builder, Fault, Machine, Operand, Width }
 import gauge/units {
   celsius, delta_celsius, fahrenheit, inch, micrometer, millimeter, number, ppm_per_fahrenheit,
   ppm_per_kelvin,
 }
-
-fn q(amount: Str, unit: Unit) -> Quantity { Quantity.parse(amount, unit) }
+import ./helpers { q }
 
 // length / (1 + rate * (temperature - 20 °C))
 fn length_at_20(edit f: Builder) -> Operand {

@@ -1,8 +1,9 @@
 // A procedure that goes through a batch has no answer without one.
 import gauge { Fault, Fraction, Machine, PackedBatch, Quantity }
 import gauge/units { millimeter }
+import ./helpers { whole }
 
-fn mm(amount: Int) -> Quantity { Quantity(Fraction(amount), millimeter) }
+fn mm(amount: Int) -> Quantity { whole(amount, millimeter) }
 
 fn laboratory() -> Machine {
   var machine = Machine()

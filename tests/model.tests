@@ -1,10 +1,11 @@
 // Runs random procedures both on the machine and on a plain model of the spec. The model walks a
 // tree, holds every quantity in base units as a fraction of any size, and remembers nothing. It
 // follows each quantity's unit only to say when a step has to overflow.
-import gauge { Base, Builder, Fraction, Machine, Operand, Problem, Quantity, Unit, Fault }
+import gauge { Base, Builder, Fraction, Machine, Operand, Quantity, Unit }
 import random { Rng }
 import gauge/units
-import ./exact { Exact }
+import ./big_fraction { BigFraction }
+import ./helpers { in_base_units, to_big, whole }
 
 type Operation = add | subtract | multiply | divide | absolute | call
 
@@ -19,22 +20,27 @@ type Statement =
 
 // The model.
 
-data Plain { size: Exact, exponents: List<Int>, is_reading: Bool, scale: Exact, offset: Exact }
-type Refusal = dimensions | readings | zero | overflow
+data Plain {
+  size: BigFraction,
+  exponents: List<Int>,
+  is_reading: Bool,
+  scale: BigFraction,
+  offset: BigFraction,
+}
 
-fn exactly(number: Fraction) -> Exact { exact.of(number.numerator, number.denominator) }
+type Refusal = dimensions | readings | zero | overflow
 
 fn plain(amount: Fraction, unit: Unit) -> Plain {
   Plain {
-    size: exactly(amount).plus(exactly(unit.offset)).times(exactly(unit.scale)),
+    size: in_base_units(to_big(amount), unit),
     exponents: Base.all.map(base => Int(unit.dimension.exponent(base))),
     is_reading: unit.dimension.is_reading(),
-    scale: exactly(unit.scale),
-    offset: exactly(unit.offset),
+    scale: to_big(unit.scale),
+    offset: to_big(unit.offset),
   }
 }
 
-fn check_fits(number: Exact) {
+fn check_fits(number: BigFraction) {
   if not number.fits() { fail Refusal.overflow }
 }
 
@@ -68,7 +74,12 @@ fn plain_apply(operation: Operation, a: Plain, b: Plain) -> Plain {
       if b.is_reading and not a.is_reading { fail Refusal.readings }
       check_conversion(b, a)
       (size, is_reading) = (a.size.minus(b.size), a.is_reading and not b.is_reading)
-      held(Plain { ..a, size, is_reading, offset: if is_reading { a.offset } else { exact.of(0) } })
+      held(Plain {
+        ..a,
+        size,
+        is_reading,
+        offset: if is_reading { a.offset } else { big_fraction.of(0) },
+      })
     }
     :multiply | :divide => {
       if a.is_reading or b.is_reading { fail Refusal.readings }
@@ -84,7 +95,7 @@ fn plain_apply(operation: Operation, a: Plain, b: Plain) -> Plain {
     }
     :absolute => {
       if a.is_reading { fail Refusal.readings }
-      Plain { ..a, size: a.size.times(exact.of(a.size.sign())) }
+      Plain { ..a, size: a.size.times(big_fraction.of(a.size.sign())) }
     }
     :call => plain_apply(:absolute, plain_apply(:subtract, a, b), b)
   }
@@ -119,8 +130,6 @@ fn plain_run(statements: [Statement], edit variables: [Plain], batch: [Quantity]
 
 // The same procedure, built by calls.
 
-fn count(n: Int) -> Quantity { Quantity(Fraction(n), units.number) }
-
 fn build(edit f: Builder, statements: [Statement], variables: [Operand]) {
   for statement in statements {
     match statement {
@@ -143,10 +152,10 @@ fn build(edit f: Builder, statements: [Statement], variables: [Operand]) {
         (edit other) => build(edit other, no, variables),
       )
       :twice(body) => {
-        passes = f.variable(f.constant(count(0)))
-        f.repeat_while(passes, :less, f.constant(count(2)), (edit pass) => {
+        passes = f.variable(f.constant(whole(0)))
+        f.repeat_while(passes, :less, f.constant(whole(2)), (edit pass) => {
           build(edit pass, body, variables)
-          pass.set(passes, pass.add(passes, pass.constant(count(1))))
+          pass.set(passes, pass.add(passes, pass.constant(whole(1))))
         })
       }
       :each_row(to, body) => f.for_each_row(1, (edit pass, row) => {
@@ -224,7 +233,7 @@ fn any_quantity(edit rng: Rng, among: [Unit]) -> Quantity {
 
 // The comparison.
 
-type Outcome = answer(Exact) | refused(Refusal)
+type Outcome = answer(BigFraction) | refused(Refusal)
 
 fn machine_outcome(
   edit machine: Machine,

@@ -1,5 +1,5 @@
-// The ticket's cases for the calculations that round. Three answers in a row are for nearest, up
-// and down.
+// Worked examples of the calculations that round. Three answers in a row are for nearest, up and
+// down.
 import gauge {
   Builder, Direction, Fault, Fraction, Machine, Operand, PackedBatch, Problem, Quantity, Unit,
 }
@@ -7,10 +7,10 @@ import gauge/units {
   delta_fahrenheit, kilogram, ppm_per_fahrenheit, celsius, delta_celsius, fahrenheit, inch, kelvin,
   meter, microinch, micrometer, millimeter, nanometer, number,
 }
+import ./helpers { q }
 
 const directions: List<Direction> = [:nearest, :up, :down]
 
-fn q(amount: Str, unit: Unit) -> Quantity { Quantity.parse(amount, unit) }
 fn amounts(texts: Str) -> List<Fraction> { texts.words().map(text => Fraction.parse(text)) }
 
 // Runs a procedure with that many inputs, and asks for its result in the step's unit.

@@ -1,39 +1,32 @@
-// Checks the calculations that round against the ticket's words, on amounts and units of every
-// size. The model neither divides nor takes a root. It searches for the multiple, by comparing.
+// Checks the calculations that round against a slow model, on amounts and units of every size.
+// The model neither divides nor takes a root. It searches for the multiple, by comparing.
 import big { Integer }
 import gauge { Builder, Direction, Fault, Fraction, Machine, Operand, Problem, Quantity, Unit }
 import random { Rng }
 import gauge/units
-import ./exact { Exact }
+import ./big_fraction { BigFraction }
+import ./helpers { in_base_units, size_of, to_big }
 
-fn exactly(number: Fraction) -> Exact { exact.of(number.numerator, number.denominator) }
-
-fn size(amount: Exact, unit: Unit) -> Exact {
-  amount.plus(exactly(unit.offset)).times(exactly(unit.scale))
+fn multiple(step: Quantity, count: Integer) -> BigFraction {
+  BigFraction { top: count, bottom: Integer.from_int(1) }.times(to_big(step.amount()))
 }
 
-fn size_of(quantity: Quantity) -> Exact { size(exactly(quantity.amount()), quantity.unit()) }
-
-fn multiple(step: Quantity, count: Integer) -> Exact {
-  Exact { top: count, bottom: Integer.from_int(1) }.times(exactly(step.amount()))
-}
-
-type Outcome = amount(Exact) | overflow
+type Outcome = amount(BigFraction) | overflow
 
 // `side` is -1, 0 or 1, as a size in base units is below, at or above the true answer.
-fn picked(step: Quantity, direction: Direction, side: fn(Exact) -> Int) -> Outcome {
+fn picked(step: Quantity, direction: Direction, side: fn(BigFraction) -> Int) -> Outcome {
   // No multiple as far out as this fits.
   var count = Integer.from_int(-1).shl(127)
   for bit in reverse 0..128 {
     next = count.add(Integer.from_int(1).shl(bit))
-    if side(size(multiple(step, next), step.unit())) <= 0 { count = next }
+    if side(in_base_units(multiple(step, next), step.unit())) <= 0 { count = next }
   }
 
   (below, above) = (multiple(step, count), multiple(step, count.add_int(1)))
-  middle = side(size(below.plus(above).over(exact.of(2)), step.unit()))
+  middle = side(in_base_units(below.plus(above).over(big_fraction.of(2)), step.unit()))
   goes_up = match direction {
     :nearest => middle < 0 or (middle == 0 and count.magnitude.is_odd())
-    :up => side(size(below, step.unit())) < 0
+    :up => side(in_base_units(below, step.unit())) < 0
     :down => false
   }
 
@@ -42,7 +35,7 @@ fn picked(step: Quantity, direction: Direction, side: fn(Exact) -> Int) -> Outco
 }
 
 fn outcome(calculate: fn() -> Fraction fails Problem) -> Outcome {
-  :amount(exactly(calculate() catch :overflow { return :overflow }))
+  :amount(to_big(calculate() catch :overflow { return :overflow }))
 }
 
 // Half of the cases have only small numbers, which make ties and exact multiples.
@@ -83,7 +76,7 @@ test "a rounded value is the multiple that its direction picks" (seed: u32) {
   _ = compare_rounding(seed)
 }
 
-fn picked_root(square: Exact, step: Quantity, direction: Direction) -> Outcome {
+fn picked_root(square: BigFraction, step: Quantity, direction: Direction) -> Outcome {
   picked(step, direction, guess => {
     if guess.sign() < 0 { -1 } else { guess.times(guess).minus(square).sign() }
   })
@@ -113,7 +106,7 @@ fn compare_roots(seed: Int) -> Outcome {
 test "a root is the multiple that its direction picks" (seed: u32) { _ = compare_roots(seed) }
 
 fn compare_combinations(seed: Int) -> Outcome {
-  var source = Source(seed), sum = exact.of(0)
+  var source = Source(seed), sum = big_fraction.of(0)
   values =
     List.filled_by(1 + seed / 2 % 4, _ => Quantity(source.signed(), source.unit(units.meter)))
   (step, direction) = (Quantity(source.positive(), source.unit(units.meter)), source.direction())

@@ -2,37 +2,37 @@
 // file calls nothing of the package's.
 import big { Integer }
 
-pub data Exact { top: Integer, bottom: Integer }
+pub data BigFraction { top: Integer, bottom: Integer }
 
-pub fn of(top: Int, bottom: Int = 1) -> Exact {
+pub fn of(top: Int, bottom: Int = 1) -> BigFraction {
   lowest(Integer.from_int(top), Integer.from_int(bottom))
 }
 
-fn lowest(top: Integer, bottom: Integer) -> Exact {
+fn lowest(top: Integer, bottom: Integer) -> BigFraction {
   divisor = top.magnitude.gcd(bottom.magnitude).to_integer().mul_int(bottom.sign())
-  Exact { top: quotient(top, divisor), bottom: quotient(bottom, divisor) }
+  BigFraction { top: quotient(top, divisor), bottom: quotient(bottom, divisor) }
 }
 
 fn quotient(a: Integer, b: Integer) -> Integer {
   a.div_rem_truncated(b)?.quotient else panic("a test divided by zero")
 }
 
-pub fn Exact.plus(self, other: Exact) -> Exact {
+pub fn BigFraction.plus(self, other: BigFraction) -> BigFraction {
   lowest(@top.mul(other.bottom).add(other.top.mul(@bottom)), @bottom.mul(other.bottom))
 }
 
-pub fn Exact.minus(self, other: Exact) -> Exact { @plus(other.times(of(-1))) }
+pub fn BigFraction.minus(self, other: BigFraction) -> BigFraction { @plus(other.times(of(-1))) }
 
-pub fn Exact.times(self, other: Exact) -> Exact {
+pub fn BigFraction.times(self, other: BigFraction) -> BigFraction {
   lowest(@top.mul(other.top), @bottom.mul(other.bottom))
 }
 
-pub fn Exact.over(self, other: Exact) -> Exact {
+pub fn BigFraction.over(self, other: BigFraction) -> BigFraction {
   lowest(@top.mul(other.bottom), @bottom.mul(other.top))
 }
 
-pub fn Exact.sign(self) -> Int { @top.sign() }
+pub fn BigFraction.sign(self) -> Int { @top.sign() }
 
-pub fn Exact.fits(self) -> Bool {
+pub fn BigFraction.fits(self) -> Bool {
   @top.magnitude.bit_length() <= 63 and @bottom.magnitude.bit_length() <= 63
 }
