@@ -1,6 +1,8 @@
 // Defines random procedures by every call that a Builder has, and compares their runs with a walk
 // over those calls, which knows nothing of registers or jumps. The arithmetic is value.stet's.
+// The last part checks operands that are carried from one definition to another.
 import random { Rng }
+import ../tests/helpers { q }
 import ../units
 import ./chunk { Sizes }
 import ./conversion { Memo }
@@ -351,6 +353,139 @@ test "with no batch, a procedure is refused if it needs one, and else is as with
 }
 
 // Operands that get out of their definitions.
+
+test "an operand of another procedure is refused, and nothing is defined" {
+  var machine = Machine(), leaked = List<Operand>()
+  machine.define("first", (edit f) => {
+    leaked.push(f.input())
+    leaked[0]
+  })
+
+  expect machine.define("second", (edit f) => f.add(f.input(), leaked[0])) fails Fault {
+    problem: :out_of_scope,
+    ..,
+  }
+
+  expect machine.run("second", [q("1", units.inch)], units.inch) fails Fault {
+    problem: :not_defined,
+    ..,
+  }
+}
+
+// It once named the sum's own register, so each run added to what the last one had left.
+test "an operand from another machine can't stand for the result that it's used in" {
+  var machine = Machine(), other = Machine(), leaked = List<Operand>()
+  other.define("twice", (edit f) => {
+    x = f.input()
+    leaked.push(f.add(x, x))
+    leaked[0]
+  })
+
+  expect machine.define("sum", (edit f) => f.add(f.input(), leaked[0])) fails Fault {
+    problem: :out_of_scope,
+    ..,
+  }
+}
+
+test "an operand from another machine doesn't stand for one of this procedure's" {
+  var machine = Machine(), other = Machine(), leaked = List<Operand>()
+  other.define("offset", (edit f) => {
+    leaked.push(f.constant(q("5", units.millimeter)))
+    f.add(f.input(), leaked[0])
+  })
+
+  expect machine.define("offset", (edit f) => f.add(f.input(), leaked[0])) fails Fault {
+    problem: :out_of_scope,
+    ..,
+  }
+}
+
+test "an operand from a failed definition doesn't stand for one of the next attempt's" {
+  var machine = Machine(), leaked = List<Operand>()
+  expect machine.define("offset", (edit f) => {
+    leaked.push(f.constant(q("5", units.millimeter)))
+    f.call("misspelled", [f.input(), leaked[0]])
+  }) fails Fault { problem: :not_defined, .. }
+
+  expect machine.define("offset", (edit f) => f.add(f.input(), leaked[0])) fails Fault {
+    problem: :out_of_scope,
+    ..,
+  }
+}
+
+test "an operand isn't taken by another machine's definition that's made inside its own" {
+  var machine = Machine(), other = Machine()
+  expect other.define("outer", (edit outer) => {
+    offset = outer.constant(q("5", units.millimeter))
+    machine.define("inner", (edit f) => f.add(f.input(), offset))
+    offset
+  }) fails Fault { problem: :out_of_scope, procedure: "inner", .. }
+}
+
+fn machine_after(earlier: Int) -> Machine {
+  var machine = Machine()
+  for i in 0..earlier { machine.define("{i}", (edit f) => f.input()) }
+  machine
+}
+
+// The operands of a row, from the definition of "p" on a machine with that many other procedures.
+fn saved_row(width: Width, earlier: Int) -> List<Operand> {
+  var machine = machine_after(earlier), saved = List<Operand>()
+  machine.define("p", (edit f) => {
+    zero = f.constant(q("0", units.millimeter))
+    f.for_each_row(width, (edit _, row) => saved.extend(row))
+    zero
+  })
+
+  saved
+}
+
+// For each column, whether a row that's above zero only there fails, in a "p" that divides by zero
+// when the operand is above zero. It's none if that definition is refused.
+fn failing_columns(operand: Operand, width: Width, earlier: Int) -> List<Bool>? {
+  var machine = machine_after(earlier)
+  machine.define("p", (edit f) => {
+    zero = f.constant(q("0", units.millimeter))
+    f.for_each_row(width, (edit pass, _) => {
+      pass.when(operand, :greater, zero, (edit then) => { _ = then.divide(zero, zero) })
+    })
+
+    zero
+  }) catch Fault { problem: :out_of_scope, .. } {
+    return none
+  }
+
+  List.filled_by(width, column => {
+    row = List.filled_by(width, i => q(if i == column { "1" } else { "0" }, units.millimeter))
+    found = machine.run(
+      "p",
+      [],
+      units.millimeter,
+      row,
+    ) catch Fault { problem: :division_by_zero, .. } {
+      return true
+    }
+
+    expect found.numerator == 0
+    false
+  })
+}
+
+test "a row's operand from another machine doesn't stand for another column" {
+  found = failing_columns(saved_row(2, 0)[1], 2, 1)
+  expect found is none or found == some([false, true])
+}
+
+test "a row's operand is refused or stands for its twin, whatever the machines had before" {
+  (width, theirs) = (Width(each(2..=8)), each(0..=8))
+  for column, operand in saved_row(width, theirs) {
+    for ours in 0..=8 {
+      found = failing_columns(operand, width, ours)
+      expect found == some(List.filled_by(width, i => i == column))
+        or (found is none and ours != theirs)
+    }
+  }
+}
 
 // Makes a variable after the steps, which can use two operands of their own. No step has a time, so
 // none of them makes the same variable.
