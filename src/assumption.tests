@@ -33,7 +33,7 @@ test "an assumption never holds for a limit that would change the outcome" {
   }
 }
 
-test "it holds for a limit that has moved away from the rows" {
+test "an assumption holds for a limit that has moved away from the rows" {
   expect assumed(3, :greater, 5, false).holds_for(number(6))
   expect assumed(3, :less, 5, true).holds_for(number(6))
   expect assumed(7, :at_most, 5, false).holds_for(number(4))

@@ -304,7 +304,7 @@ test "a procedure does what the calls that defined it say" (seed: u32) {
   _ = compare_with_walks(seed)
 }
 
-test "most of those runs have an answer, and faults come up in loops and in callees" {
+test "most random procedures have an answer, and faults come up in loops and in callees" {
   var answers = 0, faults = List<Fault>(), in_callees = 0
   for seed in 0..300 {
     outcomes = compare_with_walks(seed)

@@ -96,6 +96,6 @@ test "a step that succeeds on columns succeeds on each row, with the same result
   _ = compare_steps(seed)
 }
 
-test "columns don't pass that test by always failing" {
+test "most random steps succeed on columns" {
   expect List.filled_by(300, seed => compare_steps(seed)).sum() > 300 * 40 / 2
 }

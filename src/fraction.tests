@@ -46,7 +46,7 @@ test "a number that can't be held isn't rounded" {
   expect Fraction.parse("1/0") fails :division_by_zero
 }
 
-test "digits and exponents past 127 bits overflow too" {
+test "digits and exponents past 127 bits overflow" {
   expect Fraction.parse("7".repeat(40)) fails :overflow
   expect Fraction.parse("0.11e-{i128.max_value()}") fails :overflow
 }

@@ -235,7 +235,7 @@ test "each row's result is the same in a group as by itself" (seed: u32) {
   _ = compare_row_results(seed)
 }
 
-test "most of those runs have results, and many of the rest fail well into their batch" {
+test "random formulas often have results, and often fail well into their batch" {
   outcomes = List.filled_by(150, seed => compare_row_results(seed))
   expect outcomes.count(found => found is :results(_)) > 150 / 3
   expect outcomes.count(found => found is :fault(fault) and (fault.row else 0) > 5) > 150 / 10
@@ -318,26 +318,26 @@ test "a loop's result is the same whether or not it skips rows" (seed: u32) {
   _ = compare_summaries(seed)
 }
 
-test "it's also the same wherever the budget runs out" (seed: u32) {
+test "a loop's result is the same wherever its budget runs out" (seed: u32) {
   _ = compare_summaries(seed, row_cost: 1 << (seed % 9))
 }
 
-test "and however little room a chunk has for terms" (seed: u32) {
+test "a loop's result is the same however little room a chunk has for terms" (seed: u32) {
   _ = compare_summaries(seed, most_terms: seed % 20)
 }
 
-test "most of those loops have results, and many of the rest fail well into their batch" {
+test "random loops often have results, and often fail well into their batch" {
   outcomes = List.filled_by(150, seed => compare_summaries(seed))
   expect outcomes.count(found => found is :results(_)) > 150 / 3
   expect outcomes.count(found => found is :fault(fault) and (fault.row else 0) > 5) > 150 / 10
 }
 
-test "both hold for procedures that round, take roots and combine" (seed: u32) {
+test "groups change no result of a procedure that rounds, takes roots or combines" (seed: u32) {
   _ = compare_row_results(seed, may_round: true)
   _ = compare_summaries(seed, may_round: true)
 }
 
-test "many of those have results too" {
+test "random formulas and loops that round often have results" {
   outcomes = List.filled_by(75, seed => compare_row_results(seed, may_round: true))
     + List.filled_by(75, seed => compare_summaries(seed, may_round: true))
   expect outcomes.count(found => found is :results(_)) > 150 / 3

@@ -29,7 +29,7 @@ test "every short text is read as the long way reads it" {
   }
 }
 
-test "so is a decimal of any length, with or without a stray character" (has_stray: Bool) {
+test "any decimal is read as the long way reads it, even with a stray character" (has_stray: Bool) {
   var text = ""
   for _ in 0..Sim.below(22) { text.add(sim.one_of(["0", "1", "5", "9", "9"])) }
   text.insert(Sim.below(text.size + 1), sim.one_of([".", ".", ""]))

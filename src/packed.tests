@@ -13,7 +13,7 @@ test "a packed batch gives back whatever it was given" (quantities: List<Quantit
   expect_kept(quantities + quantities)
 }
 
-test "so it does for numerators at the edge of a cell" {
+test "a packed batch gives back numerators at the edge of a cell" {
   bottom = each(1, 2, 3, 512, 1024, 1_000_000_000, Int.max_value())
   tops = [0, 1, largest_top / 5, largest_top / 5 + 1, largest_top, largest_top + 1, Int.max_value()]
   expect_kept(tops.flat_map(top => [1, -1].map(sign => {
@@ -21,7 +21,7 @@ test "so it does for numerators at the edge of a cell" {
   })))
 }
 
-test "and for more formats than it keeps" {
+test "a packed batch gives back quantities of more formats than it keeps" {
   quantities = List.filled_by(most_formats + 100, i => Quantity(Fraction(1, i + 1), inch))
   expect_kept(quantities + quantities.last_items(200))
 }

@@ -45,7 +45,7 @@ test "arithmetic is exact, or overflows if the lowest terms don't fit" (a: Ratio
   expect a.compare(b) == a.truth().minus(b.truth()).sign()
 }
 
-test "the same holds at the ends of the range" {
+test "arithmetic is exact or overflows at the ends of the range" {
   edges = [1, 2, 1 << 62, largest - 1, largest]
   a = Ratio { top: each(-largest, -1, 0, 1 << 62, largest), bottom: each(1, 1 << 62, largest) }
   for top in edges {
@@ -65,7 +65,7 @@ fn smooth_number(edit rng: random.Rng) -> Int {
   product
 }
 
-test "the same holds where large factors cancel" (seed: u32) {
+test "arithmetic is exact or overflows where large factors cancel" (seed: u32) {
   var rng = random.new(seed)
   for _ in 0..10 {
     a = Ratio { top: -smooth_number(edit rng), bottom: smooth_number(edit rng) }

@@ -82,7 +82,7 @@ test "a column's total and mean are the model's, as a list and packed" (seed: u3
   _ = compare_columns(seed)
 }
 
-test "many of those have an answer, and each kind of fault comes up" {
+test "many random columns have an answer, and each kind of fault comes up" {
   var found = List<Outcome>()
   for seed in 0..300 { found.extend(compare_columns(seed)) }
   expect found.count(one => one is :amount(_)) > 200

@@ -107,7 +107,7 @@ test "a loop over 64 rows doesn't pay for the machine's other procedures" {
 
 type Run = once | packed | rows | packed_rows | failing
 
-test "no kind of run pays for them, whatever its batch" {
+test "no kind of run pays for the machine's other procedures, whatever its batch" {
   var machine = crowded()
   (run, count) = (each(Run.all), each(1, 100))
   rows = List.filled(count, whole(1))

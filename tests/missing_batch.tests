@@ -39,7 +39,7 @@ test "a sum takes any batch, even an empty one" {
   expect machine.run("sum", [], millimeter, []) == Fraction(0)
 }
 
-test "with no batch it's refused, whatever its arguments" {
+test "a sum with no batch is refused, whatever its arguments" {
   var machine = laboratory()
   expect machine.run("sum", List.filled(each(0, 1), mm(1)), millimeter) fails Fault {
     problem: :missing_batch,
@@ -48,7 +48,7 @@ test "with no batch it's refused, whatever its arguments" {
   }
 }
 
-test "a caller of it can't be run on each row, even of no rows" {
+test "a procedure that calls a sum can't be run on each row, even of no rows" {
   var machine = laboratory()
   expect machine.run("less the sum", [mm(1)], millimeter, [mm(1), mm(2)]) == Fraction(-2)
   rows = List.filled_by(each(2, 1000, 0), row => mm(row + 1))
@@ -75,13 +75,13 @@ test "a call in a branch that isn't taken needs a batch too" {
   }
 }
 
-test "the machine's other procedures need none" {
+test "a procedure with no loop needs no batch, though others on its machine do" {
   var machine = laboratory()
   expect machine.run("double", [mm(1)], millimeter) == Fraction(2)
   expect machine.run_rows("double", [mm(1), mm(2)], millimeter) == [Fraction(2), Fraction(4)]
 }
 
-test "a call that's refused while it's being defined doesn't count" {
+test "a call that's refused doesn't make the procedure that's being defined need a batch" {
   var machine = laboratory()
   machine.define("same", (edit f) => {
     x = f.input()

@@ -59,7 +59,7 @@ test "a step has to be above zero" {
   expect q("1", step.unit()).round(step, each(directions)) fails :step_not_positive
 }
 
-test "a definition with any other step is refused, and leaves the machine as it was" {
+test "a definition whose step isn't above zero is refused, and leaves the machine as it was" {
   var machine = Machine()
   step = q(each("0", "-1"), millimeter)
   expect machine.define("main", (edit f) => f.round(f.input(), step, :up)) fails Fault {
@@ -187,7 +187,7 @@ test "uncertainties combine in quadrature, whatever their signs" {
   expect combined([q("-0.25", microinch)], step) == amounts("0.2 0.3 0.2")
 }
 
-test "they may differ in unit" {
+test "uncertainties that are combined may differ in unit" {
   step = q("1", nanometer)
   values = [
     q("12", nanometer),
@@ -208,7 +208,7 @@ test "a term that's far too small to show still takes an uncertainty up a step" 
   expect combined([q("5", meter), q("1e-18", nanometer)], q("1", meter)) == amounts("5 6 5")
 }
 
-test "each has to have the step's dimension, and none may be a reading" {
+test "each combined value has to have the step's dimension, and none may be a reading" {
   (length, mass, step) = (q("12", nanometer), q("1", kilogram), q("1", nanometer))
   expect combined([length, mass], step) fails :different_dimensions(_, _)
   expect combined([mass, mass], step) fails :different_dimensions(_, _)
@@ -217,7 +217,7 @@ test "each has to have the step's dimension, and none may be a reading" {
   expect combined([mass, q("20", celsius)], step) fails :reading_scaled
 }
 
-test "no values, or no step, is refused when the procedure is defined" {
+test "combining no values, or to no step, is refused when the procedure is defined" {
   expect combined([], q("1", nanometer)) fails Fault { problem: :nothing_to_combine, .. }
   expect combined([q("1", meter)], q(each("0", "-1"), meter)) fails Fault {
     problem: :step_not_positive,

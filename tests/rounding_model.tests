@@ -128,7 +128,7 @@ fn expect_both_outcomes(compare: fn(Int) -> Outcome fails Problem) {
   expect 0 < overflows < 20
 }
 
-test "most of those have an answer, and some overflow" {
+test "most random roundings, roots and combinations have an answer, and some overflow" {
   expect_both_outcomes(compare_rounding)
   expect_both_outcomes(compare_roots)
   expect_both_outcomes(compare_combinations)
