@@ -1,12 +1,14 @@
-// Times the load in TICKET.md: a laboratory's archive, worked through again. The arguments are the
-// number of rows, the number of rounds, and "list" to hold the batch in a List and not packed. The
-// answers go to standard output, and the times to standard error.
+// Times a laboratory's archive being worked through again: read from text, corrected to 20 °C and
+// summed up. The arguments are the number of rows, the number of rounds, and "list" to hold the
+// batch in a List and not packed. The answers go to standard output, and the times to standard
+// error.
 import gauge { Fraction, Machine, PackedBatch, Quantity, Unit }
 import gauge/units {
   celsius, fahrenheit, inch, kelvin, micrometer, millimeter, number, ppm_per_fahrenheit,
   ppm_per_kelvin,
 }
 import random { Rng }
+import ./harness { count_argument, row_count, timed }
 import ./laboratory
 
 const length_units: List<Unit> = [millimeter, micrometer, inch]
@@ -124,10 +126,9 @@ fn checksum(results: [Fraction]) -> Int {
 type Report { answers: Map<Text, Text> = Map(), times: Map<Text, Duration> = Map() }
 
 fn Report.part<E>(edit self, label: Str, work: fn() -> Text fails E) fails E {
-  start = Clock.monotonic()
-  @answers[label] = work()
-  elapsed = Clock.monotonic() - start
-  @times[label] = min(elapsed, @times.get(label) else elapsed)
+  found = timed(work)
+  @answers[label] = found.answer
+  @times[label] = min(found.elapsed, @times.get(label) else found.elapsed)
 }
 
 fn work_through(archive: Archive, is_list: Bool, edit report: Report) {
@@ -160,17 +161,14 @@ fn work_through(archive: Archive, is_list: Bool, edit report: Report) {
   })
 }
 
-fn argument(at: Int, otherwise: Int) -> Int {
-  text = Env.args().get(at) else return otherwise
-  text.to_int() else panic("the arguments are counts of rows and of rounds")
-}
-
 fn main() {
-  (archive, rounds) = (Archive(argument(0, 2_000_000)), argument(1, 10))
+  (archive, rounds) = (Archive(row_count(2_000_000)), count_argument(1, 10))
   var report = Report {}
-  start = Clock.monotonic()
-  for _ in 0..rounds { work_through(archive, Env.args().has("list"), edit report) }
-  Log.line("a round, on average: {(Clock.monotonic() - start).micros() / rounds} µs")
+  all = timed(() => {
+    for _ in 0..rounds { work_through(archive, Env.args().has("list"), edit report) }
+  })
+
+  Log.line("a round, on average: {all.elapsed.micros() / rounds} µs")
   for label, time in report.times { Log.line("{label}, at best: {time.micros()} µs") }
   for label, answer in report.answers { Console.print("{label}: {answer}") }
 }

@@ -2,6 +2,7 @@
 // corrected to 20 °C by a quotient, so no two have the same denominator until they're rounded.
 import gauge { Builder, Fraction, Machine, Operand, PackedBatch, Quantity, Unit }
 import gauge/units { celsius, fahrenheit, inch, millimeter, nanometer, number, ppm_per_kelvin }
+import ./harness { report, row_count }
 
 // Row i's length and temperature. Two benches take turns.
 fn row(i: Int) -> [Quantity; 2] {
@@ -48,23 +49,19 @@ fn laboratory() -> Machine {
   machine
 }
 
-// Prints the answer on standard output, and the time on standard error.
-fn timed<E>(label: Str, work: fn() -> Fraction fails E) {
-  start = Clock.monotonic()
-  answer = work()
-  Log.line("{label}: {Clock.monotonic() - start}")
-  Console.print("{label}: {answer.decimal(3)} nm")
-}
+fn shown(nanometers: Fraction) -> Text { "{nanometers.decimal(3)} nm" }
 
 fn main() {
-  count = (Env.args().first() else "1000000").to_int() else 0
-  if count < 1 { panic("the argument is a count of rows") }
+  count = row_count()
   var machine = laboratory(), batch = List<Quantity>()
   for i in 0..count { batch.extend(row(i)) }
   packed = PackedBatch.of(batch)
 
-  timed("total, as a list", () => machine.run("total", [], nanometer, batch))
-  timed("total, packed", () => machine.run_packed("total", [], nanometer, packed))
-  timed("last length", () => machine.run_packed_rows("at 20", packed, nanometer)[count - 1])
-  timed("last uncertainty", () => machine.run_rows("uncertainty", batch, nanometer)[count - 1])
+  report("total, as a list", () => shown(machine.run("total", [], nanometer, batch)))
+  report("total, packed", () => shown(machine.run_packed("total", [], nanometer, packed)))
+  report("last length", () => shown(machine.run_packed_rows("at 20", packed, nanometer)[count - 1]))
+  report(
+    "last uncertainty",
+    () => shown(machine.run_rows("uncertainty", batch, nanometer)[count - 1]),
+  )
 }

@@ -2,6 +2,7 @@
 // 100 mm, and given to six places in millimeters and inches by turns.
 import gauge { Fraction, PackedBatch, Quantity }
 import gauge/units { inch, millimeter }
+import ./harness { report, row_count }
 
 // It's up to `spread` in the last place from 100.000001 mm or 3.937008 inches.
 fn length(row: Int, spread: Int) -> Quantity {
@@ -10,17 +11,8 @@ fn length(row: Int, spread: Int) -> Quantity {
   Quantity(Fraction(millionths + noise, 1_000_000), unit)
 }
 
-// Prints the answer on standard output, and the time on standard error.
-fn timed<E>(label: Str, work: fn() -> Fraction fails E) {
-  start = Clock.monotonic()
-  answer = work()
-  Log.line("{label}: {Clock.monotonic() - start}")
-  Console.print("{label}: {answer}")
-}
-
 fn main() {
-  count = (Env.args().first() else "1000000").to_int() else 0
-  if count < 1 { panic("the argument is a count of rows") }
+  count = row_count()
   is_packed = Env.args().get(1) == "packed"
 
   for (kind, spread) in [("steady", 0), ("noisy", 5000)] {
@@ -29,11 +21,11 @@ fn main() {
     for (name, unit) in [("mm", millimeter), ("inches", inch)] {
       (total, mean) = ("{kind} total in {name}", "{kind} mean in {name}")
       if is_packed {
-        timed(total, () => gauge.packed_column_total(packed, 1, 0, unit))
-        timed(mean, () => gauge.packed_column_mean(packed, 1, 0, unit))
+        report(total, () => gauge.packed_column_total(packed, 1, 0, unit))
+        report(mean, () => gauge.packed_column_mean(packed, 1, 0, unit))
       } else {
-        timed(total, () => gauge.column_total(batch, 1, 0, unit))
-        timed(mean, () => gauge.column_mean(batch, 1, 0, unit))
+        report(total, () => gauge.column_total(batch, 1, 0, unit))
+        report(mean, () => gauge.column_mean(batch, 1, 0, unit))
       }
     }
   }

@@ -1,8 +1,9 @@
 // Times loops and batches of many shapes, which are drawn from the seeds between the two arguments.
 // It fails if one takes much longer than it would with its rows taken one at a time.
-import gauge { Builder, Fraction, Machine, Operand, PackedBatch, Quantity, Unit, Width }
+import gauge { Builder, Fraction, Machine, Operand, PackedBatch, Quantity, Width }
 import random { Rng }
-import gauge/units { microinch, micrometer, nanometer, number }
+import gauge/units { microinch, micrometer, nanometer }
+import ./harness { count_argument }
 import ./pace
 
 fn pick(edit rng: Rng, choices: [Int]) -> Size { Size(choices[rng.below(choices.size)]) }
@@ -169,8 +170,7 @@ fn Shape.machine(self) -> Machine {
 }
 
 fn main() {
-  [first, end, ..] = Env.args().filter_map(text => text.to_int()) else panic("expected two seeds")
-  for seed in first..end {
+  for seed in count_argument(0)..count_argument(1) {
     var rng = random.new(seed)
     shape = any_shape(edit rng)
     batch = shape.batch(edit rng)

@@ -3,6 +3,7 @@ import gauge { Fraction, Machine, Quantity }
 import gauge/units {
   celsius, fahrenheit, inch, micrometer, millimeter, number, ppm_per_fahrenheit, ppm_per_kelvin,
 }
+import ./harness { report, row_count }
 
 // Row i's length, temperature and expansion rate, from one of two benches.
 fn row(i: Int, is_metric: Bool) -> [Quantity; 3] {
@@ -44,26 +45,16 @@ fn laboratory() -> Machine {
   machine
 }
 
-// Prints the answer on standard output, and the time on standard error.
-fn timed<E>(label: Str, rows: Int, work: fn() -> Fraction fails E) fails E {
-  start = Clock.monotonic()
-  answer = work()
-  elapsed = Clock.monotonic() - start
-  Console.print("{label}: {answer}")
-  Log.line("{label}: {elapsed.micros() * 1000 / rows} ns a row")
-}
-
 fn main() {
-  count = (Env.args().first() else "1000000").to_int() else 0
-  if count < 1 { panic("the argument is a count of rows") }
+  count = row_count()
   for mix in ["metric", "inch", "alternating"] {
     var machine = laboratory(), batch = List<Quantity>()
     for i in 0..count {
       batch.extend(row(i, mix == "metric" or (mix == "alternating" and i % 2 == 0)))
     }
 
-    timed("{mix}, last", count, () => machine.run_rows("at 20", batch, micrometer)[count - 1])
-    timed("{mix}, total", count, () => machine.run("total error", [], micrometer, batch))
+    report("{mix}, last", () => machine.run_rows("at 20", batch, micrometer)[count - 1])
+    report("{mix}, total", () => machine.run("total error", [], micrometer, batch))
     Console.print("{mix}, factors: {machine.factors_computed()}")
   }
 }

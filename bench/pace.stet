@@ -1,6 +1,6 @@
 // Holds a loop over a batch to the pace of its twin, whose rows are taken one at a time.
 import gauge { Fraction }
-import unix { Process }
+import ./harness { timed }
 
 // A loop may take this many times as long as its twin, in the time of all the cores together.
 const most_slowdown = 4
@@ -19,17 +19,4 @@ pub fn compare<E>(label: Str, run: fn(Str) -> Fraction fails E) -> Fraction fail
   }
 
   panic("the loop is much slower than taking its rows one at a time")
-}
-
-data Timed { answer: Fraction, elapsed: Duration, used: Duration }
-
-fn timed<E>(run: fn() -> Fraction fails E) -> Timed fails E {
-  (start, used) = (Clock.monotonic(), processor_time())
-  answer = run()
-  Timed { answer, elapsed: Clock.monotonic() - start, used: processor_time() - used }
-}
-
-fn processor_time() -> Duration {
-  :ok(user, system, _) = Process.resource_usage() else panic("the system reports a process's time")
-  1us * (user + system)
 }

@@ -3,6 +3,7 @@
 import gauge { Builder, Fraction, Machine, Operand, PackedBatch, Quantity, Unit, Width }
 import gauge/units { microinch, micrometer, number }
 import ./draws { Draws }
+import ./harness { row_count }
 import ./pace
 
 data Summary {
@@ -83,7 +84,7 @@ fn Summary.build(self, edit f: Builder, figure: Figure, is_plain: Bool) -> Opera
 }
 
 fn main() {
-  rows = Size((Env.args().first() else "1000000").to_int() else panic("expected a count of rows"))
+  rows = row_count()
   for summary in summaries {
     batch = summary.batch(rows)
     packed = PackedBatch.of(batch)

@@ -4,6 +4,7 @@ import gauge { Builder, Fraction, Machine, Operand, PackedBatch, Quantity }
 import unix { Process }
 import gauge/units { micrometer, number }
 import ./draws { Draws }
+import ./harness { count_argument, timed }
 
 const most_bytes = 200_000_000
 
@@ -41,21 +42,16 @@ fn Kind.build(self, edit f: Builder, count: Size) -> List<Operand> {
 }
 
 fn main() {
-  arguments = Env.args()
-  kind = Kind.from_name(arguments[0].utf8_lossy()) else panic("expected a kind of loop")
-  [count, rows, shown] = arguments[1..].filter_map(text => text.to_int()) else {
-    panic("expected three numbers")
-  }
-
+  kind = Kind.from_name(Env.args()[0].utf8_lossy()) else panic("expected a kind of loop")
+  (count, rows, shown) = (count_argument(1), count_argument(2), count_argument(3))
   var batch = PackedBatch(), draws = Draws {}, machine = Machine()
   for _ in 0..rows { batch.push(hundredths(draws.next() % 2000)) }
-  machine.define("loop", (edit f) => kind.build(edit f, Size(count))[shown])
-  start = Clock.monotonic()
-  total =
-    machine.run_packed("loop", [], if kind == :histogram { number } else { micrometer }, batch)
-  Console.print(total.decimal(2))
+  machine.define("loop", (edit f) => kind.build(edit f, count)[shown])
+  unit = if kind == :histogram { number } else { micrometer }
+  total = timed(() => machine.run_packed("loop", [], unit, batch))
+  Console.print(total.answer.decimal(2))
 
   :ok(_, _, peak) = Process.resource_usage() else panic("the system reports a process's memory")
-  Log.line("{kind}, {count} totals: {Clock.monotonic() - start}, and {peak / 1_000_000} MB")
+  Log.line("{kind}, {count} totals: {total.elapsed}, and {peak / 1_000_000} MB")
   if peak >= most_bytes { panic("the loop took too much memory") }
 }
