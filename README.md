@@ -122,7 +122,7 @@ bench/columns.stet takes the total or the mean of a million lengths, in millimet
 
 bench/probes.stet keeps the extremes, some counts and a last value for a million rows of eight probes in mixed units. That takes about as long as one row at a time, which is about half a second. bench/loops.stet makes the same comparison for loops of many shapes. On one core, the slowest of 700 took about two and a half times as long as one row at a time.
 
-bench/totals.stet adds each of 500,000 rows to 2,000 totals in about 1.5 s and 100 MB, on four cores.
+bench/loop_totals.stet adds each of 500,000 rows to 2,000 totals in about 1.5 s and 100 MB, on four cores.
 
 ## What's proved
 
@@ -153,10 +153,10 @@ The rules about running a procedure start from its instructions. Turning your ca
 
 **A column's total and mean are right,** as a list and packed:
 
-- In base units, a total is exactly the sum of the column's values, and a mean is exactly that sum over their count. The total of no rows is 0. These are in src/totals_laws.stet.
+- In base units, a total is exactly the sum of the column's values, and a mean is exactly that sum over their count. The total of no rows is 0. These are in src/columns_laws.stet.
 - There's an answer only if every value has the dimension of the unit asked for. Readings and differences are never mixed, and two readings never have a total.
 - A list and a packed batch give the same answer, or the same problem and row.
-- A call is refused only for a column outside the row, half a row, a value that can't be converted, a total of two or more readings, a mean of no rows, or a running total or mean that doesn't fit. Of the values that can't be converted, it names the first. src/totals_model.stet has the details.
+- A call is refused only for a column outside the row, half a row, a value that can't be converted, a total of two or more readings, a mean of no rows, or a running total or mean that doesn't fit. Of the values that can't be converted, it names the first. src/columns_model.stet has the details.
 
 **Numbers, units and batches:**
 

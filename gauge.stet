@@ -12,7 +12,7 @@ import ./src/packed
 import ./src/problem
 import ./src/quantity
 import ./src/ratio
-import ./src/totals
+import ./src/columns
 import ./src/unit
 
 pub type Fraction = fraction.Fraction
@@ -39,23 +39,23 @@ pub type Fault = problem.Fault
 // has `width` quantities, and columns count from 0. Two readings can't be added, even here.
 pub fn column_total(batch: [Quantity], width: Size, column: Int, unit: Unit) -> Fraction
     fails Fault {
-  totals.total(:listed(batch), width, column, unit)
+  columns.total(:listed(batch), width, column, unit)
 }
 
 // Like `column_total`, on a packed batch.
 pub fn packed_column_total(batch: PackedBatch, width: Size, column: Int, unit: Unit) -> Fraction
     fails Fault {
-  totals.total(:packed(batch), width, column, unit)
+  columns.total(:packed(batch), width, column, unit)
 }
 
 // The arithmetic mean of one column, from a batch like `column_total`'s. Readings have one too.
 pub fn column_mean(batch: [Quantity], width: Size, column: Int, unit: Unit) -> Fraction
     fails Fault {
-  totals.mean(:listed(batch), width, column, unit)
+  columns.mean(:listed(batch), width, column, unit)
 }
 
 // Like `column_mean`, on a packed batch.
 pub fn packed_column_mean(batch: PackedBatch, width: Size, column: Int, unit: Unit) -> Fraction
     fails Fault {
-  totals.mean(:packed(batch), width, column, unit)
+  columns.mean(:packed(batch), width, column, unit)
 }

@@ -1,7 +1,7 @@
 // What some rows' path through a loop depended on, in comparing them with one of its limits.
 import ./arithmetic
 import ./bytecode { Comparison }
-import ./column { Column }
+import ./group_value { GroupValue }
 import ./conversion { Memo }
 import ./model { Exact }
 import ./problem { Problem }
@@ -15,7 +15,7 @@ pub data Assumption {
   was: Value,
   is_limit_left: Bool,
   comparison: Comparison,
-  rows: Column,
+  rows: GroupValue,
   outcome: Bool,
 }
 
@@ -42,9 +42,14 @@ pub fn Assumption.holds_for(self, limit: Value) -> Bool {
   claim if result { @allows(limit.exact()) }
 
   var memo = Memo(), no_rows = Sheet()
-  (left, right) = if @is_limit_left { (Column.of(limit), @rows) } else { (@rows, Column.of(limit)) }
+  (left, right) = if @is_limit_left {
+    (GroupValue.of(limit), @rows)
+  } else {
+    (@rows, GroupValue.of(limit))
+  }
+
   change = {
-    _ = column.convert(right, left.unit, edit memo, edit no_rows)
+    _ = group_value.convert(right, left.unit, edit memo, edit no_rows)
     value.compare(limit, @was, edit memo)
   } catch Problem(_) {
     return false

@@ -15,7 +15,7 @@ fn assumed(x: Int, comparison: Comparison, limit: Int, is_limit_left: Bool) -> A
     was: number(limit),
     is_limit_left,
     comparison,
-    rows: Column.of(number(x)),
+    rows: GroupValue.of(number(x)),
     outcome: outcome_for(x, comparison, limit, is_limit_left),
   }
 }

@@ -7,7 +7,7 @@ import ./arithmetic { Number }
 import ./assumption { Assumption }
 import ./bytecode { Address, Call, Comparison, Instruction, Op, Register, ops_of }
 import ./chunk { Chunk, Row, Sizes }
-import ./column { Amounts, Column }
+import ./group_value { Amounts, GroupValue }
 import ./conversion { Memo }
 import ./model { Exact }
 import ./packed { format_of, no_format, top_of }
@@ -37,9 +37,9 @@ pub data Group {
   next: Address = 0,
   passes: Int = 0,
   calls: List<Call> = [],
-  columns: Sparse<Column>,
+  values: Sparse<GroupValue>,
 
-  // Where rows part at a branch, the run follows most of them. The rest stay in the columns, but
+  // Where rows part at a branch, the run follows most of them. The rest stay in the sheet, but
   // are no longer active, and are run again as a smaller group.
   is_active: List<Bool> = [],
 
@@ -63,7 +63,7 @@ pub type GroupRunner {
 pub fn GroupRunner.new(take job: Job) -> GroupRunner {
   claim identical(result.job, job)
 
-  group = Group { columns: Sparse(job.registers.size) }
+  group = Group { values: Sparse(job.registers.size) }
   GroupRunner { group, memos: Sparse(job.code.size), job }
 }
 
@@ -92,7 +92,7 @@ pub fn GroupRunner.results(
   @run(chunk, rows, setting)
   :leave(output) = @job.code[@group.next].op else fail Declined {}
   found = @read(output, setting)
-  converted = column.convert(found, unit, edit memo, edit @sheet)
+  converted = group_value.convert(found, unit, edit memo, edit @sheet)
   proof ends_procedure(setting, @group, rows, output, found, converted)
   converted.amounts
 }
@@ -120,7 +120,7 @@ fn GroupRunner.run(edit self, chunk: Chunk, rows: [Row], setting: ProofOnly<Sett
 
   @load(chunk, rows, setting)
   for _ in 0..most_steps {
-    // Each active row would have got to this instruction by itself, with its part of each column.
+    // Each active row would have got to this instruction by itself, with its part of each value.
     invariant @is_right(setting, rows)
 
     if @sheet.column_count() > most_columns { break }
@@ -143,7 +143,7 @@ fn GroupRunner.load(edit self, chunk: Chunk, rows: [Row], setting: ProofOnly<Set
   for i, register in @job.plan.inputs {
     invariant setting.holds(@group, @sheet, rows.size) and setting.is_loading(@group, rows)
 
-    loaded = input_column(chunk, rows, i, edit @sheet)
+    loaded = load_input(chunk, rows, i, edit @sheet)
     prove every k, row in rows { loaded.at(k) == setting.input(row, i) } by {
       chunk.cell_is_item(setting.items, setting.first_row, row, i)
     }
@@ -156,11 +156,11 @@ fn GroupRunner.load(edit self, chunk: Chunk, rows: [Row], setting: ProofOnly<Set
 
 fn Group.start(edit self, plan: Plan, height: Size) {
   claim @is_at_start(plan) and @is_active.size == height
-  claim every register: Register { @columns.get(register) is none }
+  claim every register: Register { @values.get(register) is none }
 
   (@next, @passes) = (plan.entry, 0)
   @calls.clear()
-  @columns.clear()
+  @values.clear()
   @is_active.clear()
   @is_active.grow_to(height, true)
   @additions.clear()
@@ -169,7 +169,7 @@ fn Group.start(edit self, plan: Plan, height: Size) {
 }
 
 // Loads the quantity with this index from each of the rows.
-fn input_column(chunk: Chunk, rows: [Row], index: Size, edit sheet: Sheet) -> Column {
+fn load_input(chunk: Chunk, rows: [Row], index: Size, edit sheet: Sheet) -> GroupValue {
   proved require chunk.is_group(rows, chunk.height), sheet.height == rows.size, index < chunk.width
   claim sheet.extends(old sheet)
   claim if succeeds { result.amounts.is_on(sheet) }
@@ -187,23 +187,23 @@ fn input_column(chunk: Chunk, rows: [Row], index: Size, edit sheet: Sheet) -> Co
   (format, cells, width) = (chunk.batch.format(number), chunk.cells[index..], chunk.width)
   tops = sheet.load(k => top_of(cells[rows[k] * width]))
   prove every row in rows { chunk.formats(row)[index] == number }
-  Column { amounts: Amounts(Ratio { top: 1, bottom: format.bottom }, tops), unit: format.unit }
+  GroupValue { amounts: Amounts(Ratio { top: 1, bottom: format.bottom }, tops), unit: format.unit }
 }
 
-fn GroupRunner.read(self, register: Register, setting: ProofOnly<Setting>) -> Column {
+fn GroupRunner.read(self, register: Register, setting: ProofOnly<Setting>) -> GroupValue {
   proved require setting.is_for(@job) and setting.holds(@group, @sheet, @sheet.height)
   claim if succeeds {
     setting.shows(@group, register, result) and result.amounts.is_on(@sheet)
   }
 
-  if @group.columns.get(register) is some(written) { return written }
+  if @group.values.get(register) is some(written) { return written }
   if @job.plan.roles[register] is not :fixed { fail Declined {} }
-  Column.of(@job.registers[register])
+  GroupValue.of(@job.registers[register])
 }
 
-inline fn GroupRunner.write(edit self, register: Register, column: Column) {
+inline fn GroupRunner.write(edit self, register: Register, written: GroupValue) {
   if @job.plan.roles[register] is not :scratch { fail Declined {} }
-  @group.columns.put(register, column)
+  @group.values.put(register, written)
 }
 
 fn GroupRunner.step(edit self, op: Op, setting: ProofOnly<Setting>, rows: ProofOnly<List<Row>>) {
@@ -258,7 +258,13 @@ fn GroupRunner.calculate(
   proof calculates_right(setting, rows, before, @group, op, left, right, result)
 }
 
-inline fn apply(op: Op, left: Column, right: Column, edit memo: Memo, edit sheet: Sheet) -> Column {
+inline fn apply(
+  op: Op,
+  left: GroupValue,
+  right: GroupValue,
+  edit memo: Memo,
+  edit sheet: Sheet,
+) -> GroupValue {
   claim if succeeds { is_result(op, left, right, result) }
   claim sheet.extends(old sheet)
   claim if succeeds and left.amounts.is_on(old sheet) and right.amounts.is_on(old sheet) {
@@ -266,12 +272,12 @@ inline fn apply(op: Op, left: Column, right: Column, edit memo: Memo, edit sheet
   }
 
   match op {
-    :add(_, _, _) => column.add(left, right, edit memo, edit sheet)
-    :subtract(_, _, _) => column.subtract(left, right, edit memo, edit sheet)
-    :multiply(_, _, _) => column.multiply(left, right, edit memo, edit sheet)
-    :divide(_, _, _) => column.divide(left, right, edit memo, edit sheet)
-    :absolute(_, _) => column.absolute(left, edit sheet)
-    :convert(_, _, _) => column.convert(left, right.unit, edit memo, edit sheet)
+    :add(_, _, _) => group_value.add(left, right, edit memo, edit sheet)
+    :subtract(_, _, _) => group_value.subtract(left, right, edit memo, edit sheet)
+    :multiply(_, _, _) => group_value.multiply(left, right, edit memo, edit sheet)
+    :divide(_, _, _) => group_value.divide(left, right, edit memo, edit sheet)
+    :absolute(_, _) => group_value.absolute(left, edit sheet)
+    :convert(_, _, _) => group_value.convert(left, right.unit, edit memo, edit sheet)
     else => left
   }
 }
@@ -337,7 +343,7 @@ fn GroupRunner.add_to_total(
   is_subtracted = op == :subtract(sum, register, term)
   is_added =
     op == :add(sum, register, term) or (op == :add(sum, term, register) and terms.unit == unit)
-  is_unread = @job.plan.roles[sum] is :scratch and @group.columns.get(sum) is none
+  is_unread = @job.plan.roles[sum] is :scratch and @group.values.get(sum) is none
   if not ((is_added or is_subtracted) and variable == register and is_unread)
       or @group.additions[total] is not none {
     fail Declined {}
@@ -351,7 +357,7 @@ fn GroupRunner.add_to_total(
 }
 
 // The terms, as steps of a total's unit.
-fn steps_of(terms: Column, unit: Unit, edit memo: Memo, edit sheet: Sheet) -> Column {
+fn steps_of(terms: GroupValue, unit: Unit, edit memo: Memo, edit sheet: Sheet) -> GroupValue {
   // No total is given a reading, or a term of another dimension.
   claim if succeeds {
     terms.unit.dimension.has_exponents_of(unit.dimension) and not terms.unit.dimension.is_reading()
@@ -361,7 +367,7 @@ fn steps_of(terms: Column, unit: Unit, edit memo: Memo, edit sheet: Sheet) -> Co
   claim sheet.extends(old sheet)
   claim if succeeds and terms.amounts.is_on(old sheet) { result.amounts.is_on(sheet) }
 
-  column.convert(terms, unit.difference(), edit memo, edit sheet)
+  group_value.convert(terms, unit.difference(), edit memo, edit sheet)
 }
 
 fn GroupRunner.branch(
@@ -383,10 +389,15 @@ fn GroupRunner.branch(
 
   // A limit is taken to be what it is now, which is noted as an assumption.
   was = @job.registers[register]
-  left = if is_limit_left { Column.of(was) } else { @read(a, setting) }
-  right = if limit is not none and not is_limit_left { Column.of(was) } else { @read(b, setting) }
+  left = if is_limit_left { GroupValue.of(was) } else { @read(a, setting) }
+  right = if limit is not none and not is_limit_left {
+    GroupValue.of(was)
+  } else {
+    @read(b, setting)
+  }
+
   signs =
-    column.compare(left, right, edit memo_at(edit @memos, @job.code, @group.next), edit @sheet)
+    group_value.compare(left, right, edit memo_at(edit @memos, @job.code, @group.next), edit @sheet)
   outcome = @follow_most(signs, comparison)
   if limit is some(index) {
     others = if is_limit_left { right } else { left }

@@ -2,7 +2,7 @@
 // of the work, since each step of Euclid's algorithm waits for the last and ends unpredictably.
 import ./arithmetic { Number }
 import ./chunk { Row }
-import ./column { Amounts }
+import ./group_value { Amounts }
 import ./divisors { divides, gcd }
 import ./fraction { Fraction }
 import ./ratio { Denominator, Numerator, Ratio }
@@ -22,7 +22,7 @@ pub fn fill(edit results: [Fraction], rows: [Row], amounts: Amounts, sheet: Shee
     for i, x in xs {
       invariant has_filled(old results, results, rows, amounts, i)
 
-      proof unfold column.amount(factor, top.at(i), bottom.at(i))
+      proof unfold group_value.amount(factor, top.at(i), bottom.at(i))
       results[rows[i]] = shared.reduce(factor.top * top.of(x))
     }
 

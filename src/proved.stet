@@ -6,7 +6,7 @@ import ./packed { PackedBatch, Rows }
 import ./problem { Fault }
 import ./quantity { Quantity }
 import ./semantics { Outcome }
-import ./totals_model
+import ./columns_model
 import ./unit { Unit }
 
 pub data Request { name: Text, arguments: List<Quantity>, unit: Unit, batch: List<Quantity>? }
@@ -101,13 +101,13 @@ pub fn ignores_grouping(
 spec fn Ending.outcome(self) -> Outcome {
   match self {
     :answer(found) => :answer(found.number())
-    :fault(fault) => totals_model.refusal(fault)
+    :fault(fault) => columns_model.refusal(fault)
   }
 }
 
 // The package's calls give a column the model's total, or its fault, as a list and packed.
 pub fn gives_the_total(batch: [Quantity], width: Size, column: Int, unit: Unit) -> [Ending; 2] {
-  spec expected = totals_model.total(Rows.listed(batch).items(), width, column, unit)
+  spec expected = columns_model.total(Rows.listed(batch).items(), width, column, unit)
   claim every ending in result { ending.outcome() == expected }
 
   packed = PackedBatch.of(batch)
@@ -122,7 +122,7 @@ pub fn gives_the_total(batch: [Quantity], width: Size, column: Int, unit: Unit) 
 
 // And the model's mean.
 pub fn gives_the_mean(batch: [Quantity], width: Size, column: Int, unit: Unit) -> [Ending; 2] {
-  spec expected = totals_model.mean(Rows.listed(batch).items(), width, column, unit)
+  spec expected = columns_model.mean(Rows.listed(batch).items(), width, column, unit)
   claim every ending in result { ending.outcome() == expected }
 
   packed = PackedBatch.of(batch)

@@ -11,7 +11,8 @@ import ./ratio { Numerator }
 
 part proofs/series
 
-// Holds a group's columns, one after another. A column never changes once it's written. A sheet
+// Holds a group's working numbers, in columns that have one for each row. These aren't the batch's
+// columns, since any calculation may add one. A column never changes once it's written. A sheet
 // with no rows works out only the bounds, of series from any sheet.
 pub type Sheet { pub readonly height: Size = 0, numbers: List<Int> = [], used: Size = 0 }
   claim @used <= @numbers.size
@@ -185,7 +186,7 @@ inline fn Operation.apply(self, x: Int, y: Int) -> Int {
 }
 
 // Writes a column of the operation's results, which are known to be between `low` and `high`.
-inline fn Sheet.combine(
+inline fn Sheet.calculate(
   edit self,
   operation: Operation,
   a: Series,
@@ -254,7 +255,7 @@ pub fn Sheet.adjusted(edit self, series: Series, multiple: Int, term: Int = 0) -
   if series.is_constant() { fail Problem.overflow }
 
   // An error is a small difference of two large numbers, so it may fit where they don't.
-  written = @combine(:same, series, series, series.low(), series.high())
+  written = @calculate(:same, series, series, series.low(), series.high())
   written.adjusted(multiple, term) else fail Problem.overflow
 }
 
@@ -268,7 +269,7 @@ pub fn Sheet.sum(edit self, a: Series, b: Series) -> Series {
 
   if a.is_constant() { return @adjusted(b, 1, a.offset) }
   if b.is_constant() { return @adjusted(a, 1, b.offset) }
-  @combine(:sum, a, b, i128(a.low()) + b.low(), i128(a.high()) + b.high())
+  @calculate(:sum, a, b, i128(a.low()) + b.low(), i128(a.high()) + b.high())
 }
 
 pub fn Sheet.product(edit self, a: Series, b: Series) -> Series {
@@ -288,7 +289,7 @@ pub fn Sheet.product(edit self, a: Series, b: Series) -> Series {
     product_is_between_corners(a.low(), a.at(row), a.high(), b.low(), b.at(row), b.high())
   }
 
-  @combine(:product, a, b, low, high)
+  @calculate(:product, a, b, low, high)
 }
 
 pub fn Sheet.absolute(edit self, series: Series) -> Series {
@@ -301,7 +302,7 @@ pub fn Sheet.absolute(edit self, series: Series) -> Series {
 
   if series.low() >= 0 { return series }
   if series.high() <= 0 { return series.negated() }
-  @combine(:absolute, series, series, 0, series.magnitude())
+  @calculate(:absolute, series, series, 0, series.magnitude())
 }
 
 // Whether a number below, at or above zero is wanted.

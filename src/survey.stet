@@ -3,7 +3,7 @@ import ./arithmetic { Number }
 import ./assumption { Assumption }
 import ./budget { Effort }
 import ./chunk { Chunk, Row }
-import ./column { Amounts }
+import ./group_value { Amounts }
 import ./group_runner { GroupRunner, Job, Setting, term }
 import ./packed { Rows }
 import ./ratio { Denominator }

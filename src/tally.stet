@@ -5,7 +5,7 @@
 // have fitted after each.
 import ./arithmetic { Number }
 import ./chunk { Row }
-import ./column { Amounts }
+import ./group_value { Amounts }
 import ./divisors
 import ./problem { Problem }
 import ./ratio { Denominator, Ratio }
@@ -40,7 +40,7 @@ pub fn Tally.new(rows: Size, bottom: Denominator) -> Tally {
   Tally { terms: List.filled(rows, 0), bottom }
 }
 
-// Records the terms of a group's rows. Their amounts can't have been divided by a column.
+// Records the terms of a group's rows. Their amounts have to share one denominator.
 pub fn Tally.record(edit self, amounts: Amounts, rows: [Row], edit sheet: Sheet) {
   require amounts.bottom.is_constant()
 

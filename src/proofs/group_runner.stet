@@ -130,12 +130,12 @@ pub spec fn Group.terms(self, i: Size) -> [Number] {
   })
 }
 
-// The group is well formed, and the sheet has its columns.
+// The group is well formed, and the sheet has its values.
 pub spec fn Setting.holds(self, group: Group, sheet: Sheet, height: Int) -> Bool {
   @fits(group, height)
     and sheet.height == height
     and (every register: Register {
-      if group.columns.get(register) is some(written) { written.amounts.is_on(sheet) }
+      if group.values.get(register) is some(written) { written.amounts.is_on(sheet) }
     })
     and every addition in group.additions {
       if addition is some(amounts) { amounts.is_on(sheet) }
@@ -149,7 +149,7 @@ pub spec fn Setting.fits(self, group: Group, height: Int) -> Bool {
     and 0 <= group.passes <= max(@plan.max_passes, 0)
     and @is_source_of(group.assumptions)
     and every register: Register {
-      group.columns.get(register) is none or @plan.roles.get(register) == some(:scratch)
+      group.values.get(register) is none or @plan.roles.get(register) == some(:scratch)
     }
 }
 
@@ -174,7 +174,7 @@ spec fn Setting.tracks(self, group: Group, i: Size, start: State, state: State) 
     and state.passes == start.passes + group.passes
     and state.registers.size == start.registers.size
     and (every register: Register {
-      if group.columns.get(register) is some(written) { state.get(register) == written.at(i) }
+      if group.values.get(register) is some(written) { state.get(register) == written.at(i) }
     })
     and every register, role in @plan.roles {
       was = start.get(register)
@@ -215,9 +215,9 @@ spec fn GroupRunner.is_at(self, op: Op, setting: Setting, rows: [Row]) -> Bool {
     and setting.program.code.get(@group.next) == some(op)
 }
 
-// Each row has this column's value in the register.
-spec fn Setting.shows(self, group: Group, register: Register, found: Column) -> Bool {
-  group.columns.get(register) == some(found)
+// Each row has its part of this value in the register.
+spec fn Setting.shows(self, group: Group, register: Register, found: GroupValue) -> Bool {
+  group.values.get(register) == some(found)
     or (@plan.roles.get(register) == some(:fixed)
       and every i: Size { found.at(i) == item(@registers, register) })
 }
@@ -297,13 +297,13 @@ spec fn Group.is_at_start(self, plan: Plan) -> Bool {
 // Only inputs have been written.
 spec fn Setting.is_loading(self, group: Group, rows: [Row]) -> Bool {
   group.is_at_start(@plan) and every register: Register {
-    if group.columns.get(register) is some(written) {
+    if group.values.get(register) is some(written) {
       any index, input in @plan.inputs { input == register and @is_input(written, rows, index) }
     }
   }
 }
 
-spec fn Setting.is_input(self, found: Column, rows: [Row], index: Int) -> Bool {
+spec fn Setting.is_input(self, found: GroupValue, rows: [Row], index: Int) -> Bool {
   every i, row in rows { found.at(i) == @input(row, index) }
 }
 
@@ -334,16 +334,16 @@ spec fn calculated(op: Op, a: Exact, b: Exact) -> Exact fails Problem {
   }
 }
 
-spec fn is_result(op: Op, left: Column, right: Column, found: Column) -> Bool {
+spec fn is_result(op: Op, left: GroupValue, right: GroupValue, found: GroupValue) -> Bool {
   every i: Size {
     calculated(op, left.at(i), right.at(i)) returns exact and found.at(i) == exact
   }
 }
 
-// The register has been given the column, and no other has changed.
-spec fn has_written(before: Group, after: Group, register: Register, written: Column) -> Bool {
-  after.columns.get(register) == some(written) and every other: Register {
-    other == register or after.columns.get(other) == before.columns.get(other)
+// The register has been given the value, and no other has changed.
+spec fn has_written(before: Group, after: Group, register: Register, written: GroupValue) -> Bool {
+  after.values.get(register) == some(written) and every other: Register {
+    other == register or after.values.get(other) == before.values.get(other)
   }
 }
 
@@ -353,9 +353,9 @@ proof fn calculates_right(
   before: Group,
   after: Group,
   op: Op,
-  left: Column,
-  right: Column,
-  found: Column,
+  left: GroupValue,
+  right: GroupValue,
+  found: GroupValue,
 ) {
   require setting.is_right(before, rows), setting.fits(after, rows.size)
   require setting.program.code.get(before.next) == some(op), is_result(op, left, right, found)
@@ -364,7 +364,7 @@ proof fn calculates_right(
     and setting.shows(before, b, right)
     and has_written(before, after, to, found)
   require after.next == before.next + 1
-  require after == Group { ..before, next: after.next, columns: after.columns }
+  require after == Group { ..before, next: after.next, values: after.values }
   claim setting.is_right(after, rows)
 
   prove every i: Size {
@@ -411,7 +411,7 @@ proof fn leaves_right(
   before: Group,
   after: Group,
   output: Register,
-  found: Column,
+  found: GroupValue,
 ) {
   require setting.is_right(before, rows), setting.fits(after, rows.size)
   require setting.program.code.get(before.next) == some(:leave(output))
@@ -420,7 +420,7 @@ proof fn leaves_right(
     and before.calls == after.calls + [call]
     and after.next == call.resume
     and has_written(before, after, call.result, found)
-  require after == Group { ..before, next: after.next, calls: after.calls, columns: after.columns }
+  require after == Group { ..before, next: after.next, calls: after.calls, values: after.values }
   claim setting.is_right(after, rows)
 
   prove every i: Size {
@@ -432,7 +432,7 @@ proof fn leaves_right(
   moves_on(setting, rows, before, after, 1)
 }
 
-spec fn are_steps(terms: Column, unit: Unit, steps: Column) -> Bool {
+spec fn are_steps(terms: GroupValue, unit: Unit, steps: GroupValue) -> Bool {
   every i: Size {
     model.convert(terms.at(i), unit.difference()) returns exact and steps.at(i) == exact
   }
@@ -446,8 +446,8 @@ proof fn adds_right(
   total: Size,
   sum: Register,
   term_register: Register,
-  terms: Column,
-  steps: Column,
+  terms: GroupValue,
+  steps: GroupValue,
 ) {
   require setting.is_right(before, rows), setting.fits(before, rows.size)
   require total < setting.plan.totals.size
@@ -461,7 +461,7 @@ proof fn adds_right(
     or op == some(:add(sum, register, term_register))
     or (op == some(:add(sum, term_register, register)) and terms.unit == unit)
   require setting.program.code.get(before.next + 1) == some(:set(register, sum))
-  require setting.plan.roles.get(sum) == some(:scratch), before.columns.get(sum) is none
+  require setting.plan.roles.get(sum) == some(:scratch), before.values.get(sum) is none
   require setting.shows(before, term_register, terms), are_steps(terms, unit, steps)
   require before.additions[total] is none, after.next == before.next + 2
   require after.additions.get(total) is some(some(added))
@@ -501,14 +501,14 @@ proof fn adds_right(
   moves_on(setting, rows, before, after, 2)
 }
 
-// The column is a limit's, and the latest assumption is about comparing it with the other.
+// The value is a limit's, and the latest assumption is about comparing it with the other.
 spec fn Setting.is_assumed(
   self,
   before: Group,
   after: Group,
   register: Register,
-  limit: Column,
-  other: Column,
+  limit: GroupValue,
+  other: GroupValue,
   is_limit_left: Bool,
   comparison: Comparison,
   outcome: Bool,
@@ -529,8 +529,8 @@ proof fn branches_right(
   comparison: Comparison,
   b: Register,
   target: Address,
-  left: Column,
-  right: Column,
+  left: GroupValue,
+  right: GroupValue,
   outcome: Bool,
 ) {
   require setting.is_right(before, rows)
@@ -592,8 +592,8 @@ proof fn row_ends_procedure(
   i: Size,
   start: State,
   output: Register,
-  found: Column,
-  converted: Column,
+  found: GroupValue,
+  converted: GroupValue,
 ) {
   require setting.is_right(group, rows), setting.applies(group, rows, i, start)
   require group.calls.size == 0, start.calls.size == 0, setting.shows(group, output, found)
@@ -620,8 +620,8 @@ proof fn ends_procedure(
   group: Group,
   rows: [Row],
   output: Register,
-  found: Column,
-  converted: Column,
+  found: GroupValue,
+  converted: GroupValue,
 ) {
   require setting.is_right(group, rows), setting.fits(group, rows.size), group.calls.size == 0
   require setting.program.code.get(group.next) == some(:leave(output))

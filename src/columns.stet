@@ -5,12 +5,12 @@ import ./model { Exact }
 import ./packed { Rows }
 import ./problem { Fault }
 import ./ratio { Ratio }
-import ./totals_model { refusal }
+import ./columns_model { refusal }
 import ./unit { Unit }
 import ./value { Value }
 
 pub fn total(batch: Rows, width: Size, column: Int, unit: Unit) -> Fraction {
-  spec expected = totals_model.total(batch.items(), width, column, unit)
+  spec expected = columns_model.total(batch.items(), width, column, unit)
   claim if succeeds { expected == :answer(result.number()) }
   claim if fails fault { expected == refusal(fault) }
 
@@ -26,7 +26,7 @@ pub fn total(batch: Rows, width: Size, column: Int, unit: Unit) -> Fraction {
 // Readings have a mean. Their amounts are how far each is from the scale's zero, and moving that
 // zero moves the mean's amount just as far.
 pub fn mean(batch: Rows, width: Size, column: Int, unit: Unit) -> Fraction {
-  spec expected = totals_model.mean(batch.items(), width, column, unit)
+  spec expected = columns_model.mean(batch.items(), width, column, unit)
   claim if succeeds { expected == :answer(result.number()) }
   claim if fails fault { expected == refusal(fault) }
 
@@ -40,17 +40,17 @@ pub fn mean(batch: Rows, width: Size, column: Int, unit: Unit) -> Fraction {
 // Converts each of the column's values to `unit`, and adds up their amounts. It's none if that
 // overflows, which doesn't hide a later row that can't be converted.
 fn add_up(batch: Rows, width: Size, column: Int, unit: Unit, procedure: Str) -> Ratio? {
-  spec expected = totals_model.first_fault(batch.items(), width, column, unit)
+  spec expected = columns_model.first_fault(batch.items(), width, column, unit)
   claim if fails fault { expected == some(refusal(fault)) }
   claim if succeeds {
-    expected is none and is_sum(result, totals_model.values_of(batch.items(), width, column), unit)
+    expected is none and is_sum(result, columns_model.values_of(batch.items(), width, column), unit)
   }
 
   if not (0 <= column < width) { fail Fault { problem: :no_such_column, procedure } }
   if batch.size() % width != 0 { fail Fault { problem: :ragged_batch(width), procedure } }
 
   var sum: Ratio? = fraction.zero.ratio(), memo = Memo()
-  spec values = totals_model.values_of(batch.items(), width, column)
+  spec values = columns_model.values_of(batch.items(), width, column)
   for row in 0..batch.size() / width {
     invariant every done in 0..row { model.convert(values[done], unit) succeeds }
     invariant is_sum(sum, values[..row], unit)
@@ -68,5 +68,5 @@ fn add_up(batch: Rows, width: Size, column: Int, unit: Unit, procedure: Str) -> 
 }
 
 spec fn is_sum(sum: Ratio?, values: [Exact], unit: Unit) -> Bool {
-  totals_model.sum(values, unit) == sum.map(ratio => ratio.number())
+  columns_model.sum(values, unit) == sum.map(ratio => ratio.number())
 }

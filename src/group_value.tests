@@ -5,10 +5,10 @@ type Operation = add | subtract | multiply | divide | absolute | convert
 
 const height = 5
 
-// A column, and the same rows as the plain code holds them.
-data Both { column: Column, values: List<Value> }
+// A group's value, and the same rows as the plain code holds them.
+data Both { group: GroupValue, values: List<Value> }
 
-fn Column.value_at(self, row: Int, sheet: Sheet) -> Value {
+fn GroupValue.value_at(self, row: Int, sheet: Sheet) -> Value {
   Amounts { factor, top, bottom } = @amounts
   amount = Ratio {
     top: factor.top * top.of(sheet.column(top)[row]),
@@ -19,19 +19,22 @@ fn Column.value_at(self, row: Int, sheet: Sheet) -> Value {
 }
 
 // Some rows are close together and some aren't, and they have any width up to 62 bits.
-fn any_column(edit rng: Rng, among: [Unit], edit sheet: Sheet) -> Both {
+fn any_value(edit rng: Rng, among: [Unit], edit sheet: Sheet) -> Both {
   bits = if rng.below(4) == 0 { rng.below(62) } else { rng.below(12) }
   (middle, spread) = (rng.below(2 << bits) - (1 << bits), 1 << rng.below(bits + 1))
   tops = List.filled_by(height, _ => middle + rng.below(spread))
   bottom = [1, 1, 3, 10, 100, 100_000, 1 + rng.below(1 << rng.below(62))][rng.below(7)]
   unit = among[rng.below(among.size)]
   Both {
-    column: Column { amounts: Amounts(Ratio { top: 1, bottom }, sheet.load(i => tops[i])), unit },
+    group: GroupValue {
+      amounts: Amounts(Ratio { top: 1, bottom }, sheet.load(i => tops[i])),
+      unit,
+    },
     values: tops.map(top => Value { amount: Ratio { top, bottom }, unit }),
   }
 }
 
-fn on_columns(operation: Operation, a: Column, b: Column, edit sheet: Sheet) -> Column {
+fn on_groups(operation: Operation, a: GroupValue, b: GroupValue, edit sheet: Sheet) -> GroupValue {
   var memo = Memo()
   match operation {
     :add => add(a, b, edit memo, edit sheet)
@@ -57,7 +60,7 @@ fn on_values(operation: Operation, a: Value, b: Value) -> Value {
 
 fn expect_same_order(a: Both, b: Both, edit sheet: Sheet) {
   var memo = Memo()
-  signs = compare(a.column, b.column, edit memo, edit sheet) catch Problem(_) { return }
+  signs = compare(a.group, b.group, edit memo, edit sheet) catch Problem(_) { return }
   for row, x in sheet.column(signs) {
     expect signs.of(x).sign() == value.compare(a.values[row], b.values[row], edit memo)
   }
@@ -69,33 +72,33 @@ const families: List<List<Unit>> = [
   [units.celsius, units.fahrenheit, units.kelvin, units.delta_kelvin, units.delta_fahrenheit],
 ]
 
-// Takes 40 random steps, each on earlier results, and returns how many the columns managed.
+// Takes 40 random steps, each on earlier results, and returns how many the groups managed.
 fn compare_steps(seed: Int) -> Int {
   var rng = random.new(seed), sheet = Sheet()
   sheet.start(height)
   among = families[rng.below(families.size)]
-  var pool = List.filled_by(4, _ => any_column(edit rng, among, edit sheet))
+  var pool = List.filled_by(4, _ => any_value(edit rng, among, edit sheet))
   for _ in 0..40 {
     (a, b) = (pool[rng.below(pool.size)], pool[rng.below(pool.size)])
     expect_same_order(a, b, edit sheet)
     operation = Operation.all[rng.below(Operation.all.size)]
-    column = on_columns(operation, a.column, b.column, edit sheet) catch Problem(_) { continue }
+    group = on_groups(operation, a.group, b.group, edit sheet) catch Problem(_) { continue }
     values = List.filled_by(height, row => on_values(operation, a.values[row], b.values[row]))
     for row, expected in values {
-      found = column.value_at(row, sheet)
+      found = group.value_at(row, sheet)
       expect found.unit == expected.unit and found.amount.compare(expected.amount) == 0
     }
 
-    pool.push(Both { column, values })
+    pool.push(Both { group, values })
   }
 
   pool.size - 4
 }
 
-test "a step that succeeds on columns succeeds on each row, with the same result" (seed: u32) {
+test "a step that succeeds on a group succeeds on each row, with the same result" (seed: u32) {
   _ = compare_steps(seed)
 }
 
-test "most random steps succeed on columns" {
+test "most random steps succeed on a group" {
   expect List.filled_by(300, seed => compare_steps(seed)).sum() > 300 * 40 / 2
 }

@@ -1,9 +1,9 @@
 // What a column's total and mean come to in base units, with no word of how they're worked out. The
-// code is proved to give what totals_model.stet does, and these hold of that. None of this is
+// code is proved to give what columns_model.stet does, and these hold of that. None of this is
 // compiled.
 import ./arithmetic { Number }
 import ./model { Exact }
-import ./totals_model { values_of }
+import ./columns_model { values_of }
 import ./unit { Unit }
 
 // In base units, with no limit on its size.
@@ -18,7 +18,7 @@ spec fn are_all_like(values: [Exact], unit: Unit) -> Bool {
 
 // A total is never rounded, and never adds different dimensions or two readings.
 pub proof fn total_is_exact(batch: [Exact], width: Size, column: Int, unit: Unit, amount: Number) {
-  require totals_model.total(batch, width, column, unit) == :answer(amount)
+  require columns_model.total(batch, width, column, unit) == :answer(amount)
 
   spec values = values_of(batch, width, column)
   claim are_all_like(values, unit) and (values.size < 2 or not unit.dimension.is_reading())
@@ -34,14 +34,14 @@ pub proof fn total_is_exact(batch: [Exact], width: Size, column: Int, unit: Unit
 
 // Nor is a mean. The unit has no part in its size, so for readings nor does the scale's zero.
 pub proof fn mean_is_exact(batch: [Exact], width: Size, column: Int, unit: Unit, amount: Number) {
-  require totals_model.mean(batch, width, column, unit) == :answer(amount)
+  require columns_model.mean(batch, width, column, unit) == :answer(amount)
 
   spec values = values_of(batch, width, column)
   claim values.size > 0 and are_all_like(values, unit)
   claim Exact { amount, unit }.size().times(Number.of(values.size, 1)) == true_sum(values)
 
   (count, offset) = (Number.of(values.size, 1), unit.offset.number())
-  if totals_model.sum(values, unit) is some(sum) {
+  if columns_model.sum(values, unit) is some(sum) {
     sum_is_exact(values, unit, sum)
     arithmetic.quotient_is_undone(sum, count)
     arithmetic.factors_swap(amount.plus(offset), unit.scale.number(), count)
@@ -51,7 +51,7 @@ pub proof fn mean_is_exact(batch: [Exact], width: Size, column: Int, unit: Unit,
 
 // Each amount leaves out the unit's offset once.
 proof fn sum_is_exact(values: [Exact], unit: Unit, sum: Number) {
-  require totals_model.sum(values, unit) == some(sum)
+  require columns_model.sum(values, unit) == some(sum)
 
   spec (offset, scale) = (unit.offset.number(), unit.scale.number())
   claim are_all_like(values, unit)
@@ -61,7 +61,7 @@ proof fn sum_is_exact(values: [Exact], unit: Unit, sum: Number) {
   arithmetic.one_more_time(scale, 0)
   arithmetic.zero_adds_nothing(sum)
   if values.last() is some(last)
-      and totals_model.sum(values[..values.size - 1], unit) is some(earlier)
+      and columns_model.sum(values[..values.size - 1], unit) is some(earlier)
       and model.convert(last, unit) returns term {
     offsets = offset.times(Number.of(values.size - 1, 1))
     sum_is_exact(values[..values.size - 1], unit, earlier)

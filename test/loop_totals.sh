@@ -4,13 +4,13 @@
 set -e
 folder=$(mktemp -d)
 trap 'rm -rf "$folder"' EXIT
-stet build bench/totals.stet -o "$folder/totals"
+stet build bench/loop_totals.stet -o "$folder/loop_totals"
 
 # The first argument is the answer, and the rest are the program's.
 check() {
   expected=$1
   shift
-  STET_CORES=4 "$folder/totals" "$@" > "$folder/answer"
+  STET_CORES=4 "$folder/loop_totals" "$@" > "$folder/answer"
   echo "$expected" | diff - "$folder/answer"
 }
 

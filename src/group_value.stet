@@ -16,7 +16,7 @@ import ./series { Series, Sheet, checked }
 import ./unit { Unit, difference_unit }
 import ./value { Value }
 
-part proofs/column
+part proofs/group_value
 
 // Each row's amount is factor * top / bottom. Every bottom is above zero, and it's 1 unless the
 // rows have been divided by. The products above and below the line are known to fit.
@@ -27,7 +27,7 @@ pub type Amounts {
 }
   claim every row: Size { is_small(@factor, @top.at(row), @bottom.at(row)) }
 
-pub data Column { amounts: Amounts, unit: Unit }
+pub data GroupValue { amounts: Amounts, unit: Unit }
 
 pub spec fn Amounts.at(self, row: Size) -> Number {
   claim result.fits()
@@ -36,7 +36,10 @@ pub spec fn Amounts.at(self, row: Size) -> Number {
 }
 
 pub spec fn Amounts.is_on(self, sheet: Sheet) -> Bool { sheet.has(@top) and sheet.has(@bottom) }
-pub spec fn Column.at(self, row: Size) -> Exact { Exact { amount: @amounts.at(row), unit: @unit } }
+
+pub spec fn GroupValue.at(self, row: Size) -> Exact {
+  Exact { amount: @amounts.at(row), unit: @unit }
+}
 
 pub fn Amounts.new(factor: Ratio, top: Series, bottom: Series = series.one) -> Amounts {
   proved require every row: Size { bottom.at(row) > 0 }
@@ -78,11 +81,11 @@ fn uniform(number: Ratio) -> Amounts {
 }
 
 // The same value in every row.
-pub fn Column.of(value: Value) -> Column {
+pub fn GroupValue.of(value: Value) -> GroupValue {
   claim result.unit == value.unit and every row: Size { result.at(row) == value.exact() }
   claim every sheet: Sheet { result.amounts.is_on(sheet) }
 
-  Column { amounts: uniform(value.amount), unit: value.unit }
+  GroupValue { amounts: uniform(value.amount), unit: value.unit }
 }
 
 pub fn Amounts.negated(self) -> Amounts {
@@ -213,33 +216,36 @@ fn rescaled(amounts: Amounts, from: Fraction, to: Fraction, edit memo: Memo) -> 
   Amounts(factor, amounts.top, amounts.bottom)
 }
 
-fn converted(column: Column, to: Unit, edit memo: Memo, edit sheet: Sheet) -> Amounts {
+fn converted(operand: GroupValue, to: Unit, edit memo: Memo, edit sheet: Sheet) -> Amounts {
   claim if succeeds {
     every row: Size {
-      model.converted(column.amounts.at(row), column.unit, to) returns found
+      model.converted(operand.amounts.at(row), operand.unit, to) returns found
         and result.at(row) == found
     }
   }
 
   claim sheet.extends(old sheet)
-  claim if succeeds and column.amounts.is_on(old sheet) { result.is_on(sheet) }
+  claim if succeeds and operand.amounts.is_on(old sheet) { result.is_on(sheet) }
 
-  from = column.unit
-  if from.scale == to.scale and from.offset == to.offset { return column.amounts }
+  from = operand.unit
+  if from.scale == to.scale and from.offset == to.offset { return operand.amounts }
   if not from.dimension.is_reading() {
-    return rescaled(column.amounts, from.scale, to.scale, edit memo)
+    return rescaled(operand.amounts, from.scale, to.scale, edit memo)
   }
 
-  above_zero = sum(column.amounts, uniform(from.offset.ratio()), edit sheet)
+  above_zero = sum(operand.amounts, uniform(from.offset.ratio()), edit sheet)
   in_new_steps = rescaled(above_zero, from.scale, to.scale, edit memo)
   sum(in_new_steps, uniform(to.offset.ratio().negated()), edit sheet)
 }
 
-spec fn Column.is_reading(self) -> Bool { @unit.dimension.is_reading() }
-spec fn Column.exponent(self, base: Base) -> Int { @unit.dimension.exponent(base) }
-spec fn alike(a: Column, b: Column) -> Bool { a.unit.dimension.has_exponents_of(b.unit.dimension) }
+spec fn GroupValue.is_reading(self) -> Bool { @unit.dimension.is_reading() }
+spec fn GroupValue.exponent(self, base: Base) -> Int { @unit.dimension.exponent(base) }
 
-pub fn add(left: Column, right: Column, edit memo: Memo, edit sheet: Sheet) -> Column {
+spec fn alike(a: GroupValue, b: GroupValue) -> Bool {
+  a.unit.dimension.has_exponents_of(b.unit.dimension)
+}
+
+pub fn add(left: GroupValue, right: GroupValue, edit memo: Memo, edit sheet: Sheet) -> GroupValue {
   claim if succeeds {
     every row: Size {
       model.add(left.at(row), right.at(row)) returns found and result.at(row) == found
@@ -262,10 +268,15 @@ pub fn add(left: Column, right: Column, edit memo: Memo, edit sheet: Sheet) -> C
   dimension = left.unit.dimension.plus(right.unit.dimension)
   (start, step) = if left.unit.dimension == dimension { (left, right) } else { (right, left) }
   steps = rescaled(step.amounts, step.unit.scale, start.unit.scale, edit memo)
-  Column { amounts: sum(start.amounts, steps, edit sheet), unit: start.unit }
+  GroupValue { amounts: sum(start.amounts, steps, edit sheet), unit: start.unit }
 }
 
-pub fn subtract(left: Column, right: Column, edit memo: Memo, edit sheet: Sheet) -> Column {
+pub fn subtract(
+  left: GroupValue,
+  right: GroupValue,
+  edit memo: Memo,
+  edit sheet: Sheet,
+) -> GroupValue {
   claim if succeeds {
     every row: Size {
       model.subtract(left.at(row), right.at(row)) returns found and result.at(row) == found
@@ -293,10 +304,15 @@ pub fn subtract(left: Column, right: Column, edit memo: Memo, edit sheet: Sheet)
     difference_unit(dimension, left.unit.scale)
   }
 
-  Column { amounts: sum(left.amounts, steps.negated(), edit sheet), unit }
+  GroupValue { amounts: sum(left.amounts, steps.negated(), edit sheet), unit }
 }
 
-pub fn multiply(left: Column, right: Column, edit memo: Memo, edit sheet: Sheet) -> Column {
+pub fn multiply(
+  left: GroupValue,
+  right: GroupValue,
+  edit memo: Memo,
+  edit sheet: Sheet,
+) -> GroupValue {
   claim if succeeds {
     every row: Size {
       model.multiply(left.at(row), right.at(row)) returns found and result.at(row) == found
@@ -317,10 +333,15 @@ pub fn multiply(left: Column, right: Column, edit memo: Memo, edit sheet: Sheet)
   proof arithmetic.inverse_is_undone(right.unit.scale.number())
   scale = memo.quotient(left.unit.scale, right.unit.scale.inverse())
   amounts = product(left.amounts, right.amounts, edit sheet)
-  Column { amounts, unit: difference_unit(dimension, scale) }
+  GroupValue { amounts, unit: difference_unit(dimension, scale) }
 }
 
-pub fn divide(left: Column, right: Column, edit memo: Memo, edit sheet: Sheet) -> Column {
+pub fn divide(
+  left: GroupValue,
+  right: GroupValue,
+  edit memo: Memo,
+  edit sheet: Sheet,
+) -> GroupValue {
   claim if succeeds {
     every row: Size {
       model.divide(left.at(row), right.at(row)) returns found and result.at(row) == found
@@ -340,53 +361,54 @@ pub fn divide(left: Column, right: Column, edit memo: Memo, edit sheet: Sheet) -
   dimension = left.unit.dimension.over(right.unit.dimension)
   amounts = product(left.amounts, right.amounts.inverse(), edit sheet)
   scale = memo.quotient(left.unit.scale, right.unit.scale)
-  Column { amounts, unit: difference_unit(dimension, scale) }
+  GroupValue { amounts, unit: difference_unit(dimension, scale) }
 }
 
-pub fn absolute(column: Column, edit sheet: Sheet) -> Column {
+pub fn absolute(operand: GroupValue, edit sheet: Sheet) -> GroupValue {
   claim if succeeds {
     every row: Size {
-      model.absolute(column.at(row)) returns found and result.at(row) == found
+      model.absolute(operand.at(row)) returns found and result.at(row) == found
     }
   }
 
   claim sheet.extends(old sheet)
-  claim if succeeds and column.amounts.is_on(old sheet) { result.amounts.is_on(sheet) }
-  claim if succeeds { not column.is_reading() and result.unit == column.unit }
+  claim if succeeds and operand.amounts.is_on(old sheet) { result.amounts.is_on(sheet) }
+  claim if succeeds { not operand.is_reading() and result.unit == operand.unit }
 
-  if column.unit.dimension.is_reading() { fail Problem.reading_scaled }
-  size = if column.amounts.factor.top < 0 { column.amounts.negated() } else { column.amounts }
+  if operand.unit.dimension.is_reading() { fail Problem.reading_scaled }
+  size = if operand.amounts.factor.top < 0 { operand.amounts.negated() } else { operand.amounts }
   top = sheet.absolute(size.top)
   prove every row: Size {
     is_small(size.factor, top.at(row), size.bottom.at(row))
-      and amount(size.factor, top.at(row), size.bottom.at(row)) == column.amounts.at(row).absolute()
+      and amount(size.factor, top.at(row), size.bottom.at(row))
+        == operand.amounts.at(row).absolute()
   } by {
-    absolute_amount(column.amounts, row, size.factor)
+    absolute_amount(operand.amounts, row, size.factor)
   }
 
-  Column { ..column, amounts: Amounts { ..size, top } }
+  GroupValue { ..operand, amounts: Amounts { ..size, top } }
 }
 
-pub fn convert(column: Column, unit: Unit, edit memo: Memo, edit sheet: Sheet) -> Column {
+pub fn convert(operand: GroupValue, unit: Unit, edit memo: Memo, edit sheet: Sheet) -> GroupValue {
   claim if succeeds {
     every row: Size {
-      model.convert(column.at(row), unit) returns found and result.at(row) == found
+      model.convert(operand.at(row), unit) returns found and result.at(row) == found
     }
   }
 
   claim sheet.extends(old sheet)
-  claim if succeeds and column.amounts.is_on(old sheet) { result.amounts.is_on(sheet) }
+  claim if succeeds and operand.amounts.is_on(old sheet) { result.amounts.is_on(sheet) }
   claim if succeeds {
-    column.unit.dimension.is_same_kind(unit.dimension) and result.unit == unit
+    operand.unit.dimension.is_same_kind(unit.dimension) and result.unit == unit
   }
 
-  column.unit.dimension.check_same(unit.dimension)
-  Column { amounts: converted(column, unit, edit memo, edit sheet), unit }
+  operand.unit.dimension.check_same(unit.dimension)
+  GroupValue { amounts: converted(operand, unit, edit memo, edit sheet), unit }
 }
 
 // Returns numbers that are below, at or above zero, as each row's left is less than, equal to or
 // greater than its right.
-pub fn compare(left: Column, right: Column, edit memo: Memo, edit sheet: Sheet) -> Series {
+pub fn compare(left: GroupValue, right: GroupValue, edit memo: Memo, edit sheet: Sheet) -> Series {
   claim if succeeds {
     every row: Size {
       model.compare(left.at(row), right.at(row)) returns found and sign(result.at(row)) == found

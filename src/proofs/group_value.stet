@@ -1,4 +1,4 @@
-part of column
+part of group_value
 
 // Is factor * top / bottom.
 pub spec fn amount(factor: Ratio, top: Int, bottom: Int) -> Number {
