@@ -1,6 +1,7 @@
 // Cuts a batch into chunks for threads to take, and sorts a chunk's rows by their formats.
 import ./model { Exact }
-import ./packed { Cell, PackedBatch, Rows, format_of, no_format, top_of }
+import ./packed { Cell, PackedBatch, format_of, no_format }
+import ./rows { Rows }
 
 part proofs/chunk
 

@@ -2,10 +2,10 @@
 import ./conversion { Memo }
 import ./fraction { Fraction }
 import ./model { Exact }
-import ./packed { Rows }
 import ./problem { Fault }
 import ./ratio { Ratio }
 import ./columns_model { refusal }
+import ./rows { Rows }
 import ./unit { Unit }
 import ./value { Value }
 

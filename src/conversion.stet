@@ -1,4 +1,3 @@
-import ./arithmetic
 import ./fraction { Fraction }
 import ./model
 import ./ratio { Ratio }

@@ -4,10 +4,11 @@ import ./bytecode { Address, Procedure }
 import ./chunk { Sizes }
 import ./fraction { Fraction }
 import ./model { Exact }
-import ./packed { PackedBatch, Rows }
+import ./packed { PackedBatch }
 import ./problem { Fault, Problem }
 import ./processor { Processor }
 import ./quantity { Quantity }
+import ./rows { Rows }
 import ./semantics { Outcome, World }
 import ./unit { Unit }
 

@@ -8,12 +8,12 @@ import ./fraction { Fraction }
 import ./group_runner { Job }
 import ./lifetimes { Table }
 import ./model { Exact }
-import ./packed { Rows }
 import ./plan { Plan }
 import ./problem { Problem }
 import ./rounding
 import ./row_results { Output }
-import ./semantics { Outcome, Program, State, World, item }
+import ./rows { Rows }
+import ./semantics { Program, State, World, item }
 import ./sweep { Sweep }
 import ./unit { Unit }
 import ./value { Value, exactly }

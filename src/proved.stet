@@ -2,9 +2,10 @@
 import ../gauge
 import ./fraction { Fraction }
 import ./machine { Machine, items_of, listed }
-import ./packed { PackedBatch, Rows }
+import ./packed { PackedBatch }
 import ./problem { Fault }
 import ./quantity { Quantity }
+import ./rows { Rows }
 import ./semantics { Outcome }
 import ./columns_model
 import ./unit { Unit }

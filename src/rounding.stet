@@ -1,6 +1,6 @@
 // The calculations that round. Each works out its true answer in fractions of any size, as a count
 // of steps, and rounds that once. So nothing but the rounded amount has to fit.
-import ./arithmetic { Number }
+import ./arithmetic
 import ./direction { Direction }
 import ./fraction
 import ./model

@@ -5,7 +5,7 @@ import ./conversion { Memo }
 import ./fraction { Fraction }
 import ./group_runner { GroupRunner, Job, Setting }
 import ./lowest_terms
-import ./packed { Rows }
+import ./rows { Rows }
 import ./semantics { Program }
 import ./unit { Unit }
 import ./worklist { Worklist }

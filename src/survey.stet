@@ -5,8 +5,8 @@ import ./budget { Effort }
 import ./chunk { Chunk, Row }
 import ./group_value { Amounts }
 import ./group_runner { GroupRunner, Job, Setting, term }
-import ./packed { Rows }
 import ./ratio { Denominator }
+import ./rows { Rows }
 import ./semantics { Program, State, Steps }
 import ./series { Sheet }
 import ./tally { Swing, Tally }

@@ -13,10 +13,10 @@ import ./chunk { Sizes }
 import ./group_runner { Job, Setting }
 import ./lifetimes { Table }
 import ./model { Exact }
-import ./packed { Rows }
 import ./plan { Plan }
 import ./ratio { Denominator, Ratio }
-import ./semantics { Program, State, Steps, World, item }
+import ./rows { Rows }
+import ./semantics { Program, State, World, item }
 import ./survey { Stretch, Survey, before_row }
 import ./tally { Swing }
 import ./value { Value, exactly }

@@ -6,7 +6,6 @@
 import ./arithmetic { Number }
 import ./chunk { Row }
 import ./group_value { Amounts }
-import ./divisors
 import ./problem { Problem }
 import ./ratio { Denominator, Ratio }
 import ./series { Series, Sheet, checked }
