@@ -128,7 +128,7 @@ bench/loop_totals.stet adds each of 500,000 rows to 2,000 totals in about 1.5 s 
 
 The rules about running a procedure start from its instructions. Turning your calls into those instructions is proved as far as "Defining a procedure" says below. The rest of that is only tested, including inputs, branches, loops, calls, what `f.combine` passes on, and which operand is the result.
 
-**A run gives what a plain machine gives.** That machine, in src/semantics.stet, takes one instruction and one row at a time, in exact fractions. It starts each run afresh and remembers no factors. Given a procedure's name, the right number of arguments and a batch if it needs one, `run`, `run_packed`, `run_rows` and `run_packed_rows` give its answers, or else its problem and its row. So:
+**A run gives what a plain machine gives.** That machine, in src/spec/semantics.stet, takes one instruction and one row at a time, in exact fractions. It starts each run afresh and remembers no factors. Given a procedure's name, the right number of arguments and a batch if it needs one, `run`, `run_packed`, `run_rows` and `run_packed_rows` give its answers, or else its problem and its row. So:
 
 - Running rows in groups, or skipping a stretch of a loop, changes no result, comparison or total, nor which row's fault is reported.
 - Each instruction gets the operands that it names, through branches, loops and calls.
@@ -143,20 +143,20 @@ The rules about running a procedure start from its instructions. Turning your ca
 - A product or a quotient has exactly the right exponents, and none wraps around.
 - A result is exactly the right quantity, and a comparison finds the true order.
 - An addition, subtraction, comparison or conversion that makes sense is refused only for overflow.
-- A fraction overflows only if it doesn't fit in lowest terms. But an instruction's result isn't the only one that has to fit: so do its scale, its conversion factor, and each stage of converting an operand. src/model.stet has the details.
+- A fraction overflows only if it doesn't fit in lowest terms. But an instruction's result isn't the only one that has to fit: so do its scale, its conversion factor, and each stage of converting an operand. src/spec/model.stet has the details.
 
 **Rounding is right,** in `Quantity.round` and in the instructions that round, take a root and combine:
 
 - The result is exactly the multiple of the step that its direction picks for the true answer, and it overflows only if that multiple doesn't fit.
-- In base units, rounding up never gives less than the true answer, and rounding down never gives more. An answer that's already a multiple stays as it is. These are in src/rounding_laws.stet.
+- In base units, rounding up never gives less than the true answer, and rounding down never gives more. An answer that's already a multiple stays as it is. These are in src/spec/rounding_laws.stet.
 - A value is only rounded to a step of its own dimension, a reading only to a reading, and a difference only to a difference. A root's value has the square of its step's dimension, and a combination's values all have their step's. Neither of those takes a reading.
 
 **A column's total and mean are right,** as a list and packed:
 
-- In base units, a total is exactly the sum of the column's values, and a mean is exactly that sum over their count. The total of no rows is 0. These are in src/columns_laws.stet.
+- In base units, a total is exactly the sum of the column's values, and a mean is exactly that sum over their count. The total of no rows is 0. These are in src/spec/columns_laws.stet.
 - There's an answer only if every value has the dimension of the unit asked for. Readings and differences are never mixed, and two readings never have a total.
 - A list and a packed batch give the same answer, or the same problem and row.
-- A call is refused only for a column outside the row, half a row, a value that can't be converted, a total of two or more readings, a mean of no rows, or a running total or mean that doesn't fit. Of the values that can't be converted, it names the first. src/columns_model.stet has the details.
+- A call is refused only for a column outside the row, half a row, a value that can't be converted, a total of two or more readings, a mean of no rows, or a running total or mean that doesn't fit. Of the values that can't be converted, it names the first. src/spec/columns_model.stet has the details.
 
 **Numbers, units and batches:**
 

@@ -4,8 +4,8 @@
 import random { Rng }
 import ../tests/helpers { q }
 import ../units
-import ./chunk { Sizes }
 import ./conversion { Memo }
+import ./fast/chunk { Sizes }
 import ./fraction { Fraction }
 import ./machine { Machine }
 import ./ratio { Ratio }

@@ -1,11 +1,11 @@
 // The total and the mean of a batch's column, outside any procedure.
 import ./conversion { Memo }
 import ./fraction { Fraction }
-import ./model { Exact }
 import ./problem { Fault }
 import ./ratio { Ratio }
-import ./columns_model { refusal }
 import ./rows { Rows }
+import ./spec/columns_model { refusal }
+import ./spec/model { Exact }
 import ./unit { Unit }
 import ./value { Value }
 

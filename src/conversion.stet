@@ -1,7 +1,7 @@
 import ./fraction { Fraction }
-import ./model
 import ./ratio { Ratio }
 import ./rational
+import ./spec/model
 import ./unit { Unit }
 
 // The conversion factor that was last needed, and the two scales that it's between.

@@ -1,5 +1,5 @@
 // Which whole number stands for one that may not be whole.
-import ./arithmetic { Number }
+import ./spec/arithmetic { Number }
 
 // Up is towards plus infinity, and down towards minus infinity. A tie for the nearest goes to the
 // even one.

@@ -1,9 +1,9 @@
-import ./arithmetic { Number }
-import ./divisors { gcd }
 import ./numerals
 import ./problem { Problem }
 import ./ratio { Denominator, Numerator, Ratio }
 import ./rational { Rational }
+import ./spec/arithmetic { Number }
+import ./spec/divisors { gcd }
 
 // An exact number. It's always in lowest terms, so == compares values.
 pub type Fraction { pub readonly numerator: Numerator, pub readonly denominator: Denominator }

@@ -1,15 +1,15 @@
-import ./arithmetic { Number }
 import ./builder { Builder, Operand }
 import ./bytecode { Address, Procedure }
-import ./chunk { Sizes }
+import ./fast/chunk { Sizes }
 import ./fraction { Fraction }
-import ./model { Exact }
 import ./packed { PackedBatch }
 import ./problem { Fault, Problem }
 import ./processor { Processor }
 import ./quantity { Quantity }
 import ./rows { Rows }
-import ./semantics { Outcome, World }
+import ./spec/arithmetic { Number }
+import ./spec/model { Exact }
+import ./spec/semantics { Outcome, World }
 import ./unit { Unit }
 
 // Holds procedures and runs them. A run changes what the instructions remember, so give each thread

@@ -1,7 +1,7 @@
 // Reads numbers as instruments and data sheets write them, and writes decimals.
-import ./arithmetic { Number }
 import ./problem { Problem }
 import ./ratio { Denominator, Ratio }
+import ./spec/arithmetic { Number }
 
 part proofs/numerals
 

@@ -2,10 +2,10 @@
 //
 // An instrument reports whole numbers of its last digit, so a batch has many numerators but few
 // units and denominators. Each of those pairs is kept once, as a Format.
-import ./arithmetic { Number }
-import ./model { Exact }
 import ./quantity { Quantity }
 import ./ratio { Denominator, Numerator, Ratio }
+import ./spec/arithmetic { Number }
+import ./spec/model { Exact }
 import ./unit { Unit }
 
 internal data Format { unit: Unit, bottom: Denominator }

@@ -1,20 +1,20 @@
 // Runs bytecode.
-import ./arithmetic
 import ./builder { Compiled }
 import ./bytecode { Address, Call, Instruction, Procedure, Register, Width, ops_of }
-import ./chunk { Sizes }
 import ./conversion { Memo }
+import ./fast/chunk { Sizes }
+import ./fast/group_runner { Job }
+import ./fast/plan { Plan }
+import ./fast/row_results { Output }
+import ./fast/sweep { Sweep }
 import ./fraction { Fraction }
-import ./group_runner { Job }
 import ./lifetimes { Table }
-import ./model { Exact }
-import ./plan { Plan }
 import ./problem { Problem }
 import ./rounding
-import ./row_results { Output }
 import ./rows { Rows }
-import ./semantics { Program, State, World, item }
-import ./sweep { Sweep }
+import ./spec/arithmetic
+import ./spec/model { Exact }
+import ./spec/semantics { Program, State, World, item }
 import ./unit { Unit }
 import ./value { Value, exactly }
 

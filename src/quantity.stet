@@ -1,12 +1,12 @@
 import ./conversion { Memo }
 import ./direction { Direction }
 import ./fraction { Fraction }
-import ./model { Exact }
 import ./numerals
 import ./problem { Problem }
 import ./ratio { Ratio }
 import ./rational { Rational }
 import ./rounding
+import ./spec/model { Exact }
 import ./unit { Unit }
 import ./value { Value }
 

@@ -3,10 +3,10 @@
 // Finding a common divisor costs many times what the arithmetic does, so it's put off until a
 // result wouldn't fit otherwise. That never shows, since an operation overflows only if its result
 // doesn't fit in lowest terms either.
-import ./arithmetic { Number }
-import ./divisors { divides, gcd }
 import ./problem { Problem }
 import ./rational { Rational }
+import ./spec/arithmetic { Number }
+import ./spec/divisors { divides, gcd }
 
 part proofs/ratio
 

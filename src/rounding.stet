@@ -1,11 +1,11 @@
 // The calculations that round. Each works out its true answer in fractions of any size, as a count
 // of steps, and rounds that once. So nothing but the rounded amount has to fit.
-import ./arithmetic
 import ./direction { Direction }
 import ./fraction
-import ./model
 import ./problem { Problem }
 import ./ratio { Ratio }
+import ./spec/arithmetic
+import ./spec/model
 import ./value { Value, exactly }
 import ./whole { Whole }
 import ./wide { Wide }

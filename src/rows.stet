@@ -1,6 +1,6 @@
-import ./model { Exact }
 import ./packed { PackedBatch }
 import ./quantity { Quantity }
+import ./spec/model { Exact }
 
 // The quantities that a run was given, in either form.
 pub type Rows = listed([Quantity]) | packed(read PackedBatch)

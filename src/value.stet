@@ -1,12 +1,12 @@
 // What a register holds, and what each instruction does with it.
-import ./arithmetic
 import ./conversion { Memo }
 import ./dimension { Base }
-import ./model { Exact }
 import ./problem { Problem }
 import ./quantity { Quantity }
 import ./ratio { Ratio }
 import ./rational { Rational }
+import ./spec/arithmetic
+import ./spec/model { Exact }
 import ./unit { Unit, difference_unit, keeps_order }
 
 // A Quantity that the machine can take apart. It stays in the unit that it came in until an

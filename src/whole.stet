@@ -1,8 +1,8 @@
 // Whole numbers of any size. Nearly all that the machine meets fit in 128 bits, and those need no
 // memory of their own.
 import big { Integer }
-import ./arithmetic { Number }
 import ./direction { Direction, picks_one }
+import ./spec/arithmetic { Number }
 
 // A number that's held as `large` may be small too.
 pub type Whole = small(i128) | large(Integer)

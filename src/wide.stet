@@ -1,8 +1,8 @@
 // Fractions of any size, for the calculations that mustn't overflow on the way to their answer.
 // They're never reduced, since each is used for just a few steps and then rounded.
-import ./arithmetic { Number }
 import ./direction { Direction, picks_one, quarters_round_alike }
 import ./ratio { Ratio }
+import ./spec/arithmetic { Number }
 import ./whole { Whole }
 
 pub type Wide { top: Whole, bottom: Whole }

@@ -5,21 +5,21 @@
 // adds each stretch to the totals at once, and the Processor runs the rows in between. Where
 // that costs more than it saves, its budget has it leave the rows to the Processor for a while.
 import parallel
-import ./arithmetic { Number }
+import ../bytecode { Address, Call, Instruction, Register, ops_of }
+import ../lifetimes { Table }
+import ../ratio { Denominator, Ratio }
+import ../rows { Rows }
+import ../spec/arithmetic { Number }
+import ../spec/model { Exact }
+import ../spec/semantics { Program, State, World, item }
+import ../value { Value, exactly }
 import ./assumption { Assumption }
 import ./budget { Budget }
-import ./bytecode { Address, Call, Instruction, Register, ops_of }
 import ./chunk { Sizes }
 import ./group_runner { Job, Setting }
-import ./lifetimes { Table }
-import ./model { Exact }
 import ./plan { Plan }
-import ./ratio { Denominator, Ratio }
-import ./rows { Rows }
-import ./semantics { Program, State, World, item }
 import ./survey { Stretch, Survey, before_row }
 import ./tally { Swing }
-import ./value { Value, exactly }
 
 part proofs/sweep
 

@@ -1,12 +1,12 @@
 // What some rows' path through a loop depended on, in comparing them with one of its limits.
-import ./arithmetic
-import ./bytecode { Comparison }
+import ../bytecode { Comparison }
+import ../conversion { Memo }
+import ../problem { Problem }
+import ../spec/arithmetic
+import ../spec/model { Exact }
+import ../value { Value }
 import ./group_value { GroupValue }
-import ./conversion { Memo }
-import ./model { Exact }
-import ./problem { Problem }
 import ./series { Sheet }
-import ./value { Value }
 
 // The limit with this index was `was`, and the comparison with `rows` came out as `outcome`. Only
 // the unit and the bounds of `rows` are of use, since its sheet is gone.

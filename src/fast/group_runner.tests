@@ -1,14 +1,14 @@
 // Runs random procedures on random batches, both in groups and plainly, a row at a time. The two
 // have to give the same results, and the same fault in the same row.
 import random { Rng }
-import ../units
-import ./builder { Builder, Operand }
-import ./direction { Direction }
-import ./fraction { Fraction }
-import ./machine { Machine }
-import ./packed { PackedBatch }
-import ./problem { Fault }
-import ./quantity { Quantity }
+import ../../units
+import ../builder { Builder, Operand }
+import ../direction { Direction }
+import ../fraction { Fraction }
+import ../machine { Machine }
+import ../packed { PackedBatch }
+import ../problem { Fault }
+import ../quantity { Quantity }
 
 const plainly = Sizes { least_batch: 1 << 40 }
 

@@ -1,10 +1,10 @@
 // What a column's total and mean come to in base units, with no word of how they're worked out. The
 // code is proved to give what columns_model.stet does, and these hold of that. None of this is
 // compiled.
+import ../unit { Unit }
 import ./arithmetic { Number }
-import ./model { Exact }
 import ./columns_model { values_of }
-import ./unit { Unit }
+import ./model { Exact }
 
 // In base units, with no limit on its size.
 spec fn true_sum(values: [Exact]) -> Number {

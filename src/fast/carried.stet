@@ -1,5 +1,5 @@
 // Finds how a loop over the batch uses the variables that it carries from one row to the next.
-import ./bytecode { Instruction, Op, Register }
+import ../bytecode { Instruction, Op, Register }
 
 // A total is only ever added to or subtracted from, as a sum or a count is. A limit is only ever
 // compared or set, as the worst error so far is. Neither affects what's calculated for a row.

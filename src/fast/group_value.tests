@@ -1,5 +1,5 @@
 import random { Rng }
-import ../units
+import ../../units
 
 type Operation = add | subtract | multiply | divide | absolute | convert
 

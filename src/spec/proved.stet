@@ -1,14 +1,14 @@
 // Rules about more than one run. These functions are never called, and only exist to be proved.
-import ../gauge
-import ./fraction { Fraction }
-import ./machine { Machine, items_of, listed }
-import ./packed { PackedBatch }
-import ./problem { Fault }
-import ./quantity { Quantity }
-import ./rows { Rows }
-import ./semantics { Outcome }
+import ../../gauge
+import ../fraction { Fraction }
+import ../machine { Machine, items_of, listed }
+import ../packed { PackedBatch }
+import ../problem { Fault }
+import ../quantity { Quantity }
+import ../rows { Rows }
+import ../unit { Unit }
 import ./columns_model
-import ./unit { Unit }
+import ./semantics { Outcome }
 
 pub data Request { name: Text, arguments: List<Quantity>, unit: Unit, batch: List<Quantity>? }
 

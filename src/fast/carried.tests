@@ -1,4 +1,4 @@
-import ./conversion { Memo }
+import ../conversion { Memo }
 
 // Registers 0 and 1 are variables from outside the loop, and 10 is the row.
 fn found(ops: [Op]) -> Text {

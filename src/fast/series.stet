@@ -6,8 +6,8 @@
 //
 // For proofs, a Series also keeps its own copy of its column. So what's proved of its numbers needs
 // no sheet, and `Sheet.has` says that a sheet really holds them.
-import ./problem { Problem }
-import ./ratio { Numerator }
+import ../problem { Problem }
+import ../ratio { Numerator }
 
 part proofs/series
 

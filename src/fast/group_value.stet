@@ -4,17 +4,17 @@
 // all of them. Each function here takes the same steps as its namesake in value.stet, and succeeds
 // only if that one would on every row, with the same results. It may also fail where that one
 // wouldn't, since it goes by bounds and doesn't reduce each row. The rows then run one at a time.
-import ./arithmetic { Number, sign }
-import ./conversion { Memo }
-import ./dimension { Base }
-import ./divisors
-import ./fraction { Fraction }
-import ./model { Exact }
-import ./problem { Problem }
-import ./ratio { Numerator, Ratio }
+import ../conversion { Memo }
+import ../dimension { Base }
+import ../fraction { Fraction }
+import ../problem { Problem }
+import ../ratio { Numerator, Ratio }
+import ../spec/arithmetic { Number, sign }
+import ../spec/divisors
+import ../spec/model { Exact }
+import ../unit { Unit, difference_unit }
+import ../value { Value }
 import ./series { Series, Sheet, checked }
-import ./unit { Unit, difference_unit }
-import ./value { Value }
 
 part proofs/group_value
 

@@ -3,11 +3,11 @@
 // A total can overflow partway through a batch, and then the fault names the row. So the terms are
 // kept in the order of their rows, and a stretch of them is only added at once if the total would
 // have fitted after each.
-import ./arithmetic { Number }
+import ../problem { Problem }
+import ../ratio { Denominator, Ratio }
+import ../spec/arithmetic { Number }
 import ./chunk { Row }
 import ./group_value { Amounts }
-import ./problem { Problem }
-import ./ratio { Denominator, Ratio }
 import ./series { Series, Sheet, checked }
 
 // Each row adds its term / bottom. No term's size is above `largest`.

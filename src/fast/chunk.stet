@@ -1,7 +1,7 @@
 // Cuts a batch into chunks for threads to take, and sorts a chunk's rows by their formats.
-import ./model { Exact }
-import ./packed { Cell, PackedBatch, format_of, no_format }
-import ./rows { Rows }
+import ../packed { Cell, PackedBatch, format_of, no_format }
+import ../rows { Rows }
+import ../spec/model { Exact }
 
 part proofs/chunk
 

@@ -4,12 +4,12 @@
 // an answer depends on the operands alone. Each `held` is a number that has to fit in 63 bits, and
 // nothing else overflows. The claims in value.stet and rounding_laws.stet say what these steps come
 // to in base units.
+import ../dimension
+import ../direction { Direction }
+import ../fraction { Fraction }
+import ../problem { Problem }
+import ../unit { Unit, difference_unit }
 import ./arithmetic { Number }
-import ./dimension
-import ./direction { Direction }
-import ./fraction { Fraction }
-import ./problem { Problem }
-import ./unit { Unit, difference_unit }
 
 pub spec data Exact { amount: Number, unit: Unit }
 

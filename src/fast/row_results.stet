@@ -1,13 +1,13 @@
 // Works out a result for each row of a long batch, by groups and on several threads.
 import parallel
+import ../conversion { Memo }
+import ../fraction { Fraction }
+import ../rows { Rows }
+import ../spec/semantics { Program }
+import ../unit { Unit }
 import ./chunk { Chunk, Row }
-import ./conversion { Memo }
-import ./fraction { Fraction }
 import ./group_runner { GroupRunner, Job, Setting }
 import ./lowest_terms
-import ./rows { Rows }
-import ./semantics { Program }
-import ./unit { Unit }
 import ./worklist { Worklist }
 
 // The rows that still need a result, in order.

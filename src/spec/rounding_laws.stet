@@ -1,9 +1,9 @@
 // What rounding comes to for a certificate, in base units and with no word of how it's worked out.
 // The code is proved to give what model.stet does, and these hold of that. None of this is
 // compiled.
+import ../dimension { Base }
+import ../direction { Direction }
 import ./arithmetic { Number, sign }
-import ./dimension { Base }
-import ./direction { Direction }
 import ./model { Exact }
 
 // Rounding up never gives less than the truth, and rounding down never gives more. `order` is that

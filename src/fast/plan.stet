@@ -2,9 +2,9 @@
 //
 // A group is declined as soon as it uses a register in any other way. So a wrong guess at which
 // variables are totals and limits could only make a loop slower.
-import ./bytecode { Address, Call, Instruction, Op, Procedure, Register, ops_of }
+import ../bytecode { Address, Call, Instruction, Op, Procedure, Register, ops_of }
+import ../lifetimes { Table }
 import ./carried
-import ./lifetimes { Table }
 
 pub type Role =
   // Each row writes it before reading it, and nothing else needs it.

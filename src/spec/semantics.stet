@@ -2,12 +2,12 @@
 //
 // This machine takes one instruction and one row at a time, starts each run afresh, and remembers
 // no factors. The real one is proved to end each run as this one does.
+import ../bytecode { Address, Call, Op, Procedure, Register }
+import ../lifetimes { Table }
+import ../problem { Problem }
+import ../unit { Unit }
 import ./arithmetic { Number }
-import ./bytecode { Address, Call, Op, Procedure, Register }
-import ./lifetimes { Table }
 import ./model { Exact }
-import ./problem { Problem }
-import ./unit { Unit }
 
 part proofs/semantics
 

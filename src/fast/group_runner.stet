@@ -3,22 +3,22 @@
 //
 // It never reports a fault. A row that it can't finish, for whatever reason, is left over for the
 // Processor to run by itself.
-import ./arithmetic { Number }
+import ../bytecode { Address, Call, Comparison, Instruction, Op, Register, ops_of }
+import ../conversion { Memo }
+import ../packed { format_of, no_format, top_of }
+import ../problem { Problem }
+import ../ratio { Ratio }
+import ../spec/arithmetic { Number }
+import ../spec/model { Exact }
+import ../spec/semantics { Program, State, Steps, item }
+import ../unit { Unit }
+import ../value { Value }
 import ./assumption { Assumption }
-import ./bytecode { Address, Call, Comparison, Instruction, Op, Register, ops_of }
 import ./chunk { Chunk, Row, Sizes }
 import ./group_value { Amounts, GroupValue }
-import ./conversion { Memo }
-import ./model { Exact }
-import ./packed { format_of, no_format, top_of }
 import ./plan { Plan }
-import ./problem { Problem }
-import ./ratio { Ratio }
-import ./semantics { Program, State, Steps, item }
 import ./series { Series, Sheet, Signs }
 import ./sparse { Sparse }
-import ./unit { Unit }
-import ./value { Value }
 
 part proofs/group_runner
 

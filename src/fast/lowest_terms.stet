@@ -1,11 +1,11 @@
 // Puts a whole group's results in lowest terms. One at a time, that takes longer than all the rest
 // of the work, since each step of Euclid's algorithm waits for the last and ends unpredictably.
-import ./arithmetic { Number }
+import ../fraction { Fraction }
+import ../ratio { Denominator, Numerator, Ratio }
+import ../spec/arithmetic { Number }
+import ../spec/divisors { divides, gcd }
 import ./chunk { Row }
 import ./group_value { Amounts }
-import ./divisors { divides, gcd }
-import ./fraction { Fraction }
-import ./ratio { Denominator, Numerator, Ratio }
 import ./series { Sheet }
 
 part proofs/lowest_terms

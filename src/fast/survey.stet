@@ -1,16 +1,16 @@
 // Finds the stretches of a chunk in which each row of a loop only adds to its totals.
-import ./arithmetic { Number }
+import ../ratio { Denominator }
+import ../rows { Rows }
+import ../spec/arithmetic { Number }
+import ../spec/semantics { Program, State, Steps }
+import ../value { Value }
 import ./assumption { Assumption }
 import ./budget { Effort }
 import ./chunk { Chunk, Row }
-import ./group_value { Amounts }
 import ./group_runner { GroupRunner, Job, Setting, term }
-import ./ratio { Denominator }
-import ./rows { Rows }
-import ./semantics { Program, State, Steps }
+import ./group_value { Amounts }
 import ./series { Sheet }
 import ./tally { Swing, Tally }
-import ./value { Value }
 import ./worklist { Worklist }
 
 part proofs/survey

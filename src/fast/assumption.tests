@@ -1,5 +1,5 @@
-import ../units
-import ./ratio { Ratio }
+import ../../units
+import ../ratio { Ratio }
 
 fn number(n: Int) -> Value {
   Value { amount: Ratio { top: n, bottom: 1 }, unit: units.number }

@@ -1,9 +1,9 @@
 // What a column's total and its mean are, in Numbers. None of this is compiled.
+import ../problem { Fault }
+import ../unit { Unit }
 import ./arithmetic { Number }
 import ./model { Exact }
-import ./problem { Fault }
 import ./semantics { Outcome }
-import ./unit { Unit }
 
 pub spec fn refusal(fault: Fault) -> Outcome {
   row: Int? = if fault.row is some(number) { Int(number) } else { none }
