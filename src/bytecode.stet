@@ -68,6 +68,48 @@ pub type Op =
   // Ends a procedure, whose result is in this register.
   | leave(Register)
 
+// That many registers, from `first` on.
+pub data Registers { first: Register = 0, count: Size = 0 }
+
+pub fn Registers.end(self) -> Int { @first + @count }
+pub fn Registers.has(self, register: Int) -> Bool { @first <= register < @end() }
+
+fn just(register: Register) -> Registers { Registers { first: register, count: 1 } }
+
+const no_registers = Registers {}
+
+// The registers that an instruction reads, and those that it writes if it goes on to the next
+// address. A call gets there when it returns.
+pub data Access {
+  reads: [Registers; 2] = [no_registers, no_registers],
+  writes: Registers = no_registers,
+}
+
+pub inline fn access(op: Op) -> Access {
+  match op {
+    :add(to, a, b)
+      | :subtract(to, a, b)
+      | :multiply(to, a, b)
+      | :divide(to, a, b)
+      | :convert(to, a, b)
+      | :round(to, a, b, _)
+      | :square_root(to, a, b, _) => Access { reads: [just(a), just(b)], writes: just(to) }
+    :absolute(to, a) | :move(to, a) | :set(to, a) => Access {
+      reads: [just(a), no_registers],
+      writes: just(to),
+    }
+    :combine(to, step, count, _) => {
+      step_and_values = Registers { first: step, count: Int(count) + 1 }
+      Access { reads: [step_and_values, no_registers], writes: just(to) }
+    }
+    :jump_unless(a, _, b, _) => Access { reads: [just(a), just(b)] }
+    :next_row(first, width, _) => Access { writes: Registers { first, count: width } }
+    :call(result, _) => Access { writes: just(result) }
+    :leave(output) => Access { reads: [just(output), no_registers] }
+    :jump(_) | :repeat(_) | :open_batch(_) => Access {}
+  }
+}
+
 // A call that hasn't returned yet.
 pub data Call { entry: Address, resume: Address, result: Register }
 

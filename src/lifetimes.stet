@@ -2,7 +2,7 @@
 //
 // The builder says over which addresses each register is live, and nothing here trusts that. An
 // instruction may only read live registers, and a register may only become live by being written.
-import ./bytecode { Address, Call, Op, Procedure, Register }
+import ./bytecode { Address, Call, Op, Procedure, Register, Registers, access }
 
 part proofs/lifetimes
 
@@ -12,47 +12,9 @@ pub data Span { register: Register, from: Address, until: Address }
 pub fn Span.covers(self, at: Int) -> Bool { @from <= at < @until }
 spec fn Span.has(self, at: Int) -> Bool { @from <= at < @until }
 
-// That many registers, from `first` on.
-pub data Writes { first: Register = 0, count: u32 = 0 }
-
-fn Writes.has(self, register: Register) -> Bool { @first <= register < Int(@first) + @count }
-
-// An instruction that reads just one register has it twice.
-pub fn reads(op: Op) -> (Register, Register)? {
-  match op {
-    :add(_, a, b) | :subtract(_, a, b) | :multiply(_, a, b) | :divide(_, a, b) => (a, b)
-    :convert(_, a, b) | :jump_unless(a, _, b, _) => (a, b)
-    :round(_, a, b, _) | :square_root(_, a, b, _) => (a, b)
-    :absolute(_, a) | :combine(_, a, _, _) | :move(_, a) | :set(_, a) | :leave(a) => (a, a)
-    :jump(_) | :repeat(_) | :open_batch(_) | :next_row(_, _, _) | :call(_, _) => none
-  }
-}
-
-// Any more registers that it reads, from the first number up to the second.
-pub fn also_reads(op: Op) -> (Int, Int) {
-  if op is :combine(_, step, count, _) { (Int(step) + 1, Int(step) + 1 + count) } else { (0, 0) }
-}
-
-// What's written on the way to the next address, if the instruction can go on to it. A call gets
-// there when it returns.
-pub fn onward(op: Op) -> Writes? {
-  match op {
-    :add(first, _, _)
-      | :subtract(first, _, _)
-      | :multiply(first, _, _)
-      | :divide(first, _, _)
-      | :convert(first, _, _)
-      | :round(first, _, _, _)
-      | :square_root(first, _, _, _)
-      | :combine(first, _, _, _)
-      | :absolute(first, _)
-      | :move(first, _)
-      | :set(first, _)
-      | :call(first, _) => Writes { first, count: 1 }
-    :next_row(first, width, _) => Writes { first, count: width }
-    :jump_unless(_, _, _, _) | :open_batch(_) => Writes {}
-    :jump(_) | :repeat(_) | :leave(_) => none
-  }
+// What's written on the way to the next address, if the instruction can go on to it.
+pub fn onward(op: Op) -> Registers? {
+  if op is :jump(_) | :repeat(_) | :leave(_) { none } else { access(op).writes }
 }
 
 // Any other address that it can go to. Nothing is written on the way there.
@@ -76,20 +38,20 @@ pub spec fn Table.is_live(self, register: Int, at: Int) -> Bool {
   @is_fixed(register) or any span in @spans { span.register == register and span.has(at) }
 }
 
-spec fn Table.are_live(self, registers: (Int, Int), at: Int) -> Bool {
-  (first, end) = registers
-  0 <= first
-    and end - 1 <= Register.max_value()
-    and every register in first..end { @is_live(register, at) }
+spec fn Table.are_live(self, registers: Registers, at: Int) -> Bool {
+  registers.end() - 1 <= Register.max_value()
+    and every register in Int(registers.first)..registers.end() { @is_live(register, at) }
 }
 
-pub spec fn Table.can_write(self, writes: Writes) -> Bool {
-  every register in Int(writes.first)..writes.first + writes.count {
-    @is_constant.get(register) == false
-  }
+spec fn Table.can_read(self, op: Op, at: Int) -> Bool {
+  @are_live(access(op).reads[0], at) and @are_live(access(op).reads[1], at)
 }
 
-pub spec fn Table.allows(self, at: Int, to: Int, writes: Writes) -> Bool {
+pub spec fn Table.can_write(self, writes: Registers) -> Bool {
+  every register in Int(writes.first)..writes.end() { @is_constant.get(register) == false }
+}
+
+pub spec fn Table.allows(self, at: Int, to: Int, writes: Registers) -> Bool {
   every register: Register {
     if @is_live(register, to) { @is_live(register, at) or writes.has(register) }
   }
@@ -100,12 +62,11 @@ pub spec fn Table.is_sound_at(self, code: [Op], at: Int) -> Bool {
 
   if not (0 <= at < min(code.size, Int(Address.max_value()))) { return false }
   op = code[at]
-  (if reads(op) is some((a, b)) { @is_live(a, at) and @is_live(b, at) })
-    and @are_live(also_reads(op), at)
+  @can_read(op, at)
     and (if onward(op) is some(writes) {
       at + 1 < code.size and @can_write(writes) and @allows(at, at + 1, writes)
     })
-    and (if away(op) is some(to) { to < code.size and @allows(at, to, Writes {}) })
+    and (if away(op) is some(to) { to < code.size and @allows(at, to, Registers {}) })
 }
 
 pub spec fn Table.is_sound(self, code: [Op]) -> Bool {
@@ -202,21 +163,24 @@ fn Check.is_safe(self, op: Op, at: Size, edges: [Edge]) -> Bool {
   proved require @has_edges(edges), @start <= at < @end()
   claim if result { @is_checked(op, at) }
 
-  if reads(op) is some((a, b)) and not (@finds_live(a, at) and @finds_live(b, at)) { return false }
-  (first, end) = also_reads(op)
-  if end - 1 > Register.max_value() { return false }
-  if any register in first..end { not @finds_live(Register(register), at) } { return false }
+  [left, right] = access(op).reads
+  if not (@can_read(left, at) and @can_read(right, at)) { return false }
   if onward(op) is some(writes) and not (at + 1 < @end() and @can_write(writes)) { return false }
   to = away(op) else return true
   if to < @start { @can_call(at, to) } else { @can_jump(at, to, edges) }
 }
 
-fn Check.can_write(self, writes: Writes) -> Bool {
+fn Check.can_read(self, reads: Registers, at: Size) -> Bool {
+  claim if result { @table.are_live(reads, at) }
+
+  reads.end() - 1 <= Register.max_value()
+    and every register in Int(reads.first)..reads.end() { @finds_live(Register(register), at) }
+}
+
+fn Check.can_write(self, writes: Registers) -> Bool {
   claim result == @table.can_write(writes)
 
-  every register in Int(writes.first)..Int(writes.first) + writes.count {
-    @table.is_constant.get(register) == false
-  }
+  every register in Int(writes.first)..writes.end() { @table.is_constant.get(register) == false }
 }
 
 // What the new spans do at one address: how far those that begin there go, and how far back those

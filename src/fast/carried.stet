@@ -1,5 +1,5 @@
 // Finds how a loop over the batch uses the variables that it carries from one row to the next.
-import ../bytecode { Instruction, Op, Register }
+import ../bytecode { Access, Instruction, Op, Register }
 
 // A total is only ever added to or subtracted from, as a sum or a count is. A limit is only ever
 // compared or set, as the worst error so far is. Neither affects what's calculated for a row.
@@ -9,7 +9,11 @@ pub data Carried { totals: Set<Register> = Set(), limits: Set<Register> = Set() 
 pub fn of(body: [Instruction], first: Register) -> Carried? {
   var uses = Map<Register, Int>(), limit_uses = Map<Register, Int>(), variables = Set<Register>()
   for instruction in body {
-    for register in registers_of(instruction.op) { uses.increment(register) }
+    Access { reads, writes } = bytecode.access(instruction.op)
+    for used in [reads[0], reads[1], writes] {
+      for register in Int(used.first)..used.end() { uses.increment(Register(register)) }
+    }
+
     match instruction.op {
       :set(variable, _) if variable < first => {
         variables.add(variable)
@@ -48,16 +52,5 @@ fn adds_to(op: Op, variable: Register, sum: Register) -> Bool {
     :add(to, a, b) => to == sum and (a == variable or b == variable)
     :subtract(to, a, _) => to == sum and a == variable
     else => false
-  }
-}
-
-fn registers_of(op: Op) -> List<Register> {
-  match op {
-    :add(to, a, b) | :subtract(to, a, b) | :multiply(to, a, b) | :divide(to, a, b) => [to, a, b]
-    :convert(to, a, b) | :round(to, a, b, _) | :square_root(to, a, b, _) => [to, a, b]
-    :combine(to, step, count, _) => [to] + List.filled_by(Int(count) + 1, i => Register(step + i))
-    :absolute(a, b) | :move(a, b) | :set(a, b) | :jump_unless(a, _, b, _) => [a, b]
-    :call(a, _) | :leave(a) => [a]
-    :jump(_) | :repeat(_) | :open_batch(_) | :next_row(_, _, _) => []
   }
 }

@@ -32,8 +32,7 @@ spec fn Check.keeps_spans(self, at: Int, to: Int) -> Bool {
 spec fn Check.is_checked(self, op: Op, at: Int) -> Bool {
   opaque
 
-  (if reads(op) is some((a, b)) { @table.is_live(a, at) and @table.is_live(b, at) })
-    and @table.are_live(also_reads(op), at)
+  @table.can_read(op, at)
     and (if onward(op) is some(writes) {
       at + 1 < @start + @code.size and @table.can_write(writes)
     })

@@ -25,7 +25,9 @@ proof fn step_keeps_likeness(program: Program, a: State, b: State, table: Table)
   unfold program.step(a)
   if a.status is :running and program.code.get(a.next) is some(op) {
     prove table.is_sound_at(program.code, a.next)
-    prove if lifetimes.reads(op) is some((x, y)) { a.get(x) == b.get(x) and a.get(y) == b.get(y) }
+    [x, y] = bytecode.access(op).reads
+    prove x.count == 0 or a.get(x.first) == b.get(x.first)
+    prove y.count == 0 or a.get(y.first) == b.get(y.first)
     if op is :combine(_, step, count, _) {
       prove every i in 0..count {
         a.get(Register(step + 1 + i)) == b.get(Register(step + 1 + i))
