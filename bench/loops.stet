@@ -32,7 +32,7 @@ type Part =
   | count_above_last
   | rounded_above(Size)
   | totals(Size)
-  // Finds each row's bin by halving, so a row takes few steps however many totals there are.
+  // Finds each row's bin by halving, so a row takes few instructions however many totals there are.
   | histogram(Size)
   | calculations(Size)
 
@@ -61,12 +61,12 @@ fn any_shape(edit rng: Rng) -> Shape {
 
 // Enough rows to take some tens of milliseconds.
 fn Shape.rows(self) -> Size {
-  steps = @parts.sum(part => match part {
+  instructions = @parts.sum(part => match part {
     :totals(count) | :calculations(count) => 2 * count
     else => 5
   })
 
-  5_000_000 / (steps + 3 * @width)
+  5_000_000 / (instructions + 3 * @width)
 }
 
 fn Shape.batch(self, edit rng: Rng) -> List<Quantity> {

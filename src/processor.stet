@@ -190,14 +190,14 @@ fn Processor.execute(edit self, entry: Address, batch: Rows, start: ProofOnly<St
   edit code = @code[..]
   edit registers = @registers[..]
   var next: Int = entry, passes = 0
-  var steps = 0  // A sweep weighs its own work against these.
+  var instructions = 0  // A sweep weighs its own work against how many have been run.
   loop {
     invariant ops_of(code) == program.code and is_intact(world, registers, @calls, @loops)
 
     // The plain machine gets here too, but for registers that will be written before they're read.
     invariant world.reaches(start, state_of(next, registers, @calls, @loops, passes))
 
-    steps += 1
+    instructions += 1
     op = code[next].op
     if op is :next_row(_, _, _) {
       state: ProofOnly<State> = proof_only(state_of(next, registers, @calls, @loops, passes))
@@ -207,7 +207,7 @@ fn Processor.execute(edit self, entry: Address, batch: Rows, start: ProofOnly<St
         @calls,
         code,
         batch,
-        steps,
+        instructions,
         edit registers,
         edit @factors_for_groups,
         world,
@@ -258,7 +258,7 @@ fn Processor.execute(edit self, entry: Address, batch: Rows, start: ProofOnly<St
         if batch.size() % width != 0 { fail Problem.ragged_batch(width) }
         is_long = @sizes.is_long(batch.size() / width, registers.size)
         found = if is_long {
-          Sweep.at(code, Address(next), @calls, @table, @sizes, steps, world)
+          Sweep.at(code, Address(next), @calls, @table, @sizes, instructions, world)
         } else {
           none
         }
@@ -297,7 +297,7 @@ inline fn skip_rows(
   calls: [Call],
   code: [Instruction],
   batch: Rows,
-  steps: Int,
+  instructions: Int,
   edit registers: [Value],
   edit factors: Int,
   world: ProofOnly<World>,
@@ -310,7 +310,8 @@ inline fn skip_rows(
 
   edit current = loops[loops.size - 1]
   if edit current.sweep is some(found) and found.is_due(current.row + 1, head, calls) {
-    current.row = found.skip(code, batch, steps, edit registers, edit factors, world, state) - 1
+    current.row =
+      found.skip(code, batch, instructions, edit registers, edit factors, world, state) - 1
   }
 }
 

@@ -45,11 +45,11 @@ pub inline fn add(left: Value, right: Value, edit memo: Memo) -> Value {
   }
 
   dimension = left.unit.dimension.plus(right.unit.dimension)
-  (start, step) = if left.unit.dimension == dimension { (left, right) } else { (right, left) }
-  prove not step.is_reading()
-  rescaled = memo.rescale(step.amount, step.unit.scale, start.unit.scale)
+  (start, change) = if left.unit.dimension == dimension { (left, right) } else { (right, left) }
+  prove not change.is_reading()
+  rescaled = memo.rescale(change.amount, change.unit.scale, start.unit.scale)
   sum = Value { amount: start.amount.plus(rescaled), unit: start.unit }
-  proof sum_in_unit(sum.amount, start.amount, rescaled, start.unit, step.size())
+  proof sum_in_unit(sum.amount, start.amount, rescaled, start.unit, change.size())
   sum
 }
 

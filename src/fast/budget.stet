@@ -1,7 +1,7 @@
 // Keeps a sweep from costing much more than it saves. None of this affects an answer.
 //
-// Work is estimated in steps, where a step is about what the Processor spends on one instruction.
-// No clock is read, so a run does the same on any number of cores. The estimates only have to be
+// A cost is an estimate of time, where 1 is about what the Processor spends on one instruction. No
+// clock is read, so a run does the same on any number of cores. The estimates only have to be
 // within a factor of about two, and bench/loops.stet shows whether they are.
 import ./chunk { Sizes }
 import ./plan { Plan }
@@ -13,23 +13,77 @@ const survey_discount = 2
 // this many of what the rows would cost one at a time.
 const head_start = 4
 
-// A sweep may lose one step for this many that the Processor takes.
-const steps_per_loss = 16
+// A sweep may lose one part in this many of what the Processor spends on the loop.
+const loss_allowance = 16
+
+// What each piece of work costs.
+
+const cost_to_take_row = 1
+const cost_to_sort_left_over_row = 3
+
+// A group pays these once, however many rows it has.
+const cost_of_group_instruction = 14
+const cost_to_start_column = 5
+const cost_to_start_total = 1
+
+// A stretch pays these before it can be skipped.
+const cost_to_take_stretch = 10
+const cost_to_compare_call = 1
+const cost_to_compare_register = 1
+const cost_to_add_to_total = 5
+const cost_to_check_assumption = 10
+
+// Work that's much quicker than an instruction is counted in sixteenths of one.
+
+const sixteenths_to_load_value = 8
+const sixteenths_to_set_up_register = 2
+
+// Each row of a chunk pays these.
+const sixteenths_to_sort_row = 16
+const sixteenths_to_compare_format = 8
+const sixteenths_to_add_up_term = 4
+
+// Each row of a group pays these.
+const sixteenths_to_settle_row = 4
+const sixteenths_to_follow_instruction = 1
+const sixteenths_to_write_number = 2
+
+fn cost_of_sixteenths(sixteenths: Int) -> Int { sixteenths / 16 }
 
 // What the Processor spends on a row that takes this many instructions.
-fn cost_of_row(instructions: Int, width: Int) -> Int { instructions + 1 + width / 2 }
+fn cost_of_row(instructions: Int, plan: Plan) -> Int {
+  loading = cost_of_sixteenths(plan.inputs.size * sixteenths_to_load_value)
+  cost_to_take_row + loading + instructions
+}
 
 // What it takes to sort a chunk into groups and to add up its tallies, whatever its rows do.
 fn cost_of_chunk(rows: Int, plan: Plan) -> Int {
-  rows * (4 + 2 * plan.inputs.size + plan.totals.size) / 4
+  sorting = sixteenths_to_sort_row + plan.inputs.size * sixteenths_to_compare_format
+  adding_up = plan.totals.size * sixteenths_to_add_up_term
+  cost_of_sixteenths(rows * (sorting + adding_up))
 }
 
-// What it takes to see that a stretch's registers are as the survey found them, and to add to them.
+// What it takes to run a group through that many instructions, which fill that many columns of its
+// sheet. Each row has a number in each of those, and a term for each total.
+fn cost_of_group(rows: Int, instructions: Int, columns: Int, plan: Plan) -> Int {
+  totals = plan.totals.size
+  once = instructions * cost_of_group_instruction
+    + columns * cost_to_start_column
+    + totals * cost_to_start_total
+  each_row = sixteenths_to_settle_row
+    + instructions * sixteenths_to_follow_instruction
+    + (columns + totals) * sixteenths_to_write_number
+  once + cost_of_sixteenths(rows * each_row)
+}
+
+// What it takes to see that the calls under way and the registers are as the survey found them, and
+// to add a stretch to the totals.
 fn cost_of_stretch(plan: Plan, depth: Int) -> Int {
-  10 + depth + plan.limits.size + plan.variables.size + 5 * plan.totals.size
+  cost_to_take_stretch
+    + depth * cost_to_compare_call
+    + (plan.limits.size + plan.variables.size) * cost_to_compare_register
+    + plan.totals.size * cost_to_add_to_total
 }
-
-const cost_of_assumption = 10
 
 // What the survey of a chunk has spent.
 pub type Effort {
@@ -53,16 +107,15 @@ pub fn Effort.add_group(
   columns: Int,
   finished: Int,
 ) {
-  totals = plan.totals.size
-  @spent += 14 * instructions + 5 * columns + totals
-  @spent += rows * (4 + instructions + 2 * (columns + totals)) / 16
+  @spent += cost_of_group(rows, instructions, columns, plan)
   @finished += finished
-  @worth += finished * cost_of_row(instructions, plan.inputs.size)
+  @worth += finished * cost_of_row(instructions, plan)
 }
 
-// Counts the rest of a chunk's work, including sorting the rows that were left over.
+// Counts the rest of a chunk's work. Its runner has a place for each of the machine's registers.
 pub fn Effort.add_chunk(edit self, plan: Plan, rows: Int, left_over: Int) {
-  @spent += cost_of_chunk(rows, plan) + plan.roles.size / 8 + 3 * left_over
+  setting_up = cost_of_sixteenths(plan.roles.size * sixteenths_to_set_up_register)
+  @spent += setting_up + cost_of_chunk(rows, plan) + left_over * cost_to_sort_left_over_row
 }
 
 // Whether it's worth running another group.
@@ -83,38 +136,61 @@ pub type Budget {
   spent: Int = 0,
   saved: Int = 0,
 
-  // What may yet be spent on checking this window's assumptions.
+  // What may yet be spent on checking this window's assumptions. Below zero, it's a debt.
   purse: Int = 0,
 
-  // The Processor's count of its steps as the loop began.
-  first_step: Int,
+  // How many instructions the Processor had run when the loop began.
+  instructions_before: Int,
 
   // The row at which `row_cost` was last worked out, and what the rows before it came to.
   last_row: Int = 0,
   last_cost: Int = 0,
 }
 
-// The loop begins when the Processor has counted `steps`, and has `depth` calls under way.
-pub fn Budget.new(plan: Plan, depth: Int, steps: Int) -> Budget {
-  Budget { stretch_cost: cost_of_stretch(plan, depth), first_step: steps }
+// The loop begins when the Processor has run that many instructions, and has `depth` calls under
+// way.
+pub fn Budget.new(plan: Plan, depth: Int, instructions: Int) -> Budget {
+  Budget { stretch_cost: cost_of_stretch(plan, depth), instructions_before: instructions }
 }
 
-// How many rows the Processor should run by itself before the next survey. It has got to `row`, of
-// that many `rows`, and has counted `steps`.
-pub fn Budget.rest(edit self, row: Size, rows: Size, steps: Int, plan: Plan, sizes: Sizes) -> Size {
-  own_cost = steps - @first_step
-  lately = (own_cost + @saved - @last_cost) / max(row - @last_row, 1)
-  @row_cost = max(cost_of_row(lately, plan.inputs.size), sizes.least_row_cost)
-  (@last_row, @last_cost) = (row, own_cost + @saved)
+// What the Processor has spent on the loop, once it has run that many instructions in all.
+fn Budget.processor_cost(self, instructions: Int) -> Int { instructions - @instructions_before }
 
-  // Rows that each add to only a few of a great many totals aren't worth a tally for each. Later
-  // rows may do more, so this looks again twice as far on.
-  if cost_of_chunk(1, plan) > survey_discount * @row_cost { return row + 1 }
+// Works out `row_cost` again, from the rows between the last estimate and this row.
+pub fn Budget.estimate_row_cost(edit self, row: Size, instructions: Int, plan: Plan, sizes: Sizes) {
+  so_far = @processor_cost(instructions) + @saved
+  lately = (so_far - @last_cost) / max(row - @last_row, 1)
+  @row_cost = max(cost_of_row(lately, plan), sizes.least_row_cost)
+  (@last_row, @last_cost) = (row, so_far)
+}
 
+// The purse gets what the sweep has gained so far, and what it's allowed to lose.
+pub fn Budget.refill_purse(edit self, rows_left: Int, instructions: Int) {
   // The first windows often lose, so half of the rows to come count as if they had been run.
-  @purse = @saved - @spent + (own_cost + @row_cost * (rows - row) / 2) / steps_per_loss
-  if @purse >= 0 { 0 } else { -@purse * steps_per_loss / @row_cost + sizes.least_chunk }
+  advance = @row_cost * rows_left / 2
+  @purse = @saved - @spent + (@processor_cost(instructions) + advance) / loss_allowance
 }
+
+// How many rows the Processor should run by itself, from this one on, before the next survey.
+pub fn Budget.rows_before_survey(self, row: Size, plan: Plan, sizes: Sizes) -> Size {
+  // Later rows may do more, so this looks again twice as far on.
+  if @has_too_many_totals(plan) { row + 1 } else { @rows_to_repay_debt(sizes) }
+}
+
+// Rows that each add to only a few of a great many totals aren't worth a tally for each.
+fn Budget.has_too_many_totals(self, plan: Plan) -> Bool {
+  cost_of_chunk(1, plan) > survey_discount * @row_cost
+}
+
+// Each row that the Processor runs adds to what the sweep may lose. A chunk more than the debt
+// needs leaves something to spend.
+fn Budget.rows_to_repay_debt(self, sizes: Sizes) -> Size {
+  if @purse >= 0 { 0 } else { -@purse * loss_allowance / @row_cost + sizes.least_chunk }
+}
+
+// How many rows the Processor should run by itself once a window's surveys have been dropped. A
+// quarter of a small chunk gives the limits time to settle.
+pub fn rows_after_dropped_window(sizes: Sizes) -> Size { sizes.least_chunk / 4 + 1 }
 
 // Skipping fewer rows than this would cost more than it saves.
 pub fn Budget.least_stretch(self) -> Size { @stretch_cost / @row_cost }
@@ -126,7 +202,7 @@ pub fn Budget.add_window(edit self, rows: Size, survey_cost: Int) {
 
 // Pays for checking a stretch and that many assumptions, or returns false if they cost too much.
 pub fn Budget.pay_for_stretch(edit self, assumptions: Int) -> Bool {
-  checks = assumptions * cost_of_assumption
+  checks = assumptions * cost_to_check_assumption
   if checks > max(@purse, 0) { return false }
   @purse -= @stretch_cost + checks
   @spent += @stretch_cost + checks

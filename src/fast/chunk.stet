@@ -23,7 +23,7 @@ pub data Sizes {
   most_group: Size where it >= 1 = 2048,
   // A loop only skips this many rows or more.
   least_stretch: Size where it >= 1 = 8,
-  // A loop's row is taken to cost this many steps or more. If it's huge, any skipping is worth it.
+  // A loop's row is taken to cost at least this much. If it's huge, any skipping is worth it.
   least_row_cost: Size where it >= 1 = 1,
   // A loop's chunk holds a term for each total in each row, and has room for this many.
   most_terms: u32 = 1 << 21,

@@ -29,7 +29,7 @@ pub data Job { code: [Instruction], plan: read Plan, registers: [Value], sizes: 
 pub data Declined {}
 
 // A group is declined past either of these, so that it neither hangs nor fills the memory.
-const most_steps = 20_000
+const most_instructions = 20_000
 const most_columns = 256
 
 // How far the rows have got.
@@ -57,7 +57,7 @@ pub type GroupRunner {
 
   // How many of the group's rows are active, and how many instructions they've been through.
   pub readonly active_count: Size = 0,
-  pub readonly steps: Int = 0,
+  pub readonly instructions: Int = 0,
 }
 
 pub fn GroupRunner.new(take job: Job) -> GroupRunner {
@@ -119,14 +119,14 @@ fn GroupRunner.run(edit self, chunk: Chunk, rows: [Row], setting: ProofOnly<Sett
   claim if succeeds { @is_right(setting, rows) and @group.calls.size == 0 }
 
   @load(chunk, rows, setting)
-  for _ in 0..most_steps {
+  for _ in 0..most_instructions {
     // Each active row would have got to this instruction by itself, with its part of each value.
     invariant @is_right(setting, rows)
 
     if @sheet.column_count() > most_columns { break }
     op = @job.code[@group.next].op
     if op is :leave(_) | :next_row(_, _, _) and @group.calls.is_empty() { return }
-    @steps += 1
+    @instructions += 1
     @step(op, setting, proof_only(rows))
   }
 
@@ -139,7 +139,7 @@ fn GroupRunner.load(edit self, chunk: Chunk, rows: [Row], setting: ProofOnly<Set
 
   @sheet.start(rows.size)
   @group.start(@job.plan, rows.size)
-  (@active_count, @steps) = (rows.size, 0)
+  (@active_count, @instructions) = (rows.size, 0)
   for i, register in @job.plan.inputs {
     invariant setting.holds(@group, @sheet, rows.size) and setting.is_loading(@group, rows)
 
@@ -349,21 +349,31 @@ fn GroupRunner.add_to_total(
     fail Declined {}
   }
 
-  steps = steps_of(terms, unit, edit memo_at(edit @memos, @job.code, at), edit @sheet)
-  @group.additions[total] = if is_subtracted { steps.amounts.negated() } else { steps.amounts }
+  converted = in_unit_of_total(terms, unit, edit memo_at(edit @memos, @job.code, at), edit @sheet)
+  @group.additions[total] = if is_subtracted {
+    converted.amounts.negated()
+  } else {
+    converted.amounts
+  }
+
   @group.next += 2
-  @steps += 1
-  proof adds_right(setting, rows, before, @group, total, sum, term, terms, steps)
+  @instructions += 1
+  proof adds_right(setting, rows, before, @group, total, sum, term, terms, converted)
 }
 
-// The terms, as steps of a total's unit.
-fn steps_of(terms: GroupValue, unit: Unit, edit memo: Memo, edit sheet: Sheet) -> GroupValue {
+// The terms, converted to differences in a total's unit.
+fn in_unit_of_total(
+  terms: GroupValue,
+  unit: Unit,
+  edit memo: Memo,
+  edit sheet: Sheet,
+) -> GroupValue {
   // No total is given a reading, or a term of another dimension.
   claim if succeeds {
     terms.unit.dimension.has_exponents_of(unit.dimension) and not terms.unit.dimension.is_reading()
   }
 
-  claim if succeeds { are_steps(terms, unit, result) }
+  claim if succeeds { are_converted(terms, unit, result) }
   claim sheet.extends(old sheet)
   claim if succeeds and terms.amounts.is_on(old sheet) { result.amounts.is_on(sheet) }
 

@@ -1,7 +1,7 @@
 // What a register holds when an instruction runs on a group of rows at once.
 //
 // The rows of a group share their units, so dimensions are checked and factors are found once for
-// all of them. Each function here takes the same steps as its namesake in value.stet, and succeeds
+// all of them. Each function here does the same work as its namesake in value.stet, and succeeds
 // only if that one would on every row, with the same results. It may also fail where that one
 // wouldn't, since it goes by bounds and doesn't reduce each row. The rows then run one at a time.
 import ../conversion { Memo }
@@ -234,8 +234,8 @@ fn converted(operand: GroupValue, to: Unit, edit memo: Memo, edit sheet: Sheet) 
   }
 
   above_zero = sum(operand.amounts, uniform(from.offset.ratio()), edit sheet)
-  in_new_steps = rescaled(above_zero, from.scale, to.scale, edit memo)
-  sum(in_new_steps, uniform(to.offset.ratio().negated()), edit sheet)
+  on_new_scale = rescaled(above_zero, from.scale, to.scale, edit memo)
+  sum(on_new_scale, uniform(to.offset.ratio().negated()), edit sheet)
 }
 
 spec fn GroupValue.is_reading(self) -> Bool { @unit.dimension.is_reading() }
@@ -266,9 +266,9 @@ pub fn add(left: GroupValue, right: GroupValue, edit memo: Memo, edit sheet: She
   }
 
   dimension = left.unit.dimension.plus(right.unit.dimension)
-  (start, step) = if left.unit.dimension == dimension { (left, right) } else { (right, left) }
-  steps = rescaled(step.amounts, step.unit.scale, start.unit.scale, edit memo)
-  GroupValue { amounts: sum(start.amounts, steps, edit sheet), unit: start.unit }
+  (start, change) = if left.unit.dimension == dimension { (left, right) } else { (right, left) }
+  term = rescaled(change.amounts, change.unit.scale, start.unit.scale, edit memo)
+  GroupValue { amounts: sum(start.amounts, term, edit sheet), unit: start.unit }
 }
 
 pub fn subtract(
@@ -297,14 +297,14 @@ pub fn subtract(
   }
 
   dimension = left.unit.dimension.minus(right.unit.dimension)
-  steps = converted(right, left.unit, edit memo, edit sheet)
+  term = converted(right, left.unit, edit memo, edit sheet)
   unit = if dimension.is_reading() {
     left.unit
   } else {
     difference_unit(dimension, left.unit.scale)
   }
 
-  GroupValue { amounts: sum(left.amounts, steps.negated(), edit sheet), unit }
+  GroupValue { amounts: sum(left.amounts, term.negated(), edit sheet), unit }
 }
 
 pub fn multiply(

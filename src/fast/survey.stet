@@ -160,7 +160,7 @@ fn Findings.add_chunk(
     effort.add_group(
       runner.job.plan,
       work.rows.size,
-      runner.steps,
+      runner.instructions,
       runner.sheet.column_count(),
       finished,
     )

@@ -61,7 +61,7 @@ pub fn Sweep.at(
   calls: [Call],
   table: Table,
   sizes: Sizes,
-  steps: Int,
+  instructions: Int,
   world: ProofOnly<World>,
 ) -> Box<Sweep>? {
   proved require world.program.code == ops_of(code) and world.table == table
@@ -69,7 +69,7 @@ pub fn Sweep.at(
 
   plan = try Plan.for_loop(code, head, calls, table)
   bottoms = List.filled(plan.totals.size, Denominator(1))
-  (first, allowed) = (sizes.warm_up, Budget(plan, calls.size, steps))
+  (first, allowed) = (sizes.warm_up, Budget(plan, calls.size, instructions))
   Box.of(Sweep { plan, calls, sizes, budget: allowed, due: first, window_end: first, bottoms })
 }
 
@@ -79,12 +79,12 @@ pub inline fn Sweep.is_due(self, row: Int, head: Int, calls: [Call]) -> Bool {
 }
 
 // Goes as far as it can from the row that's due, and returns the next one for the Processor to run.
-// `steps` counts the instructions that the Processor has run.
+// The Processor has run that many instructions so far.
 pub fn Sweep.skip(
   edit self,
   code: [Instruction],
   rows: Rows,
-  steps: Int,
+  instructions: Int,
   edit registers: [Value],
   edit factors: Int,
   world: ProofOnly<World>,
@@ -106,7 +106,9 @@ pub fn Sweep.skip(
 
     if @surveys.is_empty() {
       if row >= @window_end {
-        @window_end = row + @budget.rest(row, count, steps, @plan, @sizes)
+        @budget.estimate_row_cost(row, instructions, @plan, @sizes)
+        @budget.refill_purse(count - row, instructions)
+        @window_end = row + @budget.rows_before_survey(row, @plan, @sizes)
       }
 
       if row < @window_end { break }
@@ -148,9 +150,8 @@ fn Sweep.take_stretch(
   if not (@budget.pay_for_stretch(checks)
       and @is_up_to_date(registers, world)
       and @surveys[0].still_holds(limits)) {
-    // Some rows run by themselves first, which gives the limits time to settle.
     @surveys = Deque()
-    (@window_end, @window_size) = (row + @sizes.least_chunk / 4 + 1, 0)
+    (@window_end, @window_size) = (row + budget.rows_after_dropped_window(@sizes), 0)
     return row
   }
 

@@ -2,8 +2,8 @@
 //
 // The code for one row and the code for a group are both proved against this. It has no memory, so
 // an answer depends on the operands alone. Each `held` is a number that has to fit in 63 bits, and
-// nothing else overflows. The claims in value.stet and rounding_laws.stet say what these steps come
-// to in base units.
+// nothing else overflows. The claims in value.stet and rounding_laws.stet say what these come to
+// in base units.
 import ../dimension
 import ../direction { Direction }
 import ../fraction { Fraction }
@@ -23,7 +23,7 @@ pub spec fn held(number: Number) -> Number fails Problem {
   if number.fits() { number } else { fail :overflow }
 }
 
-// A difference, in steps of another size.
+// A difference, on another scale.
 pub spec fn rescaled(amount: Number, from: Fraction, to: Fraction) -> Number fails Problem {
   if from == to { amount } else { held(amount.times(held(from.number().over(to.number())))) }
 }
@@ -39,9 +39,9 @@ pub spec fn add(left: Exact, right: Exact) -> Exact fails Problem {
   opaque
 
   dimension = left.unit.dimension.plus(right.unit.dimension)
-  (start, step) = if left.unit.dimension == dimension { (left, right) } else { (right, left) }
-  steps = rescaled(step.amount, step.unit.scale, start.unit.scale)
-  Exact { amount: held(start.amount.plus(steps)), unit: start.unit }
+  (start, change) = if left.unit.dimension == dimension { (left, right) } else { (right, left) }
+  term = rescaled(change.amount, change.unit.scale, start.unit.scale)
+  Exact { amount: held(start.amount.plus(term)), unit: start.unit }
 }
 
 pub spec fn subtract(left: Exact, right: Exact) -> Exact fails Problem {
@@ -158,8 +158,8 @@ pub proof fn conversion_is_undone(start: Exact, unit: Unit) {
   arithmetic.factor_is_undone(start.amount, from.number(), to.number())
   arithmetic.factor_is_undone(above_zero, from.number(), to.number())
   arithmetic.sum_is_undone(start.amount, start.unit.offset.number())
-  if rescaled(above_zero, from, to) returns steps {
-    arithmetic.sum_is_undone(steps, unit.offset.number())
+  if rescaled(above_zero, from, to) returns on_new_scale {
+    arithmetic.sum_is_undone(on_new_scale, unit.offset.number())
   }
 }
 
@@ -184,9 +184,9 @@ pub proof fn conversion_keeps_size(value: Exact, unit: Unit) {
   above_zero = value.amount.plus(value.unit.offset.number())
   arithmetic.zero_adds_nothing(value.amount)
   arithmetic.scales_cancel(above_zero, from.number(), to.number())
-  if rescaled(above_zero, from, to) returns steps {
-    arithmetic.zero_adds_nothing(steps)
-    arithmetic.sum_is_undone(steps, unit.offset.number())
+  if rescaled(above_zero, from, to) returns on_new_scale {
+    arithmetic.zero_adds_nothing(on_new_scale)
+    arithmetic.sum_is_undone(on_new_scale, unit.offset.number())
   }
 }
 
@@ -207,15 +207,15 @@ pub proof fn compares_sizes(left: Exact, right: Exact) {
 
 // A term that converts to differences of the total's unit can be added to the total, or taken from
 // it, and nothing but the new total has to fit.
-pub proof fn total_takes_term(total: Exact, term: Exact, steps: Exact) {
-  require convert(term, total.unit.difference()) returns found and found == steps
+pub proof fn total_takes_term(total: Exact, term: Exact, in_unit: Exact) {
+  require convert(term, total.unit.difference()) returns found and found == in_unit
 
-  spec sum = Exact { ..total, amount: total.amount.plus(steps.amount) }
-  spec rest = Exact { ..total, amount: total.amount.minus(steps.amount) }
+  spec sum = Exact { ..total, amount: total.amount.plus(in_unit.amount) }
+  spec rest = Exact { ..total, amount: total.amount.minus(in_unit.amount) }
   claim if sum.amount.fits() { add(total, term) == sum }
   claim if sum.amount.fits() and term.unit == total.unit { add(term, total) == sum }
   claim if rest.amount.fits() { subtract(total, term) == rest }
 
   dimension.takes_its_difference(total.unit.dimension, term.unit.dimension)
-  prove rescaled(term.amount, term.unit.scale, total.unit.scale) == steps.amount
+  prove rescaled(term.amount, term.unit.scale, total.unit.scale) == in_unit.amount
 }

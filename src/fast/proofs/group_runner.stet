@@ -432,9 +432,9 @@ proof fn leaves_right(
   moves_on(setting, rows, before, after, 1)
 }
 
-spec fn are_steps(terms: GroupValue, unit: Unit, steps: GroupValue) -> Bool {
+spec fn are_converted(terms: GroupValue, unit: Unit, converted: GroupValue) -> Bool {
   every i: Size {
-    model.convert(terms.at(i), unit.difference()) returns exact and steps.at(i) == exact
+    model.convert(terms.at(i), unit.difference()) returns exact and converted.at(i) == exact
   }
 }
 
@@ -447,7 +447,7 @@ proof fn adds_right(
   sum: Register,
   term_register: Register,
   terms: GroupValue,
-  steps: GroupValue,
+  converted: GroupValue,
 ) {
   require setting.is_right(before, rows), setting.fits(before, rows.size)
   require total < setting.plan.totals.size
@@ -462,12 +462,13 @@ proof fn adds_right(
     or (op == some(:add(sum, term_register, register)) and terms.unit == unit)
   require setting.program.code.get(before.next + 1) == some(:set(register, sum))
   require setting.plan.roles.get(sum) == some(:scratch), before.values.get(sum) is none
-  require setting.shows(before, term_register, terms), are_steps(terms, unit, steps)
+  require setting.shows(before, term_register, terms), are_converted(terms, unit, converted)
   require before.additions[total] is none, after.next == before.next + 2
   require after.additions.get(total) is some(some(added))
     and after.additions == before.additions.with_item_at(total, added)
     and every i: Size {
-      added.at(i) == if is_subtracted { steps.amounts.at(i).negated() } else { steps.amounts.at(i) }
+      added.at(i)
+        == if is_subtracted { converted.amounts.at(i).negated() } else { converted.amounts.at(i) }
     }
 
   require after == Group { ..before, next: after.next, additions: after.additions }
@@ -487,7 +488,7 @@ proof fn adds_right(
         prove setting.plan.roles.get(register) == some(:total(total))
         prove state.get(register) == was and was.unit == unit and now.amount.fits()
         prove state.get(term_register) == terms.at(i)
-        model.total_takes_term(was, terms.at(i), steps.at(i))
+        model.total_takes_term(was, terms.at(i), converted.at(i))
         halfway = State { ..state, next: state.next + 1 }.with_value(sum, now)
         prove setting.program.step(state) == halfway by { unfold setting.program.step(state) }
         prove setting.program.step(halfway)
