@@ -4,8 +4,9 @@ import ./fraction { Fraction }
 import ./problem { Fault }
 import ./ratio { Ratio }
 import ./rows { Rows }
-import ./spec/columns_model { refusal }
+import ./spec/columns_model
 import ./spec/model { Exact }
+import ./spec/semantics { refusal }
 import ./unit { Unit }
 import ./value { Value }
 

@@ -9,8 +9,10 @@ import ./quantity { Quantity }
 import ./rows { Rows }
 import ./spec/arithmetic { Number }
 import ./spec/model { Exact }
-import ./spec/semantics { Outcome, World }
+import ./spec/semantics { Outcome, World, refusal }
 import ./unit { Unit }
+
+part proofs/machine
 
 // Holds procedures and runs them. A run changes what the instructions remember, so give each thread
 // its own copy.
@@ -23,160 +25,6 @@ pub type Machine {
   last_run: Size = 0,
 }
   claim every _, procedure in @procedures { @processor.can_run(procedure) }
-
-// The claims below compare each run with the plain machine in semantics.stet, which is given
-// nothing but the definitions and the run's own arguments.
-
-internal spec fn Machine.has_definitions_of(self, other: Machine) -> Bool {
-  identical(@procedures, other.procedures) and @processor.world([]) == other.processor.world([])
-}
-
-// Whether there's such a procedure, and it takes that many arguments.
-internal spec fn Machine.takes(self, name: Str, count: Int) -> Bool {
-  @procedures.get(name) is some(procedure) and procedure.inputs.size == count
-}
-
-// Whether there's such a procedure, and that many quantities make whole rows of its arguments.
-internal spec fn Machine.takes_rows(self, name: Str, count: Int) -> Bool {
-  @procedures.get(name) is some(procedure)
-    and (count == 0 or (procedure.inputs.size > 0 and count % procedure.inputs.size == 0))
-}
-
-internal spec fn Machine.needs_batch(self, name: Str) -> Bool {
-  @procedures.get(name) is some(procedure) and procedure.needs_batch
-}
-
-spec fn is_missing_batch(fault: Fault, name: Str) -> Bool {
-  fault.problem == :missing_batch and fault.procedure == name and fault.row is none
-}
-
-// A procedure that needs no batch runs as it would on an empty one.
-internal spec fn items_of(batch: Rows?) -> [Exact] {
-  if batch is some(rows) { rows.items() } else { [] }
-}
-
-// The plain machine has this outcome, with that row of `items` as its arguments.
-internal spec fn Machine.gives(
-  self,
-  name: Str,
-  items: [Exact],
-  row: Int,
-  batch: [Exact],
-  unit: Unit,
-  outcome: Outcome,
-) -> Bool {
-  @procedures.get(name) is some(procedure)
-    and @processor.world(batch).gives_row(procedure, items, row, unit, outcome)
-}
-
-// Two machines that have the same definitions can't differ on a run.
-internal proof fn Machine.agrees_with(
-  self,
-  other: Machine,
-  name: Str,
-  arguments: [Exact],
-  batch: [Exact],
-  unit: Unit,
-) {
-  require @has_definitions_of(other)
-  claim every a: Outcome {
-    every b: Outcome {
-      if @gives(name, arguments, 0, batch, unit, a)
-          and other.gives(name, arguments, 0, batch, unit, b) {
-        a == b
-      }
-    }
-  } by {
-    if @procedures.get(name) is some(procedure) {
-      world = @processor.world(batch)
-      semantics.has_one_outcome(world.program, world.start(procedure, arguments, 0), unit, a, b)
-    }
-  }
-}
-
-// A row of a batch means what its quantities do as arguments.
-internal proof fn Machine.takes_row_alone(
-  self,
-  name: Str,
-  rows: [Exact],
-  row: Int,
-  arguments: [Exact],
-  unit: Unit,
-  outcome: Outcome,
-) {
-  require @takes(name, arguments.size)
-  require every i, argument in arguments { rows.get(row * arguments.size + i) == some(argument) }
-  claim @gives(name, rows, row, [], unit, outcome) == @gives(name, arguments, 0, [], unit, outcome)
-
-  if @procedures.get(name) is some(procedure) {
-    world = @processor.world([])
-    prove world.start(procedure, rows, row * arguments.size).registers
-      == world.start(procedure, arguments, 0).registers
-  }
-}
-
-internal spec fn Machine.has_result(
-  self,
-  name: Str,
-  arguments: Rows,
-  unit: Unit,
-  batch: Rows?,
-  found: Fraction,
-) -> Bool {
-  @takes(name, arguments.size())
-    and not (batch is none and @needs_batch(name))
-    and @gives(name, arguments.items(), 0, items_of(batch), unit, :answer(found.number()))
-}
-
-internal spec fn Machine.has_fault(
-  self,
-  name: Str,
-  arguments: Rows,
-  unit: Unit,
-  batch: Rows?,
-  fault: Fault,
-) -> Bool {
-  if batch is none and @needs_batch(name) { return is_missing_batch(fault, name) }
-  row: Int? = if fault.row is some(number) { Int(number) } else { none }
-  not @takes(name, arguments.size())
-    or @gives(name, arguments.items(), 0, items_of(batch), unit, :fault(fault.problem, row))
-}
-
-// There's a result for each row, and it's the one that the row has by itself.
-internal spec fn Machine.has_results(
-  self,
-  name: Str,
-  rows: Rows,
-  unit: Unit,
-  results: [Fraction],
-) -> Bool {
-  (@procedures.get(name) is some(procedure) and results.size * procedure.inputs.size == rows.size())
-    and not @needs_batch(name)
-    and every row, found in results {
-      @gives(name, rows.items(), row, [], unit, :answer(found.number()))
-    }
-}
-
-// The fault's row has that problem by itself, and each row before it has an answer.
-internal spec fn Machine.has_first_fault(
-  self,
-  name: Str,
-  rows: Rows,
-  unit: Unit,
-  fault: Fault,
-) -> Bool {
-  if @needs_batch(name) { return is_missing_batch(fault, name) }
-  not @takes_rows(name, rows.size())
-    or (fault.row is some(row)
-      and (any inner: Int? {
-        @gives(name, rows.items(), row, [], unit, :fault(fault.problem, inner))
-      })
-      and every earlier in 0..row { @has_answer(name, rows, earlier, unit) })
-}
-
-spec fn Machine.has_answer(self, name: Str, rows: Rows, row: Int, unit: Unit) -> Bool {
-  any answer: Number { @gives(name, rows.items(), row, [], unit, :answer(answer)) }
-}
 
 // A run fails once its `repeat_while` loops have made more than `max_passes` passes between them.
 // By default, a loop that never ends runs forever.
@@ -217,19 +65,23 @@ pub fn Machine.run(
   unit: Unit,
   batch: [Quantity]? = none,
 ) -> Fraction fails Fault {
+  // A procedure that needs no batch runs as it would on an empty one.
+  spec rows = Rows.listed(batch else [])
+  spec lacks_batch = batch is none and (old self).needs_batch(name)
   claim @has_definitions_of(old self)
-  claim if succeeds {
-    @has_result(name, :listed(arguments), unit, listed(batch), result)
+  claim if lacks_batch { fails fault and is_missing_batch(fault, name) }
+  claim if succeeds { @has_result(name, :listed(arguments), unit, rows, result) }
+  claim if not lacks_batch and fails fault {
+    @has_fault(name, :listed(arguments), unit, rows, fault)
   }
 
-  claim if fails fault {
-    @has_fault(name, :listed(arguments), unit, listed(batch), fault)
+  position = @find(name)
+  if batch is none {
+    @procedures.value_at(position).check_runs_without_batch(name)
   }
 
-  @run_once(name, arguments, unit, listed(batch))
+  @run_once(name, position, arguments, unit, :listed(batch else []))
 }
-
-internal inline fn listed(batch: [Quantity]?) -> Rows? { Rows.listed(try batch) }
 
 // Like `run`, on a packed batch.
 pub fn Machine.run_packed(
@@ -248,28 +100,35 @@ pub fn Machine.run_packed(
     @has_fault(name, :listed(arguments), unit, :packed(batch), fault)
   }
 
-  @run_once(name, arguments, unit, :packed(batch))
+  position = @find(name)
+  @run_once(name, position, arguments, unit, :packed(batch))
+}
+
+// Where the procedure is in `procedures`.
+inline fn Machine.find(edit self, name: Str) -> Size {
+  if @last_run >= @procedures.size or @procedures.key_at(@last_run) != name {
+    @last_run = bytecode.position(@procedures, name)
+  }
+
+  @last_run
 }
 
 fn Machine.run_once(
   edit self,
   name: Str,
+  position: Size,
   arguments: [Quantity],
   unit: Unit,
-  batch: Rows?,
+  batch: Rows,
 ) -> Fraction {
+  proved require position < @procedures.size and @procedures.key_at(position) == name
   claim @has_definitions_of(old self)
   claim if succeeds { @has_result(name, :listed(arguments), unit, batch, result) }
   claim if fails fault { @has_fault(name, :listed(arguments), unit, batch, fault) }
 
-  if @last_run >= @procedures.size or @procedures.key_at(@last_run) != name {
-    @last_run = bytecode.position(@procedures, name)
-  }
-
-  procedure = @procedures.value_at(@last_run)
-  if batch is none { procedure.check_runs_without_batch(name) }
+  procedure = @procedures.value_at(position)
   procedure.check_arguments(name, arguments.size)
-  @processor.run(procedure, :listed(arguments), 0, batch else Rows.listed([]), unit) catch problem {
+  @processor.run(procedure, :listed(arguments), 0, batch, unit) catch problem {
     fail @fault(problem, name)
   }
 }
@@ -280,6 +139,7 @@ fn Machine.run_once(
 pub fn Machine.run_rows(edit self, name: Str, rows: [Quantity], unit: Unit) -> List<Fraction>
     fails Fault {
   claim @has_definitions_of(old self)
+  claim if @needs_batch(name) { fails fault and is_missing_batch(fault, name) }
   claim if succeeds { @has_results(name, :listed(rows), unit, result) }
   claim if fails fault { @has_first_fault(name, :listed(rows), unit, fault) }
 
@@ -294,6 +154,7 @@ pub fn Machine.run_packed_rows(
   unit: Unit,
 ) -> List<Fraction> fails Fault {
   claim @has_definitions_of(old self)
+  claim if @needs_batch(name) { fails fault and is_missing_batch(fault, name) }
   claim if succeeds { @has_results(name, :packed(rows), unit, result) }
   claim if fails fault { @has_first_fault(name, :packed(rows), unit, fault) }
 
@@ -302,6 +163,7 @@ pub fn Machine.run_packed_rows(
 
 fn Machine.run_each(edit self, name: Str, rows: Rows, unit: Unit) -> List<Fraction> {
   claim @has_definitions_of(old self)
+  claim if @needs_batch(name) { fails fault and is_missing_batch(fault, name) }
   claim if succeeds { @has_results(name, rows, unit, result) }
   claim if fails fault { @has_first_fault(name, rows, unit, fault) }
 
@@ -338,18 +200,6 @@ fn Machine.run_each(edit self, name: Str, rows: Rows, unit: Unit) -> List<Fracti
   }
 
   results
-}
-
-spec fn is_right(
-  world: World,
-  procedure: Procedure,
-  rows: Rows,
-  unit: Unit,
-  results: [Fraction],
-  row: Int,
-) -> Bool {
-  results.get(row) is some(found)
-    and world.gives_row(procedure, rows.items(), row, unit, :answer(found.number()))
 }
 
 inline fn Machine.run_row(
@@ -390,4 +240,103 @@ fn Machine.fault(self, problem: Problem, name: Str) -> Fault {
 fn Machine.name_at(self, entry: Address) -> Str {
   position = bytecode.position_of_entry(@procedures, entry) else panic("only an entry is called")
   @procedures.key_at(position)
+}
+
+// The rest is what the claims above are stated in. They compare each run with the plain machine in
+// spec/semantics.stet, which is given nothing but the definitions and the run's own arguments.
+
+internal spec fn Machine.has_definitions_of(self, other: Machine) -> Bool {
+  identical(@procedures, other.procedures) and @processor.world([]) == other.processor.world([])
+}
+
+// Whether there's such a procedure, and it takes that many arguments.
+internal spec fn Machine.takes(self, name: Str, count: Int) -> Bool {
+  @procedures.get(name) is some(procedure) and procedure.inputs.size == count
+}
+
+// Whether there's such a procedure, and it can be run on each row of that many quantities.
+internal spec fn Machine.takes_rows(self, name: Str, count: Int) -> Bool {
+  @procedures.get(name) is some(procedure)
+    and not procedure.needs_batch
+    and (count == 0 or (procedure.inputs.size > 0 and count % procedure.inputs.size == 0))
+}
+
+internal spec fn Machine.needs_batch(self, name: Str) -> Bool {
+  @procedures.get(name) is some(procedure) and procedure.needs_batch
+}
+
+internal spec fn is_missing_batch(fault: Fault, name: Str) -> Bool {
+  fault.problem == :missing_batch and fault.procedure == name and fault.row is none
+}
+
+// The plain machine has this outcome, with that row of `items` as its arguments.
+internal spec fn Machine.gives(
+  self,
+  name: Str,
+  items: [Exact],
+  row: Int,
+  batch: [Exact],
+  unit: Unit,
+  outcome: Outcome,
+) -> Bool {
+  @procedures.get(name) is some(procedure)
+    and @processor.world(batch).gives_row(procedure, items, row, unit, outcome)
+}
+
+internal spec fn Machine.has_result(
+  self,
+  name: Str,
+  arguments: Rows,
+  unit: Unit,
+  batch: Rows,
+  found: Fraction,
+) -> Bool {
+  @takes(name, arguments.size())
+    and @gives(name, arguments.items(), 0, batch.items(), unit, :answer(found.number()))
+}
+
+internal spec fn Machine.has_fault(
+  self,
+  name: Str,
+  arguments: Rows,
+  unit: Unit,
+  batch: Rows,
+  fault: Fault,
+) -> Bool {
+  not @takes(name, arguments.size())
+    or @gives(name, arguments.items(), 0, batch.items(), unit, refusal(fault))
+}
+
+// There's a result for each row, and it's the one that the row has by itself.
+internal spec fn Machine.has_results(
+  self,
+  name: Str,
+  rows: Rows,
+  unit: Unit,
+  results: [Fraction],
+) -> Bool {
+  (@procedures.get(name) is some(procedure) and results.size * procedure.inputs.size == rows.size())
+    and every row, found in results {
+      @gives(name, rows.items(), row, [], unit, :answer(found.number()))
+    }
+}
+
+// The fault's row has that problem by itself, and each row before it has an answer.
+internal spec fn Machine.has_first_fault(
+  self,
+  name: Str,
+  rows: Rows,
+  unit: Unit,
+  fault: Fault,
+) -> Bool {
+  not @takes_rows(name, rows.size())
+    or (fault.row is some(row)
+      and (any inner: Int? {
+        @gives(name, rows.items(), row, [], unit, :fault(fault.problem, inner))
+      })
+      and every earlier in 0..row { @has_answer(name, rows, earlier, unit) })
+}
+
+spec fn Machine.has_answer(self, name: Str, rows: Rows, row: Int, unit: Unit) -> Bool {
+  any answer: Number { @gives(name, rows.items(), row, [], unit, :answer(answer)) }
 }

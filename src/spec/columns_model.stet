@@ -1,14 +1,8 @@
 // What a column's total and its mean are, in Numbers. None of this is compiled.
-import ../problem { Fault }
 import ../unit { Unit }
 import ./arithmetic { Number }
 import ./model { Exact }
 import ./semantics { Outcome }
-
-pub spec fn refusal(fault: Fault) -> Outcome {
-  row: Int? = if fault.row is some(number) { Int(number) } else { none }
-  :fault(fault.problem, row)
-}
 
 // The values in one column of a batch.
 pub spec fn values_of(batch: [Exact], width: Int, column: Int) -> [Exact] {

@@ -1,7 +1,7 @@
 // Rules about more than one run. These functions are never called, and only exist to be proved.
 import ../../gauge
 import ../fraction { Fraction }
-import ../machine { Machine, items_of, listed }
+import ../machine { Machine, is_missing_batch }
 import ../packed { PackedBatch }
 import ../problem { Fault }
 import ../quantity { Quantity }
@@ -23,7 +23,11 @@ fn run(edit machine: Machine, request: Request) -> Ending {
 }
 
 spec fn is_ending(machine: Machine, request: Request, ending: Ending) -> Bool {
-  (arguments, batch) = (Rows.listed(request.arguments), listed(request.batch))
+  if request.batch is none and machine.needs_batch(request.name) {
+    return ending is :fault(fault) and is_missing_batch(fault, request.name)
+  }
+
+  (arguments, batch) = (Rows.listed(request.arguments), Rows.listed(request.batch else []))
   match ending {
     :answer(found) => machine.has_result(request.name, arguments, request.unit, batch, found)
     :fault(fault) => machine.has_fault(request.name, arguments, request.unit, batch, fault)
@@ -34,8 +38,8 @@ proof fn endings_agree(a: Machine, x: Ending, b: Machine, y: Ending, request: Re
   require a.has_definitions_of(b), is_ending(a, request, x), is_ending(b, request, y)
   claim if a.takes(request.name, request.arguments.size) { agree(x, y) }
 
-  (arguments, batch) = (Rows.listed(request.arguments), listed(request.batch))
-  a.agrees_with(b, request.name, arguments.items(), items_of(batch), request.unit)
+  (arguments, batch) = (Rows.listed(request.arguments), Rows.listed(request.batch else []))
+  a.agrees_with(b, request.name, arguments.items(), batch.items(), request.unit)
 }
 
 // They have the same answer, or else the same problem in the same row.
@@ -102,7 +106,7 @@ pub fn ignores_grouping(
 spec fn Ending.outcome(self) -> Outcome {
   match self {
     :answer(found) => :answer(found.number())
-    :fault(fault) => columns_model.refusal(fault)
+    :fault(fault) => semantics.refusal(fault)
   }
 }
 

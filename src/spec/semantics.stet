@@ -4,7 +4,7 @@
 // no factors. The real one is proved to end each run as this one does.
 import ../bytecode { Address, Call, Op, Procedure, Register }
 import ../lifetimes { Table }
-import ../problem { Problem }
+import ../problem { Fault, Problem }
 import ../unit { Unit }
 import ./arithmetic { Number }
 import ./model { Exact }
@@ -175,6 +175,12 @@ pub spec fn Program.after(self, start: State, steps: Int) -> State {
 
 // A fault has its row, if a loop over the batch was under way.
 pub spec type Outcome = answer(Number) | fault(Problem, Int?)
+
+// The outcome that a fault reports.
+pub spec fn refusal(fault: Fault) -> Outcome {
+  row: Int? = if fault.row is some(number) { Int(number) } else { none }
+  :fault(fault.problem, row)
+}
 
 // What the caller gets, who asked for that unit. It's none until the run ends.
 pub spec fn State.outcome(self, unit: Unit) -> Outcome? {
