@@ -1,6 +1,5 @@
 import ./fraction { Fraction }
 import ./ratio { Ratio }
-import ./rational
 import ./spec/model
 import ./unit { Unit }
 
@@ -11,7 +10,6 @@ pub type Memo {
   factor: Fraction = fraction.one,
   pub readonly misses: Int = 0,
 }
-  claim @factor.exact().times(@to.exact()).equals(@from.exact())
   claim @factor.number() == @from.number().over(@to.number())
 
 pub fn Memo.new() -> Memo { Memo {} }
@@ -24,7 +22,6 @@ pub inline fn Memo.quotient(edit self, from: Fraction, to: Fraction) -> Fraction
   proved require to.numerator > 0
 
   spec factor = from.number().over(to.number())
-  claim if succeeds { result.exact().times(to.exact()).equals(from.exact()) }
   claim if factor.fits() { succeeds and result.number() == factor } else { fails :overflow }
 
   if from != @from or to != @to { @refill(from, to) }
@@ -43,21 +40,10 @@ pub inline fn Memo.rescale(edit self, amount: Ratio, from: Fraction, to: Fractio
 
   spec expected = model.rescaled(amount.number(), from, to)
   claim if expected succeeds { succeeds and result.number() == expected } else { fails :overflow }
-  claim if succeeds {
-    result.exact().times(to.exact()).equals(amount.exact().times(from.exact()))
-  }
 
   if from == to { return amount }
   factor = @quotient(from, to)
-  scaled = amount.scaled(factor.ratio())
-  proof rational.scale_by_quotient(
-    scaled.exact(),
-    amount.exact(),
-    factor.exact(),
-    from.exact(),
-    to.exact(),
-  )
-  scaled
+  amount.scaled(factor.ratio())
 }
 
 // Converts an amount between two units of one dimension. Offsets only apply if it's a reading.
@@ -66,26 +52,10 @@ pub inline fn Memo.rescale(edit self, amount: Ratio, from: Fraction, to: Fractio
 pub inline fn Memo.convert(edit self, amount: Ratio, from: Unit, to: Unit) -> Ratio {
   spec expected = model.converted(amount.number(), from, to)
   claim if expected succeeds { succeeds and result.number() == expected } else { fails :overflow }
-  claim if succeeds and from.dimension.is_reading() {
-    to.in_base_units(result.exact()).equals(from.in_base_units(amount.exact()))
-  }
-
-  claim if succeeds and not from.dimension.is_reading() {
-    result.exact().times(to.scale.exact()).equals(amount.exact().times(from.scale.exact()))
-  }
 
   if not from.dimension.is_reading() { return @rescale(amount, from.scale, to.scale) }
   if from.scale == to.scale and from.offset == to.offset { return amount }
   absolute = amount.plus(from.offset.ratio())
   rescaled = @rescale(absolute, from.scale, to.scale)
-  converted = rescaled.minus(to.offset.ratio())
-  proof rational.replace_factors(
-    rescaled.exact(),
-    to.scale.exact(),
-    absolute.exact(),
-    from.scale.exact(),
-    converted.exact().plus(to.offset.exact()),
-    amount.exact().plus(from.offset.exact()),
-  )
-  converted
+  rescaled.minus(to.offset.ratio())
 }

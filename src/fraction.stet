@@ -1,7 +1,6 @@
 import ./numerals
 import ./problem { Problem }
 import ./ratio { Denominator, Numerator, Ratio }
-import ./rational { Rational }
 import ./spec/arithmetic { Number }
 import ./spec/divisors { gcd }
 
@@ -57,10 +56,6 @@ pub fn Fraction.compare(self, other: Fraction) -> Int {
   @ratio().compare(other.ratio())
 }
 
-internal spec fn Fraction.exact(self) -> Rational {
-  Rational { top: @numerator, bottom: @denominator }
-}
-
 internal spec fn Fraction.number(self) -> Number {
   claim result.top == @numerator and result.bottom == @denominator and result.fits()
 
@@ -87,7 +82,6 @@ internal fn Fraction.inverse(self) -> Fraction {
 }
 
 internal fn reduce(number: Ratio) -> Fraction {
-  claim result.exact().equals(number.exact())
   claim result.number() == number.number()
 
   lowest = number.reduced()

@@ -4,8 +4,8 @@ import ./fraction { Fraction }
 import ./numerals
 import ./problem { Problem }
 import ./ratio { Ratio }
-import ./rational { Rational }
 import ./rounding
+import ./spec/arithmetic { Number }
 import ./spec/model { Exact }
 import ./unit { Unit }
 import ./value { Value }
@@ -41,16 +41,20 @@ pub inline fn Quantity.parse(amount: Str, unit: Unit) -> Quantity fails Problem 
   Quantity { amount: numerals.parse(amount), unit }
 }
 
-internal spec fn Quantity.size(self) -> Rational { @unit.in_base_units(@amount.exact()) }
-
 internal spec fn Quantity.exact(self) -> Exact { Exact { amount: @amount.number(), unit: @unit } }
+
+// The quantity in base units.
+internal spec fn Quantity.size(self) -> Number { @exact().size() }
 
 // The same quantity in another unit.
 pub fn Quantity.to(self, unit: Unit) -> Quantity fails Problem {
   spec expected = model.convert(@exact(), unit)
   claim if expected succeeds { succeeds and result.exact() == expected }
   claim if expected fails problem { fails problem }
-  claim if succeeds { result.unit == unit and result.size().equals(@size()) }
+  claim if succeeds { result.unit == unit and result.size() == @size() } by {
+    model.conversion_keeps_size(@exact(), unit)
+  }
+
   claim if @unit.dimension.is_same_kind(unit.dimension) {
     succeeds or fails :overflow
   } else {

@@ -4,7 +4,6 @@
 // result wouldn't fit otherwise. That never shows, since an operation overflows only if its result
 // doesn't fit in lowest terms either.
 import ./problem { Problem }
-import ./rational { Rational }
 import ./spec/arithmetic { Number }
 import ./spec/divisors { divides, gcd }
 
@@ -18,8 +17,6 @@ pub type Denominator = Int where 1 <= it
 
 pub data Ratio { top: Numerator, bottom: Denominator }
 
-pub spec fn Ratio.exact(self) -> Rational { Rational { top: @top, bottom: @bottom } }
-
 pub spec fn Ratio.number(self) -> Number {
   claim result.fits()
 
@@ -28,16 +25,8 @@ pub spec fn Ratio.number(self) -> Number {
   Number.of(@top, @bottom)
 }
 
-// Whether this is exactly top / bottom. A claim's arithmetic has no limit.
-pub spec fn Ratio.equals(self, top: Int, bottom: Int) -> Bool { @top * bottom == top * @bottom }
-
-pub spec fn Ratio.is_sum_of(self, a: Ratio, b: Ratio) -> Bool {
-  @equals(a.top * b.bottom + b.top * a.bottom, a.bottom * b.bottom)
-}
-
 pub inline fn Ratio.plus(self, other: Ratio) -> Ratio {
   spec sum = @number().plus(other.number())
-  claim if succeeds { result.is_sum_of(self, other) }
   claim if sum.fits() { succeeds and result.number() == sum } else { fails :overflow }
 
   // These two cover most constants and most amounts from one instrument, with no division.
@@ -67,7 +56,6 @@ inline fn small_sum(a: Int, b: Int) -> Numerator? { Numerator.of(try a.checked_a
 
 fn any_sum(a: Ratio, b: Ratio) -> Ratio {
   spec sum = a.number().plus(b.number())
-  claim if succeeds { result.is_sum_of(a, b) }
   claim if sum.fits() { succeeds and result.number() == sum } else { fails :overflow }
 
   // A running total soon has a denominator that those of all its terms divide. Keeping that one
@@ -89,7 +77,6 @@ fn any_sum(a: Ratio, b: Ratio) -> Ratio {
 // that its next term is likely to bring back.
 fn large_sum(a: Ratio, b: Ratio) -> Ratio {
   spec sum = a.number().plus(b.number())
-  claim if succeeds { result.is_sum_of(a, b) }
   claim if sum.fits() { succeeds and result.number() == sum } else { fails :overflow }
 
   shared = a.bottom.gcd(b.bottom)
@@ -100,7 +87,6 @@ fn large_sum(a: Ratio, b: Ratio) -> Ratio {
 
 pub inline fn Ratio.minus(self, other: Ratio) -> Ratio {
   spec difference = @number().minus(other.number())
-  claim if succeeds { @is_sum_of(result, other) }
   claim if difference.fits() { succeeds and result.number() == difference } else { fails :overflow }
 
   @plus(other.negated())
@@ -108,7 +94,6 @@ pub inline fn Ratio.minus(self, other: Ratio) -> Ratio {
 
 pub inline fn Ratio.times(self, other: Ratio) -> Ratio {
   spec product = @number().times(other.number())
-  claim if succeeds { result.equals(@top * other.top, @bottom * other.bottom) }
   claim if product.fits() { succeeds and result.number() == product } else { fails :overflow }
 
   proof arithmetic.product_of_quotients(@top, @bottom, other.top, other.bottom)
@@ -125,7 +110,6 @@ pub inline fn Ratio.times(self, other: Ratio) -> Ratio {
 // cancelling that here leaves less to reduce.
 pub inline fn Ratio.scaled(self, factor: Ratio) -> Ratio {
   spec product = @number().times(factor.number())
-  claim if succeeds { result.equals(@top * factor.top, @bottom * factor.bottom) }
   claim if product.fits() { succeeds and result.number() == product } else { fails :overflow }
 
   if factor.top > 1 and @bottom % factor.top == 0 {
@@ -138,10 +122,6 @@ pub inline fn Ratio.scaled(self, factor: Ratio) -> Ratio {
 
 pub inline fn Ratio.over(self, other: Ratio) -> Ratio {
   spec quotient = @number().over(other.number())
-  claim if succeeds {
-    other.top != 0 and result.equals(@top * other.bottom, @bottom * other.top)
-  }
-
   claim if other.number().top == 0 {
     fails :division_by_zero
   } else if quotient.fits() {
@@ -185,7 +165,6 @@ pub fn Ratio.compare(self, other: Ratio) -> Int {
 // The same number in lowest terms. Measurements are decimals, so a denominator is mostly twos and
 // fives. Those are dealt with by shifts and multiplications, which leaves Euclid little to do.
 pub fn Ratio.reduced(self) -> Ratio {
-  claim result.equals(@top, @bottom)
   claim gcd(result.top, result.bottom) == 1
   claim result.number() == @number() by {
     arithmetic.equal_quotients(result.top, result.bottom, @top, @bottom)
@@ -255,7 +234,6 @@ pub inline fn fit(top: i128, bottom: i128) -> Ratio {
   require top > i128.min_value(), bottom > 0
 
   spec quotient = Number.of(top, bottom)
-  claim if succeeds { result.equals(top, bottom) }
   claim if quotient.fits() { succeeds and result.number() == quotient } else { fails :overflow }
 
   if fits(top, bottom) { Ratio { top: Int(top), bottom: Int(bottom) } } else { shrink(top, bottom) }
@@ -267,7 +245,6 @@ fn shrink(top: i128, bottom: i128) -> Ratio {
   require top > i128.min_value(), bottom > 0
 
   spec quotient = Number.of(top, bottom)
-  claim if succeeds { result.equals(top, bottom) }
   claim if quotient.fits() { succeeds and result.number() == quotient } else { fails :overflow }
 
   // Dropping the twos that they share is usually enough, and takes no division.
@@ -276,11 +253,11 @@ fn shrink(top: i128, bottom: i128) -> Ratio {
   // Both low words end in that many zeros, so neither shift loses a bit.
   proof low_word_has_zeros(u64.wrap(top), u64.wrap(bottom), twos)
   proof shift_is_exact(top, twos)
+  proof shift_is_exact(bottom, twos)
   if fits(top >> twos, bottom >> twos) {
     halved = Ratio { top: Int(top >> twos), bottom: Int(bottom >> twos) }
-    lowest = halved.reduced()
-    proof arithmetic.equal_quotients(lowest.top, lowest.bottom, top, bottom)
-    return lowest
+    proof arithmetic.equal_quotients(halved.top, halved.bottom, top, bottom)
+    return halved.reduced()
   }
 
   divisor = wide_gcd(top.abs(), bottom)

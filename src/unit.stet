@@ -1,7 +1,6 @@
 import ./dimension { Base, Dimension }
 import ./fraction { Fraction }
 import ./problem { Problem }
-import ./rational { Rational }
 
 // An amount of this unit is (amount + offset) * scale of the base units: meters, kilograms,
 // seconds, amperes, kelvins, moles, candelas and turns. Only a unit for readings has an offset.
@@ -12,10 +11,6 @@ pub type Unit {
 } where scale.numerator > 0, dimension.is_reading() or offset == fraction.zero
 
 pub Unit is Equal
-
-internal spec fn Unit.in_base_units(self, amount: Rational) -> Rational {
-  amount.plus(@offset.exact()).times(@scale.exact())
-}
 
 spec fn Unit.exponent(self, base: Base) -> Int { @dimension.exponent(base) }
 spec fn Unit.is_reading(self) -> Bool { @dimension.is_reading() }
@@ -90,14 +85,4 @@ pub fn Unit.difference(self) -> Unit {
   claim result.scale == @scale
 
   difference_unit(@dimension.as_difference(), @scale)
-}
-
-// Two amounts of one unit are in the same order as their sizes.
-internal proof fn keeps_order(unit: Unit, a: Rational, b: Rational, b_size: Rational) {
-  require a.is_valid(), b.is_valid(), b_size.is_valid(), unit.in_base_units(b).equals(b_size)
-  claim unit.in_base_units(a).order(b_size) == a.order(b)
-
-  spec offset = unit.offset.exact()
-  rational.order_of_sums(a, b, offset)
-  rational.order_of_products(a.plus(offset), b.plus(offset), unit.scale.exact())
 }

@@ -4,10 +4,11 @@ import ./dimension { Base }
 import ./problem { Problem }
 import ./quantity { Quantity }
 import ./ratio { Ratio }
-import ./rational { Rational }
-import ./spec/arithmetic
+import ./spec/arithmetic { Number }
 import ./spec/model { Exact }
-import ./unit { Unit, difference_unit, keeps_order }
+import ./unit { Unit, difference_unit }
+
+part proofs/value
 
 // A Quantity that the machine can take apart. It stays in the unit that it came in until an
 // instruction needs it in another.
@@ -22,7 +23,7 @@ pub spec fn Value.exact(self) -> Exact { Exact { amount: @amount.number(), unit:
 pub spec fn exactly(values: [Value]) -> [Exact] { values.map(value => value.exact()) }
 
 // The value in base units.
-spec fn Value.size(self) -> Rational { @unit.in_base_units(@amount.exact()) }
+spec fn Value.size(self) -> Number { @exact().size() }
 
 spec fn Value.is_reading(self) -> Bool { @unit.dimension.is_reading() }
 spec fn Value.exponent(self, base: Base) -> Int { @unit.dimension.exponent(base) }
@@ -33,7 +34,10 @@ pub inline fn add(left: Value, right: Value, edit memo: Memo) -> Value {
   spec expected = model.add(left.exact(), right.exact())
   claim if expected succeeds { succeeds and result.exact() == expected }
   claim if expected fails problem { fails problem }
-  claim if succeeds { result.size().equals(left.size().plus(right.size())) }
+  claim if succeeds { result.size() == left.size().plus(right.size()) } by {
+    adds_sizes(left.exact(), right.exact())
+  }
+
   claim if alike(left, right) and not (left.is_reading() and right.is_reading()) {
     succeeds or fails :overflow
   } else {
@@ -46,11 +50,8 @@ pub inline fn add(left: Value, right: Value, edit memo: Memo) -> Value {
 
   dimension = left.unit.dimension.plus(right.unit.dimension)
   (start, change) = if left.unit.dimension == dimension { (left, right) } else { (right, left) }
-  prove not change.is_reading()
   rescaled = memo.rescale(change.amount, change.unit.scale, start.unit.scale)
-  sum = Value { amount: start.amount.plus(rescaled), unit: start.unit }
-  proof sum_in_unit(sum.amount, start.amount, rescaled, start.unit, change.size())
-  sum
+  Value { amount: start.amount.plus(rescaled), unit: start.unit }
 }
 
 // The result has the left one's scale.
@@ -58,7 +59,10 @@ pub inline fn subtract(left: Value, right: Value, edit memo: Memo) -> Value {
   spec expected = model.subtract(left.exact(), right.exact())
   claim if expected succeeds { succeeds and result.exact() == expected }
   claim if expected fails problem { fails problem }
-  claim if succeeds { result.size().plus(right.size()).equals(left.size()) }
+  claim if succeeds { result.size().plus(right.size()) == left.size() } by {
+    subtracts_sizes(left.exact(), right.exact())
+  }
+
   claim if alike(left, right) and (left.is_reading() or not right.is_reading()) {
     succeeds or fails :overflow
   } else {
@@ -72,7 +76,6 @@ pub inline fn subtract(left: Value, right: Value, edit memo: Memo) -> Value {
   dimension = left.unit.dimension.minus(right.unit.dimension)
   converted = memo.convert(right.amount, right.unit, left.unit)
   amount = left.amount.minus(converted)
-  proof sum_in_unit(left.amount, amount, converted, left.unit, right.size())
   unit = if dimension.is_reading() {
     left.unit
   } else {
@@ -86,7 +89,10 @@ pub inline fn multiply(left: Value, right: Value, edit memo: Memo) -> Value {
   spec expected = model.multiply(left.exact(), right.exact())
   claim if expected succeeds { succeeds and result.exact() == expected }
   claim if expected fails problem { fails problem }
-  claim if succeeds { result.size().equals(left.size().times(right.size())) }
+  claim if succeeds { result.size() == left.size().times(right.size()) } by {
+    multiplies_sizes(left.exact(), right.exact())
+  }
+
   claim if succeeds {
     not (left.is_reading() or right.is_reading() or result.is_reading())
       and Base.all.all(base => result.exponent(base) == left.exponent(base) + right.exponent(base))
@@ -103,7 +109,9 @@ pub inline fn divide(left: Value, right: Value, edit memo: Memo) -> Value {
   claim if expected succeeds { succeeds and result.exact() == expected }
   claim if expected fails problem { fails problem }
   claim if succeeds {
-    right.size().top != 0 and result.size().times(right.size()).equals(left.size())
+    right.size().top != 0 and result.size().times(right.size()) == left.size()
+  } by {
+    divides_sizes(left.exact(), right.exact())
   }
 
   claim if succeeds {
@@ -123,7 +131,8 @@ pub inline fn absolute(value: Value) -> Value {
   claim if expected fails problem { fails problem }
   claim fails == value.is_reading()
   claim if succeeds {
-    result.unit == value.unit and result.amount.equals(value.amount.top.abs(), value.amount.bottom)
+    result.unit == value.unit
+      and result.amount.number() == Number.of(value.amount.top.abs(), value.amount.bottom)
   }
 
   if value.unit.dimension.is_reading() { fail Problem.reading_scaled }
@@ -135,7 +144,10 @@ pub inline fn convert(value: Value, unit: Unit, edit memo: Memo) -> Value {
   spec expected = model.convert(value.exact(), unit)
   claim if expected succeeds { succeeds and result.exact() == expected }
   claim if expected fails problem { fails problem }
-  claim if succeeds { result.size().equals(value.size()) }
+  claim if succeeds { result.size() == value.size() } by {
+    model.conversion_keeps_size(value.exact(), unit)
+  }
+
   claim if value.unit.dimension.is_same_kind(unit.dimension) {
     succeeds or fails :overflow
   } else {
@@ -153,7 +165,10 @@ pub inline fn compare(left: Value, right: Value, edit memo: Memo) -> Int {
   spec expected = model.compare(left.exact(), right.exact())
   claim if expected succeeds { succeeds and result == expected }
   claim if expected fails problem { fails problem }
-  claim if succeeds { result == left.size().order(right.size()) }
+  claim if succeeds { result == left.size().order(right.size()) } by {
+    model.compares_sizes(left.exact(), right.exact())
+  }
+
   claim if left.unit.dimension.is_same_kind(right.unit.dimension) {
     succeeds or fails :overflow
   } else {
@@ -162,29 +177,5 @@ pub inline fn compare(left: Value, right: Value, edit memo: Memo) -> Int {
 
   left.unit.dimension.check_same(right.unit.dimension)
   converted = memo.convert(right.amount, right.unit, left.unit)
-  proof keeps_order(left.unit, left.amount.exact(), converted.exact(), right.size())
   left.amount.compare(converted)
-}
-
-// Adding two amounts of one scale adds their sizes, whichever of them is the reading.
-proof fn sum_in_unit(sum: Ratio, a: Ratio, b: Ratio, unit: Unit, b_size: Rational) {
-  require sum.is_sum_of(a, b)
-
-  spec scale = unit.scale.exact()
-  spec offset = unit.offset.exact()
-  claim if b.exact().times(scale).equals(b_size) {
-    unit.in_base_units(sum.exact()).equals(unit.in_base_units(a.exact()).plus(b_size))
-  }
-
-  claim if unit.in_base_units(b.exact()).equals(b_size) {
-    unit.in_base_units(sum.exact()).equals(a.exact().times(scale).plus(b_size))
-  }
-
-  if b.exact().times(scale).equals(b_size) {
-    rational.scale_sum(sum.exact().plus(offset), a.exact().plus(offset), b.exact(), scale, b_size)
-  }
-
-  if unit.in_base_units(b.exact()).equals(b_size) {
-    rational.scale_sum(sum.exact().plus(offset), a.exact(), b.exact().plus(offset), scale, b_size)
-  }
 }

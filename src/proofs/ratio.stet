@@ -1,8 +1,9 @@
 part of ratio
 
 proof fn cancel(number: Ratio, top: Int, bottom: Int, divisor: Int) {
-  require divisor > 0, top % divisor == 0, bottom % divisor == 0, number.equals(top, bottom)
-  claim number.equals(top / divisor, bottom / divisor)
+  require divisor > 0, top % divisor == 0, bottom % divisor == 0
+  require number.top * bottom == top * number.bottom
+  claim number.top * (bottom / divisor) == top / divisor * number.bottom
 }
 
 proof fn low_word_has_zeros(a: u64, b: u64, twos: Int) {

@@ -336,13 +336,15 @@ pub proof fn terms_add_up(total: Number, a: Int, b: Int, bottom: Int) {
 }
 
 pub proof fn quotient_is_undone(a: Number, b: Number) {
-  require b.top > 0
+  require b.top != 0
   claim a.over(b).times(b) == a
 
-  positive_quotient(a, b)
+  (p, q) = (b.bottom * sign(b.top), b.top.abs())
   in_lowest_terms(a)
-  product_of_quotients(a.top * b.bottom, a.bottom * b.top, b.top, b.bottom)
-  equal_quotients(a.top * b.bottom * b.top, a.bottom * b.top * b.bottom, a.top, a.bottom)
+  in_lowest_terms(b)
+  product_of_quotients(a.top, a.bottom, p, q)
+  product_of_quotients(a.top * p, a.bottom * q, b.top, b.bottom)
+  equal_quotients(a.top * p * b.top, a.bottom * q * b.bottom, a.top, a.bottom)
 }
 
 pub proof fn order_of_multiple(count: Int, step: Number, a: Number) {
@@ -404,12 +406,27 @@ pub proof fn terms_swap(a: Number, b: Number, c: Number) {
   sum_of_quotients(a.top * c.bottom + c.top * a.bottom, a.bottom * c.bottom, b.top, b.bottom)
 }
 
+pub proof fn sums_regroup(a: Number, b: Number, c: Number, d: Number) {
+  claim a.plus(b).plus(c.plus(d)) == a.plus(c).plus(b.plus(d))
+
+  terms_swap(c, d, a.plus(b))
+  terms_swap(b, d, a.plus(c))
+  terms_swap(a, b, c)
+}
+
 pub proof fn factors_swap(a: Number, b: Number, c: Number) {
   claim a.times(b).times(c) == a.times(c).times(b)
 
   in_lowest_terms(b)
   product_of_quotients(a.top * b.top, a.bottom * b.bottom, c.top, c.bottom)
   product_of_quotients(a.top * c.top, a.bottom * c.bottom, b.top, b.bottom)
+}
+
+pub proof fn products_regroup(a: Number, b: Number, c: Number, d: Number) {
+  claim a.times(b).times(c.times(d)) == a.times(c).times(b.times(d))
+
+  product_of_quotients(a.top * b.top, a.bottom * b.bottom, c.top * d.top, c.bottom * d.bottom)
+  product_of_quotients(a.top * c.top, a.bottom * c.bottom, b.top * d.top, b.bottom * d.bottom)
 }
 
 pub proof fn one_more_time(a: Number, count: Int) {

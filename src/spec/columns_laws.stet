@@ -67,15 +67,7 @@ proof fn sum_is_exact(values: [Exact], unit: Unit, sum: Number) {
     sum_is_exact(values[..values.size - 1], unit, earlier)
     model.conversion_keeps_size(last, unit)
 
-    sums_regroup(earlier, term.amount, offsets, offset)
+    arithmetic.sums_regroup(earlier, term.amount, offsets, offset)
     arithmetic.product_distributes(earlier.plus(offsets), term.amount.plus(offset), scale)
   }
-}
-
-proof fn sums_regroup(a: Number, b: Number, c: Number, d: Number) {
-  claim a.plus(b).plus(c.plus(d)) == a.plus(c).plus(b.plus(d))
-
-  arithmetic.terms_swap(c, d, a.plus(b))
-  arithmetic.terms_swap(b, d, a.plus(c))
-  arithmetic.terms_swap(a, b, c)
 }
