@@ -21,6 +21,7 @@ None.
 - A reading below absolute zero isn't refused.
 - A sum, a difference or a comparison is worked out in the left operand's unit, or in the reading's if just one is a reading. So near the limits, swapping the operands can change whether it overflows. Asking whether 1 nm is less than 10¹⁰ m does, and asking whether 10¹⁰ m is greater than 1 nm doesn't.
 - `Fraction.parse` accepts no spaces. It reports overflow if the number as written needs more than 127 bits above or below the line, even if it would reduce to less. Trailing zeros after the point don't count.
+- A decimal has a digit before its point, no point if it has no places, and no sign unless it's below zero.
 
 ### Defining a procedure
 - A name can be defined only once.
@@ -30,6 +31,7 @@ None.
 
 ### Running a procedure
 - Units are checked when a procedure runs, and only in the branches that it takes. That goes for a step's unit too, so a root whose step is a reading can be defined, and fails when it's run.
+- `missing_batch` comes after `not_defined` and before any other fault, even with no rows to run on. It names the procedure that was run, and no row.
 - A batch that doesn't divide into whole rows is refused.
 - `run_rows` returns nothing if any row fails. It gives each run its own count of `max_passes`.
 - `factors_computed` counts a factor once for a whole group of rows. It's the same on any number of cores.
@@ -37,9 +39,10 @@ None.
 ### Rounding
 - A step is above zero if its amount is, so a step of -1 °C is refused, though that reading is above absolute zero.
 - A root or a combination reports a reading, wherever it is among the values and the step, before a wrong dimension.
+- `combine` takes time in proportion to its values if they have only a few different denominators, and to the square of their number if each has its own.
 - A root's `different_dimensions` holds the value's dimension and the square of the step's. If that square's exponents are out of range, it holds the step's own.
 
 ### A column's total and mean
 - A column is added up from its first row to its last, in the unit asked for.
-- A value that can't be converted is reported before `two_readings_added`, and both come before an overflow of the total. Only a conversion's fault names a row.
+- A column's faults come in this order: a column outside the row (even in an empty batch), half a row, a value that can't be converted, two readings in a total, and then an overflow or a mean of no rows. Only a conversion's fault names a row.
 - A column's fault has "column total" or "column mean" in place of a procedure's name.

@@ -1,8 +1,10 @@
 # gauge
 
-A calculation machine for measurements. You define units and build procedures by calls, feed them quantities in whatever units your instruments report, and get exact fractions in the units that you ask for.
+This is a Stet package for a gauge laboratory's calculations. You describe a procedure once, give it measurements in whatever units your instruments report, and get an exact fraction in the unit that you ask for. It refuses what makes no sense, such as adding a length to a mass, and it never rounds unless you ask it to.
 
-Add it to a Stet project with `stet add DIR lab/gauge`, where DIR is this folder.
+## A first example
+
+Add the package to your project with `stet add DIR lab/gauge`, where DIR is this folder. This program works out how much longer a steel part is than it would be at 20 °C.
 
 ```stet
 import lab/gauge { Fraction, Machine, Quantity }
@@ -11,7 +13,7 @@ import lab/gauge/units { celsius, fahrenheit, inch, micrometer, millimeter, ppm_
 fn main() {
   var machine = Machine()
 
-  // How much longer a steel part is than it would be at 20 °C.
+  // The closure runs once. Its calls on `f` describe the procedure, and it returns the result.
   machine.define("growth", (edit f) => {
     (length, temperature) = (f.input(), f.input())
     warming = f.subtract(temperature, f.constant(Quantity.parse("20", celsius)))
@@ -20,180 +22,230 @@ fn main() {
   })
 
   part = [Quantity.parse("100", millimeter), Quantity.parse("22", celsius)]
-  Console.print("{machine.run("growth", part, micrometer)}")  // 23/10
+  Console.print("{machine.run("growth", part, micrometer)}")
 
-  thou = inch.scaled(Fraction(1, 1000))  // A unit of your own.
+  thou = inch.scaled(Fraction(1, 1000))  // You can define units of your own.
   other = [Quantity.parse("4000", thou), Quantity.parse("77", fahrenheit)]
-  Console.print("{machine.run("growth", other, thou)}")  // 23/100
+  Console.print("{machine.run("growth", other, thou)}")
 }
 ```
 
-demo/main.stet goes on to a loop, a branch and a call, and to a certificate's mean, standard deviation and uncertainty. Build it with `stet build demo/main.stet -o tmp/demo`, and run `tmp/demo`.
+It prints the growth of the first part in micrometers, and of the second in thousandths of an inch:
+
+```text
+23/10
+23/100
+```
+
+## From a batch to a certificate
+
+A *batch* is a list of quantities, one row after another. Here each row is a gauge block's length and the temperature at which it was measured. This program corrects each length to 20 °C, and then finds the mean, the standard deviation and the combined uncertainty.
+
+```stet
+import lab/gauge { Builder, Fraction, Machine, Operand, Quantity, Unit }
+import lab/gauge/units {
+  celsius, fahrenheit, inch, microinch, millimeter, nanometer, number, ppm_per_kelvin,
+}
+
+fn q(amount: Str, unit: Unit) -> Quantity { Quantity.parse(amount, unit) }
+
+// length / (1 + 11.5 ppm/K × (temperature - 20 °C))
+fn length_at_20(edit f: Builder) -> Operand {
+  (length, temperature) = (f.input(), f.input())
+  warming = f.subtract(temperature, f.constant(q("20", celsius)))
+  growth = f.multiply(f.constant(q("11.5", ppm_per_kelvin)), warming)
+  corrected = f.divide(length, f.add(f.constant(q("1", number)), growth))
+  f.round(corrected, q("0.001", nanometer), :nearest)
+}
+
+// This procedure and the next take the number of rows as their argument.
+fn mean_length(edit f: Builder) -> Operand {
+  count = f.input()
+  total = f.variable(f.constant(q("0", nanometer)))
+  f.for_each_row(2, (edit pass, row) => pass.set(total, pass.add(total, pass.call("at 20", row))))
+  f.round(f.divide(total, count), q("0.001", nanometer), :nearest)
+}
+
+fn standard_deviation(edit f: Builder) -> Operand {
+  count = f.input()
+  mean = f.call("mean", [count])
+  squares = f.variable(f.constant(q("0", nanometer.times(nanometer))))
+  f.for_each_row(2, (edit pass, row) => {
+    gap = pass.subtract(pass.call("at 20", row), mean)
+    pass.set(squares, pass.add(squares, pass.multiply(gap, gap)))
+  })
+
+  variance = f.divide(squares, f.subtract(count, f.constant(q("1", number))))
+  f.square_root(variance, q("0.1", nanometer), :nearest)
+}
+
+// An uncertainty is rounded up, so that it's never understated.
+fn uncertainty(edit f: Builder) -> Operand {
+  f.combine([f.input(), f.input()], q("1", nanometer), :up)
+}
+
+fn main() {
+  var machine = Machine()
+  machine.define("at 20", length_at_20)
+  machine.define("mean", mean_length)
+  machine.define("deviation", standard_deviation)
+  machine.define("uncertainty", uncertainty)
+
+  batch = [
+    q("100.00023", millimeter), q("20.21", celsius),
+    q("100.00031", millimeter), q("20.27", celsius),
+    q("3.937012", inch), q("68.17", fahrenheit),
+    q("99.99987", millimeter), q("19.88", celsius),
+    q("3.937009", inch), q("67.96", fahrenheit),
+  ]
+
+  for length in machine.run_rows("at 20", batch, nanometer) {
+    Console.print("length: {length.decimal(3)} nm")
+  }
+
+  count = Quantity(Fraction(batch.size / 2), number)
+  mean = machine.run("mean", [count], nanometer, batch)
+  deviation = machine.run("deviation", [count], nanometer, batch)
+  combined = machine.run("uncertainty", [q("12", nanometer), q("0.5", microinch)], nanometer)
+  Console.print("mean: {mean.decimal(3)} nm")
+  Console.print("standard deviation: {deviation.decimal(1)} nm")
+  Console.print("combined uncertainty: {combined} nm")
+}
+```
+
+```text
+length: 99999988.500 nm
+length: 99999999.500 nm
+length: 99999996.189 nm
+length: 100000008.000 nm
+length: 100000054.156 nm
+mean: 100000009.269 nm
+standard deviation: 26.0 nm
+combined uncertainty: 18 nm
+```
+
+demo/main.stet goes on to a branch, and shows how to catch a refusal.
+
+### Where to round
+
+Round each row straight after dividing it, as `length_at_20` does. Each quotient has a denominator of its own, so without that even these five lengths would overflow their sum. Choose a step well below what the certificate shows, start each total at zero in the step's unit, and round the mean too before you subtract it from each row.
+
+A finer step leaves less room. With a step of 0.001 nm:
+
+- **The total** has room for about 90 million lengths of 100 mm.
+- **The sum of squares** can run out much sooner. It has room for about 900 million rows that are 100 nm from the mean, but only about 900 that are 0.1 mm from it.
+
+A step that's ten times as coarse gives the total ten times the room, and the sum of squares a hundred times.
 
 ## The calls
 
 | To | Call |
 |-|-|
 | Make a number | `Fraction(5, 9)`, or `Fraction.parse` of `"25.4"`, `"1.15e-5"` or `"5/9"` |
-| Write a decimal | `fraction.decimal(places)`, which gives `"2.300"` for 23/10 and 3. It never rounds, and fails with `inexact_decimal` if it would have to |
-| Define a unit | Start from one in `gauge/units` or from `Unit.base(:current)`, and use `scaled`, `times` and `per`. `readings(offset)` makes a scale with its own zero, such as Celsius, and `difference()` undoes that |
-| Make or convert a quantity | `Quantity(amount, unit)`, `Quantity.parse(text, unit)`, `quantity.to(unit)`. `amount()` and `unit()` take one apart |
-| Define a procedure | `machine.define(name, (edit f) => …)`. The closure returns the result |
-| Calculate in it | `f.input`, `constant`, `add`, `subtract`, `multiply`, `divide`, `absolute`, `convert` |
-| Round, take a root or combine uncertainties | `f.round(x, step, direction)`, `f.square_root(x, step, direction)`, `f.combine([x, y], step, direction)`. Outside a procedure, `quantity.round(step, direction)` |
+| Write a decimal | `fraction.decimal(places)`, which fails with `inexact_decimal` if it would have to round |
+| Define a unit | `scaled`, `times` and `per`, on a unit from `gauge/units` or `Unit.base(:current)` |
+| Give a unit its own zero, or remove that | `unit.readings(offset)`, `unit.difference()` |
+| Make a quantity, or take one apart | `Quantity(amount, unit)`, `Quantity.parse(text, unit)`, `amount()`, `unit()` |
+| Convert or round one | `quantity.to(unit)`, `quantity.round(step, direction)` |
+| Define a procedure | `machine.define(name, (edit f) => …)` |
+| Calculate in it | `f.input`, `constant`, `add`, `subtract`, `multiply`, `divide`, `absolute`, `convert`, `round`, `square_root`, `combine` |
 | Branch, loop and reuse | `f.variable`, `set`, `when`, `when_else`, `repeat_while`, `for_each_row`, `call` |
-| Run it once | `machine.run(name, arguments, unit)`. A fourth argument is the batch, if the procedure needs one |
-| Run it on each row of a batch | `machine.run_rows(name, rows, unit)` |
-| Total or average a column, with no procedure | `gauge.column_total(batch, width, column, unit)`, `gauge.column_mean(batch, width, column, unit)` |
-| Keep a long batch small | `push` its quantities onto a `PackedBatch()`, and give that to `machine.run_packed`, `run_packed_rows`, `gauge.packed_column_total` or `packed_column_mean`. `at(i)` gives one back |
+| Run it once | `machine.run(name, arguments, unit)`, with the batch as a fourth argument if it needs one |
+| Run it on each row | `machine.run_rows(name, rows, unit)` |
+| Total or average a column | `gauge.column_total(batch, width, column, unit)`, `gauge.column_mean(…)` |
+| Keep a long batch small | `PackedBatch()`, its `push` and `at`, and then `run_packed`, `run_packed_rows`, `packed_column_total` or `packed_column_mean` |
 
-A definition that's refused, or a run that has no answer, fails with a `Fault`, which gives the problem, the procedure and the batch's row. `Machine(max_passes: n)` stops a `repeat_while` that never ends.
+## Rules to know
 
-**A procedure needs a batch** if it has a `for_each_row`, or calls a procedure that needs one, whether or not that branch is taken. Running it with no batch, or once for each row by `run_rows` or `run_packed_rows`, fails with `missing_batch`. The fault names the procedure that was run, and no row. It comes after `not_defined` and before any other, even with no rows to run on. A batch that's given but empty is still a batch.
+**Faults.** A definition that's refused, or a run that has no answer, fails with a `Fault`. It gives the problem, the procedure and the batch's row. A `repeat_while` may run forever, unless you limit its passes with `Machine(max_passes: n)`.
 
-**A column's total and mean.** Give the batch, the width of a row, a column counting from 0, and the unit for the answer. The column's values may differ in unit and sign, and the answer is exact.
+**Temperatures.** `celsius`, `fahrenheit` and `kelvin` are for *readings*, and `delta_celsius` and the like are for *differences*. A reading minus a reading is a difference, and a reading plus or minus a difference is a reading. Readings can also be compared, rounded, and averaged by `column_mean`. Anything else is refused, so to average readings inside a procedure, average how far each is from one of them.
 
-```stet
-batch = [
-  Quantity.parse("1", inch), Quantity.parse("20", celsius),
-  Quantity.parse("25", millimeter), Quantity.parse("69.8", fahrenheit),
-]
+**Rounding.** A *step* is a quantity above zero, and a rounded result is a whole multiple of it, in its unit. The direction is `:up` (towards plus infinity), `:down` (towards minus infinity) or `:nearest`, where a tie goes to the even multiple. A reading takes a step on a scale of readings, such as 0.1 °C, and is counted from that scale's zero. `square_root` takes a value whose dimension is the square of the step's, and fails with `negative_root` if it's below zero. `combine` gives the root of the sum of the squares of one or more values. All three round the true answer once, and overflow only if the rounded amount doesn't fit.
 
-total = gauge.column_total(batch, 2, 0, millimeter)  // 252/5
-mean = gauge.column_mean(batch, 2, 0, millimeter)  // 126/5
-temperature = gauge.packed_column_mean(PackedBatch.of(batch), 2, 1, celsius)  // 41/2
-```
+**Overflow.** A numerator and a denominator each have 63 bits, and a dimension's exponents run from -64 to 63. A calculation that doesn't round fails if any number on the way doesn't fit, even where its answer would. That includes conversion factors and the sizes of units. A cubic nanometer and a square microinch are both too small to fit, so use `f.convert(x, nanometer)` before you square microinches.
 
-A width of 0 or a column outside the row fails with `no_such_column`, and then half a row with `ragged_batch`. A value that can't be converted to the unit fails as `to` would, and the fault names the first such row. With no rows, the total is 0 and the mean fails with `division_by_zero`. A column of readings has a mean, but the total of two or more fails with `two_readings_added`. Both calls overflow if a running total doesn't fit, even where the answer would.
+**A forgotten batch.** A procedure needs a batch if it has a `for_each_row`, or calls a procedure that needs one, even in a branch that isn't taken. Running it without one, or by `run_rows` or `run_packed_rows`, fails with `missing_batch`. An empty batch still counts as a batch.
 
-**Long batches.** Hold one in a `PackedBatch`. An instrument's reading takes 8 bytes there and 56 in a list, and the answers are the same. Either kind of batch is spread over all the cores, unless `STET_CORES` says otherwise. Rows that are rounded, or that reach a root or a combination, run on one, and so does a column's total or mean.
+**Columns.** Columns count from 0, and a column's values may differ in unit. A column outside the row fails with `no_such_column`, and half a row with `ragged_batch`. A value that can't be converted fails as `to` would, and the fault names the first such row. With no rows, the total is 0 and the mean fails with `division_by_zero`. The total of two or more readings fails with `two_readings_added`. Both calls overflow if a running total doesn't fit.
 
-**Readings.** `celsius`, `fahrenheit` and `kelvin` are readings, and `delta_celsius` and the like are differences. A reading minus a reading is a difference, and a reading plus or minus a difference is a reading. Two readings can be compared, and one can be rounded. A column of them has a mean. Anything else is refused, so to average readings inside a procedure, average how far each is from one of them.
+**Long batches.** An instrument's measurement takes 8 bytes in a `PackedBatch` and 56 in a list, and the answers are the same. Either kind is spread over all the cores, unless `STET_CORES` says otherwise. Rows that reach `round`, `square_root` or `combine` run on one core, and so does a column's total or mean.
 
-**Rounding.** Nothing is rounded unless you ask. A step is a quantity above zero, such as `Quantity.parse("0.005", millimeter)`, and the result is a whole multiple of it, in its unit. The direction is `:up` (towards plus infinity), `:down` (towards minus infinity) or `:nearest`, where a tie goes to the even multiple.
-
-- `round` takes a value of the step's dimension. A reading takes a step on a scale of readings, such as 0.1 °C, and is counted from that scale's zero.
-- `square_root` takes a value whose dimension is the square of the step's, in any unit. A negative one fails with `negative_root`.
-- `combine` gives the square root of the sum of the squares of one or more values, each of the step's dimension. Neither it nor `square_root` takes a reading.
-
-All three round the true answer, once, and overflow only if the rounded amount doesn't fit.
-
-**Where to round.** Round each row straight after dividing it, and before adding it to a total. Each quotient has a denominator of its own, so even five corrected lengths overflow their sum, but multiples of one step share theirs. Choose a step well below what the certificate shows, and start the total at zero in the step's unit. Round the mean too, before you subtract it from each row and square that.
-
-```stet
-step = Quantity.parse("0.001", nanometer)
-total = f.variable(f.constant(Quantity.parse("0", nanometer)))
-f.for_each_row(2, (edit pass, row) => {
-  length = pass.round(pass.call("at 20", row), step, :nearest)
-  pass.set(total, pass.add(total, length))
-})
-
-f.round(f.divide(total, count), step, :nearest)
-```
-
-That total has room for about 90 million lengths of 100 mm. For more, take a coarser step, or add up how far each is from the nominal length.
-
-**Convert microinches before you square them** with `f.multiply`, as by `f.convert(x, nanometer)`. A square microinch is too small a unit to fit, so even 3 µin × 3 µin overflows. `combine` needs no such help.
-
-**Overflow.** A numerator and a denominator each have 63 bits, and exponents run from -64 to 63. That goes for every result and every unit's scale. Outside the three calculations that round, it goes for every converted operand and conversion factor too. Sums of quotients with many different divisors get there quickly. So do products of tiny units, such as nm³, unless you `convert` along the way.
-
-## How it works
-
-A value is a fraction, an exact scale, and one word that has eight exponents and a bit for "reading". It stays in the unit that it came in. An addition checks both words in one comparison, and a multiplication adds all the exponents at once. Each instruction remembers its last conversion factor, and `machine.factors_computed()` counts the times that one had to be worked out. Fractions are reduced only when they'd overflow otherwise, and on the way out. The calculations that round work in fractions of any size, which take no memory of their own while they fit in 128 bits.
-
-A batch of 64 rows or more is sorted into groups that share their units and denominators. (A machine with over 4,000 operands needs a row for every 64 of them.) Each instruction then runs once for a whole group, on columns of whole numbers, after their bounds have shown that no row can overflow. A loop over the batch adds whole stretches of rows to its totals at once. Any other row runs by itself, in its turn, so results and faults are those of running every row that way. That's the case for a row that fails, comes near the limits, sets a new worst error, reaches `round`, `square_root` or `combine`, or has a numerator of over 47 bits. It's also the case for a loop's rows that reach another loop, and for all the rows of a loop that calculates with what an earlier row left behind, other than to add to it or compare with it.
-
-A loop keeps count of what its groups cost and what they save. Where they don't pay, as when nearly every row has its own mix of units and branches, it takes the rows one at a time, and tries groups again further on. The more totals it has, the fewer rows it looks at together, so each core holds about 16 MB of their terms at most. With thousands of totals and hundreds of different units or denominators, that leaves groups too small to pay.
-
-## Speed
-
-bench/archive.stet makes two million rows of quantities from text, corrects them in two ways, goes through them in three loops, and runs a tenth of them singly. These are the medians of seven runs on a noisy Xeon server. The memory includes 45 MB for the benchmark's own archive.
-
-| The batch is | On four cores | On one | Peak memory |
-|-|-|-|-|
-| A `PackedBatch` | 0.26 s | 0.43 s | 131 MB |
-| A list | 0.39 s | 0.79 s | 416 MB |
-
-Reading the text, which the caller does on one core, is the largest part. bench/main.stet times a simpler batch.
-
-bench/certificate.stet corrects, rounds and sums a million rows, in millimeters and inches by turns, in about 0.25 s. `combine` takes time in proportion to its values if they have only a few different denominators, and to the square of their number if each has its own.
-
-bench/columns.stet takes the total or the mean of a million lengths, in millimeters and inches by turns, in about 0.01 s.
-
-bench/probes.stet keeps the extremes, some counts and a last value for a million rows of eight probes in mixed units. That takes about as long as one row at a time, which is about half a second. bench/loops.stet makes the same comparison for loops of many shapes. On one core, the slowest of 700 took about two and a half times as long as one row at a time.
-
-bench/loop_totals.stet adds each of 500,000 rows to 2,000 totals in about 1.5 s and 100 MB, on four cores.
+NOTES.md has the finer rules.
 
 ## What's proved
 
-The rules about running a procedure start from its instructions. Turning your calls into those instructions is proved as far as "Defining a procedure" says below. The rest of that is only tested, including inputs, branches, loops, calls, what `f.combine` passes on, and which operand is the result.
+The compiler proves the following. The proofs cover the calls that return, so they don't rule out a panic or a hang. They take the standard library's claims as given, including those about threads, and assume that the helpers which a claim calls return.
 
-**A run gives what a plain machine gives.** That machine, in src/spec/semantics.stet, takes one instruction and one row at a time, in exact fractions. It starts each run afresh and remembers no factors. Given a procedure's name, the right number of arguments and a batch if it needs one, `run`, `run_packed`, `run_rows` and `run_packed_rows` give its answers, or else its problem and its row. So:
+**Arithmetic**
+- Quantities of different dimensions are never added, subtracted, compared or converted into each other, and readings follow the rules above.
+- Each result is exactly the right quantity, with the right exponents, and a comparison finds the true order.
+- An addition, subtraction, comparison or conversion that makes sense is refused only for overflow. A number overflows only if it doesn't fit in lowest terms.
+- If a quantity converts to another unit, then it converts back to the original fraction.
 
-- Running rows in groups, or skipping a stretch of a loop, changes no result, comparison or total, nor which row's fault is reported.
-- Each instruction gets the operands that it names, through branches, loops and calls.
-- An earlier run never changes an answer, even if it failed. Nor does a remembered factor, or packing the batch.
+**Rounding**
+- A rounded value, root or combination is exactly the multiple that its direction picks, and overflows only if that doesn't fit. Rounding up never gives less than the true answer, rounding down never gives more, and an exact multiple stays as it is.
+- A step of the wrong dimension is refused, and so is a reading in a root or a combination.
 
-**A forgotten batch gives no answer.** If a procedure was marked as needing a batch when it was defined, then `run` with none, `run_rows` and `run_packed_rows` all fail with `missing_batch`, its name and no row, whatever else they're given. That the right procedures are marked is only tested.
+**Running a procedure**
+- A procedure's instructions give what they would on a simple reference machine, which takes one instruction and one row at a time and remembers nothing. This holds whenever a run is given a procedure's name, the right number of arguments and any batch that it needs.
+- So earlier runs, remembered factors, packing a batch and running rows together never change an answer, a problem or the row that's reported.
+- A procedure that was marked as needing a batch fails with `missing_batch` when it has none.
 
-**Each instruction is right,** on one row or on a group, and so is `Quantity.to`:
-
-- Quantities of different dimensions are never added, subtracted, compared or converted into each other. That goes for a loop's totals too.
-- Subtracting two readings gives a difference. Adding two is refused, and so is multiplying, dividing or taking the absolute value of one.
-- A product or a quotient has exactly the right exponents, and none wraps around.
-- A result is exactly the right quantity, and a comparison finds the true order.
-- An addition, subtraction, comparison or conversion that makes sense is refused only for overflow.
-- A fraction overflows only if it doesn't fit in lowest terms. But an instruction's result isn't the only one that has to fit: so do its scale, its conversion factor, and each stage of converting an operand. src/spec/model.stet has the details.
-
-**Rounding is right,** in `Quantity.round` and in the instructions that round, take a root and combine:
-
-- The result is exactly the multiple of the step that its direction picks for the true answer, and it overflows only if that multiple doesn't fit.
-- In base units, rounding up never gives less than the true answer, and rounding down never gives more. An answer that's already a multiple stays as it is. These are in src/spec/rounding_laws.stet.
-- A value is only rounded to a step of its own dimension, a reading only to a reading, and a difference only to a difference. A root's value has the square of its step's dimension, and a combination's values all have their step's. Neither of those takes a reading.
-
-**A column's total and mean are right,** as a list and packed:
-
-- In base units, a total is exactly the sum of the column's values, and a mean is exactly that sum over their count. The total of no rows is 0. These are in src/spec/columns_laws.stet.
-- There's an answer only if every value has the dimension of the unit asked for. Readings and differences are never mixed, and two readings never have a total.
-- A list and a packed batch give the same answer, or the same problem and row.
-- A call is refused only for a column outside the row, half a row, a value that can't be converted, a total of two or more readings, a mean of no rows, or a running total or mean that doesn't fit. Of the values that can't be converted, it names the first. src/spec/columns_model.stet has the details.
-
-**Numbers, units and batches:**
-
-- Every `Fraction` is in lowest terms.
-- If a quantity converts to another unit, then it converts back, and `amount()` is the original fraction.
-- A number's text is read exactly or refused. It's never refused if it's well formed, fits, and has at most 127 bits above and below the line as it's written.
-- A decimal's text means exactly its fraction. It's refused only if the fraction isn't exact at the places that were asked for. How the text is laid out is only tested.
-- `scaled`, `times`, `per`, `readings` and `difference` give exactly the right scale, offset and dimension. Each unit in `gauge/units` has the size that's written out a second time at the end of that file.
-- A `PackedBatch` gives back each amount and unit that it was given.
-
-**Defining a procedure:**
-
-- `f.add`, `subtract`, `multiply`, `divide`, `absolute`, `convert`, `round`, `square_root`, `variable` and `set` each add the right instruction, with the operands, unit, step and direction that they were given.
-- Those calls and `f.combine` are refused only for an operand that's out of scope, for setting what isn't a variable, for a step that isn't above zero, or for combining nothing.
+**Defining a procedure**
+- `f.add`, `subtract`, `multiply`, `divide`, `absolute`, `convert`, `round`, `square_root`, `variable` and `set` each add the right instruction.
+- Those calls and `f.combine` are refused only for an operand that's out of scope, setting what isn't a variable, a step that isn't above zero, or combining nothing.
 - A definition that fails leaves the machine unchanged.
 
-**Where the proofs stop.** They cover the calls that return, so they don't rule out a panic or a hang. They take the standard library's claims as given, including those about threads, and take it that the helpers which a claim calls return.
+**Columns**
+- A total is exactly the sum of the column's values, and a mean is exactly that sum over their count, as a list and packed. Different dimensions are never mixed, nor are readings and differences, and two readings have no total.
+- A call is refused only for the reasons above, or for a mean that doesn't fit.
 
-## What's checked at run time
+**Numbers and units**
+- Every `Fraction` is in lowest terms, and a `PackedBatch` gives back what it was given.
+- A number's text is read exactly or refused. It's accepted if it's well formed, fits, and is written with at most 127 bits above and below the line.
+- A decimal's text means exactly its fraction, and is refused only if it can't be exact.
+- Units that you define get the right size, zero and dimension. Each one in `gauge/units` matches a second definition at the end of that file.
 
-- Each `define` checks that the procedure writes a register before it reads it, and panics if not. The proof about earlier runs rests on this check, which is itself proved.
-- In a group, floats guess the divisor that puts a quotient in lowest terms. Each guess is checked in whole numbers, and a row with a wrong one is reduced by itself.
-- The square root of a whole number of over 63 bits comes from the standard library, which doesn't prove it. Each is checked by squaring, and a wrong one would panic.
-- Indexes and integer arithmetic that the compiler can't prove safe.
+A few things are checked on every call instead:
+- `define` panics if a procedure could read a register before writing it. The proof about earlier runs rests on that check.
+- The square root of a number of over 63 bits is checked by squaring it, and a wrong one would panic. So would an index or a sum that's out of range.
+- Where floats guess a common divisor, the guess is checked in whole numbers, and a wrong one isn't used.
 
 ## What's only tested
 
-- That `f.input`, `combine`, `when`, `when_else`, `repeat_while`, `for_each_row` and `call` are compiled to the right instructions, that `define` stores a procedure's instructions, constants and result under the right name and they pass its check, and that a new definition doesn't change an earlier one's answers. Random procedures are compared with a walk over the calls that defined them, and with a model that has fractions of any size, and that says exactly which runs overflow. The calculations that round have a model of their own, which searches for the multiple.
-- Which operands are in scope, and that one from another definition is refused or stands for its twin.
-- Which procedures need a batch. Random ones are compared with a search through the calls that defined them.
-- Which `Problem` names a refusal over dimensions, readings or exponents, since the plain machine shares the code that picks it. That it's refused is proved.
-- That a run doesn't panic or hang. Random procedures and batches are run both in groups and a row at a time.
-- That a long batch really does run in groups, that the floats guess right, and what `factors_computed` counts. These only affect speed.
-- That a loop isn't much slower than taking its rows one at a time. Scripts hold a hundred random loops, and five summaries of probes, to four times as long.
-- That loops with up to 9,000 totals stay under 200 MB on four cores. It's proved only that the rows which a loop looks at together, times its totals, are within a fixed limit, unless they're eight rows or fewer.
-- That defining a procedure takes time in proportion to its size, unless its blocks nest deeply, and that a short run doesn't pay for the machine's other procedures.
-- That a million lengths near 100 mm, given to six places, don't overflow a column's total or mean.
-- Which procedure or call a fault names, and the faults for a wrong name, a wrong number of arguments, or half a row in `run_rows`.
-- What happens to a number that needs more than 127 bits as it's written, other than that it's never read wrongly.
-- How fractions and faults are printed, and a decimal's layout: a digit before the point, the places that were asked for after it, no point for 0 places, and no sign unless it's below zero.
+- **Turning the rest of your calls into instructions.** That covers inputs, branches, loops, calls, what `f.combine` passes on and which operand is the result. It also covers storing a procedure under its name without disturbing the others. Random procedures are compared with slow, separate models.
+- **Which operands are in scope, and which procedures need a batch.**
+- **The details of a fault.** These are the procedure that it names, which `Problem` describes a wrong dimension, reading or exponent, and the faults for a wrong name, a wrong number of arguments or half a row in `run_rows`.
+- **That a run doesn't panic or hang,** and that a million lengths near 100 mm, given to six places, don't overflow a column's total or mean.
+- **Speed and memory.** A loop takes at most four times as long as it would one row at a time, and one with 9,000 totals stays under 200 MB on four cores. Defining a procedure takes time in proportion to its size, unless its blocks nest deeply, and a short run doesn't pay for the machine's other procedures. What `factors_computed` counts is tested too.
+- **Text.** That covers how fractions, decimals and faults are laid out, and that a number written with over 127 bits overflows.
+
+## For maintainers
+
+| Where | What's there |
+|-|-|
+| gauge.stet, units.stet | What callers import |
+| src/ | Numbers, units, and the machine that runs one row at a time. Start at machine.stet |
+| src/fast/ | The code that runs a long batch in groups. It changes no answer |
+| src/spec/ | What the code is proved against, and none of it is compiled into a caller. model.stet defines each instruction, and semantics.stet is the reference machine |
+| proofs/ in each of those | The lemmas of the module with the same name |
+| proofs/found/ | Proofs that the compiler has saved |
+| tests/, and each .tests file in src | The tests of the public calls, and of single modules |
+| bench/, test/ | Benchmarks, and the scripts that check them and this page's examples |
+
+To check a change, run `stet prove --thorough` and then `stet test --thorough --scripts`.
+
+A value is a fraction, an exact scale, and one word that holds eight exponents and a bit for "reading". It stays in the unit that it came in. Each instruction remembers its last conversion factor, and `machine.factors_computed()` counts the times that one had to be worked out.
+
+A batch of 64 rows or more is sorted into groups that share their units and denominators, and each instruction then runs once for a whole group. A loop adds whole stretches of rows to its totals at once. Any row that a group can't finish runs by itself, in its turn, as when it fails, rounds, nears the limits or sets a new worst error. A loop also keeps a budget, and takes its rows one at a time wherever groups don't pay. That happens when nearly every row has its own mix of units and branches, or when thousands of totals meet hundreds of units.
+
+These times are from a noisy server with four cores:
+
+| Benchmark | What it does | Time |
+|-|-|-|
+| bench/archive.stet | Reads, corrects and sums up two million rows | 0.26 s packed, 0.39 s as a list |
+| bench/certificate.stet | Corrects, rounds and sums a million rows | 0.25 s |
+| bench/columns.stet | Totals a column of a million lengths | 0.01 s |
+| bench/probes.stet | Finds the extremes of a million rows of eight probes | 0.5 s |
+| bench/loop_totals.stet | Adds each of 500,000 rows to 2,000 totals | 1.5 s |
