@@ -173,6 +173,8 @@ fn Check.is_safe(self, op: Op, at: Size, edges: [Edge]) -> Bool {
 fn Check.can_read(self, reads: Registers, at: Size) -> Bool {
   claim if result { @table.are_live(reads, at) }
 
+  // Only `combine` needs the loop, which would slow down every definition.
+  if reads.count == 1 { return @finds_live(reads.first, at) }
   reads.end() - 1 <= Register.max_value()
     and every register in Int(reads.first)..reads.end() { @finds_live(Register(register), at) }
 }
