@@ -263,8 +263,9 @@ fn shrink(top: i128, bottom: i128) -> Ratio {
   divisor = wide_gcd(top.abs(), bottom)
   (small_top, small_bottom) = (top / divisor, bottom / divisor)
   proof divisors.sign_is_ignored(top, bottom)
-  proof arithmetic.lowest_terms(top, bottom)
   proof arithmetic.in_lowest_terms(quotient)
+
+  // These are the lowest terms, so if they don't fit then no others would.
   prove small_top == quotient.top and small_bottom == quotient.bottom
   if not fits(small_top, small_bottom) { fail Problem.overflow }
   Ratio { top: Int(small_top), bottom: Int(small_bottom) }

@@ -22,7 +22,6 @@ pub fn fill(edit results: [Fraction], rows: [Row], amounts: Amounts, sheet: Shee
     for i, x in xs {
       invariant has_filled(old results, results, rows, amounts, i)
 
-      proof unfold group_value.amount(factor, top.at(i), bottom.at(i))
       results[rows[i]] = shared.reduce(factor.top * top.of(x))
     }
 

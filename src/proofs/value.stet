@@ -39,10 +39,8 @@ proof fn subtracts_sizes(left: Exact, right: Exact) {
       model.conversion_keeps_size(right, left.unit)
       prove Exact { ..left, amount: term }.size() == right.size()
       arithmetic.zero_adds_nothing(left.amount)
-      arithmetic.zero_adds_nothing(rest.amount)
       arithmetic.sums_regroup(rest.amount, term, arithmetic.zero(), offset)
       arithmetic.terms_swap(offset, arithmetic.zero(), offset)
-      arithmetic.zero_adds_nothing(offset)
       arithmetic.product_distributes(rest.amount, term.plus(offset), left.unit.scale.number())
     } else {
       adds_difference(rest, right)
